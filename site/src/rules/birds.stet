@@ -1,0 +1,65 @@
+// What a party can say that it saw, from "a duck" down to one subspecies.
+import ./checklist { Form, Group, Listed }
+
+// A write-in is a species that the checklist doesn't have.
+pub type Species = listed(Listed) | write_in(title: Text, group: Group)
+
+pub type Bird = species(Species) | subspecies(of: Species, title: Text) | unidentified(Group)
+
+pub fn listed(species: Listed) -> Bird { :species(:listed(species)) }
+
+pub fn form(subspecies: Form) -> Bird {
+  :subspecies(:listed(subspecies.species), subspecies.title())
+}
+
+pub fn Species.title(self) -> Text {
+  match self {
+    :listed(species) => species.title
+    :write_in(title, _) => title
+  }
+}
+
+pub fn Species.group(self) -> Group {
+  match self {
+    :listed(species) => species.group
+    :write_in(_, group) => group
+  }
+}
+
+pub fn Bird.title(self) -> Text {
+  match self {
+    :species(species) => species.title()
+    :subspecies(_, title) => title
+    :unidentified(group) => "Unidentified {group.name}"
+  }
+}
+
+pub fn Bird.group(self) -> Group {
+  match self {
+    :species(species) | :subspecies(species, _) => species.group()
+    :unidentified(group) => group
+  }
+}
+
+pub fn Bird.known_species(self) -> Species? {
+  match self {
+    :species(species) | :subspecies(species, _) => species
+    :unidentified(_) => none
+  }
+}
+
+// Whether `other` is this name or a more exact one for it, as Herring Gull is for a gull.
+pub fn Bird.includes(self, other: Bird) -> Bool {
+  match self {
+    :unidentified(group) => group.covers(other.group())
+    :species(species) => other.known_species() == species
+    :subspecies(_, _) => self == other
+  }
+}
+
+// Whether two parties could both be right if they gave these names to one bird.
+pub fn Bird.agrees_with(self, other: Bird) -> Bool { @includes(other) or other.includes(self) }
+
+// Every name on the checklist.
+pub const on_checklist: List<Bird> =
+  Listed.all.map(listed) + Form.all.map(form) + Group.all.map(group => Bird.unidentified(group))
