@@ -1,0 +1,36 @@
+// Which sightings need a description, and whether they have one.
+import ./birds { Bird }
+import ./seasons { Season, usual_most }
+import ./sightings { Note }
+
+pub type Surprise = rare | high_count(usual: Int)
+pub type Standing = ordinary | described | unconfirmed
+
+pub fn surprise(bird: Bird, count: Int, season: Season) -> Surprise? {
+  usual = usual_most(bird, season)
+  if usual == 0 { return :rare }
+  if count > usual { :high_count(usual) } else { none }
+}
+
+// A rare bird needs its field marks, and a high count needs to say how it was made.
+pub fn standing(note: Note, season: Season) -> Standing {
+  spec usual = usual_most(note.bird, season)
+  claim (result == :ordinary) == (note.count <= usual)
+  claim if usual == 0 { (result == :unconfirmed) == note.details.marks.is_blank() }
+  claim if 0 < usual < note.count {
+    (result == :unconfirmed) == note.details.how_counted.is_blank()
+  }
+
+  // Nothing passes as described without a word written, even if it has a photo.
+  claim if note.details.marks.is_blank() and note.details.how_counted.is_blank() {
+    result != :described
+  }
+
+  is_missing = match surprise(note.bird, note.count, season) {
+    none => return :ordinary
+    some(:rare) => note.details.marks.is_blank()
+    some(:high_count(_)) => note.details.how_counted.is_blank()
+  }
+
+  if is_missing { :unconfirmed } else { :described }
+}

@@ -1,0 +1,26 @@
+// One entry in a party's notes.
+import time { TimeOfDay }
+import ./area { Place }
+import ./birds { Bird }
+import ./parties { PartyId }
+
+pub type SightingId = distinct Int
+pub type FlockId = distinct Int
+pub type Count = Int where 1 <= it <= 9_999_999, "Enter a whole number from 1 to 9,999,999."
+
+// The description of an unusual sighting.
+pub data Details { marks: Text = "", how_counted: Text = "", has_photo: Bool = false }
+
+// What a party wrote down.
+pub data Note {
+  bird: Bird,
+  count: Count,
+  time: TimeOfDay? = none,
+  place: Place? = none,
+  details: Details = Details {},
+}
+
+// Sightings of the same birds have the same flock. Each starts out in a flock of its own.
+pub data Sighting { key id: SightingId, party: PartyId, flock: FlockId, note: Note }
+
+pub fn Note.title(self) -> Text { "{@count.with_commas()} {@bird.title()}" }
