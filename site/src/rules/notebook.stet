@@ -9,6 +9,8 @@ pub type Notebook {
   pub leader: Text = "",
   pub readonly parties: List<Party> = [],
   pub readonly sightings: List<Sighting> = [],
+  // Pairs of sightings that the leader has decided were different birds.
+  pub readonly kept_apart: List<(SightingId, SightingId)> = [],
   next_id: Int = 1,
 }
   // No id is used twice, even after its owner has been removed.
@@ -23,6 +25,10 @@ pub type Notebook {
   // No bird is counted without the hours of the party that saw it.
   claim every seen in @sightings {
     any party in @parties { party.id == seen.party }
+  }
+  // A flock is only shared by different parties, and by names that agree.
+  claim every a in @sightings {
+    every b in @sightings { a.id == b.id or a.flock != b.flock or a.could_be(b) }
   }
 
 pub fn Notebook.new(date: Date) -> Notebook { Notebook { date } }
@@ -70,13 +76,82 @@ pub fn Notebook.add_sighting(edit self, party: PartyId, note: Note) -> SightingI
   id
 }
 
-// Returns false if the sighting has been removed.
+// A sighting that no longer fits its flock leaves it. Returns false if it has been removed.
 pub fn Notebook.change_note(edit self, id: SightingId, note: Note) -> Bool {
   at = @sightings.find_where(seen => seen.id == id) else return false
-  @sightings[at].note = note
+  var changed = Sighting { ..@sightings[at], note }
+  if @sightings.any(
+    seen => seen.id != id and seen.flock == changed.flock and not seen.could_be(changed)
+  ) {
+    changed.flock = FlockId(@next_id)
+    @next_id += 1
+  }
+
+  @sightings[at] = changed
   true
 }
 
 pub fn Notebook.remove_sighting(edit self, id: SightingId) {
   @sightings.retain(seen => seen.id != id)
+}
+
+pub fn Notebook.members(self, flock: FlockId) -> List<Sighting> {
+  @sightings.filter(seen => seen.flock == flock)
+}
+
+// Whether all that was seen of two flocks could be the same birds.
+pub fn Notebook.can_join(self, first: FlockId, second: FlockId) -> Bool {
+  others = @members(second)
+  @members(first).all(seen => others.all(other => seen.could_be(other)))
+}
+
+// Confirms that two sightings were of one flock, along with any that either was already joined to.
+pub fn Notebook.join(edit self, first: SightingId, second: SightingId) -> Bool {
+  claim if result {
+    every a in @sightings {
+      every b in @sightings {
+        if a.id == first and b.id == second { a.flock == b.flock }
+      }
+    }
+  } else {
+    identical(self, old self)
+  }
+
+  // No party's notes are touched.
+  claim @sightings.size == old @sightings.size
+  claim every i, seen in old @sightings {
+    @sightings[i] == Sighting { ..seen, flock: @sightings[i].flock }
+  }
+
+  kept = @sighting(first)?.flock else return false
+  merged = @sighting(second)?.flock else return false
+  if not @can_join(kept, merged) { return false }
+
+  @sightings = @sightings.map(seen => Sighting {
+    ..seen,
+    flock: if seen.flock == merged { kept } else { seen.flock },
+  })
+
+  joined = @members(kept).map(seen => seen.id)
+  @kept_apart.retain(((a, b)) => not (joined.has(a) and joined.has(b)))
+  true
+}
+
+pub fn Notebook.leave_flock(edit self, id: SightingId) {
+  at = @sightings.find_where(seen => seen.id == id) else return
+  @sightings[at].flock = FlockId(@next_id)
+  @next_id += 1
+}
+
+pub fn Notebook.are_kept_apart(self, first: SightingId, second: SightingId) -> Bool {
+  @kept_apart.has((first, second)) or @kept_apart.has((second, first))
+}
+
+pub fn Notebook.keep_apart(edit self, first: SightingId, second: SightingId) {
+  is_one_flock = @sighting(first)?.flock == @sighting(second)?.flock
+  if not is_one_flock and not @are_kept_apart(first, second) { @kept_apart.push((first, second)) }
+}
+
+pub fn Notebook.reconsider(edit self, first: SightingId, second: SightingId) {
+  @kept_apart.retain(pair => pair != (first, second) and pair != (second, first))
 }

@@ -22,3 +22,50 @@ test "what has been removed can't be changed or added to, even once there's some
   expect book.add_sighting(PartyId(1), note) is none
   expect book == before
 }
+
+fn flock_sizes(book: Notebook) -> List<Int> {
+  book.sightings.map(seen => Int(book.members(seen.flock).size))
+}
+
+test "a third party joins the flock that two already share, and can leave it again" {
+  var book = count_with([[:dunes], [:long_beach], [:lighthouse]])
+  first = see(edit book, 1, 40, listed(:dunlin))
+  second = see(edit book, 2, 45, listed(:dunlin))
+  third = see(edit book, 3, 50, :unidentified(:shorebird))
+  expect book.join(first, second) and book.join(third, second)
+  expect flock_sizes(book) == [3, 3, 3]
+  book.leave_flock(third)
+  expect flock_sizes(book) == [2, 2, 1]
+}
+
+test "an unidentified flock can't tie two species, or two sightings of one party, together" {
+  var book = count_with([[:dunes], [:long_beach], [:lighthouse]])
+  gulls = see(edit book, 1, 40, :unidentified(:gull))
+  herring = see(edit book, 2, 40, listed(:herring_gull))
+  more_herring = see(edit book, 2, 40, listed(:herring_gull))
+  ring_billed = see(edit book, 3, 40, listed(:ring_billed_gull))
+  expect book.join(gulls, herring)
+  expect not book.join(gulls, ring_billed) and not book.join(gulls, more_herring)
+}
+
+test "a corrected count stays in its flock, but a bird that no longer agrees leaves it" {
+  var book = count_with([[:dunes], [:long_beach]])
+  first = see(edit book, 1, 40, listed(:dunlin))
+  second = see(edit book, 2, 45, listed(:dunlin))
+  expect book.join(first, second)
+  expect book.change_note(first, Note { bird: listed(:dunlin), count: 60 })
+  expect flock_sizes(book) == [2, 2]
+  expect book.change_note(first, Note { bird: listed(:sanderling), count: 60 })
+  expect flock_sizes(book) == [1, 1]
+}
+
+test "two sightings are never both joined and kept apart" {
+  var book = count_with([[:dunes], [:long_beach]])
+  first = see(edit book, 1, 40, listed(:dunlin))
+  second = see(edit book, 2, 45, listed(:dunlin))
+  book.keep_apart(second, first)
+  expect book.are_kept_apart(first, second)
+  expect book.join(first, second)
+  book.keep_apart(first, second)
+  expect book.kept_apart.is_empty()
+}

@@ -24,3 +24,8 @@ pub data Note {
 pub data Sighting { key id: SightingId, party: PartyId, flock: FlockId, note: Note }
 
 pub fn Note.title(self) -> Text { "{@count.with_commas()} {@bird.title()}" }
+
+// Whether two sightings may be joined as one flock.
+pub fn Sighting.could_be(self, other: Sighting) -> Bool {
+  @party != other.party and @note.bird.agrees_with(other.note.bird)
+}
