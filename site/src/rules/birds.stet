@@ -63,3 +63,13 @@ pub fn Bird.agrees_with(self, other: Bird) -> Bool { @includes(other) or other.i
 // Every name on the checklist.
 pub const on_checklist: List<Bird> =
   Listed.all.map(listed) + Form.all.map(form) + Group.all.map(group => Bird.unidentified(group))
+
+// How much a name says, from 0 for "a bird" to 4 for a subspecies.
+pub fn Bird.exactness(self) -> Int {
+  match self {
+    :unidentified(:bird) => 0
+    :unidentified(group) => if group.wider == :bird { 1 } else { 2 }
+    :species(_) => 3
+    :subspecies(_, _) => 4
+  }
+}
