@@ -73,3 +73,14 @@ pub fn Bird.exactness(self) -> Int {
     :subspecies(_, _) => 4
   }
 }
+
+// Sorts birds as a field guide does. Subspecies follow their species, and a group ends with its
+// write-ins and then its unidentified birds.
+pub fn Bird.guide_order(self) -> (Int, Int, Text, Int) {
+  last_of_group = Listed.all.find_last_where(species => @group().covers(species.group)) else 0
+  match @known_species() {
+    some(:listed(species)) => (Int(species), 0, "", @exactness())
+    some(:write_in(title, _)) => (last_of_group, 1, title, @exactness())
+    none => (last_of_group, 2, "", -@exactness())
+  }
+}

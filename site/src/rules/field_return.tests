@@ -1,0 +1,43 @@
+import ./birds { form, listed }
+import ./helpers { count_with, see }
+
+test "an empty count has no lines and no rate" {
+  expect compile(count_with([]))
+    == FieldReturn { lines: [], species: [], birds: 0, minutes: 0, birds_per_hour: none }
+}
+
+test "a shared flock is counted once, and another of the same species is added to it" {
+  var book = count_with([[:dunes], [:long_beach]])
+  first = see(edit book, 1, 40, listed(:dunlin))
+  second = see(edit book, 2, 45, listed(:dunlin))
+  see(edit book, 2, 7, listed(:dunlin))
+  expect book.join(first, second)
+
+  sheet = compile(book)
+  expect sheet.lines.map(line => (line.reported(), line.total)) == [(92, 52)]
+  expect sheet.minutes == 480 and sheet.birds_per_hour == some(6.50)
+}
+
+test "unconfirmed sightings stay in, and only a rarity puts its species in doubt" {
+  var book = count_with([[:dunes]])
+  see(edit book, 1, 1, listed(:snowy_owl))
+  see(edit book, 1, 900, listed(:mallard))
+  see(edit book, 1, 9, listed(:mallard))
+  see(edit book, 1, 2, listed(:blue_jay))
+
+  sheet = compile(book)
+  expect sheet.lines.map(line => (line.total, line.unconfirmed)) == [(909, 1), (1, 1), (2, 0)]
+  expect sheet.birds == 912 and sheet.species.size == 3
+  expect species_without_doubt(book) == 2
+}
+
+test "the lines are in the order of a field guide" {
+  in_order = [
+    listed(:brant), form(:black_brant), listed(:lesser_scaup), :unidentified(:scaup),
+    listed(:bufflehead), :species(:write_in("Smew", :duck)), :unidentified(:duck),
+    listed(:northern_cardinal), :unidentified(:bird),
+  ]
+  var book = count_with([[:dunes]])
+  for bird in reverse in_order { see(edit book, 1, 1, bird) }
+  expect compile(book).lines.map(line => line.bird) == in_order
+}
