@@ -7,6 +7,7 @@ import ./sightings { FlockId, Note, Sighting, SightingId }
 pub type Notebook {
   pub date: Date,
   pub leader: Text = "",
+  pub is_example: Bool = false,
   pub readonly parties: List<Party> = [],
   pub readonly sightings: List<Sighting> = [],
   // Pairs of sightings that the leader has decided were different birds.
