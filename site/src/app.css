@@ -1,0 +1,1 @@
+main { max-width: calc(var(--page-width) + 2rem); margin-inline: auto; padding: 1rem 1rem 4rem; }

@@ -1,0 +1,32 @@
+// Phrases that the screen and the downloaded return share.
+import ./rules/birds { Bird }
+import ./rules/field_return { FieldReturn, Line }
+import ./rules/parties { Rate }
+import ./rules/species_count { counted_as, is_kind_of }
+
+pub fn hours(minutes: Int) -> Text {
+  if minutes % 60 == 0 { return "{minutes / 60} h" }
+  if minutes < 60 { "{minutes} min" } else { "{minutes / 60} h {minutes % 60} min" }
+}
+
+pub fn rate(per_hour: Rate?) -> Text {
+  if per_hour is some(birds) { "{birds}" } else { "–" }
+}
+
+pub fn unconfirmed_mark(line: Line) -> Text {
+  if line.unconfirmed == 0 { return "" }
+  if line.unconfirmed == line.tallies.size { return "Unconfirmed" }
+  "Unconfirmed: {line.unconfirmed} of {line.tallies.size} sightings"
+}
+
+// Says what a name that isn't a plain species does to the number of species.
+pub fn species_remark(bird: Bird, sheet: FieldReturn) -> Text {
+  match bird {
+    :species(_) => ""
+    :subspecies(_, _) => "Counts as {counted_as(bird).title()}"
+    :unidentified(group) => match sheet.species.first_where(other => is_kind_of(other, bird)) {
+      some(kind) => "Adds no species: may be {kind.title()}"
+      none => "Adds a species: no {group.name} was identified"
+    }
+  }
+}
