@@ -19,7 +19,7 @@
 }
 
 body { background: var(--desk); }
-h1, h2, h3 { letter-spacing: 0; }
+h1, h2, h3 { font-family: var(--font-heading); font-variant-numeric: lining-nums; letter-spacing: 0; }
 h2 { font-size: 1.5rem; }
 h3 { font-size: 1.2rem; }
 
@@ -31,6 +31,18 @@ h3 { font-size: 1.2rem; }
   background: var(--paper);
   overflow-wrap: break-word;
 }
+
+.step-heading { display: flex; flex-wrap: wrap; gap: .75rem 1rem; align-items: end; justify-content: space-between; margin-block: 1.25rem 1rem; }
+.step-heading hgroup { flex: 1 1 22rem; }
+
+.party-0 { --party: light-dark(#b5472a, #f08b6c); }
+.party-1 { --party: light-dark(#2f6fb0, #7db4ee); }
+.party-2 { --party: light-dark(#84469c, #cc9be0); }
+.party-3 { --party: light-dark(#1d7d68, #5fd0b5); }
+.party-4 { --party: light-dark(#a3720a, #e8bd57); }
+.party-5 { --party: light-dark(#bb3a74, #f28ab8); }
+.party-6 { --party: light-dark(#5c7a1c, #b0d064); }
+.party-7 { --party: light-dark(#4f5868, #b3bdce); }
 
 @media print {
   body { background: none; }

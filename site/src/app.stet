@@ -1,9 +1,28 @@
+import widgets/tabs
+import ./steps { Step }
 import ./views/masthead { Masthead }
+import ./views/parties_step { PartiesStep }
 import ./views/species_table { SpeciesTable }
 
 view Page() {
   <Masthead/>
   <main>
-    <section class="sheet"><SpeciesTable/></section>
+    <div class="bar screen-only">
+      <tabs.Tabs
+        id="steps"
+        aria-label="Steps"
+        items={Step.all}
+        selected={steps.current}
+        on.select={steps.go_to(value)}
+      >
+        view label(step) { {step.title} }
+      </tabs.Tabs>
+    </div>
+    <tabs.Panel id="steps">
+      match steps.current {
+        :parties => <PartiesStep/>
+        :field_return => <section class="sheet"><SpeciesTable/></section>
+      }
+    </tabs.Panel>
   </main>
 }

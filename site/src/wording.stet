@@ -1,7 +1,8 @@
 // Phrases that the screen and the downloaded return share.
+import locale
 import ./rules/birds { Bird }
 import ./rules/field_return { FieldReturn, Line }
-import ./rules/parties { Rate }
+import ./rules/parties { Party, Rate }
 import ./rules/species_count { counted_as, is_kind_of }
 
 pub fn hours(minutes: Int) -> Text {
@@ -29,4 +30,11 @@ pub fn species_remark(bird: Bird, sheet: FieldReturn) -> Text {
       none => "Adds a species: no {group.name} was identified"
     }
   }
+}
+
+pub fn route(party: Party) -> Text { party.route.map(stop => "{stop.title}").join(" → ") }
+
+pub fn day_out(party: Party) -> Text {
+  span = "{locale.time(party.start)} to {locale.time(party.finish)}"
+  if party.rest == 0 { span } else { "{span}, less {hours(party.rest)}" }
 }

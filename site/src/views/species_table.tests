@@ -4,6 +4,7 @@ with test_tabs
 
 test "every line of the example's return reads back" {
   tab = open_tab("/")
+  tab.click("Return")
   expect tab.texts(css(".species tbody tr")) == [
     "1 Canada Goose 175 −85 90 5.45",
     "2 Mallard 46 46 2.79",
