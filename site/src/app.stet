@@ -1,11 +1,15 @@
+import widgets/dialog
 import widgets/tabs
+import widgets/tooltips
 import ./steps { Step }
 import ./views/masthead { Masthead }
 import ./views/parties_step { PartiesStep }
 import ./views/species_table { SpeciesTable }
+import ./views/toolbar { Notices, Toolbar }
 
 view Page() {
   <Masthead/>
+  <Notices/>
   <main>
     <div class="bar screen-only">
       <tabs.Tabs
@@ -17,6 +21,7 @@ view Page() {
       >
         view label(step) { {step.title} }
       </tabs.Tabs>
+      <Toolbar/>
     </div>
     <tabs.Panel id="steps">
       match steps.current {
@@ -25,4 +30,6 @@ view Page() {
       }
     </tabs.Panel>
   </main>
+  <dialog.ConfirmDialog/>
+  <tooltips.Tooltips/>
 }

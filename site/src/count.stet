@@ -1,13 +1,62 @@
-// The count that's open, and what follows from it.
+// The count that's open, and what follows from it. Every change is saved, and can be undone.
+import storage
+import extra/undo
 import ./example
 import ./rules/field_return { compile }
+import ./rules/notebook { Notebook }
 import ./rules/parties { PartyId }
 
 const party_colors = 8
 
-pub var book = example.winter_count()
+var history = undo.History<Notebook>.new(max_steps: 100)
+var last_field: Text? = none
+
+// Undo would erase another tab's work, so it starts afresh when one saves.
+live saved = storage.slot(
+  "bird-count",
+  example.winter_count(),
+  area: :unsent,
+  on.outside_change: forget_history(),
+)
+
+pub live book = @saved.value
+pub live is_unreadable = @saved.is_unreadable
 pub live season = @book.season()
 pub live sheet = compile(@book)
+pub live can_undo = @history.can_undo()
+pub live can_redo = @history.can_redo()
+
+// A run of changes that name the same `field` is undone as one.
+pub fn change<R: Owned>(make_change: pure fn(edit Notebook) -> R, field: Text? = none) -> R {
+  @saved.read_again()
+  before = copy @book
+  outcome = @saved.change(make_change)
+  if @book != before {
+    if field is none or field != @last_field { @history.record(before) }
+    @last_field = field
+  }
+
+  outcome
+}
+
+pub fn open(book: Notebook) { change(it => it = copy book) }
+
+pub fn step_back() {
+  var earlier = copy @book
+  if @history.undo(edit earlier) { @saved.set(earlier) }
+  @last_field = none
+}
+
+pub fn step_forward() {
+  var later = copy @book
+  if @history.redo(edit later) { @saved.set(later) }
+  @last_field = none
+}
+
+fn forget_history() {
+  @history.clear()
+  @last_field = none
+}
 
 // Which of style.css's party colors a party has. One that isn't saved yet gets the next.
 pub fn color_of(id: PartyId) -> Int {

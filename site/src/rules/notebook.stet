@@ -1,4 +1,5 @@
 // Everything that the area leader has entered. The return is worked out from this alone.
+import json { Json }
 import time { Date }
 import ./parties { Party, PartyId }
 import ./seasons { Season, season_of }
@@ -31,6 +32,8 @@ pub type Notebook {
   claim every a in @sightings {
     every b in @sightings { a.id == b.id or a.flock != b.flock or a.could_be(b) }
   }
+
+pub Notebook is Json
 
 pub fn Notebook.new(date: Date) -> Notebook { Notebook { date } }
 

@@ -4,6 +4,7 @@ import ../rules/area
 import ../rules/parties { Party }
 import ../wording
 import ./area_map { RoutesMap }
+import ./count_day { CountDay }
 import ./party_name { PartyName }
 
 pub view PartiesStep() {
@@ -12,6 +13,7 @@ pub view PartiesStep() {
       <h2>"Who walked where"</h2>
       <p>"The parties' hours are the count's effort, and their routes show who were neighbors."</p>
     </hgroup>
+    <CountDay/>
   </header>
   <div class="parties">
     <div class="stack">

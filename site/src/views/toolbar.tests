@@ -1,0 +1,56 @@
+import test_tabs { css, open_tab, role }
+import ./helpers { totals }
+
+with test_tabs
+
+test "a blank count has nothing to divide, and is still there after a reload" {
+  tab = open_tab("/")
+  tab.click("start your own")
+  tab.type("Area leader", "Ines")
+  tab.reload()
+  expect totals(tab) == ["0", "0", "0 h", "–"]
+  expect tab.value("Area leader") == "Ines" and not tab.is_visible("start your own")
+}
+
+test "work is only replaced after a question, and Undo brings it back" {
+  tab = open_tab("/")
+  tab.type("Area leader", "Ines")
+  tab.click("start your own")
+  tab.click("Cancel")
+  expect totals(tab)[1] == "1,506"
+  tab.click("New")
+  tab.click("Blank count")
+  tab.click("Replace")
+  expect totals(tab)[1] == "0"
+  tab.click("Undo")
+  expect totals(tab)[1] == "1,506" and tab.value("Area leader") == "Ines"
+}
+
+test "typing in one field is one step" {
+  tab = open_tab("/")
+  for typed in ["I", "In", "Ines"] { tab.type("Area leader", typed) }
+  tab.type("Date", "2027-06-05")
+  tab.focus("Area leader")
+  expect tab.texts(css(".season")) == ["· summer count"]
+  tab.click("Undo")
+  expect tab.value("Date") == "2027-01-02" and tab.value("Area leader") == "Ines"
+  tab.click("Undo")
+  expect tab.value("Area leader") == "Marian Holt" and tab.is_disabled("Undo")
+  tab.click("Redo")
+  expect tab.value("Area leader") == "Ines"
+}
+
+test "Undo can't erase what another tab did" {
+  (first, second) = (open_tab("/"), open_tab("/"))
+  first.type("Area leader", "Ines")
+  second.type("Date", "2027-06-05")
+  second.focus("Area leader")
+  expect first.value("Date") == "2027-06-05" and second.value("Area leader") == "Ines"
+  expect first.is_disabled("Undo")
+}
+
+test "a saved count that can't be read is reported" {
+  tab = open_tab("/")
+  tab.store(:unsent, "bird-count", "not a count")
+  expect tab.has_text(css(".notice[role=alert]"), "couldn't be read")
+}
