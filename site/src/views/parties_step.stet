@@ -1,29 +1,51 @@
+import icons { Icon }
 import locale
+import widgets/dialog
 import ../count
 import ../rules/area
 import ../rules/parties { Party }
+import ../rules/party_draft { PartyDraft }
 import ../wording
 import ./area_map { RoutesMap }
 import ./count_day { CountDay }
+import ./party_dialog { PartyDialog }
 import ./party_name { PartyName }
+import ./row_buttons { RowButtons }
 
 pub view PartiesStep() {
+  var editing: PartyDraft? = none
+
   <header class="step-heading">
     <hgroup>
       <h2>"Who walked where"</h2>
       <p>"The parties' hours are the count's effort, and their routes show who were neighbors."</p>
     </hgroup>
     <CountDay/>
+    <button class="primary" on.click={@editing = PartyDraft {}}>
+      <Icon name={icons.plus}/>"Add a party"
+    </button>
   </header>
   <div class="parties">
-    <div class="stack">
-      for party in count.book.parties { <PartyCard party={party}/> }
+    <div class="stack" tabindex="-1">
+      for party in count.book.parties {
+        <PartyCard party={party} on.edit={@editing = PartyDraft.from(party)}/>
+      }
+      if count.book.parties.is_empty() {
+        <div class="sheet empty">
+          <Icon name={icons.footprints}/>
+          <h3>"No parties yet"</h3>
+          <p>"Add each party that went out, and trace its route on the map."</p>
+        </div>
+      }
     </div>
     <aside><RoutesMap/></aside>
   </div>
+  if @editing is some(draft) {
+    <PartyDialog initial={draft} on.close={@editing = none}/>
+  }
 }
 
-view PartyCard(party: Party) {
+view PartyCard(party: Party, on.edit) {
   neighbors =
     count.book.parties.filter(other => party.is_neighbor_of(other)).map(other => other.name)
 
@@ -31,6 +53,7 @@ view PartyCard(party: Party) {
     <header class="row">
       <h3><PartyName party={party}/></h3>
       <span class="muted">{party.walkers}</span>
+      <RowButtons name={party.name} on.edit={on.edit()} on.remove={remove(party)}/>
     </header>
     <p>{wording.route(party)}</p>
     <p class="muted">
@@ -41,4 +64,20 @@ view PartyCard(party: Party) {
       if neighbors.is_empty() { "No neighbors" } else { "Next to {locale.list(neighbors)}" }
     </p>
   </article>
+}
+
+action remove(party: Party) {
+  skip if running
+
+  sightings = count.book.sightings.count(seen => seen.party == party.id)
+  detail = "Its {sightings.with_noun("sighting", "sightings")} will be removed too."
+  if sightings == 0
+      or await dialog.confirm(
+        "Remove {party.name}?",
+        detail: detail,
+        accept: "Remove",
+        is_destructive: true,
+      ) {
+    count.change(book => book.remove_party(party.id))
+  }
 }

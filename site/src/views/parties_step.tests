@@ -1,4 +1,5 @@
-import test_tabs { css, open_tab }
+import test_tabs { css, open_tab, role }
+import ./helpers { totals }
 
 with test_tabs
 
@@ -18,4 +19,74 @@ test "the map draws each route from stop to stop" {
   leg = css(".route.party-2 line")
   expect ["x1", "y1", "x2", "y2"].map(name => tab.attribute(leg, name) else "")
     == ["280", "80", "345", "160"]
+}
+
+test "a new party adds its hours, less its breaks" {
+  tab = open_tab("/")
+  tab.click("Add a party")
+  tab.type("Party name", " Owlers ")
+  tab.type("Set out", "04:00")
+  tab.type("Finished", "05:45")
+  tab.type("Breaks, in minutes", "15")
+  for stop in ["Hale Farm", "Lighthouse", "Old Orchard", "Lighthouse"] {
+    tab.click(role(:checkbox, stop))
+  }
+
+  tab.click("Save party")
+  expect tab.texts(css(".party:last-child p"))[0] == "Hale Farm → Old Orchard"
+  expect totals(tab) == ["20", "1,506", "18 h", "83.67"]
+}
+
+test "the form says what's wrong, and saves nothing until that's mended" {
+  tab = open_tab("/")
+  problem = css("dialog [role=alert]")
+  tab.click("Add a party")
+  tab.click("Save party")
+  expect tab.texts(problem) == ["Give the party a name."]
+  tab.type("Party name", "ridge PARTY")
+  expect tab.texts(problem) == ["Another party has that name."]
+  tab.type("Party name", "Owlers")
+  expect tab.texts(problem) == ["Say when the party set out and finished."]
+  tab.type("Set out", "09:00")
+  tab.type("Finished", "09:00")
+  expect tab.texts(problem) == ["The party has to finish after it set out, on the same day."]
+  tab.type("Finished", "10:00")
+  tab.type("Breaks, in minutes", "60")
+  expect tab.texts(problem) == ["The breaks leave no time for counting."]
+  tab.type("Breaks, in minutes", "")
+  tab.click("Save party")
+  expect tab.texts(problem) == ["Pick at least one stop on the map."]
+  tab.click("Cancel")
+  expect tab.count(css(".party")) == 4
+}
+
+test "an edit that's canceled changes nothing, and one that's saved keeps the sightings" {
+  tab = open_tab("/")
+  tab.click("Edit Village party")
+  tab.type("Set out", "06:00")
+  tab.press("escape")
+  tab.click("Edit Village party")
+  tab.type("Finished", "11:30")
+  tab.click("Save party")
+  expect totals(tab) == ["20", "1,506", "17 h", "88.59"]
+}
+
+test "when a party goes, a flock that it shared falls back to the other party's count" {
+  tab = open_tab("/")
+  tab.click("Remove Marsh party")
+  expect tab.is_visible("Its 7 sightings will be removed too.")
+  tab.click("Remove")
+
+  // Nobody else saw a Horned Lark, a robin, a harrier or a Black Duck.
+  expect totals(tab) == ["16", "788", "11 h 30 min", "68.52"]
+}
+
+test "a party that another tab removed isn't brought back" {
+  (first, second) = (open_tab("/"), open_tab("/"))
+  first.click("Edit Village party")
+  second.click("Remove Village party")
+  second.click("Remove")
+  first.click("Save party")
+  expect first.is_visible("This party was removed in another tab.")
+  expect second.count(css(".party")) == 3
 }

@@ -1,0 +1,1 @@
+.row-buttons { display: inline-flex; flex: none; margin-inline-start: auto; }
