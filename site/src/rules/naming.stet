@@ -1,0 +1,58 @@
+// Finds the bird that someone means by what they typed.
+import text_search
+import ./birds { Bird, form, on_checklist }
+import ./checklist { Form }
+import ./sightings { Sighting }
+import ./species_count { without_repeats }
+
+// The checklist, and whatever has been written in so far.
+pub fn known_birds(sightings: [Sighting]) -> List<Bird> {
+  without_repeats(on_checklist + sightings.map(seen => seen.note.bird))
+}
+
+// The words of a name, without their case, accents or punctuation.
+pub fn words_of(name: Str) -> List<Text> {
+  var plain = text_search.fold(name).replace("'", "").replace("’", "")
+  for mark in ["-", "(", ")", ".", ","] { plain = plain.replace(mark, " ") }
+  plain.words().list().map(word => "{word}")
+}
+
+// Returns the bird that has just this name or code. It never guesses.
+pub fn named(typed: Str, known: [Bird]) -> Bird? {
+  wanted = words_of(typed).join("")
+  known.first_where(
+    bird => spellings(bird).any(name => is_or_is_plural_of(wanted, words_of(name).join("")))
+  )
+}
+
+// Returns the birds that have a word beginning with each word typed, with an exact match first.
+pub fn search(typed: Str, known: [Bird]) -> List<Bird> {
+  starts = words_of(typed)
+  var found = known.filter(bird => {
+    words = words_of(spellings(bird).join(" "))
+    starts.all(start => words.any(word => word.starts_with(start)))
+  })
+
+  found.sort_by(bird => bird.guide_order())
+  if named(typed, known) is some(exact) { found.insert(0, exact) }
+  without_repeats(found)
+}
+
+fn is_or_is_plural_of(typed: Str, name: Str) -> Bool {
+  ending = typed.replace("geese", "goose").strip_prefix(name).map(rest => "{rest}")
+  typed == name or ending is some("" | "s" | "es")
+}
+
+fn spellings(bird: Bird) -> List<Text> {
+  match bird {
+    :species(:listed(species)) => [species.title, species.code]
+    :unidentified(group) => [bird.title(), group.name, "{group.name} sp."]
+    else => [bird.title()] + Form.all.filter(it => form(it) == bird).map(short_name)
+  }
+}
+
+// Birders say "Oregon Junco" for the Oregon form of the Dark-eyed Junco.
+fn short_name(subspecies: Form) -> Text {
+  (whole, last_word) = subspecies.species.title.cut_last(' ')
+  "{subspecies.label} {last_word else whole}"
+}

@@ -1,0 +1,24 @@
+import ./birds { listed }
+
+fn title_for(typed: Str) -> Text { named(typed, on_checklist)?.title() else "nothing" }
+
+test "every bird on the checklist is found by each of its spellings" {
+  for bird in on_checklist {
+    for name in spellings(bird) { expect named(name, on_checklist) == bird }
+  }
+}
+
+test "case, punctuation and plurals don't matter" {
+  expect title_for(" coopers HAWK") == "Cooper's Hawk"
+  expect title_for("ringbilled gulls") == "Ring-billed Gull"
+  expect title_for("Canada geese") == "Canada Goose"
+  expect title_for("oregon junco") == "Dark-eyed Junco (Oregon)"
+  expect title_for("finches") == "Unidentified finch"
+}
+
+test "part of a name is offered, but never taken for the whole" {
+  expect title_for("herring") == "nothing" and title_for("") == "nothing"
+  expect search("herr g", on_checklist) == [listed(:herring_gull)]
+  expect search("scaup", on_checklist)
+    == [:unidentified(:scaup), listed(:greater_scaup), listed(:lesser_scaup)]
+}
