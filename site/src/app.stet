@@ -4,6 +4,7 @@ import widgets/tooltips
 import ./steps { Step }
 import ./views/masthead { Masthead }
 import ./views/parties_step { PartiesStep }
+import ./views/sightings_step { SightingsStep }
 import ./views/species_table { SpeciesTable }
 import ./views/toolbar { Notices, Toolbar }
 
@@ -26,6 +27,7 @@ view Page() {
     <tabs.Panel id="steps">
       match steps.current {
         :parties => <PartiesStep/>
+        :sightings => <SightingsStep/>
         :field_return => <section class="sheet"><SpeciesTable/></section>
       }
     </tabs.Panel>

@@ -1,6 +1,7 @@
 // The parts of the form, which can be filled in in any order.
 pub table Step | title: Str {
   parties      | "Parties"
+  sightings    | "Sightings"
   field_return | "Return"
 }
 

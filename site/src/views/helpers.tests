@@ -1,4 +1,20 @@
-import test_tabs { BrowserTab, css }
+import test_tabs { BrowserTab, css, open_tab }
 
 // The species, the birds, the effort and the birds per hour.
 pub fn totals(tab: BrowserTab) -> List<Text> { tab.texts(css(".masthead dd")) }
+
+pub fn open_step(title: Str) -> BrowserTab {
+  tab = open_tab("/")
+  go_to(tab, title)
+  tab
+}
+
+pub fn go_to(tab: BrowserTab, title: Str) { tab.click(css("[role=tab]", showing: title)) }
+
+pub fn add_sighting(tab: BrowserTab, count: Str, bird: Str) {
+  tab.type("Bird", bird)
+  tab.type("How many", count)
+  tab.click("Add sighting")
+}
+
+pub fn newest_sighting(tab: BrowserTab) -> Text { tab.texts(css(".sightings tbody tr"))[0] }

@@ -1,0 +1,63 @@
+import widgets/dialog
+import ../count
+import ../rules/naming { known_birds }
+import ../rules/note_draft { NoteDraft }
+import ../rules/parties { Party }
+import ../rules/sightings { Sighting }
+import ./note_fields { NoteFields }
+import ./party_name { PartyName }
+
+// This is outside the view, so that a half-written entry outlasts a look at another step.
+var entry = NoteDraft {}
+
+pub view AddSighting(party: Party) {
+  var has_tried = false
+  live known = known_birds(count.book.sightings)
+
+  fn add() {
+    @has_tried = true
+    note = @entry.to_note(@known) else return
+    id = party.id
+    if count.change(book => book.add_sighting(id, note)) is none { return }
+    @entry = NoteDraft {}
+    @has_tried = false
+    Window.focus("new-bird")
+  }
+
+  <form class="sheet" aria-label="New sighting" on.submit={add()}>
+    <h3><PartyName party={party}/> " saw…"</h3>
+    <NoteFields id="new-bird" party={party} known={@known} draft={edit @entry}/>
+    if @has_tried and @entry.problem(@known) is some(message) {
+      <p class="danger" role="alert">{message}</p>
+    }
+    <div class="row"><button class="primary">"Add sighting"</button></div>
+  </form>
+}
+
+pub view EditSighting(seen: Sighting, party: Party, on.close) {
+  var draft = NoteDraft.from(seen.note)
+  var has_tried = false
+  live known = known_birds(count.book.sightings)
+
+  fn save() {
+    @has_tried = true
+    note = @draft.to_note(@known) else return
+    id = seen.id
+    _ = count.change(book => book.change_note(id, note))
+    on.close()
+  }
+
+  <dialog.AlertDialog aria-label="Edit sighting" on.close={on.close()}>
+    <form on.submit={save()}>
+      <h2>"Edit sighting"</h2>
+      <NoteFields id="edited-bird" party={party} known={@known} draft={edit @draft}/>
+      if @has_tried and @draft.problem(@known) is some(message) {
+        <p class="danger" role="alert">{message}</p>
+      }
+      <footer>
+        <button type="button" on.click={on.close()}>"Cancel"</button>
+        <button class="primary">"Save sighting"</button>
+      </footer>
+    </form>
+  </dialog.AlertDialog>
+}

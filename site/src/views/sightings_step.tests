@@ -1,0 +1,73 @@
+import test_tabs { css, open_tab }
+import ./helpers { add_sighting, go_to, newest_sighting, open_step, totals }
+
+with test_tabs
+
+test "a sighting can be entered from the keyboard, for the party that's chosen" {
+  tab = open_step("Sightings")
+  tab.click("Village party")
+  tab.type("Bird", "ring")
+  tab.press("enter")
+  expect tab.value("Bird") == "Ring-billed Gull" and tab.is_focused("How many")
+  tab.type("Time", "10:25")
+  tab.type("Place", "Town Wharf")
+  tab.type("How many", "144")
+  tab.press("enter")
+  expect newest_sighting(tab) == "Ring-billed Gull 144 10:25 AM Town Wharf"
+  expect tab.texts(css(".chooser small")) == ["8", "7", "7", "7"]
+  expect totals(tab) == ["21", "1,650", "16 h 30 min", "100.00"]
+  expect tab.is_focused("Bird") and tab.value("Bird") == ""
+}
+
+test "the unidentified gulls become a species when the only identified one is removed" {
+  tab = open_step("Sightings")
+  tab.click("Beach party")
+  tab.click("Remove 48 Herring Gull")
+  expect totals(tab)[..2] == ["20", "1,458"]
+  tab.click("Village party")
+  tab.click("Remove 60 Unidentified gull")
+  expect totals(tab)[..2] == ["19", "1,398"]
+}
+
+test "nothing is added without a bird and a sensible number, or by a second press" {
+  tab = open_step("Sightings")
+  add_sighting(tab, "3", "mal")
+  expect tab.has_text(css("form [role=alert]"), "Pick the bird from the list")
+  add_sighting(tab, "", "mallard")
+  expect tab.is_visible("Say how many there were.")
+  for number in ["0", "-4", "2.5", "some"] { add_sighting(tab, number, "mallard") }
+  expect totals(tab)[1] == "1,506"
+  add_sighting(tab, "3", "mallard")
+  tab.click("Add sighting")
+  expect totals(tab)[1] == "1,509" and tab.is_visible("Say which bird it was.")
+}
+
+test "a half-written entry outlasts a look at another step" {
+  tab = open_step("Sightings")
+  tab.type("Bird", "Blue Jay")
+  tab.type("Time", "19:05")
+  go_to(tab, "Parties")
+  go_to(tab, "Sightings")
+  expect tab.value("Bird") == "Blue Jay" and tab.is_visible("That's outside the party's hours.")
+}
+
+test "a shared flock follows a corrected count, and comes apart at a corrected name" {
+  tab = open_step("Sightings")
+  tab.click("Edit 85 Canada Goose")
+  tab.type(css("#edited-bird-count"), "100")
+  tab.click("Save sighting")
+  expect totals(tab)[1] == "1,516" and tab.is_visible("Shared")
+  tab.click("Edit 100 Canada Goose")
+  tab.type(css("#edited-bird"), "Brant")
+  tab.press("enter")
+  tab.click("Save sighting")
+  expect totals(tab)[1] == "1,606" and not tab.is_visible("Shared")
+}
+
+test "with no parties, the step says where to begin" {
+  tab = open_tab("/")
+  tab.click("start your own")
+  go_to(tab, "Sightings")
+  tab.click("Go to the parties")
+  expect tab.is_visible("No parties yet")
+}
