@@ -1,8 +1,10 @@
 // Phrases that the screen and the downloaded return share.
 import locale
 import ./rules/birds { Bird }
+import ./rules/evidence { Surprise }
 import ./rules/field_return { FieldReturn, Line }
 import ./rules/parties { Party, Rate }
+import ./rules/seasons { Season }
 import ./rules/species_count { counted_as, is_kind_of }
 
 pub fn hours(minutes: Int) -> Text {
@@ -37,4 +39,12 @@ pub fn route(party: Party) -> Text { party.route.map(stop => "{stop.title}").joi
 pub fn day_out(party: Party) -> Text {
   span = "{locale.time(party.start)} to {locale.time(party.finish)}"
   if party.rest == 0 { span } else { "{span}, less {hours(party.rest)}" }
+}
+
+pub fn why_unusual(surprise: Surprise, season: Season) -> Text {
+  match surprise {
+    :rare => "Rare here in {season.name}"
+    :high_count(usual) =>
+      "A high count for {season.name}, when up to {usual.with_commas()} is usual"
+  }
 }

@@ -1,9 +1,15 @@
 // The fields of one sighting, for adding it and for correcting it.
+import ../count
 import ../rules/area { Place }
 import ../rules/birds { Bird }
+import ../rules/evidence { surprise }
 import ../rules/note_draft { NoteDraft }
 import ../rules/parties { Party }
+import ../rules/sightings { Details }
+import ../wording
 import ./bird_field { BirdField }
+import ./description { Description }
+import ./season_chart { SeasonChart }
 
 // The bird's field has the id `id`.
 pub view NoteFields(id: HtmlName, party: Party, known: [Bird], edit draft: NoteDraft) {
@@ -21,6 +27,9 @@ pub view NoteFields(id: HtmlName, party: Party, known: [Bird], edit draft: NoteD
   if @draft.time is some(moment) and not party.was_out_at(moment) {
     <p class="warning">"That's outside the party's hours."</p>
   }
+  if @draft.bird(known) is some(bird) {
+    <Expectations bird={bird} number={@draft.count} details={edit @draft.details}/>
+  }
 }
 
 view PlaceSelect(route: [Place], edit place: Place?) {
@@ -35,4 +44,18 @@ view PlaceSelect(route: [Place], edit place: Place?) {
       }
     </optgroup>
   </select>
+}
+
+// The description section opens as soon as the bird or the number calls for it.
+view Expectations(bird: Bird, number: Int?, edit details: Details) {
+  <SeasonChart bird={bird} seen={number}/>
+  <div aria-live="polite">
+    if surprise(bird, number else 1, count.season) is some(reason) {
+      <section class="stack unusual">
+        <h4>{wording.why_unusual(reason, count.season)}</h4>
+        <Description surprise={reason} details={@details} on.change={@details = value}/>
+        <small>"Without a description it still counts, marked as unconfirmed."</small>
+      </section>
+    }
+  </div>
 }
