@@ -35,6 +35,9 @@ h3 { font-size: 1.2rem; }
 .step-heading { display: flex; flex-wrap: wrap; gap: .75rem 1rem; align-items: end; justify-content: space-between; margin-block: 1.25rem 1rem; }
 .step-heading hgroup { flex: 1 1 22rem; }
 
+/* This keeps the list of birds short enough to open below its field. */
+.floating-panel.birds { max-height: 14rem !important; }
+
 .party-0 { --party: light-dark(#b5472a, #f08b6c); }
 .party-1 { --party: light-dark(#2f6fb0, #7db4ee); }
 .party-2 { --party: light-dark(#84469c, #cc9be0); }

@@ -4,9 +4,12 @@ import ./area { Place }
 import ./birds { Bird }
 import ./naming { named }
 import ./sightings { Count, Details, Note }
+import ./write_ins { parent_of, write_in }
 
 pub data NoteDraft {
   name: Text = "",
+  // What the bird is a kind of, if its name has to be written in.
+  kind_of: Bird? = none,
   count: Count? = none,
   time: TimeOfDay? = none,
   place: Place? = none,
@@ -16,6 +19,7 @@ pub data NoteDraft {
 pub fn NoteDraft.from(note: Note) -> NoteDraft {
   NoteDraft {
     name: note.bird.title(),
+    kind_of: parent_of(note.bird),
     count: note.count,
     time: note.time,
     place: note.place,
@@ -23,7 +27,9 @@ pub fn NoteDraft.from(note: Note) -> NoteDraft {
   }
 }
 
-pub fn NoteDraft.bird(self, known: [Bird]) -> Bird? { named(@name, known) }
+pub fn NoteDraft.bird(self, known: [Bird]) -> Bird? {
+  named(@name, known) else write_in(@name, try @kind_of)
+}
 
 pub fn NoteDraft.to_note(self, known: [Bird]) -> Note? {
   Note { bird: try @bird(known), count: try @count, time: @time, place: @place, details: @details }
@@ -31,7 +37,7 @@ pub fn NoteDraft.to_note(self, known: [Bird]) -> Note? {
 
 pub fn NoteDraft.problem(self, known: [Bird]) -> Text? {
   if @name.is_blank() { return "Say which bird it was." }
-  if @bird(known) is none { return "Pick the bird from the list." }
+  if @bird(known) is none { return "Pick the bird from the list, or write it in." }
   if @count is none { return "Say how many there were." }
   none
 }

@@ -1,15 +1,29 @@
 import widgets/combobox { Combobox }
 import ../count
 import ../rules/birds { Bird }
-import ../rules/naming { search }
+import ../rules/naming { named, search }
 import ../rules/note_draft { NoteDraft }
 import ../rules/seasons { usual_most }
+import ../rules/write_ins { can_write_in, likely_parent }
+
+type Choice = known(Bird) | write_in
 
 pub view BirdField(id: HtmlName, edit draft: NoteDraft, known: [Bird], on.pick) {
-  live options = search(@draft.name, known)
+  live is_new = can_write_in(@draft.name) and named(@draft.name, known) is none
+  live matches = search(@draft.name, known).map(bird => Choice.known(bird))
+  live choices = if @is_new { @matches + [Choice.write_in] } else { @matches }
 
-  fn pick(bird: Bird) {
-    @draft.name = bird.title()
+  fn rename(name: Str) {
+    @draft.name = name
+    @draft.kind_of = none
+  }
+
+  fn pick(choice: Choice) {
+    match choice {
+      :known(bird) => rename(bird.title())
+      :write_in => @draft.kind_of = likely_parent(@draft.name, known)
+    }
+
     on.pick()
   }
 
@@ -17,16 +31,26 @@ pub view BirdField(id: HtmlName, edit draft: NoteDraft, known: [Bird], on.pick) 
     <label for={id}>"Bird"</label>
     <Combobox
       id={id}
+      popup_class="birds"
       placeholder="Mallard, HERG, or just “gull”"
       text={@draft.name}
-      options={@options}
+      options={@choices}
       mode={:auto_highlight}
-      on.input={@draft.name = value}
+      on.input={rename(value)}
       on.pick={pick(value)}
     >
-      view row(bird) { <Option bird={bird}/> }
+      view row(choice) {
+        if choice is :known(bird) {
+          <Option bird={bird}/>
+        } else {
+          <em>"Write in “{@draft.name.trim()}”"</em>
+        }
+      }
     </Combobox>
   </div>
+  if @is_new and @draft.kind_of is some(parent) {
+    <KindSelect parent={parent} known={known} on.change={@draft.kind_of = value}/>
+  }
 }
 
 view Option(bird: Bird) {
@@ -35,4 +59,25 @@ view Option(bird: Bird) {
     if usual_most(bird, count.season) == 0 { <span class="badge warning">"rare"</span> }
     if bird is :species(:listed(species)) { <small class="muted">{species.code}</small> }
   </span>
+}
+
+view KindSelect(parent: Bird, known: [Bird], on.change: Bird?) {
+  <label>
+    "It isn't on the checklist. What is it?"
+    <select
+      value={parent.title()}
+      on.change={on.change(known.first_where(bird => bird.title() == value))}
+    >
+      for bird in known key bird {
+        if bird is :unidentified(group) {
+          <option value={bird.title()}>"A species of {group.name}"</option>
+        }
+      }
+      for bird in known key bird {
+        if bird is :species(_) {
+          <option value={bird.title()}>"A subspecies of {bird.title()}"</option>
+        }
+      }
+    </select>
+  </label>
 }

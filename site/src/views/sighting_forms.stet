@@ -37,7 +37,9 @@ pub view AddSighting(party: Party) {
 pub view EditSighting(seen: Sighting, party: Party, on.close) {
   var draft = NoteDraft.from(seen.note)
   var has_tried = false
-  live known = known_birds(count.book.sightings)
+
+  // A write-in that only this sighting has is left out, so that it can still be changed.
+  live known = known_birds(count.book.sightings.filter(other => other.id != seen.id))
 
   fn save() {
     @has_tried = true

@@ -59,7 +59,7 @@ pub view SightingsTable(party: Party) {
 view Cell(seen: Sighting, field: Str, on.edit) {
   match field {
     "bird" => {
-      "{seen.note.bird.title()} "
+      <span>"{seen.note.bird.title()} "</span>
       <StandingBadge note={seen.note}/>
       if count.book.members(seen.flock).size > 1 { " " <span class="badge">"Shared"</span> }
     }

@@ -1,0 +1,47 @@
+import test_tabs { BrowserTab, css }
+import ./helpers { add_sighting, newest_sighting, open_step, totals }
+
+with test_tabs
+
+const kind = "It isn't on the checklist. What is it?"
+
+fn write_one_in(tab: BrowserTab, name: Str, what: Str) {
+  tab.type("Bird", name)
+  tab.click("Write in “{name}”")
+  tab.type(kind, what)
+  tab.type("How many", "1")
+  tab.click("Add sighting")
+}
+
+test "a write-in is rare, and is one species however it's spelled the next time" {
+  tab = open_step("Sightings")
+  write_one_in(tab, "Ivory Gull", "A species of gull")
+  add_sighting(tab, "2", "ivory gulls")
+  expect newest_sighting(tab) == "Ivory Gull Unconfirmed 2"
+  expect totals(tab)[..2] == ["21", "1,509"]
+}
+
+test "a write-in takes the place of an unidentified bird of its group" {
+  tab = open_step("Sightings")
+  write_one_in(tab, "Goshawk", "A species of accipiter")
+  expect totals(tab)[..2] == ["20", "1,507"]
+}
+
+test "a write-in that was taken for a species can be corrected to a subspecies" {
+  tab = open_step("Sightings")
+  write_one_in(tab, "Pink-sided Junco", "A species of sparrow")
+  expect totals(tab)[0] == "21"
+  tab.click("Edit 1 Pink-sided Junco")
+  tab.type(kind, "A subspecies of Dark-eyed Junco")
+  tab.click("Save sighting")
+  expect totals(tab)[0] == "20"
+}
+
+test "a name is only written in on request, and typing takes the request back" {
+  tab = open_step("Sightings")
+  tab.type("Bird", "Dovekie")
+  tab.press("enter")
+  expect tab.is_visible(kind)
+  add_sighting(tab, "1", "Malard")
+  expect not tab.is_visible(kind) and totals(tab)[1] == "1,506"
+}
