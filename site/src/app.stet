@@ -2,6 +2,7 @@ import widgets/dialog
 import widgets/tabs
 import widgets/tooltips
 import ./steps { Step }
+import ./views/evidence_step { EvidenceStep }
 import ./views/masthead { Masthead }
 import ./views/parties_step { PartiesStep }
 import ./views/sightings_step { SightingsStep }
@@ -20,7 +21,7 @@ view Page() {
         selected={steps.current}
         on.select={steps.go_to(value)}
       >
-        view label(step) { {step.title} }
+        view label(step) { <StepLabel step={step}/> }
       </tabs.Tabs>
       <Toolbar/>
     </div>
@@ -28,10 +29,18 @@ view Page() {
       match steps.current {
         :parties => <PartiesStep/>
         :sightings => <SightingsStep/>
+        :evidence => <EvidenceStep/>
         :field_return => <section class="sheet"><SpeciesTable/></section>
       }
     </tabs.Panel>
   </main>
   <dialog.ConfirmDialog/>
   <tooltips.Tooltips/>
+}
+
+view StepLabel(step: Step) {
+  waiting = steps.waiting_in(step)
+
+  <span>{step.title}</span>
+  if waiting > 0 { <span class="badge warning">"{waiting}"</span> }
 }

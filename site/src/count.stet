@@ -2,6 +2,7 @@
 import storage
 import extra/undo
 import ./example
+import ./rules/evidence { unusual_among }
 import ./rules/field_return { compile }
 import ./rules/notebook { Notebook }
 import ./rules/parties { PartyId }
@@ -23,6 +24,8 @@ pub live book = @saved.value
 pub live is_unreadable = @saved.is_unreadable
 pub live season = @book.season()
 pub live sheet = compile(@book)
+pub live unusual = unusual_among(@book.sightings, @season)
+pub live unconfirmed = @sheet.lines.sum(line => line.unconfirmed)
 pub live can_undo = @history.can_undo()
 pub live can_redo = @history.can_redo()
 

@@ -5,6 +5,7 @@ import ./rules/evidence { Surprise }
 import ./rules/field_return { FieldReturn, Line }
 import ./rules/parties { Party, Rate }
 import ./rules/seasons { Season }
+import ./rules/sightings { Note }
 import ./rules/species_count { counted_as, is_kind_of }
 
 pub fn hours(minutes: Int) -> Text {
@@ -46,5 +47,14 @@ pub fn why_unusual(surprise: Surprise, season: Season) -> Text {
     :rare => "Rare here in {season.name}"
     :high_count(usual) =>
       "A high count for {season.name}, when up to {usual.with_commas()} is usual"
+  }
+}
+
+pub fn when_and_where(note: Note) -> Text {
+  match (note.time, note.place) {
+    (some(moment), some(place)) => "{locale.time(moment)}, {place.title}"
+    (some(moment), none) => locale.time(moment)
+    (none, some(place)) => place.title
+    (none, none) => "no time or place"
   }
 }

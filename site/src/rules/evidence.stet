@@ -1,7 +1,7 @@
 // Which sightings need a description, and whether they have one.
 import ./birds { Bird }
 import ./seasons { Season, usual_most }
-import ./sightings { Note }
+import ./sightings { Note, Sighting }
 
 pub type Surprise = rare | high_count(usual: Int)
 pub type Standing = ordinary | described | unconfirmed
@@ -33,4 +33,13 @@ pub fn standing(note: Note, season: Season) -> Standing {
   }
 
   if is_missing { :unconfirmed } else { :described }
+}
+
+pub data Unusual { seen: Sighting, surprise: Surprise }
+
+pub fn unusual_among(sightings: [Sighting], season: Season) -> List<Unusual> {
+  sightings.filter_map(
+    seen => surprise(seen.note.bird, seen.note.count, season)
+      .map(why => Unusual { seen, surprise: why })
+  )
 }

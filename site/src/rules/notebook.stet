@@ -3,7 +3,7 @@ import json { Json }
 import time { Date }
 import ./parties { Party, PartyId }
 import ./seasons { Season, season_of }
-import ./sightings { FlockId, Note, Sighting, SightingId }
+import ./sightings { Details, FlockId, Note, Sighting, SightingId }
 
 pub type Notebook {
   pub date: Date,
@@ -93,6 +93,11 @@ pub fn Notebook.change_note(edit self, id: SightingId, note: Note) -> Bool {
 
   @sightings[at] = changed
   true
+}
+
+pub fn Notebook.describe(edit self, id: SightingId, details: Details) {
+  at = @sightings.find_where(seen => seen.id == id) else return
+  @sightings[at].note.details = details
 }
 
 pub fn Notebook.remove_sighting(edit self, id: SightingId) {

@@ -1,0 +1,37 @@
+import test_tabs { css, open_tab }
+import ./helpers { go_to, open_step, totals }
+
+with test_tabs
+
+const standings = css(".evidence .badge")
+
+test "a description takes the mark off a sighting, and changes no total" {
+  tab = open_step("Evidence")
+  expect tab.texts(css(".evidence h3"))
+    == ["1 Dark-eyed Junco (Oregon)", "420 American Robin", "1 Snowy Owl"]
+  tab.type("How they were counted", "   ")
+  expect tab.texts(standings) == ["Unconfirmed", "Unconfirmed", "Described"]
+  tab.type("How they were counted", "In tens, leaving the roost.")
+  expect tab.texts(standings) == ["Unconfirmed", "Described", "Described"]
+  expect tab.texts(css("[aria-selected=true] .badge")) == ["1"]
+
+  tab.reload()
+  go_to(tab, "Return")
+  expect tab.texts(css(".species tr", showing: "Robin")) == ["15 American Robin 420 420 25.45"]
+  expect totals(tab)[..2] == ["20", "1,506"]
+}
+
+test "another date changes what's unusual, and loses no description" {
+  tab = open_tab("/")
+  tab.type("Date", "2027-07-04")
+  go_to(tab, "Evidence")
+  expect tab.texts(css(".evidence[aria-label='14 Bufflehead'] h4")) == ["Rare here in summer"]
+  expect tab.texts(standings).count(badge => badge == "Described") == 1
+}
+
+test "a count with nothing unusual says so" {
+  tab = open_tab("/")
+  tab.click("start your own")
+  go_to(tab, "Evidence")
+  expect tab.is_visible("Nothing out of the ordinary")
+}
