@@ -3,6 +3,7 @@ import widgets/tabs
 import widgets/tooltips
 import ./steps { Step }
 import ./views/evidence_step { EvidenceStep }
+import ./views/flocks_step { FlocksStep }
 import ./views/masthead { Masthead }
 import ./views/parties_step { PartiesStep }
 import ./views/sightings_step { SightingsStep }
@@ -29,6 +30,7 @@ view Page() {
       match steps.current {
         :parties => <PartiesStep/>
         :sightings => <SightingsStep/>
+        :flocks => <FlocksStep/>
         :evidence => <EvidenceStep/>
         :field_return => <section class="sheet"><SpeciesTable/></section>
       }

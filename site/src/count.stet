@@ -4,8 +4,10 @@ import extra/undo
 import ./example
 import ./rules/evidence { unusual_among }
 import ./rules/field_return { compile }
+import ./rules/flocks { shared_flocks }
 import ./rules/notebook { Notebook }
 import ./rules/parties { PartyId }
+import ./rules/suggestions { suggest }
 
 const party_colors = 8
 
@@ -24,6 +26,8 @@ pub live book = @saved.value
 pub live is_unreadable = @saved.is_unreadable
 pub live season = @book.season()
 pub live sheet = compile(@book)
+pub live suggestions = suggest(@book)
+pub live shared = shared_flocks(@book)
 pub live unusual = unusual_among(@book.sightings, @season)
 pub live unconfirmed = @sheet.lines.sum(line => line.unconfirmed)
 pub live can_undo = @history.can_undo()

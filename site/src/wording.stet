@@ -3,6 +3,7 @@ import locale
 import ./rules/birds { Bird }
 import ./rules/evidence { Surprise }
 import ./rules/field_return { FieldReturn, Line }
+import ./rules/flocks { Flock }
 import ./rules/parties { Party, Rate }
 import ./rules/seasons { Season }
 import ./rules/sightings { Note }
@@ -57,4 +58,10 @@ pub fn when_and_where(note: Note) -> Text {
     (none, some(place)) => place.title
     (none, none) => "no time or place"
   }
+}
+
+// For example, "48 Herring Gull and 12 Unidentified gull".
+pub fn counted_as_one(flock: Flock) -> Text {
+  parts = flock.tallies.filter(tally => tally.counted > 0)
+  locale.list(parts.map(tally => "{tally.counted.with_commas()} {tally.seen.note.bird.title()}"))
 }

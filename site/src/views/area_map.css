@@ -19,3 +19,7 @@ svg { display: block; width: 100%; }
 @container (max-width: 460px) {
   .landmark text { font-size: 17px; }
 }
+
+.flight { stroke: var(--foreground); stroke-width: 3; stroke-dasharray: 8 6; }
+.pin circle { fill: var(--party); stroke: var(--paper); stroke-width: 4; }
+.pin text { fill: var(--paper); font-size: 24px; font-weight: 700; text-anchor: middle; }

@@ -1,7 +1,9 @@
 // The map, and the things that are drawn on it.
+import locale
 import ../count
 import ../rules/area { Place }
 import ../rules/parties { PartyId }
+import ../rules/sightings { Sighting }
 import ./terrain { Terrain }
 
 pub view AreaMap(label: Str, children: view()) {
@@ -36,5 +38,32 @@ pub view Landmark(place: Place) {
   <g class="landmark">
     <circle cx={place.x} cy={place.y} r="3.5"/>
     <text x={place.x} y={place.y + 23}>{place.title}</text>
+  </g>
+}
+
+// Where two parties were when each saw what may have been one flock.
+pub view FlockMap(first: Sighting, second: Sighting) {
+  is_one_place = first.note.place == second.note.place
+
+  <AreaMap label="Map of the two sightings">
+    <g opacity="0.4">
+      for seen in [first, second] {
+        <Route party={seen.party} stops={count.book.party_of(seen).route}/>
+      }
+    </g>
+    if first.note.place is some(from) and second.note.place is some(to) {
+      <line class="flight" x1={from.x} y1={from.y} x2={to.x} y2={to.y}/>
+    }
+    <Pin seen={first} shift={if is_one_place { -32 } else { 0 }}/>
+    <Pin seen={second} shift={if is_one_place { 32 } else { 0 }}/>
+  </AreaMap>
+}
+
+view Pin(seen: Sighting, shift: Int) {
+  place = seen.note.place else return
+
+  <g class="pin party-{count.color_of(seen.party)}">
+    <circle cx={place.x + shift} cy={place.y} r="32"/>
+    <text x={place.x + shift} y={place.y + 8}>{locale.compact(seen.note.count)}</text>
   </g>
 }

@@ -1,17 +1,18 @@
 import icons { Icon }
+import ./once_button { OnceButton }
 
 pub view RowButtons(name: Str, on.edit, on.remove) {
   <span class="row-buttons">
     <button class="ghost icon small" aria-label="Edit {name}" data-tip="Edit" on.click={on.edit()}>
       <Icon name={icons.pencil}/>
     </button>
-    <button
+    <OnceButton
       class="ghost icon small"
       aria-label="Remove {name}"
       data-tip="Remove"
-      on.click={on.remove()}
+      on.press={on.remove()}
     >
       <Icon name={icons.trash_2}/>
-    </button>
+    </OnceButton>
   </span>
 }

@@ -1,0 +1,41 @@
+import icons { Icon }
+import ../count
+import ./settled_flocks { SettledFlocks }
+import ./suggestion_card { SuggestionCard }
+
+const cards_at_once = 12
+
+pub view FlocksStep() {
+  shown = min(count.suggestions.size, cards_at_once)
+
+  <header class="step-heading">
+    <hgroup>
+      <h2>"Was it the same flock?"</h2>
+      <p>
+        "A shared flock counts once, at the highest count made of it. Until you decide, both sightings count."
+      </p>
+    </hgroup>
+  </header>
+  <div class="flocks">
+    <div class="stack" tabindex="-1">
+      for pair in count.suggestions[..shown] key (pair.first.id, pair.second.id) {
+        <SuggestionCard pair={pair}/>
+      }
+      if shown < count.suggestions.size {
+        <p class="muted">
+          "{count.suggestions.size - shown} more will follow as you settle these."
+        </p>
+      }
+      if shown == 0 {
+        <div class="sheet empty">
+          <Icon name={icons.bird}/>
+          <h3>"No flocks to settle"</h3>
+          <p>
+            "When neighbors report a similar flock at about the same time, it's suggested here."
+          </p>
+        </div>
+      }
+    </div>
+    <aside class="stack"><SettledFlocks/></aside>
+  </div>
+}
