@@ -25,3 +25,8 @@ pub fn separate_pairs(book: Notebook) -> List<Pair> {
 pub fn flock_size(book: Notebook, seen: Sighting) -> Int {
   count_once(book.members(seen.flock)).sum(tally => tally.counted)
 }
+
+// The sightings that this one could still be joined to, however unlikely they look.
+pub fn partners(book: Notebook, seen: Sighting) -> List<Sighting> {
+  book.sightings.filter(other => seen.could_be(other) and book.can_join(seen.flock, other.flock))
+}

@@ -1,5 +1,6 @@
 import icons { Icon }
 import ../count
+import ./join_by_hand { JoinByHand }
 import ./settled_flocks { SettledFlocks }
 import ./suggestion_card { SuggestionCard }
 
@@ -36,6 +37,6 @@ pub view FlocksStep() {
         </div>
       }
     </div>
-    <aside class="stack"><SettledFlocks/></aside>
+    <aside class="stack"><SettledFlocks/><JoinByHand/></aside>
   </div>
 }

@@ -1,4 +1,4 @@
-import test_tabs { browser_only, css }
+import test_tabs { css }
 import ./helpers { go_to, open_step, totals }
 
 with test_tabs
@@ -51,9 +51,10 @@ test "either decision can be taken back, which asks the question again" {
 }
 
 test "a double click doesn't settle the next flock too" {
-  browser_only()
   tab = open_step("Flocks")
+  pressed = tab.bounding_box("One flock: count 210")
   tab.double_click("One flock: count 210")
+  expect tab.bounding_box("One flock: count 60").overlaps(pressed)
   expect tab.count(css(".suggestion")) == 2
 }
 
