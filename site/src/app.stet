@@ -6,8 +6,8 @@ import ./views/evidence_step { EvidenceStep }
 import ./views/flocks_step { FlocksStep }
 import ./views/masthead { Masthead }
 import ./views/parties_step { PartiesStep }
+import ./views/return_step { ReturnStep }
 import ./views/sightings_step { SightingsStep }
-import ./views/species_table { SpeciesTable }
 import ./views/toolbar { Notices, Toolbar }
 
 view Page() {
@@ -32,7 +32,7 @@ view Page() {
         :sightings => <SightingsStep/>
         :flocks => <FlocksStep/>
         :evidence => <EvidenceStep/>
-        :field_return => <section class="sheet"><SpeciesTable/></section>
+        :field_return => <ReturnStep/>
       }
     </tabs.Panel>
   </main>

@@ -8,6 +8,7 @@ import ./rules/parties { Party, Rate }
 import ./rules/seasons { Season }
 import ./rules/sightings { Note }
 import ./rules/species_count { counted_as, is_kind_of }
+import ./rules/notebook
 
 pub fn hours(minutes: Int) -> Text {
   if minutes % 60 == 0 { return "{minutes / 60} h" }
@@ -64,4 +65,10 @@ pub fn when_and_where(note: Note) -> Text {
 pub fn counted_as_one(flock: Flock) -> Text {
   parts = flock.tallies.filter(tally => tally.counted > 0)
   locale.list(parts.map(tally => "{tally.counted.with_commas()} {tally.seen.note.bird.title()}"))
+}
+
+pub fn who_saw(flock: Flock, book: notebook.Notebook) -> Text {
+  flock.tallies
+    .map(tally => "{book.party_of(tally.seen).name} saw {tally.seen.note.title()}.")
+    .join(" ")
 }

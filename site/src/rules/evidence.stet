@@ -37,6 +37,10 @@ pub fn standing(note: Note, season: Season) -> Standing {
 
 pub data Unusual { seen: Sighting, surprise: Surprise }
 
+pub fn Unusual.description(self) -> Text {
+  if @surprise is :rare { @seen.note.details.marks } else { @seen.note.details.how_counted }
+}
+
 pub fn unusual_among(sightings: [Sighting], season: Season) -> List<Unusual> {
   sightings.filter_map(
     seen => surprise(seen.note.bird, seen.note.count, season)

@@ -1,0 +1,46 @@
+import test_tabs { css, open_tab }
+import ./helpers { add_sighting, go_to, open_step }
+
+with test_tabs
+
+test "the return accounts for its unusual sightings, its shared flocks and its effort" {
+  tab = open_step("Return")
+  expect tab.is_visible("January 2, 2027 · Area leader: Marian Holt")
+  expect tab.texts(css(".return dd")) == ["20", "1,506", "16 h 30 min", "91.27"]
+  expect tab.texts(css(".accounts li"))[..2] == [
+    "1 Dark-eyed Junco (Oregon) Unconfirmed Rare here in winter. Ridge party, 8:15 AM, Hemlock Woods.",
+    "420 American Robin Unconfirmed A high count for winter, when up to 150 is usual. Marsh party, 8:20 AM, Old Orchard.",
+  ]
+  expect tab.has_text(css("blockquote"), "Large and white with dark bars")
+  expect tab.texts(css(".shared li"))
+    == ["90 Canada Goose Marsh party saw 90 Canada Goose. Ridge party saw 85 Canada Goose."]
+  expect tab.texts(css(".effort tbody tr"))[2]
+    == "Village party Walter Chen Village Green → Town Wharf 8:00 AM to 11:00 AM 1.0 km 3 h"
+}
+
+test "the return says what's still in doubt" {
+  tab = open_step("Sightings")
+  add_sighting(tab, "1", "King Eider")
+  go_to(tab, "Return")
+  expect tab.texts(css(".caveats")) == [
+    "The totals include 3 unconfirmed sightings. Without the unconfirmed rarities there would be 20 species. 3 pairs of sightings may still be counted twice.",
+  ]
+  tab.click("Describe 3 sightings")
+  expect tab.count(css(".evidence")) == 4
+}
+
+test "a line says how many of its sightings are unconfirmed" {
+  tab = open_step("Sightings")
+  add_sighting(tab, "284", "Mallard")
+  go_to(tab, "Return")
+  expect tab.texts(css(".species tbody tr"))[1]
+    == "2 Mallard Unconfirmed: 1 of 2 sightings 330 330 20.00"
+}
+
+test "an empty return says that it's empty" {
+  tab = open_tab("/")
+  tab.click("start your own")
+  go_to(tab, "Return")
+  expect tab.is_visible("No birds have been entered yet.")
+    and tab.is_visible("No parties have been entered yet.")
+}
