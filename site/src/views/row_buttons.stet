@@ -1,18 +1,17 @@
 import icons { Icon }
-import ./once_button { OnceButton }
 
 pub view RowButtons(name: Str, on.edit, on.remove) {
   <span class="row-buttons">
     <button class="ghost icon small" aria-label="Edit {name}" data-tip="Edit" on.click={on.edit()}>
       <Icon name={icons.pencil}/>
     </button>
-    <OnceButton
+    <button
       class="ghost icon small"
       aria-label="Remove {name}"
       data-tip="Remove"
-      on.press={on.remove()}
+      on.click={on.remove()}
     >
       <Icon name={icons.trash_2}/>
-    </OnceButton>
+    </button>
   </span>
 }

@@ -3,7 +3,6 @@ import ../count
 import ../rules/flocks { Flock, separate_pairs }
 import ../rules/sightings { Sighting }
 import ../wording
-import ./once_button { OnceButton }
 import ./party_name { PartyName }
 
 pub view SettledFlocks() {
@@ -20,13 +19,13 @@ pub view SettledFlocks() {
       <div class="decision">
         <div class="member">
           <h4>"Different birds"</h4>
-          <OnceButton
+          <button
             class="link"
             aria-label="Reconsider {first.note.title()} and {second.note.title()}"
-            on.press={count.change(book => book.reconsider(first.id, second.id))}
+            on.click={count.change(book => book.reconsider(first.id, second.id))}
           >
             "Reconsider"
-          </OnceButton>
+          </button>
         </div>
         <Member seen={first}/>
         <Member seen={second}/>
@@ -41,13 +40,13 @@ view SharedFlock(flock: Flock) {
     for tally in flock.tallies key tally.seen.id {
       seen = tally.seen
       <Member seen={seen}>
-        <OnceButton
+        <button
           class="link"
           aria-label="Split off {seen.note.title()}, {count.book.party_of(seen).name}"
-          on.press={count.change(book => book.leave_flock(seen.id))}
+          on.click={count.change(book => book.leave_flock(seen.id))}
         >
           "Split off"
-        </OnceButton>
+        </button>
       </Member>
     }
   </div>

@@ -4,7 +4,6 @@ import ../rules/sightings { Sighting }
 import ../rules/suggestions { Pair, minutes_apart }
 import ../wording
 import ./area_map { FlockMap }
-import ./once_button { OnceButton }
 import ./party_name { PartyName }
 
 pub view SuggestionCard(pair: Pair) {
@@ -19,12 +18,12 @@ pub view SuggestionCard(pair: Pair) {
       <div class="reports"><Report seen={pair.first}/><Report seen={pair.second}/></div>
       <p class="closeness">{closeness(pair)}</p>
       <div class="row">
-        <OnceButton class="primary" on.press={join(pair)}>
+        <button class="primary" on.click={join(pair)}>
           "One flock: count {max(sizes.0, sizes.1).with_commas()}"
-        </OnceButton>
-        <OnceButton on.press={keep_apart(pair)}>
+        </button>
+        <button on.click={keep_apart(pair)}>
           "Different birds: count {(sizes.0 + sizes.1).with_commas()}"
-        </OnceButton>
+        </button>
       </div>
     </div>
   </article>
