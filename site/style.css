@@ -18,7 +18,7 @@
   --page-width: 72rem;
 }
 
-body { background: var(--desk); }
+html, body { background: var(--desk); }
 h1, h2, h3 { font-family: var(--font-heading); font-variant-numeric: lining-nums; letter-spacing: 0; }
 h2 { font-size: 1.5rem; }
 h3 { font-size: 1.2rem; }
@@ -48,7 +48,7 @@ h3 { font-size: 1.2rem; }
 .party-7 { --party: light-dark(#4f5868, #b3bdce); }
 
 @media print {
-  body { background: none; }
+  html, body { background: none; }
   .screen-only { display: none !important; }
   .sheet { padding: 0; border: 0; background: none; }
 }

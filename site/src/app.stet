@@ -1,3 +1,4 @@
+import icons { Icon }
 import widgets/dialog
 import widgets/tabs
 import widgets/tooltips
@@ -43,6 +44,17 @@ view Page() {
 view StepLabel(step: Step) {
   waiting = steps.waiting_in(step)
 
+  <Icon name={icon_for(step)}/>
   <span>{step.title}</span>
-  if waiting > 0 { <span class="badge warning">"{waiting}"</span> }
+  if waiting > 0 { <span class="badge">"{waiting}"</span> }
+}
+
+fn icon_for(step: Step) -> icons.Drawing {
+  match step {
+    :parties => icons.footprints
+    :sightings => icons.binoculars
+    :flocks => icons.bird
+    :evidence => icons.feather
+    :field_return => icons.file_text
+  }
 }

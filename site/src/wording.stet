@@ -4,11 +4,11 @@ import ./rules/birds { Bird }
 import ./rules/evidence { Surprise }
 import ./rules/field_return { FieldReturn, Line }
 import ./rules/flocks { Flock }
+import ./rules/notebook { Notebook }
 import ./rules/parties { Party, Rate }
 import ./rules/seasons { Season }
 import ./rules/sightings { Note }
 import ./rules/species_count { counted_as, is_kind_of }
-import ./rules/notebook
 
 pub fn hours(minutes: Int) -> Text {
   if minutes % 60 == 0 { return "{minutes / 60} h" }
@@ -67,7 +67,7 @@ pub fn counted_as_one(flock: Flock) -> Text {
   locale.list(parts.map(tally => "{tally.counted.with_commas()} {tally.seen.note.bird.title()}"))
 }
 
-pub fn who_saw(flock: Flock, book: notebook.Notebook) -> Text {
+pub fn who_saw(flock: Flock, book: Notebook) -> Text {
   flock.tallies
     .map(tally => "{book.party_of(tally.seen).name} saw {tally.seen.note.title()}.")
     .join(" ")

@@ -20,20 +20,27 @@ pub view JoinByHand() {
   <form class="sheet" on.submit={join()}>
     <h3>"Know of another?"</h3>
     <label>
-      "This sighting" <SightingSelect among={count.book.sightings} id={edit @first_id}/>
+      "This sighting"
+      <SightingSelect
+        among={count.book.sightings}
+        chosen={edit @first_id}
+        on.change={@second_id = none}
+      />
     </label>
     if @first is not none and @others.is_empty() {
       <p class="muted">"No other party has a sighting that could still be joined to it."</p>
     }
     if not @others.is_empty() {
-      <label>"was the same flock as" <SightingSelect among={@others} id={edit @second_id}/></label>
+      <label>
+        "was the same flock as" <SightingSelect among={@others} chosen={edit @second_id}/>
+      </label>
       <button disabled={@second is none}>"Count them once"</button>
     }
   </form>
 }
 
-view SightingSelect(among: [Sighting], edit id: Int?) {
-  <select value={edit @id}>
+view SightingSelect(among: [Sighting], edit chosen: Int?, ...select) {
+  <select value={edit @chosen} ...>
     <option value="">"Choose…"</option>
     for party in count.book.parties {
       theirs = among.filter(seen => seen.party == party.id)

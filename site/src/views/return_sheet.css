@@ -3,7 +3,7 @@
 }
 
 header { margin-bottom: .5rem; padding-bottom: 1rem; border-bottom: 4px double var(--foreground); }
-h2 { font-size: 2rem; line-height: 1.15; }
+h2 { margin: 0; font-size: 2rem; line-height: 1.15; }
 h2 + p { margin: .25rem 0 1.25rem; }
 .caveats { max-width: none; margin: .75rem 0 0; }
 

@@ -7,7 +7,7 @@ pub view SeasonChart(bird: Bird, seen: Int?) {
   tallest = max(seen else 1, Season.all.map(season => usual_most(bird, season)).max() else 0)
 
   <figure class="seasons">
-    <figcaption>"The most usually seen at once"</figcaption>
+    <figcaption>"Usual in one sighting, at most"</figcaption>
     <div class="plot" aria-hidden="true">
       for season in Season.all {
         <div
