@@ -1,5 +1,7 @@
+import browser
 import icons { Icon }
 import ../count
+import ../spreadsheet { return_as_csv }
 import ../steps
 import ./return_sheet { ReturnSheet }
 
@@ -21,6 +23,7 @@ pub view ReturnStep() {
         }
       </div>
       <div class="row">
+        <button on.click={download()}><Icon name={icons.download}/>"Download CSV"</button>
         <button class="primary" on.click={Window.print()}>
           <Icon name={icons.printer}/>"Print"
         </button>
@@ -28,4 +31,8 @@ pub view ReturnStep() {
     </header>
     <ReturnSheet/>
   </div>
+}
+
+fn download() {
+  Files.download(File([return_as_csv(count.book)], "bird-count-{count.book.date}.csv"))
 }
