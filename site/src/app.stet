@@ -1,6 +1,7 @@
 import icons { Icon }
 import widgets/dialog
 import widgets/tabs
+import widgets/toasts
 import widgets/tooltips
 import ./steps { Step }
 import ./views/evidence_step { EvidenceStep }
@@ -38,6 +39,7 @@ view Page() {
     </tabs.Panel>
   </main>
   <dialog.ConfirmDialog/>
+  <toasts.ToastList/>
   <tooltips.Tooltips/>
 }
 

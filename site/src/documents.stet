@@ -1,0 +1,55 @@
+// Starting a count, and carrying one to or from a file.
+import browser
+import json
+import locale
+import time
+import widgets/dialog
+import widgets/toasts
+import ./count
+import ./example
+import ./rules/notebook { Notebook }
+import ./steps
+
+pub action start_blank() {
+  skip if running
+
+  now = Clock.now()
+  await replace_count(Notebook(locale.local_date(now) else time.date(now)))
+}
+
+pub action start_example() {
+  skip if running
+
+  await replace_count(example.winter_count())
+}
+
+pub fn save_file() {
+  Files.download(File([json.encode(count.book)], "bird-count-{count.book.date}.json"))
+}
+
+pub action open_file(file: File) {
+  skip if running
+
+  if await Files.read_text(file) is some(text) and json.try_decode<Notebook>(text) is some(book) {
+    await replace_count(book)
+  } else {
+    toasts.show("That file isn't a count that this page can read.", kind: :error)
+  }
+}
+
+fn replace_count(book: Notebook) {
+  has_work = not count.book.parties.is_empty() and count.book != example.winter_count()
+  if has_work and not await agrees_to_replace() { return }
+  count.open(book)
+  steps.go_to(:parties)
+}
+
+fn agrees_to_replace() -> Bool {
+  detail = "Undo can bring it back until you close or reload this page."
+  await dialog.confirm(
+    "Replace the count that's open?",
+    detail: detail,
+    accept: "Replace",
+    is_destructive: true,
+  )
+}

@@ -1,0 +1,36 @@
+import test_tabs { BrowserTab, css, open_tab }
+import ./views/helpers { open_step, totals }
+
+with test_tabs
+
+fn open_text(tab: BrowserTab, text: Str) {
+  tab.add_file("count.json", "application/json", text.bytes)
+  tab.type(css("input[type=file]"), "count.json")
+}
+
+test "a saved file opens in another browser, with its decisions" {
+  tab = open_step("Flocks")
+  tab.click("One flock: count 210")
+  tab.click("Different birds: count 55")
+  tab.click("Save to a file")
+
+  other = open_tab("/", browser: "laptop")
+  open_text(other, tab.downloads()[0].text())
+  expect totals(other)[1] == "1,326" and other.is_visible("Flocks 1")
+}
+
+test "a file that's damaged, or that breaks a rule, is refused" {
+  saved = json.encode(example.winter_count())
+  tab = open_tab("/")
+  open_text(
+    tab,
+    each(
+      "{saved.first_bytes(200)}",
+      saved.replace(`"count":46`, `"count":-46`),
+      saved.replace(`"party":1,`, `"party":2,`),
+      saved.replace(`"flock":3,`, `"flock":2,`),
+    ),
+  )
+  expect tab.is_visible("That file isn't a count that this page can read.")
+  expect tab.is_disabled("Undo")
+}
