@@ -6,12 +6,14 @@ import ../rules/parties { Party }
 import ../rules/sightings { Sighting }
 import ./note_fields { NoteFields }
 import ./party_name { PartyName }
+import ./paste_dialog { PasteDialog }
 
 // This is outside the view, so that a half-written entry outlasts a look at another step.
 var entry = NoteDraft {}
 
 pub view AddSighting(party: Party) {
   var has_tried = false
+  var is_pasting = false
   live known = known_birds(count.book.sightings)
 
   fn add() {
@@ -30,8 +32,14 @@ pub view AddSighting(party: Party) {
     if @has_tried and @entry.problem(@known) is some(message) {
       <p class="danger" role="alert">{message}</p>
     }
-    <div class="row"><button class="primary">"Add sighting"</button></div>
+    <div class="row">
+      <button class="primary">"Add sighting"</button>
+      <button type="button" class="ghost end" on.click={@is_pasting = true}>"Paste notes…"</button>
+    </div>
   </form>
+  if @is_pasting {
+    <PasteDialog party={party} on.close={@is_pasting = false}/>
+  }
 }
 
 pub view EditSighting(seen: Sighting, party: Party, on.close) {

@@ -23,7 +23,7 @@ pub view SightingsStep() {
   if @shown is some(party) {
     <PartyChooser current={party.id}/>
     <div class="desk">
-      <AddSighting party={party}/>
+      <AddSighting key={party.id} party={party}/>
       <section class="sheet" tabindex="-1"><SightingsTable key={party.id} party={party}/></section>
     </div>
   } else {

@@ -1,0 +1,50 @@
+import ./birds { listed, on_checklist }
+import ./helpers { at, walking }
+
+fn reading_of(line: Str) -> Note? {
+  read_line(line, Party { ..walking(1, [:dunes]), finish: at(14, 0) }, on_checklist)
+}
+
+test "a line is read in any of the ways that people write one" {
+  line = each(
+    "12 mallards 8:40 Mill Pond",
+    "Mallard, 12, 08:40, mill pond",
+    "8:40 AM\tMALL\t12\tMill Pond",
+    "Mallard: 12 at the Mill Pond at 8:40am",
+  )
+  expect reading_of(line)
+    == Note { bird: listed(:mallard), count: 12, time: at(8, 40), place: :mill_pond }
+}
+
+test "only the bird and its number are needed" {
+  expect reading_of("1,200 gulls") == Note { bird: :unidentified(:gull), count: 1200 }
+}
+
+test "a time is put in the half of the day that was meant" {
+  times = ["1:15", "13:15", "1:15 am", "7:30", "7:30 pm", "12:05", "12:05 am"].map(
+    clock => reading_of("1 owl {clock}")?.time?.hour else -1
+  )
+  expect times == [13, 13, 1, 7, 19, 12, 0]
+}
+
+test "anything doubtful is left for the leader" {
+  line = each(
+    "mallard",
+    "0 mallard",
+    "-3 mallard",
+    "10-15 mallard",
+    "1,5 mallard",
+    "3 4 mallard",
+    "3 malard",
+    "3 mallard?",
+    "3 mallard 25:00",
+    "3 mallard 8:00 9:00",
+    "3 mallard dunes mill pond",
+  )
+  expect reading_of(line) is none
+}
+
+test "no line is lost" (text: Text) {
+  reading = read_notes(text, walking(1, [:dunes]), [listed(:mallard)])
+  expect reading.notes.size + reading.unread.size == text.lines().count(line => not line.is_blank())
+}

@@ -1,0 +1,24 @@
+import test_tabs { css }
+import ./helpers { open_step, totals }
+
+with test_tabs
+
+const box = "One sighting on each line"
+
+test "pasted lines are added once, and one that can't be read stays to be mended" {
+  tab = open_step("Sightings")
+  tab.click("Marsh party")
+  tab.click("Paste notes…")
+  tab.type(box, "12 mallards 9:05 reed beds\n\n5 blu jay\n1 osprey")
+  expect tab.texts(css(".reading li")) == [
+    "Can't read “5 blu jay”",
+    "12 Mallard 9:05 AM, Reed Beds",
+    "1 Osprey no time or place Unconfirmed",
+  ]
+  tab.click("Add 2 sightings")
+  expect tab.value(box) == "5 blu jay" and tab.is_disabled("Add 0 sightings")
+  tab.type(box, "5 blue jay")
+  tab.click("Add 1 sighting")
+  expect not tab.is_visible(box) and totals(tab)[..2] == ["22", "1,524"]
+  expect tab.texts(css(".chooser small")) == ["8", "10", "6", "7"]
+}
