@@ -10,6 +10,7 @@ main { max-width: calc(var(--page-width) + 2rem); margin-inline: auto; padding: 
   main { padding-top: .25rem; }
   .bar :global([role=tablist]) { gap: .25rem; justify-content: space-between; }
   .bar :global([role=tab]) { gap: .2rem; font-size: .85rem; }
+  .bar .badge { min-height: 0; padding: .1rem .35rem; font-size: .7rem; }
   .bar :global([role=tab] svg) { display: none; }
 }
 

@@ -30,7 +30,9 @@ pub fn compile(book: Notebook) -> FieldReturn {
   claim result.birds == count_once(book.sightings).sum(tally => tally.counted)
   claim result.species == species_among(book.sightings.map(seen => seen.note.bird))
 
-  // Any return that has birds has a rate.
+  // The rate is the total over all the parties' hours, and any return that has birds has one.
+  claim result.minutes == book.parties.sum(party => party.minutes())
+  claim result.birds_per_hour == per_hour(result.birds, result.minutes)
   claim book.sightings.is_empty() or result.birds_per_hour is not none
 
   lines = lines_of(count_once(book.sightings), book.season())

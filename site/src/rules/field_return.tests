@@ -1,5 +1,6 @@
 import ./birds { form, listed }
 import ./helpers { count_with, see }
+import ./sightings { Count }
 
 test "an empty count has no lines and no rate" {
   expect compile(count_with([]))
@@ -40,4 +41,37 @@ test "the lines are in the order of a field guide" {
   var book = count_with([[:dunes]])
   for bird in reverse in_order { see(edit book, 1, 1, bird) }
   expect compile(book).lines.map(line => line.bird) == in_order
+}
+
+// The model knows a name only as the set of species that it might be, with one letter for each.
+const names: List<(Bird, Text)> = [
+  (listed(:herring_gull), "h"), (listed(:iceland_gull), "i"), (form(:kumliens_gull), "i"),
+  (form(:thayers_gull), "i"), (:unidentified(:gull), "hir"), (listed(:mallard), "m"),
+  (listed(:lesser_scaup), "l"), (:unidentified(:scaup), "lg"), (:unidentified(:duck), "mlg"),
+  (:unidentified(:bird), "hirmlg"),
+]
+
+type NameIndex = Int where 0 <= it < 10
+type PartyNumber = Int where 1 <= it <= 3
+data Report { party: PartyNumber, name: NameIndex, count: Count, joins: u8 }
+
+test "any count comes to what a plain model says" (reports: List<Report>) {
+  var book = count_with([[:dunes], [:dunes], [:dunes]])
+  var flock_of = List<Int>()
+  var largest = List<Int>()
+  for i, report in reports {
+    id = see(edit book, report.party, report.count, names[report.name].0)
+    other = Int(report.joins) % (i + 1)
+    flock = if book.join(id, book.sightings[other].id) { flock_of[other] } else { i }
+    flock_of.push(flock)
+    largest.push(0)
+    largest[flock] = max(largest[flock], report.count)
+  }
+
+  possible = Set.of(reports.map(report => names[report.name].1))
+  fewest =
+    possible.count(wide => not possible.any(narrow => narrow != wide and wide.contains(narrow)))
+  sheet = compile(book)
+  expect sheet.birds == largest.sum() and sheet.species.size == fewest
+  expect sheet.lines.sum(line => line.reported()) == reports.sum(report => report.count)
 }

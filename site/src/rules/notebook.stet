@@ -116,6 +116,10 @@ pub fn Notebook.can_join(self, first: FlockId, second: FlockId) -> Bool {
 
 // Confirms that two sightings were of one flock, along with any that either was already joined to.
 pub fn Notebook.join(edit self, first: SightingId, second: SightingId) -> Bool {
+  claim result
+    == (old @sighting(first) is some(a)
+      and old @sighting(second) is some(b)
+      and (old self).can_join(a.flock, b.flock))
   claim if result {
     every a in @sightings {
       every b in @sightings {

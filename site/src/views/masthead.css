@@ -14,3 +14,12 @@ hgroup p, dt { color: inherit; opacity: .8; font-size: .7rem; letter-spacing: .0
 
 .totals { display: flex; flex-wrap: wrap; gap: .5rem clamp(1rem, 3vw, 2.25rem); margin: 0; }
 dd { margin: 0; font: 600 clamp(1.15rem, 3vw, 1.75rem) / 1.25 var(--font-heading); font-variant-numeric: lining-nums; }
+
+@media (max-width: 66rem) {
+  .masthead { background-position: right .5rem top .4rem; background-size: auto 2.6rem; }
+}
+
+@media (max-width: 30rem) {
+  .totals { column-gap: .75rem; justify-content: space-between; width: 100%; }
+  dt { font-size: .65rem; letter-spacing: .02em; }
+}

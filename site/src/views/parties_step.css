@@ -5,7 +5,7 @@ aside { position: sticky; top: 1rem; }
 .party { padding: .7rem 1rem; }
 .party header { --gap: 0 .6rem; margin-bottom: .2rem; }
 .party p, .party .muted { margin-block: .1rem; font-size: .82rem; }
-.party header .muted { flex: 1 1 0; min-width: 0; }
+.who { --gap: 0 .6rem; flex: 1 1 0; min-width: 0; }
 .party strong { color: var(--foreground); }
 
 @media (max-width: 52rem) {

@@ -51,8 +51,10 @@ view PartyCard(party: Party, on.edit) {
 
   <article class="sheet party">
     <header class="row">
-      <h3><PartyName party={party}/></h3>
-      <span class="muted">{party.walkers}</span>
+      <div class="row who">
+        <h3><PartyName party={party}/></h3>
+        <span class="muted">{party.walkers}</span>
+      </div>
       <RowButtons name={party.name} on.edit={on.edit()} on.remove={remove(party)}/>
     </header>
     <p>{wording.route(party)}</p>

@@ -1,5 +1,5 @@
 .chooser { --gap: .4rem; margin-bottom: 1rem; }
-.chooser button { border: 1px solid var(--rule); border-radius: 1.2rem; background: none; white-space: normal; }
+.chooser button { max-width: 100%; border: 1px solid var(--rule); border-radius: 1.2rem; background: none; white-space: normal; }
 .chooser button:hover { background: var(--paper); }
 .chooser button[aria-pressed=true] { border-color: var(--party); background: var(--paper); color: inherit; box-shadow: 0 0 0 1px var(--party); }
 

@@ -5,9 +5,9 @@ import ../wording
 
 const columns = [
   column("name", "Species", cell_class: "wrap"),
-  column("reported", "Reported"),
+  column("reported", "Reported", cell_class: "wide-only"),
   column("shared", "Seen twice"),
-  column("total", "Total"),
+  column("total", "Total", cell_class: "card-top"),
   column("per_hour", "Per hour"),
 ]
 

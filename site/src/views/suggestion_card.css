@@ -5,4 +5,5 @@ h3 { margin: .15rem 0 0; }
 
 @media (max-width: 44rem) {
   .suggestion { grid-template-columns: minmax(0, 1fr); }
+  button { flex: 1 1 auto; }
 }
