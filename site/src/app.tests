@@ -1,5 +1,10 @@
+import json
 import test_tabs { css, open_tab }
-import ./views/helpers { go_to, open_step }
+import ./rules/area { Place }
+import ./rules/birds { listed }
+import ./rules/checklist { Listed }
+import ./rules/helpers { count_with, see }
+import ./views/helpers as page_helpers { go_to, open_step, totals }
 
 with test_tabs
 
@@ -25,4 +30,20 @@ test "every step fits a phone, even with a long name" {
 test "random use doesn't break the page" {
   set_time_limit(120s)
   open_step(Step.all[each(0..Step.all.size)].title).run_random_steps(30)
+}
+
+test "a large count of 12 parties and 600 sightings can be worked on" {
+  set_time_limit(120s)
+  var book = count_with(List.filled_by(12, i => List.filled(1, Place.all[i])))
+  for i in 0..600 { see(edit book, i / 50 + 1, 20, listed(Listed.all[i % 90])) }
+  tab = open_tab("/")
+  tab.store(:unsent, "bird-count", json.encode(book))
+  expect totals(tab) == ["90", "12,000", "48 h", "250.00"]
+
+  for typed in ["I", "In", "Ine", "Ines"] { tab.type("Area leader", typed) }
+  go_to(tab, "Flocks")
+  expect tab.count(css(".suggestion")) == 12
+  tab.click(css(".suggestion:first-child .primary"))
+  go_to(tab, "Return")
+  expect tab.count(css(".species tbody tr")) == 90 and totals(tab)[1] == "11,980"
 }

@@ -18,17 +18,21 @@ pub type Notebook {
   // No id is used twice, even after its owner has been removed.
   claim every party in @parties { Int(party.id) < @next_id }
   claim every seen in @sightings { Int(seen.id) < @next_id and Int(seen.flock) < @next_id }
+  // allow(slow-guard): An area has a few parties.
   claim every i, a in @parties {
     every j, b in @parties { i == j or a.id != b.id }
   }
+  // allow(slow-guard): An area has some hundreds of sightings.
   claim every i, a in @sightings {
     every j, b in @sightings { i == j or a.id != b.id }
   }
   // No bird is counted without the hours of the party that saw it.
+  // allow(slow-guard): An area has a few parties.
   claim every seen in @sightings {
     any party in @parties { party.id == seen.party }
   }
   // A flock is only shared by different parties, and by names that agree.
+  // allow(slow-guard): An area has some hundreds of sightings.
   claim every a in @sightings {
     every b in @sightings { a.id == b.id or a.flock != b.flock or a.could_be(b) }
   }

@@ -90,3 +90,12 @@ test "a party that another tab removed isn't brought back" {
   expect first.is_visible("This party was removed in another tab.")
   expect second.count(css(".party")) == 3
 }
+
+test "a route's stops can be put in another order" {
+  tab = open_tab("/")
+  tab.click("Edit Village party")
+  tab.focus(css(".stops li:first-child button"))
+  for key in ["space", "right", "space"] { tab.press(key) }
+  tab.click("Save party")
+  expect tab.is_visible("Town Wharf → Village Green")
+}
