@@ -48,6 +48,7 @@ h3 { font-size: 1.2rem; }
 .party-7 { --party: light-dark(#4f5868, #b3bdce); }
 
 @media print {
+  :root { --paper: white; color-scheme: light; }
   html, body { background: none; }
   .screen-only { display: none !important; }
   .sheet { padding: 0; border: 0; background: none; }

@@ -34,7 +34,7 @@ pub view PartiesStep() {
         <div class="sheet empty">
           <Icon name={icons.footprints}/>
           <h3>"No parties yet"</h3>
-          <p>"Add each party that went out, and trace its route on the map."</p>
+          <p>"Check the date, and then add each party that went out."</p>
         </div>
       }
     </div>

@@ -5,7 +5,7 @@ import ../wording
 
 const columns = [
   column("name", "Species", cell_class: "wrap"),
-  column("reported", "Reported", cell_class: "wide-only"),
+  column("reported", "Reported"),
   column("shared", "Seen twice"),
   column("total", "Total", cell_class: "card-top"),
   column("per_hour", "Per hour"),
