@@ -35,3 +35,15 @@ test "a count with nothing unusual says so" {
   go_to(tab, "Evidence")
   expect tab.is_visible("Nothing out of the ordinary")
 }
+
+test "a description and its photo reach the return, and each sighting's is undone by itself" {
+  tab = open_step("Evidence")
+  tab.type("How they were counted", "In tens.")
+  tab.click(css(".evidence:nth-child(2) input"))
+  tab.type(css(".evidence:first-child textarea"), "A black hood.")
+  tab.click("Undo")
+  go_to(tab, "Return")
+  accounts = tab.texts(css(".accounts li"))
+  expect accounts[0].ends_with("Hemlock Woods.")
+  expect accounts[1].ends_with("Old Orchard. There's a photo or a recording. In tens.")
+}

@@ -1,5 +1,5 @@
 import test_tabs { css }
-import ./helpers { go_to, open_step, totals }
+import ./helpers { add_sighting, go_to, open_step, totals }
 
 with test_tabs
 
@@ -63,4 +63,14 @@ test "two tabs can each settle a flock" {
   first.click("One flock: count 210")
   second.click("One flock: count 31")
   expect totals(first)[1] == "1,302" and totals(second)[1] == "1,302"
+}
+
+test "a third party's sighting is weighed against the whole of a shared flock" {
+  tab = open_step("Sightings")
+  tab.click("Village party")
+  add_sighting(tab, "70", "Canada Goose")
+  go_to(tab, "Flocks")
+  expect tab.is_visible("Different birds: count 160")
+  tab.click("One flock: count 90")
+  expect totals(tab)[1] == "1,506"
 }

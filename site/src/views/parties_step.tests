@@ -99,3 +99,10 @@ test "a route's stops can be put in another order" {
   tab.click("Save party")
   expect tab.is_visible("Town Wharf → Village Green")
 }
+
+test "a party that's saved untouched loses nothing" {
+  tab = open_tab("/")
+  tab.click("Edit Marsh party")
+  tab.click("Save party")
+  expect tab.count(css("dialog")) == 0 and tab.is_disabled("Undo")
+}

@@ -71,3 +71,11 @@ test "with no parties, the step says where to begin" {
   tab.click("Go to the parties")
   expect tab.is_visible("No parties yet")
 }
+
+test "a sighting that's saved untouched loses nothing" {
+  tab = open_step("Sightings")
+  tab.click("Beach party")
+  tab.click("Edit 1 Snowy Owl")
+  tab.click("Save sighting")
+  expect tab.count(css("dialog")) == 0 and tab.is_disabled("Undo")
+}
