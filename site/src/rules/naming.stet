@@ -3,11 +3,13 @@ import text_search
 import ./birds { Bird, form, on_checklist }
 import ./checklist { Form }
 import ./sightings { Sighting }
-import ./species_count { without_repeats }
+import ./species_count { counted_as, without_repeats }
 
-// The checklist, and whatever has been written in so far.
+// The checklist, and whatever has been written in so far. A subspecies keeps its species known, or
+// that could be written in again and counted twice.
 pub fn known_birds(sightings: [Sighting]) -> List<Bird> {
-  without_repeats(on_checklist + sightings.map(seen => seen.note.bird))
+  reported = sightings.map(seen => seen.note.bird)
+  without_repeats(on_checklist + reported + reported.map(counted_as))
 }
 
 // The words of a name, without their case, accents or punctuation.

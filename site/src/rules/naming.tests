@@ -1,4 +1,5 @@
 import ./birds { listed }
+import ./helpers { count_with, see }
 
 fn title_for(typed: Str) -> Text { named(typed, on_checklist)?.title() else "nothing" }
 
@@ -21,4 +22,10 @@ test "part of a name is offered, but never taken for the whole" {
   expect search("herr g", on_checklist) == [listed(:herring_gull)]
   expect search("scaup", on_checklist)
     == [:unidentified(:scaup), listed(:greater_scaup), listed(:lesser_scaup)]
+}
+
+test "a written-in species is still known when only its subspecies is left" {
+  var book = count_with([[:dunes]])
+  see(edit book, 1, 1, :subspecies(:write_in("Fox Sparrow", :sparrow), "Sooty Fox Sparrow"))
+  expect named("fox sparrow", known_birds(book.sightings))?.title() == "Fox Sparrow"
 }

@@ -29,10 +29,12 @@ pub fn parent_of(bird: Bird) -> Bird {
 // Takes "Herring Gull (Vega)" for a Herring Gull, and "Ivory Gull" for a gull.
 pub fn likely_parent(name: Str, known: [Bird]) -> Bird {
   words = words_of(name)
-  known.first_where(
-    bird => bird is :species(_)
-      and "{words.join(" ")} ".starts_with("{words_of(bird.title()).join(" ")} ")
-  )
-    else known.first_where(bird => bird is :unidentified(group) and words.last() == group.name)
-    else :unidentified(:bird)
+  species =
+    known.first_where(bird => bird is :species(_) and begins_with(words, words_of(bird.title())))
+  group = known.first_where(bird => bird is :unidentified(it) and words.last() == it.name)
+  species else group else :unidentified(:bird)
+}
+
+fn begins_with(words: [Text], start: [Text]) -> Bool {
+  words.size >= start.size and words[..start.size] == start
 }
