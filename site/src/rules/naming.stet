@@ -40,7 +40,7 @@ pub fn search(typed: Str, known: [Bird]) -> List<Bird> {
   without_repeats(found)
 }
 
-fn is_or_is_plural_of(typed: Str, name: Str) -> Bool {
+pub fn is_or_is_plural_of(typed: Str, name: Str) -> Bool {
   ending = typed.replace("geese", "goose").strip_prefix(name).map(rest => "{rest}")
   typed == name or ending is some("" | "s" | "es")
 }
@@ -48,7 +48,13 @@ fn is_or_is_plural_of(typed: Str, name: Str) -> Bool {
 fn spellings(bird: Bird) -> List<Text> {
   match bird {
     :species(:listed(species)) => [species.title, species.code]
-    :unidentified(group) => [bird.title(), group.name, "{group.name} sp."]
+    :unidentified(group) => [
+      bird.title(),
+      group.name,
+      "{group.name} sp.",
+      "{group.name} spp.",
+      "{group.name} species",
+    ]
     else => [bird.title()] + Form.all.filter(it => form(it) == bird).map(short_name)
   }
 }

@@ -4,7 +4,7 @@ import ./area { Place }
 import ./birds { Bird }
 import ./naming { named }
 import ./sightings { Count, Details, Note }
-import ./write_ins { parent_of, write_in }
+import ./write_ins { can_write_in, parent_of, write_in }
 
 pub data NoteDraft {
   name: Text = "",
@@ -28,6 +28,9 @@ pub fn NoteDraft.from(note: Note) -> NoteDraft {
 }
 
 pub fn NoteDraft.bird(self, known: [Bird]) -> Bird? {
+  // The form only makes a new bird of a name that may be written in.
+  claim if result is some(bird) { known.has(bird) or can_write_in(@name) }
+
   named(@name, known) else write_in(@name, try @kind_of)
 }
 
@@ -37,7 +40,11 @@ pub fn NoteDraft.to_note(self, known: [Bird]) -> Note? {
 
 pub fn NoteDraft.problem(self, known: [Bird]) -> Text? {
   if @name.is_blank() { return "Say which bird it was." }
-  if @bird(known) is none { return "Pick the bird from the list, or write it in." }
+  if @bird(known) is none {
+    if can_write_in(@name) { return "Pick the bird from the list, or write it in." }
+    return "That doesn't name one species. Pick it from the list, if only as a gull, a duck or a bird."
+  }
+
   if @count is none { return "Say how many there were." }
   none
 }

@@ -1,24 +1,64 @@
 // Birds that aren't on the checklist. Each is a kind of something that is, such as a gull or a
 // junco, so that the rules for counting species apply to it too.
-import ./birds { Bird }
-import ./naming { words_of }
+import ./birds { Bird, on_checklist }
+import ./naming { is_or_is_plural_of, words_of }
 
-// A name such as "alcid sp." or "Iceland/Glaucous Gull" mustn't pass for a species of its own.
-pub fn can_write_in(name: Str) -> Bool {
+const doubting_words: List<Text> = [
+  "sp", "spp", "spec", "species", "unid", "unident", "unidentified", "unknown", "or", "x", "hybrid",
+  "poss", "possible", "possibly", "prob", "probable", "probably", "maybe", "cf",
+]
+
+// Words that say nothing about which species a bird was.
+const empty_words: List<Text> = [
+  "a", "an", "the", "of", "some", "other", "kind", "type", "mixed", "misc", "flock", "distant",
+  "big", "large", "small", "sea", "adult", "immature", "imm", "juvenile", "juv", "young", "male",
+  "female", "drake", "hen", "seagull", "seabird", "songbird", "passerine", "raptor", "buteo",
+  "wader", "peep", "waterfowl", "alcid", "jaeger", "scoter", "sandpiper", "plover",
+]
+
+// For each name on the checklist, its own words and those of the groups that it's in.
+const checklist_words: List<List<Text>> = on_checklist.map(
+  bird => words_of("{bird.title()} {bird.group().name} {bird.group().wider.name} bird")
+)
+
+// Whether a name says that its bird wasn't identified, as "alcid sp." and "Smew?" do.
+pub fn is_uncertain(name: Str) -> Bool {
   words = words_of(name)
-  not name.is_blank()
-    and not words.is_empty()
-    and not name.has('/')
-    and not words.any(word => word is "sp" | "spp" | "or" | "unidentified" | "unknown")
+  name.is_blank()
+    or words.is_empty()
+    or name.has('/')
+    or name.has('?')
+    or name.contains("×")
+    or words.any(word => doubting_words.has(word))
 }
 
-// A kind of a group is a new species, and a kind of a species is a subspecies.
-pub fn write_in(name: Str, kind_of: Bird) -> Bird {
-  claim kind_of is :subspecies(_, _) or kind_of.includes(result)
+// Whether a name says no more than one on the checklist does, as with "large gull", "merganser" or
+// "female Mallard".
+fn says_nothing_new(name: Str) -> Bool {
+  telling = words_of(name).filter(word => not is_among(word, empty_words))
+  checklist_words.any(words => telling.all(word => is_among(word, words)))
+}
 
+fn is_among(word: Str, words: [Text]) -> Bool {
+  words.any(other => is_or_is_plural_of(word, other))
+}
+
+pub fn can_write_in(name: Str) -> Bool { not is_uncertain(name) and not says_nothing_new(name) }
+
+// A kind of a group is a new species, and a kind of a species is a subspecies.
+pub fn write_in(name: Str, kind_of: Bird) -> Bird? {
+  claim (result is none) == not can_write_in(name)
+  claim if result is some(bird) { kind_of is :subspecies(_, _) or kind_of.includes(bird) }
+
+  // A subspecies never comes with a species of its own.
+  claim if result is some(bird) and kind_of.known_species() is some(species) {
+    bird.known_species() == species
+  }
+
+  if not can_write_in(name) { return none }
   match kind_of {
-    :unidentified(group) => :species(:write_in(name.trim(), group))
-    :species(species) | :subspecies(species, _) => :subspecies(species, name.trim())
+    :unidentified(group) => Bird.species(:write_in(name.trim(), group))
+    :species(species) | :subspecies(species, _) => Bird.subspecies(species, name.trim())
   }
 }
 

@@ -9,3 +9,49 @@ test "a name that doesn't name one bird can't be written in" {
     each(" ", "(-)", "alcid sp.", "Unidentified jaeger", "Iceland/Glaucous Gull")
   )
 }
+
+test "nor can a name that doubts itself" {
+  expect not can_write_in(
+    each(
+      "gull species",
+      "alcid species",
+      "unid. alcid",
+      "Smew?",
+      "possible Smew",
+      "Mallard x Gadwall",
+    )
+  )
+}
+
+test "nor can a vague name, or a checklist name with nothing new in it" {
+  expect not can_write_in(
+    each(
+      "large gull",
+      "seagulls",
+      "some kind of duck",
+      "raptor",
+      "merganser",
+      "Black-backed Gull",
+      "female Mallard",
+      "Mallard duck",
+      "Herring Gull (immature)",
+    )
+  )
+}
+
+test "a real bird can be written in, even if each of its words is on the checklist somewhere" {
+  expect can_write_in(
+    each(
+      "Dovekie",
+      "Common Gull",
+      "Little Gull",
+      "Black Tern",
+      "Barn Owl",
+      "Northern Hawk Owl",
+      "Lesser Black-backed Gull",
+      "Surf Scoter",
+      "Herring Gull (Vega)",
+      "Red Crossbill (Type 10)",
+    )
+  )
+}

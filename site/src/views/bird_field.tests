@@ -45,3 +45,21 @@ test "a name is only written in on request, and typing takes the request back" {
   add_sighting(tab, "1", "Malard")
   expect not tab.is_visible(kind) and totals(tab)[1] == "1,506"
 }
+
+test "“gull species” is an unidentified gull, and adds no species beside Herring Gulls" {
+  tab = open_step("Sightings")
+  tab.type("Bird", "gull species")
+  expect not tab.is_visible("Write in “gull species”")
+  add_sighting(tab, "2", "gull species")
+  expect newest_sighting(tab) == "Unidentified gull 2"
+  expect totals(tab)[..2] == ["20", "1,508"]
+}
+
+test "a vague name can't be written in, and the form says what to do" {
+  tab = open_step("Sightings")
+  tab.type("Bird", "large gull")
+  expect not tab.is_visible("Write in “large gull”")
+  add_sighting(tab, "2", "large gull")
+  expect tab.has_text(css("form [role=alert]"), "That doesn't name one species.")
+  expect totals(tab)[..2] == ["20", "1,506"]
+}
