@@ -1,3 +1,5 @@
+import ./naming { name_key }
+
 test "a vague name agrees with the exact names under it, and with no others" {
   duck = Bird.unidentified(:duck)
   expect duck.agrees_with(listed(:mallard)) and listed(:lesser_scaup).agrees_with(duck)
@@ -12,6 +14,6 @@ test "a subspecies agrees with its species, but not with another subspecies" {
 }
 
 test "no two birds on the checklist share a name or a code" {
-  expect Set.of(on_checklist.map(bird => bird.title())).size == on_checklist.size
+  expect Set.of(on_checklist.map(bird => name_key(bird.title()))).size == on_checklist.size
   expect Set.of(Listed.all.map(species => "{species.code}")).size == Listed.all.size
 }

@@ -19,11 +19,20 @@ pub fn words_of(name: Str) -> List<Text> {
   plain.words().list().map(word => "{word}")
 }
 
+// Two birds have the same name if their titles have the same key. It leaves off every final e and
+// s, so that a name and its plural agree without anyone knowing which is which.
+pub fn name_key(name: Str) -> Text {
+  var key = words_of(name).join("").replace("geese", "goose")
+  while key.size > 1 and (key.ends_with("s") or key.ends_with("e")) { key.truncate(key.size - 1) }
+  key
+}
+
 // Returns the bird that has just this name or code. It never guesses.
 pub fn named(typed: Str, known: [Bird]) -> Bird? {
-  wanted = words_of(typed).join("")
+  (wanted, key) = (words_of(typed).join(""), name_key(typed))
   known.first_where(
-    bird => spellings(bird).any(name => is_or_is_plural_of(wanted, words_of(name).join("")))
+    bird => name_key(bird.title()) == key
+      or spellings(bird).any(name => is_or_is_plural_of(wanted, words_of(name).join("")))
   )
 }
 

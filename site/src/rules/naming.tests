@@ -29,3 +29,14 @@ test "a written-in species is still known when only its subspecies is left" {
   see(edit book, 1, 1, :subspecies(:write_in("Fox Sparrow", :sparrow), "Sooty Fox Sparrow"))
   expect named("fox sparrow", known_birds(book.sightings))?.title() == "Fox Sparrow"
 }
+
+test "a bird that was written in as a plural is found by its singular" {
+  (plural, singular) = each(
+    ("Goshawks", "goshawk"),
+    ("Barnacle Geese", "Barnacle Goose"),
+    ("Glossy Ibises", "Glossy Ibis"),
+    ("Dovekies", "Dovekie"),
+  )
+  bird = Bird.species(:write_in(plural, :bird))
+  expect named(singular, on_checklist + [bird]) == bird
+}

@@ -21,6 +21,15 @@ test "a write-in is rare, and is one species however it's spelled the next time"
   expect totals(tab)[..2] == ["21", "1,509"]
 }
 
+test "a write-in is one species, even if its plural came first" {
+  tab = open_step("Sightings")
+  write_one_in(tab, "Dovekies", "A species of bird")
+  tab.type("Bird", "Dovekie")
+  expect not tab.is_visible("Write in “Dovekie”")
+  add_sighting(tab, "1", "Dovekie")
+  expect totals(tab)[..2] == ["21", "1,508"]
+}
+
 test "a write-in takes the place of an unidentified bird of its group" {
   tab = open_step("Sightings")
   write_one_in(tab, "Goshawk", "A species of accipiter")
