@@ -19,6 +19,14 @@ test "a saved file opens in another browser, with its decisions" {
   expect totals(other)[1] == "1,326" and other.is_visible("Flocks 1")
 }
 
+test "a count with two birds of one name has one species of it, from a file or from the browser" {
+  saved = json.encode(example.winter_count())
+    .replace(`{"listed":"bufflehead"}`, `{"write_in":["Mallard","duck"]}`)
+  tab = open_tab("/")
+  if each(true, false) { open_text(tab, saved) } else { tab.store(:unsent, "bird-count", saved) }
+  expect totals(tab)[..2] == ["19", "1,506"]
+}
+
 test "a file that's damaged, or that breaks a rule, is refused" {
   saved = json.encode(example.winter_count())
   tab = open_tab("/")

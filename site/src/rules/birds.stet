@@ -64,6 +64,14 @@ pub fn Bird.agrees_with(self, other: Bird) -> Bool { @includes(other) or other.i
 pub const on_checklist: List<Bird> =
   Listed.all.map(listed) + Form.all.map(form) + Group.all.map(group => Bird.unidentified(group))
 
+pub fn Bird.is_on_checklist(self) -> Bool {
+  match self {
+    :species(species) => species is :listed(_)
+    :subspecies(species, _) => species is :listed(_) and on_checklist.has(self)
+    :unidentified(_) => true
+  }
+}
+
 // How much a name says, from 0 for "a bird" to 4 for a subspecies.
 pub fn Bird.exactness(self) -> Int {
   match self {

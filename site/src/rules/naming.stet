@@ -1,7 +1,7 @@
 // Finds the bird that someone means by what they typed.
 import text_search
 import ./birds { Bird, form, on_checklist }
-import ./checklist { Form }
+import ./checklist { Form, Group }
 import ./sightings { Sighting }
 import ./species_count { counted_as, without_repeats }
 
@@ -26,6 +26,11 @@ pub fn name_key(name: Str) -> Text {
   while key.size > 1 and (key.ends_with("s") or key.ends_with("e")) { key.truncate(key.size - 1) }
   key
 }
+
+// The key of each title on the checklist, and of each other name for one of its birds but a code.
+pub const checklist_keys: List<Text> = on_checklist.map(bird => name_key(bird.title()))
+  + Group.all.map(group => name_key(group.name))
+  + Form.all.map(subspecies => name_key(short_name(subspecies)))
 
 // Returns the bird that has just this name or code. It never guesses.
 pub fn named(typed: Str, known: [Bird]) -> Bird? {

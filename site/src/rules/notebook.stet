@@ -1,9 +1,12 @@
 // Everything that the area leader has entered. The return is worked out from this alone.
 import json { Json }
 import time { Date }
+import ./one_name { as_known, fits_among, is_well_named, names_clash }
 import ./parties { Party, PartyId }
 import ./seasons { Season, season_of }
 import ./sightings { Details, FlockId, Note, Sighting, SightingId }
+
+part saved_count
 
 pub type Notebook {
   pub date: Date,
@@ -35,6 +38,11 @@ pub type Notebook {
   // allow(slow-guard): An area has some hundreds of sightings.
   claim every a in @sightings {
     every b in @sightings { a.id == b.id or a.flock != b.flock or a.could_be(b) }
+  }
+  // No write-in has an uncertain name, the name of a bird on the checklist, or another's name.
+  claim every seen in @sightings { is_well_named(seen.note.bird) }
+  claim every a in @sightings {
+    every b in @sightings { not names_clash(a.note.bird, b.note.bird) }
   }
 
 pub Notebook is Json
@@ -79,7 +87,8 @@ pub fn Notebook.remove_party(edit self, id: PartyId) {
 pub fn Notebook.add_sighting(edit self, party: PartyId, note: Note) -> SightingId? {
   if not @parties.any(other => other.id == party) { return none }
   id = SightingId(@next_id)
-  @sightings.push(Sighting { id, party, flock: FlockId(@next_id), note })
+  recorded = Note { ..note, bird: as_known(note.bird, @sightings) }
+  @sightings.push(Sighting { id, party, flock: FlockId(@next_id), note: recorded })
   @next_id += 1
   id
 }
@@ -87,7 +96,8 @@ pub fn Notebook.add_sighting(edit self, party: PartyId, note: Note) -> SightingI
 // A sighting that no longer fits its flock leaves it. Returns false if it has been removed.
 pub fn Notebook.change_note(edit self, id: SightingId, note: Note) -> Bool {
   at = @sightings.find_where(seen => seen.id == id) else return false
-  var changed = Sighting { ..@sightings[at], note }
+  bird = as_known(note.bird, @sightings.filter(seen => seen.id != id))
+  var changed = Sighting { ..@sightings[at], note: Note { ..note, bird } }
   if @sightings.any(
     seen => seen.id != id and seen.flock == changed.flock and not seen.could_be(changed)
   ) {

@@ -1,0 +1,63 @@
+import json
+import ./birds { listed }
+import ./field_return { compile }
+
+// A count as the first version of the page saved it, with its birds left to fill in. Three parties
+// saw 10, 20 and 30 birds, and the first two share a flock.
+const sample: Str = embed "samples/three_sightings.json"
+
+fn saved_with(first: Str, second: Str, third: Str) -> Text {
+  sample.replace(`"FIRST"`, first).replace(`"SECOND"`, second).replace(`"THIRD"`, third)
+}
+
+fn written(title: Str, group: Str) -> Text {
+  `{"species":{"write_in":["TITLE","GROUP"]}}`.replace("TITLE", title).replace("GROUP", group)
+}
+
+fn opened(text: Str) -> Notebook { json.try_decode<Notebook>(text) else panic("it can be read") }
+
+fn lines_in(book: Notebook) -> List<Text> {
+  compile(book).lines.map(line => "{line.total} {line.bird.title()}")
+}
+
+const mallard = `{"species":{"listed":"mallard"}}`
+
+test "a write-in that has a checklist name is read as that bird, and nothing else changes" {
+  book = opened(saved_with(mallard, mallard, written("Mallard", "duck")))
+  expect book == opened(saved_with(mallard, mallard, mallard))
+  expect lines_in(book) == ["50 Mallard"] and compile(book).species == [listed(:mallard)]
+  expect book.leader == "Ines" and book.are_kept_apart(SightingId(4), SightingId(6))
+}
+
+test "a name that was written in under two groups is read as its first" {
+  (hawk, accipiter) = (written("Goshawk", "hawk"), written("Goshawk", "accipiter"))
+  book = opened(saved_with(hawk, hawk, accipiter))
+  expect lines_in(book) == ["50 Goshawk"]
+  expect compile(book).species == [:species(:write_in("Goshawk", :hawk))]
+}
+
+test "a mended sighting stays in its flock if the names still agree" {
+  (gulls, herring) = (written("gull species", "gull"), `{"species":{"listed":"herring_gull"}}`)
+  book = opened(saved_with(`{"unidentified":"gull"}`, gulls, herring))
+  expect lines_in(book) == ["30 Herring Gull", "20 Unidentified gull"]
+  expect compile(book).species.size == 1
+}
+
+test "and otherwise leaves it, so that no birds are lost" {
+  book = opened(saved_with(written("Mallard", "gull"), `{"unidentified":"gull"}`, mallard))
+  expect lines_in(book) == ["40 Mallard", "20 Unidentified gull"]
+}
+
+test "a count that breaks any other rule is refused" {
+  text = saved_with(mallard, mallard, written("Mallard", "duck"))
+  expect json.try_decode<Notebook>(text) is not none
+  expect json.try_decode<Notebook>(
+    each(
+      text.replace(`"next_id":7`, `"next_id":6`),
+      text.replace(`"id":5,`, `"id":4,`),
+      text.replace(`"party":3,`, `"party":9,`),
+      text.replace(`"party":2,`, `"party":1,`),
+      saved_with(mallard, `{"unidentified":"gull"}`, mallard),
+    )
+  ) is none
+}
