@@ -21,21 +21,17 @@ pub type Notebook {
   // No id is used twice, even after its owner has been removed.
   claim every party in @parties { Int(party.id) < @next_id }
   claim every seen in @sightings { Int(seen.id) < @next_id and Int(seen.flock) < @next_id }
-  // allow(slow-guard): An area has a few parties.
   claim every i, a in @parties {
     every j, b in @parties { i == j or a.id != b.id }
   }
-  // allow(slow-guard): An area has some hundreds of sightings.
   claim every i, a in @sightings {
     every j, b in @sightings { i == j or a.id != b.id }
   }
   // No bird is counted without the hours of the party that saw it.
-  // allow(slow-guard): An area has a few parties.
   claim every seen in @sightings {
     any party in @parties { party.id == seen.party }
   }
   // A flock is only shared by different parties, and by names that agree.
-  // allow(slow-guard): An area has some hundreds of sightings.
   claim every a in @sightings {
     every b in @sightings { a.id == b.id or a.flock != b.flock or a.could_be(b) }
   }
@@ -43,6 +39,15 @@ pub type Notebook {
   claim every seen in @sightings { is_well_named(seen.note.bird) }
   claim every a in @sightings {
     every b in @sightings { not names_clash(a.note.bird, b.note.bird) }
+  }
+  // A sighting is only ever lost by removing it or its party, and its birds only change when it's
+  // corrected. These two claims also cover any method that's added later.
+  claim every method except [remove_party, remove_sighting, change_note] {
+    keeps_the_birds(old @sightings, @sightings)
+  }
+  // Which sightings are one flock only changes by the leader's decision, or by a correction.
+  claim every method except [join, leave_flock, change_note] {
+    keeps_the_flocks(old @sightings, @sightings)
   }
 
 pub Notebook is Json
@@ -63,6 +68,9 @@ pub fn Notebook.sighting(self, id: SightingId) -> Sighting? {
 
 // Adds the party under a new id, whichever one it came with.
 pub fn Notebook.add_party(edit self, party: Party) -> PartyId {
+  claim @parties == old @parties + [Party { ..party, id: result }]
+  claim @sightings == old @sightings
+
   id = PartyId(@next_id)
   @parties.push(Party { ..party, id })
   @next_id += 1
@@ -71,6 +79,14 @@ pub fn Notebook.add_party(edit self, party: Party) -> PartyId {
 
 // Returns false if the party has been removed, as it may have been in another tab.
 pub fn Notebook.change_party(edit self, party: Party) -> Bool {
+  claim result == any other in old @parties { other.id == party.id }
+  claim @parties.size == old @parties.size
+  claim every i, was in old @parties {
+    @parties[i] == if was.id == party.id { party } else { was }
+  }
+
+  claim @sightings == old @sightings
+
   at = @parties.find_where(other => other.id == party.id) else return false
   @parties[at] = party
   true
@@ -78,13 +94,29 @@ pub fn Notebook.change_party(edit self, party: Party) -> Bool {
 
 pub fn Notebook.remove_party(edit self, id: PartyId) {
   claim @sightings == (old @sightings).filter(seen => seen.party != id)
+  claim @parties == (old @parties).filter(party => party.id != id)
 
   @sightings.retain(seen => seen.party != id)
   @parties.retain(party => party.id != id)
 }
 
-// Returns none if the party has been removed.
+// The bird is recorded as `as_known` has it. Returns none if the party has been removed.
 pub fn Notebook.add_sighting(edit self, party: PartyId, note: Note) -> SightingId? {
+  claim (result is not none) == any other in @parties { other.id == party }
+  claim only_sightings_differ(old self, self)
+
+  // The new sighting comes after all the others, which are untouched, in a flock of its own.
+  claim if result is some(id) {
+    @sightings.last() is some(added)
+      and @sightings == old @sightings + [added]
+      and added.id == id
+      and added.party == party
+      and added.note == Note { ..note, bird: as_known(note.bird, old @sightings) }
+      and is_alone(added, @sightings)
+  } else {
+    identical(self, old self)
+  }
+
   if not @parties.any(other => other.id == party) { return none }
   id = SightingId(@next_id)
   recorded = Note { ..note, bird: as_known(note.bird, @sightings) }
@@ -95,6 +127,35 @@ pub fn Notebook.add_sighting(edit self, party: PartyId, note: Note) -> SightingI
 
 // A sighting that no longer fits its flock leaves it. Returns false if it has been removed.
 pub fn Notebook.change_note(edit self, id: SightingId, note: Note) -> Bool {
+  claim result == has_id(old @sightings, id)
+  claim only_sightings_differ(old self, self) and @sightings.size == old @sightings.size
+  claim every i, was in old @sightings { was.id == id or @sightings[i] == was }
+
+  spec others = (old @sightings).filter(seen => seen.id != id)
+  claim every i, was in old @sightings {
+    if was.id == id {
+      @sightings[i] == Sighting {
+        ..was,
+        flock: @sightings[i].flock,
+        note: Note { ..note, bird: as_known(note.bird, others) },
+      }
+    }
+  }
+
+  // It stays in its flock if its name agrees with all the others there, and is otherwise alone.
+  claim every i, was in old @sightings {
+    now = @sightings[i]
+    if was.id == id {
+      if every mate in others {
+        mate.flock != was.flock or mate.note.bird.agrees_with(now.note.bird)
+      } {
+        now.flock == was.flock
+      } else {
+        is_alone(now, @sightings)
+      }
+    }
+  }
+
   at = @sightings.find_where(seen => seen.id == id) else return false
   bird = as_known(note.bird, @sightings.filter(seen => seen.id != id))
   var changed = Sighting { ..@sightings[at], note: Note { ..note, bird } }
@@ -110,11 +171,20 @@ pub fn Notebook.change_note(edit self, id: SightingId, note: Note) -> Bool {
 }
 
 pub fn Notebook.describe(edit self, id: SightingId, details: Details) {
+  claim only_sightings_differ(old self, self) and @sightings.size == old @sightings.size
+  claim every i, was in old @sightings {
+    @sightings[i]
+      == if was.id == id { Sighting { ..was, note: Note { ..was.note, details } } } else { was }
+  }
+
   at = @sightings.find_where(seen => seen.id == id) else return
   @sightings[at].note.details = details
 }
 
 pub fn Notebook.remove_sighting(edit self, id: SightingId) {
+  claim @sightings == (old @sightings).filter(seen => seen.id != id)
+  claim only_sightings_differ(old self, self)
+
   @sightings.retain(seen => seen.id != id)
 }
 
@@ -124,6 +194,10 @@ pub fn Notebook.members(self, flock: FlockId) -> List<Sighting> {
 
 // Whether all that was seen of two flocks could be the same birds.
 pub fn Notebook.can_join(self, first: FlockId, second: FlockId) -> Bool {
+  claim result == every a in @sightings {
+    every b in @sightings { a.flock != first or b.flock != second or a.could_be(b) }
+  }
+
   others = @members(second)
   @members(first).all(seen => others.all(other => seen.could_be(other)))
 }
@@ -145,9 +219,26 @@ pub fn Notebook.join(edit self, first: SightingId, second: SightingId) -> Bool {
   }
 
   // No party's notes are touched.
+  claim has_same_heading(old self, self) and @parties == old @parties
   claim @sightings.size == old @sightings.size
   claim every i, seen in old @sightings {
     @sightings[i] == Sighting { ..seen, flock: @sightings[i].flock }
+  }
+
+  // All of both flocks come along, and every other flock stays as it was.
+  claim if result and old @sighting(first) is some(a) and old @sighting(second) is some(b) {
+    every i, was in old @sightings {
+      @sightings[i].flock == if was.flock == b.flock { a.flock } else { was.flock }
+    }
+  }
+
+  // The only pairs that stop being kept apart are those that are now in the joined flock.
+  claim if result and old @sighting(first) is some(a) {
+    every pair: (SightingId, SightingId) {
+      @kept_apart.has(pair)
+        == ((old @kept_apart).has(pair)
+          and not (@is_in(pair.0, a.flock) and @is_in(pair.1, a.flock)))
+    }
   }
 
   kept = @sighting(first)?.flock else return false
@@ -165,6 +256,17 @@ pub fn Notebook.join(edit self, first: SightingId, second: SightingId) -> Bool {
 }
 
 pub fn Notebook.leave_flock(edit self, id: SightingId) {
+  // The sighting ends up alone, and the rest of its flock stays together.
+  claim only_sightings_differ(old self, self) and @sightings.size == old @sightings.size
+  claim every i, was in old @sightings {
+    now = @sightings[i]
+    if was.id == id {
+      now == Sighting { ..was, flock: now.flock } and is_alone(now, @sightings)
+    } else {
+      now == was
+    }
+  }
+
   at = @sightings.find_where(seen => seen.id == id) else return
   @sightings[at].flock = FlockId(@next_id)
   @next_id += 1
@@ -175,10 +277,65 @@ pub fn Notebook.are_kept_apart(self, first: SightingId, second: SightingId) -> B
 }
 
 pub fn Notebook.keep_apart(edit self, first: SightingId, second: SightingId) {
+  claim @sightings == old @sightings and @parties == old @parties
+  claim if @sighting(first) is some(a) and @sighting(second) is some(b) {
+    if a.flock == b.flock { identical(self, old self) } else { @are_kept_apart(first, second) }
+  }
+
+  claim @kept_apart == old @kept_apart or @kept_apart == old @kept_apart + [(first, second)]
+
   is_one_flock = @sighting(first)?.flock == @sighting(second)?.flock
   if not is_one_flock and not @are_kept_apart(first, second) { @kept_apart.push((first, second)) }
 }
 
 pub fn Notebook.reconsider(edit self, first: SightingId, second: SightingId) {
+  claim @sightings == old @sightings and @parties == old @parties
+  claim not @are_kept_apart(first, second)
+  claim every pair in old @kept_apart {
+    pair == (first, second) or pair == (second, first) or @kept_apart.has(pair)
+  }
+
   @kept_apart.retain(pair => pair != (first, second) and pair != (second, first))
+}
+
+spec fn keeps_the_birds(before: [Sighting], after: [Sighting]) -> Bool {
+  before.size <= after.size and every i, was in before {
+    now = after[i]
+    now.id == was.id
+      and now.party == was.party
+      and now.note.bird == was.note.bird
+      and now.note.count == was.note.count
+  }
+}
+
+// Each sighting that was there before is in the flock that it was in, and a new one is alone.
+spec fn keeps_the_flocks(before: [Sighting], after: [Sighting]) -> Bool {
+  every now in after {
+    (is_alone(now, after) and not has_id(before, now.id))
+      or any was in before { was.id == now.id and was.flock == now.flock }
+  }
+}
+
+spec fn has_id(sightings: [Sighting], id: SightingId) -> Bool {
+  any seen in sightings { seen.id == id }
+}
+
+spec fn Notebook.is_in(self, id: SightingId, flock: FlockId) -> Bool {
+  any seen in @sightings { seen.id == id and seen.flock == flock }
+}
+
+spec fn has_same_heading(before: Notebook, after: Notebook) -> Bool {
+  after.date == before.date
+    and after.leader == before.leader
+    and after.is_example == before.is_example
+}
+
+spec fn only_sightings_differ(before: Notebook, after: Notebook) -> Bool {
+  has_same_heading(before, after)
+    and after.parties == before.parties
+    and after.kept_apart == before.kept_apart
+}
+
+spec fn is_alone(seen: Sighting, among: [Sighting]) -> Bool {
+  every other in among { other.id == seen.id or other.flock != seen.flock }
 }

@@ -50,6 +50,21 @@ pub Notebook is StandIn {
 
 // A count whose names break the rules is mended, since refusing it would lose the day's work.
 fn Notebook.restore(take saved: SavedCount) -> Notebook {
+  // Only write-ins' names and flocks are ever mended, and only if some name breaks the rules.
+  claim result.sightings.size == saved.sightings.size
+  claim every i, was in saved.sightings { is_mended(was, result.sightings[i]) }
+  claim if every a in saved.sightings {
+    is_well_named(a.note.bird)
+      and every b in saved.sightings { not names_clash(a.note.bird, b.note.bird) }
+  } {
+    result.stand_in() == saved
+  }
+
+  claim result.date == saved.date
+    and result.leader == saved.leader
+    and result.parties == saved.parties
+    and result.kept_apart == saved.kept_apart
+
   SavedCount { date, leader, is_example, parties, sightings, kept_apart, next_id } = take saved
   if sightings.all(seen => fits_among(seen.note.bird, sightings)) {
     return Notebook { date, leader, is_example, parties, sightings, kept_apart, next_id }
@@ -62,6 +77,24 @@ fn Notebook.restore(take saved: SavedCount) -> Notebook {
   })
 
   var book = Notebook { date, leader, is_example, parties, sightings: unnamed, kept_apart, next_id }
-  for seen in sightings { _ = book.change_note(seen.id, seen.note) }
+  for done, seen in sightings {
+    invariant book.sightings.size == sightings.size
+    invariant every i, was in sightings {
+      book.sightings[i].id == was.id and book.sightings[i].party == was.party
+    }
+
+    invariant every i in 0..done { is_mended(sightings[i], book.sightings[i]) }
+
+    _ = book.change_note(seen.id, seen.note)
+  }
+
   book
 }
+
+spec fn is_mended(was: Sighting, now: Sighting) -> Bool {
+  now == Sighting { ..was, flock: now.flock, note: Note { ..was.note, bird: now.note.bird } }
+    and (now.note.bird == was.note.bird or not was.note.bird.is_on_checklist())
+}
+
+// Mending never touches a count that this page saved.
+pub proof fn reads_back(book: Notebook) { claim Notebook.restore(book.stand_in()) == book }
