@@ -92,3 +92,9 @@ pub fn Bird.guide_order(self) -> (Int, Int, Text, Int) {
     none => (last_of_group, 2, "", -@exactness())
   }
 }
+
+// Of two different names that agree, the narrower is the more exact. So the names in a flock are
+// told apart by their exactness.
+pub proof fn narrower_is_more_exact(wide: Bird, narrow: Bird) {
+  claim if wide != narrow and wide.includes(narrow) { wide.exactness() < narrow.exactness() }
+}
