@@ -2,11 +2,14 @@
 import ./birds { Bird }
 import ./evidence { standing }
 import ./notebook { Notebook }
+import ./one_name { have_own_names, names_carry_over }
 import ./parties { Rate, per_hour }
 import ./seasons { Season, usual_most }
-import ./sightings { Note }
+import ./sightings { Note, Sighting }
 import ./species_count { species_among }
 import ./tally { Tally, count_once }
+
+part field_return_lemmas
 
 // All the sightings that were put down under one name. `unconfirmed` says how many of those are.
 pub data Line { key bird: Bird, tallies: List<Tally>, total: Int, unconfirmed: Int }
@@ -25,6 +28,29 @@ pub fn compile(book: Notebook) -> FieldReturn {
     any line in result.lines { shows(line, seen.note, book.season()) }
   }
 
+  // There's one line for each name that was reported, and no other line.
+  claim every line in result.lines {
+    any seen in book.sightings { seen.note.bird == line.bird }
+  }
+
+  claim every i, a in result.lines {
+    every j, b in result.lines { i == j or a.bird != b.bird }
+  }
+
+  // A line's figures come from the sightings under its name, and from no others.
+  claim every line in result.lines { has_figures_of(line, book.sightings, book.season()) }
+  claim every line in result.lines {
+    line.total == count_once(book.sightings)
+      .filter(tally => tally.seen.note.bird == line.bird)
+      .sum(tally => tally.counted)
+  }
+
+  // No line has more birds than were written down, and only a shared flock makes it have fewer.
+  claim every line in result.lines { total_fits(line, book.sightings) }
+
+  // No write-in that's counted has an uncertain name, a checklist name or another's name.
+  claim have_own_names(result.species)
+
   // The lines add up to the total, which has each flock once, whether or not it was confirmed.
   claim result.birds == result.lines.sum(line => line.total)
   claim result.birds == count_once(book.sightings).sum(tally => tally.counted)
@@ -35,16 +61,21 @@ pub fn compile(book: Notebook) -> FieldReturn {
   claim result.birds_per_hour == per_hour(result.birds, result.minutes)
   claim book.sightings.is_empty() or result.birds_per_hour is not none
 
-  lines = lines_of(count_once(book.sightings), book.season())
+  tallies = count_once(book.sightings)
+  lines = lines_of(tallies, book.season())
+  prove every line in lines { has_figures_of(line, book.sightings, book.season()) } by {
+    figures_follow(line, tallies, book.sightings, book.season())
+  }
+
+  prove every line in lines { total_fits(line, book.sightings) } by {
+    total_follows(line, tallies, book.sightings, book.season())
+  }
+
+  species = species_among(book.sightings.map(seen => seen.note.bird))
+  proof names_carry_over(book.sightings, species)
   birds = lines.sum(line => line.total)
   minutes = minutes_of_effort(book)
-  FieldReturn {
-    lines,
-    species: species_among(book.sightings.map(seen => seen.note.bird)),
-    birds,
-    minutes,
-    birds_per_hour: per_hour(birds, minutes),
-  }
+  FieldReturn { lines, species, birds, minutes, birds_per_hour: per_hour(birds, minutes) }
 }
 
 fn lines_of(tallies: [Tally], season: Season) -> List<Line> {
@@ -53,6 +84,11 @@ fn lines_of(tallies: [Tally], season: Season) -> List<Line> {
   }
 
   claim result.sum(line => line.total) == tallies.sum(tally => tally.counted)
+  claim every i, a in result {
+    every j, b in result { i == j or a.bird != b.bird }
+  }
+
+  claim every line in result { line.tallies.size > 0 and sums_up(line, tallies, season) }
 
   groups = tallies.group_by(tally => tally.seen.note.bird)
   proof sum_by_groups(tallies, tally => tally.seen.note.bird, groups, tally => tally.counted)
@@ -76,8 +112,44 @@ spec fn shows(line: Line, note: Note, season: Season) -> Bool {
   line.bird == note.bird and (standing(note, season) != :unconfirmed or line.unconfirmed > 0)
 }
 
+spec fn sums_up(line: Line, tallies: [Tally], season: Season) -> Bool {
+  line.tallies == tallies.filter(tally => tally.seen.note.bird == line.bird)
+    and line.total == line.tallies.sum(tally => tally.counted)
+    and line.unconfirmed
+      == line.tallies.count(tally => standing(tally.seen.note, season) == :unconfirmed)
+}
+
+// These are the figures in "Reported" and in "Unconfirmed: 1 of 2 sightings".
+spec fn has_figures_of(line: Line, sightings: [Sighting], season: Season) -> Bool {
+  line.tallies.sum(tally => tally.seen.note.count) == written_down(line.bird, sightings)
+    and line.tallies.size == sightings.count(seen => seen.note.bird == line.bird)
+    and line.unconfirmed == sightings.count(
+      seen => seen.note.bird == line.bird and standing(seen.note, season) == :unconfirmed
+    )
+}
+
+spec fn total_fits(line: Line, sightings: [Sighting]) -> Bool {
+  reported = written_down(line.bird, sightings)
+  if is_never_shared(line.bird, sightings) {
+    line.total == reported
+  } else {
+    0 <= line.total <= reported
+  }
+}
+
+spec fn written_down(bird: Bird, sightings: [Sighting]) -> Int {
+  sightings.sum(seen => if seen.note.bird == bird { seen.note.count } else { 0 })
+}
+
+spec fn is_never_shared(bird: Bird, sightings: [Sighting]) -> Bool {
+  every seen in sightings {
+    seen.note.bird != bird or sightings.count(other => other.flock == seen.flock) == 1
+  }
+}
+
 fn minutes_of_effort(book: Notebook) -> Int {
   claim result >= book.parties.size
+  claim book.sightings.is_empty() or result > 0
 
   book.parties.sum(party => party.minutes())
 }

@@ -58,3 +58,23 @@ fn likely_meanings(bird: Bird, known: [Bird]) -> List<Bird> {
 
   found
 }
+
+pub spec fn have_own_names(birds: [Bird]) -> Bool {
+  every a in birds {
+    is_proper(a) and every b in birds { not are_namesakes(a, b) }
+  }
+}
+
+// What holds for the names in a notebook holds for the species that they're counted as.
+pub proof fn names_carry_over(sightings: [Sighting], species: [Bird]) {
+  require every a in sightings { is_well_named(a.note.bird) }
+  require every a in sightings {
+    every b in sightings { not names_clash(a.note.bird, b.note.bird) }
+  }
+
+  require every bird in species {
+    any seen in sightings { counted_as(seen.note.bird) == bird }
+  }
+
+  claim have_own_names(species)
+}

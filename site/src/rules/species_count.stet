@@ -17,6 +17,11 @@ pub fn species_among(reported: [Bird]) -> List<Bird> {
     result.has(:species(species)) == any bird in reported { bird.known_species() == species }
   }
 
+  // Nothing is counted that wasn't reported.
+  claim every bird in result {
+    any other in reported { counted_as(other) == bird }
+  }
+
   // A subspecies never counts by itself.
   claim every bird in result { bird is not :subspecies(_, _) }
 

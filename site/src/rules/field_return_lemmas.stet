@@ -1,0 +1,37 @@
+// Carries what a line says of its tallies over to the sightings that they came from.
+part of field_return
+
+proof fn figures_follow(line: Line, tallies: [Tally], sightings: [Sighting], season: Season) {
+  require is_permutation(tallies.map(tally => tally.seen), sightings)
+  require sums_up(line, tallies, season)
+  claim has_figures_of(line, sightings, season)
+
+  counted = tallies.map(tally => tally.seen)
+  filter_sum(tallies, tally => tally.seen.note.bird == line.bird, tally => tally.seen.note.count)
+  prove line.tallies.sum(tally => tally.seen.note.count) == written_down(line.bird, counted)
+  prove line.tallies.size == counted.count(seen => seen.note.bird == line.bird)
+  prove line.unconfirmed == tallies.count(
+    tally => tally.seen.note.bird == line.bird and standing(tally.seen.note, season) == :unconfirmed
+  )
+  prove has_figures_of(line, counted, season)
+}
+
+proof fn total_follows(line: Line, tallies: [Tally], sightings: [Sighting], season: Season) {
+  require is_permutation(tallies.map(tally => tally.seen), sightings)
+  require sums_up(line, tallies, season) and has_figures_of(line, sightings, season)
+  require every tally in tallies {
+    0 <= tally.counted <= tally.seen.note.count
+      and (tally.counted == tally.seen.note.count
+        or sightings.count(seen => seen.flock == tally.seen.flock) != 1)
+  }
+
+  claim total_fits(line, sightings)
+
+  prove every tally in line.tallies { tallies.has(tally) and tally.seen.note.bird == line.bird }
+  prove every tally in tallies { sightings.has(tally.seen) }
+
+  sum_le(line.tallies, tally => tally.counted, tally => tally.seen.note.count)
+  if is_never_shared(line.bird, sightings) {
+    sum_same(line.tallies, tally => tally.counted, tally => tally.seen.note.count)
+  }
+}
