@@ -7,6 +7,12 @@ pub type Surprise = rare | high_count(usual: Int)
 pub type Standing = ordinary | described | unconfirmed
 
 pub fn surprise(bird: Bird, count: Int, season: Season) -> Surprise? {
+  spec most = usual_most(bird, season)
+  claim if count > 0 { (result is none) == (count <= most) }
+  claim if result is some(why) {
+    why == if most == 0 { :rare } else { :high_count(most) }
+  }
+
   usual = usual_most(bird, season)
   if usual == 0 { return :rare }
   if count > usual { :high_count(usual) } else { none }
@@ -42,6 +48,22 @@ pub fn Unusual.description(self) -> Text {
 }
 
 pub fn unusual_among(sightings: [Sighting], season: Season) -> List<Unusual> {
+  // Evidence is asked for each sighting that's above the usual number, once, and for no other.
+  claim result.map(unusual => unusual.seen)
+    == sightings.filter(seen => seen.note.count > usual_most(seen.note.bird, season))
+  claim every unusual in result {
+    unusual.surprise == surprise(unusual.seen.note.bird, unusual.seen.note.count, season)
+  }
+
+  // Nothing is marked without being asked about, and answering what's asked takes the mark off.
+  claim every seen in sightings {
+    standing(seen.note, season) != :unconfirmed or any unusual in result { unusual.seen == seen }
+  }
+
+  claim every unusual in result {
+    (standing(unusual.seen.note, season) == :unconfirmed) == unusual.description().is_blank()
+  }
+
   sightings.filter_map(
     seen => surprise(seen.note.bird, seen.note.count, season)
       .map(why => Unusual { seen, surprise: why })

@@ -1,5 +1,5 @@
 // The one return that all the parties' notes come to.
-import ./birds { Bird }
+import ./birds { Bird, Species }
 import ./evidence { standing }
 import ./notebook { Notebook }
 import ./one_name { have_own_names, names_carry_over }
@@ -45,6 +45,10 @@ pub fn compile(book: Notebook) -> FieldReturn {
       .sum(tally => tally.counted)
   }
 
+  // The marks add up to the number of unconfirmed sightings, which the return also gives.
+  claim result.lines.sum(line => line.unconfirmed)
+    == book.sightings.count(seen => standing(seen.note, book.season()) == :unconfirmed)
+
   // No line has more birds than were written down, and only a shared flock makes it have fewer.
   claim every line in result.lines { total_fits(line, book.sightings) }
 
@@ -71,6 +75,7 @@ pub fn compile(book: Notebook) -> FieldReturn {
     total_follows(line, tallies, book.sightings, book.season())
   }
 
+  proof marks_follow(tallies, book.sightings, book.season())
   species = species_among(book.sightings.map(seen => seen.note.bird))
   proof names_carry_over(book.sightings, species)
   birds = lines.sum(line => line.total)
@@ -84,6 +89,7 @@ fn lines_of(tallies: [Tally], season: Season) -> List<Line> {
   }
 
   claim result.sum(line => line.total) == tallies.sum(tally => tally.counted)
+  claim result.sum(line => line.unconfirmed) == tallies.sum(tally => mark_on(tally.seen, season))
   claim every i, a in result {
     every j, b in result { i == j or a.bird != b.bird }
   }
@@ -96,6 +102,15 @@ fn lines_of(tallies: [Tally], season: Season) -> List<Line> {
   prove lines.map(line => line.total)
     == groups.entry_list().map(group => group.value.sum(tally => tally.counted))
   prove lines.sum(line => line.total) == tallies.sum(tally => tally.counted)
+  proof sum_by_groups(
+    tallies,
+    tally => tally.seen.note.bird,
+    groups,
+    tally => mark_on(tally.seen, season),
+  )
+  prove lines.map(line => line.unconfirmed)
+    == groups.entry_list().map(group => group.value.sum(tally => mark_on(tally.seen, season)))
+  prove lines.sum(line => line.unconfirmed) == tallies.sum(tally => mark_on(tally.seen, season))
   lines.sorted_by(line => line.bird.guide_order())
 }
 
@@ -110,6 +125,10 @@ fn line_for(bird: Bird, tallies: [Tally], season: Season) -> Line {
 
 spec fn shows(line: Line, note: Note, season: Season) -> Bool {
   line.bird == note.bird and (standing(note, season) != :unconfirmed or line.unconfirmed > 0)
+}
+
+spec fn mark_on(seen: Sighting, season: Season) -> Int {
+  Int(standing(seen.note, season) == :unconfirmed)
 }
 
 spec fn sums_up(line: Line, tallies: [Tally], season: Season) -> Bool {
@@ -157,11 +176,31 @@ fn minutes_of_effort(book: Notebook) -> Int {
 // The birds that the parties wrote down, before any flock was counted once.
 pub fn Line.reported(self) -> Int { @tallies.sum(tally => tally.seen.note.count) }
 
-// How many species would be left if every unconfirmed rarity were turned down.
-pub fn species_without_doubt(book: Notebook) -> Int {
+// The species that would be left if every unconfirmed rarity were turned down.
+pub fn species_without_doubt(book: Notebook) -> List<Bird> {
+  spec accepted = book.sightings.filter(seen => not is_doubted(seen.note, book.season()))
+  claim result == species_among(accepted.map(seen => seen.note.bird))
+
+  // One accepted sighting keeps a species in, and a number that's in doubt never takes one out.
+  claim every species: Species {
+    result.has(:species(species)) == any seen in book.sightings {
+      seen.note.bird.known_species() == species and not is_doubted(seen.note, book.season())
+    }
+  }
+
   season = book.season()
-  notes = book.sightings.map(seen => seen.note)
-  trusted =
-    notes.filter(note => usual_most(note.bird, season) > 0 or standing(note, season) == :described)
-  species_among(trusted.map(note => note.bird)).size
+  trusted = book.sightings.filter(
+    seen => usual_most(seen.note.bird, season) > 0 or standing(seen.note, season) == :described
+  )
+  prove every seen in book.sightings {
+    is_doubted(seen.note, season)
+      != (usual_most(seen.note.bird, season) > 0 or standing(seen.note, season) == :described)
+  }
+
+  prove trusted == accepted
+  species_among(trusted.map(seen => seen.note.bird))
+}
+
+spec fn is_doubted(note: Note, season: Season) -> Bool {
+  usual_most(note.bird, season) == 0 and note.details.marks.is_blank()
 }

@@ -1,6 +1,6 @@
 import ./birds { form, listed }
 import ./helpers { count_with, see }
-import ./sightings { Count }
+import ./sightings { Count, Details }
 
 test "an empty count has no lines and no rate" {
   expect compile(count_with([]))
@@ -29,7 +29,20 @@ test "unconfirmed sightings stay in, and only a rarity puts its species in doubt
   sheet = compile(book)
   expect sheet.lines.map(line => (line.total, line.unconfirmed)) == [(909, 1), (1, 1), (2, 0)]
   expect sheet.birds == 912 and sheet.species.size == 3
-  expect species_without_doubt(book) == 2
+  expect species_without_doubt(book) == [listed(:mallard), listed(:blue_jay)]
+}
+
+test "a rarity that's turned down gives its place back to an unidentified bird" {
+  var book = count_with([[:dunes], [:long_beach]])
+  see(edit book, 1, 5, :unidentified(:gull))
+  see(edit book, 1, 1, listed(:glaucous_gull))
+  second = see(edit book, 2, 1, listed(:glaucous_gull))
+  see(edit book, 2, 1, form(:oregon_junco))
+  see(edit book, 2, 8, form(:slate_junco))
+  expect species_without_doubt(book) == [:unidentified(:gull), listed(:dark_eyed_junco)]
+
+  book.describe(second, Details { marks: "White wingtips." })
+  expect species_without_doubt(book) == [listed(:glaucous_gull), listed(:dark_eyed_junco)]
 }
 
 test "the lines are in the order of a field guide" {

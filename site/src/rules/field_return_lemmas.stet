@@ -35,3 +35,14 @@ proof fn total_follows(line: Line, tallies: [Tally], sightings: [Sighting], seas
     sum_same(line.tallies, tally => tally.counted, tally => tally.seen.note.count)
   }
 }
+
+proof fn marks_follow(tallies: [Tally], sightings: [Sighting], season: Season) {
+  require is_permutation(tallies.map(tally => tally.seen), sightings)
+  claim tallies.sum(tally => mark_on(tally.seen, season))
+    == sightings.count(seen => standing(seen.note, season) == :unconfirmed)
+
+  prove tallies.sum(tally => mark_on(tally.seen, season))
+    == tallies.map(tally => tally.seen).sum(seen => mark_on(seen, season))
+
+  permutation_sum(tallies.map(tally => tally.seen), sightings, seen => mark_on(seen, season))
+}

@@ -22,6 +22,9 @@ pub fn season_of(day: Date) -> Season {
 // The most birds that one sighting usually holds, which is 0 for a bird that's rare then. Whatever
 // isn't on the checklist is rare, and an unidentified bird is judged by its commonest kind.
 pub fn usual_most(bird: Bird, season: Season) -> Int {
+  claim result >= 0
+  claim if bird.known_species() is some(:write_in(_, _)) { result == 0 }
+
   match bird {
     :species(:listed(species)) => species.usual[Int(season)]
     :subspecies(:listed(species), _) if is_regular_form(bird) => species.usual[Int(season)]

@@ -44,7 +44,7 @@ pub view ReturnSheet() {
 }
 
 view Caveats() {
-  live sure = species_without_doubt(count.book)
+  live sure = species_without_doubt(count.book).size
 
   <p class="caveats muted">
     if count.unconfirmed > 0 {
