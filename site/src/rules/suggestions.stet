@@ -1,7 +1,7 @@
 // Finds flocks that neighboring parties may both have seen. A suggestion changes no total: only the
 // leader's decision does.
 import ./notebook { Notebook }
-import ./parties { minutes_between }
+import ./parties { PartyId, minutes_between }
 import ./seasons { Season, usual_most }
 import ./sightings { FlockId, Note, Sighting }
 
@@ -20,10 +20,49 @@ pub fn minutes_apart(first: Note, second: Note) -> Int? {
 
 // Returns the closest in time first, and at most one pair for any two flocks.
 pub fn suggest(book: Notebook) -> List<Pair> {
+  // Only what's worth asking is asked, and all of that is, if only of others in the same two
+  // flocks.
+  claim every pair in result {
+    book.sightings.has(pair.first)
+      and book.sightings.has(pair.second)
+      and is_worth_asking(book, pair.first, pair.second)
+  }
+
+  claim every later in 0..book.sightings.size {
+    every earlier in 0..later {
+      (a, b) = (book.sightings[earlier], book.sightings[later])
+      if is_worth_asking(book, a, b) {
+        any pair in result { is_about(pair, a.flock, b.flock) }
+      }
+    }
+  }
+
+  claim every later in 0..result.size {
+    every earlier in 0..later {
+      not is_about(result[earlier], result[later].first.flock, result[later].second.flock)
+        and rank(result[earlier]) <= rank(result[later])
+    }
+  }
+
+  // The leader is never asked what she has already answered, or offered a join that would be
+  // refused.
+  claim every pair in result {
+    pair.first.flock != pair.second.flock
+      and not book.are_kept_apart(pair.first.id, pair.second.id)
+      and book.can_join(pair.first.flock, pair.second.flock)
+  }
+
   var asked = Set<(FlockId, FlockId)>(), pairs = List<Pair>()
-  for pair in candidates(book).sorted_by(
-    pair => minutes_apart(pair.first.note, pair.second.note) else max_minutes_apart + 1
-  ) {
+  in_order = candidates(book).sorted_by(rank)
+  for at, pair in in_order {
+    invariant every kept in pairs { in_order[..at].has(kept) }
+    invariant every kept in pairs { asked.has((kept.first.flock, kept.second.flock)) }
+    invariant every flocks in asked {
+      any kept in pairs { is_about(kept, flocks.0, flocks.1) }
+    }
+
+    invariant every done in in_order[..at] { asked.has((done.first.flock, done.second.flock)) }
+
     (first, second) = (pair.first.flock, pair.second.flock)
     if not asked.has((first, second)) and not asked.has((second, first)) { pairs.push(pair) }
     asked.add((first, second))
@@ -32,24 +71,51 @@ pub fn suggest(book: Notebook) -> List<Pair> {
   pairs
 }
 
+// A pair that lacks a time comes after all those that have both.
+fn rank(pair: Pair) -> Int {
+  minutes_apart(pair.first.note, pair.second.note) else max_minutes_apart + 1
+}
+
 fn candidates(book: Notebook) -> List<Pair> {
+  claim every pair in result {
+    book.sightings.has(pair.first)
+      and book.sightings.has(pair.second)
+      and is_worth_asking(book, pair.first, pair.second)
+  }
+
+  claim has_pairs_from(book, book.sightings.size, result)
+
   var pairs = List<Pair>()
   for i, first in book.sightings {
-    for second in book.sightings[i + 1..] {
-      if first.could_be(second)
-          and look_alike(first.note, second.note, book.season())
-          and book.party_of(first).is_neighbor_of(book.party_of(second))
-          and is_open_question(book, first.flock, second.flock) {
-        pairs.push(Pair { first, second })
-      }
+    invariant has_pairs_from(book, i, pairs)
+
+    for j in i + 1..book.sightings.size {
+      invariant has_pairs_from(book, i, pairs)
+      invariant every later in i + 1..j { has_pair(book, i, later, pairs) }
+
+      second = book.sightings[j]
+      if is_candidate(book, first, second) { pairs.push(Pair { first, second }) }
     }
   }
 
   pairs
 }
 
+fn is_candidate(book: Notebook, first: Sighting, second: Sighting) -> Bool {
+  claim if book.sightings.has(first) and book.sightings.has(second) {
+    result == is_worth_asking(book, first, second)
+  }
+
+  first.could_be(second)
+    and look_alike(first.note, second.note, book.season())
+    and book.party_of(first).is_neighbor_of(book.party_of(second))
+    and is_open_question(book, first.flock, second.flock)
+}
+
 // A time or a place that wasn't noted rules nothing out.
 fn look_alike(first: Note, second: Note, season: Season) -> Bool {
+  claim result == (are_close(first, second) and are_enough(first, second, season))
+
   fewer = min(first.count, second.count)
   if max(first.count, second.count) > 2 * fewer { return false }
   gap = minutes_apart(first, second)
@@ -65,8 +131,69 @@ fn look_alike(first: Note, second: Note, season: Season) -> Bool {
 }
 
 fn is_open_question(book: Notebook, first: FlockId, second: FlockId) -> Bool {
+  claim result == is_undecided(book, first, second)
+
   others = book.members(second)
   book.can_join(first, second)
     and not book.members(first)
       .any(seen => others.any(other => book.are_kept_apart(seen.id, other.id)))
+}
+
+// This is the rule as README.md gives it, with its own copy of each limit.
+spec fn is_worth_asking(book: Notebook, a: Sighting, b: Sighting) -> Bool {
+  opaque
+  are_neighbors(book, a.party, b.party)
+    and are_close(a.note, b.note)
+    and are_enough(a.note, b.note, book.season())
+    and is_undecided(book, a.flock, b.flock)
+}
+
+spec fn are_neighbors(book: Notebook, first: PartyId, second: PartyId) -> Bool {
+  book.party(first) is some(a) and book.party(second) is some(b) and any here in a.route {
+    any there in b.route { here.is_within(1500, there) }
+  }
+}
+
+spec fn are_close(a: Note, b: Note) -> Bool {
+  a.count <= 2 * b.count
+    and b.count <= 2 * a.count
+    and (if a.time is some(from) and b.time is some(to) { -30 <= minutes_between(from, to) <= 30 })
+    and (if a.place is some(here) and b.place is some(there) { here.is_within(2500, there) })
+}
+
+spec fn are_enough(a: Note, b: Note, season: Season) -> Bool {
+  least = if a.time is none or b.time is none { 20 } else { 5 }
+  (a.count >= least and b.count >= least)
+    or usual_most(a.bird, season) == 0
+    or usual_most(b.bird, season) == 0
+}
+
+// Whether all of one flock could be the other, and none of it was decided not to be.
+spec fn is_undecided(book: Notebook, first: FlockId, second: FlockId) -> Bool {
+  every a in book.sightings {
+    every b in book.sightings {
+      if a.flock == first and b.flock == second {
+        a.could_be(b) and not book.are_kept_apart(a.id, b.id)
+      }
+    }
+  }
+}
+
+spec fn is_about(pair: Pair, a: FlockId, b: FlockId) -> Bool {
+  (pair.first.flock == a and pair.second.flock == b)
+    or (pair.first.flock == b and pair.second.flock == a)
+}
+
+// Whether `pairs` has all that's worth asking about the first `done` sightings and later ones.
+spec fn has_pairs_from(book: Notebook, done: Int, pairs: [Pair]) -> Bool {
+  every earlier in 0..min(done, book.sightings.size) {
+    every later in earlier + 1..book.sightings.size { has_pair(book, earlier, later, pairs) }
+  }
+}
+
+spec fn has_pair(book: Notebook, earlier: Int, later: Int, pairs: [Pair]) -> Bool {
+  require 0 <= earlier < later < book.sightings.size
+
+  (first, second) = (book.sightings[earlier], book.sightings[later])
+  if is_worth_asking(book, first, second) { pairs.has(Pair { first, second }) }
 }
