@@ -20,6 +20,8 @@ pub fn rate(per_hour: Rate?) -> Text {
 }
 
 pub fn unconfirmed_mark(line: Line) -> Text {
+  claim result.is_empty() == (line.unconfirmed == 0)
+
   if line.unconfirmed == 0 { return "" }
   if line.unconfirmed == line.tallies.size { return "Unconfirmed" }
   "Unconfirmed: {line.unconfirmed} of {line.tallies.size} sightings"
@@ -27,6 +29,11 @@ pub fn unconfirmed_mark(line: Line) -> Text {
 
 // Says what a name that isn't a plain species does to the number of species.
 pub fn species_remark(bird: Bird, sheet: FieldReturn) -> Text {
+  // A line says that it adds a species exactly when it does.
+  claim if bird is :unidentified(group) and any line in sheet.lines { line.bird == bird } {
+    (result == "Adds a species: no {group.name} was identified") == sheet.species.has(bird)
+  }
+
   match bird {
     :species(_) => ""
     :subspecies(_, _) => "Counts as {counted_as(bird).title()}"

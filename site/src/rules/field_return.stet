@@ -6,7 +6,7 @@ import ./one_name { have_own_names, names_carry_over }
 import ./parties { Rate, per_hour }
 import ./seasons { Season, usual_most }
 import ./sightings { Note, Sighting }
-import ./species_count { species_among }
+import ./species_count { counted_as, is_covered, overlooks_nothing, species_among }
 import ./tally { Tally, count_once }
 
 part field_return_lemmas
@@ -14,13 +14,26 @@ part field_return_lemmas
 // All the sightings that were put down under one name. `unconfirmed` says how many of those are.
 pub data Line { key bird: Bird, tallies: List<Tally>, total: Int, unconfirmed: Int }
 
-pub data FieldReturn {
-  lines: List<Line>,
-  species: List<Bird>,
-  birds: Int,
-  minutes: Int,
-  birds_per_hour: Rate?,
+pub type FieldReturn {
+  pub readonly lines: List<Line>,
+  pub readonly species: List<Bird>,
+  pub readonly birds: Int,
+  pub readonly minutes: Int,
+  pub readonly birds_per_hour: Rate?,
 }
+  // The lines add up to the total.
+  claim @birds == @lines.sum(line => line.total)
+  // Each species is listed once, and has a line to show for it.
+  claim every i, a in @species {
+    every j, b in @species { i == j or a != b }
+  }
+  claim every bird in @species {
+    any line in @lines { counted_as(line.bird) == bird }
+  }
+  // A line only goes without a species if it's unidentified, and some kind of it was counted.
+  claim every line in @lines {
+    @species.has(counted_as(line.bird)) != is_covered(line.bird, @species)
+  }
 
 pub fn compile(book: Notebook) -> FieldReturn {
   // Every sighting has a line, and the line of an unconfirmed one is marked.
@@ -55,8 +68,7 @@ pub fn compile(book: Notebook) -> FieldReturn {
   // No write-in that's counted has an uncertain name, a checklist name or another's name.
   claim have_own_names(result.species)
 
-  // The lines add up to the total, which has each flock once, whether or not it was confirmed.
-  claim result.birds == result.lines.sum(line => line.total)
+  // The total has each flock once, whether or not it was confirmed.
   claim result.birds == count_once(book.sightings).sum(tally => tally.counted)
   claim result.species == species_among(book.sightings.map(seen => seen.note.bird))
 
@@ -67,6 +79,7 @@ pub fn compile(book: Notebook) -> FieldReturn {
 
   tallies = count_once(book.sightings)
   lines = lines_of(tallies, book.season())
+  proof names_follow(lines, tallies, book.sightings, book.season())
   prove every line in lines { has_figures_of(line, book.sightings, book.season()) } by {
     figures_follow(line, tallies, book.sightings, book.season())
   }
@@ -77,6 +90,7 @@ pub fn compile(book: Notebook) -> FieldReturn {
 
   proof marks_follow(tallies, book.sightings, book.season())
   species = species_among(book.sightings.map(seen => seen.note.bird))
+  proof species_follow(lines, book.sightings, species)
   proof names_carry_over(book.sightings, species)
   birds = lines.sum(line => line.total)
   minutes = minutes_of_effort(book)

@@ -46,3 +46,52 @@ proof fn marks_follow(tallies: [Tally], sightings: [Sighting], season: Season) {
 
   permutation_sum(tallies.map(tally => tally.seen), sightings, seen => mark_on(seen, season))
 }
+
+proof fn names_follow(lines: [Line], tallies: [Tally], sightings: [Sighting], season: Season) {
+  require is_permutation(tallies.map(tally => tally.seen), sightings)
+  require every tally in tallies {
+    any line in lines { shows(line, tally.seen.note, season) }
+  }
+
+  require every line in lines { line.tallies.size > 0 and sums_up(line, tallies, season) }
+  claim every seen in sightings {
+    any line in lines { shows(line, seen.note, season) }
+  }
+
+  claim every line in lines {
+    any seen in sightings { seen.note.bird == line.bird }
+  }
+
+  prove every line in lines {
+    tallies.has(line.tallies[0]) and line.tallies[0].seen.note.bird == line.bird
+  }
+
+  prove every tally in tallies { sightings.has(tally.seen) }
+}
+
+proof fn species_follow(lines: [Line], sightings: [Sighting], species: [Bird]) {
+  require species == species_among(sightings.map(seen => seen.note.bird))
+  require every seen in sightings {
+    any line in lines { line.bird == seen.note.bird }
+  }
+
+  require every line in lines {
+    any seen in sightings { seen.note.bird == line.bird }
+  }
+
+  claim every bird in species {
+    any line in lines { counted_as(line.bird) == bird }
+  }
+
+  claim every line in lines {
+    species.has(counted_as(line.bird)) != is_covered(line.bird, species)
+  }
+
+  reported = sightings.map(seen => seen.note.bird)
+  prove every line in lines { reported.has(line.bird) }
+  prove every line in lines {
+    species.has(counted_as(line.bird)) != is_covered(line.bird, species)
+  } by {
+    overlooks_nothing(line.bird, reported, species)
+  }
+}

@@ -1,5 +1,5 @@
 // Which of the names on a return each add one to its number of species.
-import ./birds { Bird, Species }
+import ./birds { Bird, Species, narrower_is_more_exact }
 import ./checklist { Group }
 
 // A subspecies is counted under its species.
@@ -65,5 +65,32 @@ pub fn without_repeats(names: [Bird]) -> List<Bird> {
 spec fn could_be_one_species(first: Bird, second: Bird) -> Bool {
   any species: Species {
     first.includes(:species(species)) and second.includes(:species(species))
+  }
+}
+
+pub spec fn is_covered(bird: Bird, species: [Bird]) -> Bool {
+  bird is :unidentified(_) and any kind in species { is_kind_of(kind, bird) }
+}
+
+// No report is overlooked: it counts, or else it could be a bird that does.
+pub proof fn overlooks_nothing(bird: Bird, reported: [Bird], species: [Bird]) {
+  decreases 4 - bird.exactness()
+  require reported.has(bird) and species == species_among(reported)
+  claim species.has(counted_as(bird)) != is_covered(bird, species)
+
+  if bird is :unidentified(_)
+      and reported.first_where(other => is_kind_of(other, bird)) is some(kind) {
+    narrower_is_more_exact(bird, kind)
+    overlooks_nothing(kind, reported, species)
+    prove is_kind_of(counted_as(kind), bird)
+    prove every other in species {
+      if is_kind_of(other, kind) { is_kind_of(other, bird) }
+    }
+
+    prove is_covered(bird, species)
+    prove not species.has(bird)
+  } else {
+    prove species.has(counted_as(bird))
+    prove not is_covered(bird, species)
   }
 }
