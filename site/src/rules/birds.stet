@@ -58,7 +58,18 @@ pub fn Bird.includes(self, other: Bird) -> Bool {
 }
 
 // Whether two parties could both be right if they gave these names to one bird.
-pub fn Bird.agrees_with(self, other: Bird) -> Bool { @includes(other) or other.includes(self) }
+pub fn Bird.agrees_with(self, other: Bird) -> Bool {
+  // Two species never agree, and nor do two subspecies.
+  claim if result and @known_species() is some(ours) and other.known_species() is some(theirs) { ours == theirs }
+  claim if self is :subspecies(_, _) and other is :subspecies(_, _) { result == (self == other) }
+
+  // An unidentified bird agrees with just the species in its group, or in a group within that.
+  claim if self is :unidentified(group) and other.known_species() is some(species) {
+    result == (group == species.group() or group == species.group().wider or group == :bird)
+  }
+
+  @includes(other) or other.includes(self)
+}
 
 // Every name on the checklist.
 pub const on_checklist: List<Bird> =

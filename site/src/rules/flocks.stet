@@ -28,5 +28,10 @@ pub fn flock_size(book: Notebook, seen: Sighting) -> Int {
 
 // The sightings that this one could still be joined to, however unlikely they look.
 pub fn partners(book: Notebook, seen: Sighting) -> List<Sighting> {
+  // Whatever is offered can be joined, and nothing that can be is left out.
+  claim every other in book.sightings {
+    if book.sightings.has(seen) { result.has(other) == book.can_join(seen.flock, other.flock) }
+  }
+
   book.sightings.filter(other => seen.could_be(other) and book.can_join(seen.flock, other.flock))
 }

@@ -23,7 +23,8 @@ pub fn minutes_between(from: TimeOfDay, to: TimeOfDay) -> Int {
 
 // The time that the party spent counting. It's the same however many people walked together.
 pub fn Party.minutes(self) -> Int {
-  claim result > 0
+  claim 0 < result < 24 * 60
+  claim result + @rest == (@finish.hour * 60 + @finish.minute) - (@start.hour * 60 + @start.minute)
 
   minutes_between(@start, @finish) - @rest
 }
