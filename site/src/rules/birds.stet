@@ -98,7 +98,7 @@ pub fn Bird.exactness(self) -> Int {
 pub fn Bird.guide_order(self) -> (Int, Int, Text, Int) {
   last_of_group = Listed.all.find_last_where(species => @group().covers(species.group)) else 0
   match @known_species() {
-    some(:listed(species)) => (Int(species), 0, "", @exactness())
+    some(:listed(species)) => (Int(species), 0, "", on_checklist.find(self) else on_checklist.size)
     some(:write_in(title, _)) => (last_of_group, 1, title, @exactness())
     none => (last_of_group, 2, "", -@exactness())
   }

@@ -56,6 +56,13 @@ test "the lines are in the order of a field guide" {
   expect compile(book).lines.map(line => line.bird) == in_order
 }
 
+test "subspecies are in the checklist's order, whichever was entered first or has more birds" {
+  var book = count_with([[:dunes]])
+  see(edit book, 1, each(1, 2), form(:thayers_gull))
+  see(edit book, 1, 1, form(:kumliens_gull))
+  expect compile(book).lines.map(line => line.bird) == [form(:kumliens_gull), form(:thayers_gull)]
+}
+
 // The model knows a name only as the set of species that it might be, with one letter for each.
 const names: List<(Bird, Text)> = [
   (listed(:herring_gull), "h"), (listed(:iceland_gull), "i"), (form(:kumliens_gull), "i"),

@@ -1,0 +1,207 @@
+// Works on a count at random beside a plain model, and reads the CSV file back.
+import json
+import messages
+import ./rules/birds { Bird, form, listed }
+import ./rules/field_return { species_without_doubt }
+import ./rules/helpers { count_with }
+import ./rules/parties { PartyId }
+import ./rules/sightings { Details, Note, SightingId }
+
+with Intl = messages.English {}
+
+// The model knows a name as the kinds that it might be, with one letter for each. The capitals are
+// species that nobody here names. `usual` is the most that one sighting holds in winter.
+table Name | title: Str                 | kinds: Str | species: Str | usual: Int {
+  mallard  | "Mallard"                  | "m"        | "m"          | 200
+  scaup    | "Unidentified scaup"       | "S"        | "S"          | 400
+  duck     | "Unidentified duck"        | "mSD"      | "mSD"        | 400
+  herring  | "Herring Gull"             | "h"        | "h"          | 500
+  iceland  | "Iceland Gull"             | "kt"       | "i"          | 3
+  kumliens | "Iceland Gull (Kumlien's)" | "k"        | "i"          | 3
+  thayers  | "Iceland Gull (Thayer's)"  | "t"        | "i"          | 0
+  ivory    | "Ivory Gull"               | "v"        | "v"          | 0
+  gull     | "Unidentified gull"        | "hktvG"    | "hivG"       | 500
+  bird     | "Unidentified bird"        | "mSDhktvG" | "mSDhivG"    | 1000
+}
+
+table bird_of(name: Name) -> Bird {
+  :mallard  => listed(:mallard)
+  :scaup    => :unidentified(:scaup)
+  :duck     => :unidentified(:duck)
+  :herring  => listed(:herring_gull)
+  :iceland  => listed(:iceland_gull)
+  :kumliens => form(:kumliens_gull)
+  :thayers  => form(:thayers_gull)
+  :ivory    => :species(:write_in("Ivory Gull", :gull))
+  :gull     => :unidentified(:gull)
+  :bird     => :unidentified(:bird)
+}
+
+type PartyNumber = Int where 1 <= it <= 3
+type Birds = Int where 1 <= it <= 600
+type Pick = Int where 0 <= it < 8
+data Written { party: PartyNumber, name: Name, count: Birds }
+
+type Edit =
+  | add(Written)
+  | correct(Pick, Name, Birds)
+  | describe(Pick)
+  | remove(Pick)
+  | join(Pick, Pick)
+  | split(Pick)
+
+data Entry {
+  id: SightingId,
+  party: Int,
+  name: Name,
+  count: Int,
+  flock: Int,
+  is_described: Bool = false,
+}
+
+fn can_share(a: Entry, b: Entry) -> Bool {
+  a.party != b.party
+    and (a.name.kinds.contains(b.name.kinds) or b.name.kinds.contains(a.name.kinds))
+}
+
+fn is_unconfirmed(entry: Entry) -> Bool {
+  entry.count > entry.name.usual and not entry.is_described
+}
+
+// Makes the edit in both. `fresh` is a flock that the model hasn't used.
+fn apply(change: Edit, edit book: Notebook, edit model: List<Entry>, fresh: Int) {
+  if change is :add(Written { party, name, count }) {
+    id = book.add_sighting(PartyId(party), Note { bird: bird_of(name), count })
+      else panic("the party is there")
+    model.push(Entry { id, party, name, count, flock: fresh })
+  }
+
+  size = model.size
+  if size == 0 { return }
+  match change {
+    :add(_) => {}
+    :correct(pick, name, count) => {
+      var now = Entry { ..model[pick % size], name, count, is_described: false }
+      expect book.change_note(now.id, Note { bird: bird_of(name), count })
+      if model.any(
+        mate => mate.flock == now.flock and mate.id != now.id and not can_share(mate, now)
+      ) {
+        now.flock = fresh
+      }
+
+      model[pick % size] = now
+    }
+    :describe(pick) => {
+      book.describe(model[pick % size].id, Details {
+        marks: "Seen, \"well\".",
+        how_counted: "In tens.",
+      })
+
+      model[pick % size].is_described = true
+    }
+    :remove(pick) => book.remove_sighting(model.remove(pick % size).id)
+    :join(first, second) => {
+      (a, b) = (copy model[first % size], copy model[second % size])
+      is_allowed =
+        model.all(x => model.all(y => x.flock != a.flock or y.flock != b.flock or can_share(x, y)))
+      expect book.join(a.id, b.id) == is_allowed
+      for edit entry in model {
+        if is_allowed and entry.flock == b.flock { entry.flock = a.flock }
+      }
+    }
+    :split(pick) => {
+      book.leave_flock(model[pick % size].id)
+      model[pick % size].flock = fresh
+    }
+  }
+}
+
+// The species that need a bird of their own: those that no other name in the count lies within.
+fn species_in(entries: [Entry]) -> Set<Text> {
+  all = entries.map(entry => "{entry.name.species}")
+  Set.of(all.filter(wide => not all.any(narrow => narrow != wide and wide.contains(narrow))))
+}
+
+// In each flock, a name gets what its highest count has over that of any narrower name.
+fn total_for(name: Name, model: [Entry]) -> Int {
+  var total = 0
+  for flock in Set.of(model.map(entry => entry.flock)) {
+    within = model.filter(entry => entry.flock == flock and name.kinds.contains(entry.name.kinds))
+    narrower = within.filter(entry => entry.name != name)
+    total += (within.map(entry => entry.count).max() else 0)
+      - (narrower.map(entry => entry.count).max() else 0)
+  }
+
+  total
+}
+
+// A row's first seven cells. Each of the three parties was out for four hours.
+fn row_for(name: Name, number: Int?, model: [Entry]) -> List<Text> {
+  own = model.filter(entry => entry.name == name)
+  (reported, total, marked) =
+    (own.sum(entry => entry.count), total_for(name, model), own.count(is_unconfirmed))
+  mark = if marked == 0 {
+    ""
+  } else if marked == own.size {
+    "Unconfirmed"
+  } else {
+    "Unconfirmed: {marked} of {own.size} sightings"
+  }
+
+  [
+    name.title,
+    number.map(it => "{it}") else "",
+    "{reported}",
+    "{reported - total}",
+    "{total}",
+    (F64(total) / 12.0).to_fixed(2),
+    mark,
+  ]
+}
+
+fn rows_under(heading: Str, file: [List<Text>]) -> List<List<Text>> {
+  start = file.find_where(row => row[0] == heading) else panic("the file has each table")
+  rest = file[start + 1..]
+  copy rest[..rest.find_where(row => row[0].is_empty()) else rest.size]
+}
+
+test "after any edits, the CSV file says what a plain model does" (
+  first: List<Written>,
+  edits: List<Edit>,
+) {
+  var book = count_with([[:dunes], [:dunes], [:dunes]]), model = List<Entry>()
+
+  // Random joins are mostly refused, so each sighting is first offered to those before it.
+  var script = first.map(written => Edit.add(written))
+  for later in 1..min(first.size, 8) {
+    for earlier in 0..later { script.push(:join(later, earlier)) }
+  }
+
+  for step, change in script + edits { apply(change, edit book, edit model, step) }
+
+  species = species_in(model)
+  var numbered = List<Text>(), expected = List<List<Text>>()
+  for name in Name.all {
+    if not model.any(entry => entry.name == name) { continue }
+    if species.has(name.species) and not numbered.has(name.species) { numbered.push(name.species) }
+    expected.push(row_for(name, numbered.find(name.species).map(at => at + 1), model))
+  }
+
+  file = csv.rows(return_as_csv(book), ',')
+  expect file[2] == ["Species", "{species.size}"]
+  expect file[3] == ["Birds", "{Name.all.sum(name => total_for(name, model))}"]
+  expect rows_under("Bird", file).map(row => row[..7].join("|"))
+    == expected.map(row => row.join("|"))
+  expect rows_under("Unusual sighting", file).map(row => "{row[0]}|{row[1]}|{row[3]}|{row[5]}")
+    == model.filter(entry => entry.count > entry.name.usual).map(account_of)
+
+  accepted = model.filter(entry => entry.name.usual > 0 or entry.is_described)
+  expect species_without_doubt(book).size == species_in(accepted).size <= species.size
+  expect json.try_decode<Notebook>(json.encode(book)) == book
+}
+
+fn account_of(entry: Entry) -> Text {
+  words = if entry.name.usual == 0 { "Seen, \"well\"." } else { "In tens." }
+  status = if entry.is_described { "described|{words}" } else { "unconfirmed|" }
+  "{entry.count} {entry.name.title}|Party {entry.party}|{status}"
+}
