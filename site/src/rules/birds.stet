@@ -60,7 +60,10 @@ pub fn Bird.includes(self, other: Bird) -> Bool {
 // Whether two parties could both be right if they gave these names to one bird.
 pub fn Bird.agrees_with(self, other: Bird) -> Bool {
   // Two species never agree, and nor do two subspecies.
-  claim if result and @known_species() is some(ours) and other.known_species() is some(theirs) { ours == theirs }
+  claim if result and @known_species() is some(ours) and other.known_species() is some(theirs) {
+    ours == theirs
+  }
+
   claim if self is :subspecies(_, _) and other is :subspecies(_, _) { result == (self == other) }
 
   // An unidentified bird agrees with just the species in its group, or in a group within that.

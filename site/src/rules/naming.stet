@@ -34,11 +34,14 @@ pub const checklist_keys: List<Text> = on_checklist.map(bird => name_key(bird.ti
 
 // Returns the bird that has just this name or code. It never guesses.
 pub fn named(typed: Str, known: [Bird]) -> Bird? {
-  (wanted, key) = (words_of(typed).join(""), name_key(typed))
-  known.first_where(
-    bird => name_key(bird.title()) == key
-      or spellings(bird).any(name => is_or_is_plural_of(wanted, words_of(name).join("")))
+  wanted = words_of(typed).join("")
+  as_spelled = known.first_where(
+    bird => spellings(bird).any(name => is_or_is_plural_of(wanted, words_of(name).join("")))
   )
+  if as_spelled is not none { return as_spelled }
+
+  key = name_key(typed)
+  known.first_where(bird => name_key(bird.title()) == key)
 }
 
 // Returns the birds that have a word beginning with each word typed, with an exact match first.

@@ -29,7 +29,11 @@ pub fn Note.title(self) -> Text { "{@count.with_commas()} {@bird.title()}" }
 pub fn Sighting.could_be(self, other: Sighting) -> Bool {
   // A party's own two sightings are never one flock, and nor are two different species.
   claim if result { @party != other.party }
-  claim if result and @note.bird.known_species() is some(ours) and other.note.bird.known_species() is some(theirs) { ours == theirs }
+  claim if result
+      and @note.bird.known_species() is some(ours)
+      and other.note.bird.known_species() is some(theirs) {
+    ours == theirs
+  }
 
   // Two parties can always share a flock that they gave the same name.
   claim if @party != other.party and @note.bird == other.note.bird { result }
