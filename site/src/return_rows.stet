@@ -72,8 +72,6 @@ pub fn rows_of(sheet: FieldReturn) -> List<ReturnRow> {
     any row in rows { row.number == number }
   } by {
     prove sheet.species.has(numbered[number - 1])
-    prove numbered.find(numbered[number - 1]) == number - 1
-    prove any line in sheet.lines { counted_as(line.bird) == numbered[number - 1] }
   }
 
   rows
@@ -88,7 +86,6 @@ fn species_in_order(sheet: FieldReturn) -> List<Bird> {
 
   ordered = without_repeats(sheet.lines.map(line => counted_as(line.bird)))
     .filter(bird => sheet.species.has(bird))
-  prove every bird in sheet.species { ordered.has(bird) }
   proof pigeonhole(ordered, bird => bird, sheet.species)
   proof pigeonhole(sheet.species, bird => bird, ordered)
   ordered

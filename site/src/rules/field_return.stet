@@ -206,10 +206,6 @@ pub fn species_without_doubt(book: Notebook) -> List<Bird> {
   trusted = book.sightings.filter(
     seen => usual_most(seen.note.bird, season) > 0 or standing(seen.note, season) == :described
   )
-  prove every seen in book.sightings {
-    is_doubted(seen.note, season)
-      != (usual_most(seen.note.bird, season) > 0 or standing(seen.note, season) == :described)
-  }
 
   prove trusted == accepted
   species_among(trusted.map(seen => seen.note.bird))

@@ -7,7 +7,6 @@ proof fn figures_follow(line: Line, tallies: [Tally], sightings: [Sighting], sea
   claim has_figures_of(line, sightings, season)
 
   counted = tallies.map(tally => tally.seen)
-  filter_sum(tallies, tally => tally.seen.note.bird == line.bird, tally => tally.seen.note.count)
   prove line.tallies.sum(tally => tally.seen.note.count) == written_down(line.bird, counted)
   prove line.tallies.size == counted.count(seen => seen.note.bird == line.bird)
   prove line.unconfirmed == tallies.count(
@@ -30,7 +29,6 @@ proof fn total_follows(line: Line, tallies: [Tally], sightings: [Sighting], seas
   prove every tally in line.tallies { tallies.has(tally) and tally.seen.note.bird == line.bird }
   prove every tally in tallies { sightings.has(tally.seen) }
 
-  sum_le(line.tallies, tally => tally.counted, tally => tally.seen.note.count)
   if is_never_shared(line.bird, sightings) {
     sum_same(line.tallies, tally => tally.counted, tally => tally.seen.note.count)
   }
@@ -40,9 +38,6 @@ proof fn marks_follow(tallies: [Tally], sightings: [Sighting], season: Season) {
   require is_permutation(tallies.map(tally => tally.seen), sightings)
   claim tallies.sum(tally => mark_on(tally.seen, season))
     == sightings.count(seen => standing(seen.note, season) == :unconfirmed)
-
-  prove tallies.sum(tally => mark_on(tally.seen, season))
-    == tallies.map(tally => tally.seen).sum(seen => mark_on(seen, season))
 
   permutation_sum(tallies.map(tally => tally.seen), sightings, seen => mark_on(seen, season))
 }
@@ -65,8 +60,6 @@ proof fn names_follow(lines: [Line], tallies: [Tally], sightings: [Sighting], se
   prove every line in lines {
     tallies.has(line.tallies[0]) and line.tallies[0].seen.note.bird == line.bird
   }
-
-  prove every tally in tallies { sightings.has(tally.seen) }
 }
 
 proof fn species_follow(lines: [Line], sightings: [Sighting], species: [Bird]) {
@@ -88,7 +81,6 @@ proof fn species_follow(lines: [Line], sightings: [Sighting], species: [Bird]) {
   }
 
   reported = sightings.map(seen => seen.note.bird)
-  prove every line in lines { reported.has(line.bird) }
   prove every line in lines {
     species.has(counted_as(line.bird)) != is_covered(line.bird, species)
   } by {

@@ -78,7 +78,6 @@ fn Notebook.restore(take saved: SavedCount) -> Notebook {
 
   var book = Notebook { date, leader, is_example, parties, sightings: unnamed, kept_apart, next_id }
   for done, seen in sightings {
-    invariant book.sightings.size == sightings.size
     invariant every i, was in sightings {
       book.sightings[i].id == was.id and book.sightings[i].party == was.party
     }

@@ -80,17 +80,10 @@ pub proof fn overlooks_nothing(bird: Bird, reported: [Bird], species: [Bird]) {
 
   if bird is :unidentified(_)
       and reported.first_where(other => is_kind_of(other, bird)) is some(kind) {
+    // Each step goes to a more exact name, so it ends at one that counts.
     narrower_is_more_exact(bird, kind)
     overlooks_nothing(kind, reported, species)
-    prove is_kind_of(counted_as(kind), bird)
-    prove every other in species {
-      if is_kind_of(other, kind) { is_kind_of(other, bird) }
-    }
-
-    prove is_covered(bird, species)
-    prove not species.has(bird)
   } else {
     prove species.has(counted_as(bird))
-    prove not is_covered(bird, species)
   }
 }

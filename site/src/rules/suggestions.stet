@@ -56,12 +56,9 @@ pub fn suggest(book: Notebook) -> List<Pair> {
   in_order = candidates(book).sorted_by(rank)
   for at, pair in in_order {
     invariant every kept in pairs { in_order[..at].has(kept) }
-    invariant every kept in pairs { asked.has((kept.first.flock, kept.second.flock)) }
     invariant every flocks in asked {
       any kept in pairs { is_about(kept, flocks.0, flocks.1) }
     }
-
-    invariant every done in in_order[..at] { asked.has((done.first.flock, done.second.flock)) }
 
     (first, second) = (pair.first.flock, pair.second.flock)
     if not asked.has((first, second)) and not asked.has((second, first)) { pairs.push(pair) }
@@ -87,8 +84,6 @@ fn candidates(book: Notebook) -> List<Pair> {
 
   var pairs = List<Pair>()
   for i, first in book.sightings {
-    invariant has_pairs_from(book, i, pairs)
-
     for j in i + 1..book.sightings.size {
       invariant has_pairs_from(book, i, pairs)
       invariant every later in i + 1..j { has_pair(book, i, later, pairs) }

@@ -62,18 +62,11 @@ pub fn count_once(sightings: [Sighting]) -> List<Tally> {
       }
     }
 
-    invariant every tally in tallies {
-      tally.counted == tally.seen.note.count
-        or in_order[..at].count(other => other.flock == tally.seen.flock) > 1
-    }
-
     so_far = highest.get(seen.flock) else 0
     tallies.push(Tally { seen, counted: max(0, seen.note.count - so_far) })
     highest[seen.flock] = max(so_far, seen.note.count)
   }
 
-  prove every seen in sightings { in_order.has(seen) }
-  prove every seen in in_order { sightings.has(seen) }
   prove every seen in in_order {
     any best in sightings {
       is_as_exact(best, seen) and birds_as_exact(tallies, seen) == best.note.count
