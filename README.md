@@ -27,31 +27,64 @@ Each change is saved in the browser, and the last 100 can be undone until the pa
 - **Is a number surprising for one sighting, or for the day?** Here, for one sighting. Several ordinary flocks ask for nothing, whatever they add up to.
 - **What are enough details?** Any words about what was seen for a rare bird, or about how they were counted for a high number. The page doesn't judge them, and they stay if the sighting is corrected. A photo alone isn't enough, and each party's sighting of a shared rarity needs its own words.
 - **Does an unconfirmed rarity add a species?** It does, and the return also says how many there would be without it.
+- **What may be written in?** Not a name that doubts itself ("alcid sp.", "Smew?"), nor one that says no more than a checklist name does ("large gull", "merganser", "female Mallard"). "Gull species" is read as an unidentified gull. This goes by lists of words, so a vague name or a synonym that they lack can still be written in as a species. Like any write-in it's then rare, and unconfirmed until it's described.
+- **What becomes of a saved count that has two birds of one name?** It's mended as it's read, without a notice, since refusing it would lose the day's work. A write-in with a checklist name becomes that bird, and one with an earlier write-in's name becomes the earlier one. One that doubts itself becomes what it was said to be a kind of, so "Smew?" is an unidentified duck. A sighting leaves its flock if its new name no longer agrees. Case, punctuation and plurals don't make a name different.
 
 ## The rules, and how they're checked
 
-These are proved for every input, in site/src/rules:
+These are proved for every input, in site/src/rules and site/src/return_rows.stet.
+
+**Species**
 
 - An unidentified gull adds a species exactly when no kind of gull was reported, and likewise for each group. Groups nest, so an unidentified scaup is a kind of duck.
 - A species counts once if it or any of its subspecies was reported. No two names that are counted could be the same species.
-- Joining two sightings puts them in one flock, and changes nobody's notes. A flock adds exactly the highest count made of it, and no sighting adds more birds than were written down.
-- A sighting is unconfirmed exactly when it's above its season's usual number and the description that it needs is blank. It still has a line in the return, the line is marked, and its birds are counted like any others.
-- The lines add up to the total. Birds per hour is that total over the sum of the parties' hours, to the nearest hundredth. Every sighting belongs to a party, and every party has some hours.
-- Any two sightings in a flock pass the test for being joined, whatever is edited later. A saved count or a file is checked for this as it's read.
+- No count holds a write-in that has an uncertain name, a checklist name or a different write-in's name, even if it came from a file. The form only writes in a name that passes the test for that.
+- The number of species without the unconfirmed rarities follows the same rules, with just the rare sightings that lack a description left out.
 
-The proofs rest on some definitions that are only tested: which group and species a name belongs to, the season and its usual numbers, a party's minutes, and the test for being joined, which asks for different parties and names that agree. The proofs don't say that nothing panics.
+**Flocks and edits**
 
-These are only tested too:
+- Joining two sightings puts all of both their flocks in one, leaves every other flock as it was, and changes nobody's notes. It's refused exactly when a sighting is gone, or some two of them fail the test for being joined.
+- Any two sightings in a flock pass that test, whatever is edited later. So a flock never has two sightings by one party, or two species. A saved count or a file is checked for this as it's read.
+- Adding, correcting, describing, splitting off or removing a sighting changes no other. A corrected one stays in its flock exactly when its name still agrees with the rest.
+- No edit loses a sighting or changes its birds, other than correcting it or removing it or its party. None moves it to another flock, other than joining, splitting off or correcting. Undo and opening a file replace the whole count, and aren't covered.
+- Reading a saved count keeps every sighting, with its party, number and description, and every checklist bird. A count whose names keep the rules is left as it is.
+- A flock adds exactly the highest count made of it, and its most exact name gets its birds first. No sighting adds more birds than were written down.
+- Two sightings are suggested only if all of this holds, and whenever it does, one pair from their two flocks is. Their parties have stops within 1.5 km. Their flocks could be joined, and weren't decided to be different. Neither count is over twice the other, and they were within 30 minutes and 2.5 km, as far as that was noted. It takes 5 birds, or 20 if a time is missing, unless the bird is rare.
 
-- Which name a shared flock's birds go under, and so each line's own total.
-- Effort is in party-hours: finish less start less breaks, within one day, however many people walked.
-- Parties are neighbors if any of their stops are within 1.5 km. Two neighbors' sightings are suggested if their names agree, neither count is over twice the other, and they were within 30 minutes and 2.5 km, as far as that was noted. It takes 5 birds, or 20 if a time is missing, unless the bird is rare. Both count until the leader decides.
-- A write-in is always rare, and an unidentified bird is judged by its commonest kind. A sighting has 1 to 9,999,999 birds.
-- Finding a bird by its name, reading pasted notes, saving, Undo, the CSV file, and all that the page draws. Page tests read the figures back, and one works on a count of 600 sightings.
+**Evidence**
+
+- A sighting is unconfirmed exactly when it's above its season's usual number and the description that it needs is blank. It still has a line in the return, and its birds are counted like any others.
+- Evidence is asked for just the sightings that are above the usual number, each once, and the description that's asked for is the one that takes the mark off.
+
+**The return**
+
+- It has one line for each name that was reported, and no other. A line is marked exactly when it has an unconfirmed sighting, and it knows how many of how many.
+- A line's total is what its own sightings add. That's all the birds written down under its name, if none was in a shared flock.
+- The lines add up to the total. Birds per hour is that total over the sum of the parties' hours, to the nearest hundredth. A party's hours are finish less start less breaks, however many people walked. Every sighting belongs to a party, and every party has some hours.
+- The rows that go to the table and the CSV file have their lines' names, figures and marks. The species numbers run from 1 to the number of species, and two rows share one exactly when they're one species. An unidentified bird's row says that it adds a species exactly when it does.
+
+### Where the proofs stop
+
+They rest on some definitions that are only tested:
+
+- Which group and species a name belongs to, the season and its usual numbers, and the distance between two places. An unidentified bird is judged by its commonest kind, and a write-in is always rare.
+- When two spellings are one name, which names are uncertain, and which may be written in. No check can tell that two different names mean one bird.
+- The checklist itself. A test tries every name on it, to see that no two are alike and that none can be a write-in's.
+
+The proofs don't say that nothing panics, and they end before anything is drawn or written out.
+
+### Only tested
+
+- Which bird a write-in is recorded as when its name is taken or uncertain, that a fair write-in is accepted, and that a mended sighting stays in its flock where it can.
+- The order of the lines, the words of a mark, and the CSV file's cells. One test makes random edits beside a plain model, and reads the file back.
+- The closest suggestions in time come first. A sighting has 1 to 9,999,999 birds.
+- Finding a bird by its name, reading pasted notes, saving, Undo, and all that the page draws. Page tests read the figures back, and one works on a count of 600 sightings.
 
 ## The code
 
 site/src/rules has the rules, with no vars or views. site/src/count.stet holds the open count, and site/src/views draws it.
+
+Reading a saved count runs the rules for names, so a change to those, or to `change_note`, has to be confirmed with the `stet accept` command that `stet check` prints.
 
 The page uses Stet's look, data tables, sortable, undo, combobox, dialogs, menus, tabs, toasts, tooltips, file button and icons. It leaves out:
 
