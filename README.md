@@ -49,7 +49,7 @@ These are proved for every input, in site/src/rules and site/src/return_rows.ste
 - No edit loses a sighting or changes its birds, other than correcting it or removing it or its party. None moves it to another flock, other than joining, splitting off or correcting. Undo and opening a file replace the whole count, and aren't covered.
 - Reading a saved count keeps every sighting, with its party, number and description, and every checklist bird. A count whose names keep the rules is left as it is.
 - A flock adds exactly the highest count made of it, and its most exact name gets its birds first. No sighting adds more birds than were written down.
-- Two sightings are suggested only if all of this holds, and whenever it does, one pair from their two flocks is. Their parties have stops within 1.5 km. Their flocks could be joined, and weren't decided to be different. Neither count is over twice the other, and they were within 30 minutes and 2.5 km, as far as that was noted. It takes 5 birds, or 20 if a time is missing, unless the bird is rare.
+- Two sightings are suggested only if all of this holds, and whenever it does, one pair from their two flocks is. Their parties have stops within 1.5 km. Their flocks could be joined, and weren't decided to be different. Neither count is over twice the other, and they were within 30 minutes and 2.5 km, as far as that was noted. It takes 5 birds, or 20 if a time is missing, unless the bird is rare. Both count until the leader decides.
 
 **Evidence**
 
@@ -60,7 +60,7 @@ These are proved for every input, in site/src/rules and site/src/return_rows.ste
 
 - It has one line for each name that was reported, and no other. A line is marked exactly when it has an unconfirmed sighting, and it knows how many of how many.
 - A line's total is what its own sightings add. That's all the birds written down under its name, if none was in a shared flock.
-- The lines add up to the total. Birds per hour is that total over the sum of the parties' hours, to the nearest hundredth. A party's hours are finish less start less breaks, however many people walked. Every sighting belongs to a party, and every party has some hours.
+- The lines add up to the total. Birds per hour is that total over the sum of the parties' hours, to the nearest hundredth. A party's hours are finish less start less breaks, within one day, however many people walked. Every sighting belongs to a party, and every party has some hours.
 - The rows that go to the table and the CSV file have their lines' names, figures and marks. The species numbers run from 1 to the number of species, and two rows share one exactly when they're one species. An unidentified bird's row says that it adds a species exactly when it does.
 
 ### Where the proofs stop
