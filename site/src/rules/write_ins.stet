@@ -47,6 +47,9 @@ pub fn can_write_in(name: Str) -> Bool { not is_uncertain(name) and not says_not
 
 // A kind of a group is a new species, and a kind of a species is a subspecies.
 pub fn write_in(name: Str, kind_of: Bird) -> Bird? {
+  // No bird is lost for its name, unless that name doubts itself.
+  claim if not is_uncertain(name) { result is some(bird) and bird.title() == name.trim() }
+
   claim (result is none) == not can_write_in(name)
   claim if result is some(bird) { kind_of is :subspecies(_, _) or kind_of.includes(bird) }
 

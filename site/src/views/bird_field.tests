@@ -1,4 +1,6 @@
 import test_tabs { BrowserTab, css }
+import ../rules/birds { on_checklist }
+import ../rules/naming { named }
 import ./helpers { add_sighting, go_to, newest_sighting, open_step, totals }
 
 with test_tabs
@@ -98,4 +100,28 @@ test "so are other real birds, each as a species of its own" {
   write_in(tab, "1", "Long-tailed Jaeger", "A species of bird")
   write_in(tab, "1", "Hen Harrier", "A species of hawk")
   expect totals(tab) == ["24", "1,510", "16 h 30 min", "91.52"]
+}
+
+table NameWord | text: Str {
+  black        | "Black"
+  herring      | "Herring"
+  large        | "large"
+  female       | "female"
+  gull         | "Gull"
+  mallard      | "Mallard"
+  plover       | "Plover"
+  smew         | "Smew"
+}
+
+test "any name that doesn't doubt itself can be entered" (first: NameWord?, last: NameWord) {
+  name = if first is some(word) { "{word.text} {last.text}" } else { "{last.text}" }
+  owner = named(name, on_checklist)
+  tab = open_step("Sightings")
+  if owner is none {
+    write_in(tab, "3", name, "A species of bird")
+  } else {
+    add_sighting(tab, "3", name)
+  }
+
+  expect newest_sighting(tab).starts_with(owner?.title() else name) and totals(tab)[1] == "1,509"
 }
