@@ -4,12 +4,17 @@ import ./area { Place }
 import ./birds { Bird }
 import ./naming { named }
 import ./sightings { Count, Details, Note }
-import ./write_ins { can_write_in, parent_of, write_in }
+import ./species_count { counted_as }
+import ./write_ins { is_uncertain, looks_vague, parent_of, write_in }
 
 pub data NoteDraft {
   name: Text = "",
   // What the bird is a kind of, if its name has to be written in.
   kind_of: Bird? = none,
+  // The name that the leader has said is the bird's full name. Her word holds for no other.
+  full_name: Text? = none,
+  // The bird that the sighting has now, if this is a correction.
+  recorded_as: Bird? = none,
   count: Count? = none,
   time: TimeOfDay? = none,
   place: Place? = none,
@@ -20,6 +25,7 @@ pub fn NoteDraft.from(note: Note) -> NoteDraft {
   NoteDraft {
     name: note.bird.title(),
     kind_of: parent_of(note.bird),
+    recorded_as: note.bird,
     count: note.count,
     time: note.time,
     place: note.place,
@@ -27,21 +33,74 @@ pub fn NoteDraft.from(note: Note) -> NoteDraft {
   }
 }
 
-pub fn NoteDraft.bird(self, known: [Bird]) -> Bird? {
-  // The form only makes a new bird of a name that may be written in.
-  claim if result is some(bird) { known.has(bird) or can_write_in(@name) }
+// Typing takes back all that was said of the last name, even if the new one is the same.
+pub fn NoteDraft.rename(edit self, name: Str) {
+  claim self == NoteDraft { ..old self, name, kind_of: none, full_name: none }
 
-  named(@name, known) else write_in(@name, try @kind_of)
+  @name = name
+  @kind_of = none
+  @full_name = none
+}
+
+pub fn NoteDraft.can_write_in(self, known: [Bird]) -> Bool {
+  not is_uncertain(@name) and named(@name, known) is none
+}
+
+// Whether the name can only be written in on the leader's word.
+pub fn NoteDraft.is_questioned(self, known: [Bird]) -> Bool {
+  // A name that's already in the count is never questioned, even if only this sighting has it.
+  claim if named(@name, known) is not none or @has_recorded_name() { not result }
+
+  @can_write_in(known) and looks_vague(@name) and not @has_recorded_name()
+}
+
+fn NoteDraft.has_recorded_name(self) -> Bool {
+  @recorded_as is some(bird) and named(@name, [bird, counted_as(bird)]) is not none
+}
+
+pub fn NoteDraft.has_leaders_word(self) -> Bool { @full_name == @name }
+
+pub fn NoteDraft.bird(self, known: [Bird]) -> Bird? {
+  // A name that a bird already has is that bird, whatever the leader answers.
+  claim if named(@name, known) is some(bird) { result == bird }
+
+  // A questioned name is never written in without her word for just that name.
+  claim if @is_questioned(known) and @full_name != @name { result is none }
+
+  // No name that doubts itself gets into the count, and no vague one gets in unasked.
+  claim if result is some(bird) and not known.has(bird) {
+    not is_uncertain(@name)
+      and (not looks_vague(@name) or @full_name == @name or @has_recorded_name())
+  }
+
+  // Any other name is written in as it was typed, once she has said what it's a kind of.
+  claim if @can_write_in(known)
+      and @kind_of is not none
+      and (@full_name == @name or not @is_questioned(known)) {
+    result is some(bird) and bird.title() == @name.trim()
+  }
+
+  if named(@name, known) is some(bird) { return bird }
+  kind_of = try @kind_of
+  if not @has_leaders_word() and @is_questioned(known) { return none }
+  write_in(@name, kind_of)
 }
 
 pub fn NoteDraft.to_note(self, known: [Bird]) -> Note? {
+  claim (result is none) == (@bird(known) is none or @count is none)
+  claim if result is some(note) { @bird(known) == note.bird }
+
   Note { bird: try @bird(known), count: try @count, time: @time, place: @place, details: @details }
 }
 
 pub fn NoteDraft.problem(self, known: [Bird]) -> Text? {
   if @name.is_blank() { return "Say which bird it was." }
   if @bird(known) is none {
-    if can_write_in(@name) { return "Pick the bird from the list, or write it in." }
+    if @is_questioned(known) {
+      return "That may not name one species. Pick it from the list, or write it in and say that it's the bird's full name."
+    }
+
+    if @can_write_in(known) { return "Pick the bird from the list, or write it in." }
     return "That doesn't name one species. Pick it from the list, if only as a gull, a duck or a bird."
   }
 

@@ -8,7 +8,7 @@ const doubting_words: List<Text> = [
   "poss", "possible", "possibly", "prob", "probable", "probably", "maybe", "cf",
 ]
 
-// Words that say nothing about which species a bird was.
+// Words that seldom say which species a bird was.
 const empty_words: List<Text> = [
   "a", "an", "the", "of", "some", "other", "kind", "type", "mixed", "misc", "flock", "distant",
   "big", "large", "small", "sea", "adult", "immature", "imm", "juvenile", "juv", "young", "male",
@@ -32,9 +32,9 @@ pub fn is_uncertain(name: Str) -> Bool {
     or words.any(word => doubting_words.has(word))
 }
 
-// Whether a name says no more than one on the checklist does, as with "large gull", "merganser" or
-// "female Mallard".
-fn says_nothing_new(name: Str) -> Bool {
+// Whether a name seems to say no more than one on the checklist does, as with "large gull" or
+// "female Mallard". So does "Black Scoter", which is why this is only a reason to ask the leader.
+pub fn looks_vague(name: Str) -> Bool {
   telling = words_of(name).filter(word => not is_among(word, empty_words))
   checklist_words.any(words => telling.all(word => is_among(word, words)))
 }
@@ -43,14 +43,12 @@ fn is_among(word: Str, words: [Text]) -> Bool {
   words.any(other => is_or_is_plural_of(word, other))
 }
 
-pub fn can_write_in(name: Str) -> Bool { not is_uncertain(name) and not says_nothing_new(name) }
-
 // A kind of a group is a new species, and a kind of a species is a subspecies.
 pub fn write_in(name: Str, kind_of: Bird) -> Bird? {
   // No bird is lost for its name, unless that name doubts itself.
   claim if not is_uncertain(name) { result is some(bird) and bird.title() == name.trim() }
 
-  claim (result is none) == not can_write_in(name)
+  claim (result is none) == is_uncertain(name)
   claim if result is some(bird) { kind_of is :subspecies(_, _) or kind_of.includes(bird) }
 
   // A subspecies never comes with a species of its own.
@@ -58,7 +56,7 @@ pub fn write_in(name: Str, kind_of: Bird) -> Bird? {
     bird.known_species() == species
   }
 
-  if not can_write_in(name) { return none }
+  if is_uncertain(name) { return none }
   match kind_of {
     :unidentified(group) => Bird.species(:write_in(name.trim(), group))
     :species(species) | :subspecies(species, _) => Bird.subspecies(species, name.trim())

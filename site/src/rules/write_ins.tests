@@ -5,13 +5,11 @@ expect likely_parent("ivory gull", on_checklist) == :unidentified(:gull)
 expect likely_parent("Dovekie", on_checklist) == :unidentified(:bird)
 
 test "a name that doesn't name one bird can't be written in" {
-  expect not can_write_in(
-    each(" ", "(-)", "alcid sp.", "Unidentified jaeger", "Iceland/Glaucous Gull")
-  )
+  expect is_uncertain(each(" ", "(-)", "alcid sp.", "Unidentified jaeger", "Iceland/Glaucous Gull"))
 }
 
 test "nor can a name that doubts itself" {
-  expect not can_write_in(
+  expect is_uncertain(
     each(
       "gull species",
       "alcid species",
@@ -23,8 +21,8 @@ test "nor can a name that doubts itself" {
   )
 }
 
-test "nor can a vague name, or a checklist name with nothing new in it" {
-  expect not can_write_in(
+test "a name looks vague if it's only a kind of bird, or a checklist name with nothing new in it" {
+  expect looks_vague(
     each(
       "large gull",
       "seagulls",
@@ -39,19 +37,18 @@ test "nor can a vague name, or a checklist name with nothing new in it" {
   )
 }
 
-test "a real bird can be written in, even if each of its words is on the checklist somewhere" {
-  expect can_write_in(
-    each(
-      "Dovekie",
-      "Common Gull",
-      "Little Gull",
-      "Black Tern",
-      "Barn Owl",
-      "Northern Hawk Owl",
-      "Lesser Black-backed Gull",
-      "Surf Scoter",
-      "Herring Gull (Vega)",
-      "Red Crossbill (Type 10)",
-    )
+test "a real bird isn't questioned just because each of its words is on the checklist somewhere" {
+  name = each(
+    "Dovekie",
+    "Common Gull",
+    "Little Gull",
+    "Black Tern",
+    "Barn Owl",
+    "Northern Hawk Owl",
+    "Lesser Black-backed Gull",
+    "Surf Scoter",
+    "Herring Gull (Vega)",
+    "Red Crossbill (Type 10)",
   )
+  expect not is_uncertain(name) and not looks_vague(name)
 }

@@ -1,26 +1,30 @@
 import widgets/combobox { Combobox }
 import ../count
 import ../rules/birds { Bird }
-import ../rules/naming { named, search }
+import ../rules/naming { search }
 import ../rules/note_draft { NoteDraft }
 import ../rules/seasons { usual_most }
-import ../rules/write_ins { can_write_in, likely_parent }
+import ../rules/write_ins { likely_parent }
 
 type Choice = known(Bird) | write_in
 
 pub view BirdField(id: HtmlName, edit draft: NoteDraft, known: [Bird], on.pick) {
-  live is_new = can_write_in(@draft.name) and named(@draft.name, known) is none
+  live is_new = @draft.can_write_in(known)
   live matches = search(@draft.name, known).map(bird => Choice.known(bird))
   live choices = if @is_new { @matches + [Choice.write_in] } else { @matches }
 
-  fn rename(name: Str) {
-    @draft.name = name
-    @draft.kind_of = none
+  // Many names begin with a vague word, so the question waits while the list has birds to offer.
+  live is_asking =
+    (@matches.is_empty() or @draft.kind_of is not none) and @draft.is_questioned(known)
+
+  fn answer(is_full_name: Bool) {
+    @draft.full_name = if is_full_name { @draft.name } else { none }
+    if @draft.kind_of is none { @draft.kind_of = likely_parent(@draft.name, known) }
   }
 
   fn pick(choice: Choice) {
     match choice {
-      :known(bird) => rename(bird.title())
+      :known(bird) => @draft.rename(bird.title())
       :write_in => @draft.kind_of = likely_parent(@draft.name, known)
     }
 
@@ -36,7 +40,7 @@ pub view BirdField(id: HtmlName, edit draft: NoteDraft, known: [Bird], on.pick) 
       text={@draft.name}
       options={@choices}
       mode={:auto_highlight}
-      on.input={rename(value)}
+      on.input={@draft.rename(value)}
       on.pick={pick(value)}
     >
       view row(choice) {
@@ -48,6 +52,13 @@ pub view BirdField(id: HtmlName, edit draft: NoteDraft, known: [Bird], on.pick) 
       }
     </Combobox>
   </div>
+  if @is_asking {
+    <NameQuestion
+      name={@draft.name}
+      is_full_name={@draft.has_leaders_word()}
+      on.answer={answer(value)}
+    />
+  }
   if @is_new and @draft.kind_of is some(parent) {
     <KindSelect parent={parent} known={known} on.change={@draft.kind_of = value}/>
   }
@@ -59,6 +70,18 @@ view Option(bird: Bird) {
     if usual_most(bird, count.season) == 0 { <span class="badge warning">"rare"</span> }
     if bird is :species(:listed(species)) { <small class="muted">{species.code}</small> }
   </span>
+}
+
+view NameQuestion(name: Str, is_full_name: Bool, on.answer: Bool) {
+  <div class="stack question">
+    <p role="status">
+      "“{name.trim()}” may not name one species. If it doesn't, pick it from the list, if only as a gull, a duck or a bird."
+    </p>
+    <label>
+      <input type="checkbox" checked={is_full_name} on.change={on.answer(checked)}/>
+      "It's the bird's full name"
+    </label>
+  </div>
 }
 
 view KindSelect(parent: Bird, known: [Bird], on.change: Bird?) {

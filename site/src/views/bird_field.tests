@@ -6,10 +6,14 @@ import ./helpers { add_sighting, go_to, newest_sighting, open_step, totals }
 with test_tabs
 
 const kind = "It isn't on the checklist. What is it?"
+const full_name = "It's the bird's full name"
+const question = css(".question p")
+const problem = css("form [role=alert]")
 
 fn write_in(tab: BrowserTab, count: Str, name: Str, what: Str) {
   tab.type("Bird", name)
   tab.click("Write in “{name}”")
+  if tab.is_visible(full_name) { tab.click(full_name) }
   tab.type(kind, what)
   tab.type("How many", count)
   tab.click("Add sighting")
@@ -71,13 +75,39 @@ test "“gull species” is an unidentified gull, and adds no species beside Her
   expect totals(tab)[..2] == ["20", "1,508"]
 }
 
-test "a vague name can't be written in, and the form says what to do" {
+test "a vague name is questioned, and asking twice doesn't add it" {
+  tab = open_step("Sightings")
+  add_sighting(tab, "3", "large gull")
+  tab.click("Add sighting")
+  expect tab.has_text(question, "“large gull” may not name one species.")
+  expect tab.has_text(problem, "That may not name one species. Pick it from the list")
+  expect totals(tab)[..2] == ["20", "1,506"]
+
+  add_sighting(tab, "3", "gull species")
+  expect totals(tab)[..2] == ["20", "1,509"]
+  expect lines_for(tab, "Unidentified gull")
+    == ["– Unidentified gull Adds no species: may be Herring Gull 63 63 3.82"]
+}
+
+test "the leader's word is for one name, and retyping takes it back" {
   tab = open_step("Sightings")
   tab.type("Bird", "large gull")
-  expect not tab.is_visible("Write in “large gull”")
-  add_sighting(tab, "2", "large gull")
-  expect tab.has_text(css("form [role=alert]"), "That doesn't name one species.")
-  expect totals(tab)[..2] == ["20", "1,506"]
+  tab.click(full_name)
+  tab.type("Bird", "female Mallard")
+  name = each("female Mallard", "large gull")
+  add_sighting(tab, "3", name)
+  expect tab.has_text(question, "“{name}” may not name one species.")
+  expect not tab.is_checked(full_name) and totals(tab)[1] == "1,506"
+}
+
+test "a name that doubts itself is refused, with no offer to take the leader's word" {
+  name = each("alcid sp.", "Smew?", "Iceland/Glaucous Gull")
+  tab = open_step("Sightings")
+  tab.type("Bird", name)
+  expect not tab.is_visible("Write in “{name}”")
+  add_sighting(tab, "2", name)
+  expect tab.has_text(problem, "That doesn't name one species.")
+  expect not tab.is_visible(full_name) and totals(tab)[..2] == ["20", "1,506"]
 }
 
 test "a real bird whose name looks vague is written in, and is unconfirmed until it's described" {
@@ -102,26 +132,24 @@ test "so are other real birds, each as a species of its own" {
   expect totals(tab) == ["24", "1,510", "16 h 30 min", "91.52"]
 }
 
-table NameWord | text: Str {
-  black        | "Black"
-  herring      | "Herring"
-  large        | "large"
-  female       | "female"
-  gull         | "Gull"
-  mallard      | "Mallard"
-  plover       | "Plover"
-  smew         | "Smew"
-}
+const words: List<Text> = [
+  "Black", "Herring", "large", "female", "Gull", "Mallard", "Plover", "Smew",
+]
 
-test "any name that doesn't doubt itself can be entered" (first: NameWord?, last: NameWord) {
-  name = if first is some(word) { "{word.text} {last.text}" } else { "{last.text}" }
-  owner = named(name, on_checklist)
+test "any name that doesn't doubt itself can be entered" {
+  set_time_limit(120s)
+  first = words.get(each(0..=words.size))
   tab = open_step("Sightings")
-  if owner is none {
-    write_in(tab, "3", name, "A species of bird")
-  } else {
-    add_sighting(tab, "3", name)
-  }
+  for entered, last in words {
+    name = if first is some(word) { "{word} {last}" } else { last }
+    owner = named(name, on_checklist)
+    if owner is none {
+      write_in(tab, "3", name, "A species of bird")
+    } else {
+      add_sighting(tab, "3", name)
+    }
 
-  expect newest_sighting(tab).starts_with(owner?.title() else name) and totals(tab)[1] == "1,509"
+    expect newest_sighting(tab).starts_with(owner?.title() else name)
+    expect totals(tab)[1] == (1509 + 3 * entered).with_commas()
+  }
 }
