@@ -1,4 +1,4 @@
-import test_tabs { BrowserTab, css }
+import test_tabs { BrowserTab, css, open_tab, role }
 import ../rules/birds { on_checklist }
 import ../rules/naming { named }
 import ./helpers { add_sighting, go_to, newest_sighting, open_step, totals }
@@ -130,6 +130,104 @@ test "so are other real birds, each as a species of its own" {
   write_in(tab, "1", "Long-tailed Jaeger", "A species of bird")
   write_in(tab, "1", "Hen Harrier", "A species of hawk")
   expect totals(tab) == ["24", "1,510", "16 h 30 min", "91.52"]
+}
+
+test "a name that's in the count isn't questioned again, even after a reload" {
+  tab = open_step("Sightings")
+  write_in(tab, "3", "Black Scoter", "A species of duck")
+  tab.reload()
+  go_to(tab, "Sightings")
+  tab.click("Beach party")
+  tab.type("Bird", "black scoters")
+  expect not tab.is_visible(full_name)
+  add_sighting(tab, "2", "black scoters")
+  expect totals(tab) == ["21", "1,511", "16 h 30 min", "91.58"]
+  expect lines_for(tab, "Scoter") == ["6 Black Scoter Unconfirmed 5 5 0.30"]
+}
+
+test "a name that has left the count is questioned afresh" {
+  tab = open_step("Sightings")
+  write_in(tab, "3", "Black Scoter", "A species of duck")
+  tab.click("Remove 3 Black Scoter")
+  add_sighting(tab, "3", "Black Scoter")
+  expect not tab.is_checked(full_name) and totals(tab)[..2] == ["20", "1,506"]
+}
+
+test "a bird that the leader vouched for takes the place of its unidentified group" {
+  tab = open_tab("/")
+  tab.click("start your own")
+  tab.click("Add a party")
+  tab.type("Party name", "Seawatchers")
+  tab.type("Set out", "08:00")
+  tab.type("Finished", "10:00")
+  tab.click(role(:checkbox, "Lighthouse"))
+  tab.click("Save party")
+  go_to(tab, "Sightings")
+  add_sighting(tab, "10", "duck")
+  write_in(tab, "3", "Black Scoter", "A species of duck")
+  expect totals(tab) == ["1", "13", "2 h", "6.50"]
+}
+
+test "Enter never gives the leader's word, and nor does a tick that she took off" {
+  tab = open_step("Sightings")
+  tab.type("Bird", "large gull")
+  tab.press("enter")
+  tab.type("How many", "3")
+  tab.press("enter")
+  tab.press("enter")
+  expect tab.has_text(problem, "That may not name one species.") and totals(tab)[1] == "1,506"
+
+  tab.click(full_name)
+  tab.click(full_name)
+  tab.click("Add sighting")
+  expect totals(tab)[1] == "1,506"
+  tab.click(full_name)
+  tab.click("Add sighting")
+  expect newest_sighting(tab) == "large gull Unconfirmed 3"
+}
+
+test "a vague name that matches birds on the list is questioned once she goes on with it" {
+  tab = open_step("Sightings")
+  tab.type("Bird", "merganser")
+  expect not tab.is_visible(full_name)
+  add_sighting(tab, "3", "merganser")
+  expect tab.has_text(problem, "That may not name one species.") and totals(tab)[1] == "1,506"
+  write_in(tab, "3", "merganser", "A species of duck")
+  expect totals(tab)[..2] == ["21", "1,509"]
+}
+
+test "a correction to a vague name waits for the leader's word" {
+  tab = open_step("Sightings")
+  tab.click("Edit 46 Mallard")
+  tab.type(css("#edited-bird"), "Black Scoter")
+  tab.click("Write in “Black Scoter”")
+  tab.type(kind, "A species of duck")
+  tab.click("Save sighting")
+  expect tab.has_text(problem, "That may not name one species.")
+  expect newest_sighting(tab) == "Mallard 46 10:30 AM Mill Pond"
+
+  tab.click(full_name)
+  tab.click("Save sighting")
+  expect totals(tab)[..2] == ["20", "1,506"]
+  expect lines_for(tab, "Black Scoter") == [
+    "5 Black Scoter Unconfirmed 46 46 2.79",
+    "– Unidentified duck Adds no species: may be Black Scoter 12 12 0.73",
+  ]
+  expect not tab.texts(css(".species tbody tr")).any(line => line.contains("Mallard"))
+}
+
+test "correcting the only sighting of a name questions any vague name but that one" {
+  tab = open_step("Sightings")
+  write_in(tab, "3", "black scoters", "A species of duck")
+  tab.click("Edit 3 black scoters")
+  expect not tab.is_visible(full_name)
+  tab.type(css("#edited-bird"), "Common Scoter")
+  expect not tab.is_checked(full_name)
+  tab.type(css("#edited-bird"), "Black Scoter")
+  tab.click("Write in “Black Scoter”")
+  expect not tab.is_visible(full_name)
+  tab.click("Save sighting")
+  expect newest_sighting(tab) == "Black Scoter Unconfirmed 3"
 }
 
 const words: List<Text> = [
