@@ -251,3 +251,11 @@ test "any name that doesn't doubt itself can be entered" {
     expect totals(tab)[1] == (1509 + 3 * entered).with_commas()
   }
 }
+
+test "a short name is its bird's, even with the last letter left off" {
+  tab = open_step("Sightings")
+  tab.type("Bird", "Goos")
+  expect not tab.is_visible("Write in “Goos”")
+  add_sighting(tab, "3", "Goos")
+  expect newest_sighting(tab) == "Unidentified goose 3"
+}
