@@ -1,6 +1,8 @@
 import ./birds { form, listed, on_checklist }
 import ./helpers { count_with, see }
+import ./naming { words_of }
 import ./note_draft { NoteDraft }
+import ./notebook { Notebook }
 
 const goshawk = Bird.species(:write_in("Goshawk", :hawk))
 
@@ -65,5 +67,39 @@ test "whatever the form accepts is recorded as the form showed it" (entries: Ent
     kind_of = known[known.size - 1 - Int(parent) % 40]
     bird = NoteDraft { name: names[name], kind_of }.bird(known) else continue
     expect book.sighting(see(edit book, 1, 1, bird))?.note.bird == bird
+  }
+}
+
+// The leader writes the name in if she has to, and gives her word for it.
+fn expect_it_can_be_entered(edit book: Notebook, name: Str, kind_of: Bird) {
+  known = known_birds(book.sightings)
+  draft = NoteDraft { name, kind_of, full_name: name }
+  bird = draft.bird(known) else panic("“{name}” was refused")
+  expect known.has(bird) or bird.title() == name.trim()
+  expect book.sighting(see(edit book, 1, 1, bird))?.note.bird == bird
+}
+
+test "a name that's made from the checklist's is recorded as its bird, or as a write-in" {
+  var book = count_with([[:dunes]])
+  words = words_of(on_checklist[each(0..on_checklist.size)].title())
+  for first in words + [""] {
+    for last in words {
+      for ending in [last, "{last}e", "{last}es", last.first_bytes(last.size - 1)] {
+        name = "{first} {ending}"
+        if not is_uncertain(name) {
+          expect_it_can_be_entered(edit book, name, :unidentified(:owl))
+        }
+      }
+    }
+  }
+}
+
+test "so is any other name that doesn't doubt itself" (typed: List<Text>) {
+  var book = count_with([[:dunes]])
+  for name in typed + typed.map(it => "{it}s") {
+    known = known_birds(book.sightings)
+    if not is_uncertain(name) {
+      expect_it_can_be_entered(edit book, name, known[known.size - 1])
+    }
   }
 }
