@@ -27,10 +27,19 @@ pub fn name_key(name: Str) -> Text {
   key
 }
 
-// The key of each title on the checklist, and of each other name for one of its birds but a code.
-pub const checklist_keys: List<Text> = on_checklist.map(bird => name_key(bird.title()))
-  + Group.all.map(group => name_key(group.name))
-  + Form.all.map(subspecies => name_key(short_name(subspecies)))
+// No write-in may have one of these, and `named` finds the bird that does.
+pub const checklist_keys: List<Text> = on_checklist.flat_map(keys_of)
+
+// The key of a bird's title, and of its short name if it has one. A code has no key.
+fn keys_of(bird: Bird) -> List<Text> {
+  names: List<Text> = match bird {
+    :species(_) => [bird.title()]
+    :unidentified(group) => [bird.title(), group.name]
+    :subspecies(_, _) => spellings(bird)
+  }
+
+  names.map(name => name_key(name))
+}
 
 // Returns the bird that has just this name or code. It never guesses.
 pub fn named(typed: Str, known: [Bird]) -> Bird? {
@@ -41,7 +50,7 @@ pub fn named(typed: Str, known: [Bird]) -> Bird? {
   if as_spelled is not none { return as_spelled }
 
   key = name_key(typed)
-  known.first_where(bird => name_key(bird.title()) == key)
+  known.first_where(bird => keys_of(bird).has(key))
 }
 
 // Returns the birds that have a word beginning with each word typed, with an exact match first.

@@ -26,6 +26,7 @@ test "a write-in whose name is taken is the bird that has it" {
     (Bird.species(:write_in("mallards", :duck)), listed(:mallard)),
     (Bird.species(:write_in("Oregon Junco", :sparrow)), form(:oregon_junco)),
     (Bird.species(:write_in("gull", :gull)), Bird.unidentified(:gull)),
+    (Bird.species(:write_in("Goos", :bird)), Bird.unidentified(:goose)),
     (Bird.species(:write_in("Goshawk", :accipiter)), goshawk),
     (Bird.species(:write_in("GOSHAWKS", :hawk)), goshawk),
     (Bird.subspecies(:listed(:coopers_hawk), "Goshawk"), goshawk),
