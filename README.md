@@ -14,21 +14,24 @@ It runs in the browser with no server. It's written in Stet, whose pages are exp
 The first visit opens an example. Choose **start your own** for a blank count.
 
 1. **Parties.** Set the date, and add each party with its hours. Pick its stops on the map.
-2. **Sightings.** Type a name, a four-letter code or just "duck", or paste a party's notes. A bird that the checklist lacks can be written in. A description section opens for a rare bird or a surprising number.
+2. **Sightings.** Type a name, a four-letter code or just "duck", or paste a party's notes. A bird that the checklist lacks can be written in, and the form asks first if its name looks vague. A description section opens for a rare bird or a surprising number.
 3. **Flocks.** Say whether each suggested pair was one flock, or join two sightings yourself.
 4. **Evidence.** Fill in the descriptions that are still missing.
 5. **Return.** Print it, or download it as CSV.
 
 Each change is saved in the browser, and the last 100 can be undone until the page is reloaded or another tab changes the count. A count can also be saved to a file and opened elsewhere.
 
-## Open questions about the brief
+## Rules that the brief leaves unsaid
 
-- **What does a shared flock count as, when the parties disagree?** Here, the highest count. The most exact name gets its birds first, so 48 Herring Gulls shared with 60 unidentified gulls come to 48 and 12.
-- **Is a number surprising for one sighting, or for the day?** Here, for one sighting. Several ordinary flocks ask for nothing, whatever they add up to.
-- **What are enough details?** Any words about what was seen for a rare bird, or about how they were counted for a high number. The page doesn't judge them, and they stay if the sighting is corrected. A photo alone isn't enough, and each party's sighting of a shared rarity needs its own words.
-- **Does an unconfirmed rarity add a species?** It does, and the return also says how many there would be without it.
-- **What may be written in?** Not a name that doubts itself ("alcid sp.", "Smew?"), nor one that says no more than a checklist name does ("large gull", "merganser", "female Mallard"). "Gull species" is read as an unidentified gull. This goes by lists of words, so a vague name or a synonym that they lack can still be written in as a species. Like any write-in it's then rare, and unconfirmed until it's described.
-- **What becomes of a saved count that has two birds of one name?** It's mended as it's read, without a notice, since refusing it would lose the day's work. A write-in with a checklist name becomes that bird, and one with an earlier write-in's name becomes the earlier one. One that doubts itself becomes what it was said to be a kind of, so "Smew?" is an unidentified duck. A sighting leaves its flock if its new name no longer agrees. Case, punctuation and plurals don't make a name different.
+- **A shared flock counts as its highest count.** The most exact name gets its birds first, so 48 Herring Gulls shared with 60 unidentified gulls come to 48 and 12.
+- **A number is surprising for one sighting,** and not for the day. Several ordinary flocks ask for nothing, whatever they add up to.
+- **Any words are enough details,** about what was seen for a rare bird, or about how they were counted for a high number. The page doesn't judge them, and they stay if the sighting is corrected. A photo alone isn't enough, and each party's sighting of a shared rarity needs its own words.
+- **An unconfirmed rarity adds a species,** and the return also says how many there would be without it.
+- **One name is one bird.** A name on the checklist or already in the count is that bird, and "gull species" is an unidentified gull. Case, punctuation and plurals don't make a name different.
+- **A name that doubts itself is refused,** as "alcid sp." and "Smew?" are. Any other new name can be written in. It's then rare, and unconfirmed until it's described.
+- **A name that only looks vague is questioned,** as "large gull", "female Mallard" and "Black Scoter" are. The form says that it may not name one species, and adds nothing until the leader ticks **It's the bird's full name**. Her answer is for that name alone, and retyping takes it back. A name that's already in the count isn't questioned again. The same goes for correcting a sighting.
+- **The leader has the last word.** The page goes by lists of words, so it may question a real name, or miss a vague one or a synonym.
+- **A saved count that has two birds of one name is mended as it's read,** without a notice, since refusing it would lose the day's work. A write-in with a checklist name becomes that bird, and one with an earlier write-in's name becomes the earlier one. One that doubts itself becomes what it was said to be a kind of, so "Smew?" is an unidentified duck. A sighting leaves its flock if its new name no longer agrees.
 
 ## The rules, and how they're checked
 
@@ -38,8 +41,14 @@ These are proved for every input, in site/src/rules and site/src/return_rows.ste
 
 - An unidentified gull adds a species exactly when no kind of gull was reported, and likewise for each group. Groups nest, so an unidentified scaup is a kind of duck.
 - A species counts once if it or any of its subspecies was reported. No two names that are counted could be the same species.
-- No count holds a write-in that has an uncertain name, a checklist name or a different write-in's name, even if it came from a file. The form only writes in a name that passes the test for that.
+- No count holds a write-in that has an uncertain name, a checklist name or a different write-in's name, even if it came from a file. That holds whatever the leader answers.
 - The number of species without the unconfirmed rarities follows the same rules, with just the rare sightings that lack a description left out.
+
+**Entering a name**
+
+- The form takes a name that it finds on the checklist or in the count as that bird, and doesn't question it. Nor does it question the name that a sighting already has.
+- It accepts any other name that doesn't doubt itself, as it was typed, once the leader has said what kind of bird it is and, if it's questioned, that it's the full name. It makes no new bird of a name that doubts itself.
+- It never accepts a questioned name without her word for exactly that name, and every new name that looks vague needs that word. Retyping clears it. That only the tick gives it is tested.
 
 **Flocks and edits**
 
@@ -68,14 +77,15 @@ These are proved for every input, in site/src/rules and site/src/return_rows.ste
 They rest on some definitions that are only tested:
 
 - Which group and species a name belongs to, the season and its usual numbers, and the distance between two places. An unidentified bird is judged by its commonest kind, and a write-in is always rare.
-- When two spellings are one name, which names are uncertain, and which may be written in. No check can tell that two different names mean one bird.
+- When two spellings are one name, which names doubt themselves, and which look vague. No check can tell that two different names mean one bird.
 - The checklist itself. A test tries every name on it, to see that no two are alike and that none can be a write-in's.
 
 The proofs don't say that nothing panics, and they end before anything is drawn or written out.
 
 ### Only tested
 
-- Which bird a write-in is recorded as when its name is taken or uncertain, that a fair write-in is accepted, and that a mended sighting stays in its flock where it can.
+- That the bird which the form accepts is the one that's recorded. Tests try near spellings of every checklist name, and random text.
+- Which bird a write-in is recorded as when its name is taken or uncertain, and that a mended sighting stays in its flock where it can.
 - The order of the lines, the words of a mark, and the CSV file's cells. One test makes random edits beside a plain model, and reads the file back.
 - The closest suggestions in time come first. A sighting has 1 to 9,999,999 birds.
 - Finding a bird by its name, reading pasted notes, saving, Undo, and all that the page draws. Page tests read the figures back, and one works on a count of 600 sightings.
@@ -91,4 +101,4 @@ The page uses Stet's look, data tables, sortable, undo, combobox, dialogs, menus
 - MultiSelect, since a route is picked on the map and has an order.
 - zoomable, since the whole map fits a phone and a tap on it picks a stop.
 - panes and tree_view, since nothing needs resizing and the checklist is searched, not browsed.
-- shortcuts, since entry needs only Tab and Enter.
+- shortcuts, since entry needs only Tab, Enter and Space.
