@@ -48,7 +48,7 @@ These are proved for every input, in site/src/rules and site/src/return_rows.ste
 
 - The form takes a name that it finds on the checklist or in the count as that bird, and doesn't question it. Nor does it question the name that a sighting already has.
 - It accepts any other name that doesn't doubt itself, as it was typed, once the leader has said what kind of bird it is and, if it's questioned, that it's the full name. It makes no new bird of a name that doubts itself.
-- It never accepts a questioned name without her word for exactly that name, and every new name that looks vague needs that word. Retyping clears it. That only the tick gives it is tested.
+- It never accepts a questioned name without her word for exactly that name, and every new name that looks vague needs that word. It's only tested that the tick alone gives her word, and that typing takes it back.
 
 **Flocks and edits**
 

@@ -22,6 +22,8 @@ pub data NoteDraft {
 }
 
 pub fn NoteDraft.from(note: Note) -> NoteDraft {
+  claim result.recorded_as == note.bird and result.full_name is none
+
   NoteDraft {
     name: note.bird.title(),
     kind_of: parent_of(note.bird),
