@@ -259,3 +259,23 @@ test "a short name is its bird's, even with the last letter left off" {
   add_sighting(tab, "3", "Goos")
   expect newest_sighting(tab) == "Unidentified goose 3"
 }
+
+test "punctuation doesn't make a second species of a bird that's in the count" {
+  tab = open_step("Sightings")
+  tab.type("Bird", each("Snowy Owl!", "“Snowy Owl”", "Snowy Owl\u{200b}"))
+  tab.press("enter")
+  tab.type("How many", "2")
+  tab.click("Add sighting")
+  expect totals(tab)[..2] == ["20", "1,508"]
+  expect newest_sighting(tab) == "Snowy Owl Unconfirmed 2"
+}
+
+test "nor does an irregular plural" {
+  tab = open_step("Sightings")
+  add_sighting(tab, "1", "Tufted Titmouse")
+  tab.type("Bird", "Tufted Titmice")
+  tab.press("enter")
+  tab.type("How many", "4")
+  tab.click("Add sighting")
+  expect totals(tab)[..2] == ["21", "1,511"] and newest_sighting(tab) == "Tufted Titmouse 4"
+}
