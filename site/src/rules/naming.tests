@@ -40,3 +40,50 @@ test "a bird that was written in as a plural is found by its singular" {
   bird = Bird.species(:write_in(plural, :bird))
   expect named(singular, on_checklist + [bird]) == bird
 }
+
+// Every mark of ASCII but the two that doubt a name, and some that come with pasted text.
+const marks: Str = "!\"#$%&'()*+,-.:;<=>@[\\]^_`\{|}~“”«»•…♂\u{2014}\u{ad}\u{200b}\u{200e}\u{fe0f}"
+
+test "no mark, wherever it's put, makes a name different" {
+  smew = Bird.species(:write_in("Smew", :duck))
+  known = on_checklist + [smew]
+  for bird in [listed(:coopers_hawk), form(:oregon_junco), Bird.unidentified(:gull), smew] {
+    title = bird.title()
+    for mark in marks.chars {
+      for name in [
+        "{title}{mark}",
+        "{mark}{title}{mark}",
+        title.replace(" ", "{mark}"),
+        "{mark} {title}",
+      ] {
+        expect named(name, known) == bird and name_key(name) == name_key(title)
+      }
+    }
+  }
+}
+
+// This follows the grammar books, and shares nothing with name_key.
+fn plural_of(name: Str) -> Text {
+  for (one, many) in [("oose", "eese"), ("mouse", "mice")] {
+    if name.strip_suffix(one) is some(start) { return "{start}{many}" }
+  }
+
+  if name.strip_suffix("y") is some(start) and not "aeiou".has(start[start.size - 1]) {
+    return "{start}ies"
+  }
+
+  if ["s", "x", "ch", "sh"].any(end => name.ends_with(end)) { "{name}es" } else { "{name}s" }
+}
+
+test "every bird is found by its plural, and one that was written in as a plural by its singular" {
+  for bird in on_checklist {
+    if bird is not :subspecies(_, _) { expect named(plural_of(bird.title()), on_checklist) == bird }
+  }
+
+  for name in ["Veery", "Brown Booby", "Oak Titmouse", "Ross's Goose", "Ruffed Grouse", "Sora"] {
+    for (written, typed) in [("{name}", plural_of(name)), (plural_of(name), "{name}")] {
+      bird = Bird.species(:write_in(written, :bird))
+      expect named(typed, on_checklist + [bird]) == bird
+    }
+  }
+}

@@ -1,4 +1,5 @@
 import ./birds { listed, on_checklist }
+import ./naming { named }
 
 expect likely_parent("Herring Gull (Vega)", on_checklist) == listed(:herring_gull)
 expect likely_parent("ivory gull", on_checklist) == :unidentified(:gull)
@@ -19,6 +20,19 @@ test "nor can a name that doubts itself" {
       "Mallard x Gadwall",
     )
   )
+}
+
+test "no punctuation hides a doubt, or a vague name" {
+  mark = each("!", "*", ";", "\"", "[", "]", "“", "\u{200b}")
+  for name in ["", "alcid sp", "possible Smew", "Smew\u{ff1f}", "Smew ❓"] {
+    expect is_uncertain("{mark}{name}{mark}")
+  }
+
+  for name in ["large gull", "female titmice", "Downies"] {
+    expect looks_vague("{mark}{name}{mark}")
+  }
+
+  expect named("Mallard{mark}?", on_checklist) is none
 }
 
 test "a name looks vague if it's only a kind of bird, or a checklist name with nothing new in it" {
