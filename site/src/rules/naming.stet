@@ -1,5 +1,6 @@
 // Finds the bird that someone means by what they typed.
 import text_search
+import unicode { is_default_ignorable, is_word_char, split_where }
 import ./birds { Bird, form, on_checklist }
 import ./checklist { Form, Group }
 import ./sightings { Sighting }
@@ -14,17 +15,30 @@ pub fn known_birds(sightings: [Sighting]) -> List<Bird> {
 
 // The words of a name, without their case, accents or punctuation.
 pub fn words_of(name: Str) -> List<Text> {
-  var plain = text_search.fold(name).replace("'", "").replace("’", "")
-  for mark in ["-", "(", ")", ".", ","] { plain = plain.replace(mark, " ") }
-  plain.words().list().map(word => "{word}")
+  plain = text_search.fold(name).replace("'", "")
+  split_where(plain, char => not is_kept(char))
+    .filter(word => not word.is_empty())
+    .map(word => "{word}")
 }
 
+fn is_kept(char: Char) -> Bool {
+  is_doubting_mark(char) or (is_word_char(char) and not is_default_ignorable(char))
+}
+
+// These aren't mere punctuation, since "Mallard?" mustn't be taken for a Mallard.
+pub fn is_doubting_mark(char: Char) -> Bool { char is '?' | '¿' | '❓' | '❔' | '/' | '×' }
+
 // Two birds have the same name if their titles have the same key. It leaves off every final e and
-// s, so that a name and its plural agree without anyone knowing which is which.
+// s, and ends "Veery" as it does "Veeries", so that a name and its plural agree without anyone
+// knowing which is which.
 pub fn name_key(name: Str) -> Text {
-  var key = words_of(name).join("").replace("geese", "goose")
+  var key = without_odd_plurals(words_of(name).join(""))
   while key.size > 1 and (key.ends_with("s") or key.ends_with("e")) { key.truncate(key.size - 1) }
-  key
+  if key.strip_suffix("y") is some(start) { "{start}i" } else { key }
+}
+
+fn without_odd_plurals(name: Str) -> Text {
+  name.replace("geese", "goose").replace("mice", "mouse")
 }
 
 // No write-in may have one of these, and `named` finds the bird that does.
@@ -67,7 +81,8 @@ pub fn search(typed: Str, known: [Bird]) -> List<Bird> {
 }
 
 pub fn is_or_is_plural_of(typed: Str, name: Str) -> Bool {
-  ending = typed.replace("geese", "goose").strip_prefix(name).map(rest => "{rest}")
+  if name.strip_suffix("y") is some(start) and typed.strip_prefix(start) == "ies" { return true }
+  ending = without_odd_plurals(typed).strip_prefix(name).map(rest => "{rest}")
   typed == name or ending is some("" | "s" | "es")
 }
 

@@ -29,6 +29,14 @@ test "a write-in that has a checklist name is read as that bird, and nothing els
   expect book.leader == "Ines" and book.are_kept_apart(SightingId(4), SightingId(6))
 }
 
+test "a name that differs only by a mark or a plural is mended too, and keeps its birds" {
+  (junk, titmice) = (written("!!!", "duck"), written("Tufted Titmice", "bird"))
+  expect lines_in(opened(saved_with(mallard, mallard, written("Mallard!", "bird"))))
+    == ["50 Mallard"]
+  expect lines_in(opened(saved_with(junk, junk, titmice)))
+    == ["20 Unidentified duck", "30 Tufted Titmouse"]
+}
+
 test "a name that was written in under two groups is read as its first" {
   (hawk, accipiter) = (written("Goshawk", "hawk"), written("Goshawk", "accipiter"))
   book = opened(saved_with(hawk, hawk, accipiter))

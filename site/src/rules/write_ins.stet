@@ -1,7 +1,7 @@
 // Birds that aren't on the checklist. Each is a kind of something that is, such as a gull or a
 // junco, so that the rules for counting species apply to it too.
 import ./birds { Bird, on_checklist }
-import ./naming { is_or_is_plural_of, words_of }
+import ./naming { is_doubting_mark, is_or_is_plural_of, words_of }
 
 const doubting_words: List<Text> = [
   "sp", "spp", "spec", "species", "unid", "unident", "unidentified", "unknown", "or", "x", "hybrid",
@@ -26,10 +26,7 @@ pub fn is_uncertain(name: Str) -> Bool {
   words = words_of(name)
   name.is_blank()
     or words.is_empty()
-    or name.has('/')
-    or name.has('?')
-    or name.contains("×")
-    or words.any(word => doubting_words.has(word))
+    or words.any(word => doubting_words.has(word) or word.chars.any(is_doubting_mark))
 }
 
 // Whether a name seems to say no more than one on the checklist does, as with "large gull" or
