@@ -279,3 +279,12 @@ test "nor does an irregular plural" {
   tab.click("Add sighting")
   expect totals(tab)[..2] == ["21", "1,511"] and newest_sighting(tab) == "Tufted Titmouse 4"
 }
+
+test "a write-in that's typed as a plural is taken for the same kind of bird" {
+  (name, parent) =
+    each(("Ivory Gulls", "Unidentified gull"), ("Herring Gulls (Vega)", "Herring Gull"))
+  tab = open_step("Sightings")
+  tab.type("Bird", name)
+  tab.click("Write in “{name}”")
+  expect tab.value(kind) == parent
+}
