@@ -38,3 +38,16 @@ pub fn see(
   book.add_sighting(PartyId(party), Note { bird, count, time: when, place })
     else panic("tests name real parties")
 }
+
+// This follows the grammar books, and shares nothing with name_key.
+pub fn plural_of(name: Str) -> Text {
+  for (one, many) in [("oose", "eese"), ("mouse", "mice")] {
+    if name.strip_suffix(one) is some(start) { return "{start}{many}" }
+  }
+
+  if name.strip_suffix("y") is some(start) and not "aeiou".has(start[start.size - 1]) {
+    return "{start}ies"
+  }
+
+  if ["s", "x", "ch", "sh"].any(end => name.ends_with(end)) { "{name}es" } else { "{name}s" }
+}

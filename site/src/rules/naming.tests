@@ -1,5 +1,5 @@
 import ./birds { listed }
-import ./helpers { count_with, see }
+import ./helpers { count_with, plural_of, see }
 
 fn title_for(typed: Str) -> Text { named(typed, on_checklist)?.title() else "nothing" }
 
@@ -60,19 +60,6 @@ test "no mark, wherever it's put, makes a name different" {
       }
     }
   }
-}
-
-// This follows the grammar books, and shares nothing with name_key.
-fn plural_of(name: Str) -> Text {
-  for (one, many) in [("oose", "eese"), ("mouse", "mice")] {
-    if name.strip_suffix(one) is some(start) { return "{start}{many}" }
-  }
-
-  if name.strip_suffix("y") is some(start) and not "aeiou".has(start[start.size - 1]) {
-    return "{start}ies"
-  }
-
-  if ["s", "x", "ch", "sh"].any(end => name.ends_with(end)) { "{name}es" } else { "{name}s" }
 }
 
 test "every bird is found by its plural, and one that was written in as a plural by its singular" {
