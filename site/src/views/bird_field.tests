@@ -288,3 +288,29 @@ test "a write-in that's typed as a plural is taken for the same kind of bird" {
   tab.click("Write in “{name}”")
   expect tab.value(kind) == parent
 }
+
+test "the only sighting of a written-in species' subspecies can be corrected, and stay one" {
+  tab = open_step("Sightings")
+  write_in(tab, "1", "Fox Sparrow", "A species of sparrow")
+  write_in(tab, "2", "Soty Fox Sparrow", "A subspecies of Fox Sparrow")
+  tab.click("Remove 1 Fox Sparrow")
+  tab.click("Edit 2 Soty Fox Sparrow")
+  expect tab.value(kind) == "Fox Sparrow"
+
+  tab.type(css("#edited-bird"), "Sooty Fox Sparrow")
+  tab.click("Write in “Sooty Fox Sparrow”")
+  tab.type(kind, "A subspecies of Fox Sparrow")
+  tab.click("Save sighting")
+  add_sighting(tab, "1", "Fox Sparrow")
+  expect totals(tab)[..2] == ["21", "1,509"]
+}
+
+test "the menu still shows the chosen species once that has left the count" {
+  tab = open_step("Sightings")
+  write_in(tab, "1", "Fox Sparrow", "A species of sparrow")
+  tab.type("Bird", "Sooty Fox Sparrow")
+  tab.click("Write in “Sooty Fox Sparrow”")
+  tab.type(kind, "A subspecies of Fox Sparrow")
+  tab.click("Remove 1 Fox Sparrow")
+  expect tab.value(kind) == "Fox Sparrow"
+}
