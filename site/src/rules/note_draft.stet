@@ -48,6 +48,18 @@ pub fn NoteDraft.can_write_in(self, known: [Bird]) -> Bool {
   not is_uncertain(@name) and named(@name, known) is none
 }
 
+// The birds that she can say a write-in is a kind of.
+pub fn NoteDraft.kinds(self, known: [Bird]) -> List<Bird> {
+  claim every bird in known { result.has(bird) }
+
+  // She can see what's chosen, and a correction can keep its species, even if no other sighting has
+  // it.
+  claim if @kind_of is some(chosen) { result.has(chosen) }
+  claim if @recorded_as is some(:subspecies(species, _)) { result.has(:species(species)) }
+
+  copy known
+}
+
 // Whether the name can only be written in on the leader's word.
 pub fn NoteDraft.is_questioned(self, known: [Bird]) -> Bool {
   // A name that's already in the count is never questioned, even if only this sighting has it.

@@ -60,7 +60,7 @@ pub view BirdField(id: HtmlName, edit draft: NoteDraft, known: [Bird], on.pick) 
     />
   }
   if @is_new and @draft.kind_of is some(parent) {
-    <KindSelect parent={parent} known={known} on.change={@draft.kind_of = value}/>
+    <KindSelect parent={parent} kinds={@draft.kinds(known)} on.change={@draft.kind_of = value}/>
   }
 }
 
@@ -84,19 +84,19 @@ view NameQuestion(name: Str, is_full_name: Bool, on.answer: Bool) {
   </div>
 }
 
-view KindSelect(parent: Bird, known: [Bird], on.change: Bird?) {
+view KindSelect(parent: Bird, kinds: [Bird], on.change: Bird?) {
   <label>
     "It isn't on the checklist. What is it?"
     <select
       value={parent.title()}
-      on.change={on.change(known.first_where(bird => bird.title() == value))}
+      on.change={on.change(kinds.first_where(bird => bird.title() == value))}
     >
-      for bird in known key bird {
+      for bird in kinds key bird {
         if bird is :unidentified(group) {
           <option value={bird.title()}>"A species of {group.name}"</option>
         }
       }
-      for bird in known key bird {
+      for bird in kinds key bird {
         if bird is :species(_) {
           <option value={bird.title()}>"A subspecies of {bird.title()}"</option>
         }
