@@ -4,7 +4,7 @@ import ./area { Place }
 import ./birds { Bird }
 import ./naming { named }
 import ./sightings { Count, Details, Note }
-import ./species_count { counted_as }
+import ./species_count { counted_as, without_repeats }
 import ./write_ins { is_uncertain, looks_vague, parent_of, write_in }
 
 pub data NoteDraft {
@@ -52,12 +52,14 @@ pub fn NoteDraft.can_write_in(self, known: [Bird]) -> Bool {
 pub fn NoteDraft.kinds(self, known: [Bird]) -> List<Bird> {
   claim every bird in known { result.has(bird) }
 
-  // She can see what's chosen, and a correction can keep its species, even if no other sighting has
-  // it.
+  // These two may be write-ins that no other sighting has.
   claim if @kind_of is some(chosen) { result.has(chosen) }
   claim if @recorded_as is some(:subspecies(species, _)) { result.has(:species(species)) }
 
-  copy known
+  var found: List<Bird> = copy known
+  if @recorded_as is some(bird) { found.push(parent_of(bird)) }
+  if @kind_of is some(chosen) { found.push(chosen) }
+  without_repeats(found)
 }
 
 // Whether the name can only be written in on the leader's word.
