@@ -1,4 +1,6 @@
+import json
 import test_tabs { css, open_tab, role }
+import ../rules/helpers as rule_helpers { count_with }
 import ./helpers { totals }
 
 with test_tabs
@@ -89,6 +91,26 @@ test "a party that another tab removed isn't brought back" {
   first.click("Save party")
   expect first.is_visible("This party was removed in another tab.")
   expect second.count(css(".party")) == 3
+}
+
+test "an edit doesn't undo the hours that another tab gave the party meanwhile" {
+  (first, second) = (open_tab("/"), open_tab("/"))
+  first.click("Edit Village party")
+  second.click("Edit Village party")
+  second.type("Finished", "12:00")
+  second.click("Save party")
+  first.type("Walkers", "Walter and May Chen")
+  first.click("Save party")
+  expect totals(second)[2] == "17 h 30 min"
+  expect first.has_text(css("dialog [role=alert]"), "another tab")
+}
+
+test "agreeing to remove a party doesn't remove one of a count that another tab has opened" {
+  tab = open_tab("/")
+  tab.click("Remove Ridge party")
+  tab.store(:unsent, "bird-count", json.encode(count_with([[:dunes]])))
+  tab.click("Remove")
+  expect tab.texts(css(".party h3")) == ["Party 1"]
 }
 
 test "a route's stops can be put in another order" {

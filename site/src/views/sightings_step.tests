@@ -79,3 +79,37 @@ test "a sighting that's saved untouched loses nothing" {
   tab.click("Save sighting")
   expect tab.count(css("dialog")) == 0 and tab.is_disabled("Undo")
 }
+
+const not_saved = css("dialog [role=alert]")
+
+test "a correction doesn't erase a description that another tab wrote meanwhile" {
+  (first, second) = (open_step("Sightings"), open_step("Evidence"))
+  description = css(".evidence:first-child textarea")
+  first.click("Edit 1 Dark-eyed Junco (Oregon)")
+  second.type(description, "A black hood.")
+  first.type(css("#edited-bird-count"), "2")
+  first.click("Save sighting")
+  expect second.value(description) == "A black hood."
+  expect first.has_text(not_saved, "another tab") and first.value(css("#edited-bird-count")) == "2"
+}
+
+test "what's typed in a correction stays in sight if another tab removes the sighting" {
+  (first, second) = (open_step("Sightings"), open_step("Sightings"))
+  first.click("Edit 1 Dark-eyed Junco (Oregon)")
+  first.type("What was seen", "A black hood.")
+  second.click("Remove 1 Dark-eyed Junco (Oregon)")
+  first.click("Save sighting")
+  expect first.has_text(not_saved, "another tab")
+    and first.value("What was seen") == "A black hood."
+  expect totals(second)[1] == "1,505"
+}
+
+test "a correction is saved if another tab only changed its flock, or another sighting" {
+  (first, second) = (open_step("Sightings"), open_step("Flocks"))
+  first.click("Edit 85 Canada Goose")
+  second.click("Split off 85 Canada Goose, Ridge party")
+  second.click("One flock: count 210")
+  first.type(css("#edited-bird-count"), "100")
+  first.click("Save sighting")
+  expect totals(second)[1] == "1,426" and first.count(css("dialog")) == 0
+}
