@@ -82,7 +82,8 @@ fn apply(change: Edit, edit book: Notebook, edit model: List<Entry>, fresh: Int)
     :add(_) => {}
     :correct(pick, name, count) => {
       var now = Entry { ..model[pick % size], name, count, is_described: false }
-      expect book.change_note(now.id, Note { bird: bird_of(name), count })
+      was = book.sighting(now.id) else panic("the model has the same sightings")
+      expect book.correct(was, Note { bird: bird_of(name), count })
       if model.any(
         mate => mate.flock == now.flock and mate.id != now.id and not can_share(mate, now)
       ) {

@@ -42,11 +42,11 @@ pub type Notebook {
   }
   // A sighting is only ever lost by removing it or its party, and its birds only change when it's
   // corrected. These two claims also cover any method that's added later.
-  claim every method except [remove_party, remove_sighting, change_note] {
+  claim every method except [remove_party, remove_sighting, correct, change_note] {
     keeps_the_birds(old @sightings, @sightings)
   }
   // Which sightings are one flock only changes by the leader's decision, or by a correction.
-  claim every method except [join, leave_flock, change_note] {
+  claim every method except [join, leave_flock, correct, change_note] {
     keeps_the_flocks(old @sightings, @sightings)
   }
 
@@ -77,27 +77,34 @@ pub fn Notebook.add_party(edit self, party: Party) -> PartyId {
   id
 }
 
-// Returns false if the party has been removed, as it may have been in another tab.
-pub fn Notebook.change_party(edit self, party: Party) -> Bool {
-  claim result == any other in old @parties { other.id == party.id }
+// Each edit that starts in a dialog is given the record as that dialog saw it, in `was`. If another
+// tab has changed or removed it since, the edit is refused, and returns false.
+pub fn Notebook.change_party(edit self, was: Party, party: Party) -> Bool {
+  claim result == (old @parties).has(was)
   claim @parties.size == old @parties.size
-  claim every i, was in old @parties {
-    @parties[i] == if was.id == party.id { party } else { was }
+  claim every i, other in old @parties {
+    @parties[i] == if other == was { Party { ..party, id: was.id } } else { other }
   }
 
   claim @sightings == old @sightings
 
-  at = @parties.find_where(other => other.id == party.id) else return false
-  @parties[at] = party
+  at = @parties.find_where(other => other.id == was.id) else return false
+  @parties[at] = Party { ..party, id: was.id }
   true
 }
 
-pub fn Notebook.remove_party(edit self, id: PartyId) {
-  claim @sightings == (old @sightings).filter(seen => seen.party != id)
-  claim @parties == (old @parties).filter(party => party.id != id)
+pub fn Notebook.remove_party(edit self, was: Party) -> ignorable Bool {
+  claim result == (old @parties).has(was)
+  claim if result {
+    @sightings == (old @sightings).filter(seen => seen.party != was.id)
+      and @parties == (old @parties).filter(party => party.id != was.id)
+  } else {
+    identical(self, old self)
+  }
 
-  @sightings.retain(seen => seen.party != id)
-  @parties.retain(party => party.id != id)
+  @sightings.retain(seen => seen.party != was.id)
+  @parties.retain(party => party.id != was.id)
+  true
 }
 
 // The bird is recorded as `as_known` has it. Returns none if the party has been removed.
@@ -125,36 +132,24 @@ pub fn Notebook.add_sighting(edit self, party: PartyId, note: Note) -> SightingI
   id
 }
 
+// Like `change_party`, this is refused if the sighting isn't as it `was`. Its flock may differ.
+pub fn Notebook.correct(edit self, was: Sighting, note: Note) -> Bool {
+  claim result == any seen in old @sightings { seen == Sighting { ..was, flock: seen.flock } }
+  claim only_sightings_differ(old self, self)
+  claim if result {
+    is_corrected(old @sightings, @sightings, was.id, note)
+  } else {
+    @sightings == old @sightings
+  }
+
+  @change_note(was.id, note)
+}
+
 // A sighting that no longer fits its flock leaves it. Returns false if it has been removed.
-pub fn Notebook.change_note(edit self, id: SightingId, note: Note) -> Bool {
+fn Notebook.change_note(edit self, id: SightingId, note: Note) -> Bool {
   claim result == has_id(old @sightings, id)
-  claim only_sightings_differ(old self, self) and @sightings.size == old @sightings.size
-  claim every i, was in old @sightings { was.id == id or @sightings[i] == was }
-
-  spec others = (old @sightings).filter(seen => seen.id != id)
-  claim every i, was in old @sightings {
-    if was.id == id {
-      @sightings[i] == Sighting {
-        ..was,
-        flock: @sightings[i].flock,
-        note: Note { ..note, bird: as_known(note.bird, others) },
-      }
-    }
-  }
-
-  // It stays in its flock if its name agrees with all the others there, and is otherwise alone.
-  claim every i, was in old @sightings {
-    now = @sightings[i]
-    if was.id == id {
-      if every mate in others {
-        mate.flock != was.flock or mate.note.bird.agrees_with(now.note.bird)
-      } {
-        now.flock == was.flock
-      } else {
-        is_alone(now, @sightings)
-      }
-    }
-  }
+  claim only_sightings_differ(old self, self)
+  claim is_corrected(old @sightings, @sightings, id, note)
 
   at = @sightings.find_where(seen => seen.id == id) else return false
   bird = as_known(note.bird, @sightings.filter(seen => seen.id != id))
@@ -305,6 +300,31 @@ spec fn keeps_the_birds(before: [Sighting], after: [Sighting]) -> Bool {
       and now.party == was.party
       and now.note.bird == was.note.bird
       and now.note.count == was.note.count
+  }
+}
+
+// Only the sighting with this id changes. It stays in its flock if its name agrees with all the
+// others there, and is otherwise alone.
+spec fn is_corrected(before: [Sighting], after: [Sighting], id: SightingId, note: Note) -> Bool {
+  others = before.filter(seen => seen.id != id)
+  after.size == before.size and every i, was in before {
+    now = after[i]
+    if was.id != id {
+      now == was
+    } else {
+      now == Sighting {
+        ..was,
+        flock: now.flock,
+        note: Note { ..note, bird: as_known(note.bird, others) },
+      }
+        and if every mate in others {
+          mate.flock != was.flock or mate.note.bird.agrees_with(now.note.bird)
+        } {
+          now.flock == was.flock
+        } else {
+          is_alone(now, after)
+        }
+    }
   }
 }
 

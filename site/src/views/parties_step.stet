@@ -4,7 +4,6 @@ import widgets/dialog
 import ../count
 import ../rules/area
 import ../rules/parties { Party }
-import ../rules/party_draft { PartyDraft }
 import ../wording
 import ./area_map { RoutesMap }
 import ./count_day { CountDay }
@@ -13,7 +12,8 @@ import ./party_name { PartyName }
 import ./row_buttons { RowButtons }
 
 pub view PartiesStep() {
-  var editing: PartyDraft? = none
+  var is_adding = false
+  var editing: Party? = none
 
   <header class="step-heading">
     <hgroup>
@@ -21,14 +21,14 @@ pub view PartiesStep() {
       <p>"The parties' hours are the count's effort, and their routes show who were neighbors."</p>
     </hgroup>
     <CountDay/>
-    <button class="primary" on.click={@editing = PartyDraft {}}>
+    <button class="primary" on.click={@is_adding = true}>
       <Icon name={icons.plus}/>"Add a party"
     </button>
   </header>
   <div class="parties">
     <div class="stack" tabindex="-1">
       for party in count.book.parties {
-        <PartyCard party={party} on.edit={@editing = PartyDraft.from(party)}/>
+        <PartyCard party={party} on.edit={@editing = party}/>
       }
       if count.book.parties.is_empty() {
         <div class="sheet empty">
@@ -40,8 +40,11 @@ pub view PartiesStep() {
     </div>
     <aside><RoutesMap/></aside>
   </div>
-  if @editing is some(draft) {
-    <PartyDialog initial={draft} on.close={@editing = none}/>
+  if @is_adding {
+    <PartyDialog key="new" was={none} on.close={@is_adding = false}/>
+  }
+  if @editing is some(party) {
+    <PartyDialog key={party.id} was={party} on.close={@editing = none}/>
   }
 }
 
@@ -80,6 +83,6 @@ action remove(party: Party) {
         accept: "Remove",
         is_destructive: true,
       ) {
-    count.change(book => book.remove_party(party.id))
+    _ = count.change(book => book.remove_party(party))
   }
 }

@@ -1,10 +1,12 @@
 import widgets/dialog
 import ../count
+import ../rules/parties { Party }
 import ../rules/party_draft { PartyDraft, unsaved }
 import ./route_picker { RoutePicker }
 
-pub view PartyDialog(initial: PartyDraft, on.close) {
-  var draft = initial
+// `was` is the party as it stood when the dialog opened, or none for a new one.
+pub view PartyDialog(was: Party?, on.close) {
+  var draft = was.map(party => PartyDraft.from(party)) else PartyDraft {}
   var has_tried = false
   var is_gone = false
   live problem = problem_with(@draft)
@@ -12,23 +14,23 @@ pub view PartyDialog(initial: PartyDraft, on.close) {
   fn save() {
     @has_tried = true
     party = @draft.to_party(count.book.parties) catch _ { return }
-    if @draft.id is none {
-      _ = count.change(book => book.add_party(party))
+    if was is some(before) {
+      @is_gone = not count.change(book => book.change_party(before, party))
     } else {
-      @is_gone = not count.change(book => book.change_party(party))
+      _ = count.change(book => book.add_party(party))
     }
 
     if not @is_gone { on.close() }
   }
 
-  title = if initial.id is none { "New party" } else { "Edit party" }
+  title = if was is none { "New party" } else { "Edit party" }
 
   <dialog.AlertDialog class="party-dialog" aria-label={title} on.close={on.close()}>
     <form on.submit={save()}>
       <h2>{title}</h2>
       <div class="halves">
         <Fields draft={edit @draft}/>
-        <RoutePicker party={initial.id else unsaved} route={edit @draft.route}/>
+        <RoutePicker party={was?.id else unsaved} route={edit @draft.route}/>
       </div>
       if @has_tried and @problem is some(message) { <p class="danger" role="alert">{message}</p> }
       if @is_gone {

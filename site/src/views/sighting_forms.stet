@@ -52,8 +52,8 @@ pub view EditSighting(seen: Sighting, party: Party, on.close) {
   fn save() {
     @has_tried = true
     note = @draft.to_note(@known) else return
-    id = seen.id
-    _ = count.change(book => book.change_note(id, note))
+    was = seen
+    _ = count.change(book => book.correct(was, note))
     on.close()
   }
 
