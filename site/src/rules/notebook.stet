@@ -88,7 +88,7 @@ pub fn Notebook.change_party(edit self, was: Party, party: Party) -> Bool {
 
   claim @sightings == old @sightings
 
-  at = @parties.find_where(other => other.id == was.id) else return false
+  at = @parties.find(was) else return false
   @parties[at] = Party { ..party, id: was.id }
   true
 }
@@ -102,6 +102,7 @@ pub fn Notebook.remove_party(edit self, was: Party) -> ignorable Bool {
     identical(self, old self)
   }
 
+  if not @parties.has(was) { return false }
   @sightings.retain(seen => seen.party != was.id)
   @parties.retain(party => party.id != was.id)
   true
@@ -142,6 +143,7 @@ pub fn Notebook.correct(edit self, was: Sighting, note: Note) -> Bool {
     @sightings == old @sightings
   }
 
+  if not @sightings.any(seen => seen == Sighting { ..was, flock: seen.flock }) { return false }
   @change_note(was.id, note)
 }
 

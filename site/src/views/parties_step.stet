@@ -1,6 +1,7 @@
 import icons { Icon }
 import locale
 import widgets/dialog
+import widgets/toasts
 import ../count
 import ../rules/area
 import ../rules/parties { Party }
@@ -83,6 +84,8 @@ action remove(party: Party) {
         accept: "Remove",
         is_destructive: true,
       ) {
-    _ = count.change(book => book.remove_party(party))
+    if not count.change(book => book.remove_party(party)) {
+      toasts.show("That party was changed in another tab, so nothing was removed.", kind: :error)
+    }
   }
 }

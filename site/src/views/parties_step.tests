@@ -111,6 +111,7 @@ test "agreeing to remove a party doesn't remove one of a count that another tab 
   tab.store(:unsent, "bird-count", json.encode(count_with([[:dunes]])))
   tab.click("Remove")
   expect tab.texts(css(".party h3")) == ["Party 1"]
+  expect tab.is_visible("That party was changed in another tab, so nothing was removed.")
 }
 
 test "a route's stops can be put in another order" {

@@ -8,19 +8,19 @@ import ./route_picker { RoutePicker }
 pub view PartyDialog(was: Party?, on.close) {
   var draft = was.map(party => PartyDraft.from(party)) else PartyDraft {}
   var has_tried = false
-  var is_gone = false
+  var is_stale = false
   live problem = problem_with(@draft)
 
   fn save() {
     @has_tried = true
     party = @draft.to_party(count.book.parties) catch _ { return }
     if was is some(before) {
-      @is_gone = not count.change(book => book.change_party(before, party))
+      @is_stale = not count.change(book => book.change_party(before, party))
     } else {
       _ = count.change(book => book.add_party(party))
     }
 
-    if not @is_gone { on.close() }
+    if not @is_stale { on.close() }
   }
 
   title = if was is none { "New party" } else { "Edit party" }
@@ -33,8 +33,14 @@ pub view PartyDialog(was: Party?, on.close) {
         <RoutePicker party={was?.id else unsaved} route={edit @draft.route}/>
       </div>
       if @has_tried and @problem is some(message) { <p class="danger" role="alert">{message}</p> }
-      if @is_gone {
-        <p class="danger" role="alert">"This party was removed in another tab."</p>
+      if @is_stale and was is some(party) {
+        <p class="danger" role="alert">
+          if count.book.party(party.id) is none {
+            "This party was removed in another tab."
+          } else {
+            "This party was changed in another tab, so this wasn't saved. Cancel to see how it stands."
+          }
+        </p>
       }
       <footer>
         <button type="button" on.click={on.close()}>"Cancel"</button>

@@ -42,9 +42,11 @@ pub view AddSighting(party: Party) {
   }
 }
 
+// `seen` is the sighting as it stood when the dialog opened.
 pub view EditSighting(seen: Sighting, party: Party, on.close) {
   var draft = NoteDraft.from(seen.note)
   var has_tried = false
+  var is_stale = false
 
   // A write-in that only this sighting has is left out, so that it can still be changed.
   live known = known_birds(count.book.sightings.filter(other => other.id != seen.id))
@@ -53,8 +55,8 @@ pub view EditSighting(seen: Sighting, party: Party, on.close) {
     @has_tried = true
     note = @draft.to_note(@known) else return
     was = seen
-    _ = count.change(book => book.correct(was, note))
-    on.close()
+    @is_stale = not count.change(book => book.correct(was, note))
+    if not @is_stale { on.close() }
   }
 
   <dialog.AlertDialog aria-label="Edit sighting" on.close={on.close()}>
@@ -63,6 +65,11 @@ pub view EditSighting(seen: Sighting, party: Party, on.close) {
       <NoteFields id="edited-bird" party={party} known={@known} draft={edit @draft}/>
       if @has_tried and @draft.problem(@known) is some(message) {
         <p class="danger" role="alert">{message}</p>
+      }
+      if @is_stale {
+        <p class="danger" role="alert">
+          "This sighting was changed or removed in another tab, so this wasn't saved. Cancel to see how it stands."
+        </p>
       }
       <footer>
         <button type="button" on.click={on.close()}>"Cancel"</button>

@@ -34,7 +34,7 @@ fn row_for(seen: Sighting) -> Row {
 
 // The newest entry is at the top, beside the form.
 pub view SightingsTable(party: Party) {
-  var editing: SightingId? = none
+  var editing: Sighting? = none
   var query = data_table.Query { page_size: 100 }
   live rows = count.book.sightings.filter(seen => seen.party == party.id).reversed().map(row_for)
   live table = data_table.table(@rows, row => "{row.id}", columns, @query, on.query: @query = value)
@@ -47,12 +47,12 @@ pub view SightingsTable(party: Party) {
   >
     view cell(row, field) {
       seen = count.book.sighting(SightingId(row.id)) else return
-      <Cell seen={seen} field={field} on.edit={@editing = seen.id}/>
+      <Cell seen={seen} field={field} on.edit={@editing = seen}/>
     }
   </data_table.Table>
   if @table.page_count > 1 { <data_table.Footer table={@table}/> }
-  if @editing is some(id) and count.book.sighting(id) is some(seen) {
-    <EditSighting key={id} seen={seen} party={party} on.close={@editing = none}/>
+  if @editing is some(seen) {
+    <EditSighting key={seen.id} seen={seen} party={party} on.close={@editing = none}/>
   }
 }
 
