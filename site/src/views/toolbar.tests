@@ -1,4 +1,8 @@
-import test_tabs { css, open_tab }
+import json
+import test_tabs { BrowserTab, css, open_tab }
+import ../example
+import ../rules/birds { listed }
+import ../rules/helpers as rule_helpers { see }
 import ./helpers { totals }
 
 with test_tabs
@@ -47,6 +51,21 @@ test "Undo can't erase what another tab did" {
   second.focus("Area leader")
   expect first.value("Date") == "2027-06-05" and second.value("Area leader") == "Ines"
   expect first.is_disabled("Undo")
+}
+
+// A tab that's frozen in the background doesn't hear that another has added 1,000 birds.
+fn miss_a_save(tab: BrowserTab) {
+  var book = example.winter_count()
+  see(edit book, 1, 1000, listed(:brant))
+  tab.store(:unsent, "bird-count", json.encode(book), is_heard: false)
+}
+
+test "nor can it in a tab that missed the other's save" {
+  tab = open_tab("/")
+  tab.type("Area leader", "Ines")
+  miss_a_save(tab)
+  tab.click("Undo")
+  expect totals(tab)[1] == "2,506" and tab.is_disabled("Undo")
 }
 
 test "a saved count that can't be read is reported" {
