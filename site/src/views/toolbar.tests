@@ -68,6 +68,24 @@ test "nor can it in a tab that missed the other's save" {
   expect totals(tab)[1] == "2,506" and tab.is_disabled("Undo")
 }
 
+test "nothing on the toolbar loses a save that the tab missed, without asking" {
+  tab = open_tab("/")
+  tab.type("Area leader", "Ines")
+  if each(true, false) { tab.click("Undo") }
+  miss_a_save(tab)
+  for label in each(
+    ["Undo", "Undo"],
+    ["Redo", "Undo"],
+    ["New", "Blank count"],
+    ["New", "Example count"],
+  ) {
+    if not tab.is_disabled(label) { tab.click(label) }
+  }
+
+  tab.reload()
+  expect totals(tab)[1] == "2,506"
+}
+
 test "a saved count that can't be read is reported" {
   tab = open_tab("/")
   tab.store(:unsent, "bird-count", "not a count")
