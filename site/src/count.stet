@@ -33,9 +33,12 @@ pub live unconfirmed = @sheet.lines.sum(line => line.unconfirmed)
 pub live can_undo = @history.can_undo()
 pub live can_redo = @history.can_redo()
 
+// A tab that was frozen may have missed another's saves, so call this before deciding on a change.
+pub fn catch_up() { @saved.read_again() }
+
 // A run of changes that name the same `field` is undone as one.
 pub fn change<R: Owned>(make_change: pure fn(edit Notebook) -> R, field: Text? = none) -> R {
-  @saved.read_again()
+  catch_up()
   before = copy @book
   outcome = @saved.change(make_change)
   if @book != before {
@@ -49,12 +52,14 @@ pub fn change<R: Owned>(make_change: pure fn(edit Notebook) -> R, field: Text? =
 pub fn open(book: Notebook) { change(it => it = copy book) }
 
 pub fn step_back() {
+  catch_up()
   var earlier = copy @book
   if @history.undo(edit earlier) { @saved.set(earlier) }
   @last_field = none
 }
 
 pub fn step_forward() {
+  catch_up()
   var later = copy @book
   if @history.redo(edit later) { @saved.set(later) }
   @last_field = none

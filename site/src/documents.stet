@@ -38,6 +38,7 @@ pub action open_file(file: File) {
 }
 
 fn replace_count(book: Notebook) {
+  count.catch_up()
   has_work = not count.book.parties.is_empty() and count.book != example.winter_count()
   if has_work and not await agrees_to_replace() { return }
   count.open(book)
