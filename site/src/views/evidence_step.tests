@@ -21,6 +21,12 @@ test "a description takes the mark off a sighting, and changes no total" {
   expect totals(tab)[..2] == ["20", "1,506"]
 }
 
+test "a dash or a question mark in the box confirms nothing" {
+  tab = open_step("Evidence")
+  tab.type(css(".evidence:first-child textarea"), each("-", "?", "…", "\u{200e}"))
+  expect tab.texts(standings) == ["Unconfirmed", "Unconfirmed", "Described"]
+}
+
 test "another date changes what's unusual, and loses no description" {
   tab = open_tab("/")
   tab.type("Date", "2027-07-04")
