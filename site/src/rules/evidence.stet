@@ -1,4 +1,5 @@
 // Which sightings need a description, and whether they have one.
+import unicode
 import ./birds { Bird }
 import ./seasons { Season, usual_most }
 import ./sightings { Note, Sighting }
@@ -18,18 +19,23 @@ pub fn surprise(bird: Bird, count: Int, season: Season) -> Surprise? {
   if count > usual { :high_count(usual) } else { none }
 }
 
+// Any words will do, or a number, but a dash or a question mark describes nothing.
+pub fn has_words(text: Str) -> Bool {
+  text.chars.any(char => unicode.is_letter(char) or unicode.is_digit(char))
+}
+
 // A rare bird needs its field marks, and a high count needs to say how it was made.
 pub fn standing(note: Note, season: Season) -> Standing {
   spec usual = usual_most(note.bird, season)
   claim (result == :ordinary) == (note.count <= usual)
-  claim if usual == 0 { (result == :unconfirmed) == note.details.marks.is_blank() }
+  claim if usual == 0 { (result == :described) == has_words(note.details.marks) }
   claim if 0 < usual < note.count {
-    (result == :unconfirmed) == note.details.how_counted.is_blank()
+    (result == :described) == has_words(note.details.how_counted)
   }
 
   // Nothing passes as described without a word written, even if it has a photo.
-  claim if note.details.marks.is_blank() and note.details.how_counted.is_blank() {
-    result != :described
+  claim if result == :described {
+    has_words(note.details.marks) or has_words(note.details.how_counted)
   }
 
   is_missing = match surprise(note.bird, note.count, season) {
@@ -61,7 +67,7 @@ pub fn unusual_among(sightings: [Sighting], season: Season) -> List<Unusual> {
   }
 
   claim every unusual in result {
-    (standing(unusual.seen.note, season) == :unconfirmed) == unusual.description().is_blank()
+    (standing(unusual.seen.note, season) == :unconfirmed) != has_words(unusual.description())
   }
 
   sightings.filter_map(

@@ -45,3 +45,11 @@ test "only an answer to the question that was asked confirms a sighting" {
   expect standing(Note { ..owl, details: Details { marks: " \n", has_photo: true } }, :winter)
     == :unconfirmed
 }
+
+test "words in any script describe a sighting, and so does a number" {
+  expect has_words(each("White.", " - 10 × 40", "Белая", "真っ白", "é"))
+}
+
+test "nothing else does" {
+  expect not has_words(each("", " \n", "-", "?!", "…", "“”", "🦉", "\u{a0}\u{ad}\u{200e}\u{fe0f}"))
+}

@@ -1,6 +1,6 @@
 // The one return that all the parties' notes come to.
 import ./birds { Bird, Species }
-import ./evidence { standing }
+import ./evidence { has_words, standing }
 import ./notebook { Notebook }
 import ./one_name { have_own_names, names_carry_over }
 import ./parties { Rate, per_hour }
@@ -212,5 +212,5 @@ pub fn species_without_doubt(book: Notebook) -> List<Bird> {
 }
 
 spec fn is_doubted(note: Note, season: Season) -> Bool {
-  usual_most(note.bird, season) == 0 and note.details.marks.is_blank()
+  usual_most(note.bird, season) == 0 and not has_words(note.details.marks)
 }
