@@ -38,13 +38,13 @@ pub fn standing(note: Note, season: Season) -> Standing {
     has_words(note.details.marks) or has_words(note.details.how_counted)
   }
 
-  is_missing = match surprise(note.bird, note.count, season) {
+  has_answer = match surprise(note.bird, note.count, season) {
     none => return :ordinary
-    some(:rare) => note.details.marks.is_blank()
-    some(:high_count(_)) => note.details.how_counted.is_blank()
+    some(:rare) => has_words(note.details.marks)
+    some(:high_count(_)) => has_words(note.details.how_counted)
   }
 
-  if is_missing { :unconfirmed } else { :described }
+  if has_answer { :described } else { :unconfirmed }
 }
 
 pub data Unusual { seen: Sighting, surprise: Surprise }
