@@ -22,3 +22,13 @@ test "pasted lines are added once, and one that can't be read stays to be mended
   expect not tab.is_visible(box) and totals(tab)[..2] == ["22", "1,524"]
   expect tab.texts(css(".chooser small")) == ["8", "10", "6", "7"]
 }
+
+test "the lines that are left wait for their party, while she writes in the bird of one" {
+  tab = open_step("Sightings")
+  tab.click("Paste notes…")
+  tab.type(box, "12 mallards\n1 Smew\n5 blu jay")
+  tab.click("Add 1 sighting")
+  tab.click("Close")
+  tab.click("Paste notes…")
+  expect tab.value(box) == "1 Smew\n5 blu jay"
+}

@@ -51,6 +51,15 @@ test "a half-written entry outlasts a look at another step" {
   expect tab.value("Bird") == "Blue Jay" and tab.is_visible("That's outside the party's hours.")
 }
 
+test "a half-written description isn't lost to a reload without a question" {
+  tab = open_step("Sightings")
+  tab.type("Bird", "King Eider")
+  tab.type("What was seen", "An orange shield above a red bill.")
+  go_to(tab, "Return")
+  tab.reload()
+  expect tab.browser_messages() == ["Leave site?"]
+}
+
 test "a shared flock follows a corrected count, and comes apart at a corrected name" {
   tab = open_step("Sightings")
   tab.click("Edit 85 Canada Goose")
