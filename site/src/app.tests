@@ -47,3 +47,22 @@ test "a large count of 12 parties and 600 sightings can be worked on" {
   go_to(tab, "Return")
   expect tab.count(css(".species tbody tr")) == 90 and totals(tab)[1] == "11,980"
 }
+
+// Each form, with its step, the button that opens it, and one of its fields.
+const forms: List<(Text, Text, Text)> = [
+  ("Parties", "Add a party", "Walkers"),
+  ("Parties", "Edit Ridge party", "Walkers"),
+  ("Sightings", "Marsh party", "Bird"),
+  ("Sightings", "Paste notes…", "One sighting on each line"),
+  ("Sightings", "Edit 1 Dark-eyed Junco (Oregon)", "What was seen"),
+]
+
+test "a reload asks first exactly when some form has typing that isn't saved" {
+  (step, button, field) = forms[each(0..forms.size)]
+  has_typed = each(true, false)
+  tab = open_step(step)
+  tab.click(button)
+  if has_typed { tab.type(field, "Some words") }
+  tab.reload()
+  expect tab.browser_messages().has("Leave site?") == has_typed
+}

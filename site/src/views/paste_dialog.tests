@@ -1,5 +1,5 @@
 import test_tabs { css }
-import ./helpers { open_step, totals }
+import ./helpers { go_to, open_step, totals }
 
 with test_tabs
 
@@ -31,4 +31,20 @@ test "the lines that are left wait for their party, while she writes in the bird
   tab.click("Close")
   tab.click("Paste notes…")
   expect tab.value(box) == "1 Smew\n5 blu jay"
+}
+
+test "however the dialog is left, its lines are there for that party and no other" {
+  tab = open_step("Sightings")
+  tab.click("Paste notes…")
+  tab.type(box, "1 Smew")
+  if each(true, false) { tab.click("Close") } else { tab.press("escape") }
+  tab.click("Marsh party")
+  tab.click("Paste notes…")
+  expect tab.value(box) == ""
+  tab.click("Close")
+  go_to(tab, "Return")
+  go_to(tab, "Sightings")
+  tab.click("Ridge party")
+  tab.click("Paste notes…")
+  expect tab.value(box) == "1 Smew"
 }
