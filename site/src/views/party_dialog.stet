@@ -2,14 +2,21 @@ import widgets/dialog
 import ../count
 import ../rules/parties { Party }
 import ../rules/party_draft { PartyDraft, unsaved }
+import ../typing
 import ./route_picker { RoutePicker }
 
 // `was` is the party as it stood when the dialog opened, or none for a new one.
 pub view PartyDialog(was: Party?, on.close) {
-  var draft = was.map(party => PartyDraft.from(party)) else PartyDraft {}
+  var draft = first_draft(was)
   var has_tried = false
   var is_stale = false
   live problem = problem_with(@draft)
+
+  task guard_draft {
+    run while @draft != first_draft(was)
+
+    await typing.ask_before_leaving()
+  }
 
   fn save() {
     @has_tried = true
@@ -62,6 +69,10 @@ view Fields(edit draft: PartyDraft) {
       "Breaks, in minutes" <input inputmode="numeric" placeholder="0" value={edit @draft.rest}/>
     </label>
   </div>
+}
+
+fn first_draft(was: Party?) -> PartyDraft {
+  if was is some(party) { PartyDraft.from(party) } else { PartyDraft {} }
 }
 
 fn problem_with(draft: PartyDraft) -> Text? {

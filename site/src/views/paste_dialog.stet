@@ -3,11 +3,24 @@ import ../count
 import ../rules/naming { known_birds }
 import ../rules/parties { Party }
 import ../rules/pasted_notes { read_notes }
+import ../typing
 import ../wording
 import ./standing_badge { StandingBadge }
 
+// What's in each party's box, which waits there while she writes in a bird that couldn't be read.
+// It goes by the party's name, since another count has other parties under the same ids.
+var boxes = Map<Text, Text>()
+
+task guard_boxes {
+  run while count.book.parties.any(
+    party => @boxes.get(party.name) is some(text) and not text.is_blank()
+  )
+
+  await typing.ask_before_leaving()
+}
+
 pub view PasteDialog(party: Party, on.close) {
-  var text = ""
+  live text = @boxes.get(party.name) else ""
   live known = known_birds(count.book.sightings)
   live reading = read_notes(@text, party, @known)
 
@@ -15,7 +28,7 @@ pub view PasteDialog(party: Party, on.close) {
   fn add() {
     (id, notes) = (party.id, copy @reading.notes)
     count.change(book => for note in notes { _ = book.add_sighting(id, note) })
-    @text = @reading.unread.join("\n")
+    @boxes[party.name] = @reading.unread.join("\n")
     if @text.is_empty() { on.close() }
   }
 
@@ -27,9 +40,13 @@ pub view PasteDialog(party: Party, on.close) {
         <textarea
           autofocus
           placeholder="12 mallards\n40 gulls, 10:15, Town Wharf\nBCCH 6"
-          value={edit @text}
+          value={@text}
+          on.input={@boxes[party.name] = value}
         ></textarea>
       </label>
+      <small class="muted">
+        "Lines wait here if you close this. Delete any that you've entered by hand, so that they don't count twice."
+      </small>
       <ul class="reading">
         for i, line in @reading.unread key i { <li class="danger">"Can't read “{line}”"</li> }
         for i, note in @reading.notes key i {

@@ -21,6 +21,8 @@ test "pasted lines are added once, and one that can't be read stays to be mended
   tab.click("Add 1 sighting")
   expect not tab.is_visible(box) and totals(tab)[..2] == ["22", "1,524"]
   expect tab.texts(css(".chooser small")) == ["8", "10", "6", "7"]
+  tab.reload()
+  expect tab.browser_messages().is_empty()
 }
 
 test "the lines that are left wait for their party, while she writes in the bird of one" {

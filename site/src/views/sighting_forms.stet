@@ -4,12 +4,19 @@ import ../rules/naming { known_birds }
 import ../rules/note_draft { NoteDraft }
 import ../rules/parties { Party }
 import ../rules/sightings { Sighting }
+import ../typing
 import ./note_fields { NoteFields }
 import ./party_name { PartyName }
 import ./paste_dialog { PasteDialog }
 
 // This is outside the view, so that a half-written entry outlasts a look at another step.
 var entry = NoteDraft {}
+
+task guard_entry {
+  run while @entry != NoteDraft {}
+
+  await typing.ask_before_leaving()
+}
 
 pub view AddSighting(party: Party) {
   var has_tried = false
@@ -50,6 +57,12 @@ pub view EditSighting(seen: Sighting, party: Party, on.close) {
 
   // A write-in that only this sighting has is left out, so that it can still be changed.
   live known = known_birds(count.book.sightings.filter(other => other.id != seen.id))
+
+  task guard_draft {
+    run while @draft != NoteDraft.from(seen.note)
+
+    await typing.ask_before_leaving()
+  }
 
   fn save() {
     @has_tried = true
