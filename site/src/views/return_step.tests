@@ -1,5 +1,5 @@
 import test_tabs { open_tab }
-import ./helpers { go_to }
+import ./helpers { add_sighting, go_to, open_step }
 
 with test_tabs
 
@@ -26,4 +26,13 @@ test "the download has the totals, the marks and the effort, and runs no formula
   ] {
     expect lines.has(wanted)
   }
+}
+
+test "the download says how many species there are without the unconfirmed rarities" {
+  tab = open_step("Sightings")
+  add_sighting(tab, "1", "King Eider")
+  go_to(tab, "Return")
+  tab.click("Download CSV")
+  lines = tab.downloads()[0].text().lines().map(line => "{line}")
+  expect lines.has("Species,21") and lines.has("Species without unconfirmed rarities,20")
 }
