@@ -198,6 +198,7 @@ test "after any edits, the CSV file says what a plain model does" (
 
   accepted = model.filter(entry => entry.name.usual > 0 or entry.is_described)
   expect species_without_doubt(book).size == species_in(accepted).size <= species.size
+  expect file.has(["Species without unconfirmed rarities", "{species_in(accepted).size}"])
   expect json.try_decode<Notebook>(json.encode(book)) == book
 }
 
