@@ -2,7 +2,7 @@
 import csv
 import ./return_rows { rows_of }
 import ./rules/evidence { standing, unusual_among }
-import ./rules/field_return { FieldReturn, compile }
+import ./rules/field_return { FieldReturn, compile, species_without_doubt }
 import ./rules/notebook { Notebook }
 import ./rules/suggestions { suggest }
 import ./wording
@@ -27,6 +27,7 @@ fn write_totals(edit out: csv.Writer, book: Notebook, sheet: FieldReturn) {
   out.write_row(["Effort", wording.hours(sheet.minutes)])
   out.write_row(["Birds per hour", wording.rate(sheet.birds_per_hour)])
   out.write_row(["Flocks still to settle", "{suggest(book).size}"])
+  out.write_row(["Species without unconfirmed rarities", "{species_without_doubt(book).size}"])
 }
 
 fn write_species(edit out: csv.Writer, sheet: FieldReturn) {

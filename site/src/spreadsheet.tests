@@ -2,7 +2,6 @@
 import json
 import messages
 import ./rules/birds { Bird, form, listed }
-import ./rules/field_return { species_without_doubt }
 import ./rules/helpers { count_with }
 import ./rules/parties { PartyId }
 import ./rules/sightings { Details, Note, SightingId }
