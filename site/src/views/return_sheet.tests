@@ -1,4 +1,7 @@
+import json
 import test_tabs { css, open_tab }
+import ../rules/area { Place }
+import ../rules/helpers as rule_helpers { count_with }
 import ./helpers { add_sighting, go_to, open_step }
 
 with test_tabs
@@ -43,4 +46,12 @@ test "an empty return says that it's empty" {
   go_to(tab, "Return")
   expect tab.is_visible("No birds have been entered yet.")
     and tab.is_visible("No parties have been entered yet.")
+}
+
+test "the return lists every party, since paper has no second page to turn to" {
+  parties = each(25, 26, 120)
+  tab = open_step("Return")
+  book = count_with(List.filled_by(parties, _ => List.filled(1, Place.dunes)))
+  tab.store(:unsent, "bird-count", json.encode(book))
+  expect tab.count(css(".effort tbody tr")) == parties
 }
