@@ -4,6 +4,7 @@ import ../count
 import ../rules/area
 import ../rules/parties { Party, PartyId }
 import ../wording
+import ./one_page { one_page }
 import ./party_name { PartyName }
 
 data Row { id: Int, name: Text, route: Text, kilometers: F64, minutes: Int }
@@ -27,7 +28,8 @@ fn row_for(party: Party) -> Row {
 }
 
 pub view EffortTable() {
-  live table = data_table.table(count.book.parties.map(row_for), row => "{row.id}", columns)
+  var query = one_page
+  live table = data_table.table(count.book.parties.map(row_for), row => "{row.id}", columns, @query, on.query: @query = value)
 
   <data_table.Table
     class="effort"
@@ -47,5 +49,4 @@ pub view EffortTable() {
       }
     }
   </data_table.Table>
-  if @table.page_count > 1 { <data_table.Footer table={@table}/> }
 }

@@ -2,6 +2,7 @@ import extra/data_table { column }
 import ../count
 import ../return_rows { ReturnRow, rows_of }
 import ../wording
+import ./one_page { one_page }
 
 const columns = [
   column("name", "Species", cell_class: "wrap"),
@@ -12,7 +13,7 @@ const columns = [
 ]
 
 pub view SpeciesTable() {
-  var query = data_table.Query { page_size: 1000 }
+  var query = one_page
   live table = data_table.table(
     rows_of(count.sheet),
     row => "{row.position}",
@@ -37,7 +38,6 @@ pub view SpeciesTable() {
       }
     }
   </data_table.Table>
-  if @table.page_count > 1 { <data_table.Footer table={@table}/> }
 }
 
 view Name(row: ReturnRow) {
