@@ -62,6 +62,14 @@ test "the form says what's wrong, and saves nothing until that's mended" {
   expect tab.count(css(".party")) == 4
 }
 
+test "a name that was pasted with a no-break space is still another party's" {
+  tab = open_tab("/")
+  tab.click("Edit Marsh party")
+  tab.type("Party name", "Ridge party\u{a0}")
+  tab.click("Save party")
+  expect tab.texts(css("dialog [role=alert]")) == ["Another party has that name."]
+}
+
 test "an edit that's canceled changes nothing, and one that's saved keeps the sightings" {
   tab = open_tab("/")
   tab.click("Edit Village party")
