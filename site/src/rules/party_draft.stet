@@ -1,6 +1,7 @@
 // A party as it's being entered, and what stops it from being saved.
 import text_search
 import time { TimeOfDay }
+import unicode
 import ./area { Place }
 import ./parties { Minutes, Party, PartyId, minutes_between }
 
@@ -39,7 +40,7 @@ pub fn PartyDraft.from(party: Party) -> PartyDraft {
 }
 
 pub fn PartyDraft.to_party(self, others: [Party]) -> Party fails PartyProblem {
-  name = @name.trim()
+  name = unicode.trim(@name)
   if name.is_blank() { fail PartyProblem.no_name }
   if others.any(other => other.id != @id and text_search.equals_no_case(other.name, name)) {
     fail PartyProblem.name_taken
@@ -51,5 +52,5 @@ pub fn PartyDraft.to_party(self, others: [Party]) -> Party fails PartyProblem {
   if minutes_between(start, finish) <= 0 { fail PartyProblem.backward }
   if minutes_between(start, finish) <= rest { fail PartyProblem.all_rest }
   if @route.is_empty() { fail PartyProblem.no_route }
-  Party { id: @id else unsaved, name, walkers: @walkers.trim(), route: @route, start, finish, rest }
+  Party { id: @id else unsaved, name, walkers: unicode.trim(@walkers), route: @route, start, finish, rest }
 }
