@@ -37,6 +37,7 @@ test "a file that's damaged, or that breaks a rule, is refused" {
       saved.replace(`"count":46`, `"count":-46`),
       saved.replace(`"party":1,`, `"party":2,`),
       saved.replace(`"flock":3,`, `"flock":2,`),
+      saved.replace(`"next_id":33`, `"next_id":9223372036854775807`),
     ),
   )
   expect tab.is_visible("That file isn't a count that this page can read.")
