@@ -30,7 +30,9 @@ pub fn save_file() {
 pub action open_file(file: File) {
   skip if running
 
-  if await Files.read_text(file) is some(text) and json.try_decode<Notebook>(text) is some(book) {
+  if await Files.read_text(file) is some(text)
+      and json.try_decode<Notebook>(text) is some(book)
+      and book.has_ids_to_spare() {
     await replace_count(book)
   } else {
     toasts.show("That file isn't a count that this page can read.", kind: :error)

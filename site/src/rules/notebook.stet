@@ -56,6 +56,9 @@ pub fn Notebook.new(date: Date) -> Notebook { Notebook { date } }
 
 pub fn Notebook.season(self) -> Season { season_of(@date) }
 
+// No real count uses half of all the ids, but a damaged file may say that it has.
+pub fn Notebook.has_ids_to_spare(self) -> Bool { @next_id < Int.max_value() / 2 }
+
 pub fn Notebook.party(self, id: PartyId) -> Party? { @parties.first_where(party => party.id == id) }
 
 pub fn Notebook.party_of(self, seen: Sighting) -> Party {

@@ -52,5 +52,13 @@ pub fn PartyDraft.to_party(self, others: [Party]) -> Party fails PartyProblem {
   if minutes_between(start, finish) <= 0 { fail PartyProblem.backward }
   if minutes_between(start, finish) <= rest { fail PartyProblem.all_rest }
   if @route.is_empty() { fail PartyProblem.no_route }
-  Party { id: @id else unsaved, name, walkers: unicode.trim(@walkers), route: @route, start, finish, rest }
+  Party {
+    id: @id else unsaved,
+    name,
+    walkers: unicode.trim(@walkers),
+    route: @route,
+    start,
+    finish,
+    rest,
+  }
 }

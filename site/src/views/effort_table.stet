@@ -29,7 +29,13 @@ fn row_for(party: Party) -> Row {
 
 pub view EffortTable() {
   var query = one_page
-  live table = data_table.table(count.book.parties.map(row_for), row => "{row.id}", columns, @query, on.query: @query = value)
+  live table = data_table.table(
+    count.book.parties.map(row_for),
+    row => "{row.id}",
+    columns,
+    @query,
+    on.query: @query = value,
+  )
 
   <data_table.Table
     class="effort"
