@@ -71,6 +71,16 @@ pub fn Bird.agrees_with(self, other: Bird) -> Bool {
     result == (group == species.group() or group == species.group().wider or group == :bird)
   }
 
+  // Two unidentified birds agree just if one's group holds the other's, so no duck is ever a gull.
+  claim if self is :unidentified(ours) and other is :unidentified(theirs) {
+    result
+      == (ours == theirs
+        or ours == theirs.wider
+        or theirs == ours.wider
+        or ours == :bird
+        or theirs == :bird)
+  }
+
   @includes(other) or other.includes(self)
 }
 

@@ -23,6 +23,10 @@ pub data NoteDraft {
 
 pub fn NoteDraft.from(note: Note) -> NoteDraft {
   claim result.recorded_as == note.bird and result.full_name is none
+  claim result.count == note.count
+    and result.time == note.time
+    and result.place == note.place
+    and result.details == note.details
 
   NoteDraft {
     name: note.bird.title(),
@@ -104,7 +108,13 @@ pub fn NoteDraft.bird(self, known: [Bird]) -> Bird? {
 
 pub fn NoteDraft.to_note(self, known: [Bird]) -> Note? {
   claim (result is none) == (@bird(known) is none or @count is none)
-  claim if result is some(note) { @bird(known) == note.bird }
+  claim if result is some(note) {
+    @bird(known) == note.bird
+      and @count == note.count
+      and @time == note.time
+      and @place == note.place
+      and @details == note.details
+  }
 
   Note { bird: try @bird(known), count: try @count, time: @time, place: @place, details: @details }
 }

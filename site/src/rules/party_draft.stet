@@ -40,6 +40,14 @@ pub fn PartyDraft.from(party: Party) -> PartyDraft {
 }
 
 pub fn PartyDraft.to_party(self, others: [Party]) -> Party fails PartyProblem {
+  // A party's effort and its neighbors come from just the hours and the stops that were entered.
+  claim if succeeds {
+    @start == result.start
+      and @finish == result.finish
+      and result.rest == (@rest else 0)
+      and result.route == @route
+  }
+
   name = unicode.trim(@name)
   if name.is_blank() { fail PartyProblem.no_name }
   if others.any(other => other.id != @id and text_search.equals_no_case(other.name, name)) {

@@ -35,6 +35,10 @@ pub fn Sighting.could_be(self, other: Sighting) -> Bool {
     ours == theirs
   }
 
+  claim if result {
+    @note.bird.includes(other.note.bird) or other.note.bird.includes(@note.bird)
+  }
+
   // Two parties can always share a flock that they gave the same name.
   claim if @party != other.party and @note.bird == other.note.bird { result }
 
