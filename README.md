@@ -9,6 +9,12 @@ It runs in the browser with no server. It's written in Stet, whose pages are exp
     stet prove
     stet release        # writes the site to site/dist
 
+## Open questions
+
+- **Should the leader have to choose what a write-in is?** The menu starts at a guess from the name, and she can add the bird without looking at it. "Smew" starts as a species of bird, so unidentified ducks still add a species beside it. "Lesser Snow Goose" starts as a species of goose, and so counts beside the Snow Goose. The menu could start empty, at the cost of a step for each write-in.
+- **Should a write-in's kind be correctable for all its sightings at once?** Once two sightings have the name, the menu isn't offered, so a subspecies that was taken for a species stays one until all but one of them are removed.
+- **Should pasted notes hand back more lines?** "200 snows" is read by its code as Snowy Owls, "mallard 0840" as 840 birds, and "2 salt marsh sparrow" as unidentified sparrows at the Salt Marsh. Each reading is shown before it's added. Handing these back would also turn away some that are right.
+
 ## Using it
 
 The first visit opens an example. Choose **start your own** for a blank count.
@@ -21,11 +27,13 @@ The first visit opens an example. Choose **start your own** for a blank count.
 
 Each change is saved in the browser, and the last 100 can be undone until the page is reloaded or another tab changes the count. A count can also be saved to a file and opened elsewhere.
 
+Typing that hasn't been added or saved lasts only as long as the page, so the browser asks before leaving it. Pasted lines that haven't been added wait in the box, under their party's name. An edit isn't saved if another tab has changed the same party or sighting since its dialog opened, and the dialog says so.
+
 ## Rules that the brief leaves unsaid
 
 - **A shared flock counts as its highest count.** The most exact name gets its birds first, so 48 Herring Gulls shared with 60 unidentified gulls come to 48 and 12.
 - **A number is surprising for one sighting,** and not for the day. Several ordinary flocks ask for nothing, whatever they add up to.
-- **Any words are enough details,** about what was seen for a rare bird, or about how they were counted for a high number. The page doesn't judge them, and they stay if the sighting is corrected. A photo alone isn't enough, and each party's sighting of a shared rarity needs its own words.
+- **Any words are enough details,** about what was seen for a rare bird, or about how they were counted for a high number. A number counts as a word, and a dash or a question mark doesn't. The page doesn't judge them otherwise, and they stay if the sighting is corrected. A photo alone isn't enough, and each party's sighting of a shared rarity needs its own words.
 - **An unconfirmed rarity adds a species,** and the return also says how many there would be without it.
 - **One name is one bird.** A name on the checklist or already in the count is that bird, and "gull species" is an unidentified gull. Case, punctuation and plurals don't make a name different.
 - **A name that doubts itself is refused,** as "alcid sp." and "Smew?" are. Any other new name can be written in. It's then rare, and unconfirmed until it's described.
@@ -47,14 +55,17 @@ These are proved for every input, in site/src/rules and site/src/return_rows.ste
 **Entering a name**
 
 - The form takes a name that it finds on the checklist or in the count as that bird, and doesn't question it. Nor does it question the name that a sighting already has.
-- It accepts any other name that doesn't doubt itself, as it was typed, once the leader has said what kind of bird it is and, if it's questioned, that it's the full name. It makes no new bird of a name that doubts itself.
+- It accepts any other name that doesn't doubt itself, as it was typed, once the menu says what kind of bird it is and, if it's questioned, the leader has said that it's the full name. It makes no new bird of a name that doubts itself.
 - It never accepts a questioned name without her word for exactly that name, and every new name that looks vague needs that word. It's only tested that the tick alone gives her word, and that typing takes it back.
+- The menu of kinds has every bird that the form knows, the one that's chosen, and the species of a subspecies that's being corrected.
+- The form hands on the number, time, place and description that were entered, and a party's hours and stops.
 
 **Flocks and edits**
 
 - Joining two sightings puts all of both their flocks in one, leaves every other flock as it was, and changes nobody's notes. It's refused exactly when a sighting is gone, or some two of them fail the test for being joined.
-- Any two sightings in a flock pass that test, whatever is edited later. So a flock never has two sightings by one party, or two species. A saved count or a file is checked for this as it's read.
+- Any two sightings in a flock pass that test, whatever is edited later. So a flock never has two sightings by one party, two species, or both ducks and gulls. A saved count or a file is checked for this as it's read.
 - Adding, correcting, describing, splitting off or removing a sighting changes no other. A corrected one stays in its flock exactly when its name still agrees with the rest.
+- Correcting a sighting, or changing or removing a party, is refused exactly when it isn't as it was said to be, and then changes nothing. It's only tested that each dialog says how it was when it opened.
 - No edit loses a sighting or changes its birds, other than correcting it or removing it or its party. None moves it to another flock, other than joining, splitting off or correcting. Undo and opening a file replace the whole count, and aren't covered.
 - Reading a saved count keeps every sighting, with its party, number and description, and every checklist bird. A count whose names keep the rules is left as it is.
 - A flock adds exactly the highest count made of it, and its most exact name gets its birds first. No sighting adds more birds than were written down.
@@ -62,7 +73,7 @@ These are proved for every input, in site/src/rules and site/src/return_rows.ste
 
 **Evidence**
 
-- A sighting is unconfirmed exactly when it's above its season's usual number and the description that it needs is blank. It still has a line in the return, and its birds are counted like any others.
+- A sighting is unconfirmed exactly when it's above its season's usual number and the description that it needs has no letter or digit. It still has a line in the return, and its birds are counted like any others.
 - Evidence is asked for just the sightings that are above the usual number, each once, and the description that's asked for is the one that takes the mark off.
 
 **The return**
@@ -88,7 +99,7 @@ The proofs don't say that nothing panics, and they end before anything is drawn 
 - Which bird a write-in is recorded as when its name is taken or uncertain, and that a mended sighting stays in its flock where it can.
 - The order of the lines, the words of a mark, and the CSV file's cells. One test makes random edits beside a plain model, and reads the file back.
 - The closest suggestions in time come first. A sighting has 1 to 9,999,999 birds.
-- Finding a bird by its name, reading pasted notes, saving, Undo, and all that the page draws. Page tests read the figures back, and one works on a count of 600 sightings.
+- Finding a bird by its name, guessing what a write-in is a kind of, reading pasted notes, saving, Undo, asking before typing is lost, and all that the page draws. Page tests read the figures back, and one works on a count of 600 sightings.
 
 ## The code
 
