@@ -65,7 +65,7 @@ These are proved for every input, in site/src/rules and site/src/return_rows.ste
 - Joining two sightings puts all of both their flocks in one, leaves every other flock as it was, and changes nobody's notes. It's refused exactly when a sighting is gone, or some two of them fail the test for being joined.
 - Any two sightings in a flock pass that test, whatever is edited later. So a flock never has two sightings by one party, two species, or both ducks and gulls. A saved count or a file is checked for this as it's read.
 - Adding, correcting, describing, splitting off or removing a sighting changes no other. A corrected one stays in its flock exactly when its name still agrees with the rest.
-- Correcting a sighting, or changing or removing a party, is refused exactly when it isn't as it was said to be, and then changes nothing. It's only tested that each dialog says how it was when it opened.
+- Correcting a sighting, or changing or removing a party, is refused exactly when that has gone or has changed since it was seen, and then changes nothing. A change of flock doesn't count. It's only tested that each dialog remembers what it saw when it opened.
 - No edit loses a sighting or changes its birds, other than correcting it or removing it or its party. None moves it to another flock, other than joining, splitting off or correcting. Undo and opening a file replace the whole count, and aren't covered.
 - Reading a saved count keeps every sighting, with its party, number and description, and every checklist bird. A count whose names keep the rules is left as it is.
 - A flock adds exactly the highest count made of it, and its most exact name gets its birds first. No sighting adds more birds than were written down.
