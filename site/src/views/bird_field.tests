@@ -1,7 +1,8 @@
 import test_tabs { BrowserTab, css, open_tab, role }
 import ../rules/birds { on_checklist }
+import ../rules/helpers as rule_helpers { count_with, see }
 import ../rules/naming { named }
-import ./helpers { add_sighting, go_to, newest_sighting, open_step, totals }
+import ./helpers { add_sighting, go_to, newest_sighting, open_count, open_step, totals }
 
 with test_tabs
 
@@ -313,4 +314,38 @@ test "the menu still shows the chosen species once that has left the count" {
   tab.type(kind, "A subspecies of Fox Sparrow")
   tab.click("Remove 1 Fox Sparrow")
   expect tab.value(kind) == "Fox Sparrow"
+}
+
+const no_kind = "Say what it is, in the menu under its name."
+
+test "a Smew isn't added until the leader says what it is, and the next needs no choice" {
+  var book = count_with([[:dunes]])
+  see(edit book, 1, 5, :unidentified(:duck))
+  tab = open_count(book)
+  tab.type("Bird", "Smew")
+  tab.click("Write in “Smew”")
+  tab.type("How many", "1")
+  tab.click("Add sighting")
+  expect totals(tab)[..2] == ["1", "5"] and tab.texts(problem) == [no_kind]
+
+  tab.type(kind, "A species of duck")
+  tab.click("Add sighting")
+  expect totals(tab)[..2] == ["1", "6"]
+  add_sighting(tab, "2", "Smew")
+  expect totals(tab)[..2] == ["1", "8"]
+}
+
+test "a Lesser Snow Goose adds no species beside a Snow Goose" {
+  tab = open_step("Sightings")
+  add_sighting(tab, "1", "Snow Goose")
+  for name in ["12 Mallards", "Lesser Snow Goose"] {
+    tab.type("Bird", name)
+    tab.click("Write in “{name}”")
+    tab.type("How many", "1")
+    tab.click("Add sighting")
+    expect totals(tab)[..2] == ["21", "1,507"] and tab.texts(problem) == [no_kind]
+  }
+
+  write_in(tab, "1", "Lesser Snow Goose", "A subspecies of Snow Goose")
+  expect totals(tab)[..2] == ["21", "1,508"]
 }

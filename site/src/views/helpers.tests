@@ -1,4 +1,6 @@
+import json
 import test_tabs { BrowserTab, css, open_tab }
+import ../rules/notebook { Notebook }
 
 // The species, the birds, the effort and the birds per hour.
 pub fn totals(tab: BrowserTab) -> List<Text> { tab.texts(css(".masthead dd")) }
@@ -18,3 +20,10 @@ pub fn add_sighting(tab: BrowserTab, count: Str, bird: Str) {
 }
 
 pub fn newest_sighting(tab: BrowserTab) -> Text { tab.texts(css(".sightings tbody tr"))[0] }
+
+// Opens the sightings of this count.
+pub fn open_count(book: Notebook) -> BrowserTab {
+  tab = open_step("Sightings")
+  tab.store(:unsent, "bird-count", json.encode(book))
+  tab
+}
