@@ -1,7 +1,9 @@
+import json
 import test_tabs { BrowserTab, css, open_tab, role }
-import ../rules/birds { on_checklist }
+import ../rules/birds { listed, on_checklist }
 import ../rules/helpers as rule_helpers { count_with, see }
 import ../rules/naming { named }
+import ../rules/notebook { Notebook }
 import ./helpers { add_sighting, go_to, newest_sighting, open_count, open_step, totals }
 
 with test_tabs
@@ -348,4 +350,41 @@ test "a Lesser Snow Goose adds no species beside a Snow Goose" {
 
   write_in(tab, "1", "Lesser Snow Goose", "A subspecies of Snow Goose")
   expect totals(tab)[..2] == ["21", "1,508"]
+}
+
+// Each form, with the button that opens it, its bird's field, and the button that ends it.
+const forms: List<(Text, Text, Text)> = [
+  ("Party 1", "new-bird", "Add sighting"),
+  ("Edit 5 Mallard", "edited-bird", "Save sighting"),
+]
+
+test "whatever the name, the form and the way in, a write-in is only the kind that was chosen" {
+  set_time_limit(120s)
+  (opens, field, ends) = forms[each(0..forms.size)]
+  (name, is_by_tick) = each(
+    ("Smew", false),
+    ("Ivory Gull", false),
+    ("Herring Gulls (Vega)", false),
+    ("Black Scoter", false),
+    ("Black Scoter", true),
+  )
+  var book = count_with([[:dunes]])
+  see(edit book, 1, 5, listed(:mallard))
+  tab = open_count(book)
+  tab.click(opens)
+  tab.type(css("#{field}-count"), "1")
+
+  // The second time, she has chosen a kind and then retyped the name.
+  for choice in ["A species of tern", "A species of owl"] {
+    tab.type(css("#{field}"), name)
+    if not is_by_tick { tab.click("Write in “{name}”") }
+    if tab.is_visible(full_name) { tab.click(full_name) }
+    tab.click(ends)
+    expect totals(tab)[1] == "5" and tab.texts(problem) == [no_kind] and tab.value(kind) == ""
+    tab.type(kind, choice)
+  }
+
+  tab.click(ends)
+  saved = json.decode<Notebook>(tab.stored(:unsent, "bird-count") else panic("it was saved"))
+  expect saved.sightings.last()?.note.bird == Bird.species(:write_in(name, :owl))
 }
