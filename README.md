@@ -11,7 +11,6 @@ It runs in the browser with no server. It's written in Stet, whose pages are exp
 
 ## Open questions
 
-- **Should the leader have to choose what a write-in is?** The menu starts at a guess from the name, and she can add the bird without looking at it. "Smew" starts as a species of bird, so unidentified ducks still add a species beside it. "Lesser Snow Goose" starts as a species of goose, and so counts beside the Snow Goose. The menu could start empty, at the cost of a step for each write-in.
 - **Should a write-in's kind be correctable for all its sightings at once?** Once two sightings have the name, the menu isn't offered, so a subspecies that was taken for a species stays one until all but one of them are removed.
 - **Should pasted notes hand back more lines?** "200 snows" is read by its code as Snowy Owls, "mallard 0840" as 840 birds, and "2 salt marsh sparrow" as unidentified sparrows at the Salt Marsh. Each reading is shown before it's added. Handing these back would also turn away some that are right.
 
@@ -37,6 +36,7 @@ Typing that hasn't been added or saved lasts only as long as the page, so the br
 - **An unconfirmed rarity adds a species,** and the return also says how many there would be without it.
 - **One name is one bird.** A name on the checklist or already in the count is that bird, and "gull species" is an unidentified gull. Case, punctuation and plurals don't make a name different.
 - **A name that doubts itself is refused,** as "alcid sp." and "Smew?" are. Any other new name can be written in. It's then rare, and unconfirmed until it's described.
+- **The leader says what a new write-in is.** The menu starts with nothing chosen, whatever the name, and the sighting isn't added or saved until she chooses. Retyping the name takes her choice back. A name that's already in the count needs no choice, even if only the sighting that's being corrected has it.
 - **A name that only looks vague is questioned,** as "large gull", "female Mallard" and "Black Scoter" are. The form says that it may not name one species, and adds nothing until the leader ticks **It's the bird's full name**. Her answer is for that name alone, and retyping takes it back. A name that's already in the count isn't questioned again. The same goes for correcting a sighting.
 - **The leader has the last word.** The page goes by lists of words, so it may question a real name, or miss a vague one or a synonym.
 - **A saved count that has two birds of one name is mended as it's read,** without a notice, since refusing it would lose the day's work. A write-in with a checklist name becomes that bird, and one with an earlier write-in's name becomes the earlier one. One that doubts itself becomes what it was said to be a kind of, so "Smew?" is an unidentified duck. A sighting leaves its flock if its new name no longer agrees.
@@ -56,6 +56,7 @@ These are proved for every input, in site/src/rules and site/src/return_rows.ste
 
 - The form takes a name that it finds on the checklist or in the count as that bird, and doesn't question it. Nor does it question the name that a sighting already has.
 - It accepts any other name that doesn't doubt itself, as it was typed, once the menu says what kind of bird it is and, if it's questioned, the leader has said that it's the full name. It makes no new bird of a name that doubts itself.
+- It accepts a new write-in only as the kind that was chosen. It's only tested that the menu alone makes that choice.
 - It never accepts a questioned name without her word for exactly that name, and every new name that looks vague needs that word. It's only tested that the tick alone gives her word, and that typing takes it back.
 - The menu of kinds has every bird that the form knows, the one that's chosen, and the species of a subspecies that's being corrected.
 - The form hands on the number, time, place and description that were entered, and a party's hours and stops.
@@ -99,7 +100,7 @@ The proofs don't say that nothing panics, and they end before anything is drawn 
 - Which bird a write-in is recorded as when its name is taken or uncertain, and that a mended sighting stays in its flock where it can.
 - The order of the lines, the words of a mark, and the CSV file's cells. One test makes random edits beside a plain model, and reads the file back.
 - The closest suggestions in time come first. A sighting has 1 to 9,999,999 birds.
-- Finding a bird by its name, guessing what a write-in is a kind of, reading pasted notes, saving, Undo, asking before typing is lost, and all that the page draws. Page tests read the figures back, and one works on a count of 600 sightings.
+- Finding a bird by its name, reading pasted notes, saving, Undo, asking before typing is lost, and all that the page draws. Page tests read the figures back, and one works on a count of 600 sightings.
 
 ## The code
 

@@ -9,7 +9,9 @@ import ./write_ins { is_uncertain, looks_vague, parent_of, write_in }
 
 pub data NoteDraft {
   name: Text = "",
-  // What the bird is a kind of, if its name has to be written in.
+  // Whether the leader has asked to write the name in.
+  is_writing_in: Bool = false,
+  // What she has chosen for the bird to be a kind of. Nothing but her choice belongs here.
   kind_of: Bird? = none,
   // The name that the leader has said is the bird's full name. Her word holds for no other.
   full_name: Text? = none,
@@ -22,7 +24,7 @@ pub data NoteDraft {
 }
 
 pub fn NoteDraft.from(note: Note) -> NoteDraft {
-  claim result.recorded_as == note.bird and result.full_name is none
+  claim result.recorded_as == note.bird and result.kind_of is none and result.full_name is none
   claim result.count == note.count
     and result.time == note.time
     and result.place == note.place
@@ -30,7 +32,6 @@ pub fn NoteDraft.from(note: Note) -> NoteDraft {
 
   NoteDraft {
     name: note.bird.title(),
-    kind_of: parent_of(note.bird),
     recorded_as: note.bird,
     count: note.count,
     time: note.time,
@@ -41,9 +42,10 @@ pub fn NoteDraft.from(note: Note) -> NoteDraft {
 
 // Typing takes back all that was said of the last name, even if the new one is the same.
 pub fn NoteDraft.rename(edit self, name: Str) {
-  claim self == NoteDraft { ..old self, name, kind_of: none, full_name: none }
+  claim self == NoteDraft { ..old self, name, is_writing_in: false, kind_of: none, full_name: none }
 
   @name = name
+  @is_writing_in = false
   @kind_of = none
   @full_name = none
 }
@@ -51,6 +53,14 @@ pub fn NoteDraft.rename(edit self, name: Str) {
 pub fn NoteDraft.can_write_in(self, known: [Bird]) -> Bool {
   not is_uncertain(@name) and named(@name, known) is none
 }
+
+// Whether the form shows the menu of kinds.
+pub fn NoteDraft.offers_kinds(self, known: [Bird]) -> Bool {
+  @can_write_in(known) and (@is_writing_in or @has_recorded_name())
+}
+
+// What that menu is set to. A name that the sighting already has needs no choice.
+pub fn NoteDraft.kind(self) -> Bird? { @kind_of else @recorded_namesake().map(parent_of) }
 
 // The birds that she can say a write-in is a kind of.
 pub fn NoteDraft.kinds(self, known: [Bird]) -> List<Bird> {
@@ -74,8 +84,12 @@ pub fn NoteDraft.is_questioned(self, known: [Bird]) -> Bool {
   @can_write_in(known) and looks_vague(@name) and not @has_recorded_name()
 }
 
-fn NoteDraft.has_recorded_name(self) -> Bool {
-  @recorded_as is some(bird) and named(@name, [bird, counted_as(bird)]) is not none
+fn NoteDraft.has_recorded_name(self) -> Bool { @recorded_namesake() is not none }
+
+// The bird that the sighting has now, or its species, if that has the name that's typed.
+fn NoteDraft.recorded_namesake(self) -> Bird? {
+  bird = try @recorded_as
+  named(@name, [bird, counted_as(bird)])
 }
 
 pub fn NoteDraft.has_leaders_word(self) -> Bool { @full_name == @name }
@@ -93,15 +107,20 @@ pub fn NoteDraft.bird(self, known: [Bird]) -> Bird? {
       and (not looks_vague(@name) or @full_name == @name or @has_recorded_name())
   }
 
-  // Any other name is written in as it was typed, once she has said what it's a kind of.
+  // A new write-in is only ever the kind that she chose for it.
+  claim if named(@name, known) is none and not @has_recorded_name() and result is some(bird) {
+    @kind_of is some(chosen) and parent_of(bird) == counted_as(chosen)
+  }
+
+  // Any other name is written in as it was typed, once the menu says what it's a kind of.
   claim if @can_write_in(known)
-      and @kind_of is not none
+      and (@kind_of is not none or @has_recorded_name())
       and (@full_name == @name or not @is_questioned(known)) {
     result is some(bird) and bird.title() == @name.trim()
   }
 
   if named(@name, known) is some(bird) { return bird }
-  kind_of = try @kind_of
+  kind_of = try @kind()
   if not @has_leaders_word() and @is_questioned(known) { return none }
   write_in(@name, kind_of)
 }
@@ -122,10 +141,11 @@ pub fn NoteDraft.to_note(self, known: [Bird]) -> Note? {
 pub fn NoteDraft.problem(self, known: [Bird]) -> Text? {
   if @name.is_blank() { return "Say which bird it was." }
   if @bird(known) is none {
-    if @is_questioned(known) {
+    if @is_questioned(known) and not @has_leaders_word() {
       return "That may not name one species. Pick it from the list, or write it in and say that it's the bird's full name."
     }
 
+    if @offers_kinds(known) { return "Say what it is, in the menu under its name." }
     if @can_write_in(known) { return "Pick the bird from the list, or write it in." }
     return "That doesn't name one species. Pick it from the list, if only as a gull, a duck or a bird."
   }

@@ -1,7 +1,7 @@
 // Birds that aren't on the checklist. Each is a kind of something that is, such as a gull or a
 // junco, so that the rules for counting species apply to it too.
 import ./birds { Bird, on_checklist }
-import ./naming { is_doubting_mark, is_or_is_plural_of, name_key, words_of }
+import ./naming { is_doubting_mark, is_or_is_plural_of, words_of }
 
 const doubting_words: List<Text> = [
   "sp", "spp", "spec", "species", "unid", "unident", "unidentified", "unknown", "or", "x", "hybrid",
@@ -62,15 +62,4 @@ pub fn write_in(name: Str, kind_of: Bird) -> Bird? {
 
 pub fn parent_of(bird: Bird) -> Bird {
   if bird is :subspecies(species, _) { :species(species) } else { :unidentified(bird.group()) }
-}
-
-// Takes "Herring Gull (Vega)" for a Herring Gull, and "Ivory Gull" for a gull.
-pub fn likely_parent(name: Str, known: [Bird]) -> Bird {
-  words = words_of(name)
-  beginnings = List.filled_by(words.size, last => name_key(words[..last + 1].join(" ")))
-  ending = words.last().map(word => name_key(word))
-  species =
-    known.first_where(bird => bird is :species(_) and beginnings.has(name_key(bird.title())))
-  group = known.first_where(bird => bird is :unidentified(it) and ending == name_key(it.name))
-  species else group else :unidentified(:bird)
 }

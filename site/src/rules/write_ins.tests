@@ -1,24 +1,5 @@
-import ./birds { listed, on_checklist }
-import ./helpers { plural_of }
+import ./birds { on_checklist }
 import ./naming { named }
-
-expect likely_parent("Herring Gull (Vega)", on_checklist) == listed(:herring_gull)
-expect likely_parent("ivory gull", on_checklist) == :unidentified(:gull)
-expect likely_parent("Dovekie", on_checklist) == :unidentified(:bird)
-
-test "each group and species is the likely parent of its kinds, however it's spelled" {
-  for bird in on_checklist {
-    if bird is :subspecies(_, _) { continue }
-    name = if bird is :unidentified(group) { "{group.name}" } else { bird.title() }
-    for spelled in [name, plural_of(name), name.upper_ascii(), name.replace("-", "")] {
-      typed = if bird is :species(_) { "{spelled} (Siberian)" } else { "Siberian {spelled}" }
-      expect likely_parent(typed, on_checklist) == bird
-    }
-  }
-}
-
-// A code is no part of a longer name, though SAND is the Sanderling's.
-expect likely_parent("Sand Martin", on_checklist) == :unidentified(:bird)
 
 test "a name that doesn't name one bird can't be written in" {
   expect is_uncertain(each(" ", "(-)", "alcid sp.", "Unidentified jaeger", "Iceland/Glaucous Gull"))

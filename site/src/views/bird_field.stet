@@ -4,7 +4,6 @@ import ../rules/birds { Bird }
 import ../rules/naming { search }
 import ../rules/note_draft { NoteDraft }
 import ../rules/seasons { usual_most }
-import ../rules/write_ins { likely_parent }
 
 type Choice = known(Bird) | write_in
 
@@ -14,18 +13,17 @@ pub view BirdField(id: HtmlName, edit draft: NoteDraft, known: [Bird], on.pick) 
   live choices = if @is_new { @matches + [Choice.write_in] } else { @matches }
 
   // Many names begin with a vague word, so the question waits while the list has birds to offer.
-  live is_asking =
-    (@matches.is_empty() or @draft.kind_of is not none) and @draft.is_questioned(known)
+  live is_asking = (@matches.is_empty() or @draft.is_writing_in) and @draft.is_questioned(known)
 
   fn answer(is_full_name: Bool) {
     @draft.full_name = if is_full_name { @draft.name } else { none }
-    if @draft.kind_of is none { @draft.kind_of = likely_parent(@draft.name, known) }
+    @draft.is_writing_in = true
   }
 
   fn pick(choice: Choice) {
     match choice {
       :known(bird) => @draft.rename(bird.title())
-      :write_in => @draft.kind_of = likely_parent(@draft.name, known)
+      :write_in => @draft.is_writing_in = true
     }
 
     on.pick()
@@ -59,8 +57,12 @@ pub view BirdField(id: HtmlName, edit draft: NoteDraft, known: [Bird], on.pick) 
       on.answer={answer(value)}
     />
   }
-  if @is_new and @draft.kind_of is some(parent) {
-    <KindSelect parent={parent} kinds={@draft.kinds(known)} on.change={@draft.kind_of = value}/>
+  if @draft.offers_kinds(known) {
+    <KindSelect
+      parent={@draft.kind()}
+      kinds={@draft.kinds(known)}
+      on.change={@draft.kind_of = value}
+    />
   }
 }
 
@@ -84,13 +86,14 @@ view NameQuestion(name: Str, is_full_name: Bool, on.answer: Bool) {
   </div>
 }
 
-view KindSelect(parent: Bird, kinds: [Bird], on.change: Bird?) {
+view KindSelect(parent: Bird?, kinds: [Bird], on.change: Bird?) {
   <label>
     "It isn't on the checklist. What is it?"
     <select
-      value={parent.title()}
+      value={parent?.title() else ""}
       on.change={on.change(kinds.first_where(bird => bird.title() == value))}
     >
+      <option value="" disabled>"Choose…"</option>
       for bird in kinds key bird {
         if bird is :unidentified(group) {
           <option value={bird.title()}>"A species of {group.name}"</option>

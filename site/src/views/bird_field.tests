@@ -180,6 +180,7 @@ test "Enter never gives the leader's word, and nor does a tick that she took off
   tab.press("enter")
   expect tab.has_text(problem, "That may not name one species.") and totals(tab)[1] == "1,506"
 
+  tab.type(kind, "A species of gull")
   tab.click(full_name)
   tab.click(full_name)
   tab.click("Add sighting")
@@ -228,7 +229,7 @@ test "correcting the only sighting of a name questions any vague name but that o
   expect not tab.is_checked(full_name)
   tab.type(css("#edited-bird"), "Black Scoter")
   tab.click("Write in “Black Scoter”")
-  expect not tab.is_visible(full_name)
+  expect not tab.is_visible(full_name) and tab.value(kind) == "Unidentified duck"
   tab.click("Save sighting")
   expect newest_sighting(tab) == "Black Scoter Unconfirmed 3"
 }
@@ -281,15 +282,6 @@ test "nor does an irregular plural" {
   tab.type("How many", "4")
   tab.click("Add sighting")
   expect totals(tab)[..2] == ["21", "1,511"] and newest_sighting(tab) == "Tufted Titmouse 4"
-}
-
-test "a write-in that's typed as a plural is taken for the same kind of bird" {
-  (name, parent) =
-    each(("Ivory Gulls", "Unidentified gull"), ("Herring Gulls (Vega)", "Herring Gull"))
-  tab = open_step("Sightings")
-  tab.type("Bird", name)
-  tab.click("Write in “{name}”")
-  expect tab.value(kind) == parent
 }
 
 test "the only sighting of a written-in species' subspecies can be corrected, and stay one" {
