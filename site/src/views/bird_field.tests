@@ -1,31 +1,18 @@
 import json
-import test_tabs { BrowserTab, css, open_tab, role }
+import test_tabs { css, open_tab, role }
 import ../rules/birds { listed, on_checklist }
 import ../rules/helpers as rule_helpers { count_with, see }
 import ../rules/naming { named }
 import ../rules/notebook { Notebook }
-import ./helpers { add_sighting, go_to, newest_sighting, open_count, open_step, totals }
+import ./helpers {
+  add_sighting, full_name, go_to, kind, lines_for, newest_sighting, open_count, open_step, totals,
+  write_in,
+}
 
 with test_tabs
 
-const kind = "It isn't on the checklist. What is it?"
-const full_name = "It's the bird's full name"
 const question = css(".question p")
 const problem = css("form [role=alert]")
-
-fn write_in(tab: BrowserTab, count: Str, name: Str, what: Str) {
-  tab.type("Bird", name)
-  tab.click("Write in “{name}”")
-  if tab.is_visible(full_name) { tab.click(full_name) }
-  tab.type(kind, what)
-  tab.type("How many", count)
-  tab.click("Add sighting")
-}
-
-fn lines_for(tab: BrowserTab, name: Str) -> List<Text> {
-  go_to(tab, "Return")
-  tab.texts(css(".species tbody tr")).filter(line => line.contains(name))
-}
 
 test "a write-in is rare, and is one species however it's spelled the next time" {
   tab = open_step("Sightings")

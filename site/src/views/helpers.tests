@@ -27,3 +27,20 @@ pub fn open_count(book: Notebook) -> BrowserTab {
   tab.store(:unsent, "bird-count", json.encode(book))
   tab
 }
+
+pub const kind = "It isn't on the checklist. What is it?"
+pub const full_name = "It's the bird's full name"
+
+pub fn write_in(tab: BrowserTab, count: Str, name: Str, what: Str) {
+  tab.type("Bird", name)
+  tab.click("Write in “{name}”")
+  if tab.is_visible(full_name) { tab.click(full_name) }
+  tab.type(kind, what)
+  tab.type("How many", count)
+  tab.click("Add sighting")
+}
+
+pub fn lines_for(tab: BrowserTab, name: Str) -> List<Text> {
+  go_to(tab, "Return")
+  tab.texts(css(".species tbody tr")).filter(line => line.contains(name))
+}

@@ -1,0 +1,77 @@
+// Correcting what a write-in is.
+import test_tabs { BrowserTab, css }
+import ../rules/birds { Bird }
+import ../rules/helpers as rule_helpers { count_with, see }
+import ./helpers { add_sighting, kind, lines_for, newest_sighting, open_count, open_step, totals }
+
+with test_tabs
+
+const notice = css("dialog .kind-change")
+
+fn open_with_fox_sparrows() -> BrowserTab {
+  var book = count_with([[:dunes]])
+  see(edit book, 1, 4, :unidentified(:sparrow))
+  see(edit book, 1, 1, :species(:write_in("Fox Sparrow", :bird)))
+  see(edit book, 1, 2, :subspecies(:write_in("Fox Sparrow", :bird), "Sooty Fox Sparrow"))
+  open_count(book)
+}
+
+test "a write-in that two parties saw is corrected for both, and one Undo takes it back" {
+  tab = open_step("Sightings")
+  tab.type("Bird", "Pink-sided Junco")
+  tab.click("Write in “Pink-sided Junco”")
+  tab.type(kind, "A species of sparrow")
+  tab.type("What was seen", "Pink flanks")
+  tab.type("How many", "1")
+  tab.click("Add sighting")
+  tab.click("Village party")
+  add_sighting(tab, "2", "Pink-sided Junco")
+  expect totals(tab)[..2] == ["21", "1,509"]
+
+  tab.click("Edit 2 Pink-sided Junco")
+  expect tab.value(kind) == "Unidentified sparrow" and tab.count(notice) == 0
+  tab.type(kind, "A subspecies of Dark-eyed Junco")
+  expect tab.texts(notice) == ["2 sightings will change, counting every party's."]
+  tab.click("Save sighting")
+  expect totals(tab)[..2] == ["20", "1,509"]
+  expect newest_sighting(tab) == "Pink-sided Junco Unconfirmed 2"
+  tab.click("Ridge party")
+  expect newest_sighting(tab) == "Pink-sided Junco Described 1"
+  tab.click("Undo")
+  expect totals(tab)[..2] == ["21", "1,509"]
+}
+
+test "Smew that turn out to be ducks leave a flock of gulls together" {
+  smew = Bird.species(:write_in("Smew", :gull))
+  var book = count_with([[:dunes], [:dunes], [:dunes]])
+  (six, eight) = (see(edit book, 1, 6, smew), see(edit book, 2, 8, smew))
+  gulls = see(edit book, 3, 10, :unidentified(:gull))
+  expect book.join(six, eight) and book.join(six, gulls)
+  tab = open_count(book)
+  expect totals(tab)[..2] == ["1", "10"]
+
+  tab.click("Edit 6 Smew")
+  tab.type(kind, "A species of duck")
+  tab.click("Save sighting")
+  expect totals(tab)[..2] == ["2", "18"] and tab.is_visible("Shared")
+  tab.click("Party 3")
+  expect not tab.is_visible("Shared")
+  expect lines_for(tab, "Smew") == ["1 Smew Unconfirmed 14 6 8 0.67"]
+}
+
+test "a written-in species takes its subspecies with it, and can't be one of itself" {
+  tab = open_with_fox_sparrows()
+  expect totals(tab)[..2] == ["2", "7"]
+  tab.click("Edit 1 Fox Sparrow")
+  offered = tab.texts(css("dialog option"))
+  expect offered.has("A subspecies of Song Sparrow")
+    and not offered.has("A subspecies of Fox Sparrow")
+
+  tab.type(kind, "A species of sparrow")
+  expect tab.texts(notice) == [
+    "2 sightings will change, counting every party's: 1 of Fox Sparrow and 1 of its subspecies.",
+  ]
+  tab.click("Save sighting")
+  expect totals(tab)[..2] == ["1", "7"]
+  expect lines_for(tab, "Sooty")[0].contains("Counts as Fox Sparrow")
+}
