@@ -1,11 +1,13 @@
 // Everything that the area leader has entered. The return is worked out from this alone.
 import json { Json }
 import time { Date }
-import ./one_name { as_known, fits_among, is_well_named, names_clash }
+import ./birds { Bird }
+import ./one_name { as_known, fits_among, is_kind_change, is_well_named, names_clash }
 import ./parties { Party, PartyId }
 import ./seasons { Season, season_of }
 import ./sightings { Details, FlockId, Note, Sighting, SightingId }
 
+part kind_change
 part saved_count
 
 pub type Notebook {
@@ -140,10 +142,20 @@ pub fn Notebook.add_sighting(edit self, party: PartyId, note: Note) -> SightingI
 pub fn Notebook.correct(edit self, was: Sighting, note: Note) -> Bool {
   claim result == any seen in old @sightings { seen == Sighting { ..was, flock: seen.flock } }
   claim only_sightings_differ(old self, self)
-  claim if result {
-    is_corrected(old @sightings, @sightings, was.id, note)
-  } else {
-    @sightings == old @sightings
+  claim if not result { @sightings == old @sightings }
+
+  spec is_for_all = is_kind_change(was.note.bird, note.bird, old @sightings)
+  claim if result and not is_for_all { is_corrected(old @sightings, @sightings, was.id, note) }
+
+  // Another kind is for every sighting of the name. The others keep all else that was noted.
+  claim if result and is_for_all {
+    flocks_follow_kind(old @sightings, @sightings, was.note.bird)
+      and every i, seen in old @sightings {
+        now = @sightings[i]
+        kept = if seen.id == was.id { note } else { seen.note }
+        now == Sighting { ..seen, flock: now.flock, note: Note { ..kept, bird: now.note.bird } }
+          and follows_kind(seen.note.bird, now.note.bird, was.note.bird, note.bird)
+      }
   }
 
   if not @sightings.any(seen => seen == Sighting { ..was, flock: seen.flock }) { return false }

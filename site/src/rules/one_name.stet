@@ -3,7 +3,7 @@ import ./birds { Bird }
 import ./naming { checklist_keys, known_birds, name_key, named }
 import ./sightings { Sighting }
 import ./species_count { counted_as }
-import ./write_ins { is_uncertain }
+import ./write_ins { is_uncertain, parent_of }
 
 // Whether a bird's name, and its species' name, are either the checklist's or plainly new.
 pub fn is_well_named(bird: Bird) -> Bool { is_proper(bird) and is_proper(counted_as(bird)) }
@@ -33,6 +33,15 @@ pub fn fits_among(bird: Bird, others: [Sighting]) -> Bool {
     or (is_well_named(bird)
       and not names_clash(bird, bird)
       and others.all(other => not names_clash(bird, other.note.bird)))
+}
+
+// Whether correcting `from` to `to` keeps a write-in's name and makes it another kind of bird. It
+// can't be a subspecies of itself, or of a species that these sightings have as something else.
+pub fn is_kind_change(from: Bird, to: Bird, sightings: [Sighting]) -> Bool {
+  are_namesakes(from, to)
+    and parent_of(from) != parent_of(to)
+    and fits_among(to, [])
+    and fits_among(parent_of(to), sightings)
 }
 
 // Returns the bird to record beside these sightings. If its name is taken, that's the bird that has
