@@ -11,7 +11,7 @@ It runs in the browser with no server. It's written in Stet, whose pages are exp
 
 ## Open questions
 
-- **Should a write-in's kind be correctable for all its sightings at once?** Once two sightings have the name, the menu isn't offered, so a subspecies that was taken for a species stays one until all but one of them are removed.
+- **When a flock's Fox Sparrows and Sooty Fox Sparrows become two subspecies, should one of them stay with its unidentified sparrows?** Either could have been those birds, so both leave, and all three count until the leader joins a pair again.
 - **Should pasted notes hand back more lines?** "200 snows" is read by its code as Snowy Owls, "mallard 0840" as 840 birds, and "2 salt marsh sparrow" as unidentified sparrows at the Salt Marsh. Each reading is shown before it's added. Handing these back would also turn away some that are right.
 
 ## Using it
@@ -37,6 +37,9 @@ Typing that hasn't been added or saved lasts only as long as the page, so the br
 - **One name is one bird.** A name on the checklist or already in the count is that bird, and "gull species" is an unidentified gull. Case, punctuation and plurals don't make a name different.
 - **A name that doubts itself is refused,** as "alcid sp." and "Smew?" are. Any other new name can be written in. It's then rare, and unconfirmed until it's described.
 - **The leader says what a new write-in is.** The menu starts with nothing chosen, whatever the name, and the sighting isn't added or saved until she chooses. Retyping the name takes her choice back. A name that's already in the count needs no choice, even if only the sighting that's being corrected has it.
+- **A write-in's kind is corrected for all its sightings at once.** While its name is left as it is, editing any of them shows the menu, set to what the bird is now. Saving another choice changes every sighting of that name, in all parties, and the dialog first says how many. One Undo takes it back. Typing another name corrects that one sighting alone.
+- **A written-in species takes its subspecies with it,** so they stay one species. It can't be made a subspecies of itself. If it stops being a species while a new subspecies of it is half entered, that one needs a new choice.
+- **A change of kind keeps flocks together where it can.** Two sightings stay one flock if neither changed, or if both did and their names still agree. A changed one leaves a flock that has any name that no longer agrees with it.
 - **A name that only looks vague is questioned,** as "large gull", "female Mallard" and "Black Scoter" are. The form says that it may not name one species, and adds nothing until the leader ticks **It's the bird's full name**. Her answer is for that name alone, and retyping takes it back. A name that's already in the count isn't questioned again. The same goes for correcting a sighting.
 - **The leader has the last word.** The page goes by lists of words, so it may question a real name, or miss a vague one or a synonym.
 - **A saved count that has two birds of one name is mended as it's read,** without a notice, since refusing it would lose the day's work. A write-in with a checklist name becomes that bird, and one with an earlier write-in's name becomes the earlier one. One that doubts itself becomes what it was said to be a kind of, so "Smew?" is an unidentified duck. A sighting leaves its flock if its new name no longer agrees.
@@ -54,20 +57,21 @@ These are proved for every input, in site/src/rules and site/src/return_rows.ste
 
 **Entering a name**
 
-- The form takes a name that it finds on the checklist or in the count as that bird, and doesn't question it. Nor does it question the name that a sighting already has.
+- The form takes a name that it finds on the checklist or in the count as that bird, and doesn't question it. Only choosing another kind for the write-in that's being corrected makes it a different bird, of that kind and the same name. Nor does it question the name that a sighting already has.
 - It accepts any other name that doesn't doubt itself, as it was typed, once the menu says what kind of bird it is and, if it's questioned, the leader has said that it's the full name. It makes no new bird of a name that doubts itself.
 - It accepts a new write-in only as the kind that was chosen. It's only tested that the menu alone makes that choice.
 - It never accepts a questioned name without her word for exactly that name, and every new name that looks vague needs that word. It's only tested that the tick alone gives her word, and that typing takes it back.
-- The menu of kinds has every bird that the form knows, the one that's chosen, and the species of a subspecies that's being corrected.
+- The menu of kinds has every bird that the form knows, the one that's chosen, and the species of a subspecies that's being corrected, but never the bird that's being corrected.
 - The form hands on the number, time, place and description that were entered, and a party's hours and stops.
 
 **Flocks and edits**
 
 - Joining two sightings puts all of both their flocks in one, leaves every other flock as it was, and changes nobody's notes. It's refused exactly when a sighting is gone, or some two of them fail the test for being joined.
 - Any two sightings in a flock pass that test, whatever is edited later. So a flock never has two sightings by one party, two species, or both ducks and gulls. A saved count or a file is checked for this as it's read.
-- Adding, correcting, describing, splitting off or removing a sighting changes no other. A corrected one stays in its flock exactly when its name still agrees with the rest.
+- Adding, correcting, describing, splitting off or removing a sighting changes no other, unless it's a write-in's kind that's corrected. A corrected one stays in its flock exactly when its name still agrees with the rest.
+- Correcting a kind makes every sighting of that name the new bird, keeps its subspecies in one species with it, and changes no other bird. No sighting is lost, and the others keep their party, number, time, place and description. Flocks stay or part exactly as the rule above says, and none are joined. It's only tested that each choice in the menu is taken for such a correction, and that the dialog's number is right.
 - Correcting a sighting, or changing or removing a party, is refused exactly when that has gone or has changed since it was seen, and then changes nothing. A change of flock doesn't count. It's only tested that each dialog remembers what it saw when it opened.
-- No edit loses a sighting or changes its birds, other than correcting it or removing it or its party. None moves it to another flock, other than joining, splitting off or correcting. Undo and opening a file replace the whole count, and aren't covered.
+- No edit loses a sighting or changes its birds, other than correcting it or its kind, or removing it or its party. None moves it to another flock, other than joining, splitting off or correcting. Undo and opening a file replace the whole count, and aren't covered.
 - Reading a saved count keeps every sighting, with its party, number and description, and every checklist bird. A count whose names keep the rules is left as it is.
 - A flock adds exactly the highest count made of it, and its most exact name gets its birds first. No sighting adds more birds than were written down.
 - Two sightings are suggested only if all of this holds, and whenever it does, one pair from their two flocks is. Their parties have stops within 1.5 km. Their flocks could be joined, and weren't decided to be different. Neither count is over twice the other, and they were within 30 minutes and 2.5 km, as far as that was noted. It takes 5 birds, or 20 if a time is missing, unless the bird is rare. Both count until the leader decides.

@@ -10,22 +10,24 @@ with Intl = messages.English {}
 
 // The model knows a name as the kinds that it might be, with one letter for each. The capitals are
 // species that nobody here names. `usual` is the most that one sighting holds in winter.
-table Name | title: Str                 | kinds: Str | species: Str | usual: Int {
-  mallard  | "Mallard"                  | "m"        | "m"          | 200
-  scaup    | "Unidentified scaup"       | "S"        | "S"          | 400
-  duck     | "Unidentified duck"        | "mSD"      | "mSD"        | 400
-  herring  | "Herring Gull"             | "h"        | "h"          | 500
-  iceland  | "Iceland Gull"             | "kt"       | "i"          | 3
-  kumliens | "Iceland Gull (Kumlien's)" | "k"        | "i"          | 3
-  thayers  | "Iceland Gull (Thayer's)"  | "t"        | "i"          | 0
-  ivory    | "Ivory Gull"               | "v"        | "v"          | 0
-  gull     | "Unidentified gull"        | "hktvG"    | "hivG"       | 500
-  bird     | "Unidentified bird"        | "mSDhktvG" | "mSDhivG"    | 1000
+table Name | title: Str                 | kinds: Str  | species: Str | usual: Int {
+  mallard  | "Mallard"                  | "m"         | "m"          | 200
+  scaup    | "Unidentified scaup"       | "S"         | "S"          | 400
+  as_duck  | "Ivory Gull"               | "e"         | "e"          | 0
+  duck     | "Unidentified duck"        | "mSeD"      | "mSeD"       | 400
+  herring  | "Herring Gull"             | "h"         | "h"          | 500
+  iceland  | "Iceland Gull"             | "kt"        | "i"          | 3
+  kumliens | "Iceland Gull (Kumlien's)" | "k"         | "i"          | 3
+  thayers  | "Iceland Gull (Thayer's)"  | "t"         | "i"          | 0
+  ivory    | "Ivory Gull"               | "v"         | "v"          | 0
+  gull     | "Unidentified gull"        | "hktvG"     | "hivG"       | 500
+  bird     | "Unidentified bird"        | "mSeDhktvG" | "mSeDhivG"   | 1000
 }
 
 table bird_of(name: Name) -> Bird {
   :mallard  => listed(:mallard)
   :scaup    => :unidentified(:scaup)
+  :as_duck  => :species(:write_in("Ivory Gull", :duck))
   :duck     => :unidentified(:duck)
   :herring  => listed(:herring_gull)
   :iceland  => listed(:iceland_gull)
@@ -44,6 +46,7 @@ data Written { party: PartyNumber, name: Name, count: Birds }
 type Edit =
   | add(Written)
   | correct(Pick, Name, Birds)
+  | change_kind(Pick)
   | describe(Pick)
   | remove(Pick)
   | join(Pick, Pick)
@@ -67,12 +70,32 @@ fn is_unconfirmed(entry: Entry) -> Bool {
   entry.count > entry.name.usual and not entry.is_described
 }
 
+// A name that's already in the count is the bird that has it.
+fn name_beside(name: Name, others: [Entry]) -> Name {
+  others.first_where(other => other.name.title == name.title)?.name else name
+}
+
+// Every sighting of the name changes. They leave together any flock that they no longer agree with.
+fn change_all(edit model: List<Entry>, from: Name, to: Name, fresh: Int) {
+  before = copy model
+  for edit entry in model {
+    if entry.name != from { continue }
+    entry.name = to
+    if before.any(
+      mate => mate.flock == entry.flock and mate.name != from and not can_share(mate, entry)
+    ) {
+      first = before.find_where(mate => mate.flock == entry.flock) else panic("it's in its flock")
+      entry.flock = -(fresh * 1000 + first)
+    }
+  }
+}
+
 // Makes the edit in both. `fresh` is a flock that the model hasn't used.
 fn apply(change: Edit, edit book: Notebook, edit model: List<Entry>, fresh: Int) {
   if change is :add(Written { party, name, count }) {
     id = book.add_sighting(PartyId(party), Note { bird: bird_of(name), count })
       else panic("the party is there")
-    model.push(Entry { id, party, name, count, flock: fresh })
+    model.push(Entry { id, party, name: name_beside(name, model), count, flock: fresh })
   }
 
   size = model.size
@@ -80,7 +103,19 @@ fn apply(change: Edit, edit book: Notebook, edit model: List<Entry>, fresh: Int)
   match change {
     :add(_) => {}
     :correct(pick, name, count) => {
-      var now = Entry { ..model[pick % size], name, count, is_described: false }
+      before = copy model[pick % size]
+      if name != before.name and name.title == before.name.title {
+        change_all(edit model, before.name, name, fresh)
+      }
+
+      others = model.filter(other => other.id != before.id)
+      var now = Entry {
+        ..model[pick % size],
+        name: name_beside(name, others),
+        count,
+        is_described: false,
+      }
+
       was = book.sighting(now.id) else panic("the model has the same sightings")
       expect book.correct(was, Note { bird: bird_of(name), count })
       if model.any(
@@ -90,6 +125,15 @@ fn apply(change: Edit, edit book: Notebook, edit model: List<Entry>, fresh: Int)
       }
 
       model[pick % size] = now
+    }
+    :change_kind(pick) => {
+      written = model.filter(entry => entry.name is :ivory | :as_duck)
+      if written.is_empty() { return }
+      entry = written[pick % written.size]
+      name = if entry.name == :ivory { Name.as_duck } else { Name.ivory }
+      was = book.sighting(entry.id) else panic("the model has the same sightings")
+      expect book.correct(was, Note { ..was.note, bird: bird_of(name) })
+      change_all(edit model, entry.name, name, fresh)
     }
     :describe(pick) => {
       book.describe(model[pick % size].id, Details {

@@ -5,7 +5,7 @@ import ./birds { Bird }
 import ./naming { named }
 import ./sightings { Count, Details, Note }
 import ./species_count { counted_as, without_repeats }
-import ./write_ins { is_uncertain, looks_vague, parent_of, write_in }
+import ./write_ins { as_kind_of, is_uncertain, looks_vague, parent_of, write_in }
 
 pub data NoteDraft {
   name: Text = "",
@@ -54,26 +54,45 @@ pub fn NoteDraft.can_write_in(self, known: [Bird]) -> Bool {
   not is_uncertain(@name) and named(@name, known) is none
 }
 
+// Whether this is a correction of a write-in that keeps its name, which other sightings have too.
+fn NoteDraft.keeps_shared_write_in(self, known: [Bird]) -> Bool {
+  @recorded_as is some(bird) and not bird.is_on_checklist() and named(@name, known) == bird
+}
+
 // Whether the form shows the menu of kinds.
 pub fn NoteDraft.offers_kinds(self, known: [Bird]) -> Bool {
-  @can_write_in(known) and (@is_writing_in or @has_recorded_name())
+  @keeps_shared_write_in(known)
+    or (@can_write_in(known) and (@is_writing_in or @has_recorded_name()))
 }
 
 // What that menu is set to. A name that the sighting already has needs no choice.
-pub fn NoteDraft.kind(self) -> Bird? { @kind_of else @recorded_namesake().map(parent_of) }
+pub fn NoteDraft.kind(self, known: [Bird]) -> Bird? {
+  chosen = @kind_of else return @recorded_namesake().map(parent_of)
+
+  // The species that she chose may have been corrected since, and may no longer be a species.
+  :species(:write_in(title, _)) = chosen else return chosen
+  now = named(title, known) else chosen
+  if now is :species(_) { now } else { none }
+}
 
 // The birds that she can say a write-in is a kind of.
 pub fn NoteDraft.kinds(self, known: [Bird]) -> List<Bird> {
-  claim every bird in known { result.has(bird) }
+  // No bird can be a subspecies of itself.
+  spec itself = @recorded_namesake()
+  claim every bird in result { bird != itself }
+  claim every bird in known { result.has(bird) or bird == itself }
 
   // These two may be write-ins that no other sighting has.
-  claim if @kind_of is some(chosen) { result.has(chosen) }
-  claim if @recorded_as is some(:subspecies(species, _)) { result.has(:species(species)) }
+  claim if @kind(known) is some(chosen) { result.has(chosen) or chosen == itself }
+  claim if @recorded_as is some(:subspecies(species, _)) {
+    result.has(:species(species)) or Bird.species(species) == itself
+  }
 
   var found: List<Bird> = copy known
   if @recorded_as is some(bird) { found.push(parent_of(bird)) }
-  if @kind_of is some(chosen) { found.push(chosen) }
-  without_repeats(found)
+  if @kind(known) is some(chosen) { found.push(chosen) }
+  namesake = @recorded_namesake()
+  without_repeats(found.filter(bird => bird != namesake))
 }
 
 // Whether the name can only be written in on the leader's word.
@@ -95,32 +114,44 @@ fn NoteDraft.recorded_namesake(self) -> Bird? {
 pub fn NoteDraft.has_leaders_word(self) -> Bool { @full_name == @name }
 
 pub fn NoteDraft.bird(self, known: [Bird]) -> Bird? {
-  // A name that a bird already has is that bird, whatever the leader answers.
-  claim if named(@name, known) is some(bird) { result == bird }
+  // A name that a bird already has is that bird, unless she chooses another kind for the write-in
+  // that she's correcting.
+  claim if named(@name, known) is some(bird) {
+    if bird != @recorded_as or bird.is_on_checklist() or @kind_of is none {
+      result == bird
+    } else if @kind(known) is some(chosen) {
+      result is some(now) and now.title() == bird.title() and parent_of(now) == counted_as(chosen)
+    }
+  }
 
   // A questioned name is never written in without her word for just that name.
   claim if @is_questioned(known) and @full_name != @name { result is none }
 
   // No name that doubts itself gets into the count, and no vague one gets in unasked.
-  claim if result is some(bird) and not known.has(bird) {
+  claim if result is some(bird) and not known.any(other => other.title() == bird.title()) {
     not is_uncertain(@name)
       and (not looks_vague(@name) or @full_name == @name or @has_recorded_name())
   }
 
   // A new write-in is only ever the kind that she chose for it.
   claim if named(@name, known) is none and not @has_recorded_name() and result is some(bird) {
-    @kind_of is some(chosen) and parent_of(bird) == counted_as(chosen)
+    @kind_of is some(chosen)
+      and (parent_of(bird) == counted_as(chosen) or named(chosen.title(), known) == parent_of(bird))
   }
 
   // Any other name is written in as it was typed, once the menu says what it's a kind of.
   claim if @can_write_in(known)
-      and (@kind_of is not none or @has_recorded_name())
+      and @kind(known) is not none
       and (@full_name == @name or not @is_questioned(known)) {
     result is some(bird) and bird.title() == @name.trim()
   }
 
-  if named(@name, known) is some(bird) { return bird }
-  kind_of = try @kind()
+  if named(@name, known) is some(bird) {
+    if @kind_of is none or not @keeps_shared_write_in(known) { return bird }
+    return as_kind_of(bird.title(), try @kind(known))
+  }
+
+  kind_of = try @kind(known)
   if not @has_leaders_word() and @is_questioned(known) { return none }
   write_in(@name, kind_of)
 }

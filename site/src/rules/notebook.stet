@@ -44,11 +44,11 @@ pub type Notebook {
   }
   // A sighting is only ever lost by removing it or its party, and its birds only change when it's
   // corrected. These two claims also cover any method that's added later.
-  claim every method except [remove_party, remove_sighting, correct, change_note] {
+  claim every method except [remove_party, remove_sighting, correct, change_note, change_kind] {
     keeps_the_birds(old @sightings, @sightings)
   }
   // Which sightings are one flock only changes by the leader's decision, or by a correction.
-  claim every method except [join, leave_flock, correct, change_note] {
+  claim every method except [join, leave_flock, correct, change_note, change_kind] {
     keeps_the_flocks(old @sightings, @sightings)
   }
 
@@ -159,6 +159,13 @@ pub fn Notebook.correct(edit self, was: Sighting, note: Note) -> Bool {
   }
 
   if not @sightings.any(seen => seen == Sighting { ..was, flock: seen.flock }) { return false }
+  if is_kind_change(was.note.bird, note.bird, @sightings) {
+    @change_kind(was.note.bird, note.bird)
+    at = @sightings.find_where(seen => seen.id == was.id) else panic("no sighting is lost")
+    @sightings[at].note = note
+    return true
+  }
+
   @change_note(was.id, note)
 }
 

@@ -40,7 +40,6 @@ fn is_among(word: Str, words: [Text]) -> Bool {
   words.any(other => is_or_is_plural_of(word, other))
 }
 
-// A kind of a group is a new species, and a kind of a species is a subspecies.
 pub fn write_in(name: Str, kind_of: Bird) -> Bird? {
   // No bird is lost for its name, unless that name doubts itself.
   claim if not is_uncertain(name) { result is some(bird) and bird.title() == name.trim() }
@@ -54,9 +53,14 @@ pub fn write_in(name: Str, kind_of: Bird) -> Bird? {
   }
 
   if is_uncertain(name) { return none }
+  as_kind_of(name.trim(), kind_of)
+}
+
+// A kind of a group is a new species, and a kind of a species is a subspecies.
+pub fn as_kind_of(title: Str, kind_of: Bird) -> Bird {
   match kind_of {
-    :unidentified(group) => Bird.species(:write_in(name.trim(), group))
-    :species(species) | :subspecies(species, _) => Bird.subspecies(species, name.trim())
+    :unidentified(group) => :species(:write_in(title, group))
+    :species(species) | :subspecies(species, _) => :subspecies(species, title)
   }
 }
 

@@ -59,7 +59,7 @@ pub view BirdField(id: HtmlName, edit draft: NoteDraft, known: [Bird], on.pick) 
   }
   if @draft.offers_kinds(known) {
     <KindSelect
-      parent={@draft.kind()}
+      parent={@draft.kind(known)}
       kinds={@draft.kinds(known)}
       on.change={@draft.kind_of = value}
     />

@@ -1,7 +1,9 @@
 import widgets/dialog
 import ../count
+import ../rules/birds { Bird }
 import ../rules/naming { known_birds }
 import ../rules/note_draft { NoteDraft }
+import ../rules/one_name { is_kind_change }
 import ../rules/parties { Party }
 import ../rules/sightings { Sighting }
 import ../typing
@@ -24,6 +26,7 @@ pub view AddSighting(party: Party) {
   live known = known_birds(count.book.sightings)
 
   fn add() {
+    count.catch_up()
     @has_tried = true
     note = @entry.to_note(@known) else return
     id = party.id
@@ -65,6 +68,7 @@ pub view EditSighting(seen: Sighting, party: Party, on.close) {
   }
 
   fn save() {
+    count.catch_up()
     @has_tried = true
     note = @draft.to_note(@known) else return
     was = seen
@@ -76,6 +80,12 @@ pub view EditSighting(seen: Sighting, party: Party, on.close) {
     <form on.submit={save()}>
       <h2>"Edit sighting"</h2>
       <NoteFields id="edited-bird" party={party} known={@known} draft={edit @draft}/>
+      <div aria-live="polite">
+        if @draft.bird(@known) is some(bird)
+            and is_kind_change(seen.note.bird, bird, count.book.sightings) {
+          <KindChange write_in={seen.note.bird}/>
+        }
+      </div>
       if @has_tried and @draft.problem(@known) is some(message) {
         <p class="danger" role="alert">{message}</p>
       }
@@ -90,4 +100,17 @@ pub view EditSighting(seen: Sighting, party: Party, on.close) {
       </footer>
     </form>
   </dialog.AlertDialog>
+}
+
+view KindChange(write_in: Bird) {
+  changed = count.book.sightings_under(write_in)
+  own = changed.count(seen => seen.note.bird == write_in)
+
+  <p class="warning kind-change">
+    "{changed.size.with_noun("sighting", "sightings")} will change, counting every party's"
+    if own < changed.size {
+      ": {own} of {write_in.title()} and {changed.size - own} of its subspecies"
+    }
+    "."
+  </p>
 }

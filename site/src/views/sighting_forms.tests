@@ -1,4 +1,5 @@
 // Correcting what a write-in is.
+import json
 import test_tabs { BrowserTab, css }
 import ../rules/birds { Bird }
 import ../rules/helpers as rule_helpers { count_with, see }
@@ -56,7 +57,7 @@ test "Smew that turn out to be ducks leave a flock of gulls together" {
   expect totals(tab)[..2] == ["2", "18"] and tab.is_visible("Shared")
   tab.click("Party 3")
   expect not tab.is_visible("Shared")
-  expect lines_for(tab, "Smew") == ["1 Smew Unconfirmed 14 6 8 0.67"]
+  expect lines_for(tab, "Smew") == ["1 Smew Unconfirmed 14 −6 8 0.67"]
 }
 
 test "a written-in species takes its subspecies with it, and can't be one of itself" {
@@ -74,4 +75,56 @@ test "a written-in species takes its subspecies with it, and can't be one of its
   tab.click("Save sighting")
   expect totals(tab)[..2] == ["1", "7"]
   expect lines_for(tab, "Sooty")[0].contains("Counts as Fox Sparrow")
+}
+
+test "typing another name corrects that sighting alone, and its own name brings the menu back" {
+  tab = open_with_fox_sparrows()
+  add_sighting(tab, "3", "Fox Sparrow")
+  tab.click("Edit 1 Fox Sparrow")
+  tab.type(kind, "A species of sparrow")
+  tab.type(css("#edited-bird"), "fox sparrows")
+  expect tab.value(kind) == "Unidentified bird" and tab.count(notice) == 0
+  tab.type(css("#edited-bird"), "Mallard")
+  expect not tab.is_visible(kind) and tab.count(notice) == 0
+  tab.press("enter")
+  tab.click("Save sighting")
+  expect totals(tab)[..2] == ["3", "10"] and newest_sighting(tab) == "Fox Sparrow Unconfirmed 3"
+}
+
+fn start_a_red_fox_sparrow(tab: BrowserTab) {
+  tab.type("Bird", "Red Fox Sparrow")
+  tab.click("Write in “Red Fox Sparrow”")
+  tab.type(kind, "A subspecies of Fox Sparrow")
+  tab.type("How many", "5")
+}
+
+fn correct_fox_sparrow(tab: BrowserTab, what: Str) {
+  tab.click("Edit 1 Fox Sparrow")
+  tab.type(css("dialog select:has(option[disabled])"), what)
+  tab.click("Save sighting")
+}
+
+test "a half-written subspecies follows its species to another group" {
+  tab = open_with_fox_sparrows()
+  start_a_red_fox_sparrow(tab)
+  correct_fox_sparrow(tab, "A species of sparrow")
+  expect tab.value(kind) == "Fox Sparrow"
+  expect tab.texts(css("option")).count(it => it == "A subspecies of Fox Sparrow") == 1
+  tab.click("Add sighting")
+  expect totals(tab)[..2] == ["1", "12"] and newest_sighting(tab) == "Red Fox Sparrow Unconfirmed 5"
+}
+
+test "but needs a new choice if that's no longer a species, even by a save that the tab missed" {
+  tab = open_with_fox_sparrows()
+  start_a_red_fox_sparrow(tab)
+  if each(true, false) {
+    correct_fox_sparrow(tab, "A subspecies of Song Sparrow")
+  } else {
+    var book = count_with([[:dunes]])
+    see(edit book, 1, 7, :subspecies(:listed(:song_sparrow), "Fox Sparrow"))
+    tab.store(:unsent, "bird-count", json.encode(book), is_heard: false)
+  }
+
+  tab.click("Add sighting")
+  expect totals(tab)[..2] == ["1", "7"] and tab.value(kind) == ""
 }

@@ -1,0 +1,69 @@
+import json
+import ./birds { on_checklist }
+import ./helpers { count_with, see }
+import ./naming { known_birds }
+import ./notebook { Notebook }
+
+const fox = Bird.species(:write_in("Fox Sparrow", :sparrow))
+const sooty = Bird.subspecies(:write_in("Fox Sparrow", :sparrow), "Sooty Fox Sparrow")
+
+// Five parties share a flock, as far as the names agree. Each sighting's number is its party's.
+fn one_flock_of(birds: [Bird]) -> Notebook {
+  var book = count_with(List.filled(5, [:dunes]))
+  for i, bird in birds {
+    id = see(edit book, i + 1, i + 1, bird)
+    _ = book.join(book.sightings[0].id, id)
+  }
+
+  book
+}
+
+// Does what the dialog does, for the sighting at this position.
+fn choose(edit book: Notebook, at: Int, kind_of: Bird) {
+  was = copy book.sightings[at]
+  draft = NoteDraft { ..NoteDraft.from(was.note), kind_of }
+  expect book.correct(was, draft.to_note(known_beside(book, at)) else panic("it was refused"))
+}
+
+fn known_beside(book: Notebook, at: Int) -> List<Bird> {
+  known_birds(book.sightings.filter(other => other.id != book.sightings[at].id))
+}
+
+test "each kind that the menu offers becomes the kind of every sighting of that name" {
+  smew = Bird.species(:write_in("Smew", :duck))
+  before = one_flock_of(each([fox], [sooty], [fox, fox, smew], [fox, sooty, sooty, smew]))
+  for at, seen in before.sightings {
+    (bird, known) = (seen.note.bird, known_beside(before, at))
+    draft = NoteDraft.from(seen.note)
+    expect draft.offers_kinds(known) and draft.kind(known) == parent_of(bird)
+
+    // That's every written-in species, and a sample of the checklist.
+    for i, kind in draft.kinds(known) {
+      if kind is :subspecies(_, _) or (i < on_checklist.size and i % 9 != 0) { continue }
+      var book = copy before
+      choose(edit book, at, kind)
+      for j, now in book.sightings {
+        was = before.sightings[j].note
+        expect now.note.title() == was.title()
+        if was.bird == bird { expect parent_of(now.note.bird) == kind }
+        if counted_as(was.bird) == bird {
+          expect counted_as(now.note.bird) == counted_as(book.sightings[at].note.bird)
+        }
+      }
+
+      expect json.try_decode<Notebook>(json.encode(book)) == book
+    }
+  }
+}
+
+test "a flock comes apart only as far as its names no longer agree" {
+  (kind, flocks) = each(
+    (Bird.unidentified(:sparrow), "11111"),
+    (Bird.unidentified(:finch), "11115"),
+    // As two subspecies, the Fox Sparrows and the Sooty ones can't be the same birds.
+    (Bird.species(:listed(:song_sparrow)), "11335"),
+  )
+  var book = one_flock_of([fox, fox, sooty, sooty, :unidentified(:sparrow)])
+  choose(edit book, 1, kind)
+  expect book.sightings.map(seen => "{book.members(seen.flock)[0].note.count}").join("") == flocks
+}
