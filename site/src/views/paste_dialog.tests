@@ -50,3 +50,16 @@ test "however the dialog is left, its lines are there for that party and no othe
   tab.click("Paste notes…")
   expect tab.value(box) == "1 Smew"
 }
+
+test "a code's plural and a number that begins with 0 are handed back" {
+  tab = open_step("Sightings")
+  tab.click("Paste notes…")
+  tab.type(box, "200 snows\nmallard 0840\n1 SNOW\n6 bcch\n12 mallards 08:40")
+  expect tab.texts(css(".reading li")) == [
+    "Can't read “200 snows”",
+    "Can't read “mallard 0840”",
+    "1 Snowy Owl no time or place Unconfirmed",
+    "6 Black-capped Chickadee no time or place",
+    "12 Mallard 8:40 AM",
+  ]
+}
