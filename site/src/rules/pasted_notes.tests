@@ -1,5 +1,6 @@
 import ./birds { listed, on_checklist }
-import ./helpers { at, walking }
+import ./checklist { Listed }
+import ./helpers { at, plural_of, walking }
 
 fn reading_of(line: Str) -> Note? {
   read_line(line, Party { ..walking(1, [:dunes]), finish: at(14, 0) }, on_checklist)
@@ -48,3 +49,36 @@ test "no line is lost" (text: Text) {
   reading = read_notes(text, walking(1, [:dunes]), [listed(:mallard)])
   expect reading.notes.size + reading.unread.size == text.lines().count(line => not line.is_blank())
 }
+
+test "each species is read by its code in any case and by its name's plural, and by no longer code" {
+  for species in Listed.all {
+    (code, lower) = ("{species.code}", species.code.lower_ascii())
+    for name in [code, lower, "{code[..1]}{lower[1..]}", plural_of(species.title)] {
+      expect reading_of("2 {name}")?.bird == listed(species)
+    }
+
+    for ending in ["s", "S", "es", "'s", "’s", "s.", " s", "(s)"] {
+      expect reading_of("2 {code}{ending}") is none and reading_of("{lower}{ending} 2") is none
+    }
+  }
+}
+
+type Digits = List<u8> where it.size <= 7
+
+test "a count is read just when it's written as the page would, with or without commas" (
+  typed: Digits,
+) {
+  word = typed.map(it => ["0", "0", "1", "8", ","][it % 5]).join("") + "4"
+  number = word.replace(",", "").to_int() else panic("it has only digits")
+  is_plain = word == "{number}" or word == number.with_commas()
+  expect reading_of("mallard {word}")?.count == if is_plain { Count.of(number) } else { none }
+}
+
+test "the page can't know that a plain number was a time, or that a place was part of a name" {
+  expect reading_of("mallard 1030") == Note { bird: listed(:mallard), count: 1030 }
+  expect reading_of("2 salt marsh sparrow")
+    == Note { bird: :unidentified(:sparrow), count: 2, place: :salt_marsh }
+}
+
+// Only pasted notes refuse this. The Bird field shows her what it found.
+expect named("snows", on_checklist) == listed(:snowy_owl)
