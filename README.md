@@ -12,7 +12,6 @@ It runs in the browser with no server. It's written in Stet, whose pages are exp
 ## Open questions
 
 - **When a flock's Fox Sparrows and Sooty Fox Sparrows become two subspecies, should one of them stay with its unidentified sparrows?** Either could have been those birds, so both leave, and all three count until the leader joins a pair again.
-- **Should pasted notes hand back more lines?** "200 snows" is read by its code as Snowy Owls, "mallard 0840" as 840 birds, and "2 salt marsh sparrow" as unidentified sparrows at the Salt Marsh. Each reading is shown before it's added. Handing these back would also turn away some that are right.
 
 ## Using it
 
@@ -42,6 +41,7 @@ Typing that hasn't been added or saved lasts only as long as the page, so the br
 - **A change of kind keeps flocks together where it can.** Two sightings stay one flock if neither changed, or if both did and their names still agree. A changed one leaves a flock that has any name that no longer agrees with it.
 - **A name that only looks vague is questioned,** as "large gull", "female Mallard" and "Black Scoter" are. The form says that it may not name one species, and adds nothing until the leader ticks **It's the bird's full name**. Her answer is for that name alone, and retyping takes it back. A name that's already in the count isn't questioned again. The same goes for correcting a sighting.
 - **The leader has the last word.** The page goes by lists of words, so it may question a real name, or miss a vague one or a synonym.
+- **In pasted notes, a code takes no plural, and a number that begins with 0 is never a count.** So "200 snows" and "mallard 0840" are handed back. A code reads in any case, and so does the plural of a name. The page can't know that "mallard 1030" meant a time, or that "2 salt marsh sparrow" named a species. It reads those as 1,030 Mallards, and as 2 unidentified sparrows at the Salt Marsh, and shows each reading before it's added.
 - **A saved count that has two birds of one name is mended as it's read,** without a notice, since refusing it would lose the day's work. A write-in with a checklist name becomes that bird, and one with an earlier write-in's name becomes the earlier one. One that doubts itself becomes what it was said to be a kind of, so "Smew?" is an unidentified duck. A sighting leaves its flock if its new name no longer agrees.
 
 ## The rules, and how they're checked

@@ -2,7 +2,7 @@
 import time { TimeOfDay }
 import ./area { Place }
 import ./birds { Bird }
-import ./naming { named }
+import ./naming { is_or_is_plural_of, named, words_of }
 import ./parties { Party }
 import ./sightings { Count, Note }
 
@@ -32,7 +32,7 @@ fn read_line(line: Str, party: Party, known: [Bird]) -> Note? {
   if clocks.size > 1 { return none }
   name = words.filter(word => not is_numeric(word) and word is not "at" | "the" | "x").join(" ")
 
-  var note = Note { bird: try named(name, known), count: try read_count(number), place }
+  var note = Note { bird: try read_bird(name, known), count: try read_count(number), place }
   if clocks is [clock] { note.time = try read_time(clock, party) }
   note
 }
@@ -55,9 +55,18 @@ fn split_up(line: Str) -> List<Text> {
 
 fn is_numeric(word: Str) -> Bool { word.bytes.any(byte => byte.is_digit()) }
 
+// A code takes no plural here, since "snows" are geese and SNOW is an owl.
+fn read_bird(name: Str, known: [Bird]) -> Bird? {
+  bird = try named(name, known)
+  :species(:listed(species)) = bird else return bird
+  (typed, code) = (words_of(name).join(""), species.code.lower_ascii())
+  if typed != code and is_or_is_plural_of(typed, code) { none } else { bird }
+}
+
+// A count is written plainly, so "0840", which may be a time, isn't one.
 fn read_count(word: Str) -> Count? {
   number = try word.replace(",", "").parse_digits(10)
-  if word.has(',') and word != number.with_commas() { return none }
+  if word != "{number}" and word != number.with_commas() { return none }
   Count.of(number)
 }
 
