@@ -43,3 +43,16 @@ test "a file that's damaged, or that breaks a rule, is refused" {
   expect tab.is_visible("That file isn't a count that this page can read.")
   expect tab.is_disabled("Undo")
 }
+
+test "a file that has a date but isn't a count is refused, and a blank count opens" {
+  tab = open_tab("/")
+  open_text(tab, `{"date":"2027-01-02","total":12}`)
+  expect totals(tab)[..2] == ["20", "1,506"]
+  expect tab.is_visible("That file isn't a count that this page can read.")
+
+  other = open_tab("/", browser: "laptop")
+  other.click("start your own")
+  other.click("Save to a file")
+  open_text(tab, other.downloads()[0].text())
+  expect totals(tab) == ["0", "0", "0 h", "–"]
+}
