@@ -56,3 +56,18 @@ test "a file that has a date but isn't a count is refused, and a blank count ope
   open_text(tab, other.downloads()[0].text())
   expect totals(tab) == ["0", "0", "0 h", "–"]
 }
+
+test "a file opens exactly when it has a date, a list of parties and a list of sightings" {
+  date = each(`"date":"2027-01-02",`, "")
+  (parties, sightings) = (each("[]", "", "null", "12"), each("[]", "", "null", "\{}"))
+  var members: Text = date
+  for (name, value) in [("parties", parties), ("sightings", sightings)] {
+    if value != "" { members += "\"{name}\":{value}," }
+  }
+
+  tab = open_tab("/")
+  open_text(tab, "\{{members}\"leader\":\"Ines\"}")
+  is_count = date != "" and parties == "[]" and sightings == "[]"
+  expect totals(tab)[1] == if is_count { "0" } else { "1,506" }
+  expect tab.is_visible("That file isn't a count that this page can read.") == not is_count
+}
