@@ -23,7 +23,7 @@ The first visit opens an example. Choose **start your own** for a blank count.
 4. **Evidence.** Fill in the descriptions that are still missing.
 5. **Return.** Print it, or download it as CSV.
 
-Each change is saved in the browser, and the last 100 can be undone until the page is reloaded or another tab changes the count. A count can also be saved to a file and opened elsewhere.
+Each change is saved in the browser, and the last 100 can be undone until the page is reloaded or another tab changes the count. A count can also be saved to a file and opened elsewhere. A file that lacks the list of parties or the list of sightings is refused, like any other that can't be read.
 
 Typing that hasn't been added or saved lasts only as long as the page, so the browser asks before leaving it. Pasted lines that haven't been added wait in the box, under their party's name. An edit isn't saved if another tab has changed the same party or sighting since its dialog opened, and the dialog says so.
 

@@ -1,6 +1,6 @@
 // Starting a count, and carrying one to or from a file.
 import browser
-import json
+import json { Json }
 import locale
 import time
 import widgets/dialog
@@ -27,10 +27,15 @@ pub fn save_file() {
   Files.download(File([json.encode(count.book)], "bird-count-{count.book.date}.json"))
 }
 
+// A Notebook reads a missing list as an empty one, so any file with a date would pass for a count.
+data RequiredLists is Json { parties: List<Unread>, sightings: List<Unread> }
+data Unread {}
+
 pub action open_file(file: File) {
   skip if running
 
   if await Files.read_text(file) is some(text)
+      and json.try_decode<RequiredLists>(text) is not none
       and json.try_decode<Notebook>(text) is some(book)
       and book.has_ids_to_spare() {
     await replace_count(book)
