@@ -1,4 +1,4 @@
-import test_tabs { css }
+import test_tabs { BrowserTab, css }
 import ./helpers { go_to, open_step, totals }
 
 with test_tabs
@@ -62,4 +62,37 @@ test "a code's plural and a number that begins with 0 are handed back" {
     "6 Black-capped Chickadee no time or place",
     "12 Mallard 8:40 AM",
   ]
+}
+
+fn leave_lines(tab: BrowserTab, party: Str, lines: Str) {
+  go_to(tab, "Sightings")
+  tab.click(party)
+  tab.click("Paste notes…")
+  tab.type(box, lines)
+  tab.click("Close")
+}
+
+fn lines_waiting(tab: BrowserTab, party: Str) -> Text {
+  go_to(tab, "Sightings")
+  tab.click(party)
+  tab.click("Paste notes…")
+  lines = tab.value(box)
+  tab.click("Close")
+  lines
+}
+
+fn rename(tab: BrowserTab, from: Str, to: Str) {
+  go_to(tab, "Parties")
+  tab.click("Edit {from}")
+  tab.type("Party name", to)
+  tab.click("Save party")
+}
+
+test "lines stay with a party that's renamed, and don't go to the next to have its name" {
+  tab = open_step("Sightings")
+  leave_lines(tab, "Marsh party", "5 blu jay")
+  rename(tab, "Marsh party", "Reeds party")
+  rename(tab, "Village party", "Marsh party")
+  expect lines_waiting(tab, "Reeds party") == "5 blu jay"
+  expect lines_waiting(tab, "Marsh party") == ""
 }
