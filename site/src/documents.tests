@@ -1,12 +1,7 @@
-import test_tabs { BrowserTab, css, open_tab }
-import ./views/helpers { open_step, totals }
+import test_tabs { open_tab }
+import ./views/helpers { open_step, open_text, totals }
 
 with test_tabs
-
-fn open_text(tab: BrowserTab, text: Str) {
-  tab.add_file("count.json", "application/json", text.bytes)
-  tab.type(css("input[type=file]"), "count.json")
-}
 
 test "a saved file opens in another browser, with its decisions" {
   tab = open_step("Flocks")

@@ -44,3 +44,8 @@ pub fn lines_for(tab: BrowserTab, name: Str) -> List<Text> {
   go_to(tab, "Return")
   tab.texts(css(".species tbody tr")).filter(line => line.contains(name))
 }
+
+pub fn open_text(tab: BrowserTab, text: Str) {
+  tab.add_file("count.json", "application/json", text.bytes)
+  tab.type(css("input[type=file]"), "count.json")
+}

@@ -1,5 +1,5 @@
-import test_tabs { BrowserTab, css }
-import ./helpers { go_to, open_step, totals }
+import test_tabs { BrowserTab, css, open_tab, role }
+import ./helpers { go_to, open_step, open_text, totals }
 
 with test_tabs
 
@@ -95,4 +95,83 @@ test "lines stay with a party that's renamed, and don't go to the next to have i
   rename(tab, "Village party", "Marsh party")
   expect lines_waiting(tab, "Reeds party") == "5 blu jay"
   expect lines_waiting(tab, "Marsh party") == ""
+}
+
+// What can become of a count's first party. Whatever is added or opened looks just like it.
+type Move = rename | remove | add | undo | start_blank | open_last_years
+
+// A party as the test knows it.
+data Walkers { name: Text, lines: Text = "" }
+
+fn add_party(tab: BrowserTab, name: Str) {
+  tab.click("Add a party")
+  tab.type("Party name", name)
+  tab.type("Set out", "08:00")
+  tab.type("Finished", "10:00")
+  tab.click(role(:checkbox, "Lighthouse"))
+  tab.click("Save party")
+}
+
+// Returns the parties that the count has afterward, or none if the move can't be made.
+fn make(move: Move, tab: BrowserTab, parties: [Walkers], file: Str) -> List<Walkers>? {
+  var after: List<Walkers> = copy parties
+  go_to(tab, "Parties")
+  match move {
+    :rename => {
+      name = (try parties.first()).name
+      after[0].name = "{name} II"
+      rename(tab, name, after[0].name)
+    }
+    :remove => {
+      tab.click("Remove {(try parties.first()).name}")
+      _ = after.remove(0)
+    }
+    :add => {
+      after.push(Walkers { name: "Marsh party" })
+      if parties.any(party => party.name == "Marsh party") { return none }
+      add_party(tab, "Marsh party")
+    }
+    :start_blank => {
+      if parties.is_empty() { return none }
+      tab.click("New")
+      tab.click("Blank count")
+      tab.click("Replace")
+      after = []
+    }
+    :open_last_years => {
+      if tab.value("Date") == "2026-01-03" { return none }
+      open_text(tab, file)
+      if not parties.is_empty() { tab.click("Replace") }
+      after = [Walkers { name: "Marsh party" }]
+    }
+    :undo => panic("the test keeps the earlier versions")
+  }
+
+  after
+}
+
+test "whatever this tab or another does to the count, lines are there for just their own party" {
+  set_time_limit(120s)
+  tab = open_tab("/")
+  editor = if each(true, false) { tab } else { open_tab("/") }
+  editor.click("start your own")
+  date = editor.value("Date")
+  add_party(editor, "Marsh party")
+  editor.click("Save to a file")
+  file = editor.downloads()[0].text().replace(date, "2026-01-03")
+  leave_lines(tab, "Marsh party", "5 blu jay")
+
+  var versions: List<List<Walkers>> = [[], [Walkers { name: "Marsh party", lines: "5 blu jay" }]]
+  for move in [Move.all[each(0..Move.all.size)], Move.all[each(0..Move.all.size)]] {
+    if move != :undo {
+      versions.push(make(move, editor, versions[versions.size - 1], file) else return)
+    } else if versions.size > 1 {
+      editor.click("Undo")
+      _ = versions.pop()
+    }
+
+    for party in versions[versions.size - 1] {
+      expect lines_waiting(tab, party.name) == party.lines
+    }
+  }
 }
