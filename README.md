@@ -25,7 +25,7 @@ The first visit opens an example. Choose **start your own** for a blank count.
 
 Each change is saved in the browser, and the last 100 can be undone until the page is reloaded or another tab changes the count. A count can also be saved to a file and opened elsewhere. A file that lacks the list of parties or the list of sightings is refused, like any other that can't be read.
 
-Typing that hasn't been added or saved lasts only as long as the page, so the browser asks before leaving it. Pasted lines that haven't been added wait in the box, under their party's name. An edit isn't saved if another tab has changed the same party or sighting since its dialog opened, and the dialog says so.
+Typing that hasn't been added or saved lasts only as long as the page, so the browser asks before leaving it. Pasted lines that haven't been added wait in their party's box. They stay with it if it's renamed, come back with it on Undo, and never turn up for another party. Opening a count keeps them only for a party that's exactly alike, on the same date. An edit isn't saved if another tab has changed the same party or sighting since its dialog opened, and the dialog says so.
 
 ## Rules that the brief leaves unsaid
 

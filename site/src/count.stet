@@ -6,7 +6,7 @@ import ./rules/evidence { unusual_among }
 import ./rules/field_return { compile }
 import ./rules/flocks { shared_flocks }
 import ./rules/notebook { Notebook }
-import ./rules/parties { PartyId }
+import ./rules/parties { Party, PartyId }
 import ./rules/suggestions { suggest }
 
 const party_colors = 8
@@ -49,7 +49,17 @@ pub fn change<R: Owned>(make_change: pure fn(edit Notebook) -> R, field: Text? =
   outcome
 }
 
-pub fn open(book: Notebook) { change(it => it = copy book) }
+pub fn open(book: Notebook) {
+  stamp = new_stamp()
+  change(it => it = book.in_place_of(it, stamp))
+}
+
+pub fn add_party(party: Party) {
+  stamped = Party { ..party, stamp: new_stamp() }
+  _ = change(book => book.add_party(stamped))
+}
+
+fn new_stamp() -> Int { Random.below(1 << 48) }
 
 pub fn step_back() {
   catch_up()

@@ -24,7 +24,8 @@ pub action start_example() {
 }
 
 pub fn save_file() {
-  Files.download(File([json.encode(count.book)], "bird-count-{count.book.date}.json"))
+  text = json.encode(count.book.without_stamps())
+  Files.download(File([text], "bird-count-{count.book.date}.json"))
 }
 
 // A Notebook reads a missing list as an empty one, so any file with a date would pass for a count.
@@ -46,7 +47,8 @@ pub action open_file(file: File) {
 
 fn replace_count(book: Notebook) {
   count.catch_up()
-  has_work = not count.book.parties.is_empty() and count.book != example.winter_count()
+  has_work =
+    not count.book.parties.is_empty() and count.book.without_stamps() != example.winter_count()
   if has_work and not await agrees_to_replace() { return }
   count.open(book)
   steps.go_to(:parties)

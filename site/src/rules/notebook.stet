@@ -71,6 +71,24 @@ pub fn Notebook.sighting(self, id: SightingId) -> Sighting? {
   @sightings.first_where(seen => seen.id == id)
 }
 
+pub fn Notebook.without_stamps(self) -> Notebook {
+  Notebook { ..self, parties: @parties.map(party => party.without_stamp()) }
+}
+
+// This count, as it's opened in place of another. Its parties get the new stamp, apart from any
+// that the other has too, exactly alike and on the same date.
+pub fn Notebook.in_place_of(self, replaced: Notebook, stamp: Int) -> Notebook {
+  claim result.without_stamps() == @without_stamps()
+  claim every party in result.parties {
+    party.stamp == stamp or (@date == replaced.date and replaced.parties.has(party))
+  }
+
+  parties = @parties.map(party => replaced.parties.first_where(
+    other => @date == replaced.date and other.without_stamp() == party.without_stamp()
+  ) else Party { ..party, stamp })
+  Notebook { ..self, parties }
+}
+
 // Adds the party under a new id, whichever one it came with.
 pub fn Notebook.add_party(edit self, party: Party) -> PartyId {
   claim @parties == old @parties + [Party { ..party, id: result }]
@@ -88,13 +106,13 @@ pub fn Notebook.change_party(edit self, was: Party, party: Party) -> Bool {
   claim result == (old @parties).has(was)
   claim @parties.size == old @parties.size
   claim every i, other in old @parties {
-    @parties[i] == if other == was { Party { ..party, id: was.id } } else { other }
+    @parties[i] == if other == was { Party { ..party, id: was.id, stamp: was.stamp } } else { other }
   }
 
   claim @sightings == old @sightings
 
   at = @parties.find(was) else return false
-  @parties[at] = Party { ..party, id: was.id }
+  @parties[at] = Party { ..party, id: was.id, stamp: was.stamp }
   true
 }
 

@@ -15,7 +15,17 @@ pub data Party {
   start: TimeOfDay,
   finish: TimeOfDay,
   rest: Minutes = 0,
+  // An id comes up again in another count, or after an Undo. So a party gets a random stamp when
+  // it's added or its count is opened, and keeps it through every edit.
+  stamp: Int? = none,
 } where rest < minutes_between(start, finish)
+
+// Tells a party from any other that this browser has had, whatever their names.
+pub type PartyKey = (PartyId, Int?)
+
+pub fn Party.key(self) -> PartyKey { (@id, @stamp) }
+
+pub fn Party.without_stamp(self) -> Party { Party { ..self, stamp: none } }
 
 pub fn minutes_between(from: TimeOfDay, to: TimeOfDay) -> Int {
   (to.hour - from.hour) * 60 + to.minute - from.minute

@@ -24,7 +24,7 @@ pub view PartyDialog(was: Party?, on.close) {
     if was is some(before) {
       @is_stale = not count.change(book => book.change_party(before, party))
     } else {
-      _ = count.change(book => book.add_party(party))
+      count.add_party(party)
     }
 
     if not @is_stale { on.close() }

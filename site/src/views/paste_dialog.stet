@@ -1,34 +1,35 @@
 import widgets/dialog
 import ../count
 import ../rules/naming { known_birds }
-import ../rules/parties { Party }
+import ../rules/parties { Party, PartyKey }
 import ../rules/pasted_notes { read_notes }
 import ../typing
 import ../wording
 import ./standing_badge { StandingBadge }
 
 // What's in each party's box, which waits there while she writes in a bird that couldn't be read.
-// It goes by the party's name, since another count has other parties under the same ids.
-var boxes = Map<Text, Text>()
+var boxes = Map<PartyKey, Text>()
 
 task guard_boxes {
   run while count.book.parties.any(
-    party => @boxes.get(party.name) is some(text) and not text.is_blank()
+    party => @boxes.get(party.key()) is some(text) and not text.is_blank()
   )
 
   await typing.ask_before_leaving()
 }
 
 pub view PasteDialog(party: Party, on.close) {
-  live text = @boxes.get(party.name) else ""
+  live text = @boxes.get(party.key()) else ""
   live known = known_birds(count.book.sightings)
   live reading = read_notes(@text, party, @known)
 
   // The lines that couldn't be read stay in the box.
   fn add() {
+    count.catch_up()
+    if not count.book.parties.any(other => other.key() == party.key()) { return }
     (id, notes) = (party.id, copy @reading.notes)
     count.change(book => for note in notes { _ = book.add_sighting(id, note) })
-    @boxes[party.name] = @reading.unread.join("\n")
+    @boxes[party.key()] = @reading.unread.join("\n")
     if @text.is_empty() { on.close() }
   }
 
@@ -41,7 +42,7 @@ pub view PasteDialog(party: Party, on.close) {
           autofocus
           placeholder="12 mallards\n40 gulls, 10:15, Town Wharf\nBCCH 6"
           value={@text}
-          on.input={@boxes[party.name] = value}
+          on.input={@boxes[party.key()] = value}
         ></textarea>
       </label>
       <small class="muted">

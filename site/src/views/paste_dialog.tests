@@ -1,4 +1,7 @@
+import json
 import test_tabs { BrowserTab, css, open_tab, role }
+import ../example
+import ../rules/helpers as rule_helpers { count_with }
 import ./helpers { go_to, open_step, open_text, totals }
 
 with test_tabs
@@ -174,4 +177,36 @@ test "whatever this tab or another does to the count, lines are there for just t
       expect lines_waiting(tab, party.name) == party.lines
     }
   }
+}
+
+test "opening the same count again keeps its lines, and a file is saved as it was opened" {
+  tab = open_tab("/")
+  file = json.encode(example.winter_count()).replace("Marian Holt", "Ines")
+  open_text(tab, file)
+  leave_lines(tab, "Marsh party", "5 blu jay")
+  tab.click("Remove 180 Dunlin")
+  open_text(tab, file)
+  tab.click("Replace")
+  expect totals(tab)[1] == "1,506" and lines_waiting(tab, "Marsh party") == "5 blu jay"
+  tab.click("Save to a file")
+  expect tab.downloads()[0].text() == file
+}
+
+test "an example that's opened afresh is still no work to ask about" {
+  tab = open_tab("/")
+  tab.click("start your own")
+  tab.click("New")
+  tab.click("Example count")
+  tab.click("start your own")
+  expect totals(tab)[1] == "0"
+}
+
+test "lines aren't added to the party of a count that was opened in a save that the tab missed" {
+  tab = open_step("Sightings")
+  tab.click("Paste notes…")
+  tab.type(box, "12 mallards")
+  other = count_with([[:dunes]]).in_place_of(example.winter_count(), 7)
+  tab.store(:unsent, "bird-count", json.encode(other), is_heard: false)
+  tab.click("Add 1 sighting")
+  expect totals(tab)[1] == "0" and tab.value(box) == ""
 }
