@@ -67,6 +67,17 @@ pub fn NoteDraft.offers_kinds(self, known: [Bird]) -> Bool {
 
 // What that menu is set to. A name that the sighting already has needs no choice.
 pub fn NoteDraft.kind(self, known: [Bird]) -> Bird? {
+  claim if @kind_of is none { result == @recorded_namesake().map(parent_of) }
+
+  // Her choice stands, unless it was a written-in species whose name is now another bird's.
+  claim if @kind_of is some(choice) {
+    if choice is :species(:write_in(name, _)) and named(name, known) is some(owner) {
+      if owner is :species(_) { result == owner } else { result is none }
+    } else {
+      result == choice
+    }
+  }
+
   chosen = @kind_of else return @recorded_namesake().map(parent_of)
 
   // The species that she chose may have been corrected since, and may no longer be a species.
@@ -128,7 +139,7 @@ pub fn NoteDraft.bird(self, known: [Bird]) -> Bird? {
   claim if @is_questioned(known) and @full_name != @name { result is none }
 
   // No name that doubts itself gets into the count, and no vague one gets in unasked.
-  claim if result is some(bird) and not known.any(other => other.title() == bird.title()) {
+  claim if result is some(bird) and not known.has(bird) and not @keeps_shared_write_in(known) {
     not is_uncertain(@name)
       and (not looks_vague(@name) or @full_name == @name or @has_recorded_name())
   }

@@ -83,9 +83,11 @@ pub fn Notebook.in_place_of(self, replaced: Notebook, stamp: Int) -> Notebook {
     party.stamp == stamp or (@date == replaced.date and replaced.parties.has(party))
   }
 
-  parties = @parties.map(party => replaced.parties.first_where(
-    other => @date == replaced.date and other.without_stamp() == party.without_stamp()
-  ) else Party { ..party, stamp })
+  parties = @parties.map(
+    party => replaced.parties.first_where(
+      other => @date == replaced.date and other.without_stamp() == party.without_stamp()
+    ) else Party { ..party, stamp }
+  )
   Notebook { ..self, parties }
 }
 
@@ -106,7 +108,8 @@ pub fn Notebook.change_party(edit self, was: Party, party: Party) -> Bool {
   claim result == (old @parties).has(was)
   claim @parties.size == old @parties.size
   claim every i, other in old @parties {
-    @parties[i] == if other == was { Party { ..party, id: was.id, stamp: was.stamp } } else { other }
+    @parties[i]
+      == if other == was { Party { ..party, id: was.id, stamp: was.stamp } } else { other }
   }
 
   claim @sightings == old @sightings
