@@ -128,3 +128,21 @@ test "but needs a new choice if that's no longer a species, even by a save that 
   tab.click("Add sighting")
   expect totals(tab)[..2] == ["1", "7"] and tab.value(kind) == ""
 }
+
+test "a kind is corrected in a count of 600 sightings, half of which are that bird" {
+  set_time_limit(120s)
+  smew = Bird.species(:write_in("Smew", :gull))
+  var book = count_with(List.filled(12, [:dunes]))
+  for i in 0..300 {
+    ours = see(edit book, i % 6 + 1, i + 1, smew)
+    expect book.join(ours, see(edit book, i % 6 + 7, 1, :unidentified(:gull)))
+  }
+
+  tab = open_count(book)
+  expect totals(tab)[..2] == ["1", "45,150"]
+  tab.click("Edit 1 Smew")
+  tab.type(kind, "A species of duck")
+  expect tab.texts(notice) == ["300 sightings will change, counting every party's."]
+  tab.click("Save sighting")
+  expect totals(tab)[..2] == ["2", "45,450"]
+}
