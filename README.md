@@ -11,7 +11,7 @@ It runs in the browser with no server. It's written in Stet, whose pages are exp
 
 ## Open questions
 
-- **When a flock's Fox Sparrows and Sooty Fox Sparrows become two subspecies, should one of them stay with its unidentified sparrows?** Either could have been those birds, so both leave, and all three count until the leader joins a pair again.
+- **When a change of kind splits a flock's write-ins, should one of them stay with its unidentified birds?** Say that a Fox Sparrow, a Sooty Fox Sparrow and some unidentified sparrows are one flock, and the Fox Sparrow is made a subspecies of another bird. The two are then different subspecies, and either could have been the sparrows. So both leave, and all three count until the leader joins a pair again.
 
 ## Using it
 
@@ -59,7 +59,7 @@ These are proved for every input, in site/src/rules and site/src/return_rows.ste
 
 - The form takes a name that it finds on the checklist or in the count as that bird, and doesn't question it. Only choosing another kind for the write-in that's being corrected makes it a different bird, of that kind and the same name. Nor does it question the name that a sighting already has.
 - It accepts any other name that doesn't doubt itself, as it was typed, once the menu says what kind of bird it is and, if it's questioned, the leader has said that it's the full name. It makes no new bird of a name that doubts itself.
-- It accepts a new write-in only as the kind that was chosen. It's only tested that the menu alone makes that choice.
+- It accepts a new write-in only as the kind that was chosen, and as a subspecies only of the species that now has the chosen name. It's only tested that the menu alone makes that choice.
 - It never accepts a questioned name without her word for exactly that name, and every new name that looks vague needs that word. It's only tested that the tick alone gives her word, and that typing takes it back.
 - The menu of kinds has every bird that the form knows, the one that's chosen, and the species of a subspecies that's being corrected, but never the bird that's being corrected.
 - The form hands on the number, time, place and description that were entered, and a party's hours and stops.
@@ -104,11 +104,11 @@ The proofs don't say that nothing panics, and they end before anything is drawn 
 - Which bird a write-in is recorded as when its name is taken or uncertain, and that a mended sighting stays in its flock where it can.
 - The order of the lines, the words of a mark, and the CSV file's cells. One test makes random edits beside a plain model, and reads the file back.
 - The closest suggestions in time come first. A sighting has 1 to 9,999,999 birds.
-- Finding a bird by its name, reading pasted notes, saving, Undo, asking before typing is lost, and all that the page draws. Page tests read the figures back, and one works on a count of 600 sightings.
+- Finding a bird by its name, reading pasted notes, keeping them with their party, saving, refusing a file that isn't a count, Undo, asking before typing is lost, and all that the page draws. Page tests read the figures back, and one works on a count of 600 sightings.
 
 ## The code
 
-site/src/rules has the rules, with no vars or views. site/src/count.stet holds the open count, and site/src/views draws it.
+site/src/rules has the rules, with no vars or views. site/src/count.stet holds the open count, and site/src/views draws it. In the browser's copy of a count, a party also has a random stamp, by which its pasted lines know it. A file has no stamps.
 
 Reading a saved count runs the rules for names, so a change to those, or to `change_note`, has to be confirmed with the `stet accept` command that `stet check` prints.
 
