@@ -11,7 +11,7 @@ It runs in the browser with no server. It's written in Stet, whose pages are exp
 
 ## Open questions
 
-- **When a change of kind splits a flock's write-ins, should one of them stay with its unidentified birds?** Say that a Fox Sparrow, a Sooty Fox Sparrow and some unidentified sparrows are one flock, and the Fox Sparrow is made a subspecies of another bird. The two are then different subspecies, and either could have been the sparrows. So both leave, and all three count until the leader joins a pair again.
+- **Should a mixed flock's card be held back if "One flock" would overturn an earlier answer?** Say that B's Herring Gulls are one flock with C's gulls, and B's Ring-billed were decided to be different from those. A's gulls are still set against both of B's sightings, since neither was decided to be different from A's. "One flock" then joins all four and drops the earlier answer, as a join by hand does.
 
 ## Using it
 
@@ -19,9 +19,9 @@ The first visit opens an example. Choose **start your own** for a blank count.
 
 1. **Parties.** Set the date, and add each party with its hours. Pick its stops on the map.
 2. **Sightings.** Type a name, a four-letter code or just "duck", or paste a party's notes. A bird that the checklist lacks can be written in, and the form asks first if its name looks vague. A description section opens for a rare bird or a surprising number.
-3. **Flocks.** Say whether each suggested pair was one flock, or join two sightings yourself.
+3. **Flocks.** Say whether each suggested pair or mixed flock was one flock, or join two sightings yourself.
 4. **Evidence.** Fill in the descriptions that are still missing.
-5. **Return.** Print it, or download it as CSV.
+5. **Return.** Print it, or download it as CSV. The file ends with a row for each sighting in a shared flock.
 
 Each change is saved in the browser, and the last 100 can be undone until the page is reloaded or another tab changes the count. A count can also be saved to a file and opened elsewhere. A file that lacks the list of parties or the list of sightings is refused, like any other that can't be read.
 
@@ -29,7 +29,11 @@ Typing that hasn't been added or saved lasts only as long as the page, so the br
 
 ## Rules that the brief leaves unsaid
 
-- **A shared flock counts as its highest count.** The most exact name gets its birds first, so 48 Herring Gulls shared with 60 unidentified gulls come to 48 and 12.
+- **Two sightings can be joined if they're by different parties and their names agree,** whatever else their flocks hold. So a flock may have several species, and several sightings by one party. A party's own sightings are always different birds.
+- **A shared flock counts as the fewest birds that account for every party's notes.** From the most exact names outward, a name and all under it get the most that one party saw under it, or what the names under it already have if that's more. Its own line gets the difference. So 60 unidentified gulls shared with 48 Herring Gulls come to 48 and 12, and with 15 Ring-billed as well, to 48, 15 and 0.
+- **A sighting stays in a shared flock exactly while another party has a sighting there whose name agrees with it.** Otherwise it's on its own. That's applied after a correction, a change of kind, a split or a removal, in the same Undo. Those that stay are one flock, even if nothing links its species any more.
+- **A mixed flock has one card.** It sets an unidentified sighting against all of a neighbor's sightings that fall under its name, or have that name, at one noted time and place. It leaves out any that's in its flock, or whose flock was decided to be different from its flock, and at least two must remain. Their sum has to pass a pair's tests of time, distance and size, with no exception for a rarity. "One flock" joins them all, and "Different birds" keeps the unidentified sighting apart from each.
+- **A card is only shown if joining would lower the number of birds,** and its buttons count the whole flocks. No two cards are about the same flocks, and a mixed flock's card takes the place of the cards for its pairs.
 - **A number is surprising for one sighting,** and not for the day. Several ordinary flocks ask for nothing, whatever they add up to.
 - **Any words are enough details,** about what was seen for a rare bird, or about how they were counted for a high number. A number counts as a word, and a dash or a question mark doesn't. The page doesn't judge them otherwise, and they stay if the sighting is corrected. A photo alone isn't enough, and each party's sighting of a shared rarity needs its own words.
 - **An unconfirmed rarity adds a species,** and the return also says how many there would be without it.
@@ -38,11 +42,10 @@ Typing that hasn't been added or saved lasts only as long as the page, so the br
 - **The leader says what a new write-in is.** The menu starts with nothing chosen, whatever the name, and the sighting isn't added or saved until she chooses. Retyping the name takes her choice back. A name that's already in the count needs no choice, even if only the sighting that's being corrected has it.
 - **A write-in's kind is corrected for all its sightings at once.** While its name is left as it is, editing any of them shows the menu, set to what the bird is now. Saving another choice changes every sighting of that name, in all parties, and the dialog first says how many. One Undo takes it back. Typing another name corrects that one sighting alone.
 - **A written-in species takes its subspecies with it,** so they stay one species. It can't be made a subspecies of itself. If it stops being a species while a new subspecies of it is half entered, that one needs a new choice.
-- **A change of kind keeps flocks together where it can.** Two sightings stay one flock if neither changed, or if both did and their names still agree. A changed one leaves a flock that has any name that no longer agrees with it.
 - **A name that only looks vague is questioned,** as "large gull", "female Mallard" and "Black Scoter" are. The form says that it may not name one species, and adds nothing until the leader ticks **It's the bird's full name**. Her answer is for that name alone, and retyping takes it back. A name that's already in the count isn't questioned again. The same goes for correcting a sighting.
 - **The leader has the last word.** The page goes by lists of words, so it may question a real name, or miss a vague one or a synonym.
 - **In pasted notes, a code takes no plural, and a number that begins with 0 is never a count.** So "200 snows" and "mallard 0840" are handed back. A code reads in any case, and so does the plural of a name. The page can't know that "mallard 1030" meant a time, or that "2 salt marsh sparrow" named a species. It reads those as 1,030 Mallards, and as 2 unidentified sparrows at the Salt Marsh, and shows each reading before it's added.
-- **A saved count that has two birds of one name is mended as it's read,** without a notice, since refusing it would lose the day's work. A write-in with a checklist name becomes that bird, and one with an earlier write-in's name becomes the earlier one. One that doubts itself becomes what it was said to be a kind of, so "Smew?" is an unidentified duck. A sighting leaves its flock if its new name no longer agrees.
+- **A saved count that has two birds of one name is mended as it's read,** without a notice, since refusing it would lose the day's work. A write-in with a checklist name becomes that bird, and one with an earlier write-in's name becomes the earlier one. One that doubts itself becomes what it was said to be a kind of, so "Smew?" is an unidentified duck. Its flocks then follow the rule for staying in one.
 
 ## The rules, and how they're checked
 
