@@ -75,17 +75,17 @@ fn name_beside(name: Name, others: [Entry]) -> Name {
   others.first_where(other => other.name.title == name.title)?.name else name
 }
 
-// Every sighting of the name changes. They leave together any flock that they no longer agree with.
-fn change_all(edit model: List<Entry>, from: Name, to: Name, fresh: Int) {
-  before = copy model
+fn change_all(edit model: List<Entry>, from: Name, to: Name) {
   for edit entry in model {
-    if entry.name != from { continue }
-    entry.name = to
-    if before.any(
-      mate => mate.flock == entry.flock and mate.name != from and not can_share(mate, entry)
-    ) {
-      first = before.find_where(mate => mate.flock == entry.flock) else panic("it's in its flock")
-      entry.flock = -(fresh * 1000 + first)
+    if entry.name == from { entry.name = to }
+  }
+}
+
+// A sighting is on its own unless another party has one in its flock whose name agrees with it.
+fn part_flocks(edit model: List<Entry>, fresh: Int) {
+  for i in 0..model.size {
+    if not model.any(mate => mate.flock == model[i].flock and can_share(mate, model[i])) {
+      model[i].flock = -(fresh * 1000 + i + 1)
     }
   }
 }
@@ -105,11 +105,11 @@ fn apply(change: Edit, edit book: Notebook, edit model: List<Entry>, fresh: Int)
     :correct(pick, name, count) => {
       before = copy model[pick % size]
       if name != before.name and name.title == before.name.title {
-        change_all(edit model, before.name, name, fresh)
+        change_all(edit model, before.name, name)
       }
 
       others = model.filter(other => other.id != before.id)
-      var now = Entry {
+      now = Entry {
         ..model[pick % size],
         name: name_beside(name, others),
         count,
@@ -118,12 +118,6 @@ fn apply(change: Edit, edit book: Notebook, edit model: List<Entry>, fresh: Int)
 
       was = book.sighting(now.id) else panic("the model has the same sightings")
       expect book.correct(was, Note { bird: bird_of(name), count })
-      if model.any(
-        mate => mate.flock == now.flock and mate.id != now.id and not can_share(mate, now)
-      ) {
-        now.flock = fresh
-      }
-
       model[pick % size] = now
     }
     :change_kind(pick) => {
@@ -133,7 +127,7 @@ fn apply(change: Edit, edit book: Notebook, edit model: List<Entry>, fresh: Int)
       name = if entry.name == :ivory { Name.as_duck } else { Name.ivory }
       was = book.sighting(entry.id) else panic("the model has the same sightings")
       expect book.correct(was, Note { ..was.note, bird: bird_of(name) })
-      change_all(edit model, entry.name, name, fresh)
+      change_all(edit model, entry.name, name)
     }
     :describe(pick) => {
       book.describe(model[pick % size].id, Details {
@@ -158,6 +152,10 @@ fn apply(change: Edit, edit book: Notebook, edit model: List<Entry>, fresh: Int)
       model[pick % size].flock = fresh
     }
   }
+
+  part_flocks(edit model, fresh)
+  expect book.sightings.map(seen => book.members(seen.flock)[0].id)
+    == model.map(entry => model.filter(mate => mate.flock == entry.flock)[0].id)
 }
 
 // The species that need a bird of their own: those that no other name in the count lies within.
@@ -166,14 +164,32 @@ fn species_in(entries: [Entry]) -> Set<Text> {
   Set.of(all.filter(wide => not all.any(narrow => narrow != wide and wide.contains(narrow))))
 }
 
-// In each flock, a name gets what its highest count has over that of any narrower name.
+// The birds that a flock has under a name: the most that one party saw, or what the names just
+// under it have, if that's more.
+fn birds_under(name: Name, flock: [Entry]) -> Int {
+  within = flock.filter(entry => name.kinds.contains(entry.name.kinds))
+  seen =
+    [1, 2, 3].map(party => within.filter(entry => entry.party == party).sum(entry => entry.count))
+  max(seen.max() else 0, birds_below(name, within))
+}
+
+fn birds_below(name: Name, flock: [Entry]) -> Int {
+  Name.all
+    .filter(below => is_narrower(below, name))
+    .filter(
+      below => not Name.all.any(
+        between => is_narrower(below, between) and is_narrower(between, name)
+      )
+    )
+    .sum(below => birds_under(below, flock))
+}
+
+fn is_narrower(name: Name, than: Name) -> Bool { name != than and than.kinds.contains(name.kinds) }
+
 fn total_for(name: Name, model: [Entry]) -> Int {
   var total = 0
-  for flock in Set.of(model.map(entry => entry.flock)) {
-    within = model.filter(entry => entry.flock == flock and name.kinds.contains(entry.name.kinds))
-    narrower = within.filter(entry => entry.name != name)
-    total += (within.map(entry => entry.count).max() else 0)
-      - (narrower.map(entry => entry.count).max() else 0)
+  for _, flock in model.group_by(entry => entry.flock) {
+    total += birds_under(name, flock) - birds_below(name, flock)
   }
 
   total

@@ -60,8 +60,9 @@ test "a flock comes apart only as far as its names no longer agree" {
   (kind, flocks) = each(
     (Bird.unidentified(:sparrow), "11111"),
     (Bird.unidentified(:finch), "11115"),
-    // As two subspecies, the Fox Sparrows and the Sooty ones can't be the same birds.
-    (Bird.species(:listed(:song_sparrow)), "11335"),
+    // As two subspecies they can't be the same birds, but either could be the unidentified ones.
+    (Bird.species(:listed(:song_sparrow)), "11111"),
+    (Bird.species(:listed(:house_finch)), "11115"),
   )
   var book = one_flock_of([fox, fox, sooty, sooty, :unidentified(:sparrow)])
   choose(edit book, 1, kind)

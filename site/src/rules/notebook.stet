@@ -9,6 +9,7 @@ import ./sightings { Details, FlockId, Note, Sighting, SightingId }
 
 part kind_change
 part saved_count
+part staying
 
 pub type Notebook {
   pub date: Date,
@@ -33,10 +34,8 @@ pub type Notebook {
   claim every seen in @sightings {
     any party in @parties { party.id == seen.party }
   }
-  // A flock is only shared by different parties, and by names that agree.
-  claim every a in @sightings {
-    every b in @sightings { a.id == b.id or a.flock != b.flock or a.could_be(b) }
-  }
+  // Every sighting in a shared flock agrees with another party's sighting in it.
+  claim every seen in @sightings { is_alone(seen, @sightings) or has_partner(seen, @sightings) }
   // No write-in has an uncertain name, the name of a bird on the checklist, or another's name.
   claim every seen in @sightings { is_well_named(seen.note.bird) }
   claim every a in @sightings {
@@ -47,10 +46,16 @@ pub type Notebook {
   claim every method except [remove_party, remove_sighting, correct, change_note, change_kind] {
     keeps_the_birds(old @sightings, @sightings)
   }
-  // Which sightings are one flock only changes by the leader's decision, or by a correction.
-  claim every method except [join, leave_flock, correct, change_note, change_kind] {
-    keeps_the_flocks(old @sightings, @sightings)
-  }
+  // Which sightings are one flock only changes by the leader's decision, a correction or a removal.
+  claim every method except [
+    join,
+    leave_flock,
+    correct,
+    change_note,
+    change_kind,
+    remove_party,
+    remove_sighting,
+  ] { keeps_the_flocks(old @sightings, @sightings) }
 
 pub Notebook is Json
 
@@ -122,7 +127,7 @@ pub fn Notebook.change_party(edit self, was: Party, party: Party) -> Bool {
 pub fn Notebook.remove_party(edit self, was: Party) -> ignorable Bool {
   claim result == (old @parties).has(was)
   claim if result {
-    @sightings == (old @sightings).filter(seen => seen.party != was.id)
+    strays_left((old @sightings).filter(seen => seen.party != was.id), @sightings)
       and @parties == (old @parties).filter(party => party.id != was.id)
   } else {
     identical(self, old self)
@@ -131,6 +136,7 @@ pub fn Notebook.remove_party(edit self, was: Party) -> ignorable Bool {
   if not @parties.has(was) { return false }
   @sightings.retain(seen => seen.party != was.id)
   @parties.retain(party => party.id != was.id)
+  release_strays(edit @sightings, edit @next_id)
   true
 }
 
@@ -165,18 +171,19 @@ pub fn Notebook.correct(edit self, was: Sighting, note: Note) -> Bool {
   claim only_sightings_differ(old self, self)
   claim if not result { @sightings == old @sightings }
 
+  claim flocks_follow_names(old @sightings, @sightings)
+
   spec is_for_all = is_kind_change(was.note.bird, note.bird, old @sightings)
   claim if result and not is_for_all { is_corrected(old @sightings, @sightings, was.id, note) }
 
   // Another kind is for every sighting of the name. The others keep all else that was noted.
   claim if result and is_for_all {
-    flocks_follow_kind(old @sightings, @sightings, was.note.bird)
-      and every i, seen in old @sightings {
-        now = @sightings[i]
-        kept = if seen.id == was.id { note } else { seen.note }
-        now == Sighting { ..seen, flock: now.flock, note: Note { ..kept, bird: now.note.bird } }
-          and follows_kind(seen.note.bird, now.note.bird, was.note.bird, note.bird)
-      }
+    every i, seen in old @sightings {
+      now = @sightings[i]
+      kept = if seen.id == was.id { note } else { seen.note }
+      now == Sighting { ..seen, flock: now.flock, note: Note { ..kept, bird: now.note.bird } }
+        and follows_kind(seen.note.bird, now.note.bird, was.note.bird, note.bird)
+    }
   }
 
   if not @sightings.any(seen => seen == Sighting { ..was, flock: seen.flock }) { return false }
@@ -190,23 +197,17 @@ pub fn Notebook.correct(edit self, was: Sighting, note: Note) -> Bool {
   @change_note(was.id, note)
 }
 
-// A sighting that no longer fits its flock leaves it. Returns false if it has been removed.
+// Returns false if the sighting has been removed.
 fn Notebook.change_note(edit self, id: SightingId, note: Note) -> Bool {
   claim result == has_id(old @sightings, id)
   claim only_sightings_differ(old self, self)
   claim is_corrected(old @sightings, @sightings, id, note)
+  claim flocks_follow_names(old @sightings, @sightings)
 
   at = @sightings.find_where(seen => seen.id == id) else return false
   bird = as_known(note.bird, @sightings.filter(seen => seen.id != id))
-  var changed = Sighting { ..@sightings[at], note: Note { ..note, bird } }
-  if @sightings.any(
-    seen => seen.id != id and seen.flock == changed.flock and not seen.could_be(changed)
-  ) {
-    changed.flock = FlockId(@next_id)
-    @next_id += 1
-  }
-
-  @sightings[at] = changed
+  @sightings[at].note = Note { ..note, bird }
+  release_strays(edit @sightings, edit @next_id)
   true
 }
 
@@ -222,10 +223,11 @@ pub fn Notebook.describe(edit self, id: SightingId, details: Details) {
 }
 
 pub fn Notebook.remove_sighting(edit self, id: SightingId) {
-  claim @sightings == (old @sightings).filter(seen => seen.id != id)
+  claim strays_left((old @sightings).filter(seen => seen.id != id), @sightings)
   claim only_sightings_differ(old self, self)
 
   @sightings.retain(seen => seen.id != id)
+  release_strays(edit @sightings, edit @next_id)
 }
 
 pub fn Notebook.members(self, flock: FlockId) -> List<Sighting> {
@@ -296,20 +298,26 @@ pub fn Notebook.join(edit self, first: SightingId, second: SightingId) -> Bool {
 }
 
 pub fn Notebook.leave_flock(edit self, id: SightingId) {
-  // The sighting ends up alone, and the rest of its flock stays together.
+  // The sighting ends up alone, and the rest of its flock stays together as far as it still can.
   claim only_sightings_differ(old self, self) and @sightings.size == old @sightings.size
   claim every i, was in old @sightings {
     now = @sightings[i]
-    if was.id == id {
-      now == Sighting { ..was, flock: now.flock } and is_alone(now, @sightings)
-    } else {
+    stays = was.id != id
+      and (is_alone(was, old @sightings) or any mate in old @sightings {
+        mate.id != id and mate.flock == was.flock and was.could_be(mate)
+      })
+
+    if stays {
       now == was
+    } else {
+      now == Sighting { ..was, flock: now.flock } and is_alone(now, @sightings)
     }
   }
 
   at = @sightings.find_where(seen => seen.id == id) else return
   @sightings[at].flock = FlockId(@next_id)
   @next_id += 1
+  release_strays(edit @sightings, edit @next_id)
 }
 
 pub fn Notebook.are_kept_apart(self, first: SightingId, second: SightingId) -> Bool {
@@ -348,27 +356,14 @@ spec fn keeps_the_birds(before: [Sighting], after: [Sighting]) -> Bool {
   }
 }
 
-// Only the sighting with this id changes. It stays in its flock if its name agrees with all the
-// others there, and is otherwise alone.
+// Only the sighting with this id has another note.
 spec fn is_corrected(before: [Sighting], after: [Sighting], id: SightingId, note: Note) -> Bool {
-  others = before.filter(seen => seen.id != id)
+  recorded = Note { ..note, bird: as_known(note.bird, before.filter(seen => seen.id != id)) }
   after.size == before.size and every i, was in before {
-    now = after[i]
-    if was.id != id {
-      now == was
-    } else {
-      now == Sighting {
-        ..was,
-        flock: now.flock,
-        note: Note { ..note, bird: as_known(note.bird, others) },
-      }
-        and if every mate in others {
-          mate.flock != was.flock or mate.note.bird.agrees_with(now.note.bird)
-        } {
-          now.flock == was.flock
-        } else {
-          is_alone(now, after)
-        }
+    after[i] == Sighting {
+      ..was,
+      flock: after[i].flock,
+      note: if was.id == id { recorded } else { was.note },
     }
   }
 }
@@ -399,8 +394,4 @@ spec fn only_sightings_differ(before: Notebook, after: Notebook) -> Bool {
   has_same_heading(before, after)
     and after.parties == before.parties
     and after.kept_apart == before.kept_apart
-}
-
-spec fn is_alone(seen: Sighting, among: [Sighting]) -> Bool {
-  every other in among { other.id == seen.id or other.flock != seen.flock }
 }

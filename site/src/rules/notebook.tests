@@ -59,6 +59,35 @@ test "a corrected count stays in its flock, but a bird that no longer agrees lea
   expect flock_sizes(book) == [1, 1]
 }
 
+test "a sighting stays in its flock while any other party's there agrees with it" {
+  var book = count_with([[:dunes], [:dunes], [:dunes]])
+  gulls = see(edit book, 1, 40, :unidentified(:gull))
+  herring = see(edit book, 2, 30, listed(:herring_gull))
+  other = see(edit book, 3, 20, listed(:herring_gull))
+  expect book.join(gulls, herring) and book.join(gulls, other)
+  expect book.change_note(other, Note { bird: listed(:ring_billed_gull), count: 20 })
+  expect flock_sizes(book) == [3, 3, 3]
+
+  // Nothing else holds the two species together.
+  match each(0..4) {
+    0 => book.leave_flock(gulls)
+    1 => book.remove_sighting(gulls)
+    2 => book.remove_party(walking(1, [:dunes]))
+    else => expect book.change_note(gulls, Note { bird: listed(:mallard), count: 40 })
+  }
+
+  expect flock_sizes(book).all(size => size == 1)
+}
+
+test "a correction that changes nothing leaves the count as it was, so there's nothing to undo" {
+  var book = count_with([[:dunes], [:dunes]])
+  for party in [1, 2, 2] { see(edit book, party, 40, listed(:dunlin)) }
+  expect book.join(book.sightings[0].id, book.sightings[1].id)
+  before = copy book
+  for seen in before.sightings { expect book.correct(seen, seen.note) }
+  expect book == before
+}
+
 test "two sightings are never both joined and kept apart" {
   var book = count_with([[:dunes], [:long_beach]])
   first = see(edit book, 1, 40, listed(:dunlin))

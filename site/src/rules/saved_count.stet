@@ -26,9 +26,7 @@ pub type SavedCount {
     any party in @parties { party.id == seen.party }
   }
   // allow(slow-guard): An area has some hundreds of sightings.
-  claim every a in @sightings {
-    every b in @sightings { a.id == b.id or a.flock != b.flock or a.could_be(b) }
-  }
+  claim every seen in @sightings { is_alone(seen, @sightings) or has_partner(seen, @sightings) }
 
 pub SavedCount is Json
 

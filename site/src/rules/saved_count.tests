@@ -56,6 +56,16 @@ test "and otherwise leaves it, so that no birds are lost" {
   expect lines_in(book) == ["40 Mallard", "20 Unidentified gull"]
 }
 
+test "a mended sighting stays if it agrees with just one other party's" {
+  (gulls, herring) = (`{"unidentified":"gull"}`, `{"species":{"listed":"herring_gull"}}`)
+  expect lines_in(
+    opened(
+      saved_with(gulls, herring, written("Ring-billed Gull", "gull"))
+        .replace(`"flock":6`, `"flock":4`)
+    )
+  ) == ["30 Ring-billed Gull", "20 Herring Gull", "0 Unidentified gull"]
+}
+
 test "a count that breaks any other rule is refused" {
   text = saved_with(mallard, mallard, written("Mallard", "duck"))
   expect json.try_decode<Notebook>(text) is not none

@@ -1,0 +1,66 @@
+// Which sightings stay in a shared flock when the count is edited.
+part of notebook
+
+// Gives a flock of its own to each sighting that no other party's in its flock agrees with.
+// Agreeing goes both ways, so those that leave take nobody's partner with them.
+fn release_strays(edit sightings: List<Sighting>, edit next_id: Int) {
+  proved require have_own_ids(sightings)
+  proved require every seen in sightings { Int(seen.flock) < next_id }
+  claim strays_left(old sightings, sightings)
+  claim every seen in sightings { is_alone(seen, sightings) or has_partner(seen, sightings) }
+  claim next_id >= old next_id and every seen in sightings { Int(seen.flock) < next_id }
+
+  flocks = sightings.group_by(seen => seen.flock)
+  for edit seen in sightings {
+    mates = flocks[seen.flock]
+    if mates.size > 1 and not mates.any(mate => seen.could_be(mate)) {
+      seen.flock = FlockId(next_id)
+      next_id += 1
+    }
+  }
+}
+
+// A sighting that has a partner stays in its flock, any other is on its own, and no notes change.
+spec fn strays_left(before: [Sighting], after: [Sighting]) -> Bool {
+  after.size == before.size and every i, was in before {
+    now = after[i]
+    if has_partner(was, before) or is_alone(was, before) {
+      now == was
+    } else {
+      now == Sighting { ..was, flock: now.flock } and is_alone(now, after)
+    }
+  }
+}
+
+spec fn has_partner(seen: Sighting, among: [Sighting]) -> Bool {
+  any other in among {
+    other.flock == seen.flock
+      and other.party != seen.party
+      and other.note.bird.agrees_with(seen.note.bird)
+  }
+}
+
+spec fn is_alone(seen: Sighting, among: [Sighting]) -> Bool {
+  every other in among { other.id == seen.id or other.flock != seen.flock }
+}
+
+spec fn have_own_ids(sightings: [Sighting]) -> Bool {
+  every i, a in sightings {
+    every j, b in sightings { i == j or a.id != b.id }
+  }
+}
+
+// Each sighting ends up with the flock that its name in `after` earns it, from the one it had.
+spec fn flocks_follow_names(before: [Sighting], after: [Sighting]) -> Bool {
+  after.size == before.size and every i, was in before {
+    if any j, mate in before {
+      mate.flock == was.flock
+        and mate.party != was.party
+        and after[j].note.bird.agrees_with(after[i].note.bird)
+    } or is_alone(was, before) {
+      after[i].flock == was.flock
+    } else {
+      is_alone(after[i], after)
+    }
+  }
+}
