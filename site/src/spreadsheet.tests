@@ -140,8 +140,7 @@ fn apply(change: Edit, edit book: Notebook, edit model: List<Entry>, fresh: Int)
     :remove(pick) => book.remove_sighting(model.remove(pick % size).id)
     :join(first, second) => {
       (a, b) = (copy model[first % size], copy model[second % size])
-      is_allowed =
-        model.all(x => model.all(y => x.flock != a.flock or y.flock != b.flock or can_share(x, y)))
+      is_allowed = a.flock != b.flock and can_share(a, b)
       expect book.join(a.id, b.id) == is_allowed
       for edit entry in model {
         if is_allowed and entry.flock == b.flock { entry.flock = a.flock }

@@ -75,14 +75,19 @@ type NameIndex = Int where 0 <= it < 10
 type PartyNumber = Int where 1 <= it <= 3
 data Report { party: PartyNumber, name: NameIndex, count: Count, joins: u8 }
 
-test "any count comes to what a plain model says" (reports: List<Report>) {
+// The flocks here are those that could be saved before mixed ones: each sighting agrees with all
+// the rest, and is by another party.
+test "a count without mixed flocks has each at its highest count" (reports: List<Report>) {
   var book = count_with([[:dunes], [:dunes], [:dunes]])
   var flock_of = List<Int>()
   var largest = List<Int>()
   for i, report in reports {
     id = see(edit book, report.party, report.count, names[report.name].0)
     other = Int(report.joins) % (i + 1)
-    flock = if book.join(id, book.sightings[other].id) { flock_of[other] } else { i }
+    is_plain =
+      book.members(book.sightings[other].flock).all(mate => mate.could_be(book.sightings[i]))
+    if is_plain { expect book.join(id, book.sightings[other].id) }
+    flock = if is_plain { flock_of[other] } else { i }
     flock_of.push(flock)
     largest.push(0)
     largest[flock] = max(largest[flock], report.count)

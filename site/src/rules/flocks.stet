@@ -1,10 +1,10 @@
 // The flocks that have been settled, for showing them.
 import ./notebook { Notebook }
 import ./sightings { FlockId, Sighting }
-import ./suggestions { Pair }
-import ./tally { Tally, count_once }
+import ./tally { Tally, birds_among, count_once }
 
 pub data Flock { key id: FlockId, tallies: List<Tally> }
+pub data Pair { first: Sighting, second: Sighting }
 
 pub fn shared_flocks(book: Notebook) -> List<Flock> {
   groups = count_once(book.sightings).group_by(tally => tally.seen.flock)
@@ -21,17 +21,25 @@ pub fn separate_pairs(book: Notebook) -> List<Pair> {
   })
 }
 
-// What the whole of a sighting's flock adds to the return.
-pub fn flock_size(book: Notebook, seen: Sighting) -> Int {
-  count_once(book.members(seen.flock)).sum(tally => tally.counted)
+// The number of birds in some flocks if they were all one.
+pub fn birds_if_joined(book: Notebook, flocks: [FlockId]) -> Int {
+  birds_among(members_of(book, flocks).map(seen => Sighting { ..seen, flock: flocks[0] }))
+}
+
+pub fn birds_if_apart(book: Notebook, flocks: [FlockId]) -> Int {
+  birds_among(members_of(book, flocks))
+}
+
+fn members_of(book: Notebook, flocks: [FlockId]) -> List<Sighting> {
+  book.sightings.filter(seen => flocks.has(seen.flock))
 }
 
 // The sightings that this one could still be joined to, however unlikely they look.
 pub fn partners(book: Notebook, seen: Sighting) -> List<Sighting> {
   // Whatever is offered can be joined, and nothing that can be is left out.
   claim every other in book.sightings {
-    if book.sightings.has(seen) { result.has(other) == book.can_join(seen.flock, other.flock) }
+    result.has(other) == (seen.flock != other.flock and seen.could_be(other))
   }
 
-  book.sightings.filter(other => seen.could_be(other) and book.can_join(seen.flock, other.flock))
+  book.sightings.filter(other => seen.can_join(other))
 }

@@ -234,22 +234,13 @@ pub fn Notebook.members(self, flock: FlockId) -> List<Sighting> {
   @sightings.filter(seen => seen.flock == flock)
 }
 
-// Whether all that was seen of two flocks could be the same birds.
-pub fn Notebook.can_join(self, first: FlockId, second: FlockId) -> Bool {
-  claim result == every a in @sightings {
-    every b in @sightings { a.flock != first or b.flock != second or a.could_be(b) }
-  }
-
-  others = @members(second)
-  @members(first).all(seen => others.all(other => seen.could_be(other)))
-}
-
 // Confirms that two sightings were of one flock, along with any that either was already joined to.
 pub fn Notebook.join(edit self, first: SightingId, second: SightingId) -> Bool {
   claim result
     == (old @sighting(first) is some(a)
       and old @sighting(second) is some(b)
-      and (old self).can_join(a.flock, b.flock))
+      and a.flock != b.flock
+      and a.could_be(b))
   claim if result {
     every a in @sightings {
       every b in @sightings {
@@ -283,10 +274,11 @@ pub fn Notebook.join(edit self, first: SightingId, second: SightingId) -> Bool {
     }
   }
 
-  kept = @sighting(first)?.flock else return false
-  merged = @sighting(second)?.flock else return false
-  if not @can_join(kept, merged) { return false }
+  one = @sighting(first) else return false
+  other = @sighting(second) else return false
+  if not one.can_join(other) { return false }
 
+  (kept, merged) = (one.flock, other.flock)
   @sightings = @sightings.map(seen => Sighting {
     ..seen,
     flock: if seen.flock == merged { kept } else { seen.flock },

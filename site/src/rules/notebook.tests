@@ -38,14 +38,16 @@ test "a third party joins the flock that two already share, and can leave it aga
   expect flock_sizes(book) == [2, 2, 1]
 }
 
-test "an unidentified flock can't tie two species, or two sightings of one party, together" {
+test "two species, or two sightings of one party, only share a flock through another's sighting" {
   var book = count_with([[:dunes], [:long_beach], [:lighthouse]])
   gulls = see(edit book, 1, 40, :unidentified(:gull))
   herring = see(edit book, 2, 40, listed(:herring_gull))
   more_herring = see(edit book, 2, 40, listed(:herring_gull))
   ring_billed = see(edit book, 3, 40, listed(:ring_billed_gull))
-  expect book.join(gulls, herring)
-  expect not book.join(gulls, ring_billed) and not book.join(gulls, more_herring)
+  expect book.join(gulls, herring) and not book.join(gulls, herring)
+  expect not book.join(herring, ring_billed) and not book.join(herring, more_herring)
+  expect book.join(gulls, ring_billed) and book.join(gulls, more_herring)
+  expect flock_sizes(book) == [4, 4, 4, 4]
 }
 
 test "a corrected count stays in its flock, but a bird that no longer agrees leaves it" {

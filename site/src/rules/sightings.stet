@@ -25,9 +25,9 @@ pub data Sighting { key id: SightingId, party: PartyId, flock: FlockId, note: No
 
 pub fn Note.title(self) -> Text { "{@count.with_commas()} {@bird.title()}" }
 
-// Whether two sightings may be joined as one flock.
+// Whether two sightings may have been of the same birds.
 pub fn Sighting.could_be(self, other: Sighting) -> Bool {
-  // A party's own two sightings are never one flock, and nor are two different species.
+  // A party's own two sightings are never the same birds, and nor are two different species.
   claim if result { @party != other.party }
   claim if result
       and @note.bird.known_species() is some(ours)
@@ -43,4 +43,9 @@ pub fn Sighting.could_be(self, other: Sighting) -> Bool {
   claim if @party != other.party and @note.bird == other.note.bird { result }
 
   @party != other.party and @note.bird.agrees_with(other.note.bird)
+}
+
+// What else their flocks hold doesn't matter.
+pub fn Sighting.can_join(self, other: Sighting) -> Bool {
+  @flock != other.flock and @could_be(other)
 }

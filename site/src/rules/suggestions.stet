@@ -1,5 +1,6 @@
 // Finds flocks that neighboring parties may both have seen. A suggestion changes no total: only the
 // leader's decision does.
+import ./flocks { Pair, birds_if_apart, birds_if_joined }
 import ./notebook { Notebook }
 import ./parties { PartyId, minutes_between }
 import ./seasons { Season, usual_most }
@@ -11,8 +12,6 @@ pub const smallest_flock = 5
 
 // Notes without times are mostly a day's totals, and small ones are alike by chance.
 pub const smallest_untimed_flock = 20
-
-pub data Pair { first: Sighting, second: Sighting }
 
 pub fn minutes_apart(first: Note, second: Note) -> Int? {
   minutes_between(try first.time, try second.time).abs()
@@ -47,9 +46,7 @@ pub fn suggest(book: Notebook) -> List<Pair> {
   // The leader is never asked what she has already answered, or offered a join that would be
   // refused.
   claim every pair in result {
-    pair.first.flock != pair.second.flock
-      and not book.are_kept_apart(pair.first.id, pair.second.id)
-      and book.can_join(pair.first.flock, pair.second.flock)
+    pair.first.can_join(pair.second) and not book.are_kept_apart(pair.first.id, pair.second.id)
   }
 
   var asked = Set<(FlockId, FlockId)>(), pairs = List<Pair>()
@@ -101,10 +98,15 @@ fn is_candidate(book: Notebook, first: Sighting, second: Sighting) -> Bool {
     result == is_worth_asking(book, first, second)
   }
 
-  first.could_be(second)
+  first.can_join(second)
     and look_alike(first.note, second.note, book.season())
     and book.party_of(first).is_neighbor_of(book.party_of(second))
     and is_open_question(book, first.flock, second.flock)
+    and joining_lowers(book, [first.flock, second.flock])
+}
+
+fn joining_lowers(book: Notebook, flocks: [FlockId]) -> Bool {
+  birds_if_joined(book, flocks) < birds_if_apart(book, flocks)
 }
 
 // A time or a place that wasn't noted rules nothing out.
@@ -129,18 +131,19 @@ fn is_open_question(book: Notebook, first: FlockId, second: FlockId) -> Bool {
   claim result == is_undecided(book, first, second)
 
   others = book.members(second)
-  book.can_join(first, second)
-    and not book.members(first)
-      .any(seen => others.any(other => book.are_kept_apart(seen.id, other.id)))
+  not book.members(first).any(seen => others.any(other => book.are_kept_apart(seen.id, other.id)))
 }
 
 // This is the rule as README.md gives it, with its own copy of each limit.
 spec fn is_worth_asking(book: Notebook, a: Sighting, b: Sighting) -> Bool {
   opaque
-  are_neighbors(book, a.party, b.party)
+  a.flock != b.flock
+    and a.could_be(b)
+    and are_neighbors(book, a.party, b.party)
     and are_close(a.note, b.note)
     and are_enough(a.note, b.note, book.season())
     and is_undecided(book, a.flock, b.flock)
+    and birds_if_joined(book, [a.flock, b.flock]) < birds_if_apart(book, [a.flock, b.flock])
 }
 
 spec fn are_neighbors(book: Notebook, first: PartyId, second: PartyId) -> Bool {
@@ -163,13 +166,11 @@ spec fn are_enough(a: Note, b: Note, season: Season) -> Bool {
     or usual_most(b.bird, season) == 0
 }
 
-// Whether all of one flock could be the other, and none of it was decided not to be.
+// Whether nothing in one flock was decided to be different from anything in the other.
 spec fn is_undecided(book: Notebook, first: FlockId, second: FlockId) -> Bool {
   every a in book.sightings {
     every b in book.sightings {
-      if a.flock == first and b.flock == second {
-        a.could_be(b) and not book.are_kept_apart(a.id, b.id)
-      }
+      if a.flock == first and b.flock == second { not book.are_kept_apart(a.id, b.id) }
     }
   }
 }

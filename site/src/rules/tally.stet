@@ -39,6 +39,10 @@ pub fn count_once(sightings: [Sighting]) -> List<Tally> {
   tallies
 }
 
+pub fn birds_among(sightings: [Sighting]) -> Int {
+  count_once(sightings).sum(tally => tally.counted)
+}
+
 fn is_under(seen: Sighting, flock: FlockId, name: Bird) -> Bool {
   seen.flock == flock and name.includes(seen.note.bird)
 }

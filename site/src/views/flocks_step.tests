@@ -1,5 +1,6 @@
 import test_tabs { css }
-import ./helpers { add_sighting, go_to, open_step, totals }
+import ../rules/birds { listed }
+import ./helpers { add_sighting, answers, at_the_wharf, go_to, open_flocks, open_step, totals }
 
 with test_tabs
 
@@ -73,4 +74,22 @@ test "a third party's sighting is weighed against the whole of a shared flock" {
   expect tab.is_visible("Different birds: count 160")
   tab.click("One flock: count 90")
   expect totals(tab)[1] == "1,506"
+}
+
+test "a party's second sighting is weighed against the flock that has its first" {
+  dunlin = listed(:dunlin)
+  tab = open_flocks(at_the_wharf([(1, 40, dunlin, 60), (1, 60, dunlin, 65), (2, 70, dunlin, 70)]))
+  expect tab.count(css(".suggestion")) == 2
+  tab.click(css("[aria-label='60 Dunlin and 70 Dunlin'] .primary"))
+  expect totals(tab)[1] == "110"
+  expect answers(tab) == ["One flock: count 100", "Different birds: count 110"]
+  tab.click("One flock: count 100")
+  expect totals(tab)[1] == "100"
+}
+
+test "there's no card if joining would lower nothing" {
+  dunlin = listed(:dunlin)
+  tab = open_flocks(at_the_wharf([(1, 40, dunlin, 60), (1, 60, dunlin, 65), (2, 55, dunlin, 70)]))
+  tab.click("One flock: count 60")
+  expect totals(tab)[1] == "100" and tab.is_visible("No flocks to settle")
 }

@@ -1,6 +1,9 @@
 import json
 import test_tabs { BrowserTab, css, open_tab }
+import ../rules/birds { Bird }
+import ../rules/helpers as rule_helpers { at, count_with, see }
 import ../rules/notebook { Notebook }
+import ../rules/sightings { Count }
 
 // The species, the birds, the effort and the birds per hour.
 pub fn totals(tab: BrowserTab) -> List<Text> { tab.texts(css(".masthead dd")) }
@@ -27,6 +30,26 @@ pub fn open_count(book: Notebook) -> BrowserTab {
   tab.store(:unsent, "bird-count", json.encode(book))
   tab
 }
+
+// Three parties stop at Town Wharf. Each report is a party, a number and a name, with any minutes
+// past ten that it was seen there.
+pub fn at_the_wharf(reports: [(Int, Count, Bird, Int?)]) -> Notebook {
+  var book = count_with(List.filled(3, [:town_wharf]))
+  for (party, count, bird, minute) in reports {
+    see(edit book, party, count, bird, minute.map(it => at(10 + it / 60, it % 60)), :town_wharf)
+  }
+
+  book
+}
+
+pub fn open_flocks(book: Notebook) -> BrowserTab {
+  tab = open_count(book)
+  go_to(tab, "Flocks")
+  tab
+}
+
+// The buttons of all the cards.
+pub fn answers(tab: BrowserTab) -> List<Text> { tab.texts(css(".suggestion button")) }
 
 pub const kind = "It isn't on the checklist. What is it?"
 pub const full_name = "It's the bird's full name"

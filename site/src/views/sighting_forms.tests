@@ -1,9 +1,11 @@
 // Correcting what a write-in is.
 import json
 import test_tabs { BrowserTab, css }
-import ../rules/birds { Bird }
+import ../rules/birds { Bird, Species }
 import ../rules/helpers as rule_helpers { count_with, see }
-import ./helpers { add_sighting, kind, lines_for, newest_sighting, open_count, open_step, totals }
+import ./helpers {
+  add_sighting, go_to, kind, lines_for, newest_sighting, open_count, open_step, totals,
+}
 
 with test_tabs
 
@@ -58,6 +60,29 @@ test "Smew that turn out to be ducks leave a flock of gulls together" {
   tab.click("Party 3")
   expect not tab.is_visible("Shared")
   expect lines_for(tab, "Smew") == ["1 Smew Unconfirmed 14 −6 8 0.67"]
+}
+
+test "two write-ins that become different subspecies both stay with the unidentified sparrows" {
+  fox = Species.write_in("Fox Sparrow", :sparrow)
+  var book = count_with([[:town_wharf], [:town_wharf], [:town_wharf]])
+  plain = see(edit book, 1, 3, :species(fox))
+  sooty = see(edit book, 2, 2, :subspecies(fox, "Sooty Fox Sparrow"))
+  expect book.join(plain, sooty)
+    and book.join(plain, see(edit book, 3, 10, :unidentified(:sparrow)))
+  tab = open_count(book)
+  expect totals(tab)[..2] == ["1", "10"]
+  go_to(tab, "Return")
+  expect tab.texts(css(".shared strong"))
+    == ["2 Sooty Fox Sparrow, 1 Fox Sparrow, and 7 Unidentified sparrow"]
+
+  go_to(tab, "Sightings")
+  tab.click("Edit 3 Fox Sparrow")
+  tab.type(kind, "A subspecies of Song Sparrow")
+  tab.click("Save sighting")
+  expect totals(tab)[..2] == ["1", "10"]
+  go_to(tab, "Return")
+  expect tab.texts(css(".shared strong"))
+    == ["3 Fox Sparrow, 2 Sooty Fox Sparrow, and 5 Unidentified sparrow"]
 }
 
 test "a written-in species takes its subspecies with it, and can't be one of itself" {

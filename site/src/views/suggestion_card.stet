@@ -1,13 +1,13 @@
 import ../count
-import ../rules/flocks { flock_size }
+import ../rules/flocks { Pair, birds_if_apart, birds_if_joined }
 import ../rules/sightings { Sighting }
-import ../rules/suggestions { Pair, minutes_apart }
+import ../rules/suggestions { minutes_apart }
 import ../wording
 import ./area_map { FlockMap }
 import ./party_name { PartyName }
 
 pub view SuggestionCard(pair: Pair) {
-  sizes = (flock_size(count.book, pair.first), flock_size(count.book, pair.second))
+  flocks = [pair.first.flock, pair.second.flock]
 
   <article
     class="sheet suggestion"
@@ -19,10 +19,10 @@ pub view SuggestionCard(pair: Pair) {
       <p class="closeness">{closeness(pair)}</p>
       <div class="row">
         <button class="primary" on.click={join(pair)}>
-          "One flock: count {max(sizes.0, sizes.1).with_commas()}"
+          "One flock: count {birds_if_joined(count.book, flocks).with_commas()}"
         </button>
         <button on.click={keep_apart(pair)}>
-          "Different birds: count {(sizes.0 + sizes.1).with_commas()}"
+          "Different birds: count {birds_if_apart(count.book, flocks).with_commas()}"
         </button>
       </div>
     </div>
