@@ -70,12 +70,16 @@ pub fn when_and_where(note: Note) -> Text {
 
 // For example, "48 Herring Gull and 12 Unidentified gull".
 pub fn counted_as_one(flock: Flock) -> Text {
-  parts = flock.tallies.filter(tally => tally.counted > 0)
-  locale.list(parts.map(tally => "{tally.counted.with_commas()} {tally.seen.note.bird.title()}"))
+  names = flock.tallies.filter(tally => tally.counted > 0).group_by(tally => tally.seen.note.bird)
+  locale.list(names.map((bird, tallies) => "{tallies.sum(tally => tally.counted).with_commas()} {bird.title()}"))
 }
 
 pub fn who_saw(flock: Flock, book: Notebook) -> Text {
   flock.tallies
-    .map(tally => "{book.party_of(tally.seen).name} saw {tally.seen.note.title()}.")
+    .group_by(tally => tally.seen.party)
+    .map((_, theirs) => {
+      notes = locale.list(theirs.map(tally => tally.seen.note.title()))
+      "{book.party_of(theirs[0].seen).name} saw {notes}."
+    })
     .join(" ")
 }

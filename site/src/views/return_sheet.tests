@@ -1,8 +1,9 @@
 import json
 import test_tabs { css, open_tab }
 import ../rules/area { Place }
+import ../rules/birds { listed }
 import ../rules/helpers as rule_helpers { count_with }
-import ./helpers { add_sighting, go_to, open_step }
+import ./helpers { add_sighting, at_the_wharf, go_to, open_flocks, open_step }
 
 with test_tabs
 
@@ -19,6 +20,28 @@ test "the return accounts for its unusual sightings, its shared flocks and its e
     == ["90 Canada Goose Marsh party saw 90 Canada Goose. Ridge party saw 85 Canada Goose."]
   expect tab.texts(css(".effort tbody tr"))[2]
     == "Village party Walter Chen Village Green → Town Wharf 8:00 AM to 11:00 AM 1.0 km 3 h"
+}
+
+test "a mixed flock is given name by name, with what each party saw" {
+  (herring, ring_billed) = (listed(:herring_gull), listed(:ring_billed_gull))
+  var book = at_the_wharf([
+    (1, 100, :unidentified(:gull), none), (2, 30, herring, none), (2, 20, herring, none),
+    (2, 15, ring_billed, none), (3, 40, herring, none),
+  ])
+  for i in 1..5 { expect book.join(book.sightings[0].id, book.sightings[i].id) }
+  counted = "50 Herring Gull, 15 Ring-billed Gull, and 35 Unidentified gull"
+
+  tab = open_flocks(book)
+  expect tab.texts(css(".decision h4")) == ["One flock: {counted}"]
+  expect tab.texts(css(".member .muted")) == [
+    "Party 3, 40 Herring Gull", "Party 2, 30 Herring Gull", "Party 2, 20 Herring Gull",
+    "Party 2, 15 Ring-billed Gull", "Party 1, 100 Unidentified gull",
+  ]
+  go_to(tab, "Return")
+  expect tab.texts(css(".shared strong")) == [counted]
+  expect tab.texts(css(".shared small")) == [
+    "Party 3 saw 40 Herring Gull. Party 2 saw 30 Herring Gull, 20 Herring Gull, and 15 Ring-billed Gull. Party 1 saw 100 Unidentified gull.",
+  ]
 }
 
 test "the return says what's still in doubt" {
