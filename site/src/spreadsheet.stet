@@ -3,6 +3,7 @@ import csv
 import ./return_rows { rows_of }
 import ./rules/evidence { standing, unusual_among }
 import ./rules/field_return { FieldReturn, compile, species_without_doubt }
+import ./rules/flocks { shared_flocks }
 import ./rules/notebook { Notebook }
 import ./rules/suggestions { suggest }
 import ./wording
@@ -14,6 +15,7 @@ pub fn return_as_csv(book: Notebook) -> Text {
   write_species(edit out, sheet)
   write_unusual(edit out, book)
   write_effort(edit out, book)
+  write_flocks(edit out, book)
 
   // Excel needs this mark to read the file as UTF-8.
   "\u{feff}{out.take_text()}"
@@ -76,6 +78,22 @@ fn write_effort(edit out: csv.Writer, book: Notebook) {
       wording.day_out(party),
       "{party.minutes()}",
     ])
+  }
+}
+
+fn write_flocks(edit out: csv.Writer, book: Notebook) {
+  begin_table(edit out, ["Flock", "Party", "Bird", "Reported", "Flock total"])
+  for position, flock in shared_flocks(book) {
+    total = flock.tallies.sum(tally => tally.counted)
+    for seen in book.members(flock.id) {
+      out.write_row([
+        "{position + 1}",
+        book.party_of(seen).name,
+        seen.note.bird.title(),
+        "{seen.note.count}",
+        "{total}",
+      ])
+    }
   }
 }
 

@@ -253,11 +253,34 @@ test "after any edits, the CSV file says what a plain model does" (
     == expected.map(row => row.join("|"))
   expect rows_under("Unusual sighting", file).map(row => "{row[0]}|{row[1]}|{row[3]}|{row[5]}")
     == model.filter(entry => entry.count > entry.name.usual).map(account_of)
+  expect_flocks(rows_under("Flock", file), model)
 
   accepted = model.filter(entry => entry.name.usual > 0 or entry.is_described)
   expect species_without_doubt(book).size == species_in(accepted).size <= species.size
   expect file.has(["Species without unconfirmed rarities", "{species_in(accepted).size}"])
   expect json.try_decode<Notebook>(json.encode(book)) == book
+}
+
+// The flocks may come in any order, but are numbered from 1 with each one's rows together.
+fn expect_flocks(rows: [List<Text>], model: [Entry]) {
+  expected = model
+    .group_by(entry => entry.flock)
+    .values()
+    .filter(flock => flock.size > 1)
+    .map(
+      flock => flock.map(
+        entry => "Party {entry.party}|{entry.name.title}|{entry.count}|{birds_under(:bird, flock)}"
+      )
+    )
+
+  var flocks = List<List<Text>>()
+  for row in rows {
+    if row[0] != "{flocks.size}" { flocks.push([]) }
+    expect row[0] == "{flocks.size}"
+    flocks[flocks.size - 1].push(row[1..].join("|"))
+  }
+
+  expect flocks.sorted() == expected.sorted()
 }
 
 fn account_of(entry: Entry) -> Text {

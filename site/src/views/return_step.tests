@@ -36,3 +36,11 @@ test "the download says how many species there are without the unconfirmed rarit
   lines = tab.downloads()[0].text().lines().map(line => "{line}")
   expect lines.has("Species,21") and lines.has("Species without unconfirmed rarities,20")
 }
+
+test "with no shared flock, the download ends with just the headings of that table" {
+  tab = open_step("Flocks")
+  tab.click("Split off 85 Canada Goose, Ridge party")
+  go_to(tab, "Return")
+  tab.click("Download CSV")
+  expect tab.downloads()[0].text().lines().last() == "Flock,Party,Bird,Reported,Flock total"
+}
