@@ -14,8 +14,8 @@ test "the example comes to what was worked out by hand" {
 }
 
 test "the example has three flocks to settle" {
-  pairs =
-    suggest(winter_count()).map(pair => "{pair.first.note.title()}, {pair.second.note.title()}")
+  pairs = suggest(winter_count())
+    .map(card => ([card.first] + card.others).map(seen => seen.note.title()).join(", "))
   expect pairs == [
     "180 Dunlin, 210 Dunlin",
     "60 Unidentified gull, 48 Herring Gull",

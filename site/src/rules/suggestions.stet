@@ -6,6 +6,8 @@ import ./parties { PartyId, minutes_between }
 import ./seasons { Season, usual_most }
 import ./sightings { FlockId, Note, Sighting }
 
+part mixed_flocks
+
 pub const max_minutes_apart = 30
 pub const max_meters_apart = 2500
 pub const smallest_flock = 5
@@ -13,12 +15,50 @@ pub const smallest_flock = 5
 // Notes without times are mostly a day's totals, and small ones are alike by chance.
 pub const smallest_untimed_flock = 20
 
+// Asks whether `first` was the same birds as the others. There's one of those for a pair, and there
+// are several for a mixed flock, which one party saw at one time and place.
+pub data Card { first: Sighting, others: List<Sighting> } where others.size >= 1
+
+pub fn Card.is_mixed(self) -> Bool { @others.size > 1 }
+
+pub fn Card.others_count(self) -> Int { @others.sum(seen => seen.note.count) }
+
+// The flocks that "One flock" would join, each once and in order.
+pub fn Card.flocks(self) -> List<FlockId> {
+  var flocks = (@others.map(seen => seen.flock) + [@first.flock]).sorted_by(flock => Int(flock))
+  flocks.dedup()
+  flocks
+}
+
+pub fn join_all(edit book: Notebook, card: Card) {
+  for other in card.others { _ = book.join(card.first.id, other.id) }
+}
+
+pub fn keep_all_apart(edit book: Notebook, card: Card) {
+  for other in card.others { book.keep_apart(card.first.id, other.id) }
+}
+
 pub fn minutes_apart(first: Note, second: Note) -> Int? {
   minutes_between(try first.time, try second.time).abs()
 }
 
+// Returns the closest in time first. A mixed flock's card takes the place of those for its pairs.
+pub fn suggest(book: Notebook) -> List<Card> {
+  mixed = suggest_mixed(book)
+  asked = Set.of(mixed.flat_map(card => card.others.map(seen => (card.first.flock, seen.flock))))
+  pairs = suggest_pairs(book)
+    .filter(pair => not is_asked(pair, asked))
+    .map(pair => Card { first: pair.first, others: [pair.second] })
+  (mixed + pairs).sorted_by(card_rank)
+}
+
+fn is_asked(pair: Pair, asked: Set<(FlockId, FlockId)>) -> Bool {
+  (first, second) = (pair.first.flock, pair.second.flock)
+  asked.has((first, second)) or asked.has((second, first))
+}
+
 // Returns the closest in time first, and at most one pair for any two flocks.
-pub fn suggest(book: Notebook) -> List<Pair> {
+fn suggest_pairs(book: Notebook) -> List<Pair> {
   // Only what's worth asking is asked, and all of that is, if only of others in the same two
   // flocks.
   claim every pair in result {
@@ -57,9 +97,8 @@ pub fn suggest(book: Notebook) -> List<Pair> {
       any kept in pairs { is_about(kept, flocks.0, flocks.1) }
     }
 
-    (first, second) = (pair.first.flock, pair.second.flock)
-    if not asked.has((first, second)) and not asked.has((second, first)) { pairs.push(pair) }
-    asked.add((first, second))
+    if not is_asked(pair, asked) { pairs.push(pair) }
+    asked.add((pair.first.flock, pair.second.flock))
   }
 
   pairs
@@ -69,6 +108,8 @@ pub fn suggest(book: Notebook) -> List<Pair> {
 fn rank(pair: Pair) -> Int {
   minutes_apart(pair.first.note, pair.second.note) else max_minutes_apart + 1
 }
+
+fn card_rank(card: Card) -> Int { rank(Pair { first: card.first, second: card.others[0] }) }
 
 fn candidates(book: Notebook) -> List<Pair> {
   claim every pair in result {
@@ -109,22 +150,34 @@ fn joining_lowers(book: Notebook, flocks: [FlockId]) -> Bool {
   birds_if_joined(book, flocks) < birds_if_apart(book, flocks)
 }
 
-// A time or a place that wasn't noted rules nothing out.
 fn look_alike(first: Note, second: Note, season: Season) -> Bool {
-  claim result == (are_close(first, second) and are_enough(first, second, season))
+  claim result == (are_close(first, second) and are_of_a_size(first, second, season))
 
-  fewer = min(first.count, second.count)
-  if max(first.count, second.count) > 2 * fewer { return false }
-  gap = minutes_apart(first, second)
-  if gap is some(minutes) and minutes > max_minutes_apart { return false }
-  if first.place is some(here)
-      and second.place is some(there)
-      and not here.is_within(max_meters_apart, there) {
+  if not are_alike_in_size(first.count, second.count) or not were_near(first, second) {
     return false
   }
 
-  is_flock = fewer >= if gap is none { smallest_untimed_flock } else { smallest_flock }
-  is_flock or usual_most(first.bird, season) == 0 or usual_most(second.bird, season) == 0
+  is_flock(min(first.count, second.count), first.time is not none and second.time is not none)
+    or usual_most(first.bird, season) == 0
+    or usual_most(second.bird, season) == 0
+}
+
+fn are_alike_in_size(first: Int, second: Int) -> Bool {
+  max(first, second) <= 2 * min(first, second)
+}
+
+fn is_flock(birds: Int, is_timed: Bool) -> Bool {
+  birds >= if is_timed { smallest_flock } else { smallest_untimed_flock }
+}
+
+// A time or a place that wasn't noted rules nothing out.
+fn were_near(first: Note, second: Note) -> Bool {
+  if minutes_apart(first, second) is some(minutes) and minutes > max_minutes_apart { return false }
+  if first.place is some(here) and second.place is some(there) {
+    return here.is_within(max_meters_apart, there)
+  }
+
+  true
 }
 
 fn is_open_question(book: Notebook, first: FlockId, second: FlockId) -> Bool {
@@ -141,7 +194,7 @@ spec fn is_worth_asking(book: Notebook, a: Sighting, b: Sighting) -> Bool {
     and a.could_be(b)
     and are_neighbors(book, a.party, b.party)
     and are_close(a.note, b.note)
-    and are_enough(a.note, b.note, book.season())
+    and are_of_a_size(a.note, b.note, book.season())
     and is_undecided(book, a.flock, b.flock)
     and birds_if_joined(book, [a.flock, b.flock]) < birds_if_apart(book, [a.flock, b.flock])
 }
@@ -153,17 +206,17 @@ spec fn are_neighbors(book: Notebook, first: PartyId, second: PartyId) -> Bool {
 }
 
 spec fn are_close(a: Note, b: Note) -> Bool {
-  a.count <= 2 * b.count
-    and b.count <= 2 * a.count
-    and (if a.time is some(from) and b.time is some(to) { -30 <= minutes_between(from, to) <= 30 })
+  (if a.time is some(from) and b.time is some(to) { -30 <= minutes_between(from, to) <= 30 })
     and (if a.place is some(here) and b.place is some(there) { here.is_within(2500, there) })
 }
 
-spec fn are_enough(a: Note, b: Note, season: Season) -> Bool {
+spec fn are_of_a_size(a: Note, b: Note, season: Season) -> Bool {
   least = if a.time is none or b.time is none { 20 } else { 5 }
-  (a.count >= least and b.count >= least)
-    or usual_most(a.bird, season) == 0
-    or usual_most(b.bird, season) == 0
+  a.count <= 2 * b.count
+    and b.count <= 2 * a.count
+    and ((a.count >= least and b.count >= least)
+      or usual_most(a.bird, season) == 0
+      or usual_most(b.bird, season) == 0)
 }
 
 // Whether nothing in one flock was decided to be different from anything in the other.

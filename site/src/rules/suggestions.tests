@@ -44,10 +44,95 @@ test "a question is asked once for a flock, and not again after it's answered" {
   first = see(edit book, 1, 40, listed(:dunlin), at(9, 0))
   second = see(edit book, 2, 40, listed(:dunlin), at(9, 20))
   third = see(edit book, 3, 40, listed(:dunlin), at(9, 25))
-  expect suggest(book).map(pair => (pair.first.id, pair.second.id))
+  expect suggest(book).map(card => (card.first.id, card.others[0].id))
     == [(second, third), (first, second), (first, third)]
   expect book.join(first, second)
   expect suggest(book).size == 1
   book.keep_apart(second, third)
   expect suggest(book).is_empty()
+}
+
+const gulls = Note { bird: :unidentified(:gull), count: 100, time: at(10, 0), place: :dunes }
+const herring = Note { bird: listed(:herring_gull), count: 35, time: at(10, 10), place: :dunes }
+const ring_billed = Note { ..herring, bird: listed(:ring_billed_gull), count: 30 }
+
+// Each list is the notes of one of three neighbors.
+fn count_of(notes: [List<Note>]) -> Notebook {
+  var book = count_with(List.filled(3, [:dunes]))
+  for i, theirs in notes {
+    for note in theirs { _ = book.add_sighting(PartyId(i + 1), note) }
+  }
+
+  book
+}
+
+// The numbers on each card.
+fn cards_in(book: Notebook) -> List<Text> {
+  suggest(book).map(
+    card => "{card.first.note.count}: {card.others.map(seen => "{seen.note.count}").join("+")}"
+  )
+}
+
+test "a mixed flock is one neighbor's sightings under the name, at one noted time and place" {
+  expect cards_in(count_of([[gulls], [herring, ring_billed]])) == ["100: 35+30"]
+  expect cards_in(count_of([[herring, Note { ..herring, bird: gulls.bird }], [gulls]]))
+    == ["100: 35+35"]
+  expect cards_in(count_of([[gulls], [herring], [ring_billed]])).is_empty()
+  other = each(
+    Note { ..ring_billed, time: at(10, 11) },
+    Note { ..ring_billed, place: :long_beach },
+    Note { ..ring_billed, bird: listed(:mallard) },
+    Note { ..ring_billed, bird: :unidentified(:bird) },
+  )
+  expect cards_in(count_of([[gulls], [herring, other]])).is_empty()
+}
+
+// The neighbor has 2 more birds beside the second note.
+fn is_shown(first: Note, second: Note) -> Bool {
+  suggest(count_of([[first], [second, Note { ..second, count: 2 }]])).any(card => card.is_mixed())
+}
+
+test "a mixed flock's sum passes the tests that a single sighting does" {
+  most = Note { ..herring, count: 48 }
+  expect is_shown(gulls, most) and not is_shown(Note { ..gulls, count: 101 }, most)
+  expect is_shown(Note { ..gulls, count: 25 }, most)
+    and not is_shown(Note { ..gulls, count: 24 }, most)
+  expect is_shown(gulls, Note { ..most, time: at(10, 30), place: :mud_flats })
+  expect not is_shown(gulls, Note { ..most, time: at(10, 31) })
+  expect not is_shown(gulls, Note { ..most, place: :reed_beds })
+  expect not is_shown(gulls, Note { ..most, time: none })
+  expect not is_shown(gulls, Note { ..most, place: none })
+
+  untimed = Note { ..gulls, count: 20, time: none, place: none }
+  expect is_shown(untimed, Note { ..herring, count: 18 })
+  expect not is_shown(untimed, Note { ..herring, count: 17 })
+
+  rare = Note { ..herring, bird: listed(:glaucous_gull), count: 3 }
+  expect is_shown(Note { ..gulls, count: 5 }, rare)
+  expect not is_shown(Note { ..gulls, count: 4 }, rare)
+  expect not is_shown(Note { ..gulls, count: 5 }, Note { ..rare, count: 2 })
+
+  // The sum is more than one sighting can hold.
+  expect is_shown(Note { ..gulls, count: 9_999_999 }, Note { ..herring, count: 9_999_999 })
+}
+
+test "a mixed flock leaves out what's been settled, and then needs two sightings" {
+  var book =
+    count_of([[Note { ..gulls, count: 60 }], [herring, ring_billed, Note { ..herring, count: 31 }]])
+  ids = book.sightings.map(seen => seen.id)
+  expect cards_in(book) == ["60: 35+30+31"]
+  if each(true, false) { expect book.join(ids[0], ids[1]) } else { book.keep_apart(ids[1], ids[0]) }
+  expect cards_in(book) == ["60: 30+31"]
+  book.keep_apart(ids[0], ids[2])
+  expect cards_in(book) == ["60: 31"]
+}
+
+test "a mixed flock is asked about once for a shared flock, and not after an answer for any of it" {
+  var book =
+    count_of([[gulls], [herring, ring_billed], [Note { ..gulls, count: 60, time: at(10, 5) }]])
+  ids = book.sightings.map(seen => seen.id)
+  expect book.join(ids[0], ids[3])
+  expect cards_in(book) == ["60: 35+30"]
+  keep_all_apart(edit book, suggest(book)[0])
+  expect cards_in(book).is_empty()
 }

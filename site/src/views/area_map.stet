@@ -4,6 +4,7 @@ import ../count
 import ../rules/area { Place }
 import ../rules/parties { PartyId }
 import ../rules/sightings { Sighting }
+import ../rules/suggestions { Card }
 import ./terrain { Terrain }
 
 pub view AreaMap(label: Str, children: view()) {
@@ -42,10 +43,11 @@ pub view Landmark(place: Place) {
 }
 
 // Where two parties were when each saw what may have been one flock.
-pub view FlockMap(first: Sighting, second: Sighting) {
+pub view FlockMap(card: Card) {
+  (first, second) = (card.first, card.others[0])
   is_one_place = first.note.place == second.note.place
 
-  <AreaMap label="Map of the two sightings">
+  <AreaMap label={if card.is_mixed() { "Map of the sightings" } else { "Map of the two sightings" }}>
     <g opacity="0.4">
       for seen in [first, second] {
         <Route party={seen.party} stops={count.book.party_of(seen).route}/>
@@ -54,16 +56,16 @@ pub view FlockMap(first: Sighting, second: Sighting) {
     if first.note.place is some(from) and second.note.place is some(to) {
       <line class="flight" x1={from.x} y1={from.y} x2={to.x} y2={to.y}/>
     }
-    <Pin seen={first} shift={if is_one_place { -32 } else { 0 }}/>
-    <Pin seen={second} shift={if is_one_place { 32 } else { 0 }}/>
+    <Pin seen={first} birds={first.note.count} shift={if is_one_place { -32 } else { 0 }}/>
+    <Pin seen={second} birds={card.others_count()} shift={if is_one_place { 32 } else { 0 }}/>
   </AreaMap>
 }
 
-view Pin(seen: Sighting, shift: Int) {
+view Pin(seen: Sighting, birds: Int, shift: Int) {
   place = seen.note.place else return
 
   <g class="pin party-{count.color_of(seen.party)}">
     <circle cx={place.x + shift} cy={place.y} r="32"/>
-    <text x={place.x + shift} y={place.y + 8}>{locale.compact(seen.note.count)}</text>
+    <text x={place.x + shift} y={place.y + 8}>{locale.compact(birds)}</text>
   </g>
 }

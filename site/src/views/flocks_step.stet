@@ -19,8 +19,8 @@ pub view FlocksStep() {
   </header>
   <div class="flocks">
     <div class="stack" tabindex="-1">
-      for pair in count.suggestions[..shown] key (pair.first.id, pair.second.id) {
-        <SuggestionCard pair={pair}/>
+      for card in count.suggestions[..shown] key (card.first.id, card.others[0].id) {
+        <SuggestionCard card={card}/>
       }
       if shown < count.suggestions.size {
         <p class="muted">

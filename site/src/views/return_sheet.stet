@@ -53,7 +53,9 @@ view Caveats() {
     if @sure < count.sheet.species.size {
       "Without the unconfirmed rarities there would be {@sure} species. "
     }
-    if not count.suggestions.is_empty() {
+    if count.suggestions.any(card => card.is_mixed()) {
+      "{count.suggestions.size.with_noun("flock", "flocks")} may still be counted twice."
+    } else if not count.suggestions.is_empty() {
       "{count.suggestions.size.with_noun("pair of sightings", "pairs of sightings")} may still be counted twice."
     }
   </p>

@@ -1,27 +1,31 @@
+import locale
 import ../count
-import ../rules/flocks { Pair, birds_if_apart, birds_if_joined }
+import ../rules/flocks { birds_if_apart, birds_if_joined }
 import ../rules/sightings { Sighting }
-import ../rules/suggestions { minutes_apart }
+import ../rules/suggestions { Card, join_all, keep_all_apart, minutes_apart }
 import ../wording
 import ./area_map { FlockMap }
 import ./party_name { PartyName }
 
-pub view SuggestionCard(pair: Pair) {
-  flocks = [pair.first.flock, pair.second.flock]
+pub view SuggestionCard(card: Card) {
+  flocks = card.flocks()
+  titles = ([card.first] + card.others).map(seen => seen.note.title())
 
-  <article
-    class="sheet suggestion"
-    aria-label="{pair.first.note.title()} and {pair.second.note.title()}"
-  >
-    <FlockMap first={pair.first} second={pair.second}/>
+  <article class="sheet suggestion" aria-label={locale.list(titles)}>
+    <FlockMap card={card}/>
     <div class="stack">
-      <div class="reports"><Report seen={pair.first}/><Report seen={pair.second}/></div>
-      <p class="closeness">{closeness(pair)}</p>
+      <div class="reports">
+        <Report seen={card.first}/>
+        <div class="stack">
+          for seen in card.others { <Report seen={seen}/> }
+        </div>
+      </div>
+      <p class="closeness">{closeness(card)}</p>
       <div class="row">
-        <button class="primary" on.click={join(pair)}>
+        <button class="primary" on.click={count.change(book => join_all(edit book, card))}>
           "One flock: count {birds_if_joined(count.book, flocks).with_commas()}"
         </button>
-        <button on.click={keep_apart(pair)}>
+        <button on.click={count.change(book => keep_all_apart(edit book, card))}>
           "Different birds: count {birds_if_apart(count.book, flocks).with_commas()}"
         </button>
       </div>
@@ -40,8 +44,8 @@ view Report(seen: Sighting) {
   </div>
 }
 
-fn closeness(pair: Pair) -> Text {
-  (first, second) = (pair.first.note, pair.second.note)
+fn closeness(card: Card) -> Text {
+  (first, second) = (card.first.note, card.others[0].note)
   in_time = match minutes_apart(first, second) {
     none => "Seen on the same day"
     some(0) => "Seen at the same time"
@@ -53,12 +57,4 @@ fn closeness(pair: Pair) -> Text {
     (some(here), some(there)) => "{in_time}, {here.kilometers_to(there).to_fixed(1)} km apart."
     else => "{in_time}, on neighboring routes."
   }
-}
-
-fn join(pair: Pair) {
-  _ = count.change(book => book.join(pair.first.id, pair.second.id))
-}
-
-fn keep_apart(pair: Pair) {
-  count.change(book => book.keep_apart(pair.first.id, pair.second.id))
 }
