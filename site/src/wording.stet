@@ -71,7 +71,11 @@ pub fn when_and_where(note: Note) -> Text {
 // For example, "48 Herring Gull and 12 Unidentified gull".
 pub fn counted_as_one(flock: Flock) -> Text {
   names = flock.tallies.filter(tally => tally.counted > 0).group_by(tally => tally.seen.note.bird)
-  locale.list(names.map((bird, tallies) => "{tallies.sum(tally => tally.counted).with_commas()} {bird.title()}"))
+  locale.list(
+    names.map(
+      (bird, tallies) => "{tallies.sum(tally => tally.counted).with_commas()} {bird.title()}"
+    )
+  )
 }
 
 pub fn who_saw(flock: Flock, book: Notebook) -> Text {

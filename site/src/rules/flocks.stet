@@ -21,17 +21,13 @@ pub fn separate_pairs(book: Notebook) -> List<Pair> {
   })
 }
 
-// The number of birds in some flocks if they were all one.
-pub fn birds_if_joined(book: Notebook, flocks: [FlockId]) -> Int {
-  birds_among(members_of(book, flocks).map(seen => Sighting { ..seen, flock: flocks[0] }))
+// The number of birds that the members of some flocks would be as one flock.
+pub fn birds_if_joined(members: [Sighting]) -> Int {
+  birds_among(members.map(seen => Sighting { ..seen, flock: FlockId(0) }))
 }
 
-pub fn birds_if_apart(book: Notebook, flocks: [FlockId]) -> Int {
-  birds_among(members_of(book, flocks))
-}
-
-fn members_of(book: Notebook, flocks: [FlockId]) -> List<Sighting> {
-  book.sightings.filter(seen => flocks.has(seen.flock))
+pub fn joining_lowers(members: [Sighting]) -> Bool {
+  birds_if_joined(members) < birds_among(members)
 }
 
 // The sightings that this one could still be joined to, however unlikely they look.

@@ -3,7 +3,8 @@
 part of suggestions
 
 // Returns the closest in time first, and at most one card for the same flocks.
-fn suggest_mixed(book: Notebook) -> List<Card> {
+fn suggest_mixed(book: Notebook, index: Index) -> List<Card> {
+  proved require is_index_of(index, book)
   claim every card in result { is_mixed_flock(book, card) }
   claim every card: Card {
     if is_mixed_flock(book, card) {
@@ -16,7 +17,8 @@ fn suggest_mixed(book: Notebook) -> List<Card> {
   }
 
   var asked = Set<List<FlockId>>(), cards = List<Card>()
-  in_order = book.sightings.flat_map(seen => mixed_candidates(book, seen)).sorted_by(card_rank)
+  in_order =
+    book.sightings.flat_map(seen => mixed_candidates(book, index, seen)).sorted_by(card_rank)
   for card in in_order {
     if not asked.has(card.flocks()) { cards.push(card) }
     asked.add(card.flocks())
@@ -25,23 +27,24 @@ fn suggest_mixed(book: Notebook) -> List<Card> {
   cards
 }
 
-fn mixed_candidates(book: Notebook, first: Sighting) -> List<Card> {
+fn mixed_candidates(book: Notebook, index: Index, first: Sighting) -> List<Card> {
   if first.note.bird is not :unidentified(_) { return [] }
   book.sightings
-    .filter(seen => could_be_among(book, first, seen))
+    .filter(seen => could_be_among(book, index, first, seen))
     .group_by(seen => (seen.party, seen.note.time, seen.note.place))
     .map((_, others) => Card { first, others })
-    .filter(card => card.others.size >= 2 and add_up(card) and joining_lowers(book, card.flocks()))
+    .filter(card => card.others.size >= 2 and add_up(card))
+    .filter(card => joining_lowers(card.flocks().flat_map(flock => index[flock])))
 }
 
-fn could_be_among(book: Notebook, first: Sighting, seen: Sighting) -> Bool {
+fn could_be_among(book: Notebook, index: Index, first: Sighting, seen: Sighting) -> Bool {
   seen.note.time is not none
     and seen.note.place is not none
     and first.can_join(seen)
     and first.note.bird.includes(seen.note.bird)
     and were_near(first.note, seen.note)
     and book.party_of(first).is_neighbor_of(book.party_of(seen))
-    and is_open_question(book, first.flock, seen.flock)
+    and is_open_question(book, index[first.flock], index[seen.flock])
 }
 
 // A rarity is no exception here.
@@ -71,7 +74,7 @@ spec fn is_mixed_flock(book: Notebook, card: Card) -> Bool {
     and theirs <= 2 * ours
     and ours >= least
     and theirs >= least
-    and birds_if_joined(book, card.flocks()) < birds_if_apart(book, card.flocks())
+    and joining_lowers(card.members(book))
 }
 
 spec fn is_set_against(book: Notebook, first: Sighting, lead: Sighting, seen: Sighting) -> Bool {

@@ -1,6 +1,6 @@
 // Finds flocks that neighboring parties may both have seen. A suggestion changes no total: only the
 // leader's decision does.
-import ./flocks { Pair, birds_if_apart, birds_if_joined }
+import ./flocks { Pair, joining_lowers }
 import ./notebook { Notebook }
 import ./parties { PartyId, minutes_between }
 import ./seasons { Season, usual_most }
@@ -19,6 +19,9 @@ pub const smallest_untimed_flock = 20
 // are several for a mixed flock, which one party saw at one time and place.
 pub data Card { first: Sighting, others: List<Sighting> } where others.size >= 1
 
+// The members of each flock. There can be many thousands of pairs to look them up for.
+type Index = Map<FlockId, List<Sighting>>
+
 pub fn Card.is_mixed(self) -> Bool { @others.size > 1 }
 
 pub fn Card.others_count(self) -> Int { @others.sum(seen => seen.note.count) }
@@ -28,6 +31,10 @@ pub fn Card.flocks(self) -> List<FlockId> {
   var flocks = (@others.map(seen => seen.flock) + [@first.flock]).sorted_by(flock => Int(flock))
   flocks.dedup()
   flocks
+}
+
+pub fn Card.members(self, book: Notebook) -> List<Sighting> {
+  @flocks().flat_map(flock => book.members(flock))
 }
 
 pub fn join_all(edit book: Notebook, card: Card) {
@@ -44,9 +51,10 @@ pub fn minutes_apart(first: Note, second: Note) -> Int? {
 
 // Returns the closest in time first. A mixed flock's card takes the place of those for its pairs.
 pub fn suggest(book: Notebook) -> List<Card> {
-  mixed = suggest_mixed(book)
+  index = book.sightings.group_by(seen => seen.flock)
+  mixed = suggest_mixed(book, index)
   asked = Set.of(mixed.flat_map(card => card.others.map(seen => (card.first.flock, seen.flock))))
-  pairs = suggest_pairs(book)
+  pairs = suggest_pairs(book, index)
     .filter(pair => not is_asked(pair, asked))
     .map(pair => Card { first: pair.first, others: [pair.second] })
   (mixed + pairs).sorted_by(card_rank)
@@ -58,7 +66,9 @@ fn is_asked(pair: Pair, asked: Set<(FlockId, FlockId)>) -> Bool {
 }
 
 // Returns the closest in time first, and at most one pair for any two flocks.
-fn suggest_pairs(book: Notebook) -> List<Pair> {
+fn suggest_pairs(book: Notebook, index: Index) -> List<Pair> {
+  proved require is_index_of(index, book)
+
   // Only what's worth asking is asked, and all of that is, if only of others in the same two
   // flocks.
   claim every pair in result {
@@ -90,7 +100,7 @@ fn suggest_pairs(book: Notebook) -> List<Pair> {
   }
 
   var asked = Set<(FlockId, FlockId)>(), pairs = List<Pair>()
-  in_order = candidates(book).sorted_by(rank)
+  in_order = candidates(book, index).sorted_by(rank)
   for at, pair in in_order {
     invariant every kept in pairs { in_order[..at].has(kept) }
     invariant every flocks in asked {
@@ -111,7 +121,8 @@ fn rank(pair: Pair) -> Int {
 
 fn card_rank(card: Card) -> Int { rank(Pair { first: card.first, second: card.others[0] }) }
 
-fn candidates(book: Notebook) -> List<Pair> {
+fn candidates(book: Notebook, index: Index) -> List<Pair> {
+  proved require is_index_of(index, book)
   claim every pair in result {
     book.sightings.has(pair.first)
       and book.sightings.has(pair.second)
@@ -127,27 +138,24 @@ fn candidates(book: Notebook) -> List<Pair> {
       invariant every later in i + 1..j { has_pair(book, i, later, pairs) }
 
       second = book.sightings[j]
-      if is_candidate(book, first, second) { pairs.push(Pair { first, second }) }
+      if is_candidate(book, index, first, second) { pairs.push(Pair { first, second }) }
     }
   }
 
   pairs
 }
 
-fn is_candidate(book: Notebook, first: Sighting, second: Sighting) -> Bool {
-  claim if book.sightings.has(first) and book.sightings.has(second) {
-    result == is_worth_asking(book, first, second)
-  }
+fn is_candidate(book: Notebook, index: Index, first: Sighting, second: Sighting) -> Bool {
+  proved require is_index_of(index, book)
+    and book.sightings.has(first)
+    and book.sightings.has(second)
+  claim result == is_worth_asking(book, first, second)
 
   first.can_join(second)
     and look_alike(first.note, second.note, book.season())
     and book.party_of(first).is_neighbor_of(book.party_of(second))
-    and is_open_question(book, first.flock, second.flock)
-    and joining_lowers(book, [first.flock, second.flock])
-}
-
-fn joining_lowers(book: Notebook, flocks: [FlockId]) -> Bool {
-  birds_if_joined(book, flocks) < birds_if_apart(book, flocks)
+    and is_open_question(book, index[first.flock], index[second.flock])
+    and joining_lowers(index[first.flock] + index[second.flock])
 }
 
 fn look_alike(first: Note, second: Note, season: Season) -> Bool {
@@ -180,11 +188,12 @@ fn were_near(first: Note, second: Note) -> Bool {
   true
 }
 
-fn is_open_question(book: Notebook, first: FlockId, second: FlockId) -> Bool {
-  claim result == is_undecided(book, first, second)
+fn is_open_question(book: Notebook, ours: [Sighting], theirs: [Sighting]) -> Bool {
+  not ours.any(seen => theirs.any(other => book.are_kept_apart(seen.id, other.id)))
+}
 
-  others = book.members(second)
-  not book.members(first).any(seen => others.any(other => book.are_kept_apart(seen.id, other.id)))
+spec fn is_index_of(index: Index, book: Notebook) -> Bool {
+  every seen in book.sightings { index.get(seen.flock) == book.members(seen.flock) }
 }
 
 // This is the rule as README.md gives it, with its own copy of each limit.
@@ -196,7 +205,7 @@ spec fn is_worth_asking(book: Notebook, a: Sighting, b: Sighting) -> Bool {
     and are_close(a.note, b.note)
     and are_of_a_size(a.note, b.note, book.season())
     and is_undecided(book, a.flock, b.flock)
-    and birds_if_joined(book, [a.flock, b.flock]) < birds_if_apart(book, [a.flock, b.flock])
+    and joining_lowers(book.members(a.flock) + book.members(b.flock))
 }
 
 spec fn are_neighbors(book: Notebook, first: PartyId, second: PartyId) -> Bool {

@@ -47,7 +47,9 @@ pub view FlockMap(card: Card) {
   (first, second) = (card.first, card.others[0])
   is_one_place = first.note.place == second.note.place
 
-  <AreaMap label={if card.is_mixed() { "Map of the sightings" } else { "Map of the two sightings" }}>
+  <AreaMap
+    label={if card.is_mixed() { "Map of the sightings" } else { "Map of the two sightings" }}
+  >
     <g opacity="0.4">
       for seen in [first, second] {
         <Route party={seen.party} stops={count.book.party_of(seen).route}/>

@@ -13,7 +13,7 @@ pub view FlocksStep() {
     <hgroup>
       <h2>"Was it the same flock?"</h2>
       <p>
-        "A shared flock counts once, as the fewest birds that account for every party's notes. Until you decide, both sightings count."
+        "A shared flock counts once, as the fewest birds that account for every party's notes. Until you decide, every sighting counts."
       </p>
     </hgroup>
   </header>

@@ -1,14 +1,15 @@
 import locale
 import ../count
-import ../rules/flocks { birds_if_apart, birds_if_joined }
+import ../rules/flocks { birds_if_joined }
 import ../rules/sightings { Sighting }
 import ../rules/suggestions { Card, join_all, keep_all_apart, minutes_apart }
+import ../rules/tally { birds_among }
 import ../wording
 import ./area_map { FlockMap }
 import ./party_name { PartyName }
 
 pub view SuggestionCard(card: Card) {
-  flocks = card.flocks()
+  members = card.members(count.book)
   titles = ([card.first] + card.others).map(seen => seen.note.title())
 
   <article class="sheet suggestion" aria-label={locale.list(titles)}>
@@ -23,10 +24,10 @@ pub view SuggestionCard(card: Card) {
       <p class="closeness">{closeness(card)}</p>
       <div class="row">
         <button class="primary" on.click={count.change(book => join_all(edit book, card))}>
-          "One flock: count {birds_if_joined(count.book, flocks).with_commas()}"
+          "One flock: count {birds_if_joined(members).with_commas()}"
         </button>
         <button on.click={count.change(book => keep_all_apart(edit book, card))}>
-          "Different birds: count {birds_if_apart(count.book, flocks).with_commas()}"
+          "Different birds: count {birds_among(members).with_commas()}"
         </button>
       </div>
     </div>
