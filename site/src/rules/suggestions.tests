@@ -1,6 +1,9 @@
-import ./birds { listed }
+import ./birds { Bird, listed }
+import ./field_return { compile }
+import ./flocks { birds_if_joined }
 import ./helpers { at, count_with, see }
 import ./parties { PartyId }
+import ./tally { birds_among }
 
 const dunlins = Note { bird: listed(:dunlin), count: 40, time: at(9, 0), place: :dunes }
 
@@ -135,4 +138,59 @@ test "a mixed flock is asked about once for a shared flock, and not after an ans
   expect cards_in(book) == ["60: 35+30"]
   keep_all_apart(edit book, suggest(book)[0])
   expect cards_in(book).is_empty()
+}
+
+const names: List<Bird> = [
+  :unidentified(:gull), listed(:herring_gull), listed(:ring_billed_gull), listed(:glaucous_gull),
+  :unidentified(:bird), listed(:mallard),
+]
+
+type NameIndex = Int where 0 <= it < 6
+type PartyNumber = Int where 1 <= it <= 3
+type Birds = Int where 10 <= it <= 60
+data Report { party: PartyNumber, name: NameIndex, count: Birds, is_late: Bool }
+type Reports = List<Report> where 6 <= it.size <= 12
+
+test "whatever was answered before, each card's buttons say what they do to the return" (
+  reports: Reports,
+  answers: List<(u8, Bool)>,
+) {
+  var book = count_with(List.filled(3, [:dunes]))
+  for report in reports {
+    see(
+      edit book,
+      report.party,
+      report.count,
+      names[report.name],
+      at(10, Int(report.is_late)),
+      :dunes,
+    )
+  }
+
+  for (pick, is_one_flock) in answers {
+    cards = suggest(book)
+    if cards.is_empty() { return }
+    expect Set.of(cards.map(card => card.members(book).map(seen => Int(seen.id)).sorted())).size
+      == cards.size
+    for card in cards { expect_true_answers(book, card) }
+    card = cards[Int(pick) % cards.size]
+    if is_one_flock { join_all(edit book, card) } else { keep_all_apart(edit book, card) }
+  }
+}
+
+fn expect_true_answers(book: Notebook, card: Card) {
+  var joined = copy book, apart = copy book
+  join_all(edit joined, card)
+  keep_all_apart(edit apart, card)
+  (before, after) = (compile(book), compile(joined))
+  flock = joined.members(joined.sighting(card.first.id)?.flock else panic("no sighting is lost"))
+  elsewhere = birds_among(book.sightings.filter(seen => not flock.any(it => it.id == seen.id)))
+
+  expect card.others.all(seen => flock.any(it => it.id == seen.id))
+  expect after.birds == elsewhere + birds_if_joined(card.members(book))
+  expect before.birds == elsewhere + birds_among(card.members(book))
+  expect after.birds < before.birds and after.species == before.species
+  expect compile(apart) == before
+  expect not suggest(apart)
+    .any(it => it.first == card.first and it.others.any(seen => card.others.has(seen)))
 }
