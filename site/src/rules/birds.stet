@@ -122,3 +122,10 @@ pub fn Bird.guide_order(self) -> (Int, Int, Text, Int) {
 pub proof fn narrower_is_more_exact(wide: Bird, narrow: Bird) {
   claim if wide != narrow and wide.includes(narrow) { wide.exactness() < narrow.exactness() }
 }
+
+// The names make a tree, so two that don't agree have nothing under them in common.
+pub proof fn names_nest(a: Bird, b: Bird, c: Bird) {
+  claim a.includes(a)
+  claim if a.includes(b) and b.includes(c) { a.includes(c) }
+  claim if a.includes(c) and b.includes(c) { a.includes(b) or b.includes(a) }
+}

@@ -17,9 +17,18 @@ fn suggest_mixed(book: Notebook, index: Index) -> List<Card> {
   }
 
   var asked = Set<List<FlockId>>(), cards = List<Card>()
-  in_order =
-    book.sightings.flat_map(seen => mixed_candidates(book, index, seen)).sorted_by(card_rank)
-  for card in in_order {
+  in_order = mixed_candidates(book, index).sorted_by(card_rank)
+  for at, card in in_order {
+    invariant every kept in cards { in_order[..at].has(kept) and asked.has(kept.flocks()) }
+    invariant every done in in_order[..at] { asked.has(done.flocks()) }
+    invariant every flocks in asked {
+      any kept in cards { kept.flocks() == flocks }
+    }
+
+    invariant every later in 0..cards.size {
+      every earlier in 0..later { cards[earlier].flocks() != cards[later].flocks() }
+    }
+
     if not asked.has(card.flocks()) { cards.push(card) }
     asked.add(card.flocks())
   }
@@ -27,17 +36,108 @@ fn suggest_mixed(book: Notebook, index: Index) -> List<Card> {
   cards
 }
 
-fn mixed_candidates(book: Notebook, index: Index, first: Sighting) -> List<Card> {
+fn mixed_candidates(book: Notebook, index: Index) -> List<Card> {
+  proved require is_index_of(index, book)
+  claim every card in result { is_mixed_flock(book, card) }
+  claim every card: Card {
+    if is_mixed_flock(book, card) { result.has(card) }
+  }
+
+  var cards = List<Card>()
+  for at, first in book.sightings {
+    invariant every card in cards { is_mixed_flock(book, card) }
+    invariant every card: Card {
+      if is_mixed_flock(book, card) and book.sightings[..at].has(card.first) { cards.has(card) }
+    }
+
+    cards.append(cards_for(book, index, first))
+  }
+
+  cards
+}
+
+fn cards_for(book: Notebook, index: Index, first: Sighting) -> List<Card> {
+  proved require is_index_of(index, book) and book.sightings.has(first)
+  claim every card in result { is_mixed_flock(book, card) }
+  claim every card: Card {
+    if card.first == first and is_mixed_flock(book, card) { result.has(card) }
+  }
+
   if first.note.bird is not :unidentified(_) { return [] }
-  book.sightings
-    .filter(seen => could_be_among(book, index, first, seen))
-    .group_by(seen => (seen.party, seen.note.time, seen.note.place))
-    .map((_, others) => Card { first, others })
-    .filter(card => card.others.size >= 2 and add_up(card))
-    .filter(card => joining_lowers(card.flocks().flat_map(flock => index[flock])))
+  groups = groups_under(book, index, first)
+  var cards = List<Card>()
+  for at, others in groups {
+    invariant every card in cards { is_mixed_flock(book, card) }
+    invariant every card: Card {
+      if card.first == first and is_mixed_flock(book, card) and groups[..at].has(card.others) {
+        cards.has(card)
+      }
+    }
+
+    card = Card { first, others }
+    if is_mixed_candidate(book, index, card) { cards.push(card) }
+  }
+
+  cards
+}
+
+// The neighbors' sightings that could be among these birds, by who saw them, when and where.
+fn groups_under(book: Notebook, index: Index, first: Sighting) -> List<List<Sighting>> {
+  proved require is_index_of(index, book) and book.sightings.has(first)
+  claim every others in result { is_group(book, first, others) }
+  claim every others: List<Sighting> {
+    if is_group(book, first, others) { result.has(others) }
+  }
+
+  under = sightings_under(book, index, first)
+  groups = under.group_by(stop_of)
+  prove every lead in under {
+    under.filter(seen => stop_of(seen) == stop_of(lead))
+      == book.sightings.filter(seen => is_set_against(book, first, lead, seen))
+  } by {
+    same_stop(book, first, under, lead)
+  }
+
+  prove every stop, others in groups { is_group(book, first, others) } by {
+    prove under.has(others[0]) and stop_of(others[0]) == stop
+  }
+
+  prove every others: List<Sighting> {
+    if is_group(book, first, others) { groups.get(stop_of(others[0])) == others }
+  } by {
+    prove book.sightings.has(others[0]) and is_set_against(book, first, others[0], others[0])
+    prove under.has(others[0])
+    same_stop(book, first, under, others[0])
+    prove groups.has(stop_of(others[0]))
+    prove groups[stop_of(others[0])] == under.filter(seen => stop_of(seen) == stop_of(others[0]))
+  }
+
+  groups.values()
+}
+
+fn sightings_under(book: Notebook, index: Index, first: Sighting) -> List<Sighting> {
+  proved require is_index_of(index, book) and book.sightings.has(first)
+  claim result == book.sightings.filter(
+    seen => is_nearby(book, first, seen) and is_set_against(book, first, seen, seen)
+  )
+
+  var found = List<Sighting>()
+  for seen in book.sightings {
+    if could_be_among(book, index, first, seen) { found.push(seen) }
+  }
+
+  found
+}
+
+fn stop_of(seen: Sighting) -> (PartyId, TimeOfDay?, Place?) {
+  (seen.party, seen.note.time, seen.note.place)
 }
 
 fn could_be_among(book: Notebook, index: Index, first: Sighting, seen: Sighting) -> Bool {
+  proved require is_index_of(index, book) and book.sightings.has(first) and book.sightings.has(seen)
+  claim result == (is_nearby(book, first, seen) and is_set_against(book, first, seen, seen))
+
+  proof open_is_undecided(book, first.flock, seen.flock)
   seen.note.time is not none
     and seen.note.place is not none
     and first.can_join(seen)
@@ -47,34 +147,59 @@ fn could_be_among(book: Notebook, index: Index, first: Sighting, seen: Sighting)
     and is_open_question(book, index[first.flock], index[seen.flock])
 }
 
-// A rarity is no exception here.
-fn add_up(card: Card) -> Bool {
+// A rarity is no exception to the tests of size here.
+fn is_mixed_candidate(book: Notebook, index: Index, card: Card) -> Bool {
+  proved require is_index_of(index, book) and book.sightings.has(card.first)
+  proved require card.first.note.bird is :unidentified(_)
+    and is_group(book, card.first, card.others)
+  claim result == is_mixed_flock(book, card)
+
   (ours, theirs) = (card.first.note.count, card.others_count())
-  are_alike_in_size(ours, theirs) and is_flock(min(ours, theirs), card.first.note.time is not none)
+  if not card.is_mixed() or not are_alike_in_size(ours, theirs) { return false }
+  if not is_flock(min(ours, theirs), card.first.note.time is not none) { return false }
+
+  members = card.flocks().flat_map(flock => index[flock])
+  prove every other in card.others { book.sightings.has(other) }
+  prove every flock in card.flocks() { index.get(flock) == book.members(flock) }
+  prove identical(members, members_on(book, card))
+  joining_lowers(members)
 }
 
 // This is the rule as README.md gives it, with its own copy of each limit.
 spec fn is_mixed_flock(book: Notebook, card: Card) -> Bool {
   opaque
   first = card.first
-  lead = card.others.first() else return false
   (ours, theirs) = (first.note.count, card.others.sum(seen => seen.note.count))
   least = if first.note.time is none { 20 } else { 5 }
 
   book.sightings.has(first)
     and first.note.bird is :unidentified(_)
-    and lead.party != first.party
-    and are_neighbors(book, first.party, lead.party)
-    and lead.note.time is not none
-    and lead.note.place is not none
-    and card.others == book.sightings.filter(seen => is_set_against(book, first, lead, seen))
+    and is_group(book, first, card.others)
     and card.others.size >= 2
-    and are_close(first.note, lead.note)
     and ours <= 2 * theirs
     and theirs <= 2 * ours
     and ours >= least
     and theirs >= least
-    and joining_lowers(card.members(book))
+    and members_on(book, card).size <= Size.max_items()
+    and joining_lowers(members_on(book, card))
+}
+
+spec fn members_on(book: Notebook, card: Card) -> [Sighting] {
+  card.flocks().flat_map(flock => book.sightings.filter(seen => seen.flock == flock))
+}
+
+spec fn is_group(book: Notebook, first: Sighting, others: [Sighting]) -> Bool {
+  others.size > 0
+    and is_nearby(book, first, others[0])
+    and others == book.sightings.filter(seen => is_set_against(book, first, others[0], seen))
+}
+
+spec fn is_nearby(book: Notebook, first: Sighting, lead: Sighting) -> Bool {
+  lead.party != first.party
+    and are_neighbors(book, first.party, lead.party)
+    and lead.note.time is not none
+    and lead.note.place is not none
+    and are_close(first.note, lead.note)
 }
 
 spec fn is_set_against(book: Notebook, first: Sighting, lead: Sighting, seen: Sighting) -> Bool {
@@ -84,4 +209,41 @@ spec fn is_set_against(book: Notebook, first: Sighting, lead: Sighting, seen: Si
     and first.note.bird.includes(seen.note.bird)
     and seen.flock != first.flock
     and is_undecided(book, first.flock, seen.flock)
+}
+
+proof fn mixed_is_open(book: Notebook, card: Card) {
+  require is_mixed_flock(book, card)
+  claim card.is_mixed() and is_open(book, card)
+
+  prove every other in card.others {
+    book.sightings.has(other) and is_set_against(book, card.first, card.others[0], other)
+  }
+}
+
+proof fn same_stop(book: Notebook, first: Sighting, under: [Sighting], lead: Sighting) {
+  require under == book.sightings.filter(
+    seen => is_nearby(book, first, seen) and is_set_against(book, first, seen, seen)
+  )
+  require is_nearby(book, first, lead)
+  claim under.filter(seen => stop_of(seen) == stop_of(lead))
+    == book.sightings.filter(seen => is_set_against(book, first, lead, seen))
+
+  filter_twice(
+    book.sightings,
+    seen => is_nearby(book, first, seen) and is_set_against(book, first, seen, seen),
+    seen => stop_of(seen) == stop_of(lead),
+    seen => is_set_against(book, first, lead, seen),
+  )
+}
+
+proof fn filter_twice(
+  all: [Sighting],
+  first: fn(Sighting) -> Bool,
+  second: fn(Sighting) -> Bool,
+  both: fn(Sighting) -> Bool,
+) {
+  require every seen in all { both(seen) == (first(seen) and second(seen)) }
+  claim identical(all.filter(first).filter(second), all.filter(both))
+
+  if all.size > 0 { filter_twice(all[..all.size - 1], first, second, both) }
 }

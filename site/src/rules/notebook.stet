@@ -6,6 +6,7 @@ import ./one_name { as_known, fits_among, is_kind_change, is_well_named, names_c
 import ./parties { Party, PartyId }
 import ./seasons { Season, season_of }
 import ./sightings { Details, FlockId, Note, Sighting, SightingId }
+import ./tally { has_no_more_birds, joining_never_raises, moved }
 
 part kind_change
 part saved_count
@@ -258,6 +259,9 @@ pub fn Notebook.join(edit self, first: SightingId, second: SightingId) -> Bool {
     @sightings[i] == Sighting { ..seen, flock: @sightings[i].flock }
   }
 
+  // Joining never raises the number of birds.
+  claim if result { has_no_more_birds(@sightings, old @sightings) }
+
   // All of both flocks come along, and every other flock stays as it was.
   claim if result and old @sighting(first) is some(a) and old @sighting(second) is some(b) {
     every i, was in old @sightings {
@@ -284,6 +288,7 @@ pub fn Notebook.join(edit self, first: SightingId, second: SightingId) -> Bool {
     flock: if seen.flock == merged { kept } else { seen.flock },
   })
 
+  proof joining_never_raises(old @sightings, @sightings, kept, merged)
   joined = @members(kept).map(seen => seen.id)
   @kept_apart.retain(((a, b)) => not (joined.has(a) and joined.has(b)))
   true

@@ -11,8 +11,25 @@ fn release_strays(edit sightings: List<Sighting>, edit next_id: Int) {
   claim next_id >= old next_id and every seen in sightings { Int(seen.flock) < next_id }
 
   flocks = sightings.group_by(seen => seen.flock)
-  for edit seen in sightings {
+  spec before = sightings
+  spec first_id = next_id
+  for at, edit seen in sightings {
+    invariant sightings.size == before.size and next_id >= first_id
+    invariant every i in at..before.size { sightings[i] == before[i] }
+    invariant every i in 0..at {
+      if has_partner(before[i], before) or is_alone(before[i], before) {
+        sightings[i] == before[i]
+      } else {
+        sightings[i] == Sighting { ..before[i], flock: sightings[i].flock }
+          and first_id <= Int(sightings[i].flock) < next_id
+          and every j in 0..at { j == i or sightings[j].flock != sightings[i].flock }
+      }
+    }
+
     mates = flocks[seen.flock]
+    prove mates == before.filter(mate => mate.flock == seen.flock)
+    prove (mates.size > 1) == not is_alone(seen, before)
+    prove mates.any(mate => seen.could_be(mate)) == has_partner(seen, before)
     if mates.size > 1 and not mates.any(mate => seen.could_be(mate)) {
       seen.flock = FlockId(next_id)
       next_id += 1

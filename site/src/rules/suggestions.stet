@@ -1,5 +1,7 @@
 // Finds flocks that neighboring parties may both have seen. A suggestion changes no total: only the
 // leader's decision does.
+import time { TimeOfDay }
+import ./area { Place }
 import ./flocks { Pair, joining_lowers }
 import ./notebook { Notebook }
 import ./parties { PartyId, minutes_between }
@@ -28,6 +30,10 @@ pub fn Card.others_count(self) -> Int { @others.sum(seen => seen.note.count) }
 
 // The flocks that "One flock" would join, each once and in order.
 pub fn Card.flocks(self) -> List<FlockId> {
+  claim every flock: FlockId {
+    result.has(flock) == (flock == @first.flock or any other in @others { other.flock == flock })
+  }
+
   var flocks = (@others.map(seen => seen.flock) + [@first.flock]).sorted_by(flock => Int(flock))
   flocks.dedup()
   flocks
@@ -38,10 +44,47 @@ pub fn Card.members(self, book: Notebook) -> List<Sighting> {
 }
 
 pub fn join_all(edit book: Notebook, card: Card) {
-  for other in card.others { _ = book.join(card.first.id, other.id) }
+  claim book.sightings.size == old book.sightings.size
+  claim every i, seen in old book.sightings {
+    book.sightings[i] == Sighting { ..seen, flock: book.sightings[i].flock }
+  }
+
+  claim every i, a in old book.sightings {
+    every j, b in old book.sightings {
+      if a == card.first and card.others.has(b) and a.could_be(b) {
+        book.sightings[i].flock == book.sightings[j].flock
+      }
+    }
+  }
+
+  for at, other in card.others {
+    invariant book.sightings.size == old book.sightings.size
+    invariant every i, seen in old book.sightings {
+      book.sightings[i] == Sighting { ..seen, flock: book.sightings[i].flock }
+    }
+
+    invariant every i, a in old book.sightings {
+      every j, b in old book.sightings {
+        if a == card.first and card.others[..at].has(b) and a.could_be(b) {
+          book.sightings[i].flock == book.sightings[j].flock
+        }
+      }
+    }
+
+    _ = book.join(card.first.id, other.id)
+  }
 }
 
 pub fn keep_all_apart(edit book: Notebook, card: Card) {
+  claim book.sightings == old book.sightings
+  claim every other in card.others {
+    if book.sightings.has(card.first)
+        and book.sightings.has(other)
+        and card.first.flock != other.flock {
+      book.are_kept_apart(card.first.id, other.id)
+    }
+  }
+
   for other in card.others { book.keep_apart(card.first.id, other.id) }
 }
 
@@ -51,13 +94,115 @@ pub fn minutes_apart(first: Note, second: Note) -> Int? {
 
 // Returns the closest in time first. A mixed flock's card takes the place of those for its pairs.
 pub fn suggest(book: Notebook) -> List<Card> {
+  // Only what's worth asking is asked.
+  claim every card in result {
+    if card.is_mixed() {
+      is_mixed_flock(book, card)
+    } else {
+      is_pair(book, card.first, card.others[0])
+    }
+  }
+
+  // All of that is asked, if only of others in the same flocks.
+  claim every card: Card {
+    if is_mixed_flock(book, card) {
+      any shown in result { shown.flocks() == card.flocks() }
+    }
+  }
+
+  claim every later in 0..book.sightings.size {
+    every earlier in 0..later {
+      (a, b) = (book.sightings[earlier], book.sightings[later])
+      if is_worth_asking(book, a, b) {
+        any card in result { asks_about(card, a.flock, b.flock) }
+      }
+    }
+  }
+
+  claim every card in result {
+    every pair in result {
+      not card.is_mixed()
+        or pair.is_mixed()
+        or not asks_about(card, pair.first.flock, pair.others[0].flock)
+    }
+  }
+
+  claim every later in 0..result.size {
+    every earlier in 0..later { card_rank(result[earlier]) <= card_rank(result[later]) }
+  }
+
+  // The leader is never asked what she has already answered, or offered a join that would be
+  // refused.
+  claim every card in result { is_open(book, card) }
+
   index = book.sightings.group_by(seen => seen.flock)
   mixed = suggest_mixed(book, index)
-  asked = Set.of(mixed.flat_map(card => card.others.map(seen => (card.first.flock, seen.flock))))
   pairs = suggest_pairs(book, index)
-    .filter(pair => not is_asked(pair, asked))
-    .map(pair => Card { first: pair.first, others: [pair.second] })
-  (mixed + pairs).sorted_by(card_rank)
+  left = pairs_beside(mixed, pairs)
+  prove every card in mixed { card.is_mixed() and is_open(book, card) } by {
+    mixed_is_open(book, card)
+  }
+
+  prove every card in left {
+    not card.is_mixed() and is_pair(book, card.first, card.others[0]) and is_open(book, card)
+  }
+
+  spec (all_mixed, all_left) = (mixed, left)
+  cards = (mixed + left).sorted_by(card_rank)
+  prove every card: Card {
+    cards.has(card) == (all_mixed.has(card) or all_left.has(card))
+  }
+
+  prove every pair in pairs {
+    any card in cards { asks_about(card, pair.first.flock, pair.second.flock) }
+  }
+
+  cards
+}
+
+// The cards for those pairs that no mixed flock's card asks about.
+fn pairs_beside(mixed: [Card], pairs: [Pair]) -> List<Card> {
+  claim every card in result {
+    not card.is_mixed()
+      and pairs.has(Pair { first: card.first, second: card.others[0] })
+      and every other in mixed {
+        not asks_about(other, card.first.flock, card.others[0].flock)
+      }
+  }
+
+  claim every pair in pairs {
+    (any card in mixed { asks_about(card, pair.first.flock, pair.second.flock) })
+      or any card in result { asks_about(card, pair.first.flock, pair.second.flock) }
+  }
+
+  asked = flocks_asked(mixed)
+  var cards = List<Card>()
+  for pair in pairs {
+    if not is_asked(pair, asked) {
+      card = Card { first: pair.first, others: [pair.second] }
+      prove card.others[0] == pair.second and asks_about(card, pair.first.flock, pair.second.flock)
+      cards.push(card)
+    }
+  }
+
+  cards
+}
+
+fn flocks_asked(cards: [Card]) -> Set<(FlockId, FlockId)> {
+  claim every card in cards {
+    every other in card.others { result.has((card.first.flock, other.flock)) }
+  }
+
+  claim every flocks in result {
+    any card in cards { asks_about(card, flocks.0, flocks.1) }
+  }
+
+  var asked = Set<(FlockId, FlockId)>()
+  for card in cards {
+    for other in card.others { asked.add((card.first.flock, other.flock)) }
+  }
+
+  asked
 }
 
 fn is_asked(pair: Pair, asked: Set<(FlockId, FlockId)>) -> Bool {
@@ -151,12 +296,15 @@ fn is_candidate(book: Notebook, index: Index, first: Sighting, second: Sighting)
     and book.sightings.has(second)
   claim result == is_worth_asking(book, first, second)
 
+  proof open_is_undecided(book, first.flock, second.flock)
   first.can_join(second)
     and look_alike(first.note, second.note, book.season())
     and book.party_of(first).is_neighbor_of(book.party_of(second))
     and is_open_question(book, index[first.flock], index[second.flock])
-    and joining_lowers(index[first.flock] + index[second.flock])
+    and are_fewer_as_one(index[first.flock], index[second.flock])
 }
+
+fn are_fewer_as_one(ours: [Sighting], theirs: [Sighting]) -> Bool { joining_lowers(ours + theirs) }
 
 fn look_alike(first: Note, second: Note, season: Season) -> Bool {
   claim result == (are_close(first, second) and are_of_a_size(first, second, season))
@@ -205,7 +353,7 @@ spec fn is_worth_asking(book: Notebook, a: Sighting, b: Sighting) -> Bool {
     and are_close(a.note, b.note)
     and are_of_a_size(a.note, b.note, book.season())
     and is_undecided(book, a.flock, b.flock)
-    and joining_lowers(book.members(a.flock) + book.members(b.flock))
+    and are_fewer_as_one(book.members(a.flock), book.members(b.flock))
 }
 
 spec fn are_neighbors(book: Notebook, first: PartyId, second: PartyId) -> Bool {
@@ -235,6 +383,25 @@ spec fn is_undecided(book: Notebook, first: FlockId, second: FlockId) -> Bool {
       if a.flock == first and b.flock == second { not book.are_kept_apart(a.id, b.id) }
     }
   }
+}
+
+proof fn open_is_undecided(book: Notebook, first: FlockId, second: FlockId) {
+  claim is_open_question(book, book.members(first), book.members(second))
+    == is_undecided(book, first, second)
+}
+
+spec fn is_open(book: Notebook, card: Card) -> Bool {
+  every other in card.others {
+    card.first.can_join(other) and not book.are_kept_apart(card.first.id, other.id)
+  }
+}
+
+spec fn is_pair(book: Notebook, a: Sighting, b: Sighting) -> Bool {
+  book.sightings.has(a) and book.sightings.has(b) and is_worth_asking(book, a, b)
+}
+
+spec fn asks_about(card: Card, a: FlockId, b: FlockId) -> Bool {
+  any second in card.others { is_about(Pair { first: card.first, second }, a, b) }
 }
 
 spec fn is_about(pair: Pair, a: FlockId, b: FlockId) -> Bool {

@@ -1,7 +1,9 @@
 // How many birds each sighting adds to the return.
-import ./birds { Bird }
+import ./birds { Bird, names_nest, narrower_is_more_exact }
 import ./parties { PartyId }
 import ./sightings { FlockId, Sighting }
+
+part tally_lemmas
 
 pub data Tally { seen: Sighting, counted: Int }
 
@@ -28,12 +30,31 @@ pub fn count_once(sightings: [Sighting]) -> List<Tally> {
 
   var tallies = List<Tally>()
   in_order = sightings.sorted_by(seen => (-seen.note.bird.exactness(), -seen.note.count))
-  for seen in in_order {
+  for at, seen in in_order {
+    invariant tallies.map(tally => tally.seen) == in_order[..at]
+    invariant accounts_for(tallies, in_order[..at]) and has_none_to_spare(tallies, in_order[..at])
+    invariant every tally in tallies { 0 <= tally.counted <= tally.seen.note.count }
+
     under = tallies.filter(tally => is_under(tally.seen, seen.flock, seen.note.bird))
     earlier =
       under.sum(tally => if tally.seen.party == seen.party { tally.seen.note.count } else { 0 })
     given = under.sum(tally => tally.counted)
-    tallies.push(Tally { seen, counted: max(0, earlier + seen.note.count - given) })
+    prove earlier
+      == seen_under(tallies.map(tally => tally.seen), seen.party, seen.flock, seen.note.bird)
+    prove given == counted_under(tallies, seen.flock, seen.note.bird)
+    next = Tally { seen, counted: max(0, earlier + seen.note.count - given) }
+    proof one_more(tallies, in_order[..at], next)
+    prove in_order[..at + 1] == in_order[..at] + [seen]
+    tallies.push(next)
+  }
+
+  proof order_is_ignored(tallies, in_order, sightings)
+  prove every tally in tallies {
+    if sightings.count(seen => seen.flock == tally.seen.flock) == 1 {
+      tally.counted == tally.seen.note.count
+    }
+  } by {
+    alone_in_full(tallies, sightings, tally)
   }
 
   tallies
@@ -47,7 +68,112 @@ fn is_under(seen: Sighting, flock: FlockId, name: Bird) -> Bool {
   seen.flock == flock and name.includes(seen.note.bird)
 }
 
-pub spec fn accounts_for(tallies: [Tally], sightings: [Sighting]) -> Bool {
+// No other way of accounting for the notes has fewer birds, in all or under any name in a flock.
+pub proof fn is_fewest(sightings: [Sighting], rival: [Tally], flock: FlockId, name: Bird) {
+  require accounts_for(rival, sightings) and every tally in rival { tally.counted >= 0 }
+  claim if count_once(sightings) returns tallies {
+    total(tallies) <= total(rival)
+      and counted_under(tallies, flock, name) <= counted_under(rival, flock, name)
+  }
+
+  if count_once(sightings) returns tallies {
+    spare_none_is_fewest(tallies, sightings, rival)
+    matched_in_total(tallies, rival)
+    matched_under(tallies, rival, flock, name)
+  }
+}
+
+pub proof fn joining_never_raises(
+  apart: [Sighting],
+  joined: [Sighting],
+  kept: FlockId,
+  merged: FlockId,
+) {
+  require kept != merged and joined == apart.map(seen => moved(seen, merged, kept))
+  claim has_no_more_birds(joined, apart)
+
+  if count_once(apart) returns tallies {
+    rival = tallies.map(tally => Tally { ..tally, seen: moved(tally.seen, merged, kept) })
+    joined_tallies_suffice(tallies, apart, kept, merged)
+    is_fewest(joined, rival, kept, :unidentified(:bird))
+    prove total(rival) == total(tallies)
+  }
+}
+
+// A flock that isn't mixed has, under each of its names, the highest count that was made under it.
+// Counts that were saved before there were mixed flocks rely on this.
+pub proof fn plain_flock_has_its_highest(sightings: [Sighting], tallies: [Tally], seen: Sighting) {
+  require count_once(sightings) returns _ and count_once(sightings) == tallies
+  require sightings.has(seen) and every i, a in sightings {
+    every j, b in sightings {
+      i == j or a.flock != seen.flock or b.flock != seen.flock or a.could_be(b)
+    }
+  }
+
+  claim every other in sightings {
+    if falls_under(other, seen.flock, seen.note.bird) {
+      counted_under(tallies, seen.flock, seen.note.bird) >= other.note.count
+    }
+  }
+
+  claim any best in sightings {
+    falls_under(best, seen.flock, seen.note.bird)
+      and counted_under(tallies, seen.flock, seen.note.bird) == best.note.count
+  }
+
+  (flock, name) = (seen.flock, seen.note.bird)
+  prove every other in sightings {
+    if falls_under(other, flock, name) { counted_under(tallies, flock, name) >= other.note.count }
+  } by {
+    only_sighting(sightings, other, flock, name)
+  }
+
+  prove falls_under(seen, flock, name)
+  with_birds = tallies.filter(tally => tally.counted != 0 and falls_under(tally.seen, flock, name))
+  if with_birds.min_by(tally => tally.seen.note.bird.exactness()) is some(widest) {
+    wide = widest.seen.note.bird
+    prove every tally in tallies { sightings.has(tally.seen) }
+    prove every tally in tallies {
+      tally.counted == 0
+        or falls_under(tally.seen, flock, name) == falls_under(tally.seen, flock, wide)
+    } by {
+      names_nest(name, wide, tally.seen.note.bird)
+      narrower_is_more_exact(tally.seen.note.bird, wide)
+      prove if tally.counted != 0 and falls_under(tally.seen, flock, name) { with_birds.has(tally) }
+    }
+
+    prove counted_under(tallies, flock, name) == counted_under(tallies, flock, wide)
+    prove every party: PartyId {
+      if counted_under(tallies, flock, wide) == seen_under(sightings, party, flock, wide) {
+        any best in sightings {
+          falls_under(best, flock, name) and counted_under(tallies, flock, name) == best.note.count
+        }
+      }
+    } by {
+      if sightings.first_where(best => best.party == party and falls_under(best, flock, wide))
+          is some(best) {
+        only_sighting(sightings, best, flock, wide)
+        names_nest(name, wide, best.note.bird)
+      } else {
+        prove seen_under(sightings, party, flock, wide) == 0
+      }
+    }
+  } else {
+    prove counted_under(tallies, flock, name) == 0
+  }
+}
+
+pub spec fn has_no_more_birds(these: [Sighting], those: [Sighting]) -> Bool {
+  if count_once(these) returns ours and count_once(those) returns theirs {
+    total(ours) <= total(theirs)
+  }
+}
+
+pub spec fn moved(seen: Sighting, from: FlockId, to: FlockId) -> Sighting {
+  Sighting { ..seen, flock: if seen.flock == from { to } else { seen.flock } }
+}
+
+spec fn accounts_for(tallies: [Tally], sightings: [Sighting]) -> Bool {
   every flock: FlockId {
     every name: Bird {
       every party: PartyId {
@@ -67,19 +193,19 @@ spec fn has_none_to_spare(tallies: [Tally], sightings: [Sighting]) -> Bool {
 }
 
 spec fn counted_under(tallies: [Tally], flock: FlockId, name: Bird) -> Int {
-  tallies.sum(tally => if tally.seen.flock == flock and name.includes(tally.seen.note.bird) {
-    tally.counted
+  tallies.sum(tally => if falls_under(tally.seen, flock, name) { tally.counted } else { 0 })
+}
+
+spec fn seen_under(sightings: [Sighting], party: PartyId, flock: FlockId, name: Bird) -> Int {
+  sightings.sum(seen => if seen.party == party and falls_under(seen, flock, name) {
+    seen.note.count
   } else {
     0
   })
 }
 
-spec fn seen_under(sightings: [Sighting], party: PartyId, flock: FlockId, name: Bird) -> Int {
-  sightings.sum(
-    seen => if seen.party == party and seen.flock == flock and name.includes(seen.note.bird) {
-      seen.note.count
-    } else {
-      0
-    }
-  )
+spec fn falls_under(seen: Sighting, flock: FlockId, name: Bird) -> Bool {
+  seen.flock == flock and name.includes(seen.note.bird)
 }
+
+spec fn total(tallies: [Tally]) -> Int { tallies.sum(tally => tally.counted) }
