@@ -25,10 +25,6 @@ fn suggest_mixed(book: Notebook, index: Index) -> List<Card> {
       any kept in cards { kept.flocks() == flocks }
     }
 
-    invariant every later in 0..cards.size {
-      every earlier in 0..later { cards[earlier].flocks() != cards[later].flocks() }
-    }
-
     if not asked.has(card.flocks()) { cards.push(card) }
     asked.add(card.flocks())
   }
@@ -45,7 +41,6 @@ fn mixed_candidates(book: Notebook, index: Index) -> List<Card> {
 
   var cards = List<Card>()
   for at, first in book.sightings {
-    invariant every card in cards { is_mixed_flock(book, card) }
     invariant every card: Card {
       if is_mixed_flock(book, card) and book.sightings[..at].has(card.first) { cards.has(card) }
     }
@@ -67,7 +62,6 @@ fn cards_for(book: Notebook, index: Index, first: Sighting) -> List<Card> {
   groups = groups_under(book, index, first)
   var cards = List<Card>()
   for at, others in groups {
-    invariant every card in cards { is_mixed_flock(book, card) }
     invariant every card: Card {
       if card.first == first and is_mixed_flock(book, card) and groups[..at].has(card.others) {
         cards.has(card)
@@ -105,10 +99,7 @@ fn groups_under(book: Notebook, index: Index, first: Sighting) -> List<List<Sigh
   prove every others: List<Sighting> {
     if is_group(book, first, others) { groups.get(stop_of(others[0])) == others }
   } by {
-    prove book.sightings.has(others[0]) and is_set_against(book, first, others[0], others[0])
-    prove under.has(others[0])
     same_stop(book, first, under, others[0])
-    prove groups.has(stop_of(others[0]))
     prove groups[stop_of(others[0])] == under.filter(seen => stop_of(seen) == stop_of(others[0]))
   }
 

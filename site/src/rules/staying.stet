@@ -67,7 +67,7 @@ spec fn have_own_ids(sightings: [Sighting]) -> Bool {
   }
 }
 
-// Each sighting ends up with the flock that its name in `after` earns it, from the one it had.
+// The same rule for a correction, where the flocks are those before it and the names those after.
 spec fn flocks_follow_names(before: [Sighting], after: [Sighting]) -> Bool {
   after.size == before.size and every i, was in before {
     if any j, mate in before {

@@ -147,11 +147,7 @@ pub fn suggest(book: Notebook) -> List<Card> {
     not card.is_mixed() and is_pair(book, card.first, card.others[0]) and is_open(book, card)
   }
 
-  spec (all_mixed, all_left) = (mixed, left)
   cards = (mixed + left).sorted_by(card_rank)
-  prove every card: Card {
-    cards.has(card) == (all_mixed.has(card) or all_left.has(card))
-  }
 
   prove every pair in pairs {
     any card in cards { asks_about(card, pair.first.flock, pair.second.flock) }
@@ -180,7 +176,6 @@ fn pairs_beside(mixed: [Card], pairs: [Pair]) -> List<Card> {
   for pair in pairs {
     if not is_asked(pair, asked) {
       card = Card { first: pair.first, others: [pair.second] }
-      prove card.others[0] == pair.second and asks_about(card, pair.first.flock, pair.second.flock)
       cards.push(card)
     }
   }

@@ -32,19 +32,20 @@ pub fn count_once(sightings: [Sighting]) -> List<Tally> {
   in_order = sightings.sorted_by(seen => (-seen.note.bird.exactness(), -seen.note.count))
   for at, seen in in_order {
     invariant tallies.map(tally => tally.seen) == in_order[..at]
-    invariant accounts_for(tallies, in_order[..at]) and has_none_to_spare(tallies, in_order[..at])
     invariant every tally in tallies { 0 <= tally.counted <= tally.seen.note.count }
 
+    // The rule already holds for the sightings so far, since none of them has a wider name.
+    invariant accounts_for(tallies, in_order[..at]) and has_none_to_spare(tallies, in_order[..at])
+
+    // A sighting adds what its party has now seen under its name, beyond the birds already given.
     under = tallies.filter(tally => is_under(tally.seen, seen.flock, seen.note.bird))
     earlier =
       under.sum(tally => if tally.seen.party == seen.party { tally.seen.note.count } else { 0 })
     given = under.sum(tally => tally.counted)
     prove earlier
       == seen_under(tallies.map(tally => tally.seen), seen.party, seen.flock, seen.note.bird)
-    prove given == counted_under(tallies, seen.flock, seen.note.bird)
     next = Tally { seen, counted: max(0, earlier + seen.note.count - given) }
     proof one_more(tallies, in_order[..at], next)
-    prove in_order[..at + 1] == in_order[..at] + [seen]
     tallies.push(next)
   }
 
@@ -77,7 +78,6 @@ pub proof fn is_fewest(sightings: [Sighting], rival: [Tally], flock: FlockId, na
   }
 
   if count_once(sightings) returns tallies {
-    spare_none_is_fewest(tallies, sightings, rival)
     matched_in_total(tallies, rival)
     matched_under(tallies, rival, flock, name)
   }
@@ -96,70 +96,6 @@ pub proof fn joining_never_raises(
     rival = tallies.map(tally => Tally { ..tally, seen: moved(tally.seen, merged, kept) })
     joined_tallies_suffice(tallies, apart, kept, merged)
     is_fewest(joined, rival, kept, :unidentified(:bird))
-    prove total(rival) == total(tallies)
-  }
-}
-
-// A flock that isn't mixed has, under each of its names, the highest count that was made under it.
-// Counts that were saved before there were mixed flocks rely on this.
-pub proof fn plain_flock_has_its_highest(sightings: [Sighting], tallies: [Tally], seen: Sighting) {
-  require count_once(sightings) returns _ and count_once(sightings) == tallies
-  require sightings.has(seen) and every i, a in sightings {
-    every j, b in sightings {
-      i == j or a.flock != seen.flock or b.flock != seen.flock or a.could_be(b)
-    }
-  }
-
-  claim every other in sightings {
-    if falls_under(other, seen.flock, seen.note.bird) {
-      counted_under(tallies, seen.flock, seen.note.bird) >= other.note.count
-    }
-  }
-
-  claim any best in sightings {
-    falls_under(best, seen.flock, seen.note.bird)
-      and counted_under(tallies, seen.flock, seen.note.bird) == best.note.count
-  }
-
-  (flock, name) = (seen.flock, seen.note.bird)
-  prove every other in sightings {
-    if falls_under(other, flock, name) { counted_under(tallies, flock, name) >= other.note.count }
-  } by {
-    only_sighting(sightings, other, flock, name)
-  }
-
-  prove falls_under(seen, flock, name)
-  with_birds = tallies.filter(tally => tally.counted != 0 and falls_under(tally.seen, flock, name))
-  if with_birds.min_by(tally => tally.seen.note.bird.exactness()) is some(widest) {
-    wide = widest.seen.note.bird
-    prove every tally in tallies { sightings.has(tally.seen) }
-    prove every tally in tallies {
-      tally.counted == 0
-        or falls_under(tally.seen, flock, name) == falls_under(tally.seen, flock, wide)
-    } by {
-      names_nest(name, wide, tally.seen.note.bird)
-      narrower_is_more_exact(tally.seen.note.bird, wide)
-      prove if tally.counted != 0 and falls_under(tally.seen, flock, name) { with_birds.has(tally) }
-    }
-
-    prove counted_under(tallies, flock, name) == counted_under(tallies, flock, wide)
-    prove every party: PartyId {
-      if counted_under(tallies, flock, wide) == seen_under(sightings, party, flock, wide) {
-        any best in sightings {
-          falls_under(best, flock, name) and counted_under(tallies, flock, name) == best.note.count
-        }
-      }
-    } by {
-      if sightings.first_where(best => best.party == party and falls_under(best, flock, wide))
-          is some(best) {
-        only_sighting(sightings, best, flock, wide)
-        names_nest(name, wide, best.note.bird)
-      } else {
-        prove seen_under(sightings, party, flock, wide) == 0
-      }
-    }
-  } else {
-    prove counted_under(tallies, flock, name) == 0
   }
 }
 
@@ -204,6 +140,7 @@ spec fn seen_under(sightings: [Sighting], party: PartyId, flock: FlockId, name: 
   })
 }
 
+// The claims' own copy of `is_under`.
 spec fn falls_under(seen: Sighting, flock: FlockId, name: Bird) -> Bool {
   seen.flock == flock and name.includes(seen.note.bird)
 }

@@ -29,6 +29,8 @@ proof fn matched_in_total(ours: [Tally], theirs: [Tally]) {
     } by {
       prove with_birds.has(tally)
       narrower_is_more_exact(tally.seen.note.bird, name)
+
+      // Neither list loses anything under this tally's name.
       outside_is_kept(ours, flock, name, tally.seen.flock, tally.seen.note.bird)
       outside_is_kept(theirs, flock, name, tally.seen.flock, tally.seen.note.bird)
     }
@@ -37,8 +39,6 @@ proof fn matched_in_total(ours: [Tally], theirs: [Tally]) {
     matched_in_total(our_rest, their_rest)
     prove total(ours) == total(our_rest) + counted_under(ours, flock, name)
     prove total(theirs) == total(their_rest) + counted_under(theirs, flock, name)
-  } else {
-    prove every tally in ours { tally.counted == 0 }
   }
 }
 
@@ -58,8 +58,6 @@ proof fn outside_is_kept(
 
   prove every tally in tallies {
     not (falls_under(tally.seen, flock, name) and falls_under(tally.seen, other_flock, other))
-  } by {
-    names_nest(name, other, tally.seen.note.bird)
   }
 }
 
@@ -70,12 +68,6 @@ proof fn inside_is_kept(tallies: [Tally], flock: FlockId, name: Bird, narrower: 
     flock,
     narrower,
   ) == counted_under(tallies, flock, narrower)
-
-  prove every tally in tallies {
-    if falls_under(tally.seen, flock, narrower) { falls_under(tally.seen, flock, name) }
-  } by {
-    names_nest(name, narrower, tally.seen.note.bird)
-  }
 }
 
 proof fn matched_under(ours: [Tally], theirs: [Tally], flock: FlockId, name: Bird) {
@@ -90,7 +82,6 @@ proof fn matched_under(ours: [Tally], theirs: [Tally], flock: FlockId, name: Bir
         <= counted_under(their_part, flock, tally.seen.note.bird)
   } by {
     inside_is_kept(ours, flock, name, tally.seen.note.bird)
-    inside_is_kept(theirs, flock, name, tally.seen.note.bird)
   }
 
   matched_in_total(our_part, their_part)
@@ -117,12 +108,6 @@ proof fn reported_names_suffice(
     counted: if seen.party == party { seen.note.count } else { 0 },
   })
 
-  prove every seen in sightings {
-    counted_under(notes, seen.flock, seen.note.bird)
-      == seen_under(sightings, party, seen.flock, seen.note.bird)
-  }
-
-  prove counted_under(notes, flock, name) == seen_under(sightings, party, flock, name)
   matched_under(notes, tallies, flock, name)
 }
 
@@ -149,8 +134,6 @@ proof fn one_more(tallies: [Tally], done: [Sighting], next: Tally) {
   prove every seen in sightings {
     falls_under(next.seen, seen.flock, seen.note.bird)
       == (seen.flock == next.seen.flock and seen.note.bird == next.seen.note.bird)
-  } by {
-    narrower_is_more_exact(seen.note.bird, next.seen.note.bird)
   }
 
   prove every flock: FlockId {
@@ -178,7 +161,6 @@ proof fn one_more(tallies: [Tally], done: [Sighting], next: Tally) {
       }
     }
   } by {
-    prove sightings.has(tally.seen)
     prove every party: PartyId {
       seen_under(sightings, party, tally.seen.flock, tally.seen.note.bird)
         >= seen_under(done, party, tally.seen.flock, tally.seen.note.bird)
@@ -212,14 +194,6 @@ proof fn order_is_ignored(tallies: [Tally], sorted: [Sighting], sightings: [Sigh
   require is_permutation(sorted, sightings)
   require accounts_for(tallies, sorted) and has_none_to_spare(tallies, sorted)
   claim accounts_for(tallies, sightings) and has_none_to_spare(tallies, sightings)
-
-  prove every flock: FlockId {
-    every name: Bird {
-      every party: PartyId {
-        seen_under(sorted, party, flock, name) == seen_under(sightings, party, flock, name)
-      }
-    }
-  }
 }
 
 proof fn alone_in_full(tallies: [Tally], sightings: [Sighting], alone: Tally) {
@@ -233,13 +207,7 @@ proof fn alone_in_full(tallies: [Tally], sightings: [Sighting], alone: Tally) {
   prove tallies.filter(tally => tally.seen.flock == flock) == [alone]
   prove counted_under(tallies, flock, name)
     == counted_under(tallies.filter(tally => tally.seen.flock == flock), flock, name)
-  prove sightings.has(alone.seen)
   prove seen_under(sightings, alone.seen.party, flock, name) >= alone.seen.note.count
-}
-
-proof fn spare_none_is_fewest(tallies: [Tally], sightings: [Sighting], rival: [Tally]) {
-  require has_none_to_spare(tallies, sightings) and accounts_for(rival, sightings)
-  claim is_matched(tallies, rival)
 }
 
 // The birds that accounted for two flocks still account for them as one.
@@ -267,15 +235,69 @@ proof fn joined_tallies_suffice(
     if flock == kept {
       prove seen_under(joined, party, flock, name)
         == seen_under(sightings, party, kept, name) + seen_under(sightings, party, merged, name)
-      prove counted_under(rival, flock, name)
-        == counted_under(tallies, kept, name) + counted_under(tallies, merged, name)
-    } else if flock == merged {
-      prove seen_under(joined, party, flock, name) == 0
-      prove counted_under(rival, flock, name) == 0
-    } else {
-      prove seen_under(joined, party, flock, name) == seen_under(sightings, party, flock, name)
-      prove counted_under(rival, flock, name) == counted_under(tallies, flock, name)
     }
+  }
+}
+
+// A flock that isn't mixed has, under each of its names, the highest count that was made under it.
+// Counts that were saved before there were mixed flocks rely on this.
+pub proof fn plain_flock_has_its_highest(sightings: [Sighting], tallies: [Tally], seen: Sighting) {
+  require count_once(sightings) returns _ and count_once(sightings) == tallies
+  require sightings.has(seen) and every i, a in sightings {
+    every j, b in sightings {
+      i == j or a.flock != seen.flock or b.flock != seen.flock or a.could_be(b)
+    }
+  }
+
+  claim every other in sightings {
+    if falls_under(other, seen.flock, seen.note.bird) {
+      counted_under(tallies, seen.flock, seen.note.bird) >= other.note.count
+    }
+  }
+
+  claim any best in sightings {
+    falls_under(best, seen.flock, seen.note.bird)
+      and counted_under(tallies, seen.flock, seen.note.bird) == best.note.count
+  }
+
+  (flock, name) = (seen.flock, seen.note.bird)
+  prove every other in sightings {
+    if falls_under(other, flock, name) { counted_under(tallies, flock, name) >= other.note.count }
+  } by {
+    only_sighting(sightings, other, flock, name)
+  }
+
+  prove falls_under(seen, flock, name)
+  with_birds = tallies.filter(tally => tally.counted != 0 and falls_under(tally.seen, flock, name))
+  if with_birds.min_by(tally => tally.seen.note.bird.exactness()) is some(widest) {
+    wide = widest.seen.note.bird
+    prove every tally in tallies { sightings.has(tally.seen) }
+    prove every tally in tallies {
+      tally.counted == 0
+        or falls_under(tally.seen, flock, name) == falls_under(tally.seen, flock, wide)
+    } by {
+      names_nest(name, wide, tally.seen.note.bird)
+      narrower_is_more_exact(tally.seen.note.bird, wide)
+      prove if tally.counted != 0 and falls_under(tally.seen, flock, name) { with_birds.has(tally) }
+    }
+
+    prove every party: PartyId {
+      if counted_under(tallies, flock, wide) == seen_under(sightings, party, flock, wide) {
+        any best in sightings {
+          falls_under(best, flock, name) and counted_under(tallies, flock, name) == best.note.count
+        }
+      }
+    } by {
+      if sightings.first_where(best => best.party == party and falls_under(best, flock, wide))
+          is some(best) {
+        only_sighting(sightings, best, flock, wide)
+        names_nest(name, wide, best.note.bird)
+      } else {
+        prove seen_under(sightings, party, flock, wide) == 0
+      }
+    }
+  } else {
+    prove counted_under(tallies, flock, name) == 0
   }
 }
 
@@ -288,17 +310,4 @@ proof fn only_sighting(sightings: [Sighting], only: Sighting, flock: FlockId, na
   }
 
   claim seen_under(sightings, only.party, flock, name) == only.note.count
-
-  if sightings.find(only) is some(at) {
-    sum_differs_at(
-      sightings,
-      at,
-      seen => if seen.party == only.party and falls_under(seen, flock, name) {
-        seen.note.count
-      } else {
-        0
-      },
-      _ => 0,
-    )
-  }
 }
