@@ -3,7 +3,7 @@ import test_tabs { css, open_tab }
 import ./rules/area { Place }
 import ./rules/birds { listed }
 import ./rules/checklist { Listed }
-import ./rules/helpers { count_with, see }
+import ./rules/helpers { at, count_with, see }
 import ./views/helpers as page_helpers { go_to, open_step, totals }
 
 with test_tabs
@@ -46,6 +46,23 @@ test "a large count of 12 parties and 600 sightings can be worked on" {
   tab.click(css(".suggestion:first-child .primary"))
   go_to(tab, "Return")
   expect tab.count(css(".species tbody tr")) == 90 and totals(tab)[1] == "11,980"
+}
+
+test "600 sightings can be one mixed flock, and come apart again" {
+  set_time_limit(120s)
+  var book = count_with(List.filled(12, [:dunes]))
+  see(edit book, 1, 9_999_999, :unidentified(:bird))
+  for i in 0..599 {
+    see(edit book, 2, 20_000, listed(Listed.all[i % 90]), at(9, 0), :dunes)
+  }
+
+  tab = open_step("Flocks")
+  tab.store(:unsent, "bird-count", json.encode(book))
+  expect tab.count(css(".report")) == 600 and tab.is_visible("Different birds: count 21,979,999")
+  tab.click("One flock: count 11,980,000")
+  expect totals(tab)[..2] == ["90", "11,980,000"]
+  tab.click("Split off 9,999,999 Unidentified bird, Party 1")
+  expect totals(tab)[1] == "21,979,999" and tab.count(css(".decision")) == 0
 }
 
 // Each form, with its step, the button that opens it, and one of its fields.

@@ -66,6 +66,20 @@ test "a mended sighting stays if it agrees with just one other party's" {
   ) == ["30 Ring-billed Gull", "20 Herring Gull", "0 Unidentified gull"]
 }
 
+test "whichever names are mended, a sighting stays exactly if another party's then agrees with it" {
+  // Two are saved as kinds of gull, in one flock with the first party's unidentified birds.
+  names = ["Herring Gull", "Mallard", "Greater Scaup", "duck species", "Ivory Gull"]
+  (second, third) = (written(names[each(0..5)], "gull"), written(names[each(0..5)], "gull"))
+  first = each(`{"unidentified":"gull"}`, `{"unidentified":"bird"}`)
+  book = opened(saved_with(first, second, third).replace(`"flock":6`, `"flock":4`))
+  for seen in book.sightings {
+    stays = book.sightings.any(
+      other => other.id != seen.id and other.note.bird.agrees_with(seen.note.bird)
+    )
+    expect (seen.flock == FlockId(4)) == stays and (book.members(seen.flock).size > 1) == stays
+  }
+}
+
 test "a count that breaks any other rule is refused" {
   text = saved_with(mallard, mallard, written("Mallard", "duck"))
   expect json.try_decode<Notebook>(text) is not none

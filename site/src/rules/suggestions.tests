@@ -140,6 +140,18 @@ test "a mixed flock is asked about once for a shared flock, and not after an ans
   expect cards_in(book).is_empty()
 }
 
+// README.md has this as an open question.
+test "an answer about another party's flock leaves nothing out of a mixed flock" {
+  far = Note { ..gulls, count: 90, time: at(11, 30) }
+  var book = count_of([[gulls], [herring, ring_billed], [far]])
+  ids = book.sightings.map(seen => seen.id)
+  expect book.join(ids[3], ids[1])
+  book.keep_apart(ids[3], ids[2])
+  expect cards_in(book) == ["100: 35+30"]
+  join_all(edit book, suggest(book)[0])
+  expect birds_among(book.sightings) == 100 and book.kept_apart.is_empty()
+}
+
 const names: List<Bird> = [
   :unidentified(:gull), listed(:herring_gull), listed(:ring_billed_gull), listed(:glaucous_gull),
   :unidentified(:bird), listed(:mallard),
