@@ -45,7 +45,7 @@ Typing that hasn't been added or saved lasts only as long as the page, so the br
 - **A name that only looks vague is questioned,** as "large gull", "female Mallard" and "Black Scoter" are. The form says that it may not name one species, and adds nothing until the leader ticks **It's the bird's full name**. Her answer is for that name alone, and retyping takes it back. A name that's already in the count isn't questioned again. The same goes for correcting a sighting.
 - **The leader has the last word.** The page goes by lists of words, so it may question a real name, or miss a vague one or a synonym.
 - **In pasted notes, a code takes no plural, and a number that begins with 0 is never a count.** So "200 snows" and "mallard 0840" are handed back. A code reads in any case, and so does the plural of a name. The page can't know that "mallard 1030" meant a time, or that "2 salt marsh sparrow" named a species. It reads those as 1,030 Mallards, and as 2 unidentified sparrows at the Salt Marsh, and shows each reading before it's added.
-- **A saved count that has two birds of one name is mended as it's read,** without a notice, since refusing it would lose the day's work. A write-in with a checklist name becomes that bird, and one with an earlier write-in's name becomes the earlier one. One that doubts itself becomes what it was said to be a kind of, so "Smew?" is an unidentified duck. Its flocks then follow the rule for staying in one.
+- **A saved count that has two birds of one name is mended as it's read,** without a notice, since refusing it would lose the day's work. A write-in with a checklist name becomes that bird, and one with an earlier write-in's name becomes the earlier one. One that doubts itself becomes what it was said to be a kind of, so "Smew?" is an unidentified duck. Its flocks then follow the rule for staying in one, so it may keep a flock that an earlier version of the page parted.
 
 ## The rules, and how they're checked
 
@@ -69,15 +69,23 @@ These are proved for every input, in site/src/rules and site/src/return_rows.ste
 
 **Flocks and edits**
 
-- Joining two sightings puts all of both their flocks in one, leaves every other flock as it was, and changes nobody's notes. It's refused exactly when a sighting is gone, or some two of them fail the test for being joined.
-- Any two sightings in a flock pass that test, whatever is edited later. So a flock never has two sightings by one party, two species, or both ducks and gulls. A saved count or a file is checked for this as it's read.
-- Adding, correcting, describing, splitting off or removing a sighting changes no other, unless it's a write-in's kind that's corrected. A corrected one stays in its flock exactly when its name still agrees with the rest.
-- Correcting a kind makes every sighting of that name the new bird, keeps its subspecies in one species with it, and changes no other bird. No sighting is lost, and the others keep their party, number, time, place and description. Flocks stay or part exactly as the rule above says, and none are joined. It's only tested that each choice in the menu is taken for such a correction, and that the dialog's number is right.
+- Joining two sightings puts all of both their flocks in one, and leaves every other flock as it was. It's refused exactly when a sighting is gone, they're already one flock, they're by one party, or their names don't agree. It never raises the number of birds. It changes nobody's notes, and the species and the unconfirmed marks come from those alone.
+- Every sighting in a shared flock agrees with another party's sighting in it, whatever is edited later. A saved count or a file is checked for this as it's read.
+- After a correction, a change of kind, a split or a removal, any other sighting stays in its shared flock exactly when another party's there agrees with it, and is otherwise alone. So does one that's corrected.
+- Adding, correcting, describing, splitting off or removing a sighting changes no other's notes, unless it's a write-in's kind that's corrected.
+- Correcting a kind makes every sighting of that name the new bird, keeps its subspecies in one species with it, and changes no other bird. No sighting is lost, and the others keep their party, number, time, place and description. It's only tested that each choice in the menu is taken for such a correction, and that the dialog's number is right.
 - Correcting a sighting, or changing or removing a party, is refused exactly when that has gone or has changed since it was seen, and then changes nothing. A change of flock doesn't count. It's only tested that each dialog remembers what it saw when it opened.
-- No edit loses a sighting or changes its birds, other than correcting it or its kind, or removing it or its party. None moves it to another flock, other than joining, splitting off or correcting. Undo and opening a file replace the whole count, and aren't covered.
+- No edit loses a sighting or changes its birds, other than correcting it or its kind, or removing it or its party. None moves it to another flock, other than a join, a split, a correction or a removal. Undo and opening a file replace the whole count, and aren't covered.
 - Reading a saved count keeps every sighting, with its party, number and description, and every checklist bird. A count whose names keep the rules is left as it is.
-- A flock adds exactly the highest count made of it, and its most exact name gets its birds first. No sighting adds more birds than were written down.
-- Two sightings are suggested only if all of this holds, and whenever it does, one pair from their two flocks is. Their parties have stops within 1.5 km. Their flocks could be joined, and weren't decided to be different. Neither count is over twice the other, and they were within 30 minutes and 2.5 km, as far as that was noted. It takes 5 birds, or 20 if a time is missing, unless the bird is rare. Both count until the leader decides.
+- Under any name, a flock never counts fewer birds than one party saw in it. No other way of accounting for the notes has fewer, in all or under any name. No sighting adds more birds than were written down.
+- A flock in which every two sightings agree and are by different parties has, under each of its names, the highest count made under it. Those are all the flocks that could be saved before there were mixed ones, so their totals haven't changed.
+
+**Suggestions**
+
+- Two sightings get a card only if all of this holds, and whenever it does, some card asks about their two flocks. They can be joined, their parties have stops within 1.5 km, and their flocks weren't decided to be different. Neither count is over twice the other, and they were within 30 minutes and 2.5 km, as far as that was noted. It takes 5 birds, or 20 if a time is missing, unless the bird is rare. Their two flocks would be fewer birds as one.
+- A mixed flock gets a card only if it keeps the rule above for one, and whenever it does, there's a card for the same flocks. No pair of those that it asks about has a card too.
+- "One flock" puts all of a card's sightings in one flock and changes no notes, unless one of them has changed since the card was drawn. "Different birds" keeps the first apart from each of the others, and changes no sighting.
+- It's only tested that the buttons' figures are what each answer does to the return, and that no two cards are about the same flocks.
 
 **Evidence**
 
@@ -104,16 +112,16 @@ The proofs don't say that nothing panics, and they end before anything is drawn 
 ### Only tested
 
 - That the bird which the form accepts is the one that's recorded. Tests try near spellings of every checklist name, and random text.
-- Which bird a write-in is recorded as when its name is taken or uncertain, and that a mended sighting stays in its flock where it can.
-- The order of the lines, the words of a mark, and the CSV file's cells. One test makes random edits beside a plain model, and reads the file back.
+- Which bird a write-in is recorded as when its name is taken or uncertain, and that a mended count's flocks follow the rule for staying in one.
+- The order of the lines, the words of a mark or a shared flock, and the CSV file's cells, with its table of flocks. One test makes random edits beside a plain model, and reads the file back.
 - The closest suggestions in time come first. A sighting has 1 to 9,999,999 birds.
-- Finding a bird by its name, reading pasted notes, keeping them with their party, saving, refusing a file that isn't a count, Undo, asking before typing is lost, and all that the page draws. Page tests read the figures back, and one works on a count of 600 sightings.
+- Finding a bird by its name, reading pasted notes, keeping them with their party, saving, refusing a file that isn't a count, Undo, asking before typing is lost, and all that the page draws. Page tests read the figures back, and some work on a count of 600 sightings.
 
 ## The code
 
 site/src/rules has the rules, with no vars or views. site/src/count.stet holds the open count, and site/src/views draws it. In the browser's copy of a count, a party also has a random stamp, by which its pasted lines know it. A file has no stamps.
 
-Reading a saved count runs the rules for names, so a change to those, or to `change_note`, has to be confirmed with the `stet accept` command that `stet check` prints.
+Reading a saved count runs the rules for names, so a change to those, or to `change_note` or `release_strays`, has to be confirmed with the `stet accept` command that `stet check` prints.
 
 The page uses Stet's look, data tables, sortable, undo, combobox, dialogs, menus, tabs, toasts, tooltips, file button and icons. It leaves out:
 
