@@ -85,7 +85,8 @@ These are proved for every input, in site/src/rules and site/src/return_rows.ste
 - Two sightings get a card only if all of this holds, and whenever it does, some card asks about their two flocks. They can be joined, their parties have stops within 1.5 km, and their flocks weren't decided to be different. Neither count is over twice the other, and they were within 30 minutes and 2.5 km, as far as that was noted. It takes 5 birds, or 20 if a time is missing, unless the bird is rare. Their two flocks would be fewer birds as one.
 - A mixed flock gets a card only if it keeps the rule above for one, and whenever it does, there's a card for the same flocks. No pair of those that it asks about has a card too.
 - "One flock" puts all of a card's sightings in one flock and changes no notes, unless one of them has changed since the card was drawn. "Different birds" keeps the first apart from each of the others, and changes no sighting.
-- It's only tested that the buttons' figures are what each answer does to the return, and that no two cards are about the same flocks.
+- No two pairs' cards are about the same two flocks. For mixed flocks' cards, that's only tested.
+- The figures on the buttons also decide whether joining would lower the number of birds. It's only tested that they're what each answer does to the return.
 
 **Evidence**
 

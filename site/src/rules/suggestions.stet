@@ -127,6 +127,8 @@ pub fn suggest(book: Notebook) -> List<Card> {
     }
   }
 
+  claim asks_pairs_once(result)
+
   claim every later in 0..result.size {
     every earlier in 0..later { card_rank(result[earlier]) <= card_rank(result[later]) }
   }
@@ -147,7 +149,9 @@ pub fn suggest(book: Notebook) -> List<Card> {
     not card.is_mixed() and is_pair(book, card.first, card.others[0]) and is_open(book, card)
   }
 
-  cards = (mixed + left).sorted_by(card_rank)
+  all = mixed + left
+  prove asks_pairs_once(all)
+  cards = all.sorted_by(card_rank)
 
   prove every pair in pairs {
     any card in cards { asks_about(card, pair.first.flock, pair.second.flock) }
@@ -158,6 +162,13 @@ pub fn suggest(book: Notebook) -> List<Card> {
 
 // The cards for those pairs that no mixed flock's card asks about.
 fn pairs_beside(mixed: [Card], pairs: [Pair]) -> List<Card> {
+  proved require every later in 0..pairs.size {
+    every earlier in 0..later {
+      not is_about(pairs[earlier], pairs[later].first.flock, pairs[later].second.flock)
+    }
+  }
+
+  claim asks_pairs_once(result)
   claim every card in result {
     not card.is_mixed()
       and pairs.has(Pair { first: card.first, second: card.others[0] })
@@ -173,7 +184,12 @@ fn pairs_beside(mixed: [Card], pairs: [Pair]) -> List<Card> {
 
   asked = flocks_asked(mixed)
   var cards = List<Card>()
-  for pair in pairs {
+  for at, pair in pairs {
+    invariant asks_pairs_once(cards)
+    invariant every card in cards {
+      not card.is_mixed() and pairs[..at].has(Pair { first: card.first, second: card.others[0] })
+    }
+
     if not is_asked(pair, asked) {
       card = Card { first: pair.first, others: [pair.second] }
       cards.push(card)
@@ -393,6 +409,14 @@ spec fn is_open(book: Notebook, card: Card) -> Bool {
 
 spec fn is_pair(book: Notebook, a: Sighting, b: Sighting) -> Bool {
   book.sightings.has(a) and book.sightings.has(b) and is_worth_asking(book, a, b)
+}
+
+spec fn asks_pairs_once(cards: [Card]) -> Bool {
+  every i, a in cards {
+    every j, b in cards {
+      i == j or a.is_mixed() or b.is_mixed() or not asks_about(a, b.first.flock, b.others[0].flock)
+    }
+  }
 }
 
 spec fn asks_about(card: Card, a: FlockId, b: FlockId) -> Bool {
