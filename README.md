@@ -11,14 +11,14 @@ It runs in the browser with no server. It's written in Stet, whose pages are exp
 
 ## Open questions
 
-- **Should a mixed flock's card be held back if "One flock" would overturn an earlier answer?** Say that B's Herring Gulls are one flock with C's gulls, and B's Ring-billed were decided to be different from those. A's gulls are still set against both of B's sightings, since neither was decided to be different from A's. "One flock" then joins all four and drops the earlier answer, as a join by hand does.
+- **Should the page warn before a move parts a shared flock?** A move takes the leader's answers along, but a party's own sightings are always different birds. So if the Ridge party's 85 Canada Geese go to the Marsh party, whose 90 they were one flock with, both are on their own and the total rises by 85. For now that happens without a warning, as it does for a corrected name. Undo brings the flock back, and moving them back doesn't.
 
 ## Using it
 
 The first visit opens an example. Choose **start your own** for a blank count.
 
 1. **Parties.** Set the date, and add each party with its hours. Pick its stops on the map.
-2. **Sightings.** Type a name, a four-letter code or just "duck", or paste a party's notes. A bird that the checklist lacks can be written in, and the form asks first if its name looks vague. A description section opens for a rare bird or a surprising number.
+2. **Sightings.** Type a name, a four-letter code or just "duck", or paste a party's notes. A bird that the checklist lacks can be written in, and the form asks first if its name looks vague. A description section opens for a rare bird or a surprising number. To move a sighting to another party, edit it.
 3. **Flocks.** Say whether each suggested pair or mixed flock was one flock, or join two sightings yourself.
 4. **Evidence.** Fill in the descriptions that are still missing.
 5. **Return.** Print it, or download it as CSV. The file ends with a row for each sighting in a shared flock.
@@ -31,8 +31,12 @@ Typing that hasn't been added or saved lasts only as long as the page, so the br
 
 - **Two sightings can be joined if they're by different parties and their names agree,** whatever else their flocks hold. So a flock may have several species, and several sightings by one party. A party's own sightings are always different birds.
 - **A shared flock counts as the fewest birds that account for every party's notes.** From the most exact names outward, a name and all under it get the most that one party saw under it, or what the names under it already have if that's more. Its own line gets the difference. So 60 unidentified gulls shared with 48 Herring Gulls come to 48 and 12, and with 15 Ring-billed as well, to 48, 15 and 0.
-- **A sighting stays in a shared flock exactly while another party has a sighting there whose name agrees with it.** Otherwise it's on its own. That's applied after a correction, a change of kind, a split or a removal, in the same Undo. Those that stay are one flock, even if nothing links its species any more.
+- **A sighting stays in a shared flock exactly while another party has a sighting there whose name agrees with it.** Otherwise it's on its own. That's applied after a correction, a move, a change of kind, a split or a removal, in the same Undo. Those that stay are one flock, even if nothing links its species any more.
+- **A sighting is moved by choosing another party as it's edited.** It takes its description and the answers about its flocks along. The party's hours and route don't stop it, and only it moves, even if its kind changes for others too. The move and any corrections are one change, so its flock is judged once, by the new party and the new name together. "Different birds" stays even if both sightings are now one party's.
+- **A move alone changes nothing that was noted,** no other sighting's party, no unconfirmed mark, no party's hours and not the number of species. It can change the number of birds in a shared flock, since one party's sightings there add up.
+- **After a move, the list stays on the party that it showed,** and a message says where the sighting went. There it's listed by when it was first entered. If another tab has removed the chosen party, nothing is saved, and the dialog asks for another.
 - **A mixed flock has one card.** It sets an unidentified sighting against all of a neighbor's sightings that fall under its name, or have that name, at one noted time and place. It leaves out any that's in its flock, or whose flock was decided to be different from its flock, and at least two must remain. Their sum has to pass a pair's tests of time, distance and size, with no exception for a rarity. "One flock" joins them all, and "Different birds" keeps the unidentified sighting apart from each.
+- **The later answer stands.** A mixed flock's card is shown even if "One flock" would overturn an earlier answer. Say that B's Herring Gulls are one flock with C's gulls, and B's Ring-billed were decided to be different from those. A's gulls are still set against both of B's sightings. "One flock" then joins all four and drops the earlier answer, as a join by hand does.
 - **A card is only shown if joining would lower the number of birds,** and its buttons count the whole flocks. No two cards are about the same flocks, and a mixed flock's card takes the place of the cards for its pairs.
 - **A number is surprising for one sighting,** and not for the day. Several ordinary flocks ask for nothing, whatever they add up to.
 - **Any words are enough details,** about what was seen for a rare bird, or about how they were counted for a high number. A number counts as a word, and a dash or a question mark doesn't. The page doesn't judge them otherwise, and they stay if the sighting is corrected. A photo alone isn't enough, and each party's sighting of a shared rarity needs its own words.

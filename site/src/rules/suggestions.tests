@@ -140,8 +140,7 @@ test "a mixed flock is asked about once for a shared flock, and not after an ans
   expect cards_in(book).is_empty()
 }
 
-// README.md has this as an open question.
-test "an answer about another party's flock leaves nothing out of a mixed flock" {
+test "an answer about another party's flock holds back no mixed card, and the later answer stands" {
   far = Note { ..gulls, count: 90, time: at(11, 30) }
   var book = count_of([[gulls], [herring, ring_billed], [far]])
   ids = book.sightings.map(seen => seen.id)
