@@ -45,8 +45,9 @@ data Written { party: PartyNumber, name: Name, count: Birds }
 
 type Edit =
   | add(Written)
-  | correct(Pick, Name, Birds)
-  | change_kind(Pick)
+  | correct(Pick, Name, Birds, move_to: PartyNumber?)
+  | change_kind(Pick, move_to: PartyNumber?)
+  | move(Pick, PartyNumber)
   | describe(Pick)
   | remove(Pick)
   | join(Pick, Pick)
@@ -102,7 +103,7 @@ fn apply(change: Edit, edit book: Notebook, edit model: List<Entry>, fresh: Int)
   if size == 0 { return }
   match change {
     :add(_) => {}
-    :correct(pick, name, count) => {
+    :correct(pick, name, count, move_to) => {
       before = copy model[pick % size]
       if name != before.name and name.title == before.name.title {
         change_all(edit model, before.name, name)
@@ -111,23 +112,33 @@ fn apply(change: Edit, edit book: Notebook, edit model: List<Entry>, fresh: Int)
       others = model.filter(other => other.id != before.id)
       now = Entry {
         ..model[pick % size],
+        party: move_to else before.party,
         name: name_beside(name, others),
         count,
         is_described: false,
       }
 
       was = book.sighting(now.id) else panic("the model has the same sightings")
-      expect book.correct(was, Note { bird: bird_of(name), count })
+      expect book.correct(was, PartyId(now.party), Note { bird: bird_of(name), count })
       model[pick % size] = now
     }
-    :change_kind(pick) => {
+    :change_kind(pick, move_to) => {
       written = model.filter(entry => entry.name is :ivory | :as_duck)
       if written.is_empty() { return }
       entry = written[pick % written.size]
       name = if entry.name == :ivory { Name.as_duck } else { Name.ivory }
       was = book.sighting(entry.id) else panic("the model has the same sightings")
-      expect book.correct(was, Note { ..was.note, bird: bird_of(name) })
+      party = move_to else entry.party
+      expect book.correct(was, PartyId(party), Note { ..was.note, bird: bird_of(name) })
       change_all(edit model, entry.name, name)
+      for edit other in model {
+        if other.id == entry.id { other.party = party }
+      }
+    }
+    :move(pick, party) => {
+      was = book.sighting(model[pick % size].id) else panic("the model has the same sightings")
+      expect book.correct(was, PartyId(party), was.note)
+      model[pick % size].party = party
     }
     :describe(pick) => {
       book.describe(model[pick % size].id, Details {
@@ -153,6 +164,7 @@ fn apply(change: Edit, edit book: Notebook, edit model: List<Entry>, fresh: Int)
   }
 
   part_flocks(edit model, fresh)
+  expect book.sightings.map(seen => Int(seen.party)) == model.map(entry => entry.party)
   expect book.sightings.map(seen => book.members(seen.flock)[0].id)
     == model.map(entry => model.filter(mate => mate.flock == entry.flock)[0].id)
 }

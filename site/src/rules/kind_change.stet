@@ -6,18 +6,24 @@ pub fn Notebook.sightings_under(self, write_in: Bird) -> List<Sighting> {
   @sightings.filter(seen => write_in.includes(seen.note.bird))
 }
 
-fn Notebook.change_kind(edit self, from: Bird, to: Bird) {
-  proved require is_kind_change(from, to, @sightings)
+// The sighting with this id goes to `party` in the same step, so that the flocks are judged once.
+fn Notebook.change_kind(edit self, from: Bird, to: Bird, id: SightingId, party: PartyId) {
+  proved require is_kind_change(from, to, @sightings) and has_party(@parties, party)
   claim only_sightings_differ(old self, self)
-  claim flocks_follow_names(old @sightings, @sightings)
+  claim flocks_follow_edit(old @sightings, @sightings)
   claim every i, was in old @sightings {
     now = @sightings[i]
-    now == Sighting { ..was, flock: now.flock, note: Note { ..was.note, bird: now.note.bird } }
-      and follows_kind(was.note.bird, now.note.bird, from, to)
+    now == Sighting {
+      ..was,
+      party: if was.id == id { party } else { was.party },
+      flock: now.flock,
+      note: Note { ..was.note, bird: now.note.bird },
+    } and follows_kind(was.note.bird, now.note.bird, from, to)
   }
 
   @sightings = @sightings.map(seen => Sighting {
     ..seen,
+    party: if seen.id == id { party } else { seen.party },
     note: Note { ..seen.note, bird: bird_after(seen.note.bird, from, to) },
   })
 

@@ -22,7 +22,11 @@ fn one_flock_of(birds: [Bird]) -> Notebook {
 fn choose(edit book: Notebook, at: Int, kind_of: Bird) {
   was = copy book.sightings[at]
   draft = NoteDraft { ..NoteDraft.from(was.note), kind_of }
-  expect book.correct(was, draft.to_note(known_beside(book, at)) else panic("it was refused"))
+  expect book.correct(
+    was,
+    was.party,
+    draft.to_note(known_beside(book, at)) else panic("it was refused"),
+  )
 }
 
 fn known_beside(book: Notebook, at: Int) -> List<Bird> {

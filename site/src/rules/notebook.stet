@@ -42,8 +42,8 @@ pub type Notebook {
   claim every a in @sightings {
     every b in @sightings { not names_clash(a.note.bird, b.note.bird) }
   }
-  // A sighting is only ever lost by removing it or its party, and its birds only change when it's
-  // corrected. These two claims also cover any method that's added later.
+  // A sighting is only ever lost by removing it or its party, and its party and birds only change
+  // when it's corrected. These two claims also cover any method that's added later.
   claim every method except [remove_party, remove_sighting, correct, change_note, change_kind] {
     keeps_the_birds(old @sightings, @sightings)
   }
@@ -166,48 +166,56 @@ pub fn Notebook.add_sighting(edit self, party: PartyId, note: Note) -> SightingI
   id
 }
 
-// Like `change_party`, this is refused if the sighting isn't as it `was`. Its flock may differ.
-pub fn Notebook.correct(edit self, was: Sighting, note: Note) -> Bool {
-  claim result == any seen in old @sightings { seen == Sighting { ..was, flock: seen.flock } }
+// Gives a sighting this party and this note, as one change. Like `change_party`, it's refused if
+// the sighting isn't as it `was`, though its flock may differ. It's also refused if the party has
+// gone.
+pub fn Notebook.correct(edit self, was: Sighting, party: PartyId, note: Note) -> Bool {
+  spec is_as_it_was = any seen in old @sightings { seen == Sighting { ..was, flock: seen.flock } }
+  claim result == (is_as_it_was and has_party(@parties, party))
   claim only_sightings_differ(old self, self)
   claim if not result { @sightings == old @sightings }
 
-  claim flocks_follow_names(old @sightings, @sightings)
+  claim flocks_follow_edit(old @sightings, @sightings)
 
   spec is_for_all = is_kind_change(was.note.bird, note.bird, old @sightings)
-  claim if result and not is_for_all { is_corrected(old @sightings, @sightings, was.id, note) }
+  claim if result and not is_for_all {
+    is_corrected(old @sightings, @sightings, was.id, party, note)
+  }
 
-  // Another kind is for every sighting of the name. The others keep all else that was noted.
+  // Another kind is for every sighting of the name. The others keep their party and all else that
+  // was noted.
   claim if result and is_for_all {
     every i, seen in old @sightings {
       now = @sightings[i]
-      kept = if seen.id == was.id { note } else { seen.note }
-      now == Sighting { ..seen, flock: now.flock, note: Note { ..kept, bird: now.note.bird } }
+      kept = if seen.id == was.id { Sighting { ..seen, party, note } } else { seen }
+      now == Sighting { ..kept, flock: now.flock, note: Note { ..kept.note, bird: now.note.bird } }
         and follows_kind(seen.note.bird, now.note.bird, was.note.bird, note.bird)
     }
   }
 
   if not @sightings.any(seen => seen == Sighting { ..was, flock: seen.flock }) { return false }
+  if not @parties.any(other => other.id == party) { return false }
   if is_kind_change(was.note.bird, note.bird, @sightings) {
-    @change_kind(was.note.bird, note.bird)
+    @change_kind(was.note.bird, note.bird, was.id, party)
     at = @sightings.find_where(seen => seen.id == was.id) else panic("no sighting is lost")
     @sightings[at].note = note
     return true
   }
 
-  @change_note(was.id, note)
+  @change_note(was.id, party, note)
 }
 
 // Returns false if the sighting has been removed.
-fn Notebook.change_note(edit self, id: SightingId, note: Note) -> Bool {
+fn Notebook.change_note(edit self, id: SightingId, party: PartyId, note: Note) -> Bool {
+  proved require has_party(@parties, party)
   claim result == has_id(old @sightings, id)
   claim only_sightings_differ(old self, self)
-  claim is_corrected(old @sightings, @sightings, id, note)
-  claim flocks_follow_names(old @sightings, @sightings)
+  claim is_corrected(old @sightings, @sightings, id, party, note)
+  claim flocks_follow_edit(old @sightings, @sightings)
 
   at = @sightings.find_where(seen => seen.id == id) else return false
   bird = as_known(note.bird, @sightings.filter(seen => seen.id != id))
-  @sightings[at].note = Note { ..note, bird }
+  @sightings[at] = Sighting { ..@sightings[at], party, note: Note { ..note, bird } }
   release_strays(edit @sightings, edit @next_id)
   true
 }
@@ -353,12 +361,19 @@ spec fn keeps_the_birds(before: [Sighting], after: [Sighting]) -> Bool {
   }
 }
 
-// Only the sighting with this id has another note.
-spec fn is_corrected(before: [Sighting], after: [Sighting], id: SightingId, note: Note) -> Bool {
+// Only the sighting with this id has another party or another note.
+spec fn is_corrected(
+  before: [Sighting],
+  after: [Sighting],
+  id: SightingId,
+  party: PartyId,
+  note: Note,
+) -> Bool {
   recorded = Note { ..note, bird: as_known(note.bird, before.filter(seen => seen.id != id)) }
   after.size == before.size and every i, was in before {
     after[i] == Sighting {
       ..was,
+      party: if was.id == id { party } else { was.party },
       flock: after[i].flock,
       note: if was.id == id { recorded } else { was.note },
     }
@@ -375,6 +390,10 @@ spec fn keeps_the_flocks(before: [Sighting], after: [Sighting]) -> Bool {
 
 spec fn has_id(sightings: [Sighting], id: SightingId) -> Bool {
   any seen in sightings { seen.id == id }
+}
+
+spec fn has_party(parties: [Party], id: PartyId) -> Bool {
+  any party in parties { party.id == id }
 }
 
 spec fn Notebook.is_in(self, id: SightingId, flock: FlockId) -> Bool {

@@ -67,12 +67,13 @@ spec fn have_own_ids(sightings: [Sighting]) -> Bool {
   }
 }
 
-// The same rule for a correction, where the flocks are those before it and the names those after.
-spec fn flocks_follow_names(before: [Sighting], after: [Sighting]) -> Bool {
+// The same rule for a correction, where the flocks are those before it, and the parties and the
+// names those after.
+spec fn flocks_follow_edit(before: [Sighting], after: [Sighting]) -> Bool {
   after.size == before.size and every i, was in before {
     if any j, mate in before {
       mate.flock == was.flock
-        and mate.party != was.party
+        and after[j].party != after[i].party
         and after[j].note.bird.agrees_with(after[i].note.bird)
     } or is_alone(was, before) {
       after[i].flock == was.flock

@@ -72,7 +72,7 @@ pub view EditSighting(seen: Sighting, party: Party, on.close) {
     @has_tried = true
     note = @draft.to_note(@known) else return
     was = seen
-    @is_stale = not count.change(book => book.correct(was, note))
+    @is_stale = not count.change(book => book.correct(was, was.party, note))
     if not @is_stale { on.close() }
   }
 
