@@ -1,10 +1,11 @@
 import widgets/dialog
+import widgets/toasts
 import ../count
 import ../rules/birds { Bird }
 import ../rules/naming { known_birds }
 import ../rules/note_draft { NoteDraft }
 import ../rules/one_name { is_kind_change }
-import ../rules/parties { Party }
+import ../rules/parties { Party, PartyKey }
 import ../rules/sightings { Sighting }
 import ../typing
 import ./note_fields { NoteFields }
@@ -55,31 +56,51 @@ pub view AddSighting(party: Party) {
 // `seen` is the sighting as it stood when the dialog opened.
 pub view EditSighting(seen: Sighting, party: Party, on.close) {
   var draft = NoteDraft.from(seen.note)
+  var move_to: PartyKey? = none
   var has_tried = false
   var is_stale = false
+
+  // This is none if another tab has removed the party that she chose.
+  live chosen = if @move_to is some(wanted) {
+    count.book.parties.first_where(other => other.key() == wanted)
+  } else {
+    some(party)
+  }
 
   // A write-in that only this sighting has is left out, so that it can still be changed.
   live known = known_birds(count.book.sightings.filter(other => other.id != seen.id))
 
   task guard_draft {
-    run while @draft != NoteDraft.from(seen.note)
+    run while @draft != NoteDraft.from(seen.note) or @move_to is not none
 
     await typing.ask_before_leaving()
   }
+
+  // The menu of parties comes first, but most edits are to the notes.
+  task focus_bird { Window.focus("edited-bird") }
 
   fn save() {
     count.catch_up()
     @has_tried = true
     note = @draft.to_note(@known) else return
-    was = seen
-    @is_stale = not count.change(book => book.correct(was, was.party, note))
-    if not @is_stale { on.close() }
+    (was, owner) = (seen, @chosen else return)
+    @is_stale = not count.change(book => book.correct(was, owner.id, note))
+    if @is_stale { return }
+    if owner.id != was.party {
+      toasts.show("Moved {note.title()} to {owner.name}.", kind: :success)
+    }
+
+    on.close()
   }
 
   <dialog.AlertDialog aria-label="Edit sighting" on.close={on.close()}>
     <form on.submit={save()}>
       <h2>"Edit sighting"</h2>
-      <NoteFields id="edited-bird" party={party} known={@known} draft={edit @draft}/>
+      <PartySelect
+        chosen={@chosen}
+        on.change={@move_to = if value.id == seen.party { none } else { value.key() }}
+      />
+      <NoteFields id="edited-bird" party={@chosen else party} known={@known} draft={edit @draft}/>
       <div aria-live="polite">
         if @draft.bird(@known) is some(bird)
             and is_kind_change(seen.note.bird, bird, count.book.sightings) {
@@ -100,6 +121,23 @@ pub view EditSighting(seen: Sighting, party: Party, on.close) {
       </footer>
     </form>
   </dialog.AlertDialog>
+}
+
+view PartySelect(chosen: Party?, on.change: Party) {
+  fn choose(id: Str) {
+    on.change(count.book.parties.first_where(party => "{Int(party.id)}" == id) else return)
+  }
+
+  <label>
+    "Party"
+    <select value={chosen.map(party => "{Int(party.id)}") else ""} on.change={choose(value)}>
+      if chosen is none { <option value="" disabled>"Choose…"</option> }
+      for party in count.book.parties { <option value="{Int(party.id)}">{party.name}</option> }
+    </select>
+  </label>
+  if chosen is none {
+    <p class="danger" role="alert">"That party was removed in another tab. Choose another."</p>
+  }
 }
 
 view KindChange(write_in: Bird) {
