@@ -4,7 +4,7 @@ import ./rules/area { Place }
 import ./rules/birds { listed }
 import ./rules/checklist { Listed }
 import ./rules/helpers { at, count_with, see }
-import ./views/helpers as page_helpers { go_to, open_step, totals }
+import ./views/helpers as page_helpers { go_to, open_count, open_step, totals }
 
 with test_tabs
 
@@ -25,6 +25,10 @@ test "every step fits a phone, even with a long name" {
     expect not tab.overflows_horizontally(css("html"))
     expect not tab.overflows_horizontally(css("[role=tablist]"))
   }
+
+  go_to(tab, "Sightings")
+  tab.click("Edit 46 Mallard")
+  expect not tab.overflows_horizontally(css("dialog"))
 }
 
 test "random use doesn't break the page" {
@@ -46,6 +50,23 @@ test "a large count of 12 parties and 600 sightings can be worked on" {
   tab.click(css(".suggestion:first-child .primary"))
   go_to(tab, "Return")
   expect tab.count(css(".species tbody tr")) == 90 and totals(tab)[1] == "11,980"
+}
+
+test "a sighting is moved within a flock of 600, and counts with its new party's" {
+  set_time_limit(120s)
+  var book = count_with(List.filled(12, [:dunes]))
+  for i in 0..600 {
+    id = see(edit book, i % 12 + 1, i + 1, listed(:dunlin))
+    if i > 0 { expect book.join(book.sightings[i - 1].id, id) }
+  }
+
+  // Party 12 saw the most, with 12, 24 and so on up to 600.
+  tab = open_count(book)
+  expect totals(tab)[1] == "15,300"
+  tab.click("Edit 589 Dunlin")
+  tab.type("Party", "Party 12")
+  tab.click("Save sighting")
+  expect totals(tab)[1] == "15,889"
 }
 
 test "600 sightings can be one mixed flock, and come apart again" {

@@ -1,6 +1,12 @@
 // Moving a sighting from one party's list to another's.
+import json
 import test_tabs { BrowserTab, css }
-import ./helpers { add_sighting, go_to, kind, newest_sighting, open_step, totals, write_in }
+import ../rules/birds { listed }
+import ../rules/helpers as rule_helpers { count_with, see, walking }
+import ../rules/parties { Party }
+import ./helpers {
+  add_sighting, go_to, kind, newest_sighting, open_count, open_step, totals, write_in,
+}
 
 with test_tabs
 
@@ -166,4 +172,77 @@ test "a write-in's kind changes for every sighting of the name, but only one mov
   expect list_sizes(tab) == ["9", "8", "6", "7"]
   expect kind_of_smew(tab, "Ridge party", 1) == "Unidentified duck"
   expect kind_of_smew(tab, "Marsh party", 2) == "Unidentified duck"
+}
+
+test "geese that are moved to the party they were shared with are different birds, until Undo" {
+  tab = open_step("Sightings")
+  move(tab, "85 Canada Goose", "Ridge party", "Marsh party")
+  expect rows_of(tab, "Marsh party", "Goose")
+    == ["Canada Goose 90 9:55 AM Reed Beds", "Canada Goose 85 9:50 AM Mill Pond"]
+  expect totals(tab)[..2] == ["20", "1,591"]
+  tab.click("Undo")
+  expect rows_of(tab, "Marsh party", "Goose") == ["Canada Goose Shared 90 9:55 AM Reed Beds"]
+  expect totals(tab) == example_totals
+}
+
+test "choosing its own party again is no move" {
+  tab = open_step("Sightings")
+  tab.click("Edit 46 Mallard")
+  for party in ["Marsh party", "Ridge party"] { tab.type("Party", party) }
+  tab.click("Save sighting")
+  expect tab.count(css("dialog")) == 0 and tab.is_disabled("Undo")
+  expect not tab.screen().contains("Moved")
+}
+
+test "a reload asks first exactly while another party is chosen" {
+  tab = open_step("Sightings")
+  last = each("Village party", "Ridge party")
+  tab.click("Edit 46 Mallard")
+  for party in ["Marsh party", last] { tab.type("Party", party) }
+  tab.reload()
+  expect tab.browser_messages().has("Leave site?") == (last == "Village party")
+}
+
+test "an edit doesn't bring back a sighting that another tab has moved" {
+  (first, second) = (open_step("Sightings"), open_step("Sightings"))
+  first.click("Edit 46 Mallard")
+  first.type("Party", each("Ridge party", "Beach party"))
+  move(second, "46 Mallard", "Ridge party", "Marsh party")
+  first.click("Save sighting")
+  expect first.has_text(css("dialog [role=alert]"), "changed or removed in another tab")
+  expect list_sizes(second) == ["7", "8", "6", "7"]
+}
+
+test "nothing moves to a party that another tab has removed, or to a new one with its id" {
+  var book = count_with([[:dunes], [:dunes]])
+  see(edit book, 1, 46, listed(:mallard))
+  var without = copy book
+  _ = book.add_party(Party { ..walking(3, [:dunes]), stamp: 1 })
+  if each(true, false) {
+    _ = without.add_party(Party { ..walking(4, [:dunes]), stamp: 2 })
+  }
+
+  tab = open_count(book)
+  tab.click("Edit 46 Mallard")
+  tab.type("Party", "Party 3")
+  tab.store(:unsent, "bird-count", json.encode(without), is_heard: each(true, false))
+  tab.click("Save sighting")
+  expect tab.is_visible("That party was removed in another tab. Choose another.")
+  expect shown_in(tab, party_menu) == ["Choose…"] and list_sizes(tab)[0] == "1"
+
+  tab.type("Party", "Party 2")
+  tab.click("Save sighting")
+  expect list_sizes(tab)[..2] == ["0", "1"]
+}
+
+test "a move is saved if another tab only renamed the chosen party" {
+  (first, second) = (open_step("Sightings"), open_step("Parties"))
+  first.click("Edit 46 Mallard")
+  first.type("Party", "Marsh party")
+  second.click("Edit Marsh party")
+  second.type("Party name", "Fen party")
+  second.click("Save party")
+  first.click("Save sighting")
+  expect first.is_visible("Moved 46 Mallard to Fen party.")
+  expect list_sizes(first) == ["7", "8", "6", "7"]
 }
