@@ -180,6 +180,14 @@ pub fn NoteDraft.to_note(self, known: [Bird]) -> Note? {
   Note { bird: try @bird(known), count: try @count, time: @time, place: @place, details: @details }
 }
 
+// A sighting whose fields are left alone keeps its note. Its name isn't looked up again, since a
+// write-in from a file may be spelled like another bird's code.
+pub fn NoteDraft.to_correction_of(self, was: Note, known: [Bird]) -> Note? {
+  claim if self == NoteDraft.from(was) { result == was } else { result == @to_note(known) }
+
+  if self == NoteDraft.from(was) { was } else { @to_note(known) }
+}
+
 pub fn NoteDraft.problem(self, known: [Bird]) -> Text? {
   if @name.is_blank() { return "Say which bird it was." }
   if @bird(known) is none {

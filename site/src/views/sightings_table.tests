@@ -1,9 +1,11 @@
 // Moving a sighting from one party's list to another's.
 import json
 import test_tabs { BrowserTab, css }
-import ../rules/birds { listed }
+import ../rules/birds { Bird, listed }
 import ../rules/helpers as rule_helpers { count_with, see, walking }
+import ../rules/notebook { Notebook }
 import ../rules/parties { Party }
+import ../rules/sightings { Sighting }
 import ./helpers {
   add_sighting, go_to, kind, newest_sighting, open_count, open_step, totals, write_in,
 }
@@ -245,4 +247,18 @@ test "a move is saved if another tab only renamed the chosen party" {
   first.click("Save sighting")
   expect first.is_visible("Moved 46 Mallard to Fen party.")
   expect list_sizes(first) == ["7", "8", "6", "7"]
+}
+
+// A file can hold these, though the form would read the first as a Mallard's code.
+test "a move alone keeps a write-in whose name would be read otherwise if it were typed" {
+  name = each("Mall", "Smew ")
+  bird = Bird.species(:write_in(name, :duck))
+  var book = count_with([[:dunes], [:dunes]])
+  see(edit book, 1, 46, listed(:mallard))
+  see(edit book, 1, 1, bird)
+  tab = open_count(book)
+  move(tab, "1 {name.trim()}", "Party 1", "Party 2")
+  expect totals(tab)[0] == "2" and tab.is_visible("Evidence 1")
+  saved = json.decode<Notebook>(tab.stored(:unsent, "bird-count") else "")
+  expect saved.sightings[1] == Sighting { ..book.sightings[1], party: book.parties[1].id }
 }
