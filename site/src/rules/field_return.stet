@@ -1,11 +1,11 @@
 // The one return that all the parties' notes come to.
 import ./birds { Bird, Species }
 import ./evidence { has_words, standing }
-import ./notebook { Notebook }
+import ./notebook { Notebook, is_only_moved }
 import ./one_name { have_own_names, names_carry_over }
-import ./parties { Rate, per_hour }
+import ./parties { PartyId, Rate, per_hour }
 import ./seasons { Season, usual_most }
-import ./sightings { Note, Sighting }
+import ./sightings { Note, Sighting, SightingId }
 import ./species_count { counted_as, is_covered, overlooks_nothing, species_among }
 import ./tally { Tally, count_once }
 
@@ -95,6 +95,27 @@ pub fn compile(book: Notebook) -> FieldReturn {
   birds = lines.sum(line => line.total)
   minutes = minutes_of_effort(book)
   FieldReturn { lines, species, birds, minutes, birds_per_hour: per_hour(birds, minutes) }
+}
+
+// A move alone changes no species, no hours and no unconfirmed mark.
+pub proof fn move_is_harmless(before: Notebook, after: Notebook, id: SightingId, party: PartyId) {
+  require is_only_moved(before, after, id, party)
+  claim compile(after).species == compile(before).species
+  claim species_without_doubt(after) == species_without_doubt(before)
+  claim after.parties == before.parties and compile(after).minutes == compile(before).minutes
+  claim every i, was in before.sightings {
+    standing(after.sightings[i].note, after.season()) == standing(was.note, before.season())
+  }
+
+  claim every was in compile(before).lines {
+    every now in compile(after).lines {
+      if now.bird == was.bird {
+        now.unconfirmed == was.unconfirmed and now.tallies.size == was.tallies.size
+      }
+    }
+  }
+
+  same_notes(before.sightings, after.sightings, before.season())
 }
 
 fn lines_of(tallies: [Tally], season: Season) -> List<Line> {

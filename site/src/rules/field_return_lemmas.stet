@@ -87,3 +87,15 @@ proof fn species_follow(lines: [Line], sightings: [Sighting], species: [Bird]) {
     overlooks_nothing(line.bird, reported, species)
   }
 }
+
+// The marks and the species come from the notes, whichever party or flock has them.
+proof fn same_notes(before: [Sighting], after: [Sighting], season: Season) {
+  require after.size == before.size and every i, was in before { after[i].note == was.note }
+  claim after.filter(seen => not is_doubted(seen.note, season)).map(seen => seen.note.bird)
+    == before.filter(seen => not is_doubted(seen.note, season)).map(seen => seen.note.bird)
+  claim every line: Line {
+    has_figures_of(line, after, season) == has_figures_of(line, before, season)
+  }
+
+  if before.size > 0 { same_notes(before[1..], after[1..], season) }
+}

@@ -177,6 +177,9 @@ pub fn Notebook.correct(edit self, was: Sighting, party: PartyId, note: Note) ->
 
   claim flocks_follow_edit(old @sightings, @sightings)
 
+  // A move alone changes no note, and no other sighting's party.
+  claim if result and note == was.note { is_only_moved(old self, self, was.id, party) }
+
   spec is_for_all = is_kind_change(was.note.bird, note.bird, old @sightings)
   claim if result and not is_for_all {
     is_corrected(old @sightings, @sightings, was.id, party, note)
@@ -378,6 +381,23 @@ spec fn is_corrected(
       note: if was.id == id { recorded } else { was.note },
     }
   }
+}
+
+// The sighting with this id is now that party's, and apart from the flocks, all else is as it was.
+pub spec fn is_only_moved(
+  before: Notebook,
+  after: Notebook,
+  id: SightingId,
+  party: PartyId,
+) -> Bool {
+  only_sightings_differ(before, after)
+    and after.sightings.size == before.sightings.size
+    and every i, was in before.sightings {
+      now = after.sightings[i]
+      now.id == was.id
+        and now.note == was.note
+        and now.party == if was.id == id { party } else { was.party }
+    }
 }
 
 // Each sighting that was there before is in the flock that it was in, and a new one is alone.
