@@ -75,11 +75,13 @@ These are proved for every input, in site/src/rules and site/src/return_rows.ste
 
 - Joining two sightings puts all of both their flocks in one, and leaves every other flock as it was. It's refused exactly when a sighting is gone, they're already one flock, they're by one party, or their names don't agree. It never raises the number of birds. It changes nobody's notes, and the species and the unconfirmed marks come from those alone.
 - Every sighting in a shared flock agrees with another party's sighting in it, whatever is edited later. A saved count or a file is checked for this as it's read.
-- After a correction, a change of kind, a split or a removal, any other sighting stays in its shared flock exactly when another party's there agrees with it, and is otherwise alone. So does one that's corrected.
-- Adding, correcting, describing, splitting off or removing a sighting changes no other's notes, unless it's a write-in's kind that's corrected.
+- After a correction, a move, a change of kind, a split or a removal, any other sighting stays in its shared flock exactly when another party's there agrees with it, and is otherwise alone. So does one that's corrected or moved.
+- A sighting that's moved becomes the chosen party's, and every other keeps its party, even if a kind is corrected in the same save. No "Different birds" is lost. It's only tested that the dialog hands on the party that its menu shows.
+- A move alone keeps every sighting's bird, number, time, place and description. It changes no unconfirmed mark, no party's hours and no species in the return. A dialog whose other fields are left alone hands on the note as it was.
+- Adding, correcting, moving, describing, splitting off or removing a sighting changes no other's notes, unless it's a write-in's kind that's corrected.
 - Correcting a kind makes every sighting of that name the new bird, keeps its subspecies in one species with it, and changes no other bird. No sighting is lost, and the others keep their party, number, time, place and description. It's only tested that each choice in the menu is taken for such a correction, and that the dialog's number is right.
-- Correcting a sighting, or changing or removing a party, is refused exactly when that has gone or has changed since it was seen, and then changes nothing. A change of flock doesn't count. It's only tested that each dialog remembers what it saw when it opened.
-- No edit loses a sighting or changes its birds, other than correcting it or its kind, or removing it or its party. None moves it to another flock, other than a join, a split, a correction or a removal. Undo and opening a file replace the whole count, and aren't covered.
+- Correcting or moving a sighting, or changing or removing a party, is refused exactly when that has gone or has changed since it was seen, or the party to move to has gone, and then changes nothing. A change of flock doesn't count. It's only tested that each dialog remembers what it saw when it opened, and that a new party isn't taken for a removed one.
+- No edit loses a sighting or changes its birds, other than correcting it or its kind, or removing it or its party. None gives it another party, other than a move. None puts it in another flock, other than a join, a split, a correction, a move or a removal. Undo and opening a file replace the whole count, and aren't covered.
 - Reading a saved count keeps every sighting, with its party, number and description, and every checklist bird. A count whose names keep the rules is left as it is.
 - Under any name, a flock never counts fewer birds than one party saw in it. No other way of accounting for the notes has fewer, in all or under any name. No sighting adds more birds than were written down.
 - A flock in which every two sightings agree and are by different parties has, under each of its names, the highest count made under it. Those are all the flocks that could be saved before there were mixed ones, so their totals haven't changed.
@@ -119,6 +121,7 @@ The proofs don't say that nothing panics, and they end before anything is drawn 
 - That the bird which the form accepts is the one that's recorded. Tests try near spellings of every checklist name, and random text.
 - Which bird a write-in is recorded as when its name is taken or uncertain, and that a mended count's flocks follow the rule for staying in one.
 - The order of the lines, the words of a mark or a shared flock, and the CSV file's cells, with its table of flocks. One test makes random edits beside a plain model, and reads the file back.
+- That "One flock" on a mixed flock's card drops an earlier answer that it overturns.
 - The closest suggestions in time come first. A sighting has 1 to 9,999,999 birds.
 - Finding a bird by its name, reading pasted notes, keeping them with their party, saving, refusing a file that isn't a count, Undo, asking before typing is lost, and all that the page draws. Page tests read the figures back, and some work on a count of 600 sightings.
 
