@@ -53,74 +53,88 @@ Typing that hasn't been added or saved lasts only as long as the page, so the br
 
 ## The rules, and how they're checked
 
-These are proved for every input, in site/src/rules and site/src/return_rows.stet.
+These are proved for every input, apart from what's said to be only tested. The proofs cover the rules, and not the screen. So it's only tested that each field, menu, tick and button gives a rule what the leader entered, and that the page shows the rule's answer.
 
 **Species**
 
 - An unidentified gull adds a species exactly when no kind of gull was reported, and likewise for each group. Groups nest, so an unidentified scaup is a kind of duck.
 - A species counts once if it or any of its subspecies was reported. No two names that are counted could be the same species.
-- No count holds a write-in that has an uncertain name, a checklist name or a different write-in's name, even if it came from a file. That holds whatever the leader answers.
-- The number of species without the unconfirmed rarities follows the same rules, with just the rare sightings that lack a description left out.
+- No write-in has a name that doubts itself, a checklist name or a different write-in's name. That holds whatever the leader answers, and for a count from a file.
+- The number of species without the unconfirmed rarities follows the same rules. It leaves out just the rare sightings that lack a description.
 
 **Entering a name**
 
-- The form takes a name that it finds on the checklist or in the count as that bird, and doesn't question it. Only choosing another kind for the write-in that's being corrected makes it a different bird, of that kind and the same name. Nor does it question the name that a sighting already has.
-- It accepts any other name that doesn't doubt itself, as it was typed, once the menu says what kind of bird it is and, if it's questioned, the leader has said that it's the full name. It makes no new bird of a name that doubts itself.
-- It accepts a new write-in only as the kind that was chosen, and as a subspecies only of the species that now has the chosen name. It's only tested that the menu alone makes that choice.
-- It never accepts a questioned name without her word for exactly that name, and every new name that looks vague needs that word. It's only tested that the tick alone gives her word, and that typing takes it back.
-- The menu of kinds has every bird that the form knows, the one that's chosen, and the species of a subspecies that's being corrected, but never the bird that's being corrected.
-- The form hands on the number, time, place and description that were entered, and a party's hours and stops.
+- A name that the form finds on the checklist or in the count is that bird, and isn't questioned. Nor is the name that a sighting already has.
+- The one exception is a write-in that's being corrected. If the leader chooses another kind, it keeps its name and becomes that kind.
+- A name that doubts itself never makes a new bird.
+- A new name that looks vague is only accepted once she has said that exactly that name is the full one.
+- Any other new name is accepted as it was typed, once she has said what kind of bird it is. It becomes only that kind. A subspecies goes to the species that now has the chosen name.
+- She can choose any group or species that the form knows, or the species that a subspecies already belongs to. She can't make a bird a subspecies of itself.
+- The form hands on the number, time, place and description that it was given, and a party's hours and stops.
 
-**Flocks and edits**
+**Flocks**
 
-- Joining two sightings puts all of both their flocks in one, and leaves every other flock as it was. It's refused exactly when a sighting is gone, they're already one flock, they're by one party, or their names don't agree. It never raises the number of birds. It changes nobody's notes, and the species and the unconfirmed marks come from those alone.
-- Every sighting in a shared flock agrees with another party's sighting in it, whatever is edited later. A saved count or a file is checked for this as it's read.
-- After a correction, a move, a change of kind, a split or a removal, any other sighting stays in its shared flock exactly when another party's there agrees with it, and is otherwise alone. So does one that's corrected or moved.
-- A sighting that's moved becomes the chosen party's, and every other keeps its party, even if a kind is corrected in the same save. No "Different birds" is lost. It's only tested that the dialog hands on the party that its menu shows.
-- A move alone keeps every sighting's bird, number, time, place and description. It changes no unconfirmed mark, no party's hours and no species in the return. A dialog whose other fields are left alone hands on the note as it was.
-- Adding, correcting, moving, describing, splitting off or removing a sighting changes no other's notes, unless it's a write-in's kind that's corrected.
-- Correcting a kind makes every sighting of that name the new bird, keeps its subspecies in one species with it, and changes no other bird. No sighting is lost, and the others keep their party, number, time, place and description. It's only tested that each choice in the menu is taken for such a correction, and that the dialog's number is right.
-- Correcting or moving a sighting, or changing or removing a party, is refused exactly when that has gone or has changed since it was seen, or the party to move to has gone, and then changes nothing. A change of flock doesn't count. It's only tested that each dialog remembers what it saw when it opened, and that a new party isn't taken for a removed one.
-- No edit loses a sighting or changes its birds, other than correcting it or its kind, or removing it or its party. None gives it another party, other than a move. None puts it in another flock, other than a join, a split, a correction, a move or a removal. Undo and opening a file replace the whole count, and aren't covered.
-- Reading a saved count keeps every sighting, with its party, number and description, and every checklist bird. A count whose names keep the rules is left as it is.
 - Under any name, a flock never counts fewer birds than one party saw in it. No other way of accounting for the notes has fewer, in all or under any name. No sighting adds more birds than were written down.
-- A flock in which every two sightings agree and are by different parties has, under each of its names, the highest count made under it. Those are all the flocks that could be saved before there were mixed ones, so their totals haven't changed.
+- So if a flock has one sighting from each of its parties, and all their names agree, a name and all under it come to the highest count made under it. Flocks that were saved before there were mixed ones are all like that, so their totals haven't changed.
+- Joining two sightings puts all of both their flocks in one, and leaves every other flock as it was. It never raises the number of birds. It changes nobody's notes, and so no species or unconfirmed mark.
+- A join is refused exactly when a sighting is gone, they're already one flock, they're by one party, or their names don't agree.
+- Every sighting in a shared flock agrees with another party's sighting in it. A saved count or a file is checked for this as it's read.
+- After a correction, a move, a change of kind, a split or a removal, a sighting stays in its shared flock exactly when another party's there agrees with it. Otherwise it's alone, as is one that was split off.
+
+**Edits**
+
+These don't cover Undo or opening a count, which replace the whole count.
+
+- A sighting is only lost by removing it or its party. Its bird and number only change when it or its kind is corrected, and its party only by a move. Its flock only changes by a join, a split, a correction, a move or a removal.
+- Adding, correcting, moving, describing, splitting off or removing a sighting changes no other's notes, unless it's a write-in's kind that's corrected.
+- Correcting a kind makes every sighting of that name the new bird, and keeps its subspecies in one species with it. It changes no other bird, and the other sightings keep their party, number, time, place and description. It's only tested that each choice of another kind is taken for such a correction, and that the dialog says rightly how many will change.
+- A sighting that's moved becomes the chosen party's, and every other keeps its party, even if a kind is corrected in the same save. No "Different birds" is lost.
+- A move alone keeps every sighting's bird, number, time, place and description. It changes no unconfirmed mark, no party's hours and no species in the return. A save with only the party changed is such a move.
+- An edit to a sighting or a party, or a party's removal, is refused exactly when that has gone or changed since its dialog opened, or the party to move to has gone. Then nothing changes. A sighting's flock doesn't count as a change, and nor do a party's sightings, so removing a party also removes any that another tab has just given it. It's only tested that each dialog remembers what it saw, and that a new party isn't taken for a removed one.
+- Mending the names in a saved count keeps every sighting, with its party, number and description, and every checklist bird. A count whose names keep the rules is left as it is. Writing the count out and reading it in are only tested.
 
 **Suggestions**
 
-- Two sightings get a card only if all of this holds, and whenever it does, some card asks about their two flocks. They can be joined, their parties have stops within 1.5 km, and their flocks weren't decided to be different. Neither count is over twice the other, and they were within 30 minutes and 2.5 km, as far as that was noted. It takes 5 birds, or 20 if a time is missing, unless the bird is rare. Their two flocks would be fewer birds as one.
-- A mixed flock gets a card only if it keeps the rule above for one, and whenever it does, there's a card for the same flocks. No pair of those that it asks about has a card too.
-- "One flock" puts all of a card's sightings in one flock and changes no notes, unless one of them has changed since the card was drawn. "Different birds" keeps the first apart from each of the others, and changes no sighting.
+- Two sightings get a card only if all of this holds. Whenever it does, some card asks about their two flocks.
+  - They can be joined, and their flocks weren't decided to be different.
+  - Their parties have stops within 1.5 km of each other.
+  - They were within 30 minutes and 2.5 km, as far as that was noted.
+  - Neither count is over twice the other.
+  - Each has at least 5 birds, or 20 if a time is missing, unless either bird is rare.
+  - Their two flocks would be fewer birds as one.
+- A mixed flock gets a card only if it keeps the rule under "A mixed flock has one card", above. Whenever it does, there's a card for the same flocks, and its pairs have none.
 - No two pairs' cards are about the same two flocks. For mixed flocks' cards, that's only tested.
-- The figures on the buttons also decide whether joining would lower the number of birds. It's only tested that they're what each answer does to the return.
+- Neither answer changes any notes. Unless a sighting has changed since the card was drawn, "One flock" puts all the card's sightings in one flock, and "Different birds" keeps the first apart from each of the others. It's only tested that "One flock" joins no more than their flocks.
 
 **Evidence**
 
-- A sighting is unconfirmed exactly when it's above its season's usual number and the description that it needs has no letter or digit. It still has a line in the return, and its birds are counted like any others.
-- Evidence is asked for just the sightings that are above the usual number, each once, and the description that's asked for is the one that takes the mark off.
+- A sighting is unconfirmed exactly when it's above its season's usual number and the description that it needs has no words. It still has a line in the return, and its birds are counted like any others.
+- Evidence is asked for just the sightings that are above the usual number, each once. The description that the return gives for one is the one that takes its mark off.
 
 **The return**
 
-- It has one line for each name that was reported, and no other. A line is marked exactly when it has an unconfirmed sighting, and it knows how many of how many.
+- It has one line for each name that was reported, and no other. A line is marked exactly when it has an unconfirmed sighting, and it knows how many of its sightings are unconfirmed.
 - A line's total is what its own sightings add. That's all the birds written down under its name, if none was in a shared flock.
-- The lines add up to the total. Birds per hour is that total over the sum of the parties' hours, to the nearest hundredth. A party's hours are finish less start less breaks, within one day, however many people walked. Every sighting belongs to a party, and every party has some hours.
+- The lines add up to the total. Birds per hour is that total over the sum of the parties' hours, to the nearest hundredth.
+- A party's hours are finish less start less breaks, within one day, however many people walked. Every sighting belongs to a party, and every party has some hours.
 - The rows that go to the table and the CSV file have their lines' names, figures and marks. The species numbers run from 1 to the number of species, and two rows share one exactly when they're one species. An unidentified bird's row says that it adds a species exactly when it does.
 
 ### Where the proofs stop
 
-They rest on some definitions that are only tested:
+The claims are in site/src/rules, site/src/return_rows.stet and site/src/wording.stet. They don't say that nothing panics. They rest on some definitions that are only tested, so a slip in one of these would leave them all true:
 
 - Which group and species a name belongs to, the season and its usual numbers, and the distance between two places. An unidentified bird is judged by its commonest kind, and a write-in is always rare.
-- When two spellings are one name, which names doubt themselves, and which look vague. No check can tell that two different names mean one bird.
+- When two spellings are one name, which names doubt themselves, and which look vague. A spelling that's missed can add a second line or species for one bird, and REVIEWS.md has cases. No check can tell that two different names mean one bird.
+- What counts as words in a description, which is any letter or digit.
+- How many birds a card's flocks would be as one. That's the figure on its "One flock" button, and it decides whether the card is shown.
 - The checklist itself. A test tries every name on it, to see that no two are alike and that none can be a write-in's.
-
-The proofs don't say that nothing panics, and they end before anything is drawn or written out.
 
 ### Only tested
 
 - That the bird which the form accepts is the one that's recorded. Tests try near spellings of every checklist name, and random text.
 - Which bird a write-in is recorded as when its name is taken or uncertain, and that a mended count's flocks follow the rule for staying in one.
 - The order of the lines, the words of a mark or a shared flock, and the CSV file's cells, with its table of flocks. One test makes random edits beside a plain model, and reads the file back.
+- That the figures on a card's buttons are what each answer does to the return.
 - That "One flock" on a mixed flock's card drops an earlier answer that it overturns.
 - The closest suggestions in time come first. A sighting has 1 to 9,999,999 birds.
 - Finding a bird by its name, reading pasted notes, keeping them with their party, saving, refusing a file that isn't a count, Undo, asking before typing is lost, and all that the page draws. Page tests read the figures back, and some work on a count of 600 sightings.
