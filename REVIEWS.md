@@ -40,3 +40,39 @@ All of it was on the built page, in Chromium.
 - Typing: odd numbers, breaks and dates, about 40 odd pasted lines, and formulas, quotes and line breaks in the CSV file.
 - Saving: a file saved and opened again, one cut short, one with a byte order mark, two tabs, and full storage, which shows a notice.
 - The print styles in dark mode, two far time zones, and counts of up to 2,000 sightings, where no step took 2 seconds.
+
+## 2027-01-08, second review, of 011d5ee
+
+It looked where the review above didn't, and found one small bug. The code hasn't changed since, so the two bugs above are still open.
+
+### Bug
+
+**Undo can't bring back a description that was overwritten, if writing it was the change before.**
+
+- Input: in the example's Evidence step, type "Black hood" for the Dark-eyed Junco (Oregon). Go to the Return step, where it's "Described". Come back to Evidence, and by mistake select its words and replace them with "In tens", which was meant for the Robins. Click Undo.
+- Right: "Black hood" is back. It was finished, saved and in the return, and README.md says that "Each change is saved in the browser, and the last 100 can be undone". One Undo for a run of keystrokes is fair, but these were two visits to the step.
+- Seen: the box is empty, and Undo is disabled. Redo gives "In tens", so neither button reaches "Black hood". If she only deletes the words, Undo and Redo both leave the box empty, and the junco is unconfirmed again.
+
+### For the owner to decide
+
+Each was seen, and may be deliberate.
+
+- **Correcting a write-in's spelling can make its subspecies a second species.** In the example, write in "Fox Sparow" as a species of sparrow, and "Red Fox Sparrow" as its subspecies: 21 species. Correct the first to "Fox Sparrow", and there are 22, with no warning. The subspecies still "Counts as Fox Sparow", which no sighting is named any more. README.md says that another name corrects one sighting alone, but also that a written-in species takes its subspecies with it.
+- **A write-in's case or plural can't be corrected once two sightings have it.** Give two parties "smews", edit one to "Smew", and save. The dialog closes as if it had worked, and the return still says "smews".
+- **Escape throws away an edit without asking.** Type a description in "Edit sighting" and press Escape, and it's gone. That's also the key that closes the list of birds, so one press too many does it.
+- **The question before replacing a count promises too much.** It says that "Undo can bring it back until you close or reload this page". After "Replace", one letter typed as the area leader in another tab ends that, and neither tab can bring the count back. Only README.md gives this limit.
+- **Enter turns a vague name into one species.** "eider" becomes King Eider and "wigeon" Eurasian Wigeon, which are both rare, and "merganser" becomes Hooded Merganser. The list's first bird is taken, and its name does show in the field.
+- **More pasted lines are read as something else.** "great horned owl at 6" is 6 owls, "home at 12" is 12 Hooded Mergansers, and a party's total, "212 birds", is 212 more unidentified birds. For the Marsh party, which finished at 12:45 PM, "1:05 200 dunlin" is at 1:05 AM, with no warning about hours. Each reading is shown first.
+- **A no-break space makes a good line unreadable.** "3 mallard" is handed back if its space is one, and so is "3 mallard 8:40 AM" with a narrow one before "AM". Nothing shows why.
+
+### What was tried
+
+All of it was on the released page, in Chromium, with real key and mouse events for most of it.
+
+- Write-ins: 30 files whose names had to be mended, and then 92 random choices of a kind, some with Undo and Redo. Every sighting was kept, the species matched a separately written model, and the dialog said rightly how many would change. The one oddity needs a file edited by hand: a subspecies of a write-in named "HERG" goes to the Herring Gull.
+- Saving: a browser killed just after three entries, which came back; a saved count that can't be read; several changes with storage full, which "Save to a file" still had; the same file opened twice; and 12 files edited by hand, with repeated pairs and stops, no route or huge ids. None broke the page.
+- Two tabs typing one description in turn, with one of them frozen for a while.
+- Doing things twice: double clicks on Remove, "One flock", "Save party" and Undo, and Enter held on Remove.
+- Typing: dates key by key, the middle of a description, an input method, control characters, 46 more pasted lines, and numbers in six other locales. A route was picked by keyboard and reordered by dragging.
+- The return: sorting its columns, on a phone, and printed to a PDF with 166 lines, of which some pages were looked at.
+- Time for each keystroke in a description: about 0.1 seconds with 600 sightings, even with 240 write-ins, and 0.5 with 1,400 sightings and 25,000 cards.
