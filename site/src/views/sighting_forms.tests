@@ -1,10 +1,11 @@
-// Correcting what a write-in is.
+// Correcting a write-in's name or kind.
 import json
 import test_tabs { BrowserTab, css }
+import ../example
 import ../rules/birds { Bird, Species }
 import ../rules/helpers as rule_helpers { count_with, see }
 import ./helpers {
-  add_sighting, go_to, kind, lines_for, newest_sighting, open_count, open_step, totals,
+  add_sighting, go_to, kind, lines_for, newest_sighting, open_count, open_step, open_text, totals,
 }
 
 with test_tabs
@@ -170,4 +171,37 @@ test "a kind is corrected in a count of 600 sightings, half of which are that bi
   expect tab.texts(notice) == ["300 sightings will change, counting every party's."]
   tab.click("Save sighting")
   expect totals(tab)[..2] == ["2", "45,450"]
+}
+
+// A file can hold this write-in, though a name that's typed so is read as the Mallard's code.
+fn open_with_mall() -> BrowserTab {
+  var book = example.winter_count()
+  see(edit book, 1, 1, :species(:write_in("Mall", :duck)))
+  tab = open_step("Parties")
+  open_text(tab, json.encode(book))
+  go_to(tab, "Sightings")
+  tab
+}
+
+test "a write-in called Mall keeps its name when only its number is changed" {
+  tab = open_with_mall()
+  expect totals(tab)[..2] == ["21", "1,507"]
+  tab.click("Edit 1 Mall")
+  tab.type(css("#edited-bird-count"), "2")
+  tab.click("Save sighting")
+  expect totals(tab)[..2] == ["21", "1,508"]
+  expect lines_for(tab, "Mall")[..2] == ["2 Mallard 46 46 2.79", "5 Mall Unconfirmed 2 2 0.12"]
+}
+
+test "and when only its time or its description is, or its name is typed again" {
+  (field, typed, row) = each(
+    (css("dialog [type=time]"), "08:30", "Mall Unconfirmed 1 8:30 AM"),
+    (css("dialog textarea"), "A white crest", "Mall Described 1"),
+    (css("#edited-bird"), "Mall", "Mall Unconfirmed 1"),
+  )
+  tab = open_with_mall()
+  tab.click("Edit 1 Mall")
+  tab.type(field, typed)
+  tab.click("Save sighting")
+  expect totals(tab)[..2] == ["21", "1,507"] and newest_sighting(tab) == row
 }
