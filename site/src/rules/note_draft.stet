@@ -125,6 +125,13 @@ fn NoteDraft.recorded_namesake(self) -> Bird? {
 pub fn NoteDraft.has_leaders_word(self) -> Bool { @full_name == @name }
 
 pub fn NoteDraft.bird(self, known: [Bird]) -> Bird? {
+  // A sighting whose name and kind are left alone keeps its bird, whatever else is in the count.
+  claim if @recorded_as is some(bird)
+      and @name == bird.title()
+      and (@kind_of is none or @kind(known) == parent_of(bird)) {
+    result == bird
+  }
+
   // A name that a bird already has is that bird, unless she chooses another kind for the write-in
   // that she's correcting.
   claim if named(@name, known) is some(bird) {

@@ -180,6 +180,11 @@ pub fn Notebook.correct(edit self, was: Sighting, party: PartyId, note: Note) ->
   // A move alone changes no note, and no other sighting's party.
   claim if result and note == was.note { is_only_moved(old self, self, was.id, party) }
 
+  // A correction that leaves its sighting's bird alone leaves every bird alone.
+  claim if note.bird == was.note.bird {
+    every i, seen in old @sightings { @sightings[i].note.bird == seen.note.bird }
+  }
+
   spec is_for_all = is_kind_change(was.note.bird, note.bird, old @sightings)
   claim if result and not is_for_all {
     is_corrected(old @sightings, @sightings, was.id, party, note)
