@@ -42,6 +42,7 @@ Typing that hasn't been added or saved lasts only as long as the page, so the br
 - **Any words are enough details,** about what was seen for a rare bird, or about how they were counted for a high number. A number counts as a word, and a dash or a question mark doesn't. The page doesn't judge them otherwise, and they stay if the sighting is corrected. A photo alone isn't enough, and each party's sighting of a shared rarity needs its own words.
 - **An unconfirmed rarity adds a species,** and the return also says how many there would be without it.
 - **One name is one bird.** A name on the checklist or already in the count is that bird, and "gull species" is an unidentified gull. Case, punctuation and plurals don't make a name different.
+- **A sighting whose name is left alone keeps it.** A file's write-in called "Mall" stays that bird as it's edited, though MALL is the Mallard's code wherever a name is entered afresh.
 - **A name that doubts itself is refused,** as "alcid sp." and "Smew?" are. Any other new name can be written in. It's then rare, and unconfirmed until it's described.
 - **The leader says what a new write-in is.** The menu starts with nothing chosen, whatever the name, and the sighting isn't added or saved until she chooses. Retyping the name takes her choice back. A name that's already in the count needs no choice, even if only the sighting that's being corrected has it.
 - **A write-in's kind is corrected for all its sightings at once.** While its name is left as it is, editing any of them shows the menu, set to what the bird is now. Saving another choice changes every sighting of that name, in all parties, and the dialog first says how many. One Undo takes it back. Typing another name corrects that one sighting alone.
@@ -66,6 +67,7 @@ These are proved for every input, apart from what's said to be only tested. The 
 
 - A name that the form finds on the checklist or in the count is that bird, and isn't questioned. Nor is the name that a sighting already has.
 - The one exception is a write-in that's being corrected. If the leader chooses another kind, it keeps its name and becomes that kind.
+- A save that leaves a sighting's name and kind alone leaves its bird alone, and every other sighting's.
 - A name that doubts itself never makes a new bird.
 - A new name that looks vague is only accepted once she has said that exactly that name is the full one.
 - Any other new name is accepted as it was typed, once she has said what kind of bird it is. It becomes only that kind. A subspecies goes to the species that now has the chosen name.

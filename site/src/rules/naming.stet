@@ -67,6 +67,11 @@ pub fn named(typed: Str, known: [Bird]) -> Bird? {
   known.first_where(bird => keys_of(bird).has(key))
 }
 
+// Finds a write-in again by its name, even if that's also a code on the checklist.
+pub fn write_in_named(title: Str, known: [Bird]) -> Bird? {
+  named(title, known.filter(bird => not bird.is_on_checklist()))
+}
+
 // Returns the birds that have a word beginning with each word typed, with an exact match first.
 pub fn search(typed: Str, known: [Bird]) -> List<Bird> {
   starts = words_of(typed)

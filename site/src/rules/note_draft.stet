@@ -2,7 +2,7 @@
 import time { TimeOfDay }
 import ./area { Place }
 import ./birds { Bird }
-import ./naming { named }
+import ./naming { named, write_in_named }
 import ./sightings { Count, Details, Note }
 import ./species_count { counted_as, without_repeats }
 import ./write_ins { as_kind_of, is_uncertain, looks_vague, parent_of, write_in }
@@ -54,15 +54,23 @@ pub fn NoteDraft.can_write_in(self, known: [Bird]) -> Bool {
   not is_uncertain(@name) and named(@name, known) is none
 }
 
-// Whether this is a correction of a write-in that keeps its name, which other sightings have too.
-fn NoteDraft.keeps_shared_write_in(self, known: [Bird]) -> Bool {
-  @recorded_as is some(bird) and not bird.is_on_checklist() and named(@name, known) == bird
+// The bird that already has the name. A sighting's own name isn't looked up, since a write-in from
+// a file may be spelled like another bird's code.
+pub fn NoteDraft.named_bird(self, known: [Bird]) -> Bird? {
+  claim result == named(@name, known) or (result is some(bird) and bird == @recorded_as)
+
+  if @recorded_as is some(bird) and @name == bird.title() { return bird }
+  named(@name, known)
+}
+
+// Whether this is a correction of a write-in that keeps its name.
+fn NoteDraft.keeps_write_in(self, known: [Bird]) -> Bool {
+  @recorded_as is some(bird) and not bird.is_on_checklist() and @named_bird(known) == bird
 }
 
 // Whether the form shows the menu of kinds.
 pub fn NoteDraft.offers_kinds(self, known: [Bird]) -> Bool {
-  @keeps_shared_write_in(known)
-    or (@can_write_in(known) and (@is_writing_in or @has_recorded_name()))
+  @keeps_write_in(known) or (@can_write_in(known) and (@is_writing_in or @has_recorded_name()))
 }
 
 // What that menu is set to. A name that the sighting already has needs no choice.
@@ -71,7 +79,7 @@ pub fn NoteDraft.kind(self, known: [Bird]) -> Bird? {
 
   // Her choice stands, unless it was a written-in species whose name is now another bird's.
   claim if @kind_of is some(choice) {
-    if choice is :species(:write_in(name, _)) and named(name, known) is some(owner) {
+    if choice is :species(:write_in(name, _)) and write_in_named(name, known) is some(owner) {
       if owner is :species(_) { result == owner } else { result is none }
     } else {
       result == choice
@@ -82,7 +90,7 @@ pub fn NoteDraft.kind(self, known: [Bird]) -> Bird? {
 
   // The species that she chose may have been corrected since, and may no longer be a species.
   :species(:write_in(title, _)) = chosen else return chosen
-  now = named(title, known) else chosen
+  now = write_in_named(title, known) else chosen
   if now is :species(_) { now } else { none }
 }
 
@@ -119,7 +127,7 @@ fn NoteDraft.has_recorded_name(self) -> Bool { @recorded_namesake() is not none 
 // The bird that the sighting has now, or its species, if that has the name that's typed.
 fn NoteDraft.recorded_namesake(self) -> Bird? {
   bird = try @recorded_as
-  named(@name, [bird, counted_as(bird)])
+  @named_bird([bird, counted_as(bird)])
 }
 
 pub fn NoteDraft.has_leaders_word(self) -> Bool { @full_name == @name }
@@ -134,7 +142,7 @@ pub fn NoteDraft.bird(self, known: [Bird]) -> Bird? {
 
   // A name that a bird already has is that bird, unless she chooses another kind for the write-in
   // that she's correcting.
-  claim if named(@name, known) is some(bird) {
+  claim if @named_bird(known) is some(bird) {
     if bird != @recorded_as or bird.is_on_checklist() or @kind_of is none {
       result == bird
     } else if @kind(known) is some(chosen) {
@@ -146,26 +154,31 @@ pub fn NoteDraft.bird(self, known: [Bird]) -> Bird? {
   claim if @is_questioned(known) and @full_name != @name { result is none }
 
   // No name that doubts itself gets into the count, and no vague one gets in unasked.
-  claim if result is some(bird) and not known.has(bird) and not @keeps_shared_write_in(known) {
+  claim if result is some(bird)
+      and not known.has(bird)
+      and bird != @recorded_as
+      and not @keeps_write_in(known) {
     not is_uncertain(@name)
       and (not looks_vague(@name) or @full_name == @name or @has_recorded_name())
   }
 
   // A new write-in is only ever the kind that she chose for it.
-  claim if named(@name, known) is none and not @has_recorded_name() and result is some(bird) {
+  claim if @named_bird(known) is none and not @has_recorded_name() and result is some(bird) {
     @kind_of is some(chosen)
-      and (parent_of(bird) == counted_as(chosen) or named(chosen.title(), known) == parent_of(bird))
+      and (parent_of(bird) == counted_as(chosen)
+        or write_in_named(chosen.title(), known) == parent_of(bird))
   }
 
   // Any other name is written in as it was typed, once the menu says what it's a kind of.
   claim if @can_write_in(known)
+      and @named_bird(known) is none
       and @kind(known) is not none
       and (@full_name == @name or not @is_questioned(known)) {
     result is some(bird) and bird.title() == @name.trim()
   }
 
-  if named(@name, known) is some(bird) {
-    if @kind_of is none or not @keeps_shared_write_in(known) { return bird }
+  if @named_bird(known) is some(bird) {
+    if @kind_of is none or not @keeps_write_in(known) { return bird }
     return as_kind_of(bird.title(), try @kind(known))
   }
 
@@ -187,12 +200,9 @@ pub fn NoteDraft.to_note(self, known: [Bird]) -> Note? {
   Note { bird: try @bird(known), count: try @count, time: @time, place: @place, details: @details }
 }
 
-// A sighting whose fields are left alone keeps its note. Its name isn't looked up again, since a
-// write-in from a file may be spelled like another bird's code.
-pub fn NoteDraft.to_correction_of(self, was: Note, known: [Bird]) -> Note? {
-  claim if self == NoteDraft.from(was) { result == was } else { result == @to_note(known) }
-
-  if self == NoteDraft.from(was) { was } else { @to_note(known) }
+// A sighting whose fields are left alone keeps its note.
+pub proof fn untouched_note_is_kept(was: Note, known: [Bird]) {
+  claim NoteDraft.from(was).to_note(known) == was
 }
 
 pub fn NoteDraft.problem(self, known: [Bird]) -> Text? {

@@ -25,7 +25,7 @@ fn choose(edit book: Notebook, at: Int, kind_of: Bird) {
   expect book.correct(
     was,
     was.party,
-    draft.to_correction_of(was.note, known_beside(book, at)) else panic("it was refused"),
+    draft.to_note(known_beside(book, at)) else panic("it was refused"),
   )
 }
 

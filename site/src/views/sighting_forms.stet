@@ -82,7 +82,7 @@ pub view EditSighting(seen: Sighting, party: Party, on.close) {
   fn save() {
     count.catch_up()
     @has_tried = true
-    note = @draft.to_correction_of(seen.note, @known) else return
+    note = @draft.to_note(@known) else return
     (was, owner) = (seen, @chosen else return)
     @is_stale = not count.change(book => book.correct(was, owner.id, note))
     if @is_stale { return }

@@ -6,6 +6,7 @@ import ../rules/birds { Bird, Species }
 import ../rules/helpers as rule_helpers { count_with, see }
 import ./helpers {
   add_sighting, go_to, kind, lines_for, newest_sighting, open_count, open_step, open_text, totals,
+  write_in,
 }
 
 with test_tabs
@@ -190,7 +191,7 @@ test "a write-in called Mall keeps its name when only its number is changed" {
   tab.type(css("#edited-bird-count"), "2")
   tab.click("Save sighting")
   expect totals(tab)[..2] == ["21", "1,508"]
-  expect lines_for(tab, "Mall")[..2] == ["2 Mallard 46 46 2.79", "5 Mall Unconfirmed 2 2 0.12"]
+  expect lines_for(tab, "Mall")[..2] == ["2 Mallard 46 46 2.79", "6 Mall Unconfirmed 2 2 0.12"]
 }
 
 test "and when only its time or its description is, or its name is typed again" {
@@ -204,4 +205,14 @@ test "and when only its time or its description is, or its name is typed again" 
   tab.type(field, typed)
   tab.click("Save sighting")
   expect totals(tab)[..2] == ["21", "1,507"] and newest_sighting(tab) == row
+}
+
+test "it can be given another kind or a subspecies, and is no Mallard for that" {
+  tab = open_with_mall()
+  tab.click("Edit 1 Mall")
+  tab.type(kind, "A species of goose")
+  tab.click("Save sighting")
+  write_in(tab, "2", "Greenland Mall", "A subspecies of Mall")
+  expect totals(tab)[..2] == ["21", "1,509"]
+  expect lines_for(tab, "Greenland") == ["2 Greenland Mall Unconfirmed Counts as Mall 2 2 0.12"]
 }
