@@ -72,3 +72,9 @@ pub fn open_text(tab: BrowserTab, text: Str) {
   tab.add_file("count.json", "application/json", text.bytes)
   tab.type(css("input[type=file]"), "count.json")
 }
+
+pub fn csv_lines(tab: BrowserTab) -> List<Text> {
+  go_to(tab, "Return")
+  tab.click("Download CSV")
+  tab.downloads()[0].text().lines().map(line => "{line}")
+}

@@ -5,8 +5,8 @@ import ../example
 import ../rules/birds { Bird, Species }
 import ../rules/helpers as rule_helpers { count_with, see }
 import ./helpers {
-  add_sighting, go_to, kind, lines_for, newest_sighting, open_count, open_step, open_text, totals,
-  write_in,
+  add_sighting, csv_lines, go_to, kind, lines_for, newest_sighting, open_count, open_step,
+  open_text, totals, write_in,
 }
 
 with test_tabs
@@ -215,4 +215,78 @@ test "it can be given another kind or a subspecies, and is no Mallard for that" 
   write_in(tab, "2", "Greenland Mall", "A subspecies of Mall")
   expect totals(tab)[..2] == ["21", "1,509"]
   expect lines_for(tab, "Greenland") == ["2 Greenland Mall Unconfirmed Counts as Mall 2 2 0.12"]
+}
+
+const everywhere = "Correct the spelling everywhere"
+const old_name = css("dialog .question p")
+
+fn open_with_fox_sparow() -> BrowserTab {
+  tab = open_step("Sightings")
+  write_in(tab, "3", "Fox Sparow", "A species of sparrow")
+  write_in(tab, "2", "Red Fox Sparrow", "A subspecies of Fox Sparow")
+  expect totals(tab)[..2] == ["21", "1,511"]
+  tab
+}
+
+fn rename_fox_sparow(tab: BrowserTab, name: Str) {
+  tab.click("Edit 3 Fox Sparow")
+  tab.type(css("#edited-bird"), name)
+  tab.click("Write in “{name}”")
+  tab.type(css("dialog select:has(option[disabled])"), "A species of sparrow")
+}
+
+test "a spelling that's corrected everywhere adds no species, and one Undo takes it back" {
+  tab = open_with_fox_sparow()
+  rename_fox_sparow(tab, "Fox Sparrow")
+  expect tab.texts(old_name) == ["1 other sighting has the old name or is its subspecies."]
+  expect not tab.is_checked(everywhere)
+  tab.click(everywhere)
+  tab.click("Save sighting")
+  expect totals(tab)[..2] == ["21", "1,511"]
+  corrected: List<Text> = [
+    "19 Fox Sparrow Unconfirmed 3 3 0.18",
+    "19 Red Fox Sparrow Unconfirmed Counts as Fox Sparrow 2 2 0.12",
+  ]
+  expect lines_for(tab, "Fox") == corrected and not tab.screen().contains("Sparow")
+  expect not csv_lines(tab).any(line => line.contains("Sparow"))
+
+  tab.click("Undo")
+  expect lines_for(tab, "Fox") == [
+    "19 Fox Sparow Unconfirmed 3 3 0.18",
+    "19 Red Fox Sparrow Unconfirmed Counts as Fox Sparow 2 2 0.12",
+  ]
+  tab.click("Redo")
+  tab.reload()
+  expect lines_for(tab, "Fox") == corrected
+}
+
+test "without the tick, a new name is for that sighting alone" {
+  tab = open_with_fox_sparow()
+  rename_fox_sparow(tab, "Lincoln's Sparrow")
+  tab.click("Save sighting")
+  expect totals(tab)[..2] == ["22", "1,511"]
+  expect lines_for(tab, "Fox") == ["19 Red Fox Sparrow Unconfirmed Counts as Fox Sparow 2 2 0.12"]
+}
+
+test "a write-in's own name in another spelling is for every sighting of it" {
+  tab = open_step("Sightings")
+  write_in(tab, "1", "smews", "A species of duck")
+  tab.click("Marsh party")
+  add_sighting(tab, "2", "smews")
+  go_to(tab, "Flocks")
+  tab.click("One flock: count 2")
+  before = totals(tab)
+  expect before[..2] == ["21", "1,508"]
+
+  go_to(tab, "Sightings")
+  tab.click("Edit 2 smews")
+  tab.type(css("#edited-bird"), "Smew")
+
+  // Enter picks the first bird on the list, which mustn't be the old spelling.
+  if each(false, true) { tab.press("enter") }
+  expect tab.texts(notice) == ["2 sightings will change, counting every party's."]
+  expect not tab.is_visible(everywhere)
+  tab.click("Save sighting")
+  expect newest_sighting(tab) == "Smew Unconfirmed Shared 2" and totals(tab) == before
+  expect lines_for(tab, "mew") == ["6 Smew Unconfirmed 3 −1 2 0.12"]
 }

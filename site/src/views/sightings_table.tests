@@ -7,7 +7,7 @@ import ../rules/notebook { Notebook }
 import ../rules/parties { Party }
 import ../rules/sightings { Sighting }
 import ./helpers {
-  add_sighting, go_to, kind, newest_sighting, open_count, open_step, totals, write_in,
+  add_sighting, csv_lines, go_to, kind, newest_sighting, open_count, open_step, totals, write_in,
 }
 
 with test_tabs
@@ -32,12 +32,6 @@ fn list_sizes(tab: BrowserTab) -> List<Text> { tab.texts(css(".chooser small")) 
 fn rows_of(tab: BrowserTab, party: Str, bird: Str) -> List<Text> {
   tab.click(party)
   tab.texts(css(".sightings tbody tr")).filter(row => row.contains(bird))
-}
-
-fn csv_lines(tab: BrowserTab) -> List<Text> {
-  go_to(tab, "Return")
-  tab.click("Download CSV")
-  tab.downloads()[0].text().lines().map(line => "{line}")
 }
 
 test "a sighting goes to the chosen party, and the list stays where it was" {
