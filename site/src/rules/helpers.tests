@@ -1,9 +1,9 @@
 import time { Date, TimeOfDay }
 import ./area { Place }
-import ./birds { Bird }
+import ./birds { Bird, listed }
 import ./notebook { Notebook }
 import ./parties { Party, PartyId }
-import ./sightings { Count, Note, SightingId }
+import ./sightings { Count, Details, Note, SightingId }
 
 pub fn at(hour: Int, minute: Int) -> TimeOfDay {
   TimeOfDay.of(hour, minute, 0) else panic("tests give real times")
@@ -50,4 +50,37 @@ pub fn plural_of(name: Str) -> Text {
   }
 
   if ["s", "x", "ch", "sh"].any(end => name.ends_with(end)) { "{name}es" } else { "{name}s" }
+}
+
+// Few enough names that two sightings often agree, with each sort of write-in among them.
+pub const sparrows: List<Bird> = [
+  :species(:write_in("Fox Sparow", :sparrow)),
+  :subspecies(:write_in("Fox Sparow", :sparrow), "Red Fox"),
+  :subspecies(:write_in("Fox Sparow", :sparrow), "Sooty Fox"),
+  :subspecies(:listed(:song_sparrow), "Atlantic Song"),
+  :species(:write_in("Mall", :sparrow)),
+  :subspecies(:write_in("Mall", :sparrow), "Greenland Mall"),
+  listed(:song_sparrow),
+  :unidentified(:sparrow),
+]
+
+pub type Sparrow = Int where 0 <= it < 8
+pub type PartyNumber = Int where 1 <= it <= 3
+pub type Few = Int where 1 <= it <= 9
+pub data Report { party: PartyNumber, count: Few, bird: Sparrow, is_apart: Bool }
+pub type Reports = List<Report> where 2 <= it.size <= 7
+
+// Each report that isn't apart is joined to the first sighting that it can be.
+pub fn count_of(reports: [Report]) -> Notebook {
+  var book = count_with(List.filled(3, [:dunes]))
+  for report in reports {
+    id = see(edit book, report.party, report.count, sparrows[report.bird])
+    if report.count % 2 == 0 { book.describe(id, Details { marks: "Streaked" }) }
+    if report.is_apart { continue }
+    for other in copy book.sightings {
+      if book.join(other.id, id) { break }
+    }
+  }
+
+  book
 }

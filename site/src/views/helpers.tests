@@ -3,7 +3,7 @@ import test_tabs { BrowserTab, css, open_tab }
 import ../rules/birds { Bird }
 import ../rules/helpers as rule_helpers { at, count_with, see }
 import ../rules/notebook { Notebook }
-import ../rules/sightings { Count }
+import ../rules/sightings { Count, Sighting }
 
 // The species, the birds, the effort and the birds per hour.
 pub fn totals(tab: BrowserTab) -> List<Text> { tab.texts(css(".masthead dd")) }
@@ -77,4 +77,15 @@ pub fn csv_lines(tab: BrowserTab) -> List<Text> {
   go_to(tab, "Return")
   tab.click("Download CSV")
   tab.downloads()[0].text().lines().map(line => "{line}")
+}
+
+pub fn saved_text(tab: BrowserTab) -> Text {
+  tab.stored(:unsent, "bird-count") else panic("a count was saved")
+}
+
+// Opens the dialog for one sighting of this count, though others may have its name and number.
+pub fn edit_sighting(tab: BrowserTab, book: Notebook, seen: Sighting) {
+  tab.click(book.party_of(seen).name)
+  newer = book.sightings.count(other => other.party == seen.party and Int(other.id) > Int(seen.id))
+  tab.click(css(".sightings tbody tr:nth-child({newer + 1}) [data-tip=Edit]"))
 }

@@ -3,10 +3,10 @@ import json
 import test_tabs { BrowserTab, css }
 import ../example
 import ../rules/birds { Bird, Species }
-import ../rules/helpers as rule_helpers { count_with, see }
+import ../rules/helpers as rule_helpers { Reports, count_of, count_with, plural_of, see }
 import ./helpers {
-  add_sighting, csv_lines, go_to, kind, lines_for, newest_sighting, open_count, open_step,
-  open_text, totals, write_in,
+  add_sighting, csv_lines, edit_sighting, saved_text, go_to, kind, lines_for, newest_sighting,
+  open_count, open_step, open_text, totals, write_in,
 }
 
 with test_tabs
@@ -289,4 +289,37 @@ test "a write-in's own name in another spelling is for every sighting of it" {
   tab.click("Save sighting")
   expect newest_sighting(tab) == "Smew Unconfirmed Shared 2" and totals(tab) == before
   expect lines_for(tab, "mew") == ["6 Smew Unconfirmed 3 −1 2 0.12"]
+}
+
+type Spelling = lower_case | punctuated | plural | new_name
+
+test "whatever the count, a spelling that's corrected everywhere changes only that name" (
+  reports: Reports,
+  spelling: Spelling,
+) {
+  set_time_limit(120s)
+  book = count_of(reports)
+  seen = book.sightings.first_where(it => not it.note.bird.is_on_checklist()) else return
+  was = seen.note.bird.title()
+  name = match spelling {
+    :lower_case => was.lower_ascii()
+    :punctuated => "{was}."
+    :plural => plural_of(was)
+    :new_name => "Zonotrichia"
+  }
+
+  tab = open_count(book)
+  figures = (totals(tab), tab.texts(css("[role=tab]")))
+  edit_sighting(tab, book, seen)
+  its_kind = tab.texts(css("dialog select:has(option[disabled]) option:checked"))[0]
+  tab.type(css("#edited-bird"), name)
+  if spelling == :new_name {
+    tab.press("enter")
+    tab.type(kind, its_kind)
+    if tab.is_visible(everywhere) { tab.click(everywhere) }
+  }
+
+  tab.click("Save sighting")
+  expect saved_text(tab) == json.encode(book).replace("\"{was}\"", "\"{name}\"")
+  expect (totals(tab), tab.texts(css("[role=tab]"))) == figures
 }
