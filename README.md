@@ -32,7 +32,7 @@ Typing that hasn't been added or saved lasts only as long as the page, so the br
 - **Two sightings can be joined if they're by different parties and their names agree,** whatever else their flocks hold. So a flock may have several species, and several sightings by one party. A party's own sightings are always different birds.
 - **A shared flock counts as the fewest birds that account for every party's notes.** From the most exact names outward, a name and all under it get the most that one party saw under it, or what the names under it already have if that's more. Its own line gets the difference. So 60 unidentified gulls shared with 48 Herring Gulls come to 48 and 12, and with 15 Ring-billed as well, to 48, 15 and 0.
 - **A sighting stays in a shared flock exactly while another party has a sighting there whose name agrees with it.** Otherwise it's on its own. That's applied after a correction, a move, a change of kind, a split or a removal, in the same Undo. Those that stay are one flock, even if nothing links its species any more.
-- **A sighting is moved by choosing another party as it's edited.** It takes its description and the answers about its flocks along. The party's hours and route don't stop it, and only it moves, even if its kind changes for others too. The move and any corrections are one change, so its flock is judged once, by the new party and the new name together. "Different birds" stays even if both sightings are now one party's.
+- **A sighting is moved by choosing another party as it's edited.** It takes its description and the answers about its flocks along. The party's hours and route don't stop it, and only it moves, even if its spelling or kind changes for others too. The move and any corrections are one change, so its flock is judged once, by the new party and the new name together. "Different birds" stays even if both sightings are now one party's.
 - **A move alone changes nothing that was noted,** no other sighting's party, no unconfirmed mark, no party's hours and not the number of species. It can change the number of birds in a shared flock, since one party's sightings there add up.
 - **After a move, the list stays on the party that it showed,** and a message says where the sighting went. There it's listed by when it was first entered. If another tab has removed the chosen party, nothing is saved, and the dialog asks for another.
 - **A mixed flock has one card.** It sets an unidentified sighting against all of a neighbor's sightings that fall under its name, or have that name, at one noted time and place. It leaves out any that's in its flock, or whose flock was decided to be different from its flock, and at least two must remain. Their sum has to pass a pair's tests of time, distance and size, with no exception for a rarity. "One flock" joins them all, and "Different birds" keeps the unidentified sighting apart from each.
@@ -45,8 +45,10 @@ Typing that hasn't been added or saved lasts only as long as the page, so the br
 - **A sighting whose name is left alone keeps it.** A file's write-in called "Mall" stays that bird as it's edited, though MALL is the Mallard's code wherever a name is entered afresh.
 - **A name that doubts itself is refused,** as "alcid sp." and "Smew?" are. Any other new name can be written in. It's then rare, and unconfirmed until it's described.
 - **The leader says what a new write-in is.** The menu starts with nothing chosen, whatever the name, and the sighting isn't added or saved until she chooses. Retyping the name takes her choice back. A name that's already in the count needs no choice, even if only the sighting that's being corrected has it.
-- **A write-in's kind is corrected for all its sightings at once.** While its name is left as it is, editing any of them shows the menu, set to what the bird is now. Saving another choice changes every sighting of that name, in all parties, and the dialog first says how many. One Undo takes it back. Typing another name corrects that one sighting alone.
-- **A written-in species takes its subspecies with it,** so they stay one species. It can't be made a subspecies of itself. If it stops being a species while a new subspecies of it is half entered, that one needs a new choice.
+- **A write-in's kind is corrected for all its sightings at once.** While its name is left as it is, editing any of them shows the menu, set to what the bird is now. Saving another choice changes every sighting of that name, in all parties, and the dialog first says how many. One Undo takes it back.
+- **So is its spelling.** Retyping its own name in another case, punctuation or plural needs no tick or new kind. Every sighting of it takes that spelling, and the dialog first says how many.
+- **The leader says whether a new name is a new spelling or another bird.** If she gives a write-in a name that no bird has yet, and other sightings have the old name or are its subspecies, the dialog says how many, and offers **Correct the spelling everywhere**. That starts unticked, and retyping takes it back. She chooses the kind as for any new name. Ticked, the save reaches all those sightings, as a change of kind does. Unticked, it corrects that one sighting alone, as does a name that another bird has.
+- **A written-in species takes its subspecies with it,** so they stay one species. It can't be made a subspecies of itself, or of the old spelling that's being corrected everywhere. If it stops being a species while a new subspecies of it is half entered, that one needs a new choice. Such an entry follows a new name that's given everywhere in the same tab. After an Undo of that, or another tab's new name, its menu still shows the name that she last saw.
 - **A name that only looks vague is questioned,** as "large gull", "female Mallard" and "Black Scoter" are. The form says that it may not name one species, and adds nothing until the leader ticks **It's the bird's full name**. Her answer is for that name alone, and retyping takes it back. A name that's already in the count isn't questioned again. The same goes for correcting a sighting.
 - **The leader has the last word.** The page goes by lists of words, so it may question a real name, or miss a vague one or a synonym.
 - **In pasted notes, a code takes no plural, and a number that begins with 0 is never a count.** So "200 snows" and "mallard 0840" are handed back. A code reads in any case, and so does the plural of a name. The page can't know that "mallard 1030" meant a time, or that "2 salt marsh sparrow" named a species. It reads those as 1,030 Mallards, and as 2 unidentified sparrows at the Salt Marsh, and shows each reading before it's added.
@@ -66,7 +68,7 @@ These are proved for every input, apart from what's said to be only tested. The 
 **Entering a name**
 
 - A name that the form finds on the checklist or in the count is that bird, and isn't questioned. Nor is the name that a sighting already has.
-- The one exception is a write-in that's being corrected. If the leader chooses another kind, it keeps its name and becomes that kind.
+- The one exception is a write-in that's being corrected. Under its own name, it takes the spelling that she typed, and stays the kind that it was unless she chooses another.
 - A save that leaves a sighting's name and kind alone leaves its bird alone, and every other sighting's.
 - A name that doubts itself never makes a new bird.
 - A new name that looks vague is only accepted once she has said that exactly that name is the full one.
@@ -87,9 +89,9 @@ These are proved for every input, apart from what's said to be only tested. The 
 
 These don't cover Undo or opening a count, which replace the whole count.
 
-- A sighting is only lost by removing it or its party. Its bird and number only change when it or its kind is corrected, and its party only by a move. Its flock only changes by a join, a split, a correction, a move or a removal.
-- Adding, correcting, moving, describing, splitting off or removing a sighting changes no other's notes, unless it's a write-in's kind that's corrected.
-- Correcting a kind makes every sighting of that name the new bird, and keeps its subspecies in one species with it. It changes no other bird, and the other sightings keep their party, number, time, place and description. It's only tested that each choice of another kind is taken for such a correction, and that the dialog says rightly how many will change.
+- A sighting is only lost by removing it or its party. Its bird and number only change when it or its write-in is corrected, and its party only by a move. Its flock only changes by a join, a split, a correction, a move or a removal.
+- Adding, correcting, moving, describing, splitting off or removing a sighting changes no other's notes, unless it's a write-in's spelling or kind that's corrected.
+- Correcting a write-in's spelling or kind everywhere makes every sighting of that name the new bird, and keeps its subspecies in one species with it. It changes no other bird, and the other sightings keep their party, number, time, place and description. It's only tested that each choice of another kind, each new spelling of its own name and each tick is taken for such a correction, and that the dialog says rightly how many will change.
 - A sighting that's moved becomes the chosen party's, and every other keeps its party, even if a kind is corrected in the same save. No "Different birds" is lost.
 - A move alone keeps every sighting's bird, number, time, place and description. It changes no unconfirmed mark, no party's hours and no species in the return. A save with only the party changed is such a move.
 - An edit to a sighting or a party, or a party's removal, is refused exactly when that has gone or changed since its dialog opened, or the party to move to has gone. Then nothing changes. A sighting's flock doesn't count as a change, and nor do a party's sightings, so removing a party also removes any that another tab has just given it. It's only tested that each dialog remembers what it saw, and that a new party isn't taken for a removed one.

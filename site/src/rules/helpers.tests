@@ -84,3 +84,8 @@ pub fn count_of(reports: [Report]) -> Notebook {
 
   book
 }
+
+// The same name in three other spellings, and a name that no bird has.
+pub fn respellings(name: Str) -> List<Text> {
+  [name.lower_ascii(), "{name}.", plural_of(name), "Zonotrichia"]
+}

@@ -2,7 +2,7 @@
 import time { TimeOfDay }
 import ./area { Place }
 import ./birds { Bird }
-import ./naming { named, write_in_named }
+import ./naming { name_key, named, write_in_named }
 import ./sightings { Count, Details, Note }
 import ./species_count { counted_as, without_repeats }
 import ./write_ins { as_kind_of, is_uncertain, looks_vague, parent_of, write_in }
@@ -15,6 +15,8 @@ pub data NoteDraft {
   kind_of: Bird? = none,
   // The name that the leader has said is the bird's full name. Her word holds for no other.
   full_name: Text? = none,
+  // Whether she has asked for a write-in's new name to reach its other sightings.
+  asks_everywhere: Bool = false,
   // The bird that the sighting has now, if this is a correction.
   recorded_as: Bird? = none,
   count: Count? = none,
@@ -24,7 +26,10 @@ pub data NoteDraft {
 }
 
 pub fn NoteDraft.from(note: Note) -> NoteDraft {
-  claim result.recorded_as == note.bird and result.kind_of is none and result.full_name is none
+  claim result.recorded_as == note.bird
+    and result.kind_of is none
+    and result.full_name is none
+    and not result.asks_everywhere
   claim result.count == note.count
     and result.time == note.time
     and result.place == note.place
@@ -42,12 +47,20 @@ pub fn NoteDraft.from(note: Note) -> NoteDraft {
 
 // Typing takes back all that was said of the last name, even if the new one is the same.
 pub fn NoteDraft.rename(edit self, name: Str) {
-  claim self == NoteDraft { ..old self, name, is_writing_in: false, kind_of: none, full_name: none }
+  claim self == NoteDraft {
+    ..old self,
+    name,
+    is_writing_in: false,
+    kind_of: none,
+    full_name: none,
+    asks_everywhere: false,
+  }
 
   @name = name
   @is_writing_in = false
   @kind_of = none
   @full_name = none
+  @asks_everywhere = false
 }
 
 pub fn NoteDraft.can_write_in(self, known: [Bird]) -> Bool {
@@ -59,18 +72,45 @@ pub fn NoteDraft.can_write_in(self, known: [Bird]) -> Bool {
 pub fn NoteDraft.named_bird(self, known: [Bird]) -> Bird? {
   claim result == named(@name, known) or (result is some(bird) and bird == @recorded_as)
 
-  if @recorded_as is some(bird) and @name == bird.title() { return bird }
-  named(@name, known)
+  if @keeps_write_in() or @recorded_as?.title() == @name {
+    @recorded_as
+  } else {
+    named(@name, known)
+  }
 }
 
-// Whether this is a correction of a write-in that keeps its name.
-fn NoteDraft.keeps_write_in(self, known: [Bird]) -> Bool {
-  @recorded_as is some(bird) and not bird.is_on_checklist() and @named_bird(known) == bird
+// Whether this is a correction of a write-in that keeps its name, in this spelling or another.
+pub fn NoteDraft.keeps_write_in(self) -> Bool {
+  bird = @recorded_as else return false
+  is_respelled = name_key(@name) == name_key(bird.title()) and not is_uncertain(@name)
+  not bird.is_on_checklist() and (@name == bird.title() or is_respelled)
+}
+
+// Whether a write-in is being given a new name, while other sightings have the old one or are its
+// subspecies. Only the leader knows if that's a new spelling or another bird.
+pub fn NoteDraft.offers_everywhere(self, known: [Bird]) -> Bool {
+  @recorded_as is some(bird)
+    and not bird.is_on_checklist()
+    and known.has(bird)
+    and @can_write_in(known)
+}
+
+pub fn NoteDraft.is_everywhere(self, known: [Bird]) -> Bool {
+  // It's never taken for granted, and never turns a write-in into a bird that's already known.
+  claim if result { @asks_everywhere and named(@name, known) is none }
+
+  @asks_everywhere and @offers_everywhere(known)
+}
+
+// Once the old name is to go, the bird can't be a subspecies of it.
+pub fn NoteDraft.ask_everywhere(edit self, is_asked: Bool) {
+  @asks_everywhere = is_asked
+  if is_asked and @kind_of == @recorded_as { @kind_of = none }
 }
 
 // Whether the form shows the menu of kinds.
 pub fn NoteDraft.offers_kinds(self, known: [Bird]) -> Bool {
-  @keeps_write_in(known) or (@can_write_in(known) and (@is_writing_in or @has_recorded_name()))
+  @keeps_write_in() or (@can_write_in(known) and (@is_writing_in or @has_recorded_name()))
 }
 
 // What that menu is set to. A name that the sighting already has needs no choice.
@@ -97,7 +137,7 @@ pub fn NoteDraft.kind(self, known: [Bird]) -> Bird? {
 // The birds that she can say a write-in is a kind of.
 pub fn NoteDraft.kinds(self, known: [Bird]) -> List<Bird> {
   // No bird can be a subspecies of itself.
-  spec itself = @recorded_namesake()
+  spec itself = if @is_everywhere(known) { @recorded_as } else { @recorded_namesake() }
   claim every bird in result { bird != itself }
   claim every bird in known { result.has(bird) or bird == itself }
 
@@ -110,8 +150,8 @@ pub fn NoteDraft.kinds(self, known: [Bird]) -> List<Bird> {
   var found: List<Bird> = copy known
   if @recorded_as is some(bird) { found.push(parent_of(bird)) }
   if @kind(known) is some(chosen) { found.push(chosen) }
-  namesake = @recorded_namesake()
-  without_repeats(found.filter(bird => bird != namesake))
+  replaced = if @is_everywhere(known) { @recorded_as } else { @recorded_namesake() }
+  without_repeats(found.filter(bird => bird != replaced))
 }
 
 // Whether the name can only be written in on the leader's word.
@@ -140,14 +180,14 @@ pub fn NoteDraft.bird(self, known: [Bird]) -> Bird? {
     result == bird
   }
 
-  // A name that a bird already has is that bird, unless she chooses another kind for the write-in
-  // that she's correcting.
-  claim if @named_bird(known) is some(bird) {
-    if bird != @recorded_as or bird.is_on_checklist() or @kind_of is none {
-      result == bird
-    } else if @kind(known) is some(chosen) {
-      result is some(now) and now.title() == bird.title() and parent_of(now) == counted_as(chosen)
-    }
+  // A name that a bird already has is that bird, unless it's the write-in that she's correcting.
+  claim if @named_bird(known) is some(bird) and not @keeps_write_in() { result == bird }
+
+  // That one takes her spelling, and stays the kind that it was unless she chooses another.
+  claim if @keeps_write_in() and @recorded_as is some(bird) and @kind(known) is some(chosen) {
+    result is some(now)
+      and now.title() == (if @name == bird.title() { @name } else { @name.trim() })
+      and parent_of(now) == (if @kind_of is none { parent_of(bird) } else { counted_as(chosen) })
   }
 
   // A questioned name is never written in without her word for just that name.
@@ -157,7 +197,7 @@ pub fn NoteDraft.bird(self, known: [Bird]) -> Bird? {
   claim if result is some(bird)
       and not known.has(bird)
       and bird != @recorded_as
-      and not @keeps_write_in(known) {
+      and not @keeps_write_in() {
     not is_uncertain(@name)
       and (not looks_vague(@name) or @full_name == @name or @has_recorded_name())
   }
@@ -178,8 +218,9 @@ pub fn NoteDraft.bird(self, known: [Bird]) -> Bird? {
   }
 
   if @named_bird(known) is some(bird) {
-    if @kind_of is none or not @keeps_write_in(known) { return bird }
-    return as_kind_of(bird.title(), try @kind(known))
+    if not @keeps_write_in() { return bird }
+    spelling = if @name == bird.title() { @name } else { @name.trim() }
+    return as_kind_of(spelling, try @kind(known))
   }
 
   kind_of = try @kind(known)

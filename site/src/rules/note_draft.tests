@@ -1,6 +1,7 @@
 import json
 import ./birds { on_checklist }
-import ./helpers { count_with, see }
+import ./field_return { compile, species_without_doubt }
+import ./helpers { Reports, count_of, count_with, respellings, see }
 import ./naming { known_birds }
 import ./notebook { Notebook }
 
@@ -71,4 +72,34 @@ test "a flock comes apart only as far as its names no longer agree" {
   var book = one_flock_of([fox, fox, sooty, sooty, :unidentified(:sparrow)])
   choose(edit book, 1, kind)
   expect book.sightings.map(seen => "{book.members(seen.flock)[0].note.count}").join("") == flocks
+}
+
+// The species, those without the unconfirmed rarities, the birds and the unconfirmed sightings.
+fn figures(book: Notebook) -> List<Int> {
+  sheet = compile(book)
+  marks = sheet.lines.sum(line => line.unconfirmed)
+  [sheet.species.size, species_without_doubt(book).size, sheet.birds, marks]
+}
+
+test "whatever the count, a spelling that's corrected everywhere changes only that name" (
+  reports: Reports,
+  spelling: u8,
+) {
+  before = count_of(reports)
+  at = before.sightings.find_where(seen => not seen.note.bird.is_on_checklist()) else return
+  (seen, known) = (before.sightings[at], known_beside(before, at))
+  was = seen.note.bird.title()
+  name = respellings(was)[spelling % 4]
+  var draft = NoteDraft.from(seen.note)
+  draft.rename(name)
+  if name == "Zonotrichia" {
+    draft.kind_of = parent_of(seen.note.bird)
+    draft.ask_everywhere(true)
+  }
+
+  var book = copy before
+  note = draft.to_note(known) else panic("it was refused")
+  expect book.correct(seen, seen.party, note, is_everywhere: draft.is_everywhere(known))
+  expect json.encode(book) == json.encode(before).replace("\"{was}\"", "\"{name}\"")
+  expect figures(book) == figures(before)
 }

@@ -2,15 +2,17 @@
 import json { Json }
 import time { Date }
 import ./birds { Bird }
-import ./one_name { as_known, fits_among, is_kind_change, is_well_named, names_clash }
+import ./one_name {
+  as_known, bird_after, can_replace, fits_among, is_for_all, is_well_named, names_clash,
+}
 import ./parties { Party, PartyId }
 import ./seasons { Season, season_of }
 import ./sightings { Details, FlockId, Note, Sighting, SightingId }
 import ./tally { has_no_more_birds, joining_never_raises, moved }
 
-part kind_change
 part saved_count
 part staying
+part write_in_change
 
 pub type Notebook {
   pub date: Date,
@@ -44,7 +46,7 @@ pub type Notebook {
   }
   // A sighting is only ever lost by removing it or its party, and its party and birds only change
   // when it's corrected. These two claims also cover any method that's added later.
-  claim every method except [remove_party, remove_sighting, correct, change_note, change_kind] {
+  claim every method except [remove_party, remove_sighting, correct, change_note, change_write_in] {
     keeps_the_birds(old @sightings, @sightings)
   }
   // Which sightings are one flock only changes by the leader's decision, a correction or a removal.
@@ -53,7 +55,7 @@ pub type Notebook {
     leave_flock,
     correct,
     change_note,
-    change_kind,
+    change_write_in,
     remove_party,
     remove_sighting,
   ] { keeps_the_flocks(old @sightings, @sightings) }
@@ -168,8 +170,14 @@ pub fn Notebook.add_sighting(edit self, party: PartyId, note: Note) -> SightingI
 
 // Gives a sighting this party and this note, as one change. Like `change_party`, it's refused if
 // the sighting isn't as it `was`, though its flock may differ. It's also refused if the party has
-// gone.
-pub fn Notebook.correct(edit self, was: Sighting, party: PartyId, note: Note) -> Bool {
+// gone. `is_everywhere` asks for a write-in's new name to reach its other sightings.
+pub fn Notebook.correct(
+  edit self,
+  was: Sighting,
+  party: PartyId,
+  note: Note,
+  is_everywhere: Bool = false,
+) -> Bool {
   spec is_as_it_was = any seen in old @sightings { seen == Sighting { ..was, flock: seen.flock } }
   claim result == (is_as_it_was and has_party(@parties, party))
   claim only_sightings_differ(old self, self)
@@ -185,26 +193,26 @@ pub fn Notebook.correct(edit self, was: Sighting, party: PartyId, note: Note) ->
     every i, seen in old @sightings { @sightings[i].note.bird == seen.note.bird }
   }
 
-  spec is_for_all = is_kind_change(was.note.bird, note.bird, old @sightings)
-  claim if result and not is_for_all {
+  spec reaches_all = is_for_all(was.note.bird, note.bird, is_everywhere, old @sightings)
+  claim if result and not reaches_all {
     is_corrected(old @sightings, @sightings, was.id, party, note)
   }
 
-  // Another kind is for every sighting of the name. The others keep their party and all else that
-  // was noted.
-  claim if result and is_for_all {
+  // Another spelling or kind is for every sighting of the name. The others keep their party and all
+  // else that was noted.
+  claim if result and reaches_all {
     every i, seen in old @sightings {
       now = @sightings[i]
       kept = if seen.id == was.id { Sighting { ..seen, party, note } } else { seen }
       now == Sighting { ..kept, flock: now.flock, note: Note { ..kept.note, bird: now.note.bird } }
-        and follows_kind(seen.note.bird, now.note.bird, was.note.bird, note.bird)
+        and follows_write_in(seen.note.bird, now.note.bird, was.note.bird, note.bird)
     }
   }
 
   if not @sightings.any(seen => seen == Sighting { ..was, flock: seen.flock }) { return false }
   if not @parties.any(other => other.id == party) { return false }
-  if is_kind_change(was.note.bird, note.bird, @sightings) {
-    @change_kind(was.note.bird, note.bird, was.id, party)
+  if is_for_all(was.note.bird, note.bird, is_everywhere, @sightings) {
+    @change_write_in(was.note.bird, note.bird, was.id, party)
     at = @sightings.find_where(seen => seen.id == was.id) else panic("no sighting is lost")
     @sightings[at].note = note
     return true
@@ -220,6 +228,9 @@ fn Notebook.change_note(edit self, id: SightingId, party: PartyId, note: Note) -
   claim only_sightings_differ(old self, self)
   claim is_corrected(old @sightings, @sightings, id, party, note)
   claim flocks_follow_edit(old @sightings, @sightings)
+  claim every i, was in old @sightings {
+    if was.id != id or was.note.bird == note.bird { @sightings[i].note.bird == was.note.bird }
+  }
 
   at = @sightings.find_where(seen => seen.id == id) else return false
   bird = as_known(note.bird, @sightings.filter(seen => seen.id != id))

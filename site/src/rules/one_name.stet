@@ -3,7 +3,7 @@ import ./birds { Bird }
 import ./naming { checklist_keys, known_birds, name_key, named }
 import ./sightings { Sighting }
 import ./species_count { counted_as }
-import ./write_ins { is_uncertain, parent_of }
+import ./write_ins { is_uncertain }
 
 // Whether a bird's name, and its species' name, are either the checklist's or plainly new.
 pub fn is_well_named(bird: Bird) -> Bool { is_proper(bird) and is_proper(counted_as(bird)) }
@@ -35,13 +35,30 @@ pub fn fits_among(bird: Bird, others: [Sighting]) -> Bool {
       and others.all(other => not names_clash(bird, other.note.bird)))
 }
 
-// Whether correcting `from` to `to` keeps a write-in's name and makes it another kind of bird. It
-// can't be a subspecies of itself, or of a species that these sightings have as something else.
-pub fn is_kind_change(from: Bird, to: Bird, sightings: [Sighting]) -> Bool {
-  are_namesakes(from, to)
-    and parent_of(from) != parent_of(to)
+// Whether correcting a write-in from `from` to `to` is for all its sightings. It is if the leader
+// asks, or if the name is the same and only its spelling or its kind differs.
+pub fn is_for_all(from: Bird, to: Bird, is_asked: Bool, sightings: [Sighting]) -> Bool {
+  (is_asked or are_namesakes(from, to)) and can_replace(from, to, sightings)
+}
+
+// A write-in can't become a subspecies of itself, or take a name that another bird would still
+// have.
+pub fn can_replace(from: Bird, to: Bird, sightings: [Sighting]) -> Bool {
+  not from.is_on_checklist()
+    and not to.is_on_checklist()
+    and not from.includes(to)
     and fits_among(to, [])
-    and fits_among(parent_of(to), sightings)
+    and sightings.all(seen => not names_clash(to, bird_after(seen.note.bird, from, to)))
+}
+
+// What a bird is once `from` has become `to` everywhere.
+pub fn bird_after(bird: Bird, from: Bird, to: Bird) -> Bird {
+  if bird == from { return to }
+  if from.includes(bird) and to.known_species() is some(species) {
+    :subspecies(species, bird.title())
+  } else {
+    bird
+  }
 }
 
 // Returns the bird to record beside these sightings. If its name is taken, that's the bird that has

@@ -4,13 +4,23 @@ import ../rules/birds { Bird }
 import ../rules/naming { search }
 import ../rules/note_draft { NoteDraft }
 import ../rules/seasons { usual_most }
+import ./question { Question }
 
 type Choice = known(Bird) | write_in
 
 pub view BirdField(id: HtmlName, edit draft: NoteDraft, known: [Bird], on.pick) {
   live is_new = @draft.can_write_in(known)
-  live matches = search(@draft.name, known).map(bird => Choice.known(bird))
-  live choices = if @is_new { @matches + [Choice.write_in] } else { @matches }
+  live found = search(@draft.name, known)
+  live matches = @found.map(bird => Choice.known(bird))
+
+  // Enter picks the first choice, which mustn't take back a write-in's own name as she spelled it.
+  live choices = if @draft.keeps_write_in() and @found.first()?.title() != @draft.name {
+    [Choice.write_in] + @matches
+  } else if @is_new {
+    @matches + [Choice.write_in]
+  } else {
+    @matches
+  }
 
   // Many names begin with a vague word, so the question waits while the list has birds to offer.
   live is_asking = (@matches.is_empty() or @draft.is_writing_in) and @draft.is_questioned(known)
@@ -51,11 +61,13 @@ pub view BirdField(id: HtmlName, edit draft: NoteDraft, known: [Bird], on.pick) 
     </Combobox>
   </div>
   if @is_asking {
-    <NameQuestion
-      name={@draft.name}
-      is_full_name={@draft.has_leaders_word()}
+    <Question
+      tick="It's the bird's full name"
+      is_ticked={@draft.has_leaders_word()}
       on.answer={answer(value)}
-    />
+    >
+      "“{@draft.name.trim()}” may not name one species. If it doesn't, pick it from the list, if only as a gull, a duck or a bird."
+    </Question>
   }
   if @draft.offers_kinds(known) {
     <KindSelect
@@ -72,18 +84,6 @@ view Option(bird: Bird) {
     if usual_most(bird, count.season) == 0 { <span class="badge warning">"rare"</span> }
     if bird is :species(:listed(species)) { <small class="muted">{species.code}</small> }
   </span>
-}
-
-view NameQuestion(name: Str, is_full_name: Bool, on.answer: Bool) {
-  <div class="stack question">
-    <p role="status">
-      "“{name.trim()}” may not name one species. If it doesn't, pick it from the list, if only as a gull, a duck or a bird."
-    </p>
-    <label>
-      <input type="checkbox" checked={is_full_name} on.change={on.answer(checked)}/>
-      "It's the bird's full name"
-    </label>
-  </div>
 }
 
 view KindSelect(parent: Bird?, kinds: [Bird], on.change: Bird?) {

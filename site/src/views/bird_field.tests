@@ -11,7 +11,7 @@ import ./helpers {
 
 with test_tabs
 
-const question = css(".question p")
+const asked = css(".question p")
 const problem = css("form [role=alert]")
 
 test "a write-in is rare, and is one species however it's spelled the next time" {
@@ -69,7 +69,7 @@ test "a vague name is questioned, and asking twice doesn't add it" {
   tab = open_step("Sightings")
   add_sighting(tab, "3", "large gull")
   tab.click("Add sighting")
-  expect tab.has_text(question, "“large gull” may not name one species.")
+  expect tab.has_text(asked, "“large gull” may not name one species.")
   expect tab.has_text(problem, "That may not name one species. Pick it from the list")
   expect totals(tab)[..2] == ["20", "1,506"]
 
@@ -86,7 +86,7 @@ test "the leader's word is for one name, and retyping takes it back" {
   tab.type("Bird", "female Mallard")
   name = each("female Mallard", "large gull")
   add_sighting(tab, "3", name)
-  expect tab.has_text(question, "“{name}” may not name one species.")
+  expect tab.has_text(asked, "“{name}” may not name one species.")
   expect not tab.is_checked(full_name) and totals(tab)[1] == "1,506"
 }
 

@@ -4,13 +4,14 @@ import ../count
 import ../rules/birds { Bird }
 import ../rules/naming { known_birds }
 import ../rules/note_draft { NoteDraft }
-import ../rules/one_name { is_kind_change }
+import ../rules/one_name { is_for_all }
 import ../rules/parties { Party, PartyKey }
 import ../rules/sightings { Sighting }
 import ../typing
 import ./note_fields { NoteFields }
 import ./party_name { PartyName }
 import ./paste_dialog { PasteDialog }
+import ./question { Question }
 
 // This is outside the view, so that a half-written entry outlasts a look at another step.
 var entry = NoteDraft {}
@@ -70,6 +71,8 @@ pub view EditSighting(seen: Sighting, party: Party, on.close) {
   // A write-in that only this sighting has is left out, so that it can still be changed.
   live known = known_birds(count.book.sightings.filter(other => other.id != seen.id))
 
+  live is_everywhere = @draft.is_everywhere(@known)
+
   task guard_draft {
     run while @draft != NoteDraft.from(seen.note) or @move_to is not none
 
@@ -84,8 +87,16 @@ pub view EditSighting(seen: Sighting, party: Party, on.close) {
     @has_tried = true
     note = @draft.to_note(@known) else return
     (was, owner) = (seen, @chosen else return)
-    @is_stale = not count.change(book => book.correct(was, owner.id, note))
+    is_asked = @is_everywhere
+    is_entrys_species = is_asked and @entry.kind(@known) == was.note.bird
+    @is_stale = not count.change(book => book.correct(was, owner.id, note, is_everywhere: is_asked))
     if @is_stale { return }
+
+    // A half-written subspecies would bring the old name back, as a second species.
+    if is_entrys_species {
+      @entry.kind_of = if note.bird is :species(_) { note.bird } else { none }
+    }
+
     if owner.id != was.party {
       toasts.show("Moved {note.title()} to {owner.name}.", kind: :success)
     }
@@ -101,10 +112,17 @@ pub view EditSighting(seen: Sighting, party: Party, on.close) {
         on.change={@move_to = if value.id == seen.party { none } else { value.key() }}
       />
       <NoteFields id="edited-bird" party={@chosen else party} known={@known} draft={edit @draft}/>
+      if @draft.offers_everywhere(@known) {
+        <SpellingQuestion
+          seen={seen}
+          is_everywhere={@is_everywhere}
+          on.answer={@draft.ask_everywhere(value)}
+        />
+      }
       <div aria-live="polite">
         if @draft.bird(@known) is some(bird)
-            and is_kind_change(seen.note.bird, bird, count.book.sightings) {
-          <KindChange write_in={seen.note.bird}/>
+            and is_for_all(seen.note.bird, bird, @is_everywhere, count.book.sightings) {
+          <WriteInChange write_in={seen.note.bird}/>
         }
       </div>
       if @has_tried and @draft.problem(@known) is some(message) {
@@ -140,11 +158,27 @@ view PartySelect(chosen: Party?, on.change: Party) {
   }
 }
 
-view KindChange(write_in: Bird) {
+view SpellingQuestion(seen: Sighting, is_everywhere: Bool, on.answer: Bool) {
+  others = count.book.sightings_under(seen.note.bird).count(other => other.id != seen.id)
+
+  <Question
+    tick="Correct the spelling everywhere"
+    is_ticked={is_everywhere}
+    on.answer={on.answer(value)}
+  >
+    if others == 1 {
+      "1 other sighting has the old name or is its subspecies."
+    } else {
+      "{others.with_commas()} other sightings have the old name or are its subspecies."
+    }
+  </Question>
+}
+
+view WriteInChange(write_in: Bird) {
   changed = count.book.sightings_under(write_in)
   own = changed.count(seen => seen.note.bird == write_in)
 
-  <p class="warning kind-change">
+  <p class="warning write-in-change">
     "{changed.size.with_noun("sighting", "sightings")} will change, counting every party's"
     if own < changed.size {
       ": {own} of {write_in.title()} and {changed.size - own} of its subspecies"

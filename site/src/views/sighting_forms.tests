@@ -3,7 +3,7 @@ import json
 import test_tabs { BrowserTab, css }
 import ../example
 import ../rules/birds { Bird, Species }
-import ../rules/helpers as rule_helpers { Reports, count_of, count_with, plural_of, see }
+import ../rules/helpers as rule_helpers { Report, count_of, count_with, respellings, see }
 import ./helpers {
   add_sighting, csv_lines, edit_sighting, saved_text, go_to, kind, lines_for, newest_sighting,
   open_count, open_step, open_text, totals, write_in,
@@ -11,7 +11,8 @@ import ./helpers {
 
 with test_tabs
 
-const notice = css("dialog .kind-change")
+const notice = css("dialog .write-in-change")
+const kind_in_dialog = css("dialog select:has(option[disabled])")
 
 fn open_with_fox_sparrows() -> BrowserTab {
   var book = count_with([[:dunes]])
@@ -110,7 +111,10 @@ test "typing another name corrects that sighting alone, and its own name brings 
   tab.click("Edit 1 Fox Sparrow")
   tab.type(kind, "A species of sparrow")
   tab.type(css("#edited-bird"), "fox sparrows")
-  expect tab.value(kind) == "Unidentified bird" and tab.count(notice) == 0
+  expect tab.value(kind) == "Unidentified bird"
+    and tab.texts(notice) == [
+      "3 sightings will change, counting every party's: 2 of Fox Sparrow and 1 of its subspecies.",
+    ]
   tab.type(css("#edited-bird"), "Mallard")
   expect not tab.is_visible(kind) and tab.count(notice) == 0
   tab.press("enter")
@@ -127,7 +131,7 @@ fn start_a_red_fox_sparrow(tab: BrowserTab) {
 
 fn correct_fox_sparrow(tab: BrowserTab, what: Str) {
   tab.click("Edit 1 Fox Sparrow")
-  tab.type(css("dialog select:has(option[disabled])"), what)
+  tab.type(kind_in_dialog, what)
   tab.click("Save sighting")
 }
 
@@ -156,7 +160,7 @@ test "but needs a new choice if that's no longer a species, even by a save that 
   expect totals(tab)[..2] == ["1", "7"] and tab.value(kind) == ""
 }
 
-test "a kind is corrected in a count of 600 sightings, half of which are that bird" {
+test "a kind and a spelling are corrected in a count of 600 sightings, half of which are that bird" {
   set_time_limit(120s)
   smew = Bird.species(:write_in("Smew", :gull))
   var book = count_with(List.filled(12, [:dunes]))
@@ -172,6 +176,11 @@ test "a kind is corrected in a count of 600 sightings, half of which are that bi
   expect tab.texts(notice) == ["300 sightings will change, counting every party's."]
   tab.click("Save sighting")
   expect totals(tab)[..2] == ["2", "45,450"]
+
+  tab.click("Edit 1 Smew")
+  tab.type(css("#edited-bird"), "smews")
+  tab.click("Save sighting")
+  expect totals(tab)[..2] == ["2", "45,450"] and newest_sighting(tab) == "smews Unconfirmed 295"
 }
 
 // A file can hold this write-in, though a name that's typed so is read as the Mallard's code.
@@ -232,7 +241,7 @@ fn rename_fox_sparow(tab: BrowserTab, name: Str) {
   tab.click("Edit 3 Fox Sparow")
   tab.type(css("#edited-bird"), name)
   tab.click("Write in “{name}”")
-  tab.type(css("dialog select:has(option[disabled])"), "A species of sparrow")
+  tab.type(kind_in_dialog, "A species of sparrow")
 }
 
 test "a spelling that's corrected everywhere adds no species, and one Undo takes it back" {
@@ -291,32 +300,82 @@ test "a write-in's own name in another spelling is for every sighting of it" {
   expect lines_for(tab, "mew") == ["6 Smew Unconfirmed 3 −1 2 0.12"]
 }
 
-type Spelling = lower_case | punctuated | plural | new_name
-
-test "whatever the count, a spelling that's corrected everywhere changes only that name" (
-  reports: Reports,
-  spelling: Spelling,
-) {
-  set_time_limit(120s)
-  book = count_of(reports)
-  seen = book.sightings.first_where(it => not it.note.bird.is_on_checklist()) else return
-  was = seen.note.bird.title()
-  name = match spelling {
-    :lower_case => was.lower_ascii()
-    :punctuated => "{was}."
-    :plural => plural_of(was)
-    :new_name => "Zonotrichia"
+test "the tick is only for a write-in's new name, and retyping takes it back" {
+  tab = open_with_fox_sparow()
+  rename_fox_sparow(tab, "Fox Sparrow")
+  tab.click(everywhere)
+  for name in ["Song Sparrow", "Red Fox Sparrow", "fox sparows", "Fox Sparow?"] {
+    tab.type(css("#edited-bird"), name)
+    expect not tab.is_visible(everywhere)
   }
 
+  tab.type(css("#edited-bird"), "Fox Sparrow")
+  expect not tab.is_checked(everywhere)
+  tab.click("Cancel")
+
+  // No other sighting has the first name, and the second is the checklist's.
+  add_sighting(tab, "4", "Mallard")
+  for sighting in ["2 Red Fox Sparrow", "4 Mallard"] {
+    tab.click("Edit {sighting}")
+    tab.type(css("#edited-bird"), "Smew")
+    expect not tab.is_visible(everywhere)
+    tab.click("Cancel")
+  }
+}
+
+test "a new name and a new kind reach the others together, but not as a subspecies of the old name" {
+  tab = open_with_fox_sparow()
+  add_sighting(tab, "4", "Fox Sparow")
+  rename_fox_sparow(tab, "Fox Sparrow")
+  expect tab.texts(old_name) == ["2 other sightings have the old name or are its subspecies."]
+  tab.type(kind, "A subspecies of Fox Sparow")
+  tab.click(everywhere)
+  tab.click("Save sighting")
+  expect tab.value(kind) == "" and not tab.texts(css("option")).has("A subspecies of Fox Sparow")
+
+  tab.type(kind, "A subspecies of Dark-eyed Junco")
+  tab.click("Save sighting")
+  expect totals(tab)[..2] == ["20", "1,515"]
+    and lines_for(tab, "Fox") == [
+      "18 Fox Sparrow Unconfirmed Counts as Dark-eyed Junco 7 7 0.42",
+      "18 Red Fox Sparrow Unconfirmed Counts as Dark-eyed Junco 2 2 0.12",
+    ]
+}
+
+test "a half-written subspecies follows its species to a new spelling" {
+  tab = open_with_fox_sparow()
+  tab.type("Bird", "Sooty Fox Sparrow")
+  tab.click("Write in “Sooty Fox Sparrow”")
+  tab.type(kind, "A subspecies of Fox Sparow")
+  tab.type("How many", "5")
+  rename_fox_sparow(tab, "Fox Sparrow")
+  tab.click(everywhere)
+  tab.click("Save sighting")
+  tab.click("Add sighting")
+  expect totals(tab)[..2] == ["21", "1,516"]
+}
+
+test "each sort of write-in takes each sort of new spelling, and nothing else changes" {
+  set_time_limit(120s)
+  book = count_of(List.filled_by(16, i => Report {
+    party: i % 3 + 1,
+    count: i % 9 + 1,
+    bird: i % 8,
+    is_apart: false,
+  }))
+
+  seen = book.sightings[each(0, 1, 3, 4, 5)]
+  was = seen.note.bird.title()
+  name = respellings(was)[each(0..4)]
   tab = open_count(book)
   figures = (totals(tab), tab.texts(css("[role=tab]")))
   edit_sighting(tab, book, seen)
   its_kind = tab.texts(css("dialog select:has(option[disabled]) option:checked"))[0]
   tab.type(css("#edited-bird"), name)
-  if spelling == :new_name {
-    tab.press("enter")
+  tab.press("enter")
+  if tab.is_visible(everywhere) {
     tab.type(kind, its_kind)
-    if tab.is_visible(everywhere) { tab.click(everywhere) }
+    tab.click(everywhere)
   }
 
   tab.click("Save sighting")

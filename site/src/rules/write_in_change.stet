@@ -1,4 +1,4 @@
-// Correcting what a write-in is, which is done for all the sightings of its name at once.
+// Correcting a write-in's spelling or kind for all the sightings of its name at once.
 part of notebook
 
 // The sightings that change along with a write-in: those of its name, and of its subspecies.
@@ -7,8 +7,8 @@ pub fn Notebook.sightings_under(self, write_in: Bird) -> List<Sighting> {
 }
 
 // The sighting with this id goes to `party` in the same step, so that the flocks are judged once.
-fn Notebook.change_kind(edit self, from: Bird, to: Bird, id: SightingId, party: PartyId) {
-  proved require is_kind_change(from, to, @sightings) and has_party(@parties, party)
+fn Notebook.change_write_in(edit self, from: Bird, to: Bird, id: SightingId, party: PartyId) {
+  proved require can_replace(from, to, @sightings) and has_party(@parties, party)
   claim only_sightings_differ(old self, self)
   claim flocks_follow_edit(old @sightings, @sightings)
   claim every i, was in old @sightings {
@@ -18,7 +18,7 @@ fn Notebook.change_kind(edit self, from: Bird, to: Bird, id: SightingId, party: 
       party: if was.id == id { party } else { was.party },
       flock: now.flock,
       note: Note { ..was.note, bird: now.note.bird },
-    } and follows_kind(was.note.bird, now.note.bird, from, to)
+    } and follows_write_in(was.note.bird, now.note.bird, from, to)
   }
 
   @sightings = @sightings.map(seen => Sighting {
@@ -30,17 +30,8 @@ fn Notebook.change_kind(edit self, from: Bird, to: Bird, id: SightingId, party: 
   release_strays(edit @sightings, edit @next_id)
 }
 
-fn bird_after(bird: Bird, from: Bird, to: Bird) -> Bird {
-  if bird == from { return to }
-  if from.includes(bird) and to.known_species() is some(species) {
-    :subspecies(species, bird.title())
-  } else {
-    bird
-  }
-}
-
 // Every sighting of the name becomes the new bird, and its subspecies stay one species with it.
-spec fn follows_kind(was: Bird, now: Bird, from: Bird, to: Bird) -> Bool {
+spec fn follows_write_in(was: Bird, now: Bird, from: Bird, to: Bird) -> Bool {
   if was == from {
     now == to
   } else if from.includes(was) {
