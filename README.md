@@ -92,7 +92,8 @@ These don't cover Undo or opening a count, which replace the whole count.
 - A sighting is only lost by removing it or its party. Its bird and number only change when it or its write-in is corrected, and its party only by a move. Its flock only changes by a join, a split, a correction, a move or a removal.
 - Adding, correcting, moving, describing, splitting off or removing a sighting changes no other's notes, unless it's a write-in's spelling or kind that's corrected.
 - Correcting a write-in's spelling or kind everywhere makes every sighting of that name the new bird, and keeps its subspecies in one species with it. It changes no other bird, and the other sightings keep their party, number, time, place and description. It's only tested that each choice of another kind, each new spelling of its own name and each tick is taken for such a correction, and that the dialog says rightly how many will change.
-- A sighting that's moved becomes the chosen party's, and every other keeps its party, even if a kind is corrected in the same save. No "Different birds" is lost.
+- Correcting only a spelling, everywhere and with the same kind, changes nothing but that name: no party, number, time, place, description, flock or unconfirmed mark, and not the number of species. It's only tested that the number of birds stays too.
+- A sighting that's moved becomes the chosen party's, and every other keeps its party, even if a spelling or a kind is corrected in the same save. No "Different birds" is lost.
 - A move alone keeps every sighting's bird, number, time, place and description. It changes no unconfirmed mark, no party's hours and no species in the return. A save with only the party changed is such a move.
 - An edit to a sighting or a party, or a party's removal, is refused exactly when that has gone or changed since its dialog opened, or the party to move to has gone. Then nothing changes. A sighting's flock doesn't count as a change, and nor do a party's sightings, so removing a party also removes any that another tab has just given it. It's only tested that each dialog remembers what it saw, and that a new party isn't taken for a removed one.
 - Mending the names in a saved count keeps every sighting, with its party, number and description, and every checklist bird. A count whose names keep the rules is left as it is. Writing the count out and reading it in are only tested.

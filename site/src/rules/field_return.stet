@@ -1,13 +1,14 @@
 // The one return that all the parties' notes come to.
 import ./birds { Bird, Species }
 import ./evidence { has_words, standing }
-import ./notebook { Notebook, is_only_moved }
-import ./one_name { have_own_names, names_carry_over }
+import ./notebook { Notebook, is_only_moved, is_only_respelled }
+import ./one_name { bird_after, have_own_names, names_carry_over }
 import ./parties { PartyId, Rate, per_hour }
 import ./seasons { Season, usual_most }
 import ./sightings { Note, Sighting, SightingId }
 import ./species_count { counted_as, is_covered, overlooks_nothing, species_among }
 import ./tally { Tally, count_once }
+import ./write_ins { parent_of }
 
 part field_return_lemmas
 
@@ -116,6 +117,20 @@ pub proof fn move_is_harmless(before: Notebook, after: Notebook, id: SightingId,
   }
 
   same_notes(before.sightings, after.sightings, before.season())
+}
+
+// A new spelling alone changes no unconfirmed mark, and not the number of species.
+pub proof fn respelling_is_harmless(before: Notebook, after: Notebook, from: Bird, to: Bird) {
+  require is_only_respelled(before, after, from, to)
+  claim compile(after).species.size == compile(before).species.size
+  claim every i, was in before.sightings {
+    standing(after.sightings[i].note, after.season()) == standing(was.note, before.season())
+  }
+
+  earlier = before.sightings.map(seen => seen.note.bird)
+  later = after.sightings.map(seen => seen.note.bird)
+  no_species_is_lost(earlier, later, from, to)
+  no_species_is_lost(later, earlier, to, from)
 }
 
 fn lines_of(tallies: [Tally], season: Season) -> List<Line> {

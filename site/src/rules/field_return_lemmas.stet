@@ -99,3 +99,25 @@ proof fn same_notes(before: [Sighting], after: [Sighting], season: Season) {
 
   if before.size > 0 { same_notes(before[1..], after[1..], season) }
 }
+
+// Each species has one of its own under the new name, so there are at least as many.
+proof fn no_species_is_lost(before: [Bird], after: [Bird], from: Bird, to: Bird) {
+  require not from.is_on_checklist()
+    and not to.is_on_checklist()
+    and parent_of(from) == parent_of(to)
+  require every bird in before { not to.includes(bird) }
+  require after.size == before.size
+    and every i, bird in before { after[i] == bird_after(bird, from, to) }
+  claim species_among(before).size <= species_among(after).size
+
+  (earlier, later) = (species_among(before), species_among(after))
+  prove every bird in before {
+    counted_as(bird_after(bird, from, to)) == bird_after(counted_as(bird), from, to)
+  }
+
+  prove every bird in before { bird_after(bird, from, to).group() == bird.group() }
+  prove every bird in earlier { not to.includes(bird) }
+  prove every bird in earlier { later.has(bird_after(bird, from, to)) }
+  prove earlier.all_distinct(bird => bird_after(bird, from, to))
+  pigeonhole(earlier, bird => bird_after(bird, from, to), later)
+}

@@ -9,6 +9,7 @@ import ./parties { Party, PartyId }
 import ./seasons { Season, season_of }
 import ./sightings { Details, FlockId, Note, Sighting, SightingId }
 import ./tally { has_no_more_birds, joining_never_raises, moved }
+import ./write_ins { parent_of }
 
 part saved_count
 part staying
@@ -207,6 +208,15 @@ pub fn Notebook.correct(
       now == Sighting { ..kept, flock: now.flock, note: Note { ..kept.note, bird: now.note.bird } }
         and follows_write_in(seen.note.bird, now.note.bird, was.note.bird, note.bird)
     }
+  }
+
+  // A spelling alone, corrected everywhere, changes nothing but that name.
+  claim if result
+      and reaches_all
+      and party == was.party
+      and note == Note { ..was.note, bird: note.bird }
+      and parent_of(note.bird) == parent_of(was.note.bird) {
+    is_only_respelled(old self, self, was.note.bird, note.bird)
   }
 
   if not @sightings.any(seen => seen == Sighting { ..was, flock: seen.flock }) { return false }

@@ -41,13 +41,13 @@ pub fn is_for_all(from: Bird, to: Bird, is_asked: Bool, sightings: [Sighting]) -
   (is_asked or are_namesakes(from, to)) and can_replace(from, to, sightings)
 }
 
-// A write-in can't become a subspecies of itself, or take a name that another bird would still
-// have.
+// A write-in can't become a subspecies of itself, or take a name that another bird has.
 pub fn can_replace(from: Bird, to: Bird, sightings: [Sighting]) -> Bool {
   not from.is_on_checklist()
     and not to.is_on_checklist()
     and not from.includes(to)
     and fits_among(to, [])
+    and sightings.all(seen => not to.includes(seen.note.bird))
     and sightings.all(seen => not names_clash(to, bird_after(seen.note.bird, from, to)))
 }
 

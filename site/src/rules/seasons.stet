@@ -1,6 +1,6 @@
 // What the area expects of each bird, season by season.
 import time { Date }
-import ./birds { Bird, form }
+import ./birds { Bird, form, on_checklist }
 import ./checklist { Form, Listed }
 
 pub table Season | title: Str {
@@ -23,8 +23,9 @@ pub fn season_of(day: Date) -> Season {
 // isn't on the checklist is rare, and an unidentified bird is judged by its commonest kind.
 pub fn usual_most(bird: Bird, season: Season) -> Int {
   claim result >= 0
-  claim if bird.known_species() is some(:write_in(_, _)) { result == 0 }
+  claim if not bird.is_on_checklist() { result == 0 }
 
+  prove every subspecies: Form { on_checklist.has(form(subspecies)) }
   match bird {
     :species(:listed(species)) => species.usual[Int(season)]
     :subspecies(:listed(species), _) if is_regular_form(bird) => species.usual[Int(season)]

@@ -21,6 +21,20 @@ fn Notebook.change_write_in(edit self, from: Bird, to: Bird, id: SightingId, par
     } and follows_write_in(was.note.bird, now.note.bird, from, to)
   }
 
+  // With the same kind and no move, it parts no flock.
+  claim if parent_of(from) == parent_of(to)
+      and every was in old @sightings { was.id != id or was.party == party } {
+    every i, was in old @sightings { @sightings[i].flock == was.flock }
+  }
+
+  prove every a: Bird {
+    every b: Bird {
+      if parent_of(from) == parent_of(to) and a.agrees_with(b) {
+        bird_after(a, from, to).agrees_with(bird_after(b, from, to))
+      }
+    }
+  }
+
   @sightings = @sightings.map(seen => Sighting {
     ..seen,
     party: if seen.id == id { party } else { seen.party },
@@ -41,4 +55,17 @@ spec fn follows_write_in(was: Bird, now: Bird, from: Bird, to: Bird) -> Bool {
   } else {
     now == was
   }
+}
+
+// A write-in has another name and is the same kind of bird. All else is as it was, even the flocks.
+pub spec fn is_only_respelled(before: Notebook, after: Notebook, from: Bird, to: Bird) -> Bool {
+  can_replace(from, to, before.sightings)
+    and parent_of(from) == parent_of(to)
+    and only_sightings_differ(before, after)
+    and after.sightings.size == before.sightings.size
+    and every i, was in before.sightings {
+      now = after.sightings[i]
+      now == Sighting { ..was, note: Note { ..was.note, bird: now.note.bird } }
+        and follows_write_in(was.note.bird, now.note.bird, from, to)
+    }
 }
