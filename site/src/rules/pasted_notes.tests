@@ -1,4 +1,4 @@
-import ./birds { listed, on_checklist }
+import ./birds { form, listed, on_checklist }
 import ./checklist { Listed }
 import ./helpers { at, plural_of, walking }
 
@@ -19,6 +19,11 @@ test "a line is read in any of the ways that people write one" {
 
 test "only the bird and its number are needed" {
   expect reading_of("1,200 gulls") == Note { bird: :unidentified(:gull), count: 1200 }
+}
+
+test "a subspecies is read with its plural before the brackets" {
+  expect reading_of("7 Yellow-rumped Warblers (Myrtle)")
+    == Note { bird: form(:myrtle_warbler), count: 7 }
 }
 
 test "a time is put in the half of the day that was meant" {

@@ -1,5 +1,6 @@
 import json
 import test_tabs { css, open_tab, role }
+import ../example
 import ../rules/birds { listed, on_checklist }
 import ../rules/helpers as rule_helpers { count_with, see }
 import ../rules/naming { named }
@@ -269,6 +270,38 @@ test "nor does an irregular plural" {
   tab.type("How many", "4")
   tab.click("Add sighting")
   expect totals(tab)[..2] == ["21", "1,511"] and newest_sighting(tab) == "Tufted Titmouse 4"
+}
+
+test "nor does a plural before the brackets, so its flock can be counted once" {
+  tab = open_step("Sightings")
+  tab.click("Village party")
+  add_sighting(tab, "22", "Dark-eyed Juncos (Slate-colored)")
+  expect newest_sighting(tab) == "Dark-eyed Junco (Slate-colored) 22"
+  expect totals(tab)[..2] == ["20", "1,528"] and tab.is_visible("Flocks 4")
+  go_to(tab, "Flocks")
+  tab.click("One flock: count 22")
+  expect totals(tab)[..2] == ["20", "1,506"]
+}
+
+test "a saved count that has such a plural as a write-in opens with one line for the bird" {
+  var book = example.winter_count()
+  see(edit book, Int(book.parties[2].id), 22, :subspecies(:listed(:dark_eyed_junco), "PLURAL"))
+  tab = open_step("Sightings")
+  tab.store(
+    :unsent,
+    "bird-count",
+    json.encode(book).replace("PLURAL", "Dark-eyed Juncos (Slate-colored)"),
+  )
+  expect lines_for(tab, "Slate")
+    == ["18 Dark-eyed Junco (Slate-colored) Counts as Dark-eyed Junco 44 44 2.67"]
+}
+
+test "a write-in with a plural before its brackets is the one that's already in the count" {
+  tab = open_step("Sightings")
+  write_in(tab, "1", "Fox Sparrow (Red)", "A species of sparrow")
+  add_sighting(tab, "2", "Fox Sparrows (Red)")
+  expect totals(tab)[..2] == ["21", "1,509"]
+  expect lines_for(tab, "Fox") == ["19 Fox Sparrow (Red) Unconfirmed 3 3 0.18"]
 }
 
 test "the only sighting of a written-in species' subspecies can be corrected, and stay one" {
