@@ -41,6 +41,7 @@ pub fn see(
 
 // This follows the grammar books, and shares nothing with name_key.
 pub fn plural_of(name: Str) -> Text {
+  if name.cut_text(" (") is (start, some(rest)) { return "{plural_of(start)} ({rest}" }
   for (one, many) in [("oose", "eese"), ("mouse", "mice")] {
     if name.strip_suffix(one) is some(start) { return "{start}{many}" }
   }

@@ -63,9 +63,7 @@ test "no mark, wherever it's put, makes a name different" {
 }
 
 test "every bird is found by its plural, and one that was written in as a plural by its singular" {
-  for bird in on_checklist {
-    if bird is not :subspecies(_, _) { expect named(plural_of(bird.title()), on_checklist) == bird }
-  }
+  for bird in on_checklist { expect named(plural_of(bird.title()), on_checklist) == bird }
 
   for name in ["Veery", "Brown Booby", "Oak Titmouse", "Ross's Goose", "Ruffed Grouse", "Sora"] {
     for (written, typed) in [("{name}", plural_of(name)), (plural_of(name), "{name}")] {

@@ -1,6 +1,10 @@
 import json
-import ./birds { listed }
+import ./birds { form, listed }
+import ./checklist { Form, Listed }
 import ./field_return { compile }
+import ./helpers { plural_of, walking }
+import ./naming { known_birds, named }
+import ./pasted_notes { read_notes }
 
 // A count as the first version of the page saved it, with its birds left to fill in. Three parties
 // saw 10, 20 and 30 birds, and the first two share a flock.
@@ -35,6 +39,34 @@ test "a name that differs only by a mark or a plural is mended too, and keeps it
     == ["50 Mallard"]
   expect lines_in(opened(saved_with(junk, junk, titmice)))
     == ["20 Unidentified duck", "30 Tufted Titmouse"]
+}
+
+// Saves a count in which a write-in has the first name, and expects the second to be that bird.
+fn expect_one_bird(first: Str, second: Str) {
+  book = opened(saved_with(written(first, "bird"), written(first, "bird"), written(second, "owl")))
+  (bird, known) = (book.sightings[0].note.bird, known_birds(book.sightings[..2]))
+  expect lines_in(book) == ["50 {bird.title()}"]
+  expect named(second, known) == bird
+  expect read_notes("3 {second}", walking(1, [:dunes]), known).notes == [Note { bird, count: 3 }]
+}
+
+test "a plural before the brackets is the same bird, whether it's saved, typed or pasted" {
+  others: List<Text> = ["Veery", "Dovekie", "Ruffed Grouse", "Glossy Ibis", "Ibis (Puna) Ibis"]
+  names = Form.all.map(it => it.title())
+    + (Listed.all.map(it => "{it.title}") + others).map(it => "{it} (Northern)")
+  for name in names {
+    for plural in [plural_of(name), plural_of(name).replace(" (", "[").replace(")", "]")] {
+      expect_one_bird(name, plural)
+      expect_one_bird(plural, name)
+    }
+
+    // Brackets are still only punctuation.
+    for spelling in ["{name}", plural_of(name)] {
+      expect_one_bird(spelling, spelling.replace(" (", ", ").replace(")", ""))
+    }
+
+    expect named(plural_of(name).replace(")", " type)"), [:species(:write_in(name, :bird))]) is none
+  }
 }
 
 test "a name that was written in under two groups is read as its first" {
