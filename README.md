@@ -41,7 +41,7 @@ Typing that hasn't been added or saved lasts only as long as the page, so the br
 - **A number is surprising for one sighting,** and not for the day. Several ordinary flocks ask for nothing, whatever they add up to.
 - **Any words are enough details,** about what was seen for a rare bird, or about how they were counted for a high number. A number counts as a word, and a dash or a question mark doesn't. The page doesn't judge them otherwise, and they stay if the sighting is corrected. A photo alone isn't enough, and each party's sighting of a shared rarity needs its own words.
 - **An unconfirmed rarity adds a species,** and the return also says how many there would be without it.
-- **One name is one bird.** A name on the checklist or already in the count is that bird, and "gull species" is an unidentified gull. Case, punctuation and plurals don't make a name different.
+- **One name is one bird.** A name on the checklist or already in the count is that bird, and "gull species" is an unidentified gull. Case, punctuation and plurals don't make a name different. A plural comes at the end of a name or just before its brackets, as in "Dark-eyed Juncos (Oregon)". Other spellings can be missed, such as "Fox Sparrows, Red" beside "Fox Sparrow, Red".
 - **A sighting whose name is left alone keeps it.** A file's write-in called "Mall" stays that bird as it's edited, though MALL is the Mallard's code wherever a name is entered afresh.
 - **A name that doubts itself is refused,** as "alcid sp." and "Smew?" are. Any other new name can be written in. It's then rare, and unconfirmed until it's described.
 - **The leader says what a new write-in is.** The menu starts with nothing chosen, whatever the name, and the sighting isn't added or saved until she chooses. Retyping the name takes her choice back. A name that's already in the count needs no choice, even if only the sighting that's being corrected has it.
@@ -129,7 +129,7 @@ These don't cover Undo or opening a count, which replace the whole count.
 The claims are in site/src/rules, site/src/return_rows.stet and site/src/wording.stet. They don't say that nothing panics. They rest on some definitions that are only tested, so a slip in one of these would leave them all true:
 
 - Which group and species a name belongs to, the season and its usual numbers, and the distance between two places. An unidentified bird is judged by its commonest kind, and a write-in is always rare.
-- When two spellings are one name, which names doubt themselves, and which look vague. A spelling that's missed can add a second line or species for one bird, and REVIEWS.md has cases. No check can tell that two different names mean one bird.
+- When two spellings are one name, which names doubt themselves, and which look vague. A spelling that's missed can add a second line or species for one bird, as "Ross' Goose" does beside "Ross's Goose". No check can tell that two different names mean one bird.
 - What counts as words in a description, which is any letter or digit.
 - How many birds a card's flocks would be as one. That's the figure on its "One flock" button, and it decides whether the card is shown.
 - The checklist itself. A test tries every name on it, to see that no two are alike and that none can be a write-in's.

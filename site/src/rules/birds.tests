@@ -1,4 +1,4 @@
-import ./naming { name_key }
+import ./naming { is_same_name }
 
 test "a vague name agrees with the exact names under it, and with no others" {
   duck = Bird.unidentified(:duck)
@@ -14,6 +14,9 @@ test "a subspecies agrees with its species, but not with another subspecies" {
 }
 
 test "no two birds on the checklist share a name or a code" {
-  expect Set.of(on_checklist.map(bird => name_key(bird.title()))).size == on_checklist.size
+  for bird in on_checklist {
+    expect on_checklist.count(other => is_same_name(bird.title(), other.title())) == 1
+  }
+
   expect Set.of(Listed.all.map(species => "{species.code}")).size == Listed.all.size
 }

@@ -57,7 +57,7 @@ pub fn plural_of(name: Str) -> Text {
 pub const sparrows: List<Bird> = [
   :species(:write_in("Fox Sparow", :sparrow)),
   :subspecies(:write_in("Fox Sparow", :sparrow), "Red Fox"),
-  :subspecies(:write_in("Fox Sparow", :sparrow), "Sooty Fox"),
+  :subspecies(:write_in("Fox Sparow", :sparrow), "Fox Sparow (Sooty)"),
   :subspecies(:listed(:song_sparrow), "Atlantic Song"),
   :species(:write_in("Mall", :sparrow)),
   :subspecies(:write_in("Mall", :sparrow), "Greenland Mall"),

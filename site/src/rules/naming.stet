@@ -28,11 +28,43 @@ fn is_kept(char: Char) -> Bool {
 // These aren't mere punctuation, since "Mallard?" mustn't be taken for a Mallard.
 pub fn is_doubting_mark(char: Char) -> Bool { char is '?' | '¿' | '❓' | '❔' | '/' | '×' }
 
-// Two birds have the same name if their titles have the same key. It leaves off every final e and
-// s, and ends "Veery" as it does "Veeries", so that a name and its plural agree without anyone
-// knowing which is which.
-pub fn name_key(name: Str) -> Text {
-  var key = without_odd_plurals(words_of(name).join(""))
+// A name as it's compared. `parts` has the stems before and after each opening bracket.
+data NameKey { words: List<Text>, whole: Text, parts: List<(Text, Text)> }
+
+fn name_key(name: Str) -> NameKey {
+  var parts = List<(Text, Text)>()
+  for at, byte in name.bytes {
+    if byte is '(' | '[' | '{' {
+      parts.push((stem(words_of(name[..at])), stem(words_of(name[at..]))))
+    }
+  }
+
+  words = words_of(name)
+  NameKey { whole: stem(words), words, parts }
+}
+
+// A plural may come at the end of a name or just before its brackets. Those are only punctuation,
+// so it's enough that one of the two spellings has them.
+fn NameKey.matches(self, other: NameKey) -> Bool {
+  @whole == other.whole or @has_parts_of(other) or other.has_parts_of(self)
+}
+
+fn NameKey.has_parts_of(self, other: NameKey) -> Bool {
+  for (before, after) in other.parts {
+    for at in 1..@words.size {
+      if stem(@words[at..]) == after and stem(@words[..at]) == before { return true }
+    }
+  }
+
+  false
+}
+
+pub fn is_same_name(first: Str, second: Str) -> Bool { name_key(first).matches(name_key(second)) }
+
+// Leaves off every final e and s, and ends "Veery" as it does "Veeries", so that a name and its
+// plural agree without anyone knowing which is which.
+fn stem(words: [Text]) -> Text {
+  var key = without_odd_plurals(words.join(""))
   while key.size > 1 and (key.ends_with("s") or key.ends_with("e")) { key.truncate(key.size - 1) }
   if key.strip_suffix("y") is some(start) { "{start}i" } else { key }
 }
@@ -41,11 +73,16 @@ fn without_odd_plurals(name: Str) -> Text {
   name.replace("geese", "goose").replace("mice", "mouse")
 }
 
-// No write-in may have one of these, and `named` finds the bird that does.
-pub const checklist_keys: List<Text> = on_checklist.flat_map(keys_of)
+// No write-in may have such a name, and `named` finds the bird that does.
+pub fn is_checklist_name(name: Str) -> Bool {
+  key = name_key(name)
+  checklist_keys.any(other => other.matches(key))
+}
+
+const checklist_keys: List<NameKey> = on_checklist.flat_map(keys_of)
 
 // The key of a bird's title, and of its short name if it has one. A code has no key.
-fn keys_of(bird: Bird) -> List<Text> {
+fn keys_of(bird: Bird) -> List<NameKey> {
   names: List<Text> = match bird {
     :species(_) => [bird.title()]
     :unidentified(group) => [bird.title(), group.name]
@@ -64,7 +101,7 @@ pub fn named(typed: Str, known: [Bird]) -> Bird? {
   if as_spelled is not none { return as_spelled }
 
   key = name_key(typed)
-  known.first_where(bird => keys_of(bird).has(key))
+  known.first_where(bird => keys_of(bird).any(other => other.matches(key)))
 }
 
 // Finds a write-in again by its name, even if that's also a code on the checklist.

@@ -56,7 +56,7 @@ test "no mark, wherever it's put, makes a name different" {
         title.replace(" ", "{mark}"),
         "{mark} {title}",
       ] {
-        expect named(name, known) == bird and name_key(name) == name_key(title)
+        expect named(name, known) == bird and is_same_name(name, title)
       }
     }
   }
@@ -71,4 +71,8 @@ test "every bird is found by its plural, and one that was written in as a plural
       expect named(typed, on_checklist + [bird]) == bird
     }
   }
+}
+
+test "a letter that begins the brackets isn't taken for a plural before them" {
+  expect not is_same_name("Song Sparrow (W)", "Song Sparrow (SW)")
 }

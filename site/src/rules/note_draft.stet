@@ -2,7 +2,7 @@
 import time { TimeOfDay }
 import ./area { Place }
 import ./birds { Bird }
-import ./naming { name_key, named, write_in_named }
+import ./naming { is_same_name, named, write_in_named }
 import ./sightings { Count, Details, Note }
 import ./species_count { counted_as, without_repeats }
 import ./write_ins { as_kind_of, is_uncertain, looks_vague, parent_of, write_in }
@@ -82,7 +82,7 @@ pub fn NoteDraft.named_bird(self, known: [Bird]) -> Bird? {
 // Whether this is a correction of a write-in that keeps its name, in this spelling or another.
 pub fn NoteDraft.keeps_write_in(self) -> Bool {
   bird = @recorded_as else return false
-  is_respelled = name_key(@name) == name_key(bird.title()) and not is_uncertain(@name)
+  is_respelled = is_same_name(@name, bird.title()) and not is_uncertain(@name)
   not bird.is_on_checklist() and (@name == bird.title() or is_respelled)
 }
 

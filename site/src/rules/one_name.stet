@@ -1,6 +1,6 @@
 // Keeps a count to one bird for each name, since the rules tell birds apart by their values.
 import ./birds { Bird }
-import ./naming { checklist_keys, known_birds, name_key, named }
+import ./naming { is_checklist_name, is_same_name, known_birds, named }
 import ./sightings { Sighting }
 import ./species_count { counted_as }
 import ./write_ins { is_uncertain }
@@ -9,8 +9,7 @@ import ./write_ins { is_uncertain }
 pub fn is_well_named(bird: Bird) -> Bool { is_proper(bird) and is_proper(counted_as(bird)) }
 
 fn is_proper(bird: Bird) -> Bool {
-  bird.is_on_checklist()
-    or not (is_uncertain(bird.title()) or checklist_keys.has(name_key(bird.title())))
+  bird.is_on_checklist() or not (is_uncertain(bird.title()) or is_checklist_name(bird.title()))
 }
 
 // Whether two birds, or their species, were written in under one name and yet differ.
@@ -25,7 +24,7 @@ fn are_namesakes(first: Bird, second: Bird) -> Bool {
   not first.is_on_checklist()
     and not second.is_on_checklist()
     and first != second
-    and name_key(first.title()) == name_key(second.title())
+    and is_same_name(first.title(), second.title())
 }
 
 pub fn fits_among(bird: Bird, others: [Sighting]) -> Bool {

@@ -364,7 +364,7 @@ test "each sort of write-in takes each sort of new spelling, and nothing else ch
     is_apart: false,
   }))
 
-  seen = book.sightings[each(0, 1, 3, 4, 5)]
+  seen = book.sightings[each(0, 2, 3, 4, 5)]
   was = seen.note.bird.title()
   name = respellings(was)[each(0..4)]
   tab = open_count(book)
