@@ -53,3 +53,23 @@ test "a description and its photo reach the return, and each sighting's is undon
   expect accounts[0].ends_with("Hemlock Woods.")
   expect accounts[1].ends_with("Old Orchard. There's a photo or a recording. In tens.")
 }
+
+const junco = css(".evidence:first-child textarea")
+const juncos_photo = css(".evidence:first-child input")
+
+test "Undo brings back a finished description that was overwritten on a later visit" {
+  tab = open_step("Evidence")
+  words = "Black hood"
+  for size in 1..=words.size { tab.type(junco, words[..size]) }
+  go_to(tab, "Return")
+  go_to(tab, "Evidence")
+  tab.type(junco, "In tens")
+  for (button, left) in [("Undo", words), ("Undo", ""), ("Redo", words), ("Redo", "In tens")] {
+    tab.click(button)
+    expect tab.value(junco) == left
+  }
+
+  tab.click(juncos_photo)
+  tab.click("Undo")
+  expect not tab.is_checked(juncos_photo) and tab.value(junco) == "In tens"
+}
