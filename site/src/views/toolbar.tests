@@ -3,7 +3,7 @@ import test_tabs { BrowserTab, css, open_tab }
 import ../example
 import ../rules/birds { listed }
 import ../rules/helpers as rule_helpers { see }
-import ./helpers { totals }
+import ./helpers { go_to, saved_text, totals }
 
 with test_tabs
 
@@ -42,6 +42,46 @@ test "typing in one field is one step" {
   expect tab.value("Area leader") == "Marian Holt" and tab.is_disabled("Undo")
   tab.click("Redo")
   expect tab.value("Area leader") == "Ines"
+}
+
+// Each control that changes the count as it's used, with its step and four things to type in it.
+const controls: List<(Text, Text, List<Text>)> = [
+  ("Parties", "Area leader", ["I", "Ines", "T", "Tom"]),
+  ("Parties", "Date", ["2027-01-03", "2027-01-04", "2027-01-05", "2027-01-06"]),
+  ("Evidence", css(".evidence:first-child textarea"), ["B", "Black hood", "I", "In tens"]),
+  ("Evidence", "How they were counted", ["I", "In tens", "B", "By fives"]),
+  ("Evidence", css(".evidence:first-child input"), []),
+]
+
+type Leaving = to_another_step | to_a_button
+
+test "whichever two controls are used in turn, each visit to a box and each tick is one Undo" {
+  set_time_limit(120s)
+  leaving = Leaving.all[each(0..Leaving.all.size)]
+  tab = open_tab("/")
+  tab.store(:unsent, "bird-count", json.encode(example.winter_count()))
+  var versions = List<Text>()
+  for visit in 0..2 {
+    versions.push(saved_text(tab))
+    (step, control, typing) = controls[each(0..controls.size)]
+    if not tab.has_text(css("[aria-selected=true]"), step) { go_to(tab, step) }
+    if typing.is_empty() { tab.click(control) }
+    for typed in typing.chunks(2).list().get(visit) else [] {
+      tab.type(control, typed)
+      if control == "Date" { tab.press("enter") }
+    }
+
+    // She needn't leave a tick box for the next tick to be a change of its own.
+    if typing.is_empty() { continue }
+    if leaving == :to_another_step { go_to(tab, "Return") } else { tab.focus("Save to a file") }
+  }
+
+  for version in reverse versions {
+    tab.click("Undo")
+    expect saved_text(tab) == version
+  }
+
+  expect tab.is_disabled("Undo")
 }
 
 test "Undo can't erase what another tab did" {
