@@ -3,6 +3,7 @@ import widgets/dialog
 import widgets/tabs
 import widgets/toasts
 import widgets/tooltips
+import ./count
 import ./steps { Step }
 import ./views/evidence_step { EvidenceStep }
 import ./views/flocks_step { FlocksStep }
@@ -15,7 +16,8 @@ import ./views/toolbar { Notices, Toolbar }
 view Page() {
   <Masthead/>
   <Notices/>
-  <main>
+  // Coming into any box begins a new Undo, even if it's the box that was changed last.
+  <main on.focusin={count.end_run()}>
     <div class="bar screen-only">
       <tabs.Tabs
         id="steps"

@@ -36,7 +36,7 @@ pub live can_redo = @history.can_redo()
 // A tab that was frozen may have missed another's saves, so call this before deciding on a change.
 pub fn catch_up() { @saved.read_again() }
 
-// A run of changes that name the same `field` is undone as one.
+// A run of changes that name the same `field` is undone as one, until `end_run` is called.
 pub fn change<R: Owned>(make_change: pure fn(edit Notebook) -> R, field: Text? = none) -> R {
   catch_up()
   before = copy @book
@@ -48,6 +48,8 @@ pub fn change<R: Owned>(make_change: pure fn(edit Notebook) -> R, field: Text? =
 
   outcome
 }
+
+pub fn end_run() { @last_field = none }
 
 pub fn open(book: Notebook) {
   stamp = new_stamp()

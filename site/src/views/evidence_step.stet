@@ -1,7 +1,7 @@
 import icons { Icon }
 import ../count
 import ../rules/evidence { Unusual }
-import ../rules/sightings { Details, SightingId }
+import ../rules/sightings { Details, Sighting }
 import ../wording
 import ./description { Description }
 import ./party_name { PartyName }
@@ -45,11 +45,19 @@ view EvidenceCard(unusual: Unusual) {
     <Description
       surprise={unusual.surprise}
       details={note.details}
-      on.change={describe(unusual.seen.id, value)}
+      on.change={describe(unusual.seen, value)}
     />
   </article>
 }
 
-fn describe(id: SightingId, details: Details) {
-  count.change(book => book.describe(id, details), field: "details of {Int(id)}")
+// Only typing runs together, so the photo's tick is an Undo of its own.
+fn describe(seen: Sighting, details: Details) {
+  id = seen.id
+  field: Text? = if details.has_photo == seen.note.details.has_photo {
+    "details of {Int(id)}"
+  } else {
+    none
+  }
+
+  count.change(book => book.describe(id, details), field: field)
 }

@@ -44,6 +44,16 @@ test "typing in one field is one step" {
   expect tab.value("Area leader") == "Ines"
 }
 
+test "a date that's typed key by key is one step, though the keys go through its parts" {
+  tab = open_tab("/")
+  tab.focus("Date")
+  for digit in "06052026".chars { tab.press("{digit}") }
+  tab.focus("Area leader")
+  expect tab.value("Date") == "2026-06-05"
+  tab.click("Undo")
+  expect tab.value("Date") == "2027-01-02" and tab.is_disabled("Undo")
+}
+
 // Each control that changes the count as it's used, with its step and four things to type in it.
 const controls: List<(Text, Text, List<Text>)> = [
   ("Parties", "Area leader", ["I", "Ines", "T", "Tom"]),
