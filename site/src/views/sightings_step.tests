@@ -122,3 +122,46 @@ test "a correction is saved if another tab only changed its flock, or another si
   first.click("Save sighting")
   expect totals(second)[1] == "1,426" and first.count(css("dialog")) == 0
 }
+
+const flock_warning = css("dialog .flock-warning")
+const parted = "A shared flock will be parted."
+const recounted = "The number of birds in a shared flock will change."
+
+fn foretold(now: Str, after: Str) -> Text {
+  "The whole count has {now} birds now, and will have {after} after saving."
+}
+
+test "the dialog says first when a save would part a shared flock or change its number" {
+  set_time_limit(120s)
+  tab = open_step("Sightings")
+  tab.click("Edit 85 Canada Goose")
+  expect tab.count(flock_warning) == 0
+  tab.type("Party", "Marsh party")
+  expect tab.texts(flock_warning) == ["{parted} {foretold("1,506", "1,591")}"]
+  tab.type("Party", "Village party")
+  expect tab.count(flock_warning) == 0
+  tab.type("Party", "Ridge party")
+  tab.type(css("#edited-bird"), "Brant")
+  expect tab.texts(flock_warning) == ["{parted} {foretold("1,506", "1,591")}"]
+  tab.type(css("#edited-bird"), "Canada Goose")
+  tab.type(css("#edited-bird-count"), "95")
+  expect tab.texts(flock_warning) == ["{recounted} {foretold("1,506", "1,511")}"]
+  tab.type(css("#edited-bird-count"), "80")
+  expect tab.count(flock_warning) == 0
+  tab.click("Cancel")
+
+  tab.click("Village party")
+  add_sighting(tab, "80", "Canada Goose")
+  go_to(tab, "Flocks")
+  tab.type("This sighting", "80 Canada Goose (no time or place)")
+  tab.type("was the same flock as", "90 Canada Goose (9:55 AM, Reed Beds)")
+  tab.click("Count them once")
+  go_to(tab, "Sightings")
+  tab.click("Ridge party")
+  tab.click("Edit 85 Canada Goose")
+  tab.type("Party", "Marsh party")
+  expect tab.texts(flock_warning) == ["{recounted} {foretold("1,506", "1,591")}"]
+  tab.click("Save sighting")
+  go_to(tab, "Flocks")
+  expect totals(tab)[1] == "1,591" and tab.is_visible("One flock: 175 Canada Goose")
+}
