@@ -1,6 +1,7 @@
 import time { Date, TimeOfDay }
 import ./area { Place }
 import ./birds { Bird, listed }
+import ./flocks { shared_flocks }
 import ./notebook { Notebook }
 import ./parties { Party, PartyId }
 import ./sightings { Count, Details, Note, SightingId }
@@ -89,4 +90,13 @@ pub fn count_of(reports: [Report]) -> Notebook {
 // The same name in three other spellings, and a name that no bird has.
 pub fn respellings(name: Str) -> List<Text> {
   [name.lower_ascii(), "{name}.", plural_of(name), "Zonotrichia"]
+}
+
+// Whether the Flocks step would list other sightings as shared, or another number for some flock.
+pub fn flocks_differ(before: Notebook, after: Notebook) -> Bool { settled(before) != settled(after) }
+
+fn settled(book: Notebook) -> List<(List<Int>, Int)> {
+  shared_flocks(book).map(
+    flock => (flock.tallies.map(it => Int(it.seen.id)).sorted(), flock.tallies.sum(it => it.counted))
+  )
 }

@@ -1,5 +1,11 @@
+import json
 import test_tabs { css, open_tab }
-import ./helpers { add_sighting, go_to, newest_sighting, open_step, totals }
+import ../rules/helpers as rule_helpers { Report, count_of, flocks_differ }
+import ../rules/notebook { Notebook }
+import ./helpers {
+  add_sighting, edit_sighting, go_to, kind, newest_sighting, open_count, open_step, saved_text,
+  totals,
+}
 
 with test_tabs
 
@@ -164,4 +170,41 @@ test "the dialog says first when a save would part a shared flock or change its 
   tab.click("Save sighting")
   go_to(tab, "Flocks")
   expect totals(tab)[1] == "1,591" and tab.is_visible("One flock: 175 Canada Goose")
+}
+
+test "whatever is edited, the dialog foretells the birds exactly when a shared flock changes" {
+  set_time_limit(120s)
+
+  // One flock has two parties' Fox Sparows, a subspecies and some sparrows. The last are alone.
+  book = count_of(
+    [(1, 4, 0), (2, 6, 0), (1, 3, 2), (3, 2, 7), (3, 5, 0)].map(((party, count, bird)) => Report {
+      party,
+      count,
+      bird,
+      is_apart: count == 5,
+    })
+  )
+  seen = book.sightings[each(0, 1, 2, 4)]
+  (field, typed) = each(
+    ("Party", "Party 1"),
+    ("Party", "Party 2"),
+    (css("#edited-bird-count"), "1"),
+    (css("#edited-bird-count"), "9"),
+    (css("#edited-bird"), "Mallard"),
+    (css("#edited-bird"), "Song Sparrow"),
+    (kind, "A species of duck"),
+  )
+  tab = open_count(book)
+  now = totals(tab)[1]
+  edit_sighting(tab, book, seen)
+  tab.type(field, typed)
+  tab.focus(css("#edited-bird-count"))
+  said = tab.texts(flock_warning)
+  tab.click("Save sighting")
+  expect tab.count(css("dialog")) == 0
+  if flocks_differ(book, json.decode<Notebook>(saved_text(tab))) {
+    expect said is [warning] and warning.ends_with(foretold(now, totals(tab)[1]))
+  } else {
+    expect said.is_empty()
+  }
 }
