@@ -9,10 +9,6 @@ It runs in the browser with no server. It's written in Stet, whose pages are exp
     stet prove
     stet release        # writes the site to site/dist
 
-## Open questions
-
-- **Should the page warn before a move parts a shared flock?** A move takes the leader's answers along, but a party's own sightings are always different birds. So if the Ridge party's 85 Canada Geese go to the Marsh party, whose 90 they were one flock with, both are on their own and the total rises by 85. For now that happens without a warning, as it does for a corrected name. Undo brings the flock back, and moving them back doesn't.
-
 ## Using it
 
 The first visit opens an example. Choose **start your own** for a blank count.
@@ -34,6 +30,7 @@ Typing that hasn't been added or saved lasts only as long as the page, so the br
 - **A sighting stays in a shared flock exactly while another party has a sighting there whose name agrees with it.** Otherwise it's on its own. That's applied after a correction, a move, a change of kind, a split or a removal, in the same Undo. Those that stay are one flock, even if nothing links its species any more.
 - **A sighting is moved by choosing another party as it's edited.** It takes its description and the answers about its flocks along. The party's hours and route don't stop it, and only it moves, even if its spelling or kind changes for others too. The move and any corrections are one change, so its flock is judged once, by the new party and the new name together. "Different birds" stays even if both sightings are now one party's.
 - **A move alone changes nothing that was noted,** no other sighting's party, no unconfirmed mark, no party's hours and not the number of species. It can change the number of birds in a shared flock, since one party's sightings there add up.
+- **The dialog says first if a save would change a shared flock,** by taking a sighting out of one or changing how many birds one counts as. It gives the whole count's birds now and after, and saving takes no extra click. Undo brings a parted flock back, and moving the sighting back doesn't. If the tab has missed another's change, and so what the dialog said no longer holds, the first save only brings that up to date.
 - **After a move, the list stays on the party that it showed,** and a message says where the sighting went. There it's listed by when it was first entered. If another tab has removed the chosen party, nothing is saved, and the dialog asks for another.
 - **A mixed flock has one card.** It sets an unidentified sighting against all of a neighbor's sightings that fall under its name, or have that name, at one noted time and place. It leaves out any that's in its flock, or whose flock was decided to be different from its flock, and at least two must remain. Their sum has to pass a pair's tests of time, distance and size, with no exception for a rarity. "One flock" joins them all, and "Different birds" keeps the unidentified sighting apart from each.
 - **The later answer stands.** A mixed flock's card is shown even if "One flock" would overturn an earlier answer. Say that B's Herring Gulls are one flock with C's gulls, and B's Ring-billed were decided to be different from those. A's gulls are still set against both of B's sightings. "One flock" then joins all four and drops the earlier answer, as a join by hand does.
@@ -95,6 +92,7 @@ These don't cover Undo or opening a count, which replace the whole count.
 - Correcting only a spelling, everywhere and with the same kind, changes nothing but that name: no party, number, time, place, description, flock or unconfirmed mark, and not the number of species. It's only tested that the number of birds stays too.
 - A sighting that's moved becomes the chosen party's, and every other keeps its party, even if a spelling or a kind is corrected in the same save. No "Different birds" is lost.
 - A move alone keeps every sighting's bird, number, time, place and description. It changes no unconfirmed mark, no party's hours and no species in the return. A save with only the party changed is such a move.
+- A correction has a warning exactly when it would take a sighting out of a shared flock, or change how many birds one counts as. The warning's two numbers are the return's birds before and after that correction. It's only tested that the dialog shows it for the same correction that it saves.
 - An edit to a sighting or a party, or a party's removal, is refused exactly when that has gone or changed since its dialog opened, or the party to move to has gone. Then nothing changes. A sighting's flock doesn't count as a change, and nor do a party's sightings, so removing a party also removes any that another tab has just given it. It's only tested that each dialog remembers what it saw, and that a new party isn't taken for a removed one.
 - Mending the names in a saved count keeps every sighting, with its party, number and description, and every checklist bird. A count whose names keep the rules is left as it is. Writing the count out and reading it in are only tested.
 

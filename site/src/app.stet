@@ -16,6 +16,7 @@ import ./views/toolbar { Notices, Toolbar }
 view Page() {
   <Masthead/>
   <Notices/>
+
   // Coming into any box begins a new Undo, even if it's the box that was changed last.
   <main on.focusin={count.end_run()}>
     <div class="bar screen-only">

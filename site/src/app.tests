@@ -65,6 +65,7 @@ test "a sighting is moved within a flock of 600, and counts with its new party's
   expect totals(tab)[1] == "15,300"
   tab.click("Edit 589 Dunlin")
   tab.type("Party", "Party 12")
+  expect tab.has_text(css(".flock-warning"), "15,300 birds now, and will have 15,889 after")
   tab.click("Save sighting")
   expect totals(tab)[1] == "15,889"
 }

@@ -93,10 +93,15 @@ pub fn respellings(name: Str) -> List<Text> {
 }
 
 // Whether the Flocks step would list other sightings as shared, or another number for some flock.
-pub fn flocks_differ(before: Notebook, after: Notebook) -> Bool { settled(before) != settled(after) }
+pub fn flocks_differ(before: Notebook, after: Notebook) -> Bool {
+  settled(before) != settled(after)
+}
 
 fn settled(book: Notebook) -> List<(List<Int>, Int)> {
   shared_flocks(book).map(
-    flock => (flock.tallies.map(it => Int(it.seen.id)).sorted(), flock.tallies.sum(it => it.counted))
+    flock => (
+      flock.tallies.map(it => Int(it.seen.id)).sorted(),
+      flock.tallies.sum(it => it.counted),
+    )
   )
 }

@@ -2,6 +2,7 @@ import widgets/dialog
 import widgets/toasts
 import ../count
 import ../rules/birds { Bird }
+import ../rules/flock_warning { FlockWarning, warning_for }
 import ../rules/naming { known_birds }
 import ../rules/note_draft { NoteDraft }
 import ../rules/one_name { is_for_all }
@@ -60,6 +61,7 @@ pub view EditSighting(seen: Sighting, party: Party, on.close) {
   var move_to: PartyKey? = none
   var has_tried = false
   var is_stale = false
+  var was_overtaken = false
 
   // This is none if another tab has removed the party that she chose.
   live chosen = if @move_to is some(wanted) {
@@ -72,6 +74,29 @@ pub view EditSighting(seen: Sighting, party: Party, on.close) {
   live known = known_birds(count.book.sightings.filter(other => other.id != seen.id))
 
   live is_everywhere = @draft.is_everywhere(@known)
+  live note = @draft.to_note(@known)
+
+  // What the dialog says before a save: who else has the old name, who changes, and any flock that
+  // does.
+  live namesakes = count.book.sightings_under(seen.note.bird)
+  live others = if @draft.offers_everywhere(@known) {
+    @namesakes.count(other => other.id != seen.id)
+  } else {
+    0
+  }
+
+  live changed = if @draft.bird(@known) is some(bird)
+      and is_for_all(seen.note.bird, bird, @is_everywhere, count.book.sightings) {
+    @namesakes.size
+  } else {
+    0
+  }
+
+  live warning = if @note is some(note) and @chosen is some(owner) {
+    warning_for(count.book, seen, owner.id, note, @is_everywhere)
+  } else {
+    none
+  }
 
   task guard_draft {
     run while @draft != NoteDraft.from(seen.note) or @move_to is not none
@@ -83,22 +108,25 @@ pub view EditSighting(seen: Sighting, party: Party, on.close) {
   task focus_bird { Window.focus("edited-bird") }
 
   fn save() {
+    told = (@others, @changed, copy @warning)
     count.catch_up()
     @has_tried = true
-    note = @draft.to_note(@known) else return
-    (was, owner) = (seen, @chosen else return)
+    @was_overtaken = told != (@others, @changed, @warning)
+    if @was_overtaken { return }
+    (was, owner, corrected) = (seen, @chosen else return, @note else return)
     is_asked = @is_everywhere
     is_entrys_species = is_asked and @entry.kind(@known) == was.note.bird
-    @is_stale = not count.change(book => book.correct(was, owner.id, note, is_everywhere: is_asked))
+    @is_stale =
+      not count.change(book => book.correct(was, owner.id, corrected, is_everywhere: is_asked))
     if @is_stale { return }
 
     // A half-written subspecies would bring the old name back, as a second species.
     if is_entrys_species {
-      @entry.kind_of = if note.bird is :species(_) { note.bird } else { none }
+      @entry.kind_of = if corrected.bird is :species(_) { corrected.bird } else { none }
     }
 
     if owner.id != was.party {
-      toasts.show("Moved {note.title()} to {owner.name}.", kind: :success)
+      toasts.show("Moved {corrected.title()} to {owner.name}.", kind: :success)
     }
 
     on.close()
@@ -112,18 +140,18 @@ pub view EditSighting(seen: Sighting, party: Party, on.close) {
         on.change={@move_to = if value.id == seen.party { none } else { value.key() }}
       />
       <NoteFields id="edited-bird" party={@chosen else party} known={@known} draft={edit @draft}/>
-      if @draft.offers_everywhere(@known) {
+      if @others > 0 {
         <SpellingQuestion
-          seen={seen}
+          others={@others}
           is_everywhere={@is_everywhere}
           on.answer={@draft.ask_everywhere(value)}
         />
       }
       <div aria-live="polite">
-        if @draft.bird(@known) is some(bird)
-            and is_for_all(seen.note.bird, bird, @is_everywhere, count.book.sightings) {
-          <WriteInChange write_in={seen.note.bird}/>
+        if @changed > 0 {
+          <WriteInChange write_in={seen.note.bird} changed={@namesakes}/>
         }
+        if @warning is some(warning) { <FlockChange warning={warning}/> }
       </div>
       if @has_tried and @draft.problem(@known) is some(message) {
         <p class="danger" role="alert">{message}</p>
@@ -131,6 +159,10 @@ pub view EditSighting(seen: Sighting, party: Party, on.close) {
       if @is_stale {
         <p class="danger" role="alert">
           "This sighting was changed or removed in another tab, so this wasn't saved. Cancel to see how it stands."
+        </p>
+      } else if @was_overtaken {
+        <p class="danger" role="alert">
+          "Another tab has changed what this would do, so it wasn't saved. Check it, and save again."
         </p>
       }
       <footer>
@@ -158,9 +190,7 @@ view PartySelect(chosen: Party?, on.change: Party) {
   }
 }
 
-view SpellingQuestion(seen: Sighting, is_everywhere: Bool, on.answer: Bool) {
-  others = count.book.sightings_under(seen.note.bird).count(other => other.id != seen.id)
-
+view SpellingQuestion(others: Int, is_everywhere: Bool, on.answer: Bool) {
   <Question
     tick="Correct the spelling everywhere"
     is_ticked={is_everywhere}
@@ -174,8 +204,7 @@ view SpellingQuestion(seen: Sighting, is_everywhere: Bool, on.answer: Bool) {
   </Question>
 }
 
-view WriteInChange(write_in: Bird) {
-  changed = count.book.sightings_under(write_in)
+view WriteInChange(write_in: Bird, changed: [Sighting]) {
   own = changed.count(seen => seen.note.bird == write_in)
 
   <p class="warning write-in-change">
@@ -184,5 +213,16 @@ view WriteInChange(write_in: Bird) {
       ": {own} of {write_in.title()} and {changed.size - own} of its subspecies"
     }
     "."
+  </p>
+}
+
+view FlockChange(warning: FlockWarning) {
+  <p class="warning flock-warning">
+    if warning.is_parted {
+      "A shared flock will be parted."
+    } else {
+      "The number of birds in a shared flock will change."
+    }
+    " The whole count has {warning.birds_now.with_commas()} birds now, and will have {warning.birds_after.with_commas()} after saving."
   </p>
 }

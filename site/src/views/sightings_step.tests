@@ -1,6 +1,8 @@
 import json
 import test_tabs { css, open_tab }
-import ../rules/helpers as rule_helpers { Report, count_of, flocks_differ }
+import ../example
+import ../rules/birds { listed }
+import ../rules/helpers as rule_helpers { Report, count_of, flocks_differ, see }
 import ../rules/notebook { Notebook }
 import ./helpers {
   add_sighting, edit_sighting, go_to, kind, newest_sighting, open_count, open_step, saved_text,
@@ -207,4 +209,22 @@ test "whatever is edited, the dialog foretells the birds exactly when a shared f
   } else {
     expect said.is_empty()
   }
+}
+
+test "the warning follows another tab, and a save that the tab missed is shown before it's used" {
+  var book = example.winter_count()
+  see(edit book, 1, 100, listed(:brant))
+  is_heard = each(true, false)
+  tab = open_step("Sightings")
+  tab.click("Edit 85 Canada Goose")
+  tab.type("Party", "Marsh party")
+  tab.store(:unsent, "bird-count", json.encode(book), is_heard: is_heard)
+  if not is_heard {
+    tab.click("Save sighting")
+    expect tab.has_text(not_saved, "Check it, and save again.") and totals(tab)[1] == "1,606"
+  }
+
+  expect tab.texts(flock_warning) == ["{parted} {foretold("1,606", "1,691")}"]
+  tab.click("Save sighting")
+  expect totals(tab)[1] == "1,691"
 }

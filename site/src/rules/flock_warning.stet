@@ -1,0 +1,81 @@
+// What the leader is told before a correction changes a flock that she has settled.
+import ./field_return { compile }
+import ./notebook { Notebook }
+import ./parties { PartyId }
+import ./sightings { FlockId, Note, Sighting }
+import ./tally { Tally, count_once }
+
+// If no flock is parted, some flock's number changes. The birds are those of the whole count.
+pub data FlockWarning { is_parted: Bool, birds_now: Int, birds_after: Int }
+
+// Takes what `Notebook.correct` takes, and tries it on a copy.
+pub fn warning_for(
+  book: Notebook,
+  was: Sighting,
+  party: PartyId,
+  note: Note,
+  is_everywhere: Bool,
+) -> FlockWarning? {
+  spec saved = as_corrected(book, was, party, note, is_everywhere)
+  claim if result is some(warning) {
+    warning.birds_now == compile(book).birds and warning.birds_after == compile(saved).birds
+  }
+
+  // It says that a flock is parted exactly when some sighting would leave one.
+  claim (result?.is_parted == true) == any i, seen in book.sightings {
+    is_shared(seen, book.sightings) and not is_shared(saved.sightings[i], saved.sightings)
+  }
+
+  // Otherwise there's a warning exactly when some shared flock would count as another number.
+  claim if result?.is_parted != true {
+    (result is not none) == any seen in book.sightings {
+      is_shared(seen, book.sightings)
+        and birds_in(seen.flock, count_once(saved.sightings))
+          != birds_in(seen.flock, count_once(book.sightings))
+    }
+  }
+
+  after = as_corrected(book, was, party, note, is_everywhere)
+  (now, later) = (count_once(book.sightings), count_once(after.sightings))
+  is_parted = after.sightings.map(seen => seen.flock) != book.sightings.map(seen => seen.flock)
+  is_recounted = book.sightings.any(
+    seen => is_shared(seen, book.sightings)
+      and birds_in(seen.flock, later) != birds_in(seen.flock, now)
+  )
+
+  if not is_parted and not is_recounted { return none }
+  FlockWarning {
+    is_parted,
+    birds_now: now.sum(tally => tally.counted),
+    birds_after: later.sum(tally => tally.counted),
+  }
+}
+
+fn as_corrected(
+  book: Notebook,
+  was: Sighting,
+  party: PartyId,
+  note: Note,
+  is_everywhere: Bool,
+) -> Notebook {
+  // Only a sighting that leaves a shared flock gets another.
+  claim result.sightings.size == book.sightings.size
+  claim every i, seen in book.sightings {
+    now = result.sightings[i]
+    now.id == seen.id
+      and (now.flock == seen.flock
+        or (is_shared(seen, book.sightings) and not is_shared(now, result.sightings)))
+  }
+
+  var corrected = copy book
+  _ = corrected.correct(was, party, note, is_everywhere: is_everywhere)
+  corrected
+}
+
+fn is_shared(seen: Sighting, among: [Sighting]) -> Bool {
+  among.any(other => other.flock == seen.flock and other.id != seen.id)
+}
+
+fn birds_in(flock: FlockId, tallies: [Tally]) -> Int {
+  tallies.sum(tally => if tally.seen.flock == flock { tally.counted } else { 0 })
+}
