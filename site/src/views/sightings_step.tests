@@ -121,6 +121,39 @@ test "what's typed in a correction stays in sight if another tab removes the sig
   expect totals(second)[1] == "1,505"
 }
 
+type Removal = of_the_party | of_the_count | after_a_move
+
+test "and if it removes the party, the whole count, or the party that the sighting has left" {
+  (removal, left) = each(
+    (Removal.of_the_party, "17 1,393"),
+    (Removal.of_the_count, "0 0"),
+    (Removal.after_a_move, "17 1,394"),
+  )
+  (first, second) = (open_step("Sightings"), open_step("Sightings"))
+  first.click("Edit 1 Dark-eyed Junco (Oregon)")
+  first.type("What was seen", "Black hood")
+  if removal == :after_a_move {
+    second.click("Edit 1 Dark-eyed Junco (Oregon)")
+    second.type("Party", "Marsh party")
+    second.click("Save sighting")
+  }
+
+  if removal == :of_the_count {
+    second.click("start your own")
+  } else {
+    go_to(second, "Parties")
+    second.click("Remove Ridge party")
+    second.click("Remove")
+  }
+
+  before = saved_text(second)
+  expect first.count(css("dialog")) == 1 and first.value("What was seen") == "Black hood"
+  first.click("Save sighting")
+  expect first.texts(not_saved) is [reason] and reason.contains("changed or removed in another tab")
+  expect first.value("What was seen") == "Black hood"
+  expect totals(first)[..2].join(" ") == left and saved_text(first) == before
+}
+
 test "a correction is saved if another tab only changed its flock, or another sighting" {
   (first, second) = (open_step("Sightings"), open_step("Flocks"))
   first.click("Edit 85 Canada Goose")
