@@ -1,10 +1,13 @@
 import json
 import test_tabs { css, open_tab }
+import time { Date }
+import ./example
 import ./rules/area { Place }
 import ./rules/birds { listed }
 import ./rules/checklist { Listed }
 import ./rules/helpers { at, count_with, see }
-import ./views/helpers as page_helpers { go_to, open_count, open_step, totals }
+import ./rules/notebook { Notebook }
+import ./views/helpers as page_helpers { go_to, open_count, open_step, saved_text, totals }
 
 with test_tabs
 
@@ -104,4 +107,70 @@ test "a reload asks first exactly when some form has typing that isn't saved" {
   if has_typed { tab.type(field, "Some words") }
   tab.reload()
   expect tab.browser_messages().has("Leave site?") == has_typed
+}
+
+// Each dialog that saves typing: its step, its button, what's typed in it, and what saves it.
+const dialogs: List<(Text, Text, List<(Text, Text)>, Text)> = [
+  ("Parties", "Edit Ridge party", [("Walkers", "Some words")], "Save party"),
+  (
+    "Sightings",
+    "Edit 1 Dark-eyed Junco (Oregon)",
+    [("What was seen", "Some words")],
+    "Save sighting",
+  ),
+  (
+    "Sightings",
+    "Edit 46 Mallard",
+    [(css("#edited-bird-count"), "220"), ("How they were counted", "Some words")],
+    "Save sighting",
+  ),
+  (
+    "Sightings",
+    "Edit 46 Mallard",
+    [(css("#edited-bird"), "Smew"), ("What was seen", "Some words")],
+    "Save sighting",
+  ),
+]
+
+type Elsewhere =
+  | remove_party
+  | remove_sightings
+  | remove_smew
+  | change_season
+  | start_blank
+  | open_another
+
+fn changed_elsewhere(take book: Notebook, what: Elsewhere) -> Notebook {
+  match what {
+    :remove_party => book.remove_party(copy book.parties[0])
+    :remove_sightings => for seen in copy book.sightings { book.remove_sighting(seen.id) }
+    :remove_smew => book.remove_sighting(book.sightings[book.sightings.size - 1].id)
+    :change_season => book.date = Date { year: 2026, month: 10, day: 3 }
+    :start_blank => return count_with([])
+    :open_another => return count_with([[:dunes], [:dunes]]).in_place_of(book, 7)
+  }
+
+  book
+}
+
+test "whatever another tab does, a dialog keeps its typing, and saves it or says why not" {
+  set_time_limit(120s)
+  (step, opens, typing, saves) = dialogs[each(0..dialogs.size)]
+  var book = example.winter_count()
+  see(edit book, Int(book.parties[1].id), 1, :species(:write_in("Smew", :duck)))
+  tab = open_count(book)
+  go_to(tab, step)
+  tab.click(opens)
+  for (field, typed) in typing { tab.type(field, typed) }
+
+  theirs = json.encode(changed_elsewhere(book, Elsewhere.all[each(0..Elsewhere.all.size)]))
+  tab.store(:unsent, "bird-count", theirs, is_heard: each(true, false))
+  for (field, typed) in typing { expect tab.value(field) == typed }
+  tab.click(saves)
+  if saved_text(tab) == theirs {
+    for (field, typed) in typing { expect tab.value(field) == typed }
+    expect tab.count(css("dialog [role=alert]")) > 0
+  } else {
+    expect saved_text(tab).contains("Some words") and tab.count(css("dialog")) == 0
+  }
 }
