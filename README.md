@@ -21,7 +21,7 @@ The first visit opens an example. Choose **start your own** for a blank count.
 
 Each change is saved in the browser, and the last 100 can be undone until the page is reloaded or another tab changes the count. One Undo takes back what was typed since the focus last came into that box, whether it's a description, the area leader or the date. Ticking the photo box is an Undo of its own. A count can also be saved to a file and opened elsewhere. A file that lacks the list of parties or the list of sightings is refused, like any other that can't be read.
 
-Typing that hasn't been added or saved lasts only as long as the page, so the browser asks before leaving it. Pasted lines that haven't been added wait in their party's box. They stay with it if it's renamed, come back with it on Undo, and never turn up for another party. Opening a count keeps them only for a party that's exactly alike, on the same date. An edit isn't saved if another tab has changed the same party or sighting since its dialog opened, and the dialog says so.
+Typing that hasn't been added or saved lasts only as long as the page, so the browser asks before leaving it. Pasted lines that haven't been added wait in their party's box. They stay with it if it's renamed, come back with it on Undo, and never turn up for another party. Opening a count keeps them only for a party that's exactly alike, on the same date. An edit isn't saved if another tab has changed the same party or sighting since its dialog opened, and the dialog says so. Whatever another tab does, an edit's dialog stays open with its typing until it's closed, and so does a description section that has been typed in.
 
 ## Rules that the brief leaves unsaid
 

@@ -80,6 +80,11 @@ pub fn Notebook.sighting(self, id: SightingId) -> Sighting? {
   @sightings.first_where(seen => seen.id == id)
 }
 
+// Whether a sighting is here as it was, though its flock may differ.
+pub fn Notebook.still_has(self, was: Sighting) -> Bool {
+  @sightings.any(seen => seen == Sighting { ..was, flock: seen.flock })
+}
+
 pub fn Notebook.without_stamps(self) -> Notebook {
   Notebook { ..self, parties: @parties.map(party => party.without_stamp()) }
 }
@@ -219,7 +224,7 @@ pub fn Notebook.correct(
     is_only_respelled(old self, self, was.note.bird, note.bird)
   }
 
-  if not @sightings.any(seen => seen == Sighting { ..was, flock: seen.flock }) { return false }
+  if not @still_has(was) { return false }
   if not @parties.any(other => other.id == party) { return false }
   if is_for_all(was.note.bird, note.bird, is_everywhere, @sightings) {
     @change_write_in(was.note.bird, note.bird, was.id, party)

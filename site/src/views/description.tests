@@ -15,6 +15,16 @@ test "the section opens above the usual number, and closes again" {
   expect tab.texts(reason).is_empty()
 }
 
+test "a section that she has typed in still closes when she changes the number or the name" {
+  tab = open_step("Sightings")
+  tab.type("Bird", "Mallard")
+  tab.type("How many", "201")
+  tab.type("How they were counted", "In tens")
+  (field, typed) = each(("How many", "200"), ("Bird", "Dunlin"))
+  tab.type(field, typed)
+  expect tab.texts(reason).is_empty()
+}
+
 test "a rare bird counts with or without its description, which isn't passed on to the next" {
   tab = open_step("Sightings")
   tab.type("Bird", "Osprey")

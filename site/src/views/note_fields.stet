@@ -2,9 +2,10 @@
 import ../count
 import ../rules/area { Place }
 import ../rules/birds { Bird }
-import ../rules/evidence { surprise }
+import ../rules/evidence { Surprise, surprise }
 import ../rules/note_draft { NoteDraft }
 import ../rules/parties { Party }
+import ../rules/seasons { Season }
 import ../rules/sightings { Details }
 import ../wording
 import ./bird_field { BirdField }
@@ -27,9 +28,7 @@ pub view NoteFields(id: HtmlName, party: Party, known: [Bird], edit draft: NoteD
   if @draft.time is some(moment) and not party.was_out_at(moment) {
     <p class="warning">"That's outside the party's hours."</p>
   }
-  if @draft.bird(known) is some(bird) {
-    <Expectations bird={bird} number={@draft.count} details={edit @draft.details}/>
-  }
+  <Expectations bird={@draft.bird(known)} draft={edit @draft}/>
 }
 
 view PlaceSelect(route: [Place], edit place: Place?) {
@@ -47,13 +46,30 @@ view PlaceSelect(route: [Place], edit place: Place?) {
 }
 
 // The description section opens as soon as the bird or the number calls for it.
-view Expectations(bird: Bird, number: Int?, edit details: Details) {
-  <SeasonChart bird={bird} seen={number}/>
+view Expectations(bird: Bird?, edit draft: NoteDraft) {
+  // Once she has begun to fill it in, only her own change of the name or the number closes it, and
+  // not another tab's change of the date or of a write-in.
+  var begun: (Surprise, Season)? = none
+  live called_for =
+    surprise(try bird, @draft.count else 1, count.season).map(it => (it, count.season))
+
+  task ask_afresh {
+    restart on @draft.name, @draft.count
+
+    @begun = none
+  }
+
+  fn describe(details: Details) {
+    @begun = @begun else @called_for
+    @draft.details = details
+  }
+
+  if bird is some(named) { <SeasonChart bird={named} seen={@draft.count}/> }
   <div aria-live="polite">
-    if surprise(bird, number else 1, count.season) is some(reason) {
+    if (@begun else @called_for) is some((reason, season)) {
       <section class="stack unusual">
-        <h4>{wording.why_unusual(reason, count.season)}</h4>
-        <Description surprise={reason} details={@details} on.change={@details = value}/>
+        <h4>{wording.why_unusual(reason, season)}</h4>
+        <Description surprise={reason} details={@draft.details} on.change={describe(value)}/>
         <small>"Without a description it still counts, marked as unconfirmed."</small>
       </section>
     }

@@ -55,19 +55,18 @@ pub view AddSighting(party: Party) {
   }
 }
 
-// `seen` is the sighting as it stood when the dialog opened.
+// `seen` and its `party` are as they stood when the dialog opened.
 pub view EditSighting(seen: Sighting, party: Party, on.close) {
   var draft = NoteDraft.from(seen.note)
   var move_to: PartyKey? = none
   var has_tried = false
-  var is_stale = false
   var was_overtaken = false
 
   // This is none if another tab has removed the party that she chose.
   live chosen = if @move_to is some(wanted) {
     count.book.parties.first_where(other => other.key() == wanted)
   } else {
-    some(party)
+    some(count.book.party(party.id) else party)
   }
 
   // A write-in that only this sighting has is left out, so that it can still be changed.
@@ -116,9 +115,9 @@ pub view EditSighting(seen: Sighting, party: Party, on.close) {
     (was, owner, corrected) = (seen, @chosen else return, @note else return)
     is_asked = @is_everywhere
     is_entrys_species = is_asked and @entry.kind(@known) == was.note.bird
-    @is_stale =
-      not count.change(book => book.correct(was, owner.id, corrected, is_everywhere: is_asked))
-    if @is_stale { return }
+    if not count.change(book => book.correct(was, owner.id, corrected, is_everywhere: is_asked)) {
+      return
+    }
 
     // A half-written subspecies would bring the old name back, as a second species.
     if is_entrys_species {
@@ -156,7 +155,7 @@ pub view EditSighting(seen: Sighting, party: Party, on.close) {
       if @has_tried and @draft.problem(@known) is some(message) {
         <p class="danger" role="alert">{message}</p>
       }
-      if @is_stale {
+      if @has_tried and not count.book.still_has(seen) {
         <p class="danger" role="alert">
           "This sighting was changed or removed in another tab, so this wasn't saved. Cancel to see how it stands."
         </p>
@@ -182,6 +181,9 @@ view PartySelect(chosen: Party?, on.change: Party) {
     "Party"
     <select value={chosen.map(party => "{Int(party.id)}") else ""} on.change={choose(value)}>
       if chosen is none { <option value="" disabled>"Choose…"</option> }
+      if chosen is some(gone) and count.book.party(gone.id) is none {
+        <option value="{Int(gone.id)}" disabled>{gone.name}</option>
+      }
       for party in count.book.parties { <option value="{Int(party.id)}">{party.name}</option> }
     </select>
   </label>

@@ -1,9 +1,10 @@
 import icons { Icon }
 import ../count
-import ../rules/parties { PartyId }
+import ../rules/parties { Party, PartyId }
+import ../rules/sightings { Sighting }
 import ../steps
 import ./party_name { PartyName }
-import ./sighting_forms { AddSighting }
+import ./sighting_forms { AddSighting, EditSighting }
 import ./sightings_table { SightingsTable }
 
 var chosen: PartyId? = none
@@ -12,6 +13,9 @@ live shown =
   count.book.parties.first_where(party => party.id == @chosen) else count.book.parties.first()
 
 pub view SightingsStep() {
+  // The dialog is drawn apart from any party's list, since another tab may remove the party.
+  var editing: (Sighting, Party)? = none
+
   <header class="step-heading">
     <hgroup>
       <h2>"What they saw"</h2>
@@ -24,7 +28,9 @@ pub view SightingsStep() {
     <PartyChooser current={party.id}/>
     <div class="desk">
       <AddSighting key={party.id} party={party}/>
-      <section class="sheet" tabindex="-1"><SightingsTable key={party.id} party={party}/></section>
+      <section class="sheet" tabindex="-1">
+        <SightingsTable key={party.id} party={party} on.edit={@editing = (value, party)}/>
+      </section>
     </div>
   } else {
     <div class="sheet empty">
@@ -32,6 +38,9 @@ pub view SightingsStep() {
       <h3>"Sightings belong to a party"</h3>
       <button on.click={steps.go_to(:parties)}>"Go to the parties"</button>
     </div>
+  }
+  if @editing is some((seen, party)) {
+    <EditSighting key={seen.id} seen={seen} party={party} on.close={@editing = none}/>
   }
 }
 

@@ -6,7 +6,6 @@ import ../count
 import ../rules/parties { Party }
 import ../rules/sightings { Sighting, SightingId }
 import ./row_buttons { RowButtons }
-import ./sighting_forms { EditSighting }
 import ./standing_badge { StandingBadge }
 
 // What the table sorts by.
@@ -33,8 +32,7 @@ fn row_for(seen: Sighting) -> Row {
 }
 
 // The newest entry is at the top, beside the form.
-pub view SightingsTable(party: Party) {
-  var editing: Sighting? = none
+pub view SightingsTable(party: Party, on.edit: Sighting) {
   var query = data_table.Query { page_size: 100 }
   live rows = count.book.sightings.filter(seen => seen.party == party.id).reversed().map(row_for)
   live table = data_table.table(@rows, row => "{row.id}", columns, @query, on.query: @query = value)
@@ -47,13 +45,10 @@ pub view SightingsTable(party: Party) {
   >
     view cell(row, field) {
       seen = count.book.sighting(SightingId(row.id)) else return
-      <Cell seen={seen} field={field} on.edit={@editing = seen}/>
+      <Cell seen={seen} field={field} on.edit={on.edit(seen)}/>
     }
   </data_table.Table>
   if @table.page_count > 1 { <data_table.Footer table={@table}/> }
-  if @editing is some(seen) {
-    <EditSighting key={seen.id} seen={seen} party={party} on.close={@editing = none}/>
-  }
 }
 
 view Cell(seen: Sighting, field: Str, on.edit) {
