@@ -28,19 +28,18 @@ fn is_kept(char: Char) -> Bool {
 // These aren't mere punctuation, since "Mallard?" mustn't be taken for a Mallard.
 pub fn is_doubting_mark(char: Char) -> Bool { char is '?' | '¿' | '❓' | '❔' | '/' | '×' }
 
-// A name as it's compared. `parts` has the stems before and after each opening bracket.
-data NameKey { words: List<Text>, whole: Text, parts: List<(Text, Text)> }
+// A name as it's compared. `brackets` has the number of words before each opening bracket.
+type NameKey { words: List<Text>, brackets: List<Int>, whole: Text }
+  claim every bracket in @brackets { 0 <= bracket <= @words.size }
 
 fn name_key(name: Str) -> NameKey {
-  var parts = List<(Text, Text)>()
-  for at, byte in name.bytes {
-    if byte is '(' | '[' | '{' {
-      parts.push((stem(words_of(name[..at])), stem(words_of(name[at..]))))
-    }
+  var words = List<Text>(), brackets = List<Int>()
+  for piece in split_where(name, char => char is '(' | '[' | '{') {
+    if not words.is_empty() { brackets.push(words.size) }
+    words.append(words_of(piece))
   }
 
-  words = words_of(name)
-  NameKey { whole: stem(words), words, parts }
+  NameKey { whole: stem(words), words, brackets }
 }
 
 // A plural may come at the end of a name or just before its brackets. Those are only punctuation,
@@ -50,9 +49,12 @@ fn NameKey.matches(self, other: NameKey) -> Bool {
 }
 
 fn NameKey.has_parts_of(self, other: NameKey) -> Bool {
-  for (before, after) in other.parts {
+  for bracket in other.brackets {
+    before = stem(other.words[..bracket])
     for at in 1..@words.size {
-      if stem(@words[at..]) == after and stem(@words[..at]) == before { return true }
+      if stem(@words[..at]) == before and stem(@words[at..]) == stem(other.words[bracket..]) {
+        return true
+      }
     }
   }
 

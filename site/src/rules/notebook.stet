@@ -8,6 +8,7 @@ import ./one_name {
 import ./parties { Party, PartyId }
 import ./seasons { Season, season_of }
 import ./sightings { Details, FlockId, Note, Sighting, SightingId }
+import ./species_count { without_repeats }
 import ./tally { has_no_more_birds, joining_never_raises, moved }
 import ./write_ins { parent_of }
 

@@ -64,7 +64,8 @@ fn Notebook.restore(take saved: SavedCount) -> Notebook {
     and result.kept_apart == saved.kept_apart
 
   SavedCount { date, leader, is_example, parties, sightings, kept_apart, next_id } = take saved
-  if sightings.all(seen => fits_among(seen.note.bird, sightings)) {
+  birds = without_repeats(sightings.map(seen => seen.note.bird))
+  if birds.all(bird => fits_among(bird, sightings)) {
     return Notebook { date, leader, is_example, parties, sightings, kept_apart, next_id }
   }
 

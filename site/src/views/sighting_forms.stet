@@ -7,7 +7,7 @@ import ../rules/naming { known_birds }
 import ../rules/note_draft { NoteDraft }
 import ../rules/one_name { is_for_all }
 import ../rules/parties { Party, PartyKey }
-import ../rules/sightings { Sighting }
+import ../rules/sightings { Note, Sighting }
 import ../typing
 import ./note_fields { NoteFields }
 import ./party_name { PartyName }
@@ -91,7 +91,9 @@ pub view EditSighting(seen: Sighting, party: Party, on.close) {
     0
   }
 
-  live warning = if @note is some(note) and @chosen is some(owner) {
+  // A description changes no flock, so typing one doesn't try the correction again.
+  live undescribed = @note.map(it => Note { ..it, details: seen.note.details })
+  live warning = if @undescribed is some(note) and @chosen is some(owner) {
     warning_for(count.book, seen, owner.id, note, @is_everywhere)
   } else {
     none
