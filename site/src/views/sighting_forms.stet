@@ -184,7 +184,7 @@ view PartySelect(chosen: Party?, on.change: Party) {
     <select value={chosen.map(party => "{Int(party.id)}") else ""} on.change={choose(value)}>
       if chosen is none { <option value="" disabled>"Choose…"</option> }
       if chosen is some(gone) and count.book.party(gone.id) is none {
-        <option value="{Int(gone.id)}" disabled>{gone.name}</option>
+        <option value="{Int(gone.id)}">{gone.name}</option>
       }
       for party in count.book.parties { <option value="{Int(party.id)}">{party.name}</option> }
     </select>
