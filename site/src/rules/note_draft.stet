@@ -70,7 +70,10 @@ pub fn NoteDraft.can_write_in(self, known: [Bird]) -> Bool {
 // The bird that already has the name. A sighting's own name isn't looked up, since a write-in from
 // a file may be spelled like another bird's code.
 pub fn NoteDraft.named_bird(self, known: [Bird]) -> Bird? {
-  claim result == named(@name, known) or (result is some(bird) and bird == @recorded_as)
+  claim result == named(@name, known)
+    or (result is some(bird)
+      and bird == @recorded_as
+      and (@name == bird.title() or is_same_name(@name, bird.title())))
 
   if @keeps_write_in() or @recorded_as?.title() == @name {
     @recorded_as

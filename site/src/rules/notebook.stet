@@ -147,6 +147,12 @@ pub fn Notebook.remove_party(edit self, was: Party) -> ignorable Bool {
   @sightings.retain(seen => seen.party != was.id)
   @parties.retain(party => party.id != was.id)
   release_strays(edit @sightings, edit @next_id)
+
+  // Every bird that's left was here before, so the rules for names still hold.
+  prove every now in @sightings {
+    any seen in old @sightings { seen.note.bird == now.note.bird }
+  }
+
   true
 }
 
