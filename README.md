@@ -21,7 +21,7 @@ The first visit opens an example. Choose **start your own** for a blank count.
 
 Each change is saved in the browser, and the last 100 can be undone until the page is reloaded or another tab changes the count. One Undo takes back what was typed since the focus last came into that box, whether it's a description, the area leader or the date. Ticking the photo box is an Undo of its own. A count can also be saved to a file and opened elsewhere. A file that lacks the list of parties or the list of sightings is refused, like any other that can't be read.
 
-Typing that hasn't been added or saved lasts only as long as the page, so the browser asks before leaving it. Pasted lines that haven't been added wait in their party's box. They stay with it if it's renamed, come back with it on Undo, and never turn up for another party. Opening a count keeps them only for a party that's exactly alike, on the same date. An edit isn't saved if another tab has changed the same party or sighting since its dialog opened, and the dialog says so. Whatever another tab does, an edit's dialog stays open with its typing until it's closed, and so does a description section that has been typed in.
+Typing that hasn't been added or saved lasts only as long as the page, so the browser asks before leaving it. Pasted lines that haven't been added wait in their party's box. They stay with it if it's renamed, come back with it on Undo, and never turn up for another party. Their dialog closes if another tab removes the party. Opening a count keeps them only for a party that's exactly alike, on the same date. An edit isn't saved if another tab has changed the same party or sighting since its dialog opened, and the dialog says so. Whatever another tab does, an edit's dialog stays open with its typing until it's closed, and so does a description section that has been typed in.
 
 ## Rules that the brief leaves unsaid
 
@@ -65,7 +65,7 @@ These are proved for every input, apart from what's said to be only tested. The 
 **Entering a name**
 
 - A name that the form finds on the checklist or in the count is that bird, and isn't questioned. Nor is the name that a sighting already has.
-- The one exception is a write-in that's being corrected. Under its own name, it takes the spelling that she typed, and stays the kind that it was unless she chooses another.
+- The one exception is a write-in that's being corrected. Under its own name, it takes the spelling that she typed, and stays the kind that it was unless she chooses another. Which spellings are its own name is only tested.
 - A save that leaves a sighting's name and kind alone leaves its bird alone, and every other sighting's.
 - A name that doubts itself never makes a new bird.
 - A new name that looks vague is only accepted once she has said that exactly that name is the full one.
@@ -140,7 +140,7 @@ The claims are in site/src/rules, site/src/return_rows.stet and site/src/wording
 - That the figures on a card's buttons are what each answer does to the return.
 - That "One flock" on a mixed flock's card drops an earlier answer that it overturns.
 - The closest suggestions in time come first. A sighting has 1 to 9,999,999 birds.
-- Finding a bird by its name, reading pasted notes, keeping them with their party, saving, refusing a file that isn't a count, Undo, asking before typing is lost, and all that the page draws. Page tests read the figures back, and some work on a count of 600 sightings.
+- Finding a bird by its name, reading pasted notes, keeping them with their party, saving, refusing a file that isn't a count, Undo, asking before typing is lost, keeping a dialog open beside another tab, and all that the page draws. Page tests read the figures back, and some work on a count of 600 sightings.
 
 ## The code
 

@@ -118,6 +118,8 @@ proof fn no_species_is_lost(before: [Bird], after: [Bird], from: Bird, to: Bird)
   prove every bird in before { bird_after(bird, from, to).group() == bird.group() }
   prove every bird in earlier { not to.includes(bird) }
   prove every bird in earlier { later.has(bird_after(bird, from, to)) }
+
+  // No two species become one, since no bird had the new name.
   prove earlier.all_distinct(bird => bird_after(bird, from, to))
   pigeonhole(earlier, bird => bird_after(bird, from, to), later)
 }

@@ -23,15 +23,15 @@ pub fn warning_for(
 
   // It says that a flock is parted exactly when some sighting would leave one.
   claim (result?.is_parted == true) == any i, seen in book.sightings {
-    is_shared(seen, book.sightings) and not is_shared(saved.sightings[i], saved.sightings)
+    has_company(seen, book.sightings) and not has_company(saved.sightings[i], saved.sightings)
   }
 
   // Otherwise there's a warning exactly when some shared flock would count as another number.
   claim if result?.is_parted != true {
     (result is not none) == any seen in book.sightings {
-      is_shared(seen, book.sightings)
-        and birds_in(seen.flock, count_once(saved.sightings))
-          != birds_in(seen.flock, count_once(book.sightings))
+      has_company(seen, book.sightings)
+        and flock_total(seen.flock, count_once(saved.sightings))
+          != flock_total(seen.flock, count_once(book.sightings))
     }
   }
 
@@ -64,7 +64,7 @@ fn as_corrected(
     now = result.sightings[i]
     now.id == seen.id
       and (now.flock == seen.flock
-        or (is_shared(seen, book.sightings) and not is_shared(now, result.sightings)))
+        or (has_company(seen, book.sightings) and not has_company(now, result.sightings)))
   }
 
   var corrected = copy book
@@ -77,5 +77,14 @@ fn is_shared(seen: Sighting, among: [Sighting]) -> Bool {
 }
 
 fn birds_in(flock: FlockId, tallies: [Tally]) -> Int {
+  tallies.sum(tally => if tally.seen.flock == flock { tally.counted } else { 0 })
+}
+
+// The claims' own copies of those two.
+spec fn has_company(seen: Sighting, among: [Sighting]) -> Bool {
+  any other in among { other.id != seen.id and other.flock == seen.flock }
+}
+
+spec fn flock_total(flock: FlockId, tallies: [Tally]) -> Int {
   tallies.sum(tally => if tally.seen.flock == flock { tally.counted } else { 0 })
 }

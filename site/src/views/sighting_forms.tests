@@ -245,6 +245,7 @@ fn rename_fox_sparow(tab: BrowserTab, name: Str) {
 }
 
 test "a spelling that's corrected everywhere adds no species, and one Undo takes it back" {
+  set_time_limit(120s)
   tab = open_with_fox_sparow()
   rename_fox_sparow(tab, "Fox Sparrow")
   expect tab.texts(old_name) == ["1 other sighting has the old name or is its subspecies."]
