@@ -49,6 +49,11 @@ Typing that hasn't been added or saved lasts only as long as the page, so the br
 - **A name that only looks vague is questioned,** as "large gull", "female Mallard" and "Black Scoter" are. The form says that it may not name one species, and adds nothing until the leader ticks **It's the bird's full name**. Her answer is for that name alone, and retyping takes it back. A name that's already in the count isn't questioned again. The same goes for correcting a sighting.
 - **The leader has the last word.** The page goes by lists of words, so it may question a real name, or miss a vague one or a synonym.
 - **In pasted notes, a code takes no plural, and a number that begins with 0 is never a count.** So "200 snows" and "mallard 0840" are handed back. A code reads in any case, and so does the plural of a name. The page can't know that "mallard 1030" meant a time, or that "2 salt marsh sparrow" named a species. It reads those as 1,030 Mallards, and as 2 unidentified sparrows at the Salt Marsh, and shows each reading before it's added.
+- **A pasted time with no AM or PM is in the afternoon if only that falls in the party's hours,** even "05:50". Otherwise it's as written.
+- **A pasted line can be misread or handed back.** "great horned owl at 6" is 6 owls, "home at 12" is 12 Hooded Mergansers, and "212 birds" is 212 unidentified birds. A line with a no-break space can be handed back.
+- **In the Bird field, Enter takes the list's first choice,** so "eider" is a King Eider. That choice is her new spelling, if she's retyping a write-in's own name. The form takes "snows" for the Snowy Owl's code.
+- **Undo can't take back "Replace" once another tab has changed the count,** though the question doesn't say so.
+- **The groups are wide.** A junco is a kind of sparrow, and a robin is a kind of thrush.
 - **A saved count that has two birds of one name is mended as it's read,** without a notice, since refusing it would lose the day's work. A write-in with a checklist name becomes that bird, and one with an earlier write-in's name becomes the earlier one. One that doubts itself becomes what it was said to be a kind of, so "Smew?" is an unidentified duck. Its flocks then follow the rule for staying in one, so it may keep a flock that an earlier version of the page parted.
 
 ## The rules, and how they're checked

@@ -33,6 +33,11 @@ test "a time is put in the half of the day that was meant" {
   expect times == [13, 13, 1, 7, 19, 12, 0]
 }
 
+test "a leading 0 doesn't keep a time in the morning, if the party was only out at the later one" {
+  party = Party { ..walking(1, [:dunes]), start: at(6, 0), finish: at(18, 0) }
+  expect read_line("1 great horned owl 05:50", party, on_checklist)?.time == at(17, 50)
+}
+
 test "anything doubtful is left for the leader" {
   line = each(
     "mallard",
@@ -83,6 +88,19 @@ test "the page can't know that a plain number was a time, or that a place was pa
   expect reading_of("mallard 1030") == Note { bird: listed(:mallard), count: 1030 }
   expect reading_of("2 salt marsh sparrow")
     == Note { bird: :unidentified(:sparrow), count: 2, place: :salt_marsh }
+}
+
+test "a remark that looks like a sighting is read as one" {
+  (line, reading) = each(
+    ("great horned owl at 6", "6 Great Horned Owl"),
+    ("home at 12", "12 Hooded Merganser"),
+    ("212 birds", "212 Unidentified bird"),
+  )
+  expect reading_of(line)?.title() == reading
+}
+
+test "a line whose number is followed by a no-break space is handed back" {
+  expect reading_of("3\u{a0}mallard") is none
 }
 
 // Only pasted notes refuse this. The Bird field shows her what it found.

@@ -17,6 +17,12 @@ test "a gull that was written in is a kind of gull too" {
   expect species_among([gull, ivory_gull]) == [ivory_gull]
 }
 
+test "a junco is a kind of sparrow, and a robin is a kind of thrush" {
+  (junco, robin) = (listed(:dark_eyed_junco), listed(:american_robin))
+  expect species_among([:unidentified(:sparrow), junco, :unidentified(:thrush), robin])
+    == [junco, robin]
+}
+
 test "an unidentified scaup is a kind of duck, and can't be a Mallard" {
   expect species_among([duck, scaup]) == [scaup]
   expect species_among([duck, scaup, listed(:mallard)]) == [scaup, listed(:mallard)]

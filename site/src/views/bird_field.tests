@@ -57,6 +57,14 @@ test "a name is only written in on request, and typing takes the request back" {
   expect not tab.is_visible(kind) and totals(tab)[1] == "1,506"
 }
 
+test "Enter in the Bird field takes the list's first choice" {
+  (typed, taken) = each(("eider", "King Eider"), ("snows", "Snowy Owl"))
+  tab = open_step("Sightings")
+  tab.type("Bird", typed)
+  tab.press("enter")
+  expect tab.value("Bird") == taken
+}
+
 test "“gull species” is an unidentified gull, and adds no species beside Herring Gulls" {
   tab = open_step("Sightings")
   tab.type("Bird", "gull species")

@@ -30,6 +30,16 @@ test "work is only replaced after a question, and Undo brings it back" {
   expect totals(tab)[1] == "1,506" and tab.value("Area leader") == "Ines"
 }
 
+test "Undo can't take back Replace once another tab has changed the count" {
+  (first, second) = (open_tab("/"), open_tab("/"))
+  first.type("Area leader", "Ines")
+  first.click("start your own")
+  first.click("Replace")
+  expect not first.is_disabled("Undo")
+  second.type("Area leader", "T")
+  expect totals(first)[1] == "0" and first.is_disabled("Undo")
+}
+
 test "typing in one field is one step" {
   tab = open_tab("/")
   for typed in ["I", "In", "Ines"] { tab.type("Area leader", typed) }
