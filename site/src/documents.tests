@@ -1,5 +1,6 @@
 import test_tabs { open_tab }
-import ./views/helpers { open_step, open_text, totals }
+import ./rules/helpers as rule_helpers { see }
+import ./views/helpers { lines_for, open_step, open_text, totals }
 
 with test_tabs
 
@@ -20,6 +21,19 @@ test "a count with two birds of one name has one species of it, from a file or f
   tab = open_tab("/")
   if each(true, false) { open_text(tab, saved) } else { tab.store(:unsent, "bird-count", saved) }
   expect totals(tab)[..2] == ["19", "1,506"]
+}
+
+test "a saved count that has such a plural as a write-in opens with one line for the bird" {
+  var book = example.winter_count()
+  see(edit book, Int(book.parties[2].id), 22, :subspecies(:listed(:dark_eyed_junco), "PLURAL"))
+  tab = open_step("Sightings")
+  tab.store(
+    :unsent,
+    "bird-count",
+    json.encode(book).replace("PLURAL", "Dark-eyed Juncos (Slate-colored)"),
+  )
+  expect lines_for(tab, "Slate")
+    == ["18 Dark-eyed Junco (Slate-colored) Counts as Dark-eyed Junco 44 44 2.67"]
 }
 
 test "a file that's damaged, or that breaks a rule, is refused" {

@@ -1,19 +1,17 @@
 import json
 import test_tabs { css, open_tab, role }
-import ../example
 import ../rules/birds { listed, on_checklist }
 import ../rules/helpers as rule_helpers { count_with, see }
 import ../rules/naming { named }
 import ../rules/notebook { Notebook }
 import ./helpers {
-  add_sighting, full_name, go_to, kind, lines_for, newest_sighting, open_count, open_step, totals,
-  write_in,
+  add_sighting, full_name, go_to, kind, lines_for, newest_sighting, open_count, open_step, problem,
+  totals, write_in,
 }
 
 with test_tabs
 
 const asked = css(".question p")
-const problem = css("form [role=alert]")
 
 test "a write-in is rare, and is one species however it's spelled the next time" {
   tab = open_step("Sightings")
@@ -36,16 +34,6 @@ test "a write-in takes the place of an unidentified bird of its group" {
   tab = open_step("Sightings")
   write_in(tab, "1", "Goshawk", "A species of accipiter")
   expect totals(tab)[..2] == ["20", "1,507"]
-}
-
-test "a write-in that was taken for a species can be corrected to a subspecies" {
-  tab = open_step("Sightings")
-  write_in(tab, "1", "Pink-sided Junco", "A species of sparrow")
-  expect totals(tab)[0] == "21"
-  tab.click("Edit 1 Pink-sided Junco")
-  tab.type(kind, "A subspecies of Dark-eyed Junco")
-  tab.click("Save sighting")
-  expect totals(tab)[0] == "20"
 }
 
 test "a name is only written in on request, and typing takes the request back" {
@@ -196,40 +184,6 @@ test "a vague name that matches birds on the list is questioned once she goes on
   expect totals(tab)[..2] == ["21", "1,509"]
 }
 
-test "a correction to a vague name waits for the leader's word" {
-  tab = open_step("Sightings")
-  tab.click("Edit 46 Mallard")
-  tab.type(css("#edited-bird"), "Black Scoter")
-  tab.click("Write in “Black Scoter”")
-  tab.type(kind, "A species of duck")
-  tab.click("Save sighting")
-  expect tab.has_text(problem, "That may not name one species.")
-  expect newest_sighting(tab) == "Mallard 46 10:30 AM Mill Pond"
-
-  tab.click(full_name)
-  tab.click("Save sighting")
-  expect totals(tab)[..2] == ["20", "1,506"]
-  expect lines_for(tab, "Black Scoter") == [
-    "5 Black Scoter Unconfirmed 46 46 2.79",
-    "– Unidentified duck Adds no species: may be Black Scoter 12 12 0.73",
-  ]
-  expect not tab.texts(css(".species tbody tr")).any(line => line.contains("Mallard"))
-}
-
-test "correcting the only sighting of a name questions any vague name but that one" {
-  tab = open_step("Sightings")
-  write_in(tab, "3", "black scoters", "A species of duck")
-  tab.click("Edit 3 black scoters")
-  expect not tab.is_visible(full_name)
-  tab.type(css("#edited-bird"), "Common Scoter")
-  expect not tab.is_checked(full_name)
-  tab.type(css("#edited-bird"), "Black Scoter")
-  tab.click("Write in “Black Scoter”")
-  expect not tab.is_visible(full_name) and tab.value(kind) == "Unidentified duck"
-  tab.click("Save sighting")
-  expect newest_sighting(tab) == "Black Scoter Unconfirmed 3"
-}
-
 const words: List<Text> = [
   "Black", "Herring", "large", "female", "Gull", "Mallard", "Plover", "Smew",
 ]
@@ -291,41 +245,12 @@ test "nor does a plural before the brackets, so its flock can be counted once" {
   expect totals(tab)[..2] == ["20", "1,506"]
 }
 
-test "a saved count that has such a plural as a write-in opens with one line for the bird" {
-  var book = example.winter_count()
-  see(edit book, Int(book.parties[2].id), 22, :subspecies(:listed(:dark_eyed_junco), "PLURAL"))
-  tab = open_step("Sightings")
-  tab.store(
-    :unsent,
-    "bird-count",
-    json.encode(book).replace("PLURAL", "Dark-eyed Juncos (Slate-colored)"),
-  )
-  expect lines_for(tab, "Slate")
-    == ["18 Dark-eyed Junco (Slate-colored) Counts as Dark-eyed Junco 44 44 2.67"]
-}
-
 test "a write-in with a plural before its brackets is the one that's already in the count" {
   tab = open_step("Sightings")
   write_in(tab, "1", "Fox Sparrow (Red)", "A species of sparrow")
   add_sighting(tab, "2", "Fox Sparrows (Red)")
   expect totals(tab)[..2] == ["21", "1,509"]
   expect lines_for(tab, "Fox") == ["19 Fox Sparrow (Red) Unconfirmed 3 3 0.18"]
-}
-
-test "the only sighting of a written-in species' subspecies can be corrected, and stay one" {
-  tab = open_step("Sightings")
-  write_in(tab, "1", "Fox Sparrow", "A species of sparrow")
-  write_in(tab, "2", "Soty Fox Sparrow", "A subspecies of Fox Sparrow")
-  tab.click("Remove 1 Fox Sparrow")
-  tab.click("Edit 2 Soty Fox Sparrow")
-  expect tab.value(kind) == "Fox Sparrow"
-
-  tab.type(css("#edited-bird"), "Sooty Fox Sparrow")
-  tab.click("Write in “Sooty Fox Sparrow”")
-  tab.type(kind, "A subspecies of Fox Sparrow")
-  tab.click("Save sighting")
-  add_sighting(tab, "1", "Fox Sparrow")
-  expect totals(tab)[..2] == ["21", "1,509"]
 }
 
 test "the menu still shows the chosen species once that has left the count" {

@@ -51,6 +51,10 @@ pub fn open_flocks(book: Notebook) -> BrowserTab {
 // The buttons of all the cards.
 pub fn answers(tab: BrowserTab) -> List<Text> { tab.texts(css(".suggestion button")) }
 
+// Why a form didn't add or save what was entered.
+pub const problem = css("form [role=alert]")
+pub const not_saved = css("dialog [role=alert]")
+
 pub const kind = "It isn't on the checklist. What is it?"
 pub const full_name = "It's the bird's full name"
 

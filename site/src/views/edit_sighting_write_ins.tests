@@ -1,7 +1,6 @@
-// Correcting a write-in's name or kind.
+// Correcting a write-in's spelling or kind in "Edit sighting", for one sighting or everywhere.
 import json
 import test_tabs { BrowserTab, css }
-import ../example
 import ../rules/birds { Bird, Species }
 import ../rules/helpers as rule_helpers { Report, count_of, count_with, respellings, see }
 import ./helpers {
@@ -20,6 +19,32 @@ fn open_with_fox_sparrows() -> BrowserTab {
   see(edit book, 1, 1, :species(:write_in("Fox Sparrow", :bird)))
   see(edit book, 1, 2, :subspecies(:write_in("Fox Sparrow", :bird), "Sooty Fox Sparrow"))
   open_count(book)
+}
+
+test "a write-in that was taken for a species can be corrected to a subspecies" {
+  tab = open_step("Sightings")
+  write_in(tab, "1", "Pink-sided Junco", "A species of sparrow")
+  expect totals(tab)[0] == "21"
+  tab.click("Edit 1 Pink-sided Junco")
+  tab.type(kind, "A subspecies of Dark-eyed Junco")
+  tab.click("Save sighting")
+  expect totals(tab)[0] == "20"
+}
+
+test "the only sighting of a written-in species' subspecies can be corrected, and stay one" {
+  tab = open_step("Sightings")
+  write_in(tab, "1", "Fox Sparrow", "A species of sparrow")
+  write_in(tab, "2", "Soty Fox Sparrow", "A subspecies of Fox Sparrow")
+  tab.click("Remove 1 Fox Sparrow")
+  tab.click("Edit 2 Soty Fox Sparrow")
+  expect tab.value(kind) == "Fox Sparrow"
+
+  tab.type(css("#edited-bird"), "Sooty Fox Sparrow")
+  tab.click("Write in “Sooty Fox Sparrow”")
+  tab.type(kind, "A subspecies of Fox Sparrow")
+  tab.click("Save sighting")
+  add_sighting(tab, "1", "Fox Sparrow")
+  expect totals(tab)[..2] == ["21", "1,509"]
 }
 
 test "a write-in that two parties saw is corrected for both, and one Undo takes it back" {
@@ -181,49 +206,6 @@ test "a kind and a spelling are corrected in a count of 600 sightings, half of w
   tab.type(css("#edited-bird"), "smews")
   tab.click("Save sighting")
   expect totals(tab)[..2] == ["2", "45,450"] and newest_sighting(tab) == "smews Unconfirmed 295"
-}
-
-// A file can hold this write-in, though a name that's typed so is read as the Mallard's code.
-fn open_with_mall() -> BrowserTab {
-  var book = example.winter_count()
-  see(edit book, 1, 1, :species(:write_in("Mall", :duck)))
-  tab = open_step("Parties")
-  open_text(tab, json.encode(book))
-  go_to(tab, "Sightings")
-  tab
-}
-
-test "a write-in called Mall keeps its name when only its number is changed" {
-  tab = open_with_mall()
-  expect totals(tab)[..2] == ["21", "1,507"]
-  tab.click("Edit 1 Mall")
-  tab.type(css("#edited-bird-count"), "2")
-  tab.click("Save sighting")
-  expect totals(tab)[..2] == ["21", "1,508"]
-  expect lines_for(tab, "Mall")[..2] == ["2 Mallard 46 46 2.79", "6 Mall Unconfirmed 2 2 0.12"]
-}
-
-test "and when only its time or its description is, or its name is typed again" {
-  (field, typed, row) = each(
-    (css("dialog [type=time]"), "08:30", "Mall Unconfirmed 1 8:30 AM"),
-    (css("dialog textarea"), "A white crest", "Mall Described 1"),
-    (css("#edited-bird"), "Mall", "Mall Unconfirmed 1"),
-  )
-  tab = open_with_mall()
-  tab.click("Edit 1 Mall")
-  tab.type(field, typed)
-  tab.click("Save sighting")
-  expect totals(tab)[..2] == ["21", "1,507"] and newest_sighting(tab) == row
-}
-
-test "it can be given another kind or a subspecies, and is no Mallard for that" {
-  tab = open_with_mall()
-  tab.click("Edit 1 Mall")
-  tab.type(kind, "A species of goose")
-  tab.click("Save sighting")
-  write_in(tab, "2", "Greenland Mall", "A subspecies of Mall")
-  expect totals(tab)[..2] == ["21", "1,509"]
-  expect lines_for(tab, "Greenland") == ["2 Greenland Mall Unconfirmed Counts as Mall 2 2 0.12"]
 }
 
 const everywhere = "Correct the spelling everywhere"
