@@ -23,7 +23,7 @@ test "a count with two birds of one name has one species of it, from a file or f
   expect totals(tab)[..2] == ["19", "1,506"]
 }
 
-test "a saved count that has such a plural as a write-in opens with one line for the bird" {
+test "a saved write-in that's a checklist name with a plural before its brackets joins that line" {
   var book = example.winter_count()
   see(edit book, Int(book.parties[2].id), 22, :subspecies(:listed(:dark_eyed_junco), "PLURAL"))
   tab = open_step("Sightings")

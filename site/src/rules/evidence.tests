@@ -50,6 +50,6 @@ test "words in any script describe a sighting, and so does a number" {
   expect has_words(each("White.", " - 10 × 40", "Белая", "真っ白", "é"))
 }
 
-test "nothing else does" {
+test "spaces, marks and pictures don't describe a sighting" {
   expect not has_words(each("", " \n", "-", "?!", "…", "“”", "🦉", "\u{a0}\u{ad}\u{200e}\u{fe0f}"))
 }

@@ -95,7 +95,9 @@ test "a name that's made from the checklist's is recorded as its bird, or as a w
   }
 }
 
-test "so is any other name that doesn't doubt itself" (typed: List<Text>) {
+test "any text that doesn't doubt itself is recorded as a known bird, or as a write-in" (
+  typed: List<Text>,
+) {
   var book = count_with([[:dunes]])
   for name in typed + typed.map(it => "{it}s") {
     known = known_birds(book.sightings)

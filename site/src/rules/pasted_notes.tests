@@ -17,7 +17,7 @@ test "a line is read in any of the ways that people write one" {
     == Note { bird: listed(:mallard), count: 12, time: at(8, 40), place: :mill_pond }
 }
 
-test "only the bird and its number are needed" {
+test "a pasted line needs only the bird and its number" {
   expect reading_of("1,200 gulls") == Note { bird: :unidentified(:gull), count: 1200 }
 }
 
@@ -38,7 +38,7 @@ test "a leading 0 doesn't keep a time in the morning, if the party was only out 
   expect read_line("1 great horned owl 05:50", party, on_checklist)?.time == at(17, 50)
 }
 
-test "anything doubtful is left for the leader" {
+test "a doubtful line is left for the leader" {
   line = each(
     "mallard",
     "0 mallard",

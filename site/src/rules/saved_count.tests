@@ -33,7 +33,7 @@ test "a write-in that has a checklist name is read as that bird, and nothing els
   expect book.leader == "Ines" and book.are_kept_apart(SightingId(4), SightingId(6))
 }
 
-test "a name that differs only by a mark or a plural is mended too, and keeps its birds" {
+test "a saved name that differs only by a mark or a plural is mended, and keeps its birds" {
   (junk, titmice) = (written("!!!", "duck"), written("Tufted Titmice", "bird"))
   expect lines_in(opened(saved_with(mallard, mallard, written("Mallard!", "bird"))))
     == ["50 Mallard"]
@@ -83,7 +83,7 @@ test "a mended sighting stays in its flock if the names still agree" {
   expect compile(book).species.size == 1
 }
 
-test "and otherwise leaves it, so that no birds are lost" {
+test "a mended sighting leaves its flock if the names no longer agree, so that no birds are lost" {
   book = opened(saved_with(written("Mallard", "gull"), `{"unidentified":"gull"}`, mallard))
   expect lines_in(book) == ["40 Mallard", "20 Unidentified gull"]
 }
@@ -112,7 +112,7 @@ test "whichever names are mended, a sighting stays exactly if another party's th
   }
 }
 
-test "a count that breaks any other rule is refused" {
+test "a saved count that breaks a rule about ids, parties or flocks is refused" {
   text = saved_with(mallard, mallard, written("Mallard", "duck"))
   expect json.try_decode<Notebook>(text) is not none
   expect json.try_decode<Notebook>(

@@ -14,14 +14,14 @@ fn is_suggested(first: Note, second: Note) -> Bool {
   not suggest(book).is_empty()
 }
 
-test "the names have to agree, and neither count may be over twice the other" {
+test "for a card, the names have to agree, and neither count may be over twice the other" {
   expect is_suggested(dunlins, Note { ..dunlins, bird: :unidentified(:shorebird), count: 80 })
   expect not is_suggested(dunlins, Note { ..dunlins, count: 81 })
   expect not is_suggested(dunlins, Note { ..dunlins, count: 19 })
   expect not is_suggested(dunlins, Note { ..dunlins, bird: listed(:sanderling) })
 }
 
-test "times and places have to be close, where they were noted" {
+test "for a card, times and places have to be close, where they were noted" {
   expect is_suggested(dunlins, Note { ..dunlins, time: at(9, 30), place: :mud_flats })
   expect is_suggested(dunlins, Note { ..dunlins, time: none, place: none })
   expect not is_suggested(dunlins, Note { ..dunlins, time: at(8, 29) })

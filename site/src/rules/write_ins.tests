@@ -5,7 +5,7 @@ test "a name that doesn't name one bird can't be written in" {
   expect is_uncertain(each(" ", "(-)", "alcid sp.", "Unidentified jaeger", "Iceland/Glaucous Gull"))
 }
 
-test "nor can a name that doubts itself" {
+test "a name that doubts itself can't be written in" {
   expect is_uncertain(
     each(
       "gull species",

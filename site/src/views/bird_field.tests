@@ -110,7 +110,7 @@ test "a real bird whose name looks vague is written in, and is unconfirmed until
   expect lines_for(tab, "Scoter") == ["6 Black Scoter 3 3 0.18"]
 }
 
-test "so are other real birds, each as a species of its own" {
+test "real birds with vague words in their names are each written in as a species of its own" {
   tab = open_step("Sightings")
   write_in(tab, "1", "Least Sandpiper", "A species of shorebird")
   write_in(tab, "1", "Snowy Plover", "A species of shorebird")
@@ -224,7 +224,7 @@ test "punctuation doesn't make a second species of a bird that's in the count" {
   expect newest_sighting(tab) == "Snowy Owl Unconfirmed 2"
 }
 
-test "nor does an irregular plural" {
+test "an irregular plural doesn't make a second species" {
   tab = open_step("Sightings")
   add_sighting(tab, "1", "Tufted Titmouse")
   tab.type("Bird", "Tufted Titmice")
@@ -234,7 +234,7 @@ test "nor does an irregular plural" {
   expect totals(tab)[..2] == ["21", "1,511"] and newest_sighting(tab) == "Tufted Titmouse 4"
 }
 
-test "nor does a plural before the brackets, so its flock can be counted once" {
+test "a plural before the brackets is the checklist's bird, so its flock can be counted once" {
   tab = open_step("Sightings")
   tab.click("Village party")
   add_sighting(tab, "22", "Dark-eyed Juncos (Slate-colored)")

@@ -5,7 +5,7 @@ with test_tabs
 
 const reason = css(".unusual h4")
 
-test "the section opens above the usual number, and closes again" {
+test "the description section opens above the usual number, and closes again" {
   tab = open_step("Sightings")
   tab.type("Bird", "Mallard")
   tab.type("How many", "201")

@@ -86,7 +86,7 @@ test "a write-in called Mall keeps its name when only its number is changed" {
   expect lines_for(tab, "Mall")[..2] == ["2 Mallard 46 46 2.79", "6 Mall Unconfirmed 2 2 0.12"]
 }
 
-test "and when only its time or its description is, or its name is typed again" {
+test "a write-in called Mall keeps its name when it's retyped, or given a time or a description" {
   (field, typed, row) = each(
     (css("dialog [type=time]"), "08:30", "Mall Unconfirmed 1 8:30 AM"),
     (css("dialog textarea"), "A white crest", "Mall Described 1"),
@@ -99,7 +99,7 @@ test "and when only its time or its description is, or its name is typed again" 
   expect totals(tab)[..2] == ["21", "1,507"] and newest_sighting(tab) == row
 }
 
-test "it can be given another kind or a subspecies, and is no Mallard for that" {
+test "a write-in called Mall can be given another kind or a subspecies, and is still no Mallard" {
   tab = open_with_mall()
   tab.click("Edit 1 Mall")
   tab.type(kind, "A species of goose")
@@ -133,7 +133,7 @@ test "what's typed in a correction stays in sight if another tab removes the sig
 
 type Removal = of_the_party | of_the_count | after_a_move
 
-test "and if it removes the party, the whole count, or the party that the sighting has left" {
+test "what's typed in a correction stays in sight if another tab removes its party or the count" {
   (removal, left) = each(
     (Removal.of_the_party, "17 1,393"),
     (Removal.of_the_count, "0 0"),

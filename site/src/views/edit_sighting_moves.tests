@@ -124,7 +124,7 @@ test "a card goes when its sighting moves to a party that's no neighbor" {
   expect tab.is_visible("Flocks 3") and tab.is_visible("One flock: count 60")
 }
 
-test "both kinds of answer go with a sighting" {
+test "both kinds of answer about its flock go with a sighting that's moved" {
   tab = open_step("Flocks")
   tab.click("Different birds: count 55")
   move(tab, "24 Cedar Waxwing", "Ridge party", "Beach party")
@@ -182,7 +182,7 @@ test "geese that are moved to the party they were shared with are different bird
   expect totals(tab) == example_totals
 }
 
-test "choosing its own party again is no move" {
+test "choosing a sighting's own party again is no move" {
   tab = open_step("Sightings")
   tab.click("Edit 46 Mallard")
   for party in ["Marsh party", "Ridge party"] { tab.type("Party", party) }

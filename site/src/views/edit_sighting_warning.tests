@@ -91,7 +91,7 @@ test "whatever is edited, the dialog foretells the birds exactly when a shared f
   }
 }
 
-test "the warning follows another tab, and a save that the tab missed is shown before it's used" {
+test "the flock warning follows another tab, and a missed save is shown before it's used" {
   var book = example.winter_count()
   see(edit book, 1, 100, listed(:brant))
   is_heard = each(true, false)

@@ -170,7 +170,7 @@ test "a half-written subspecies follows its species to another group" {
   expect totals(tab)[..2] == ["1", "12"] and newest_sighting(tab) == "Red Fox Sparrow Unconfirmed 5"
 }
 
-test "but needs a new choice if that's no longer a species, even by a save that the tab missed" {
+test "a half-written subspecies needs a new choice if its species stops being one, in any tab" {
   tab = open_with_fox_sparrows()
   start_a_red_fox_sparrow(tab)
   if each(true, false) {
@@ -252,7 +252,7 @@ test "a spelling that's corrected everywhere adds no species, and one Undo takes
   expect lines_for(tab, "Fox") == corrected
 }
 
-test "without the tick, a new name is for that sighting alone" {
+test "a write-in's new name is for that sighting alone, unless she ticks everywhere" {
   tab = open_with_fox_sparow()
   rename_fox_sparow(tab, "Lincoln's Sparrow")
   tab.click("Save sighting")
@@ -283,7 +283,7 @@ test "a write-in's own name in another spelling is for every sighting of it" {
   expect lines_for(tab, "mew") == ["6 Smew Unconfirmed 3 −1 2 0.12"]
 }
 
-test "the tick is only for a write-in's new name, and retyping takes it back" {
+test "everywhere is only offered for a write-in's new name, and retyping takes its tick back" {
   tab = open_with_fox_sparow()
   rename_fox_sparow(tab, "Fox Sparrow")
   tab.click(everywhere)

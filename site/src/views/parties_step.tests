@@ -39,7 +39,7 @@ test "a new party adds its hours, less its breaks" {
   expect totals(tab) == ["20", "1,506", "18 h", "83.67"]
 }
 
-test "the form says what's wrong, and saves nothing until that's mended" {
+test "the party's form says what's wrong, and saves nothing until that's mended" {
   tab = open_tab("/")
   problem = css("dialog [role=alert]")
   tab.click("Add a party")

@@ -38,7 +38,7 @@ test "the lines that are left wait for their party, while she writes in the bird
   expect tab.value(box) == "1 Smew\n5 blu jay"
 }
 
-test "however the dialog is left, its lines are there for that party and no other" {
+test "however the paste dialog is left, its lines are there for that party and no other" {
   tab = open_step("Sightings")
   tab.click("Paste notes…")
   tab.type(box, "1 Smew")

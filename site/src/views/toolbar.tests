@@ -120,7 +120,7 @@ fn miss_a_save(tab: BrowserTab) {
   tab.store(:unsent, "bird-count", json.encode(book), is_heard: false)
 }
 
-test "nor can it in a tab that missed the other's save" {
+test "Undo can't erase another tab's save that this tab missed" {
   tab = open_tab("/")
   tab.type("Area leader", "Ines")
   miss_a_save(tab)
