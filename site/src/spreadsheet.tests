@@ -2,7 +2,7 @@
 import json
 import messages
 import ./rules/birds { Bird, form, listed }
-import ./rules/helpers { count_with }
+import ./rules/helpers { PartyNumber, count_with }
 import ./rules/parties { PartyId }
 import ./rules/sightings { Details, Note, SightingId }
 
@@ -38,7 +38,6 @@ table bird_of(name: Name) -> Bird {
   :bird     => :unidentified(:bird)
 }
 
-type PartyNumber = Int where 1 <= it <= 3
 type Birds = Int where 1 <= it <= 600
 type Pick = Int where 0 <= it < 8
 data Written { party: PartyNumber, name: Name, count: Birds }

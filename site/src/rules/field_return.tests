@@ -1,5 +1,5 @@
 import ./birds { form, listed }
-import ./helpers { count_with, see }
+import ./helpers { PartyNumber, count_with, see }
 import ./sightings { Count, Details }
 
 test "an empty count has no lines and no rate" {
@@ -64,25 +64,24 @@ test "subspecies are in the checklist's order, whichever was entered first or ha
 }
 
 // The model knows a name only as the set of species that it might be, with one letter for each.
-const names: List<(Bird, Text)> = [
+const lettered_names: List<(Bird, Text)> = [
   (listed(:herring_gull), "h"), (listed(:iceland_gull), "i"), (form(:kumliens_gull), "i"),
   (form(:thayers_gull), "i"), (:unidentified(:gull), "hir"), (listed(:mallard), "m"),
   (listed(:lesser_scaup), "l"), (:unidentified(:scaup), "lg"), (:unidentified(:duck), "mlg"),
   (:unidentified(:bird), "hirmlg"),
 ]
 
-type NameIndex = Int where 0 <= it < 10
-type PartyNumber = Int where 1 <= it <= 3
-data Report { party: PartyNumber, name: NameIndex, count: Count, joins: u8 }
+type LetteredIndex = Int where 0 <= it < 10
+data JoiningReport { party: PartyNumber, name: LetteredIndex, count: Count, joins: u8 }
 
 // The flocks here are those that could be saved before mixed ones: each sighting agrees with all
 // the rest, and is by another party.
-test "a count without mixed flocks has each at its highest count" (reports: List<Report>) {
+test "a count without mixed flocks has each at its highest count" (reports: List<JoiningReport>) {
   var book = count_with([[:dunes], [:dunes], [:dunes]])
   var flock_of = List<Int>()
   var largest = List<Int>()
   for i, report in reports {
-    id = see(edit book, report.party, report.count, names[report.name].0)
+    id = see(edit book, report.party, report.count, lettered_names[report.name].0)
     other = Int(report.joins) % (i + 1)
     is_plain =
       book.members(book.sightings[other].flock).all(mate => mate.could_be(book.sightings[i]))
@@ -93,7 +92,7 @@ test "a count without mixed flocks has each at its highest count" (reports: List
     largest[flock] = max(largest[flock], report.count)
   }
 
-  possible = Set.of(reports.map(report => names[report.name].1))
+  possible = Set.of(reports.map(report => lettered_names[report.name].1))
   fewest =
     possible.count(wide => not possible.any(narrow => narrow != wide and wide.contains(narrow)))
   sheet = compile(book)

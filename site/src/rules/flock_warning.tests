@@ -1,15 +1,17 @@
-import ./helpers { PartyNumber, Report, Reports, count_of, flocks_differ, sparrows }
+import ./helpers {
+  PartyNumber, SparrowReport, SparrowReports, count_of_sparrows, flocks_differ, sparrows,
+}
 import ./write_ins { as_kind_of }
 
 // A write-in becomes a duck under its own name or a new one, or else the sighting is reported anew.
-type Edit = report(Report) | make_duck(is_renamed: Bool, party: PartyNumber)
+type SparrowEdit = report(SparrowReport) | make_duck(is_renamed: Bool, party: PartyNumber)
 
 test "without a warning, the birds only change by the number of a sighting that's on its own" (
-  reports: Reports,
-  change: Edit,
+  reports: SparrowReports,
+  change: SparrowEdit,
   is_everywhere: Bool,
 ) {
-  before = count_of(reports)
+  before = count_of_sparrows(reports)
   for was in before.sightings {
     (party, note) = match change {
       :report(it) => (PartyId(it.party), Note { bird: sparrows[it.bird], count: it.count })

@@ -21,6 +21,9 @@ pub fn walking(id: Int, route: [Place]) -> Party {
   }
 }
 
+// The id of a party in a count of three.
+pub type PartyNumber = Int where 1 <= it <= 3
+
 // A winter count with a party on each route. Their ids count from 1.
 pub fn count_with(routes: [List<Place>]) -> Notebook {
   var book = Notebook(Date { year: 2027, month: 1, day: 2 })
@@ -67,13 +70,12 @@ pub const sparrows: List<Bird> = [
 ]
 
 pub type Sparrow = Int where 0 <= it < 8
-pub type PartyNumber = Int where 1 <= it <= 3
 pub type Few = Int where 1 <= it <= 9
-pub data Report { party: PartyNumber, count: Few, bird: Sparrow, is_apart: Bool }
-pub type Reports = List<Report> where 2 <= it.size <= 7
+pub data SparrowReport { party: PartyNumber, count: Few, bird: Sparrow, is_apart: Bool }
+pub type SparrowReports = List<SparrowReport> where 2 <= it.size <= 7
 
 // Each report that isn't apart is joined to the first sighting that it can be.
-pub fn count_of(reports: [Report]) -> Notebook {
+pub fn count_of_sparrows(reports: [SparrowReport]) -> Notebook {
   var book = count_with(List.filled(3, [:dunes]))
   for report in reports {
     id = see(edit book, report.party, report.count, sparrows[report.bird])

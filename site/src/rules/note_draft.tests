@@ -1,7 +1,7 @@
 import json
 import ./birds { on_checklist }
 import ./field_return { compile, species_without_doubt }
-import ./helpers { Reports, count_of, count_with, respellings, see }
+import ./helpers { SparrowReports, count_of_sparrows, count_with, respellings, see }
 import ./naming { known_birds }
 import ./notebook { Notebook }
 
@@ -9,7 +9,7 @@ const fox = Bird.species(:write_in("Fox Sparrow", :sparrow))
 const sooty = Bird.subspecies(:write_in("Fox Sparrow", :sparrow), "Sooty Fox Sparrow")
 
 // Five parties share a flock, as far as the names agree. Each sighting's number is its party's.
-fn one_flock_of(birds: [Bird]) -> Notebook {
+fn count_with_shared_flock(birds: [Bird]) -> Notebook {
   var book = count_with(List.filled(5, [:dunes]))
   for i, bird in birds {
     id = see(edit book, i + 1, i + 1, bird)
@@ -36,7 +36,8 @@ fn known_beside(book: Notebook, at: Int) -> List<Bird> {
 
 test "each kind that the menu offers becomes the kind of every sighting of that name" {
   smew = Bird.species(:write_in("Smew", :duck))
-  before = one_flock_of(each([fox], [sooty], [fox, fox, smew], [fox, sooty, sooty, smew]))
+  before =
+    count_with_shared_flock(each([fox], [sooty], [fox, fox, smew], [fox, sooty, sooty, smew]))
   for at, seen in before.sightings {
     (bird, known) = (seen.note.bird, known_beside(before, at))
     draft = NoteDraft.from(seen.note)
@@ -69,7 +70,7 @@ test "a flock comes apart only as far as its names no longer agree" {
     (Bird.species(:listed(:song_sparrow)), "11111"),
     (Bird.species(:listed(:house_finch)), "11115"),
   )
-  var book = one_flock_of([fox, fox, sooty, sooty, :unidentified(:sparrow)])
+  var book = count_with_shared_flock([fox, fox, sooty, sooty, :unidentified(:sparrow)])
   choose(edit book, 1, kind)
   expect book.sightings.map(seen => "{book.members(seen.flock)[0].note.count}").join("") == flocks
 }
@@ -82,10 +83,10 @@ fn figures(book: Notebook) -> List<Int> {
 }
 
 test "whatever the count, a spelling that's corrected everywhere changes only that name" (
-  reports: Reports,
+  reports: SparrowReports,
   spelling: u8,
 ) {
-  before = count_of(reports)
+  before = count_of_sparrows(reports)
   at = before.sightings.find_where(seen => not seen.note.bird.is_on_checklist()) else return
   (seen, known) = (before.sightings[at], known_beside(before, at))
   was = seen.note.bird.title()

@@ -53,20 +53,20 @@ test "an uncertain write-in is only what it was a kind of" {
   expect recorded_beside_goshawk(written) == meant
 }
 
-const names: List<Text> = [
+const typed_names: List<Text> = [
   "Smew", "smews", "Goshawk", "Goshawks", "Vega Gull", "Mallard", "MALL", "gull species", "Smew?",
   "Mourning Dov", "Oregon Juncos", "Barnacle Geese", "barnacle goose",
 ]
 
-type NameIndex = Int where 0 <= it < 13
-type Entries = List<(NameIndex, u8)> where it.size <= 8
+type TypedIndex = Int where 0 <= it < 13
+type Entries = List<(TypedIndex, u8)> where it.size <= 8
 
 test "whatever the form accepts is recorded as the form showed it" (entries: Entries) {
   var book = count_with([[:dunes]])
   for (name, parent) in entries {
     known = known_birds(book.sightings)
     kind_of = known[known.size - 1 - Int(parent) % 40]
-    bird = NoteDraft { name: names[name], kind_of }.bird(known) else continue
+    bird = NoteDraft { name: typed_names[name], kind_of }.bird(known) else continue
     expect book.sighting(see(edit book, 1, 1, bird))?.note.bird == bird
   }
 }

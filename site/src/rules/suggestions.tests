@@ -1,7 +1,7 @@
 import ./birds { Bird, listed }
 import ./field_return { compile }
 import ./flocks { birds_if_joined }
-import ./helpers { at, count_with, see }
+import ./helpers { PartyNumber, at, count_with, see }
 import ./parties { PartyId }
 import ./tally { birds_among }
 
@@ -60,7 +60,7 @@ const herring = Note { bird: listed(:herring_gull), count: 35, time: at(10, 10),
 const ring_billed = Note { ..herring, bird: listed(:ring_billed_gull), count: 30 }
 
 // Each list is the notes of one of three neighbors.
-fn count_of(notes: [List<Note>]) -> Notebook {
+fn count_from_notes(notes: [List<Note>]) -> Notebook {
   var book = count_with(List.filled(3, [:dunes]))
   for i, theirs in notes {
     for note in theirs { _ = book.add_sighting(PartyId(i + 1), note) }
@@ -77,22 +77,23 @@ fn cards_in(book: Notebook) -> List<Text> {
 }
 
 test "a mixed flock is one neighbor's sightings under the name, at one noted time and place" {
-  expect cards_in(count_of([[gulls], [herring, ring_billed]])) == ["100: 35+30"]
-  expect cards_in(count_of([[herring, Note { ..herring, bird: gulls.bird }], [gulls]]))
+  expect cards_in(count_from_notes([[gulls], [herring, ring_billed]])) == ["100: 35+30"]
+  expect cards_in(count_from_notes([[herring, Note { ..herring, bird: gulls.bird }], [gulls]]))
     == ["100: 35+35"]
-  expect cards_in(count_of([[gulls], [herring], [ring_billed]])).is_empty()
+  expect cards_in(count_from_notes([[gulls], [herring], [ring_billed]])).is_empty()
   other = each(
     Note { ..ring_billed, time: at(10, 11) },
     Note { ..ring_billed, place: :long_beach },
     Note { ..ring_billed, bird: listed(:mallard) },
     Note { ..ring_billed, bird: :unidentified(:bird) },
   )
-  expect cards_in(count_of([[gulls], [herring, other]])).is_empty()
+  expect cards_in(count_from_notes([[gulls], [herring, other]])).is_empty()
 }
 
 // The neighbor has 2 more birds beside the second note.
 fn is_shown(first: Note, second: Note) -> Bool {
-  suggest(count_of([[first], [second, Note { ..second, count: 2 }]])).any(card => card.is_mixed())
+  suggest(count_from_notes([[first], [second, Note { ..second, count: 2 }]]))
+    .any(card => card.is_mixed())
 }
 
 test "a mixed flock's sum passes the tests that a single sighting does" {
@@ -120,8 +121,10 @@ test "a mixed flock's sum passes the tests that a single sighting does" {
 }
 
 test "a mixed flock leaves out what's been settled, and then needs two sightings" {
-  var book =
-    count_of([[Note { ..gulls, count: 60 }], [herring, ring_billed, Note { ..herring, count: 31 }]])
+  var book = count_from_notes([
+    [Note { ..gulls, count: 60 }],
+    [herring, ring_billed, Note { ..herring, count: 31 }],
+  ])
   ids = book.sightings.map(seen => seen.id)
   expect cards_in(book) == ["60: 35+30+31"]
   if each(true, false) { expect book.join(ids[0], ids[1]) } else { book.keep_apart(ids[1], ids[0]) }
@@ -131,8 +134,11 @@ test "a mixed flock leaves out what's been settled, and then needs two sightings
 }
 
 test "a mixed flock is asked about once for a shared flock, and not after an answer for any of it" {
-  var book =
-    count_of([[gulls], [herring, ring_billed], [Note { ..gulls, count: 60, time: at(10, 5) }]])
+  var book = count_from_notes([
+    [gulls],
+    [herring, ring_billed],
+    [Note { ..gulls, count: 60, time: at(10, 5) }],
+  ])
   ids = book.sightings.map(seen => seen.id)
   expect book.join(ids[0], ids[3])
   expect cards_in(book) == ["60: 35+30"]
@@ -142,7 +148,7 @@ test "a mixed flock is asked about once for a shared flock, and not after an ans
 
 test "an answer about another party's flock holds back no mixed card, and the later answer stands" {
   far = Note { ..gulls, count: 90, time: at(11, 30) }
-  var book = count_of([[gulls], [herring, ring_billed], [far]])
+  var book = count_from_notes([[gulls], [herring, ring_billed], [far]])
   ids = book.sightings.map(seen => seen.id)
   expect book.join(ids[3], ids[1])
   book.keep_apart(ids[3], ids[2])
@@ -151,19 +157,18 @@ test "an answer about another party's flock holds back no mixed card, and the la
   expect birds_among(book.sightings) == 100 and book.kept_apart.is_empty()
 }
 
-const names: List<Bird> = [
+const gull_names: List<Bird> = [
   :unidentified(:gull), listed(:herring_gull), listed(:ring_billed_gull), listed(:glaucous_gull),
   :unidentified(:bird), listed(:mallard),
 ]
 
-type NameIndex = Int where 0 <= it < 6
-type PartyNumber = Int where 1 <= it <= 3
-type Birds = Int where 10 <= it <= 60
-data Report { party: PartyNumber, name: NameIndex, count: Birds, is_late: Bool }
-type Reports = List<Report> where 6 <= it.size <= 12
+type GullIndex = Int where 0 <= it < 6
+type GullCount = Int where 10 <= it <= 60
+data GullReport { party: PartyNumber, name: GullIndex, count: GullCount, is_late: Bool }
+type GullReports = List<GullReport> where 6 <= it.size <= 12
 
 test "whatever was answered before, each card's buttons say what they do to the return" (
-  reports: Reports,
+  reports: GullReports,
   answers: List<(u8, Bool)>,
 ) {
   var book = count_with(List.filled(3, [:dunes]))
@@ -172,7 +177,7 @@ test "whatever was answered before, each card's buttons say what they do to the 
       edit book,
       report.party,
       report.count,
-      names[report.name],
+      gull_names[report.name],
       at(10, Int(report.is_late)),
       :dunes,
     )

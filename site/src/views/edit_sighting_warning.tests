@@ -3,7 +3,7 @@ import json
 import test_tabs { css }
 import ../example
 import ../rules/birds { listed }
-import ../rules/helpers as rule_helpers { Report, count_of, flocks_differ, see }
+import ../rules/helpers as rule_helpers { SparrowReport, count_of_sparrows, flocks_differ, see }
 import ../rules/notebook { Notebook }
 import ./helpers {
   add_sighting, edit_sighting, go_to, kind, not_saved, open_count, open_step, saved_text, totals,
@@ -58,13 +58,10 @@ test "whatever is edited, the dialog foretells the birds exactly when a shared f
   set_time_limit(120s)
 
   // One flock has two parties' Fox Sparows, a subspecies and some sparrows. The last are alone.
-  book = count_of(
-    [(1, 4, 0), (2, 6, 0), (1, 3, 2), (3, 2, 7), (3, 5, 0)].map(((party, count, bird)) => Report {
-      party,
-      count,
-      bird,
-      is_apart: count == 5,
-    })
+  book = count_of_sparrows(
+    [(1, 4, 0), (2, 6, 0), (1, 3, 2), (3, 2, 7), (3, 5, 0)].map(
+      ((party, count, bird)) => SparrowReport { party, count, bird, is_apart: count == 5 }
+    )
   )
   seen = book.sightings[each(0, 1, 2, 4)]
   (field, typed) = each(

@@ -2,7 +2,9 @@
 import json
 import test_tabs { BrowserTab, css }
 import ../rules/birds { Bird, Species }
-import ../rules/helpers as rule_helpers { Report, count_of, count_with, respellings, see }
+import ../rules/helpers as rule_helpers {
+  SparrowReport, count_of_sparrows, count_with, respellings, see,
+}
 import ./helpers {
   add_sighting, csv_lines, edit_sighting, saved_text, go_to, kind, lines_for, newest_sighting,
   open_count, open_step, open_text, totals, write_in,
@@ -13,7 +15,8 @@ with test_tabs
 const notice = css("dialog .write-in-change")
 const kind_in_dialog = css("dialog select:has(option[disabled])")
 
-fn open_with_fox_sparrows() -> BrowserTab {
+// The Fox Sparrow, which has a subspecies, was written in as a species of bird and not of sparrow.
+fn open_with_wrong_kind() -> BrowserTab {
   var book = count_with([[:dunes]])
   see(edit book, 1, 4, :unidentified(:sparrow))
   see(edit book, 1, 1, :species(:write_in("Fox Sparrow", :bird)))
@@ -114,7 +117,7 @@ test "two write-ins that become different subspecies both stay with the unidenti
 }
 
 test "a written-in species takes its subspecies with it, and can't be one of itself" {
-  tab = open_with_fox_sparrows()
+  tab = open_with_wrong_kind()
   expect totals(tab)[..2] == ["2", "7"]
   tab.click("Edit 1 Fox Sparrow")
   offered = tab.texts(css("dialog option"))
@@ -131,7 +134,7 @@ test "a written-in species takes its subspecies with it, and can't be one of its
 }
 
 test "typing another name corrects that sighting alone, and its own name brings the menu back" {
-  tab = open_with_fox_sparrows()
+  tab = open_with_wrong_kind()
   add_sighting(tab, "3", "Fox Sparrow")
   tab.click("Edit 1 Fox Sparrow")
   tab.type(kind, "A species of sparrow")
@@ -154,16 +157,16 @@ fn start_a_red_fox_sparrow(tab: BrowserTab) {
   tab.type("How many", "5")
 }
 
-fn correct_fox_sparrow(tab: BrowserTab, what: Str) {
+fn correct_kind(tab: BrowserTab, what: Str) {
   tab.click("Edit 1 Fox Sparrow")
   tab.type(kind_in_dialog, what)
   tab.click("Save sighting")
 }
 
 test "a half-written subspecies follows its species to another group" {
-  tab = open_with_fox_sparrows()
+  tab = open_with_wrong_kind()
   start_a_red_fox_sparrow(tab)
-  correct_fox_sparrow(tab, "A species of sparrow")
+  correct_kind(tab, "A species of sparrow")
   expect tab.value(kind) == "Fox Sparrow"
   expect tab.texts(css("option")).count(it => it == "A subspecies of Fox Sparrow") == 1
   tab.click("Add sighting")
@@ -171,10 +174,10 @@ test "a half-written subspecies follows its species to another group" {
 }
 
 test "a half-written subspecies needs a new choice if its species stops being one, in any tab" {
-  tab = open_with_fox_sparrows()
+  tab = open_with_wrong_kind()
   start_a_red_fox_sparrow(tab)
   if each(true, false) {
-    correct_fox_sparrow(tab, "A subspecies of Song Sparrow")
+    correct_kind(tab, "A subspecies of Song Sparrow")
   } else {
     var book = count_with([[:dunes]])
     see(edit book, 1, 7, :subspecies(:listed(:song_sparrow), "Fox Sparrow"))
@@ -211,7 +214,8 @@ test "a kind and a spelling are corrected in a count of 600 sightings, half of w
 const everywhere = "Correct the spelling everywhere"
 const old_name = css("dialog .question p")
 
-fn open_with_fox_sparow() -> BrowserTab {
+// The example, with a "Fox Sparow" that lacks an r, and a subspecies of it.
+fn open_with_misspelling() -> BrowserTab {
   tab = open_step("Sightings")
   write_in(tab, "3", "Fox Sparow", "A species of sparrow")
   write_in(tab, "2", "Red Fox Sparrow", "A subspecies of Fox Sparow")
@@ -219,7 +223,7 @@ fn open_with_fox_sparow() -> BrowserTab {
   tab
 }
 
-fn rename_fox_sparow(tab: BrowserTab, name: Str) {
+fn retype_misspelling(tab: BrowserTab, name: Str) {
   tab.click("Edit 3 Fox Sparow")
   tab.type(css("#edited-bird"), name)
   tab.click("Write in “{name}”")
@@ -228,8 +232,8 @@ fn rename_fox_sparow(tab: BrowserTab, name: Str) {
 
 test "a spelling that's corrected everywhere adds no species, and one Undo takes it back" {
   set_time_limit(120s)
-  tab = open_with_fox_sparow()
-  rename_fox_sparow(tab, "Fox Sparrow")
+  tab = open_with_misspelling()
+  retype_misspelling(tab, "Fox Sparrow")
   expect tab.texts(old_name) == ["1 other sighting has the old name or is its subspecies."]
   expect not tab.is_checked(everywhere)
   tab.click(everywhere)
@@ -253,8 +257,8 @@ test "a spelling that's corrected everywhere adds no species, and one Undo takes
 }
 
 test "a write-in's new name is for that sighting alone, unless she ticks everywhere" {
-  tab = open_with_fox_sparow()
-  rename_fox_sparow(tab, "Lincoln's Sparrow")
+  tab = open_with_misspelling()
+  retype_misspelling(tab, "Lincoln's Sparrow")
   tab.click("Save sighting")
   expect totals(tab)[..2] == ["22", "1,511"]
   expect lines_for(tab, "Fox") == ["19 Red Fox Sparrow Unconfirmed Counts as Fox Sparow 2 2 0.12"]
@@ -284,8 +288,8 @@ test "a write-in's own name in another spelling is for every sighting of it" {
 }
 
 test "everywhere is only offered for a write-in's new name, and retyping takes its tick back" {
-  tab = open_with_fox_sparow()
-  rename_fox_sparow(tab, "Fox Sparrow")
+  tab = open_with_misspelling()
+  retype_misspelling(tab, "Fox Sparrow")
   tab.click(everywhere)
   for name in ["Song Sparrow", "Red Fox Sparrow", "fox sparows", "Fox Sparow?"] {
     tab.type(css("#edited-bird"), name)
@@ -307,9 +311,9 @@ test "everywhere is only offered for a write-in's new name, and retyping takes i
 }
 
 test "a new name and a new kind reach the others together, but not as a subspecies of the old name" {
-  tab = open_with_fox_sparow()
+  tab = open_with_misspelling()
   add_sighting(tab, "4", "Fox Sparow")
-  rename_fox_sparow(tab, "Fox Sparrow")
+  retype_misspelling(tab, "Fox Sparrow")
   expect tab.texts(old_name) == ["2 other sightings have the old name or are its subspecies."]
   tab.type(kind, "A subspecies of Fox Sparow")
   tab.click(everywhere)
@@ -326,12 +330,12 @@ test "a new name and a new kind reach the others together, but not as a subspeci
 }
 
 test "a half-written subspecies follows its species to a new spelling" {
-  tab = open_with_fox_sparow()
+  tab = open_with_misspelling()
   tab.type("Bird", "Sooty Fox Sparrow")
   tab.click("Write in “Sooty Fox Sparrow”")
   tab.type(kind, "A subspecies of Fox Sparow")
   tab.type("How many", "5")
-  rename_fox_sparow(tab, "Fox Sparrow")
+  retype_misspelling(tab, "Fox Sparrow")
   tab.click(everywhere)
   tab.click("Save sighting")
   tab.click("Add sighting")
@@ -340,7 +344,7 @@ test "a half-written subspecies follows its species to a new spelling" {
 
 test "each sort of write-in takes each sort of new spelling, and nothing else changes" {
   set_time_limit(120s)
-  book = count_of(List.filled_by(16, i => Report {
+  book = count_of_sparrows(List.filled_by(16, i => SparrowReport {
     party: i % 3 + 1,
     count: i % 9 + 1,
     bird: i % 8,
