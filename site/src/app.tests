@@ -16,6 +16,23 @@ test "the example's totals show at once" {
   expect tab.texts(css(".masthead dd")) == ["20", "1,506", "16 h 30 min", "91.27"]
 }
 
+// README.md gives these steps as its example.
+test "the example is settled and described, and comes to its return" {
+  tab = open_step("Flocks")
+  for birds in [210, 60, 31] { tab.click("One flock: count {birds}") }
+  go_to(tab, "Return")
+  figures: List<Text> = ["20", "1,254", "16 h 30 min", "76.00"]
+  expect tab.texts(css(".return dd")) == figures
+  expect tab.has_text(css(".caveats"), "The totals include 2 unconfirmed sightings.")
+
+  go_to(tab, "Evidence")
+  tab.type(css("[aria-label='1 Dark-eyed Junco (Oregon)'] textarea"), "Black hood")
+  tab.type("How they were counted", "In tens")
+  go_to(tab, "Return")
+  expect tab.texts(css(".return dd")) == figures
+  expect not tab.screen().lower_ascii().contains("unconfirmed")
+}
+
 test "every step fits a phone, even with a long name" {
   tab = open_tab("/")
   tab.resize(360, 740)

@@ -5,8 +5,8 @@ import ../rules/helpers as rule_helpers { count_with, see }
 import ../rules/naming { named }
 import ../rules/notebook { Notebook }
 import ./helpers {
-  add_sighting, full_name, go_to, kind, lines_for, newest_sighting, open_count, open_step, problem,
-  totals, write_in,
+  add_sighting, full_name, go_to, kind, lines_for, newest_sighting, no_kind, open_count, open_step,
+  problem, totals, write_in,
 }
 
 with test_tabs
@@ -253,6 +253,17 @@ test "a write-in with a plural before its brackets is the one that's already in 
   expect lines_for(tab, "Fox") == ["19 Fox Sparrow (Red) Unconfirmed 3 3 0.18"]
 }
 
+test "a plural before brackets is found even if only one of the two spellings has them" {
+  tab = open_step("Sightings")
+  add_sighting(tab, "2", "Dark-eyed Juncos Oregon")
+  expect newest_sighting(tab) == "Dark-eyed Junco (Oregon) Unconfirmed 2"
+  expect totals(tab)[..2] == ["20", "1,508"]
+  write_in(tab, "1", "Fox Sparrow, Red", "A species of sparrow")
+  add_sighting(tab, "2", "Fox Sparrows (Red)")
+  expect totals(tab)[..2] == ["21", "1,511"]
+  expect lines_for(tab, "Fox") == ["19 Fox Sparrow, Red Unconfirmed 3 3 0.18"]
+}
+
 test "the menu still shows the chosen species once that has left the count" {
   tab = open_step("Sightings")
   write_in(tab, "1", "Fox Sparrow", "A species of sparrow")
@@ -262,8 +273,6 @@ test "the menu still shows the chosen species once that has left the count" {
   tab.click("Remove 1 Fox Sparrow")
   expect tab.value(kind) == "Fox Sparrow"
 }
-
-const no_kind = "Say what it is, in the menu under its name."
 
 test "a Smew isn't added until the leader says what it is, and the next needs no choice" {
   var book = count_with([[:dunes]])

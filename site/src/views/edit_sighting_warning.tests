@@ -6,12 +6,12 @@ import ../rules/birds { listed }
 import ../rules/helpers as rule_helpers { SparrowReport, count_of_sparrows, flocks_differ, see }
 import ../rules/notebook { Notebook }
 import ./helpers {
-  add_sighting, edit_sighting, go_to, kind, not_saved, open_count, open_step, saved_text, totals,
+  add_sighting, edit_sighting, flock_warning, go_to, kind, not_saved, open_count, open_step,
+  saved_text, totals,
 }
 
 with test_tabs
 
-const flock_warning = css("dialog .flock-warning")
 const parted = "A shared flock will be parted."
 const recounted = "The number of birds in a shared flock will change."
 

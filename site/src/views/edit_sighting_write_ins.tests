@@ -5,9 +5,11 @@ import ../rules/birds { Bird, Species }
 import ../rules/helpers as rule_helpers {
   SparrowReport, count_of_sparrows, count_with, respellings, see,
 }
+import ../rules/notebook { Notebook }
+import ../rules/sightings { Details }
 import ./helpers {
-  add_sighting, csv_lines, edit_sighting, saved_text, go_to, kind, lines_for, newest_sighting,
-  open_count, open_step, open_text, totals, write_in,
+  add_sighting, csv_lines, edit_sighting, flock_warning, go_to, kind, lines_for, newest_sighting,
+  no_kind, not_saved, open_count, open_step, problem, saved_text, totals, write_in,
 }
 
 with test_tabs
@@ -329,17 +331,34 @@ test "a new name and a new kind reach the others together, but not as a subspeci
     ]
 }
 
-test "a half-written subspecies follows its species to a new spelling" {
-  tab = open_with_misspelling()
+fn start_a_sooty_fox_sparrow(tab: BrowserTab) {
   tab.type("Bird", "Sooty Fox Sparrow")
   tab.click("Write in “Sooty Fox Sparrow”")
   tab.type(kind, "A subspecies of Fox Sparow")
   tab.type("How many", "5")
+}
+
+test "a half-written subspecies follows its species to a new spelling" {
+  tab = open_with_misspelling()
+  start_a_sooty_fox_sparrow(tab)
   retype_misspelling(tab, "Fox Sparrow")
   tab.click(everywhere)
   tab.click("Save sighting")
   tab.click("Add sighting")
   expect totals(tab)[..2] == ["21", "1,516"]
+}
+
+test "a half-written subspecies needs a new choice if its species is renamed as a subspecies" {
+  tab = open_with_misspelling()
+  start_a_sooty_fox_sparrow(tab)
+  retype_misspelling(tab, "Fox Sparrow")
+  tab.type(kind_in_dialog, "A subspecies of Dark-eyed Junco")
+  tab.click(everywhere)
+  tab.click("Save sighting")
+  expect totals(tab)[..2] == ["20", "1,511"]
+  expect tab.value("Bird") == "Sooty Fox Sparrow" and tab.value(kind) == ""
+  tab.click("Add sighting")
+  expect totals(tab)[..2] == ["20", "1,511"] and tab.texts(problem) == [no_kind]
 }
 
 test "each sort of write-in takes each sort of new spelling, and nothing else changes" {
@@ -368,4 +387,77 @@ test "each sort of write-in takes each sort of new spelling, and nothing else ch
   tab.click("Save sighting")
   expect saved_text(tab) == json.encode(book).replace("\"{was}\"", "\"{name}\"")
   expect (totals(tab), tab.texts(css("[role=tab]"))) == figures
+}
+
+test "a new spelling, a move and a new number are foretold together, and take one Undo" {
+  tab = open_step("Sightings")
+  write_in(tab, "3", "Fox Sparow", "A species of sparrow")
+  tab.click("Marsh party")
+  add_sighting(tab, "4", "Fox Sparow")
+  go_to(tab, "Flocks")
+  tab.click("One flock: count 4")
+  expect totals(tab)[..2] == ["21", "1,510"]
+
+  go_to(tab, "Sightings")
+  tab.click("Ridge party")
+  retype_misspelling(tab, "Fox Sparrow")
+  tab.click(everywhere)
+  tab.type("Party", "Marsh party")
+  tab.type(css("#edited-bird-count"), "5")
+  expect tab.texts(old_name) == ["1 other sighting has the old name or is its subspecies."]
+  expect tab.texts(notice) == ["2 sightings will change, counting every party's."]
+  expect tab.texts(flock_warning) == [
+    "A shared flock will be parted. The whole count has 1,510 birds now, and will have 1,515 after saving.",
+  ]
+
+  tab.click("Save sighting")
+  expect totals(tab)[..2] == ["21", "1,515"]
+  expect lines_for(tab, "Fox") == ["19 Fox Sparrow Unconfirmed 9 9 0.55"]
+  tab.click("Undo")
+  expect totals(tab)[1] == "1,510"
+  expect lines_for(tab, "Fox") == ["19 Fox Sparow Unconfirmed 7 −3 4 0.24"]
+}
+
+fn retype_smews() -> BrowserTab {
+  tab = open_step("Sightings")
+  write_in(tab, "1", "smews", "A species of duck")
+  tab.click("Marsh party")
+  add_sighting(tab, "2", "smews")
+  tab.click("Edit 2 smews")
+  tab.type(css("#edited-bird"), "Smew")
+  expect tab.texts(notice) == ["2 sightings will change, counting every party's."]
+  tab
+}
+
+test "a new spelling also reaches a sighting that another tab adds while the dialog is open" {
+  tab = retype_smews()
+  other = open_step("Sightings")
+  other.click("Village party")
+  add_sighting(other, "4", "smews")
+  expect tab.texts(notice) == ["3 sightings will change, counting every party's."]
+  tab.click("Save sighting")
+  expect totals(tab)[..2] == ["21", "1,513"]
+  expect lines_for(tab, "mew") == ["6 Smew Unconfirmed 7 7 0.42"]
+}
+
+test "a save that the tab missed only holds up a new spelling if more sightings would change" {
+  tab = retype_smews()
+  var book = json.decode<Notebook>(saved_text(tab))
+  first = copy book.sightings[book.sightings.size - 2]
+  is_added = each(true, false)
+  if is_added {
+    see(edit book, Int(first.party), 4, first.note.bird)
+  } else {
+    book.describe(first.id, Details { marks: "A white crest" })
+  }
+
+  tab.store(:unsent, "bird-count", json.encode(book), is_heard: false)
+  tab.click("Save sighting")
+  if is_added {
+    expect tab.has_text(not_saved, "Check it, and save again.")
+    expect tab.texts(notice) == ["3 sightings will change, counting every party's."]
+    tab.click("Save sighting")
+  }
+
+  expect tab.count(css("dialog")) == 0 and not saved_text(tab).contains("smews")
 }

@@ -54,6 +54,9 @@ pub fn answers(tab: BrowserTab) -> List<Text> { tab.texts(css(".suggestion butto
 // Why a form didn't add or save what was entered.
 pub const problem = css("form [role=alert]")
 pub const not_saved = css("dialog [role=alert]")
+pub const no_kind = "Say what it is, in the menu under its name."
+
+pub const flock_warning = css("dialog .flock-warning")
 
 pub const kind = "It isn't on the checklist. What is it?"
 pub const full_name = "It's the bird's full name"

@@ -167,3 +167,23 @@ test "sightings with no time get no card, and can be joined by hand" {
 
   expect totals(tab)[..2] == ["4", "112"]
 }
+
+test "cards are in order of time, with a mixed flock's first in a tie and one with no time last" {
+  tab = add_ring_billed_gulls()
+  expect one_flock_counts(tab) == "210, 63, 31"
+  for (time, order) in [("11:55", "63, 210, 31"), ("", "63, 31, 210")] {
+    go_to(tab, "Sightings")
+    tab.click("Marsh party")
+    tab.click("Edit 180 Dunlin")
+    tab.type(css("dialog [type=time]"), time)
+    tab.click("Save sighting")
+    go_to(tab, "Flocks")
+    expect one_flock_counts(tab) == order
+  }
+}
+
+fn one_flock_counts(tab: BrowserTab) -> Text {
+  tab.texts(css(".suggestion .primary"))
+    .map(label => label.replace("One flock: count ", ""))
+    .join(", ")
+}
