@@ -151,7 +151,7 @@ The claims are in site/src/rules, site/src/return_rows.stet and site/src/wording
 
 site/src/rules has the rules, with no vars or views. site/src/count.stet holds the open count, and site/src/views draws it. In the browser's copy of a count, a party also has a random stamp, by which its pasted lines know it. A file has no stamps.
 
-Reading a saved count runs the rules for names, so a change to those, or to `change_note` or `release_strays`, has to be confirmed with the `stet accept` command that `stet check` prints.
+Reading a saved count runs the rules for names, so a change to those, or to `correct_one` or `release_strays`, has to be confirmed with the `stet accept` command that `stet check` prints.
 
 The page uses Stet's look, data tables, sortable, undo, combobox, dialogs, menus, tabs, toasts, tooltips, file button and icons. It leaves out:
 

@@ -39,8 +39,7 @@ pub fn warning_for(
   (now, later) = (count_once(book.sightings), count_once(after.sightings))
   is_parted = after.sightings.map(seen => seen.flock) != book.sightings.map(seen => seen.flock)
   is_recounted = book.sightings.any(
-    seen => is_shared(seen, book.sightings)
-      and birds_in(seen.flock, later) != birds_in(seen.flock, now)
+    seen => book.is_shared(seen) and birds_in(seen.flock, later) != birds_in(seen.flock, now)
   )
 
   if not is_parted and not is_recounted { return none }
@@ -72,15 +71,11 @@ fn as_corrected(
   corrected
 }
 
-fn is_shared(seen: Sighting, among: [Sighting]) -> Bool {
-  among.any(other => other.flock == seen.flock and other.id != seen.id)
-}
-
 fn birds_in(flock: FlockId, tallies: [Tally]) -> Int {
   tallies.sum(tally => if tally.seen.flock == flock { tally.counted } else { 0 })
 }
 
-// The claims' own copies of those two.
+// The claims' own copies of `Notebook.is_shared` and `birds_in`.
 spec fn has_company(seen: Sighting, among: [Sighting]) -> Bool {
   any other in among { other.id != seen.id and other.flock == seen.flock }
 }

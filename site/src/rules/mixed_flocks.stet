@@ -83,7 +83,7 @@ fn groups_under(book: Notebook, index: Index, first: Sighting) -> List<List<Sigh
     if is_group(book, first, others) { result.has(others) }
   }
 
-  under = sightings_under(book, index, first)
+  under = possible_members(book, index, first)
   groups = under.group_by(stop_of)
   prove every lead in under {
     under.filter(seen => stop_of(seen) == stop_of(lead))
@@ -106,7 +106,7 @@ fn groups_under(book: Notebook, index: Index, first: Sighting) -> List<List<Sigh
   groups.values()
 }
 
-fn sightings_under(book: Notebook, index: Index, first: Sighting) -> List<Sighting> {
+fn possible_members(book: Notebook, index: Index, first: Sighting) -> List<Sighting> {
   proved require is_index_of(index, book) and book.sightings.has(first)
   claim result == book.sightings.filter(
     seen => is_nearby(book, first, seen) and is_set_against(book, first, seen, seen)

@@ -9,7 +9,7 @@ import ./parties { Party, PartyId }
 import ./seasons { Season, season_of }
 import ./sightings { Details, FlockId, Note, Sighting, SightingId }
 import ./species_count { without_repeats }
-import ./tally { has_no_more_birds, joining_never_raises, moved }
+import ./tally { has_no_more_birds, joining_never_raises }
 import ./write_ins { parent_of }
 
 part saved_count
@@ -48,7 +48,7 @@ pub type Notebook {
   }
   // A sighting is only ever lost by removing it or its party, and its party and birds only change
   // when it's corrected. These two claims also cover any method that's added later.
-  claim every method except [remove_party, remove_sighting, correct, change_note, change_write_in] {
+  claim every method except [remove_party, remove_sighting, correct, correct_one, change_write_in] {
     keeps_the_birds(old @sightings, @sightings)
   }
   // Which sightings are one flock only changes by the leader's decision, a correction or a removal.
@@ -56,7 +56,7 @@ pub type Notebook {
     join,
     leave_flock,
     correct,
-    change_note,
+    correct_one,
     change_write_in,
     remove_party,
     remove_sighting,
@@ -240,11 +240,11 @@ pub fn Notebook.correct(
     return true
   }
 
-  @change_note(was.id, party, note)
+  @correct_one(was.id, party, note)
 }
 
-// Returns false if the sighting has been removed.
-fn Notebook.change_note(edit self, id: SightingId, party: PartyId, note: Note) -> Bool {
+// Gives this party and this note to one sighting and no other. Returns false if it's been removed.
+fn Notebook.correct_one(edit self, id: SightingId, party: PartyId, note: Note) -> Bool {
   proved require has_party(@parties, party)
   claim result == has_id(old @sightings, id)
   claim only_sightings_differ(old self, self)
@@ -282,6 +282,11 @@ pub fn Notebook.remove_sighting(edit self, id: SightingId) {
 
 pub fn Notebook.members(self, flock: FlockId) -> List<Sighting> {
   @sightings.filter(seen => seen.flock == flock)
+}
+
+// Whether a sighting is in a flock with any other.
+pub fn Notebook.is_shared(self, seen: Sighting) -> Bool {
+  @sightings.any(other => other.flock == seen.flock and other.id != seen.id)
 }
 
 // Confirms that two sightings were of one flock, along with any that either was already joined to.

@@ -11,7 +11,8 @@ test "a party takes its sightings with it" {
 
 test "what has been removed can't be changed or added to, even once there's something new" {
   var book = count_with([[:dunes]])
-  dunlins = see(edit book, 1, 4, listed(:dunlin))
+  see(edit book, 1, 4, listed(:dunlin))
+  dunlins = copy book.sightings[0]
   book.remove_party(walking(1, [:dunes]))
   newer = book.add_party(walking(1, [:mill_pond]))
   see(edit book, Int(newer), 9, listed(:mallard))
@@ -19,7 +20,7 @@ test "what has been removed can't be changed or added to, even once there's some
   before = copy book
   note = Note { bird: listed(:brant), count: 5 }
   expect not book.change_party(walking(1, [:dunes]), walking(1, [:hale_farm]))
-  expect not book.change_note(dunlins, newer, note)
+  expect not book.correct(dunlins, newer, note)
   expect not book.correct(before.sightings[0], PartyId(1), note)
   expect book.add_sighting(PartyId(1), note) is none
   expect book == before
@@ -52,14 +53,19 @@ test "two species, or two sightings of one party, only share a flock through ano
   expect flock_sizes(book) == [4, 4, 4, 4]
 }
 
+fn correct_note(edit book: Notebook, id: SightingId, note: Note) {
+  was = book.sighting(id) else panic("tests name real sightings")
+  expect book.correct(was, was.party, note)
+}
+
 test "a corrected count stays in its flock, but a bird that no longer agrees leaves it" {
   var book = count_with([[:dunes], [:long_beach]])
   first = see(edit book, 1, 40, listed(:dunlin))
   second = see(edit book, 2, 45, listed(:dunlin))
   expect book.join(first, second)
-  expect book.change_note(first, PartyId(1), Note { bird: listed(:dunlin), count: 60 })
+  correct_note(edit book, first, Note { bird: listed(:dunlin), count: 60 })
   expect flock_sizes(book) == [2, 2]
-  expect book.change_note(first, PartyId(1), Note { bird: listed(:sanderling), count: 60 })
+  correct_note(edit book, first, Note { bird: listed(:sanderling), count: 60 })
   expect flock_sizes(book) == [1, 1]
 }
 
@@ -69,7 +75,7 @@ test "a sighting stays in its flock while any other party's there agrees with it
   herring = see(edit book, 2, 30, listed(:herring_gull))
   other = see(edit book, 3, 20, listed(:herring_gull))
   expect book.join(gulls, herring) and book.join(gulls, other)
-  expect book.change_note(other, PartyId(3), Note { bird: listed(:ring_billed_gull), count: 20 })
+  correct_note(edit book, other, Note { bird: listed(:ring_billed_gull), count: 20 })
   expect flock_sizes(book) == [3, 3, 3]
 
   // Nothing else holds the two species together.
@@ -77,7 +83,7 @@ test "a sighting stays in its flock while any other party's there agrees with it
     0 => book.leave_flock(gulls)
     1 => book.remove_sighting(gulls)
     2 => book.remove_party(walking(1, [:dunes]))
-    else => expect book.change_note(gulls, PartyId(1), Note { bird: listed(:mallard), count: 40 })
+    else => correct_note(edit book, gulls, Note { bird: listed(:mallard), count: 40 })
   }
 
   expect flock_sizes(book).all(size => size == 1)

@@ -83,7 +83,7 @@ fn Notebook.restore(take saved: SavedCount) -> Notebook {
 
     invariant every i in 0..done { is_mended(sightings[i], book.sightings[i]) }
 
-    _ = book.change_note(seen.id, seen.party, seen.note)
+    _ = book.correct_one(seen.id, seen.party, seen.note)
   }
 
   book

@@ -89,11 +89,11 @@ pub proof fn joining_never_raises(
   kept: FlockId,
   merged: FlockId,
 ) {
-  require kept != merged and joined == apart.map(seen => moved(seen, merged, kept))
+  require kept != merged and joined == apart.map(seen => after_join(seen, merged, kept))
   claim has_no_more_birds(joined, apart)
 
   if count_once(apart) returns tallies {
-    rival = tallies.map(tally => Tally { ..tally, seen: moved(tally.seen, merged, kept) })
+    rival = tallies.map(tally => Tally { ..tally, seen: after_join(tally.seen, merged, kept) })
     joined_tallies_suffice(tallies, apart, kept, merged)
     is_fewest(joined, rival, kept, :unidentified(:bird))
   }
@@ -105,7 +105,8 @@ pub spec fn has_no_more_birds(these: [Sighting], those: [Sighting]) -> Bool {
   }
 }
 
-pub spec fn moved(seen: Sighting, from: FlockId, to: FlockId) -> Sighting {
+// A sighting as it is once the flock `from` has been joined to the flock `to`.
+spec fn after_join(seen: Sighting, from: FlockId, to: FlockId) -> Sighting {
   Sighting { ..seen, flock: if seen.flock == from { to } else { seen.flock } }
 }
 

@@ -219,12 +219,12 @@ proof fn joined_tallies_suffice(
 ) {
   require accounts_for(tallies, sightings) and kept != merged
   claim accounts_for(
-    tallies.map(tally => Tally { ..tally, seen: moved(tally.seen, merged, kept) }),
-    sightings.map(seen => moved(seen, merged, kept)),
+    tallies.map(tally => Tally { ..tally, seen: after_join(tally.seen, merged, kept) }),
+    sightings.map(seen => after_join(seen, merged, kept)),
   )
 
-  rival = tallies.map(tally => Tally { ..tally, seen: moved(tally.seen, merged, kept) })
-  joined = sightings.map(seen => moved(seen, merged, kept))
+  rival = tallies.map(tally => Tally { ..tally, seen: after_join(tally.seen, merged, kept) })
+  joined = sightings.map(seen => after_join(seen, merged, kept))
   prove every flock: FlockId {
     every name: Bird {
       every party: PartyId {

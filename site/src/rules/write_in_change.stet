@@ -2,7 +2,7 @@
 part of notebook
 
 // The sightings that change along with a write-in: those of its name, and of its subspecies.
-pub fn Notebook.sightings_under(self, write_in: Bird) -> List<Sighting> {
+pub fn Notebook.sightings_of(self, write_in: Bird) -> List<Sighting> {
   @sightings.filter(seen => write_in.includes(seen.note.bird))
 }
 

@@ -77,7 +77,7 @@ pub view EditSighting(seen: Sighting, party: Party, on.close) {
 
   // What the dialog says before a save: who else has the old name, who changes, and any flock that
   // does.
-  live namesakes = count.book.sightings_under(seen.note.bird)
+  live namesakes = count.book.sightings_of(seen.note.bird)
   live others = if @draft.offers_everywhere(@known) {
     @namesakes.count(other => other.id != seen.id)
   } else {

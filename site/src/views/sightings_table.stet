@@ -56,7 +56,7 @@ view Cell(seen: Sighting, field: Str, on.edit) {
     "bird" => {
       <span>"{seen.note.bird.title()} "</span>
       <StandingBadge note={seen.note}/>
-      if count.book.members(seen.flock).size > 1 { " " <span class="badge">"Shared"</span> }
+      if count.book.is_shared(seen) { " " <span class="badge">"Shared"</span> }
     }
     "count" => "{seen.note.count.with_commas()}"
     "time" => if seen.note.time is some(moment) { "{locale.time(moment)}" }

@@ -40,7 +40,7 @@ view Report(seen: Sighting) {
     <h3>{seen.note.title()}</h3>
     <small class="muted">
       {wording.when_and_where(seen.note)}
-      if count.book.members(seen.flock).size > 1 { " · already shared" }
+      if count.book.is_shared(seen) { " · already shared" }
     </small>
   </div>
 }
