@@ -28,7 +28,8 @@ fn is_kept(char: Char) -> Bool {
 // These aren't mere punctuation, since "Mallard?" mustn't be taken for a Mallard.
 pub fn is_doubting_mark(char: Char) -> Bool { char is '?' | '¿' | '❓' | '❔' | '/' | '×' }
 
-// A name as it's compared. `brackets` has the number of words before each opening bracket.
+// A name as it's compared, whatever its case, punctuation or plural. `whole` is the stem of all its
+// words, and `brackets` has the number of words before each opening bracket.
 type NameKey { words: List<Text>, brackets: List<Int>, whole: Text }
   claim every bracket in @brackets { 0 <= bracket <= @words.size }
 
@@ -45,16 +46,20 @@ fn name_key(name: Str) -> NameKey {
 // A plural may come at the end of a name or just before its brackets. Those are only punctuation,
 // so it's enough that one of the two spellings has them.
 fn NameKey.matches(self, other: NameKey) -> Bool {
-  @whole == other.whole or @has_parts_of(other) or other.has_parts_of(self)
+  @whole == other.whole or @matches_at_bracket_of(other) or other.matches_at_bracket_of(self)
 }
 
-fn NameKey.has_parts_of(self, other: NameKey) -> Bool {
-  for bracket in other.brackets {
-    before = stem(other.words[..bracket])
-    for at in 1..@words.size {
-      if stem(@words[..at]) == before and stem(@words[at..]) == stem(other.words[bracket..]) {
-        return true
-      }
+// "Fox Sparrows (Red)" has the halves "Fox Sparrows" and "Red". "Fox Sparrow, Red" matches it,
+// since that can be cut into two halves with the same stems.
+fn NameKey.matches_at_bracket_of(self, other: NameKey) -> Bool {
+  other.brackets.any(at => @can_be_cut_into(other.words[..at], other.words[at..]))
+}
+
+fn NameKey.can_be_cut_into(self, first_half: [Text], second_half: [Text]) -> Bool {
+  first_stem = stem(first_half)
+  for cut in 1..@words.size {
+    if stem(@words[..cut]) == first_stem and stem(@words[cut..]) == stem(second_half) {
+      return true
     }
   }
 
@@ -95,13 +100,26 @@ fn keys_of(bird: Bird) -> List<NameKey> {
 }
 
 // Returns the bird that has just this name or code. It never guesses.
+//
+// It looks twice, since each look finds names that the other can't. The stricter comes first, so
+// that a bird which is spelled as typed wins over one that only has the same stem.
 pub fn named(typed: Str, known: [Bird]) -> Bird? {
+  find_by_spelling(typed, known) else find_by_key(typed, known)
+}
+
+// Takes a spelling as it stands, or with a plural's ending added. Only this finds a code such as
+// "MALL", or "gull sp." Those have no keys, since a key also bars a write-in from having the name.
+fn find_by_spelling(typed: Str, known: [Bird]) -> Bird? {
   wanted = words_of(typed).join("")
-  as_spelled = known.first_where(
+  known.first_where(
     bird => spellings(bird).any(name => is_or_is_plural_of(wanted, words_of(name).join("")))
   )
-  if as_spelled is not none { return as_spelled }
+}
 
+// Compares stems, as `is_same_name` does, so that the form offers no write-in that the count would
+// take for another bird. Only this finds "Dovekie" for a bird that was written in as "Dovekies", or
+// a plural before the brackets, as in "Dark-eyed Juncos (Oregon)".
+fn find_by_key(typed: Str, known: [Bird]) -> Bird? {
   key = name_key(typed)
   known.first_where(bird => keys_of(bird).any(other => other.matches(key)))
 }
@@ -130,6 +148,7 @@ pub fn is_or_is_plural_of(typed: Str, name: Str) -> Bool {
   typed == name or ending is some("" | "s" | "es")
 }
 
+// Each way that a bird's name may be typed.
 fn spellings(bird: Bird) -> List<Text> {
   match bird {
     :species(:listed(species)) => [species.title, species.code]

@@ -76,3 +76,21 @@ test "every bird is found by its plural, and one that was written in as a plural
 test "a letter that begins the brackets isn't taken for a plural before them" {
   expect not is_same_name("Song Sparrow (W)", "Song Sparrow (SW)")
 }
+
+test "only the look by spelling finds a code, or a group's name with sp. after it" {
+  (typed, bird) = each(("MALL", listed(:mallard)), ("gull sp.", Bird.unidentified(:gull)))
+  expect find_by_spelling(typed, on_checklist) == bird and find_by_key(typed, on_checklist) is none
+}
+
+test "only the look by key finds a plural's singular, or a plural before the brackets" {
+  dovekies = Bird.species(:write_in("Dovekies", :bird))
+  known = on_checklist + [dovekies]
+  (typed, bird) = each(("Dovekie", dovekies), ("Dark-eyed Juncos (Oregon)", form(:oregon_junco)))
+  expect find_by_key(typed, known) == bird and find_by_spelling(typed, known) is none
+}
+
+test "a bird that's spelled as typed wins over one that only has the same stem" {
+  malls = Bird.species(:write_in("Malls", :duck))
+  known = on_checklist + [malls]
+  expect find_by_key("Mall", known) == malls and named("Mall", known) == listed(:mallard)
+}
