@@ -4,7 +4,9 @@ import ./sightings { FlockId, Sighting }
 import ./tally { Tally, birds_among, count_once }
 
 pub data Flock { key id: FlockId, tallies: List<Tally> }
-pub data Pair { first: Sighting, second: Sighting }
+
+// Two sightings that the leader has decided weren't one flock.
+pub data DifferentBirds { first: Sighting, second: Sighting }
 
 pub fn shared_flocks(book: Notebook) -> List<Flock> {
   groups = count_once(book.sightings).group_by(tally => tally.seen.flock)
@@ -14,8 +16,8 @@ pub fn shared_flocks(book: Notebook) -> List<Flock> {
     .sorted_by(flock => Int(flock.id))
 }
 
-pub fn separate_pairs(book: Notebook) -> List<Pair> {
-  book.kept_apart.filter_map(((first, second)) => Pair {
+pub fn different_birds(book: Notebook) -> List<DifferentBirds> {
+  book.kept_apart.filter_map(((first, second)) => DifferentBirds {
     first: try book.sighting(first),
     second: try book.sighting(second),
   })

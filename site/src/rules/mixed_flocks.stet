@@ -17,7 +17,7 @@ fn suggest_mixed(book: Notebook, index: Index) -> List<Card> {
   }
 
   var asked = Set<List<FlockId>>(), cards = List<Card>()
-  in_order = mixed_candidates(book, index).sorted_by(card_rank)
+  in_order = mixed_candidates(book, index).sorted_by(rank)
   for at, card in in_order {
     invariant every kept in cards { in_order[..at].has(kept) and asked.has(kept.flocks()) }
     invariant every done in in_order[..at] { asked.has(done.flocks()) }
@@ -207,7 +207,7 @@ proof fn mixed_is_open(book: Notebook, card: Card) {
   claim card.is_mixed() and is_open(book, card)
 
   prove every other in card.others {
-    book.sightings.has(other) and is_set_against(book, card.first, card.others[0], other)
+    book.sightings.has(other) and is_set_against(book, card.first, card.second(), other)
   }
 }
 

@@ -2,7 +2,7 @@
 // leader's decision does.
 import time { TimeOfDay }
 import ./area { Place }
-import ./flocks { Pair, joining_lowers }
+import ./flocks { joining_lowers }
 import ./notebook { Notebook }
 import ./parties { PartyId, minutes_between }
 import ./seasons { Season, usual_most }
@@ -25,6 +25,9 @@ pub data Card { first: Sighting, others: List<Sighting> } where others.size >= 1
 type Index = Map<FlockId, List<Sighting>>
 
 pub fn Card.is_mixed(self) -> Bool { @others.size > 1 }
+
+// The others all have one party, time and place, so this one can stand for them.
+pub fn Card.second(self) -> read Sighting { @others[0] }
 
 pub fn Card.others_count(self) -> Int { @others.sum(seen => seen.note.count) }
 
@@ -96,11 +99,7 @@ pub fn minutes_apart(first: Note, second: Note) -> Int? {
 pub fn suggest(book: Notebook) -> List<Card> {
   // Only what's worth asking is asked.
   claim every card in result {
-    if card.is_mixed() {
-      is_mixed_flock(book, card)
-    } else {
-      is_pair(book, card.first, card.others[0])
-    }
+    if card.is_mixed() { is_mixed_flock(book, card) } else { is_pair(book, card) }
   }
 
   // All of that is asked, if only of others in the same flocks.
@@ -113,9 +112,7 @@ pub fn suggest(book: Notebook) -> List<Card> {
   claim every later in 0..book.sightings.size {
     every earlier in 0..later {
       (a, b) = (book.sightings[earlier], book.sightings[later])
-      if is_worth_asking(book, a, b) {
-        any card in result { asks_about(card, a.flock, b.flock) }
-      }
+      if is_worth_asking(book, a, b) { is_asked(result, a.flock, b.flock) }
     }
   }
 
@@ -123,14 +120,14 @@ pub fn suggest(book: Notebook) -> List<Card> {
     every pair in result {
       not card.is_mixed()
         or pair.is_mixed()
-        or not asks_about(card, pair.first.flock, pair.others[0].flock)
+        or not asks_about(card, pair.first.flock, pair.second().flock)
     }
   }
 
   claim asks_pairs_once(result)
 
   claim every later in 0..result.size {
-    every earlier in 0..later { card_rank(result[earlier]) <= card_rank(result[later]) }
+    every earlier in 0..later { rank(result[earlier]) <= rank(result[later]) }
   }
 
   // The leader is never asked what she has already answered, or offered a join that would be
@@ -139,61 +136,54 @@ pub fn suggest(book: Notebook) -> List<Card> {
 
   index = book.sightings.group_by(seen => seen.flock)
   mixed = suggest_mixed(book, index)
-  pairs = suggest_pairs(book, index)
-  left = pairs_beside(mixed, pairs)
+  pairs = suggest_pairs(book, index, mixed)
   prove every card in mixed { card.is_mixed() and is_open(book, card) } by {
     mixed_is_open(book, card)
   }
 
-  prove every card in left {
-    not card.is_mixed() and is_pair(book, card.first, card.others[0]) and is_open(book, card)
-  }
-
-  all = mixed + left
+  all = mixed + pairs
   prove asks_pairs_once(all)
-  cards = all.sorted_by(card_rank)
-
-  prove every pair in pairs {
-    any card in cards { asks_about(card, pair.first.flock, pair.second.flock) }
-  }
-
-  cards
+  all.sorted_by(rank)
 }
 
-// The cards for those pairs that no mixed flock's card asks about.
-fn pairs_beside(mixed: [Card], pairs: [Pair]) -> List<Card> {
-  proved require every later in 0..pairs.size {
+// Returns the closest in time first, and at most one card for any two flocks. It leaves out those
+// that a mixed flock's card asks about.
+fn suggest_pairs(book: Notebook, index: Index, mixed: [Card]) -> List<Card> {
+  proved require is_index_of(index, book)
+
+  // Only what's worth asking is asked, and all of that is, if only of others in the same two
+  // flocks.
+  claim every card in result { is_pair(book, card) }
+  claim every later in 0..book.sightings.size {
     every earlier in 0..later {
-      not is_about(pairs[earlier], pairs[later].first.flock, pairs[later].second.flock)
-    }
-  }
-
-  claim asks_pairs_once(result)
-  claim every card in result {
-    not card.is_mixed()
-      and pairs.has(Pair { first: card.first, second: card.others[0] })
-      and every other in mixed {
-        not asks_about(other, card.first.flock, card.others[0].flock)
+      (a, b) = (book.sightings[earlier], book.sightings[later])
+      if is_worth_asking(book, a, b) {
+        is_asked(mixed, a.flock, b.flock) or is_asked(result, a.flock, b.flock)
       }
+    }
   }
 
-  claim every pair in pairs {
-    (any card in mixed { asks_about(card, pair.first.flock, pair.second.flock) })
-      or any card in result { asks_about(card, pair.first.flock, pair.second.flock) }
+  claim every card in result { not is_asked(mixed, card.first.flock, card.second().flock) }
+  claim asks_pairs_once(result)
+  claim every later in 0..result.size {
+    every earlier in 0..later { rank(result[earlier]) <= rank(result[later]) }
   }
 
-  asked = flocks_asked(mixed)
-  var cards = List<Card>()
-  for at, pair in pairs {
-    invariant asks_pairs_once(cards)
-    invariant every card in cards {
-      not card.is_mixed() and pairs[..at].has(Pair { first: card.first, second: card.others[0] })
+  // The leader is never asked what she has already answered, or offered a join that would be
+  // refused.
+  claim every card in result { is_open(book, card) }
+
+  var asked = flocks_asked(mixed), cards = List<Card>()
+  in_order = pair_candidates(book, index).sorted_by(rank)
+  for at, card in in_order {
+    invariant every kept in cards { in_order[..at].has(kept) }
+    invariant every flocks in asked {
+      is_asked(mixed, flocks.0, flocks.1) or is_asked(cards, flocks.0, flocks.1)
     }
 
-    if not is_asked(pair, asked) {
-      card = Card { first: pair.first, others: [pair.second] }
-      cards.push(card)
-    }
+    (ours, theirs) = (card.first.flock, card.second().flock)
+    if not asked.has((ours, theirs)) and not asked.has((theirs, ours)) { cards.push(card) }
+    asked.add((ours, theirs))
   }
 
   cards
@@ -204,9 +194,7 @@ fn flocks_asked(cards: [Card]) -> Set<(FlockId, FlockId)> {
     every other in card.others { result.has((card.first.flock, other.flock)) }
   }
 
-  claim every flocks in result {
-    any card in cards { asks_about(card, flocks.0, flocks.1) }
-  }
+  claim every flocks in result { is_asked(cards, flocks.0, flocks.1) }
 
   var asked = Set<(FlockId, FlockId)>()
   for card in cards {
@@ -216,92 +204,33 @@ fn flocks_asked(cards: [Card]) -> Set<(FlockId, FlockId)> {
   asked
 }
 
-fn is_asked(pair: Pair, asked: Set<(FlockId, FlockId)>) -> Bool {
-  (first, second) = (pair.first.flock, pair.second.flock)
-  asked.has((first, second)) or asked.has((second, first))
+// A card that lacks a time comes after all those that have both.
+fn rank(card: Card) -> Int {
+  minutes_apart(card.first.note, card.second().note) else max_minutes_apart + 1
 }
 
-// Returns the closest in time first, and at most one pair for any two flocks.
-fn suggest_pairs(book: Notebook, index: Index) -> List<Pair> {
+fn pair_candidates(book: Notebook, index: Index) -> List<Card> {
   proved require is_index_of(index, book)
-
-  // Only what's worth asking is asked, and all of that is, if only of others in the same two
-  // flocks.
-  claim every pair in result {
-    book.sightings.has(pair.first)
-      and book.sightings.has(pair.second)
-      and is_worth_asking(book, pair.first, pair.second)
-  }
-
-  claim every later in 0..book.sightings.size {
-    every earlier in 0..later {
-      (a, b) = (book.sightings[earlier], book.sightings[later])
-      if is_worth_asking(book, a, b) {
-        any pair in result { is_about(pair, a.flock, b.flock) }
-      }
-    }
-  }
-
-  claim every later in 0..result.size {
-    every earlier in 0..later {
-      not is_about(result[earlier], result[later].first.flock, result[later].second.flock)
-        and rank(result[earlier]) <= rank(result[later])
-    }
-  }
-
-  // The leader is never asked what she has already answered, or offered a join that would be
-  // refused.
-  claim every pair in result {
-    pair.first.can_join(pair.second) and not book.are_kept_apart(pair.first.id, pair.second.id)
-  }
-
-  var asked = Set<(FlockId, FlockId)>(), pairs = List<Pair>()
-  in_order = candidates(book, index).sorted_by(rank)
-  for at, pair in in_order {
-    invariant every kept in pairs { in_order[..at].has(kept) }
-    invariant every flocks in asked {
-      any kept in pairs { is_about(kept, flocks.0, flocks.1) }
-    }
-
-    if not is_asked(pair, asked) { pairs.push(pair) }
-    asked.add((pair.first.flock, pair.second.flock))
-  }
-
-  pairs
-}
-
-// A pair that lacks a time comes after all those that have both.
-fn rank(pair: Pair) -> Int {
-  minutes_apart(pair.first.note, pair.second.note) else max_minutes_apart + 1
-}
-
-fn card_rank(card: Card) -> Int { rank(Pair { first: card.first, second: card.others[0] }) }
-
-fn candidates(book: Notebook, index: Index) -> List<Pair> {
-  proved require is_index_of(index, book)
-  claim every pair in result {
-    book.sightings.has(pair.first)
-      and book.sightings.has(pair.second)
-      and is_worth_asking(book, pair.first, pair.second)
-  }
-
+  claim every card in result { is_pair(book, card) }
   claim has_pairs_from(book, book.sightings.size, result)
 
-  var pairs = List<Pair>()
+  var pairs = List<Card>()
   for i, first in book.sightings {
     for j in i + 1..book.sightings.size {
       invariant has_pairs_from(book, i, pairs)
       invariant every later in i + 1..j { has_pair(book, i, later, pairs) }
 
       second = book.sightings[j]
-      if is_candidate(book, index, first, second) { pairs.push(Pair { first, second }) }
+      if is_pair_candidate(book, index, first, second) {
+        pairs.push(Card { first, others: [second] })
+      }
     }
   }
 
   pairs
 }
 
-fn is_candidate(book: Notebook, index: Index, first: Sighting, second: Sighting) -> Bool {
+fn is_pair_candidate(book: Notebook, index: Index, first: Sighting, second: Sighting) -> Bool {
   proved require is_index_of(index, book)
     and book.sightings.has(first)
     and book.sightings.has(second)
@@ -407,37 +336,43 @@ spec fn is_open(book: Notebook, card: Card) -> Bool {
   }
 }
 
-spec fn is_pair(book: Notebook, a: Sighting, b: Sighting) -> Bool {
-  book.sightings.has(a) and book.sightings.has(b) and is_worth_asking(book, a, b)
+spec fn is_pair(book: Notebook, card: Card) -> Bool {
+  not card.is_mixed()
+    and book.sightings.has(card.first)
+    and book.sightings.has(card.second())
+    and is_worth_asking(book, card.first, card.second())
 }
 
 spec fn asks_pairs_once(cards: [Card]) -> Bool {
   every i, a in cards {
     every j, b in cards {
-      i == j or a.is_mixed() or b.is_mixed() or not asks_about(a, b.first.flock, b.others[0].flock)
+      i == j or a.is_mixed() or b.is_mixed() or not asks_about(a, b.first.flock, b.second().flock)
     }
   }
 }
 
-spec fn asks_about(card: Card, a: FlockId, b: FlockId) -> Bool {
-  any second in card.others { is_about(Pair { first: card.first, second }, a, b) }
+spec fn is_asked(cards: [Card], a: FlockId, b: FlockId) -> Bool {
+  any card in cards { asks_about(card, a, b) }
 }
 
-spec fn is_about(pair: Pair, a: FlockId, b: FlockId) -> Bool {
-  (pair.first.flock == a and pair.second.flock == b)
-    or (pair.first.flock == b and pair.second.flock == a)
+spec fn asks_about(card: Card, a: FlockId, b: FlockId) -> Bool {
+  any other in card.others {
+    (card.first.flock == a and other.flock == b) or (card.first.flock == b and other.flock == a)
+  }
 }
 
 // Whether `pairs` has all that's worth asking about the first `done` sightings and later ones.
-spec fn has_pairs_from(book: Notebook, done: Int, pairs: [Pair]) -> Bool {
+spec fn has_pairs_from(book: Notebook, done: Int, pairs: [Card]) -> Bool {
   every earlier in 0..min(done, book.sightings.size) {
     every later in earlier + 1..book.sightings.size { has_pair(book, earlier, later, pairs) }
   }
 }
 
-spec fn has_pair(book: Notebook, earlier: Int, later: Int, pairs: [Pair]) -> Bool {
+spec fn has_pair(book: Notebook, earlier: Int, later: Int, pairs: [Card]) -> Bool {
   require 0 <= earlier < later < book.sightings.size
 
   (first, second) = (book.sightings[earlier], book.sightings[later])
-  if is_worth_asking(book, first, second) { pairs.has(Pair { first, second }) }
+  if is_worth_asking(book, first, second) {
+    any card in pairs { card.first == first and card.second() == second }
+  }
 }

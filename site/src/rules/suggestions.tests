@@ -47,7 +47,7 @@ test "a question is asked once for a flock, and not again after it's answered" {
   first = see(edit book, 1, 40, listed(:dunlin), at(9, 0))
   second = see(edit book, 2, 40, listed(:dunlin), at(9, 20))
   third = see(edit book, 3, 40, listed(:dunlin), at(9, 25))
-  expect suggest(book).map(card => (card.first.id, card.others[0].id))
+  expect suggest(book).map(card => (card.first.id, card.second().id))
     == [(second, third), (first, second), (first, third)]
   expect book.join(first, second)
   expect suggest(book).size == 1

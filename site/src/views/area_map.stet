@@ -44,7 +44,7 @@ pub view Landmark(place: Place) {
 
 // Where two parties were when each saw what may have been one flock.
 pub view FlockMap(card: Card) {
-  (first, second) = (card.first, card.others[0])
+  (first, second) = (card.first, card.second())
   is_one_place = first.note.place == second.note.place
 
   <AreaMap

@@ -19,7 +19,7 @@ pub view FlocksStep() {
   </header>
   <div class="flocks">
     <div class="stack" tabindex="-1">
-      for card in count.suggestions[..shown] key (card.first.id, card.others[0].id) {
+      for card in count.suggestions[..shown] key (card.first.id, card.second().id) {
         <SuggestionCard card={card}/>
       }
       if shown < count.suggestions.size {

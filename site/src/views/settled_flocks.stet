@@ -1,12 +1,12 @@
 // The leader's decisions, each of which can be taken back.
 import ../count
-import ../rules/flocks { Flock, separate_pairs }
+import ../rules/flocks { Flock, different_birds }
 import ../rules/sightings { Sighting }
 import ../wording
 import ./party_name { PartyName }
 
 pub view SettledFlocks() {
-  live separate = separate_pairs(count.book)
+  live separate = different_birds(count.book)
 
   <section class="sheet" tabindex="-1">
     <h3>"Settled"</h3>

@@ -46,7 +46,7 @@ view Report(seen: Sighting) {
 }
 
 fn closeness(card: Card) -> Text {
-  (first, second) = (card.first.note, card.others[0].note)
+  (first, second) = (card.first.note, card.second().note)
   in_time = match minutes_apart(first, second) {
     none => "Seen on the same day"
     some(0) => "Seen at the same time"
