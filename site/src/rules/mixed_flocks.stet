@@ -156,52 +156,6 @@ fn is_mixed_candidate(book: Notebook, index: Index, card: Card) -> Bool {
   joining_lowers(members)
 }
 
-// This is the rule as README.md gives it, with its own copy of each limit.
-spec fn is_mixed_flock(book: Notebook, card: Card) -> Bool {
-  opaque
-  first = card.first
-  (ours, theirs) = (first.note.count, card.others.sum(seen => seen.note.count))
-  least = if first.note.time is none { 20 } else { 5 }
-
-  book.sightings.has(first)
-    and first.note.bird is :unidentified(_)
-    and is_group(book, first, card.others)
-    and card.others.size >= 2
-    and ours <= 2 * theirs
-    and theirs <= 2 * ours
-    and ours >= least
-    and theirs >= least
-    and members_on(book, card).size <= Size.max_items()
-    and joining_lowers(members_on(book, card))
-}
-
-spec fn members_on(book: Notebook, card: Card) -> [Sighting] {
-  card.flocks().flat_map(flock => book.sightings.filter(seen => seen.flock == flock))
-}
-
-spec fn is_group(book: Notebook, first: Sighting, others: [Sighting]) -> Bool {
-  others.size > 0
-    and is_nearby(book, first, others[0])
-    and others == book.sightings.filter(seen => is_set_against(book, first, others[0], seen))
-}
-
-spec fn is_nearby(book: Notebook, first: Sighting, lead: Sighting) -> Bool {
-  lead.party != first.party
-    and are_neighbors(book, first.party, lead.party)
-    and lead.note.time is not none
-    and lead.note.place is not none
-    and are_close(first.note, lead.note)
-}
-
-spec fn is_set_against(book: Notebook, first: Sighting, lead: Sighting, seen: Sighting) -> Bool {
-  seen.party == lead.party
-    and seen.note.time == lead.note.time
-    and seen.note.place == lead.note.place
-    and first.note.bird.includes(seen.note.bird)
-    and seen.flock != first.flock
-    and is_undecided(book, first.flock, seen.flock)
-}
-
 proof fn mixed_is_open(book: Notebook, card: Card) {
   require is_mixed_flock(book, card)
   claim card.is_mixed() and is_open(book, card)

@@ -1,4 +1,5 @@
 import ./birds { Bird, listed }
+import ./card_answers { join_all, keep_all_apart }
 import ./field_return { compile }
 import ./flocks { birds_if_joined }
 import ./helpers { PartyNumber, at, count_with, see }

@@ -2,9 +2,9 @@
 import locale
 import ../count
 import ../rules/area { Place }
+import ../rules/card { Card }
 import ../rules/parties { PartyId }
 import ../rules/sightings { Sighting }
-import ../rules/suggestions { Card }
 import ./terrain { Terrain }
 
 pub view AreaMap(label: Str, children: view()) {

@@ -1,8 +1,9 @@
 import locale
 import ../count
+import ../rules/card { Card, minutes_apart }
+import ../rules/card_answers { join_all, keep_all_apart }
 import ../rules/flocks { birds_if_joined }
 import ../rules/sightings { Sighting }
-import ../rules/suggestions { Card, join_all, keep_all_apart, minutes_apart }
 import ../rules/tally { birds_among }
 import ../wording
 import ./area_map { FlockMap }
