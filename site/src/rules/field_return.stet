@@ -1,8 +1,8 @@
 // The one return that all the parties' notes come to.
 import ./birds { Bird, Species }
 import ./evidence { has_words, standing }
-import ./notebook { Notebook, is_only_moved, is_only_respelled }
-import ./one_name { bird_after, have_own_names, names_carry_over }
+import ./notebook { Notebook, bird_after, is_only_moved, is_only_respelled }
+import ./one_name { have_own_names, names_carry_over }
 import ./parties { PartyId, Rate, per_hour }
 import ./seasons { Season, usual_most }
 import ./sightings { Note, Sighting, SightingId }

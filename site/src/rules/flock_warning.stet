@@ -14,9 +14,9 @@ pub fn warning_for(
   was: Sighting,
   party: PartyId,
   note: Note,
-  is_everywhere: Bool,
+  asks_everywhere: Bool,
 ) -> FlockWarning? {
-  spec saved = as_corrected(book, was, party, note, is_everywhere)
+  spec saved = as_corrected(book, was, party, note, asks_everywhere)
   claim if result is some(warning) {
     warning.birds_now == compile(book).birds and warning.birds_after == compile(saved).birds
   }
@@ -35,7 +35,7 @@ pub fn warning_for(
     }
   }
 
-  after = as_corrected(book, was, party, note, is_everywhere)
+  after = as_corrected(book, was, party, note, asks_everywhere)
   (now, later) = (count_once(book.sightings), count_once(after.sightings))
   is_parted = after.sightings.map(seen => seen.flock) != book.sightings.map(seen => seen.flock)
   is_recounted = book.sightings.any(
@@ -55,7 +55,7 @@ fn as_corrected(
   was: Sighting,
   party: PartyId,
   note: Note,
-  is_everywhere: Bool,
+  asks_everywhere: Bool,
 ) -> Notebook {
   // Only a sighting that leaves a shared flock gets another.
   claim result.sightings.size == book.sightings.size
@@ -67,7 +67,7 @@ fn as_corrected(
   }
 
   var corrected = copy book
-  _ = corrected.correct(was, party, note, is_everywhere: is_everywhere)
+  _ = corrected.correct(was, party, note, asks_everywhere: asks_everywhere)
   corrected
 }
 

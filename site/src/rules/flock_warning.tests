@@ -9,7 +9,7 @@ type SparrowEdit = report(SparrowReport) | make_duck(is_renamed: Bool, party: Pa
 test "without a warning, the birds only change by the number of a sighting that's on its own" (
   reports: SparrowReports,
   change: SparrowEdit,
-  is_everywhere: Bool,
+  asks_everywhere: Bool,
 ) {
   before = count_of_sparrows(reports)
   for was in before.sightings {
@@ -21,9 +21,9 @@ test "without a warning, the birds only change by the number of a sighting that'
       }
     }
 
-    warning = warning_for(before, was, party, note, is_everywhere)
+    warning = warning_for(before, was, party, note, asks_everywhere)
     var book = copy before
-    expect book.correct(was, party, note, is_everywhere: is_everywhere)
+    expect book.correct(was, party, note, asks_everywhere: asks_everywhere)
     expect (warning is not none) == flocks_differ(before, book)
     rise = if before.members(was.flock).size == 1 { note.count - was.note.count } else { 0 }
     expect compile(book).birds == (warning?.birds_after else (compile(before).birds + rise))

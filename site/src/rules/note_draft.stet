@@ -15,8 +15,8 @@ pub data NoteDraft {
   kind_of: Bird? = none,
   // The name that the leader has said is the bird's full name. Her word holds for no other.
   full_name: Text? = none,
-  // Whether she has asked for a write-in's new name to reach its other sightings.
-  asks_everywhere: Bool = false,
+  // Whether she has ticked "Correct the spelling everywhere".
+  everywhere_tick: Bool = false,
   // The bird that the sighting has now, if this is a correction.
   recorded_as: Bird? = none,
   count: Count? = none,
@@ -29,7 +29,7 @@ pub fn NoteDraft.from(note: Note) -> NoteDraft {
   claim result.recorded_as == note.bird
     and result.kind_of is none
     and result.full_name is none
-    and not result.asks_everywhere
+    and not result.everywhere_tick
   claim result.count == note.count
     and result.time == note.time
     and result.place == note.place
@@ -53,14 +53,14 @@ pub fn NoteDraft.rename(edit self, name: Str) {
     is_writing_in: false,
     kind_of: none,
     full_name: none,
-    asks_everywhere: false,
+    everywhere_tick: false,
   }
 
   @name = name
   @is_writing_in = false
   @kind_of = none
   @full_name = none
-  @asks_everywhere = false
+  @everywhere_tick = false
 }
 
 pub fn NoteDraft.can_write_in(self, known: [Bird]) -> Bool {
@@ -98,17 +98,18 @@ pub fn NoteDraft.offers_everywhere(self, known: [Bird]) -> Bool {
     and @can_write_in(known)
 }
 
-pub fn NoteDraft.is_everywhere(self, known: [Bird]) -> Bool {
+// A tick only counts while it's offered, and another tab's change can end that.
+pub fn NoteDraft.asks_everywhere(self, known: [Bird]) -> Bool {
   // It's never taken for granted, and never turns a write-in into a bird that's already known.
-  claim if result { @asks_everywhere and named(@name, known) is none }
+  claim if result { @everywhere_tick and named(@name, known) is none }
 
-  @asks_everywhere and @offers_everywhere(known)
+  @everywhere_tick and @offers_everywhere(known)
 }
 
 // Once the old name is to go, the bird can't be a subspecies of it.
-pub fn NoteDraft.ask_everywhere(edit self, is_asked: Bool) {
-  @asks_everywhere = is_asked
-  if is_asked and @kind_of == @recorded_as { @kind_of = none }
+pub fn NoteDraft.tick_everywhere(edit self, is_ticked: Bool) {
+  @everywhere_tick = is_ticked
+  if is_ticked and @kind_of == @recorded_as { @kind_of = none }
 }
 
 // Whether the form shows the menu of kinds.
@@ -140,7 +141,7 @@ pub fn NoteDraft.kind(self, known: [Bird]) -> Bird? {
 // The birds that she can say a write-in is a kind of.
 pub fn NoteDraft.kinds(self, known: [Bird]) -> List<Bird> {
   // No bird can be a subspecies of itself.
-  spec itself = if @is_everywhere(known) { @recorded_as } else { @recorded_namesake() }
+  spec itself = if @asks_everywhere(known) { @recorded_as } else { @recorded_namesake() }
   claim every bird in result { bird != itself }
   claim every bird in known { result.has(bird) or bird == itself }
 
@@ -153,7 +154,7 @@ pub fn NoteDraft.kinds(self, known: [Bird]) -> List<Bird> {
   var found: List<Bird> = copy known
   if @recorded_as is some(bird) { found.push(parent_of(bird)) }
   if @kind(known) is some(chosen) { found.push(chosen) }
-  replaced = if @is_everywhere(known) { @recorded_as } else { @recorded_namesake() }
+  replaced = if @asks_everywhere(known) { @recorded_as } else { @recorded_namesake() }
   without_repeats(found.filter(bird => bird != replaced))
 }
 

@@ -95,12 +95,12 @@ test "whatever the count, a spelling that's corrected everywhere changes only th
   draft.rename(name)
   if name == "Zonotrichia" {
     draft.kind_of = parent_of(seen.note.bird)
-    draft.ask_everywhere(true)
+    draft.tick_everywhere(true)
   }
 
   var book = copy before
   note = draft.to_note(known) else panic("it was refused")
-  expect book.correct(seen, seen.party, note, is_everywhere: draft.is_everywhere(known))
+  expect book.correct(seen, seen.party, note, asks_everywhere: draft.asks_everywhere(known))
   expect json.encode(book) == json.encode(before).replace("\"{was}\"", "\"{name}\"")
   expect figures(book) == figures(before)
 }

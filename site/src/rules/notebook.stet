@@ -2,9 +2,7 @@
 import json { Json }
 import time { Date }
 import ./birds { Bird }
-import ./one_name {
-  as_known, bird_after, can_replace, fits_among, is_for_all, is_well_named, names_clash,
-}
+import ./one_name { are_namesakes, as_known, fits_among, is_well_named, names_clash }
 import ./parties { Party, PartyId }
 import ./seasons { Season, season_of }
 import ./sightings { Details, FlockId, Note, Sighting, SightingId }
@@ -12,9 +10,9 @@ import ./species_count { without_repeats }
 import ./tally { has_no_more_birds, joining_never_raises }
 import ./write_ins { parent_of }
 
+part everywhere
 part saved_count
 part staying
-part write_in_change
 
 pub type Notebook {
   pub date: Date,
@@ -48,16 +46,20 @@ pub type Notebook {
   }
   // A sighting is only ever lost by removing it or its party, and its party and birds only change
   // when it's corrected. These two claims also cover any method that's added later.
-  claim every method except [remove_party, remove_sighting, correct, correct_one, change_write_in] {
-    keeps_the_birds(old @sightings, @sightings)
-  }
+  claim every method except [
+    remove_party,
+    remove_sighting,
+    correct,
+    correct_one,
+    correct_everywhere,
+  ] { keeps_the_birds(old @sightings, @sightings) }
   // Which sightings are one flock only changes by the leader's decision, a correction or a removal.
   claim every method except [
     join,
     leave_flock,
     correct,
     correct_one,
-    change_write_in,
+    correct_everywhere,
     remove_party,
     remove_sighting,
   ] { keeps_the_flocks(old @sightings, @sightings) }
@@ -183,13 +185,13 @@ pub fn Notebook.add_sighting(edit self, party: PartyId, note: Note) -> SightingI
 
 // Gives a sighting this party and this note, as one change. Like `change_party`, it's refused if
 // the sighting isn't as it `was`, though its flock may differ. It's also refused if the party has
-// gone. `is_everywhere` asks for a write-in's new name to reach its other sightings.
+// gone. `asks_everywhere` asks for a write-in's new name to reach its other sightings.
 pub fn Notebook.correct(
   edit self,
   was: Sighting,
   party: PartyId,
   note: Note,
-  is_everywhere: Bool = false,
+  asks_everywhere: Bool = false,
 ) -> Bool {
   spec is_as_it_was = any seen in old @sightings { seen == Sighting { ..was, flock: seen.flock } }
   claim result == (is_as_it_was and has_party(@parties, party))
@@ -206,14 +208,14 @@ pub fn Notebook.correct(
     every i, seen in old @sightings { @sightings[i].note.bird == seen.note.bird }
   }
 
-  spec reaches_all = is_for_all(was.note.bird, note.bird, is_everywhere, old @sightings)
-  claim if result and not reaches_all {
+  spec went_everywhere = goes_everywhere(was.note.bird, note.bird, asks_everywhere, old @sightings)
+  claim if result and not went_everywhere {
     is_corrected(old @sightings, @sightings, was.id, party, note)
   }
 
   // Another spelling or kind is for every sighting of the name. The others keep their party and all
   // else that was noted.
-  claim if result and reaches_all {
+  claim if result and went_everywhere {
     every i, seen in old @sightings {
       now = @sightings[i]
       kept = if seen.id == was.id { Sighting { ..seen, party, note } } else { seen }
@@ -224,7 +226,7 @@ pub fn Notebook.correct(
 
   // A spelling alone, corrected everywhere, changes nothing but that name.
   claim if result
-      and reaches_all
+      and went_everywhere
       and party == was.party
       and note == Note { ..was.note, bird: note.bird }
       and parent_of(note.bird) == parent_of(was.note.bird) {
@@ -233,8 +235,8 @@ pub fn Notebook.correct(
 
   if not @still_has(was) { return false }
   if not @parties.any(other => other.id == party) { return false }
-  if is_for_all(was.note.bird, note.bird, is_everywhere, @sightings) {
-    @change_write_in(was.note.bird, note.bird, was.id, party)
+  if goes_everywhere(was.note.bird, note.bird, asks_everywhere, @sightings) {
+    @correct_everywhere(was.note.bird, note.bird, was.id, party)
     at = @sightings.find_where(seen => seen.id == was.id) else panic("no sighting is lost")
     @sightings[at].note = note
     return true

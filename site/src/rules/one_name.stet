@@ -20,7 +20,7 @@ pub fn names_clash(first: Bird, second: Bird) -> Bool {
     or are_namesakes(counted_as(first), counted_as(second))
 }
 
-fn are_namesakes(first: Bird, second: Bird) -> Bool {
+pub fn are_namesakes(first: Bird, second: Bird) -> Bool {
   not first.is_on_checklist()
     and not second.is_on_checklist()
     and first != second
@@ -32,32 +32,6 @@ pub fn fits_among(bird: Bird, others: [Sighting]) -> Bool {
     or (is_well_named(bird)
       and not names_clash(bird, bird)
       and others.all(other => not names_clash(bird, other.note.bird)))
-}
-
-// Whether correcting a write-in from `from` to `to` is for all its sightings. It is if the leader
-// asks, or if the name is the same and only its spelling or its kind differs.
-pub fn is_for_all(from: Bird, to: Bird, is_asked: Bool, sightings: [Sighting]) -> Bool {
-  (is_asked or are_namesakes(from, to)) and can_replace(from, to, sightings)
-}
-
-// A write-in can't become a subspecies of itself, or take a name that another bird has.
-pub fn can_replace(from: Bird, to: Bird, sightings: [Sighting]) -> Bool {
-  not from.is_on_checklist()
-    and not to.is_on_checklist()
-    and not from.includes(to)
-    and fits_among(to, [])
-    and sightings.all(seen => not to.includes(seen.note.bird))
-    and sightings.all(seen => not names_clash(to, bird_after(seen.note.bird, from, to)))
-}
-
-// What a bird is once `from` has become `to` everywhere.
-pub fn bird_after(bird: Bird, from: Bird, to: Bird) -> Bird {
-  if bird == from { return to }
-  if from.includes(bird) and to.known_species() is some(species) {
-    :subspecies(species, bird.title())
-  } else {
-    bird
-  }
 }
 
 // Returns the bird to record beside these sightings. If its name is taken, that's the bird that has

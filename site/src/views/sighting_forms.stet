@@ -5,7 +5,7 @@ import ../rules/birds { Bird }
 import ../rules/flock_warning { FlockWarning, warning_for }
 import ../rules/naming { known_birds }
 import ../rules/note_draft { NoteDraft }
-import ../rules/one_name { is_for_all }
+import ../rules/notebook { goes_everywhere }
 import ../rules/parties { Party, PartyKey }
 import ../rules/sightings { Note, Sighting }
 import ../typing
@@ -72,7 +72,7 @@ pub view EditSighting(seen: Sighting, party: Party, on.close) {
   // A write-in that only this sighting has is left out, so that it can still be changed.
   live known = known_birds(count.book.sightings.filter(other => other.id != seen.id))
 
-  live is_everywhere = @draft.is_everywhere(@known)
+  live asks_everywhere = @draft.asks_everywhere(@known)
   live note = @draft.to_note(@known)
 
   // What the dialog says before a save: who else has the old name, who changes, and any flock that
@@ -85,7 +85,7 @@ pub view EditSighting(seen: Sighting, party: Party, on.close) {
   }
 
   live changed = if @draft.bird(@known) is some(bird)
-      and is_for_all(seen.note.bird, bird, @is_everywhere, count.book.sightings) {
+      and goes_everywhere(seen.note.bird, bird, @asks_everywhere, count.book.sightings) {
     @namesakes.size
   } else {
     0
@@ -94,7 +94,7 @@ pub view EditSighting(seen: Sighting, party: Party, on.close) {
   // A description changes no flock, so typing one doesn't try the correction again.
   live undescribed = @note.map(it => Note { ..it, details: seen.note.details })
   live warning = if @undescribed is some(note) and @chosen is some(owner) {
-    warning_for(count.book, seen, owner.id, note, @is_everywhere)
+    warning_for(count.book, seen, owner.id, note, @asks_everywhere)
   } else {
     none
   }
@@ -115,9 +115,11 @@ pub view EditSighting(seen: Sighting, party: Party, on.close) {
     @was_overtaken = told != (@others, @changed, @warning)
     if @was_overtaken { return }
     (was, owner, corrected) = (seen, @chosen else return, @note else return)
-    is_asked = @is_everywhere
-    is_entrys_species = is_asked and @entry.kind(@known) == was.note.bird
-    if not count.change(book => book.correct(was, owner.id, corrected, is_everywhere: is_asked)) {
+    is_ticked = @asks_everywhere
+    is_entrys_species = is_ticked and @entry.kind(@known) == was.note.bird
+    if not count.change(
+      book => book.correct(was, owner.id, corrected, asks_everywhere: is_ticked)
+    ) {
       return
     }
 
@@ -144,8 +146,8 @@ pub view EditSighting(seen: Sighting, party: Party, on.close) {
       if @others > 0 {
         <SpellingQuestion
           others={@others}
-          is_everywhere={@is_everywhere}
-          on.answer={@draft.ask_everywhere(value)}
+          asks_everywhere={@asks_everywhere}
+          on.answer={@draft.tick_everywhere(value)}
         />
       }
       <div aria-live="polite">
@@ -194,10 +196,10 @@ view PartySelect(chosen: Party?, on.change: Party) {
   }
 }
 
-view SpellingQuestion(others: Int, is_everywhere: Bool, on.answer: Bool) {
+view SpellingQuestion(others: Int, asks_everywhere: Bool, on.answer: Bool) {
   <Question
     tick="Correct the spelling everywhere"
-    is_ticked={is_everywhere}
+    is_ticked={asks_everywhere}
     on.answer={on.answer(value)}
   >
     if others == 1 {

@@ -1,5 +1,32 @@
-// Correcting a write-in's spelling or kind for all the sightings of its name at once.
+// Correcting a write-in's spelling or kind everywhere, which is in all the sightings of its name at
+// once. The dialog may offer that, the leader may ask for it, and `goes_everywhere` decides.
 part of notebook
+
+// Whether correcting a write-in from `from` to `to` is for all its sightings. It is if the leader
+// asks, or if the name is the same and only its spelling or its kind differs.
+pub fn goes_everywhere(from: Bird, to: Bird, asks_everywhere: Bool, sightings: [Sighting]) -> Bool {
+  (asks_everywhere or are_namesakes(from, to)) and can_replace(from, to, sightings)
+}
+
+// A write-in can't become a subspecies of itself, or take a name that another bird has.
+fn can_replace(from: Bird, to: Bird, sightings: [Sighting]) -> Bool {
+  not from.is_on_checklist()
+    and not to.is_on_checklist()
+    and not from.includes(to)
+    and fits_among(to, [])
+    and sightings.all(seen => not to.includes(seen.note.bird))
+    and sightings.all(seen => not names_clash(to, bird_after(seen.note.bird, from, to)))
+}
+
+// What a bird is once `from` has become `to` everywhere.
+pub fn bird_after(bird: Bird, from: Bird, to: Bird) -> Bird {
+  if bird == from { return to }
+  if from.includes(bird) and to.known_species() is some(species) {
+    :subspecies(species, bird.title())
+  } else {
+    bird
+  }
+}
 
 // The sightings that change along with a write-in: those of its name, and of its subspecies.
 pub fn Notebook.sightings_of(self, write_in: Bird) -> List<Sighting> {
@@ -7,7 +34,7 @@ pub fn Notebook.sightings_of(self, write_in: Bird) -> List<Sighting> {
 }
 
 // The sighting with this id goes to `party` in the same step, so that the flocks are judged once.
-fn Notebook.change_write_in(edit self, from: Bird, to: Bird, id: SightingId, party: PartyId) {
+fn Notebook.correct_everywhere(edit self, from: Bird, to: Bird, id: SightingId, party: PartyId) {
   proved require can_replace(from, to, @sightings) and has_party(@parties, party)
   claim only_sightings_differ(old self, self)
   claim flocks_follow_edit(old @sightings, @sightings)
