@@ -67,26 +67,41 @@ pub fn NoteDraft.can_write_in(self, known: [Bird]) -> Bool {
   not is_uncertain(@name) and named(@name, known) is none
 }
 
-// The bird that already has the name. A sighting's own name isn't looked up, since a write-in from
-// a file may be spelled like another bird's code.
-pub fn NoteDraft.named_bird(self, known: [Bird]) -> Bird? {
-  claim result == named(@name, known)
-    or (result is some(bird)
-      and bird == @recorded_as
-      and (@name == bird.title() or is_same_name(@name, bird.title())))
+// Whether the name that's typed is the sighting's own, and if so, how.
+pub type OwnName =
+  // It's the sighting's checklist name, exactly as it was.
+  | listed(Bird)
+  // It's the name of the sighting's write-in, in this spelling or another.
+  | write_in(Bird)
+  // A lookup of it finds the sighting's bird, as by its code, or the species of its subspecies.
+  | akin(Bird)
+  // It's another name, or the sighting is new.
+  | other
 
-  if @keeps_write_in() or @recorded_as?.title() == @name {
-    @recorded_as
-  } else {
-    named(@name, known)
+fn OwnName.bird(self) -> Bird? {
+  match self {
+    :listed(bird) | :write_in(bird) | :akin(bird) => bird
+    :other => none
   }
 }
 
-// Whether this is a correction of a write-in that keeps its name, in this spelling or another.
-pub fn NoteDraft.keeps_write_in(self) -> Bool {
-  bird = @recorded_as else return false
-  is_respelled = is_same_name(@name, bird.title()) and not is_uncertain(@name)
-  not bird.is_on_checklist() and (@name == bird.title() or is_respelled)
+// The first two cases need no lookup, since a write-in from a file may be spelled like another
+// bird's code.
+pub fn NoteDraft.own_name(self) -> OwnName {
+  claim if result is :listed(bird) { bird == @recorded_as and @name == bird.title() }
+  claim if result is :write_in(bird) {
+    bird == @recorded_as and (@name == bird.title() or is_same_name(@name, bird.title()))
+  }
+
+  bird = @recorded_as else return :other
+  title = bird.title()
+  if bird.is_on_checklist() {
+    if @name == title { return :listed(bird) }
+  } else if @name == title or (is_same_name(@name, title) and not is_uncertain(@name)) {
+    return :write_in(bird)
+  }
+
+  if named(@name, [bird, counted_as(bird)]) is some(found) { :akin(found) } else { :other }
 }
 
 // Whether a write-in is being given a new name, while other sightings have the old one or are its
@@ -114,12 +129,13 @@ pub fn NoteDraft.tick_everywhere(edit self, is_ticked: Bool) {
 
 // Whether the form shows the menu of kinds.
 pub fn NoteDraft.offers_kinds(self, known: [Bird]) -> Bool {
-  @keeps_write_in() or (@can_write_in(known) and (@is_writing_in or @has_recorded_name()))
+  own = @own_name()
+  own is :write_in(_) or (@can_write_in(known) and (@is_writing_in or own != :other))
 }
 
 // What that menu is set to. A name that the sighting already has needs no choice.
 pub fn NoteDraft.kind(self, known: [Bird]) -> Bird? {
-  claim if @kind_of is none { result == @recorded_namesake().map(parent_of) }
+  claim if @kind_of is none { result == @own_name().bird().map(parent_of) }
 
   // Her choice stands, unless it was a written-in species whose name is now another bird's.
   claim if @kind_of is some(choice) {
@@ -130,7 +146,7 @@ pub fn NoteDraft.kind(self, known: [Bird]) -> Bird? {
     }
   }
 
-  chosen = @kind_of else return @recorded_namesake().map(parent_of)
+  chosen = @kind_of else return @own_name().bird().map(parent_of)
 
   // The species that she chose may have been corrected since, and may no longer be a species.
   :species(:write_in(title, _)) = chosen else return chosen
@@ -141,7 +157,7 @@ pub fn NoteDraft.kind(self, known: [Bird]) -> Bird? {
 // The birds that she can say a write-in is a kind of.
 pub fn NoteDraft.kinds(self, known: [Bird]) -> List<Bird> {
   // No bird can be a subspecies of itself.
-  spec itself = if @asks_everywhere(known) { @recorded_as } else { @recorded_namesake() }
+  spec itself = if @asks_everywhere(known) { @recorded_as } else { @own_name().bird() }
   claim every bird in result { bird != itself }
   claim every bird in known { result.has(bird) or bird == itself }
 
@@ -154,29 +170,24 @@ pub fn NoteDraft.kinds(self, known: [Bird]) -> List<Bird> {
   var found: List<Bird> = copy known
   if @recorded_as is some(bird) { found.push(parent_of(bird)) }
   if @kind(known) is some(chosen) { found.push(chosen) }
-  replaced = if @asks_everywhere(known) { @recorded_as } else { @recorded_namesake() }
+  replaced = if @asks_everywhere(known) { @recorded_as } else { @own_name().bird() }
   without_repeats(found.filter(bird => bird != replaced))
 }
 
 // Whether the name can only be written in on the leader's word.
 pub fn NoteDraft.is_questioned(self, known: [Bird]) -> Bool {
   // A name that's already in the count is never questioned, even if only this sighting has it.
-  claim if named(@name, known) is not none or @has_recorded_name() { not result }
+  claim if named(@name, known) is not none or @own_name() != :other { not result }
 
-  @can_write_in(known) and looks_vague(@name) and not @has_recorded_name()
-}
-
-fn NoteDraft.has_recorded_name(self) -> Bool { @recorded_namesake() is not none }
-
-// The bird that the sighting has now, or its species, if that has the name that's typed.
-fn NoteDraft.recorded_namesake(self) -> Bird? {
-  bird = try @recorded_as
-  @named_bird([bird, counted_as(bird)])
+  @can_write_in(known) and looks_vague(@name) and @own_name() == :other
 }
 
 pub fn NoteDraft.has_leaders_word(self) -> Bool { @full_name == @name }
 
+// The bird to record, or none while the form still needs something from her.
 pub fn NoteDraft.bird(self, known: [Bird]) -> Bird? {
+  spec own = @own_name()
+
   // A sighting whose name and kind are left alone keeps its bird, whatever else is in the count.
   claim if @recorded_as is some(bird)
       and @name == bird.title()
@@ -185,10 +196,14 @@ pub fn NoteDraft.bird(self, known: [Bird]) -> Bird? {
   }
 
   // A name that a bird already has is that bird, unless it's the write-in that she's correcting.
-  claim if @named_bird(known) is some(bird) and not @keeps_write_in() { result == bird }
+  claim match own {
+    :listed(bird) => result == bird
+    :write_in(_) => true
+    :akin(_) | :other => if named(@name, known) is some(bird) { result == bird }
+  }
 
   // That one takes her spelling, and stays the kind that it was unless she chooses another.
-  claim if @keeps_write_in() and @recorded_as is some(bird) and @kind(known) is some(chosen) {
+  claim if own is :write_in(bird) and @kind(known) is some(chosen) {
     result is some(now)
       and now.title() == (if @name == bird.title() { @name } else { @name.trim() })
       and parent_of(now) == (if @kind_of is none { parent_of(bird) } else { counted_as(chosen) })
@@ -201,13 +216,12 @@ pub fn NoteDraft.bird(self, known: [Bird]) -> Bird? {
   claim if result is some(bird)
       and not known.has(bird)
       and bird != @recorded_as
-      and not @keeps_write_in() {
-    not is_uncertain(@name)
-      and (not looks_vague(@name) or @full_name == @name or @has_recorded_name())
+      and own is not :write_in(_) {
+    not is_uncertain(@name) and (not looks_vague(@name) or @full_name == @name or own != :other)
   }
 
   // A new write-in is only ever the kind that she chose for it.
-  claim if @named_bird(known) is none and not @has_recorded_name() and result is some(bird) {
+  claim if own == :other and named(@name, known) is none and result is some(bird) {
     @kind_of is some(chosen)
       and (parent_of(bird) == counted_as(chosen)
         or write_in_named(chosen.title(), known) == parent_of(bird))
@@ -215,18 +229,23 @@ pub fn NoteDraft.bird(self, known: [Bird]) -> Bird? {
 
   // Any other name is written in as it was typed, once the menu says what it's a kind of.
   claim if @can_write_in(known)
-      and @named_bird(known) is none
+      and own is :akin(_) | :other
       and @kind(known) is not none
       and (@full_name == @name or not @is_questioned(known)) {
     result is some(bird) and bird.title() == @name.trim()
   }
 
-  if @named_bird(known) is some(bird) {
-    if not @keeps_write_in() { return bird }
-    spelling = if @name == bird.title() { @name } else { @name.trim() }
-    return as_kind_of(spelling, try @kind(known))
+  match @own_name() {
+    :listed(bird) => bird
+    :write_in(bird) => {
+      spelling = if @name == bird.title() { @name } else { @name.trim() }
+      as_kind_of(spelling, try @kind(known))
+    }
+    :akin(_) | :other => named(@name, known) else @new_write_in(known)
   }
+}
 
+fn NoteDraft.new_write_in(self, known: [Bird]) -> Bird? {
   kind_of = try @kind(known)
   if not @has_leaders_word() and @is_questioned(known) { return none }
   write_in(@name, kind_of)

@@ -104,3 +104,19 @@ test "whatever the count, a spelling that's corrected everywhere changes only th
   expect json.encode(book) == json.encode(before).replace("\"{was}\"", "\"{name}\"")
   expect figures(book) == figures(before)
 }
+
+test "a typed name is told apart as the sighting's own, a name akin to it, or another" {
+  mallard = Bird.species(:listed(:mallard))
+  (recorded_as, name, own) = each(
+    (mallard, "Mallard", OwnName.listed(mallard)),
+    (mallard, "MALL", OwnName.akin(mallard)),
+    (mallard, "Brant", OwnName.other),
+    (fox, "Fox Sparrow", OwnName.write_in(fox)),
+    (fox, "fox sparrows", OwnName.write_in(fox)),
+    (fox, "Fox Sparrow?", OwnName.other),
+    (fox, "Sooty Fox Sparrow", OwnName.other),
+    (sooty, "Fox Sparrow", OwnName.akin(fox)),
+  )
+  expect NoteDraft { name, recorded_as }.own_name() == own
+  expect NoteDraft { name }.own_name() == :other
+}

@@ -14,7 +14,7 @@ pub view BirdField(id: HtmlName, edit draft: NoteDraft, known: [Bird], on.pick) 
   live matches = @found.map(bird => Choice.known(bird))
 
   // Enter picks the first choice, which mustn't take back a write-in's own name as she spelled it.
-  live choices = if @draft.keeps_write_in() and @found.first()?.title() != @draft.name {
+  live choices = if @draft.own_name() is :write_in(_) and @found.first()?.title() != @draft.name {
     [Choice.write_in] + @matches
   } else if @is_new {
     @matches + [Choice.write_in]
