@@ -2,6 +2,7 @@
 import json
 import messages
 import ./rules/birds { Bird, form, listed }
+import ./rules/correction { Correction }
 import ./rules/helpers { PartyNumber, count_with }
 import ./rules/parties { PartyId }
 import ./rules/sightings { Details, Note, SightingId }
@@ -118,7 +119,12 @@ fn apply(change: Edit, edit book: Notebook, edit model: List<Entry>, fresh: Int)
       }
 
       was = book.sighting(now.id) else panic("the model has the same sightings")
-      expect book.correct(was, PartyId(now.party), Note { bird: bird_of(name), count })
+      expect book.correct(Correction {
+        was,
+        party: PartyId(now.party),
+        note: Note { bird: bird_of(name), count },
+      })
+
       model[pick % size] = now
     }
     :change_kind(pick, move_to) => {
@@ -128,7 +134,12 @@ fn apply(change: Edit, edit book: Notebook, edit model: List<Entry>, fresh: Int)
       name = if entry.name == :ivory { Name.as_duck } else { Name.ivory }
       was = book.sighting(entry.id) else panic("the model has the same sightings")
       party = move_to else entry.party
-      expect book.correct(was, PartyId(party), Note { ..was.note, bird: bird_of(name) })
+      expect book.correct(Correction {
+        was,
+        party: PartyId(party),
+        note: Note { ..was.note, bird: bird_of(name) },
+      })
+
       change_all(edit model, entry.name, name)
       for edit other in model {
         if other.id == entry.id { other.party = party }
@@ -136,7 +147,7 @@ fn apply(change: Edit, edit book: Notebook, edit model: List<Entry>, fresh: Int)
     }
     :move(pick, party) => {
       was = book.sighting(model[pick % size].id) else panic("the model has the same sightings")
-      expect book.correct(was, PartyId(party), was.note)
+      expect book.correct(Correction { was, party: PartyId(party), note: was.note })
       model[pick % size].party = party
     }
     :describe(pick) => {

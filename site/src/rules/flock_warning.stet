@@ -1,22 +1,16 @@
 // What the leader is told before a correction changes a flock that she has settled.
+import ./correction { Correction }
 import ./field_return { compile }
 import ./notebook { Notebook }
-import ./parties { PartyId }
-import ./sightings { FlockId, Note, Sighting }
+import ./sightings { FlockId, Sighting }
 import ./tally { Tally, count_once }
 
 // If no flock is parted, some flock's number changes. The birds are those of the whole count.
 pub data FlockWarning { is_parted: Bool, birds_now: Int, birds_after: Int }
 
-// Takes what `Notebook.correct` takes, and tries it on a copy.
-pub fn warning_for(
-  book: Notebook,
-  was: Sighting,
-  party: PartyId,
-  note: Note,
-  asks_everywhere: Bool,
-) -> FlockWarning? {
-  spec saved = as_corrected(book, was, party, note, asks_everywhere)
+// Tries the correction on a copy.
+pub fn warning_for(book: Notebook, correction: Correction) -> FlockWarning? {
+  spec saved = as_corrected(book, correction)
   claim if result is some(warning) {
     warning.birds_now == compile(book).birds and warning.birds_after == compile(saved).birds
   }
@@ -35,7 +29,7 @@ pub fn warning_for(
     }
   }
 
-  after = as_corrected(book, was, party, note, asks_everywhere)
+  after = as_corrected(book, correction)
   (now, later) = (count_once(book.sightings), count_once(after.sightings))
   is_parted = after.sightings.map(seen => seen.flock) != book.sightings.map(seen => seen.flock)
   is_recounted = book.sightings.any(
@@ -50,13 +44,7 @@ pub fn warning_for(
   }
 }
 
-fn as_corrected(
-  book: Notebook,
-  was: Sighting,
-  party: PartyId,
-  note: Note,
-  asks_everywhere: Bool,
-) -> Notebook {
+fn as_corrected(book: Notebook, correction: Correction) -> Notebook {
   // Only a sighting that leaves a shared flock gets another.
   claim result.sightings.size == book.sightings.size
   claim every i, seen in book.sightings {
@@ -67,7 +55,7 @@ fn as_corrected(
   }
 
   var corrected = copy book
-  _ = corrected.correct(was, party, note, asks_everywhere: asks_everywhere)
+  _ = corrected.correct(correction)
   corrected
 }
 

@@ -2,8 +2,10 @@
 import time { TimeOfDay }
 import ./area { Place }
 import ./birds { Bird }
+import ./correction { Correction }
 import ./naming { is_same_name, named, write_in_named }
-import ./sightings { Count, Details, Note }
+import ./parties { PartyId }
+import ./sightings { Count, Details, Note, Sighting }
 import ./species_count { counted_as, without_repeats }
 import ./write_ins { as_kind_of, is_uncertain, looks_vague, parent_of, write_in }
 
@@ -262,6 +264,10 @@ pub fn NoteDraft.to_note(self, known: [Bird]) -> Note? {
   }
 
   Note { bird: try @bird(known), count: try @count, time: @time, place: @place, details: @details }
+}
+
+pub fn NoteDraft.to_correction(self, was: Sighting, party: PartyId, known: [Bird]) -> Correction? {
+  Correction { was, party, note: try @to_note(known), asks_everywhere: @asks_everywhere(known) }
 }
 
 // A sighting whose fields are left alone keeps its note.

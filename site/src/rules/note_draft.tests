@@ -23,11 +23,8 @@ fn count_with_shared_flock(birds: [Bird]) -> Notebook {
 fn choose(edit book: Notebook, at: Int, kind_of: Bird) {
   was = copy book.sightings[at]
   draft = NoteDraft { ..NoteDraft.from(was.note), kind_of }
-  expect book.correct(
-    was,
-    was.party,
-    draft.to_note(known_beside(book, at)) else panic("it was refused"),
-  )
+  correction = draft.to_correction(was, was.party, known_beside(book, at))
+  expect book.correct(correction else panic("it was refused"))
 }
 
 fn known_beside(book: Notebook, at: Int) -> List<Bird> {
@@ -99,8 +96,7 @@ test "whatever the count, a spelling that's corrected everywhere changes only th
   }
 
   var book = copy before
-  note = draft.to_note(known) else panic("it was refused")
-  expect book.correct(seen, seen.party, note, asks_everywhere: draft.asks_everywhere(known))
+  expect book.correct(draft.to_correction(seen, seen.party, known) else panic("it was refused"))
   expect json.encode(book) == json.encode(before).replace("\"{was}\"", "\"{name}\"")
   expect figures(book) == figures(before)
 }

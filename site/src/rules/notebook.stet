@@ -2,6 +2,7 @@
 import json { Json }
 import time { Date }
 import ./birds { Bird }
+import ./correction { Correction }
 import ./one_name { are_namesakes, as_known, fits_among, is_well_named, names_clash }
 import ./parties { Party, PartyId }
 import ./seasons { Season, season_of }
@@ -183,16 +184,12 @@ pub fn Notebook.add_sighting(edit self, party: PartyId, note: Note) -> SightingI
   id
 }
 
-// Gives a sighting this party and this note, as one change. Like `change_party`, it's refused if
-// the sighting isn't as it `was`, though its flock may differ. It's also refused if the party has
-// gone. `asks_everywhere` asks for a write-in's new name to reach its other sightings.
-pub fn Notebook.correct(
-  edit self,
-  was: Sighting,
-  party: PartyId,
-  note: Note,
-  asks_everywhere: Bool = false,
-) -> Bool {
+// Gives a sighting its new party and note, as one change. Like `change_party`, it's refused if the
+// sighting isn't as it was, though its flock may differ. It's also refused if the party has gone.
+pub fn Notebook.correct(edit self, correction: Correction) -> Bool {
+  spec was = correction.was
+  spec party = correction.party
+  spec note = correction.note
   spec is_as_it_was = any seen in old @sightings { seen == Sighting { ..was, flock: seen.flock } }
   claim result == (is_as_it_was and has_party(@parties, party))
   claim only_sightings_differ(old self, self)
@@ -208,7 +205,8 @@ pub fn Notebook.correct(
     every i, seen in old @sightings { @sightings[i].note.bird == seen.note.bird }
   }
 
-  spec went_everywhere = goes_everywhere(was.note.bird, note.bird, asks_everywhere, old @sightings)
+  spec went_everywhere =
+    goes_everywhere(was.note.bird, note.bird, correction.asks_everywhere, old @sightings)
   claim if result and not went_everywhere {
     is_corrected(old @sightings, @sightings, was.id, party, note)
   }
@@ -233,16 +231,17 @@ pub fn Notebook.correct(
     is_only_respelled(old self, self, was.note.bird, note.bird)
   }
 
-  if not @still_has(was) { return false }
-  if not @parties.any(other => other.id == party) { return false }
-  if goes_everywhere(was.note.bird, note.bird, asks_everywhere, @sightings) {
-    @correct_everywhere(was.note.bird, note.bird, was.id, party)
-    at = @sightings.find_where(seen => seen.id == was.id) else panic("no sighting is lost")
-    @sightings[at].note = note
+  if not @still_has(correction.was) { return false }
+  if not @parties.any(other => other.id == correction.party) { return false }
+  (id, from, to) = (correction.was.id, correction.was.note.bird, correction.note.bird)
+  if goes_everywhere(from, to, correction.asks_everywhere, @sightings) {
+    @correct_everywhere(from, to, id, correction.party)
+    at = @sightings.find_where(seen => seen.id == id) else panic("no sighting is lost")
+    @sightings[at].note = correction.note
     return true
   }
 
-  @correct_one(was.id, party, note)
+  @correct_one(id, correction.party, correction.note)
 }
 
 // Gives this party and this note to one sighting and no other. Returns false if it's been removed.

@@ -20,8 +20,8 @@ test "what has been removed can't be changed or added to, even once there's some
   before = copy book
   note = Note { bird: listed(:brant), count: 5 }
   expect not book.change_party(walking(1, [:dunes]), walking(1, [:hale_farm]))
-  expect not book.correct(dunlins, newer, note)
-  expect not book.correct(before.sightings[0], PartyId(1), note)
+  expect not book.correct(Correction { was: dunlins, party: newer, note })
+  expect not book.correct(Correction { was: before.sightings[0], party: PartyId(1), note })
   expect book.add_sighting(PartyId(1), note) is none
   expect book == before
 }
@@ -55,7 +55,7 @@ test "two species, or two sightings of one party, only share a flock through ano
 
 fn correct_note(edit book: Notebook, id: SightingId, note: Note) {
   was = book.sighting(id) else panic("tests name real sightings")
-  expect book.correct(was, was.party, note)
+  expect book.correct(Correction { was, party: was.party, note })
 }
 
 test "a corrected count stays in its flock, but a bird that no longer agrees leaves it" {
@@ -94,7 +94,10 @@ test "a correction that changes nothing leaves the count as it was, so there's n
   for party in [1, 2, 2] { see(edit book, party, 40, listed(:dunlin)) }
   expect book.join(book.sightings[0].id, book.sightings[1].id)
   before = copy book
-  for seen in before.sightings { expect book.correct(seen, seen.party, seen.note) }
+  for seen in before.sightings {
+    expect book.correct(Correction { was: seen, party: seen.party, note: seen.note })
+  }
+
   expect book == before
 }
 
@@ -111,7 +114,11 @@ test "two sightings are never both joined and kept apart" {
 
 fn move(edit book: Notebook, id: SightingId, party: Int, bird: Bird? = none) {
   was = book.sighting(id) else panic("tests name real sightings")
-  expect book.correct(was, PartyId(party), Note { ..was.note, bird: bird else was.note.bird })
+  expect book.correct(Correction {
+    was,
+    party: PartyId(party),
+    note: Note { ..was.note, bird: bird else was.note.bird },
+  })
 }
 
 test "a move parts a flock only as far as no other party agrees any more" {

@@ -7,7 +7,7 @@ import ../rules/naming { known_birds }
 import ../rules/note_draft { NoteDraft }
 import ../rules/notebook { goes_everywhere }
 import ../rules/parties { Party, PartyKey }
-import ../rules/sightings { Note, Sighting }
+import ../rules/sightings { Sighting }
 import ../typing
 import ./note_fields { NoteFields }
 import ./party_name { PartyName }
@@ -73,7 +73,7 @@ pub view EditSighting(seen: Sighting, party: Party, on.close) {
   live known = known_birds(count.book.sightings.filter(other => other.id != seen.id))
 
   live asks_everywhere = @draft.asks_everywhere(@known)
-  live note = @draft.to_note(@known)
+  live correction = @draft.to_correction(seen, try @chosen?.id, @known)
 
   // What the dialog says before a save: who else has the old name, who changes, and any flock that
   // does.
@@ -92,12 +92,8 @@ pub view EditSighting(seen: Sighting, party: Party, on.close) {
   }
 
   // A description changes no flock, so typing one doesn't try the correction again.
-  live undescribed = @note.map(it => Note { ..it, details: seen.note.details })
-  live warning = if @undescribed is some(note) and @chosen is some(owner) {
-    warning_for(count.book, seen, owner.id, note, @asks_everywhere)
-  } else {
-    none
-  }
+  live undescribed = @correction?.with_old_description()
+  live warning = warning_for(count.book, try @undescribed)
 
   task guard_draft {
     run while @draft != NoteDraft.from(seen.note) or @move_to is not none
@@ -114,22 +110,17 @@ pub view EditSighting(seen: Sighting, party: Party, on.close) {
     @has_tried = true
     @was_overtaken = told != (@others, @changed, @warning)
     if @was_overtaken { return }
-    (was, owner, corrected) = (seen, @chosen else return, @note else return)
-    is_ticked = @asks_everywhere
-    is_entrys_species = is_ticked and @entry.kind(@known) == was.note.bird
-    if not count.change(
-      book => book.correct(was, owner.id, corrected, asks_everywhere: is_ticked)
-    ) {
-      return
-    }
+    (saved, owner) = (@correction else return, @chosen else return)
+    is_entrys_species = saved.asks_everywhere and @entry.kind(@known) == saved.was.note.bird
+    if not count.change(book => book.correct(saved)) { return }
 
     // A half-written subspecies would bring the old name back, as a second species.
     if is_entrys_species {
-      @entry.kind_of = if corrected.bird is :species(_) { corrected.bird } else { none }
+      @entry.kind_of = if saved.note.bird is :species(_) { saved.note.bird } else { none }
     }
 
-    if owner.id != was.party {
-      toasts.show("Moved {corrected.title()} to {owner.name}.", kind: :success)
+    if owner.id != saved.was.party {
+      toasts.show("Moved {saved.note.title()} to {owner.name}.", kind: :success)
     }
 
     on.close()
