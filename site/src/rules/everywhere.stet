@@ -28,11 +28,6 @@ pub fn bird_after(bird: Bird, from: Bird, to: Bird) -> Bird {
   }
 }
 
-// The sightings that change along with a write-in: those of its name, and of its subspecies.
-pub fn Notebook.sightings_of(self, write_in: Bird) -> List<Sighting> {
-  @sightings.filter(seen => write_in.includes(seen.note.bird))
-}
-
 // The sighting with this id goes to `party` in the same step, so that the flocks are judged once.
 fn Notebook.correct_everywhere(edit self, from: Bird, to: Bird, id: SightingId, party: PartyId) {
   proved require can_replace(from, to, @sightings) and has_party(@parties, party)

@@ -129,6 +129,14 @@ pub fn NoteDraft.tick_everywhere(edit self, is_ticked: Bool) {
   if is_ticked and @kind_of == @recorded_as { @kind_of = none }
 }
 
+// A half-written subspecies follows its species to a name that was given everywhere. Otherwise it
+// would bring the old name back, as a second species. `known` is as it was before the correction.
+pub fn NoteDraft.follow_correction(edit self, saved: Correction, known: [Bird]) {
+  if saved.asks_everywhere and @kind(known) == saved.was.note.bird {
+    @kind_of = if saved.note.bird is :species(_) { saved.note.bird } else { none }
+  }
+}
+
 // Whether the form shows the menu of kinds.
 pub fn NoteDraft.offers_kinds(self, known: [Bird]) -> Bool {
   own = @own_name()

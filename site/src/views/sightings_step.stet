@@ -3,8 +3,9 @@ import ../count
 import ../rules/parties { Party, PartyId }
 import ../rules/sightings { Sighting }
 import ../steps
+import ./add_sighting { AddSighting }
+import ./edit_sighting { EditSighting }
 import ./party_name { PartyName }
-import ./sighting_forms { AddSighting, EditSighting }
 import ./sightings_table { SightingsTable }
 
 var chosen: PartyId? = none
