@@ -11,6 +11,8 @@ pub data Correction {
   asks_everywhere: Bool = false,
 }
 
+pub fn Correction.with_party(self, party: PartyId) -> Correction { Correction { ..self, party } }
+
 pub fn Correction.with_old_description(self) -> Correction {
   Correction { ..self, note: Note { ..@note, details: @was.note.details } }
 }

@@ -4,7 +4,6 @@ import ./area { Place }
 import ./birds { Bird }
 import ./correction { Correction }
 import ./naming { is_same_name, named, write_in_named }
-import ./parties { PartyId }
 import ./sightings { Count, Details, Note, Sighting }
 import ./species_count { counted_as, without_repeats }
 import ./write_ins { as_kind_of, is_uncertain, looks_vague, parent_of, write_in }
@@ -189,7 +188,7 @@ pub fn NoteDraft.is_questioned(self, known: [Bird]) -> Bool {
   // A name that's already in the count is never questioned, even if only this sighting has it.
   claim if named(@name, known) is not none or @own_name() != :other { not result }
 
-  @can_write_in(known) and looks_vague(@name) and @own_name() == :other
+  looks_vague(@name) and @own_name() == :other and @can_write_in(known)
 }
 
 pub fn NoteDraft.has_leaders_word(self) -> Bool { @full_name == @name }
@@ -274,8 +273,10 @@ pub fn NoteDraft.to_note(self, known: [Bird]) -> Note? {
   Note { bird: try @bird(known), count: try @count, time: @time, place: @place, details: @details }
 }
 
-pub fn NoteDraft.to_correction(self, was: Sighting, party: PartyId, known: [Bird]) -> Correction? {
-  Correction { was, party, note: try @to_note(known), asks_everywhere: @asks_everywhere(known) }
+// The correction leaves the sighting with its party.
+pub fn NoteDraft.to_correction(self, was: Sighting, known: [Bird]) -> Correction? {
+  note = try @to_note(known)
+  Correction { was, party: was.party, note, asks_everywhere: @asks_everywhere(known) }
 }
 
 // A sighting whose fields are left alone keeps its note.

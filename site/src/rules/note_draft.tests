@@ -23,7 +23,7 @@ fn count_with_shared_flock(birds: [Bird]) -> Notebook {
 fn choose(edit book: Notebook, at: Int, kind_of: Bird) {
   was = copy book.sightings[at]
   draft = NoteDraft { ..NoteDraft.from(was.note), kind_of }
-  correction = draft.to_correction(was, was.party, known_beside(book, at))
+  correction = draft.to_correction(was, known_beside(book, at))
   expect book.correct(correction else panic("it was refused"))
 }
 
@@ -96,7 +96,7 @@ test "whatever the count, a spelling that's corrected everywhere changes only th
   }
 
   var book = copy before
-  expect book.correct(draft.to_correction(seen, seen.party, known) else panic("it was refused"))
+  expect book.correct(draft.to_correction(seen, known) else panic("it was refused"))
   expect json.encode(book) == json.encode(before).replace("\"{was}\"", "\"{name}\"")
   expect figures(book) == figures(before)
 }

@@ -5,11 +5,11 @@ import ../count
 import ../rules/birds { Bird }
 import ../rules/correction { Correction }
 import ../rules/flock_warning { warning_for }
-import ../rules/forecast { forecast_for }
 import ../rules/naming { known_birds }
 import ../rules/note_draft { NoteDraft }
 import ../rules/notebook { Notebook }
 import ../rules/parties { Party, PartyKey }
+import ../rules/reach { reach_of }
 import ../rules/sightings { Sighting }
 import ../typing
 import ./add_sighting { update_entry }
@@ -28,12 +28,14 @@ pub view EditSighting(seen: Sighting, party: Party, on.close) {
 
   // A write-in that only this sighting has is left out, so that it can still be changed.
   live known = known_birds(count.book.sightings.filter(other => other.id != seen.id))
-  live correction = @draft.to_correction(seen, try @chosen?.id, @known)
+  live reach = reach_of(count.book, seen, @draft, @known)
 
-  // A description changes no flock, so typing one doesn't try the correction again.
+  // These are in steps so that choosing a party looks no name up again, and typing a description,
+  // which changes no flock, doesn't try the correction again.
+  live unmoved = @draft.to_correction(seen, @known)
+  live correction = @unmoved?.with_party(try @chosen?.id)
   live undescribed = @correction?.with_old_description()
   live warning = warning_for(count.book, try @undescribed)
-  live forecast = forecast_for(count.book, seen, @draft, @known, @warning)
 
   task guard_draft {
     run while @draft != NoteDraft.from(seen.note) or @move_to is not none
@@ -46,10 +48,10 @@ pub view EditSighting(seen: Sighting, party: Party, on.close) {
 
   // Nothing is saved if what she was told no longer holds, after a save that this tab missed.
   fn save() {
-    told = copy @forecast
+    (told_reach, told_warning) = (copy @reach, copy @warning)
     count.catch_up()
     @has_tried = true
-    @was_overtaken = @forecast != told
+    @was_overtaken = @reach != told_reach or @warning != told_warning
     if @was_overtaken { return }
     if save_correction(@correction else return, @chosen else return, @known) { on.close() }
   }
@@ -63,7 +65,8 @@ pub view EditSighting(seen: Sighting, party: Party, on.close) {
       />
       <NoteFields id="edited-bird" party={@chosen else party} known={@known} draft={edit @draft}/>
       <ForecastNotes
-        forecast={@forecast}
+        reach={@reach}
+        warning={@warning}
         was={seen.note.bird}
         is_ticked={@draft.everywhere_tick}
         on.tick={@draft.tick_everywhere(value)}

@@ -2,19 +2,25 @@
 import ../count
 import ../rules/birds { Bird }
 import ../rules/flock_warning { FlockWarning }
-import ../rules/forecast { Forecast }
+import ../rules/reach { Reach }
 import ./question { Question }
 
 // `was` is the sighting's bird as it's recorded. `on.tick` hears "Correct the spelling everywhere".
-pub view ForecastNotes(forecast: Forecast, was: Bird, is_ticked: Bool, on.tick: Bool) {
-  if forecast.others_with_old_name is some(others) {
+pub view ForecastNotes(
+  reach: Reach,
+  warning: FlockWarning?,
+  was: Bird,
+  is_ticked: Bool,
+  on.tick: Bool,
+) {
+  if reach.others_with_old_name is some(others) {
     <SpellingQuestion others={others} is_ticked={is_ticked} on.answer={on.tick(value)}/>
   }
   <div aria-live="polite">
-    if forecast.changed_everywhere is some(changed) {
+    if reach.changed_everywhere is some(changed) {
       <WriteInChange write_in={was} changed={changed}/>
     }
-    if forecast.flock_warning is some(warning) { <FlockChange warning={warning}/> }
+    if warning is some(change) { <FlockChange warning={change}/> }
   </div>
 }
 
