@@ -67,8 +67,8 @@ Open the page for the first time, or choose **New** and then **Example count**. 
 ### Shared flocks
 
 - **Two sightings can be joined if they're by different parties and their names agree,** whatever else their flocks hold. So a flock may have several species, and several sightings by one party. A party's own sightings are always different birds.
-- **A shared flock counts as the fewest birds that account for every party's notes.** From the most exact names outward, a name and all under it get the most that one party saw under it, or what the names under it already have if that's more. Its own line gets the difference. So 60 unidentified gulls shared with 48 Herring Gulls come to 48 Herring and 12 unidentified. With 15 Ring-billed as well, they come to 48, 15 and 0.
-- **A sighting stays in a shared flock exactly while another party has a sighting there whose name agrees with it.** Otherwise it's on its own. That's applied after a correction, a move, a change of kind, a split or a removal, in the same Undo. Those that stay are one flock, even if nothing links its species any more.
+- **A shared flock counts as the fewest birds that account for every party's notes.** From the most exact names outward, a name and all under it get the most that one party saw under it, or what the names under it already have if that's more. Its own line gets the difference. So 60 unidentified gulls shared with 48 Herring Gulls come to 48 Herring and 12 unidentified. With 15 Ring-billed as well, they come to 48, 15 and 0. If each party has one sighting there and all the names agree, the flock comes to the highest count.
+- **A sighting stays in a shared flock exactly while another party has a sighting there whose name agrees with it.** Otherwise it's on its own, as is one that she splits off. That's applied after a correction, a move, a change of kind, a split or a removal, in the same Undo. Those that stay are one flock, even if nothing links its species any more.
 
 ### Cards
 
@@ -123,67 +123,32 @@ A new subspecies of it may be half entered in the form meanwhile. That entry fol
 
 ### Several tabs
 
-- An edit isn't saved if another tab has changed the same party or sighting since its dialog opened, and the dialog says so. If another tab has removed the party that a sighting was to move to, nothing is saved, and the dialog asks for another.
+- An edit isn't saved if another tab has changed the same party or sighting since its dialog opened, and the dialog says so. A party that has changed isn't removed either. A sighting's flock doesn't count as a change, and nor do a party's sightings, so removing a party also removes any that another tab has just given it. If another tab has removed the party that a sighting was to move to, nothing is saved, and the dialog asks for another.
 - If a tab has missed another's change, and so what the dialog said no longer holds, the first save only brings that up to date.
 - Whatever another tab does, an edit's dialog stays open with its typing until it's closed, and so does a description section that has been typed in. The dialog for pasted notes closes if another tab removes its party.
 
 ## What's proved and what's only tested
 
-The proofs hold for every input, but they cover the rules and not the screen. So it's only tested that each field, menu, tick and button gives a rule what the leader entered, and that the page shows the rule's answer. Each statement in this first part is proved, unless it says that it's only tested.
+The proofs hold for every input, but they cover the rules and not the screen. So it's only tested that each field, menu, tick and button gives a rule what the leader entered, and that the page shows the rule's answer. Everything in this list is proved, unless it says otherwise.
 
-**Species**
-
-- Species and unidentified birds are counted as "Species and effort" says, and no two names that are counted could be the same species.
-- The number of species without the unconfirmed rarities follows the same rules. It leaves out just the rare sightings that lack a description.
-- No write-in has a name that doubts itself, a checklist name or a different write-in's name. That holds whatever the leader answers, and for a count from a file.
-
-**Entering a name**
-
-- A name that the form finds on the checklist or in the count is that bird, and isn't questioned. Nor is the name that a sighting already has.
-- The one exception is a write-in that's being corrected. Under its own name, it takes the spelling that she typed, and stays the kind that it was unless she chooses another. Which spellings are its own name is only tested.
-- A save that leaves a sighting's name and kind alone leaves its bird alone, and every other sighting's.
-- A name that doubts itself never makes a new bird. A new name that looks vague is only accepted once she has said that exactly that name is the full one.
-- Any other new name is accepted as it was typed, once she has chosen its kind, and becomes only that kind. A subspecies goes to the species that now has the chosen name.
-- She can choose any group or species that the form knows, or the species that a subspecies already belongs to. She can't make a bird a subspecies of itself.
-- The form hands on the number, time, place and description that it was given, and a party's hours and stops.
-
-**Shared flocks**
-
-- Under any name, a flock never counts fewer birds than one party saw in it. No other way of accounting for the notes has fewer, in all or under any name. No sighting adds more birds than were written down.
-- Joining two sightings puts all of both their flocks in one, and leaves every other flock as it was. It never raises the number of birds. It changes nobody's notes, and so no species or unconfirmed mark.
-- A join is refused exactly when a sighting is gone, they're already one flock, they're by one party, or their names don't agree.
-- Every sighting in a shared flock agrees with another party's sighting in it, and a saved count or a file is checked for this as it's read. A correction, a move, a change of kind, a split and a removal each keep the rule for staying in a flock, and a sighting that's split off is alone.
-
-**Cards**
-
-- A pair or a mixed flock gets a card only if it keeps its rule under "Cards", and joining would lower the number of birds. Whenever that's so, some card asks about the same flocks. A mixed flock's pairs have no cards of their own.
-- No two pairs' cards are about the same two flocks. For mixed flocks' cards, that's only tested.
-- Neither answer changes any notes. Unless a sighting has changed since the card was drawn, "One flock" puts all the card's sightings in one flock, and "Different birds" keeps the first apart from each of the others. It's only tested that "One flock" joins no more than their flocks.
-
-**Edits**
-
-These don't cover Undo or opening a count, which replace the whole count.
-
-- A sighting is only lost by removing it or its party. Its bird and number only change when it or its write-in is corrected, and its party only by a move. Its flock only changes by a join, a split, a correction, a move or a removal.
-- Adding, correcting, moving, describing, splitting off or removing a sighting changes no other's notes, unless a write-in is corrected everywhere.
-- Correcting a write-in everywhere makes every sighting of that name the new bird, and keeps its subspecies in one species with it. It changes no other bird, and the other sightings keep their party, number, time, place and description. It's only tested which corrections go everywhere, and that the dialog says rightly how many sightings will change.
-- Correcting only a spelling, everywhere and with the same kind, changes nothing but that name. Every party, number, time, place, description, flock and unconfirmed mark stays, and so does the number of species. It's only tested that the number of birds stays too.
-- A sighting that's moved becomes the chosen party's, every other keeps its party, and no "Different birds" is lost. A save with only the party changed keeps every sighting's notes, every unconfirmed mark, every party's hours and the species in the return.
-- A correction has a warning exactly when it would take a sighting out of a shared flock, or change how many birds one counts as. The warning's two numbers are the return's birds before and after that correction. The dialog tries the correction that it would save, but with the old description, and it's only tested that this makes no difference.
-- An edit to a sighting or a party, or a party's removal, is refused exactly when that has gone or changed since its dialog opened, or the party to move to has gone. Then nothing changes. A sighting's flock doesn't count as a change, and nor do a party's sightings, so removing a party also removes any that another tab has just given it. It's only tested that each dialog remembers what it saw, and that a new party isn't taken for a removed one.
-- Mending the names in a saved count keeps every sighting, with its party, number and description, and every checklist bird. A count whose names keep the rules is left as it is. Writing the count out and reading it in are only tested.
-
-**Evidence**
-
-- A sighting is unconfirmed exactly when it's above its season's usual number and the description that it needs has no words. It still has a line in the return, and its birds are counted like any others.
-- Evidence is asked for just the sightings that are above the usual number, each once. The description that the return gives for one is the one that takes its mark off.
-
-**The return**
-
-- It has one line for each name that was reported, and no other. A line is marked exactly when it has an unconfirmed sighting, and it knows how many of its sightings are unconfirmed.
-- A line's total is what its own sightings add. That's all the birds written down under its name, if none was in a shared flock.
-- The lines add up to the total, and the hours and the birds per hour are as "Species and effort" says. Every sighting belongs to a party, and every party has some hours.
-- The rows that go to the table and the CSV file have their lines' names, figures and marks. The species numbers run from 1 to the number of species, and two rows share one exactly when they're one species. An unidentified bird's row says that it adds a species exactly when it does.
+- **Species** are counted as "Species and effort" says, and no two names that are counted could be the same species. The number without the unconfirmed rarities leaves out just the rare sightings that lack a description.
+- **Evidence** is asked for just the sightings that are above the usual number, each once. One is unconfirmed exactly when the description that it needs has no words, and its birds count like any others. The return gives the description that takes the mark off.
+- **No write-in** has a name that doubts itself, a checklist name or a different write-in's name, whatever the leader answers or a file holds.
+- **A name that the form finds** is that bird, and isn't questioned. A write-in under its own name takes her spelling, and keeps its kind unless she chooses another. A save that leaves the name and kind alone changes no sighting's bird.
+- **A new name** that doesn't doubt itself is accepted as it was typed, exactly when she has chosen its kind and, if it looks vague, said that it's the full name. It becomes only that kind, and a subspecies goes to the species that now has the chosen name. She can choose any group or species that the form knows, or a subspecies' own species, but no bird becomes a subspecies of itself.
+- **The forms** hand on the number, time, place and description that they were given, and a party's hours and stops.
+- **A shared flock** never counts fewer birds under any name than one party saw, and no other way of accounting for the notes has fewer. No sighting adds more than was written down. Every correction, move, split and removal keeps the rule for staying in a flock, and a saved count is checked against it.
+- **A join** is refused exactly when a sighting is gone, or the two are already one flock, by one party or of names that don't agree. Otherwise it joins all of both flocks and no other, changes no notes, and never raises the number of birds.
+- **A card** is shown only for a pair or a mixed flock that keeps its rule and would be fewer birds as one. Whenever that's so, some card asks about those flocks. No pair's card repeats another card, but for mixed flocks' cards that's only tested.
+- **Neither answer to a card** changes any notes. Unless a sighting has changed since the card was drawn, "One flock" joins all its sightings, and "Different birds" keeps the first apart from each of the others. It's only tested that "One flock" joins no more than their flocks.
+- **Nothing changes unasked,** apart from Undo and opening a count, which replace the whole count. A sighting is only lost by removing it or its party. Its bird, number and party only change by a correction or a move, and its flock only by those, a join, a split or a removal. Adding, editing, splitting off or removing one sighting changes no other's notes, unless a write-in is corrected everywhere.
+- **Correcting a write-in everywhere** makes every sighting of it the new bird, and keeps its subspecies in one species with it. It changes no other bird, and none of the other sightings' parties or other notes. A spelling alone also changes no flock, no mark and not the number of species. It's only tested that the number of birds stays too, which corrections go everywhere, and that the dialog says rightly how many sightings will change.
+- **A move** gives that sighting to the chosen party, changes no other's party, and loses no "Different birds". A move alone keeps every note, every mark, every party's hours and the species in the return.
+- **The flock warning** comes exactly when its rule says, and its two numbers are the return's birds before and after. The dialog tries the correction that it would save, but with the old description, and it's only tested that this makes no difference.
+- **An edit, or a party's removal,** is refused exactly when the sighting or party has gone or changed since its dialog opened, or the party to move to has gone. Then nothing changes. It's only tested that each dialog remembers what it saw, and that a new party isn't taken for a removed one.
+- **Mending a saved count** keeps every sighting, with its party, number and description, and every checklist bird. A count whose names keep the rules is left as it is.
+- **The return** has one line for each name that was reported, and no other. A line totals what its own sightings add, which is all that was written down if none was shared, and says how many of them are unconfirmed. The lines add up to the total, and the hours and the birds per hour follow their rule. Every sighting has a party, and every party has some hours.
+- **The rows** for the table and the CSV file have their lines' names, figures and marks. The species numbers run from 1 to the number of species, and two rows share one exactly when they're one species. An unidentified bird's row says that it adds a species exactly when it does.
 
 ### Where the proofs stop
 
