@@ -275,6 +275,13 @@ pub fn NoteDraft.to_note(self, known: [Bird]) -> Note? {
 
 // The correction leaves the sighting with its party.
 pub fn NoteDraft.to_correction(self, was: Sighting, known: [Bird]) -> Correction? {
+  claim result?.note == @to_note(known)
+  claim if result is some(correction) {
+    correction.was == was
+      and correction.party == was.party
+      and correction.asks_everywhere == @asks_everywhere(known)
+  }
+
   note = try @to_note(known)
   Correction { was, party: was.party, note, asks_everywhere: @asks_everywhere(known) }
 }
